@@ -1,0 +1,48 @@
+# Notes
+
+## Open questions
+- **What counts as a phone number?** The brief doesn't say, so the app errs toward checking too much. See "Phone numbers" below.
+- **Must phone numbers keep their order?** We say no, since languages order a sentence differently. So a translation that swaps the police's number with the ambulance's isn't caught.
+- **What if an old screen's translation has a number that the original has since dropped?** Two rules meet here. It's refused, and not saved as outdated, since its numbers differ from the original's as it stands.
+- **Should the buttons and menus be translated too?** They're in English for now, since the helpline's own translators should word them.
+- **Which languages?** South Africa's eleven written official languages. Sign Language would need video.
+
+## Rules that must always hold
+1. A change of meaning outdates every translation descended from that paragraph, however many translations lie between.
+2. A translation that's saved afterward from an old screen is outdated too, and doesn't displace a current one.
+3. A translation that's outdated or withdrawn is never shown to a reader again.
+4. Each paragraph appears in the reader's highest-ranked language with a current version, or else in the original.
+5. A translation whose phone numbers differ from the original's is refused.
+6. No reader is shown other phone numbers than the original has now. So an editor can't call a change of number "only wording".
+7. Missing translations are listed by how many readers they would help, most first.
+8. What was written stays in a paragraph's history, in its author's name, for as long as the paragraph exists.
+9. Only you can see or change which languages you ranked. The team sees counts.
+10. Each person may do what their row says, and what the rows above it say, and no more.
+
+| Who | May |
+|-|-|
+| A visitor | Read published notices, and rank languages on their own device |
+| A reader, which is anyone who joins | Keep a ranking on their account, where it counts toward the list of missing translations |
+| A translator | See that list and the history of published notices, translate them, and withdraw a wrong translation |
+| An editor | Write, revise, publish, take down and delete notices, and see and translate those that aren't published |
+| An admin | See the accounts, invite and disable people, and give roles |
+
+## Other rules
+### Notices
+- A notice's heading is revised and translated like any paragraph, but can't be moved or removed.
+- A notice's original language is fixed when it's created. It has up to 40 paragraphs, of up to 2,000 characters each.
+- The board lists urgent notices first, and then the most recently published.
+- A published notice has to be taken down before it can be deleted. Taking it down keeps its translations.
+- Changing the meaning back doesn't revive old translations. A translator can check one and save it again.
+- An editor who called a change "only wording" by mistake can save the same text again as a change of meaning.
+
+### Translations
+- Readers get the newest current translation in a language. Replacing one needs the translator to have seen it.
+- Rewording a translation leaves those that were made from it current. Withdrawing it, or correcting a mistake in it, withdraws all of that language's earlier versions and everything that's made from them, then or later.
+- A missing translation helps a reader who ranks its language above every language that the paragraph is current in. Ties go to the one with more readers who can't read the paragraph at all, and then to the board's order.
+- Every account with a ranking counts as one reader, including the team's and those that are disabled. Visitors aren't counted.
+
+### Phone numbers
+- These count: any number of five digits or more, a three- or four-digit one that begins with 1, and a code such as \*120\*7867#. Amounts in rand and round quantities, such as 100 or 25000, don't.
+- Spaces, hyphens, brackets and repeats make no difference, and +27 is the same as a leading 0.
+- A number is a link to call only if it's a full number, a code, or a known emergency number.
