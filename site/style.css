@@ -28,6 +28,11 @@
 /* The frame */
 .shell > header .brand { font-family: var(--font-heading) }
 .account-link { display: flex; align-items: center; gap: .5rem; color: inherit; text-decoration: none }
+.with-aside { display: grid; gap: 2rem; grid-template-columns: minmax(0, 1fr); align-items: start }
+
+@media (min-width: 56rem) {
+  .with-aside { grid-template-columns: minmax(0, 1fr) 20rem; gap: 2.5rem }
+}
 
 /* Ranking languages */
 .ranking { counter-reset: rank }

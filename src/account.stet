@@ -4,6 +4,7 @@ import server/backend { Password, Session, User }
 import server/private_rows { Private }
 import ../share/joining { anyone_may_join }
 import ../share/languages { Ranking }
+import ./access
 import ./account_mail
 import ./roles { Role }
 import ./state { database, Preference, State }
@@ -12,18 +13,15 @@ pub type UserName = state.UserName
 
 pub fn name_of(db: State, user_id: Str) -> Text { db.names.get(user_id) else "" }
 
-export query my_name(user: User, db: State) -> Text { name_of(db, user.id) }
-
 // Who is looking at the page.
-pub data Viewer { name: Text }
+pub data Viewer { name: Text, role: Role, allowed: List<access.Action> }
 
 // A visitor gets none.
 export query viewer(user: User?, db: State) -> Viewer? by anyone {
-  Viewer { name: name_of(db, (try user).id) }
+  member = try user
+  role = roles.with_rank(member.role)
+  Viewer { name: name_of(db, member.id), role, allowed: access.allowed(member) }
 }
-
-export query is_staff(user: User) -> Bool { user.role >= Role.staff.rank() }
-export query is_admin(user: User) -> Bool { user.role >= Role.admin.rank() }
 
 // The page calls this twice: the first call mails a code, and the second brings it. Without that, a
 // stranger could take someone's address, and be given their records by staff who go by it.

@@ -1,20 +1,28 @@
 // A user's own account.
 import ../../src/account
 import ./layout { Field, Layout }
+import ./sign_in { SignInForm }
 
 view AccountScreen() at "/account" in Layout {
-  live is_staff = await Server.account.is_staff()
-  var is_changed = false
+  live viewer = await Server.account.viewer()
 
   <title>"Your account"</title>
-  <nav class="row">
-    <a href="/">"Back"</a>
-    if @is_staff { <a href="/people">"People"</a> }
-  </nav>
-  <header>
-    <h1>"Your account"</h1>
-    <button on.click={Server.sign_out("/")}>"Sign out"</button>
-  </header>
+  if @viewer is some(member) {
+    <div class="stack sign-in">
+      <header class="row">
+        <hgroup><h1>"Your account"</h1><p>"{member.name}, {member.role.name}"</p></hgroup>
+        <button class="end" on.click={Server.sign_out("/")}>"Sign out"</button>
+      </header>
+      <PasswordForm/>
+    </div>
+  } else {
+    <SignInForm/>
+  }
+}
+
+view PasswordForm() {
+  var is_changed = false
+
   <form
     class="card"
     on.submit={

@@ -2,6 +2,7 @@
 import avatar { Avatar }
 import icons { Icon }
 import router
+import widgets/toasts
 import ../../src/account
 import ./sign_in { SignInAgain }
 
@@ -19,6 +20,7 @@ pub view Layout(children: view()) {
   <div class="shell" class.signed-out={Server.session_ended}>
     <Masthead viewer={@viewer}/>
     <main class="flow">children()</main>
+    <toasts.ToastList/>
   </div>
 
   // The last title wins, and the screen's may be private.
@@ -26,14 +28,19 @@ pub view Layout(children: view()) {
 }
 
 view Masthead(viewer: account.Viewer?) {
-  live section = router.segments().first() else "notices"
+  live allowed = viewer?.allowed else []
 
   <header>
     <a class="brand" href="/"><Icon name={icons.messages_square}/>"Notices in Your Language"</a>
     <nav>
-      <a href="/" aria-current={if @section == "notices" { "page" }}>
+      <a href="/" aria-current={if is_open("notices") { "page" }}>
         <Icon name={icons.megaphone}/>"Notices"
       </a>
+      if @allowed.has(:manage_people) {
+        <a href="/people" aria-current={if is_open("people") { "page" }}>
+          <Icon name={icons.users}/>"People"
+        </a>
+      }
     </nav>
     <div class="row end">
       if viewer is some(member) {
@@ -47,6 +54,8 @@ view Masthead(viewer: account.Viewer?) {
     </div>
   </header>
 }
+
+fn is_open(section: Str) -> Bool { (router.segments().first() else "notices") == section }
 
 // An input and its label. If what's typed is refused, Stet puts the reason after the label, inside
 // the div.
