@@ -1,0 +1,98 @@
+fn dialed(text: Str) -> List<Text> { find(text).map(phone => phone.dialed) }
+
+test "a number is the same however it's written" {
+  written = each(
+    "0115550123",
+    "011 555 0123",
+    "011-555-0123",
+    "011.555.0123",
+    "011 - 555 01 23",
+    "(011) 555 0123",
+    "011\u{a0}555\u{2011}0123",
+    "+27 11 555 0123",
+    "+27 (0)11 555 0123",
+    "0027 11 555 0123",
+    "０１１ ５５５ ０１２３",
+  )
+  text: Text = "Ḓivhani ku-{written}."
+  [phone] = find(text) else panic("there's one number")
+  expect phone.dialed == "0115550123" and phone.is_callable()
+  expect phone.written == written and text[phone.start..phone.end] == written
+}
+
+test "short numbers and codes are found" {
+  expect dialed("10111, 10 177, 112 or 1020") == ["10111", "10177", "112", "1020"]
+  expect dialed("SMS 31531 or dial *120*7867#.") == ["31531", "*120*7867#"]
+  expect dialed("*0800 555 012* OR 10111") == ["0800555012", "10111"]
+  expect dialed("+263 77 555 0123 or 0800 555 000") == ["+263775550123", "0800555000"]
+}
+
+test "a number ends where it's complete" {
+  expect dialed("0800 555 012 24 hours a day") == ["0800555012"]
+  expect dialed("082 911 24/7, 112 10111") == ["082911", "112", "10111"]
+  expect dialed("From 08:00 0800 555 012 0800 555 013") == ["0800555012", "0800555013"]
+  expect dialed("SMS 31531 - 0800 555 012") == ["31531", "0800555012"]
+}
+
+test "dates, times, money and quantities aren't phone numbers" {
+  text = each(
+    "",
+    "On 2027-03-01, 01-03-2027, 01.03.2027 or 1/3/2027, in 2026-2027",
+    "08:00-16:00, 08.00-16.00 or 08h00",
+    "R370, uR150, R 1 250, R12 500 or R2190.50",
+    "100 litres, 1500 homes, 25 000, 250 000 or 1 000 000 people, aged 18-35",
+  )
+  expect dialed(text) == []
+}
+
+test "only a sure number is callable" {
+  found = find("120 Main Road, SMS 31531, 116, *120*7867#")
+  expect found.map(phone => phone.is_callable()) == [false, false, true, true]
+}
+
+test "order and repeats don't matter, but a number that's added, dropped or changed does" {
+  original = "Call 0800 555 012 or 112."
+  expect are_same(original, "112, 0800-555-012, 112")
+  expect not are_same(
+    original,
+    each("0800 555 012", "0800 555 012, 112, 116", "0800 555 0122, 112"),
+  )
+  expect not are_same("*120*7867#", each("*120*7867", "120*7867#", "*1207*867#"))
+}
+
+test "changing any one digit is noticed" {
+  original = each("0800 555 012", "+27 11 555 0123", "10111", "112", "*120*7867#", "555-0123")
+  for at, byte in original.bytes {
+    for digit in 0..=9 {
+      changed: Text = "{original[..at]}{digit}{original[at + 1..]}"
+      if byte.is_digit() { expect are_same(original, changed) == (original == changed) }
+    }
+  }
+}
+
+table Fragment | text: Str {
+  area         | "011"
+  pair         | "27"
+  one          | "1"
+  zero         | "0"
+  space        | " "
+  dash         | "\u{2013}"
+  plus         | "+"
+  star         | "*"
+  hash         | "#"
+  open         | "("
+  close        | ")"
+  rand         | "R"
+  letter       | "ḓ"
+  wide         | "５"
+}
+
+// The page cuts a paragraph at these places to make its links.
+test "the numbers in any text are in order and don't overlap" (fragments: List<Fragment>) {
+  text = fragments.map(fragment => fragment.text).join("")
+  var end = 0
+  for phone in find(text) {
+    expect end <= phone.start and text[phone.start..phone.end] == phone.written
+    end = phone.end
+  }
+}
