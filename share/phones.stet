@@ -3,9 +3,10 @@
 // so anything that might be one counts.
 import unicode
 
-// `start` and `end` are its place in the text, in bytes. `dialed` is what a caller in South Africa
-// would press, which is the same however the number is spaced.
-pub data Phone { start: Int, end: Int, written: Text, dialed: Text }
+// `dialed` is what a caller in South Africa would press, which is the same however it's written.
+pub data Phone { written: Text, dialed: Text }
+
+pub type Piece = words(Text) | phone(Phone)
 
 // These are complete as they are, so digits that follow aren't part of them.
 const emergency_numbers: [Str] = ["107", "112", "116", "10111", "10177", "082911", "084124"]
@@ -13,19 +14,26 @@ const emergency_numbers: [Str] = ["107", "112", "116", "10111", "10177", "082911
 const national_size = 10
 const least_foreign_size = 12  // This counts the plus.
 
-pub fn find(text: Str) -> List<Phone> {
-  var numbers = List<Digits>()
-  for group in digit_groups(text) {
-    if edit numbers.last() is some(number) and goes_on(text, number, group) {
-      if text[number.end..group.start] == "*" { number.keys.add("*") }
-      number.keys.add(group.keys)
-      number.end = group.end
+// Cuts a text into its phone numbers and the words around them.
+pub fn pieces(text: Str) -> List<Piece> {
+  (groups, ending) = digit_groups(text)
+  var found = List<Piece>()
+  for number in joined(groups) {
+    if might_be_phone(number) {
+      (before, phone) = as_phone(number)
+      found.push(:words(before))
+      found.push(:phone(phone))
     } else {
-      numbers.push(group)
+      found.push(:words("{number.before}{number.written}"))
     }
   }
 
-  numbers.filter(number => might_be_phone(text, number)).map(number => as_phone(text, number))
+  found.push(:words(ending))
+  found
+}
+
+pub fn find(text: Str) -> List<Phone> {
+  pieces(text).filter_map(piece => if piece is :phone(phone) { some(copy phone) } else { none })
 }
 
 // Their order doesn't matter, and nor do repeats.
@@ -51,31 +59,59 @@ pub fn Phone.is_callable(self) -> Bool {
 
 // ## Gathering digits into numbers
 
-// `keys` has ASCII digits, with any plus before them and any stars between.
-data Digits { start: Int, end: Int, keys: Text }
+// `before` is the text since the previous digits. `keys` has the digits in ASCII, and any plus,
+// star or hash that goes with them.
+data Digits { before: Text, written: Text, keys: Text }
 
-// Digits in any script count, so that a number can't be slipped past in another.
-fn digit_groups(text: Str) -> List<Digits> {
-  var groups = List<Digits>()
-  for (start, char) in unicode.char_indices(text) {
-    digit = unicode.digit_value(char) else continue
-    end = start + "{char}".size
-    if edit groups.last() is some(group) and group.end == start {
-      group.keys.add("{digit}")
-      group.end = end
-    } else if text[..start].ends_with("+") {
-      groups.push(Digits { start: start - 1, end, keys: "+{digit}" })
+// Returns each run of digits, and the text after the last.
+fn digit_groups(text: Str) -> (List<Digits>, Text) {
+  var groups = List<Digits>(), words = ""
+  for char in text.chars {
+    if key_for(char) is not some(key) {
+      words.push_char(char)
+    } else if words.is_empty() and edit groups.last() is some(group) {
+      group.written.push_char(char)
+      group.keys.add(key)
     } else {
-      groups.push(Digits { start, end, keys: "{digit}" })
+      plus = if words.ends_with("+") { "+" } else { "" }
+      groups.push(Digits {
+        before: words.trim_suffix(plus),
+        written: "{plus}{char}",
+        keys: "{plus}{key}",
+      })
+
+      words = ""
     }
   }
 
-  groups
+  (groups, words)
+}
+
+// Digits in any script count, so that a number can't be slipped past in another.
+fn key_for(char: Char) -> Text? {
+  if char == '#' { "#" } else { "{try unicode.digit_value(char)}" }
+}
+
+// Joins groups such as "0800", "555" and "012" into whole numbers.
+fn joined(groups: [Digits]) -> List<Digits> {
+  var numbers = List<Digits>()
+  for group in groups {
+    if edit numbers.last() is some(number) and goes_on(number, group) {
+      number.written.add("{group.before}{group.written}")
+      if group.before == "*" { number.keys.add("*") }
+      number.keys.add(group.keys)
+    } else {
+      numbers.push(group)
+    }
+  }
+
+  numbers
 }
 
 // Whether `next` is more of `number`, and not a date's month, a time or another number.
-fn goes_on(text: Str, number: Digits, next: Digits) -> Bool {
-  (gap, dialed) = (text[number.end..next.start], national(number.keys))
+fn goes_on(number: Digits, next: Digits) -> Bool {
+  (gap, dialed) = (next.before, national(number.keys))
+  if dialed.ends_with("#") or next.keys.starts_with("#") { return false }
   if gap == "*" { return true }
   if emergency_numbers.has(dialed) or is_round(dialed) or not is_spacing(gap) { return false }
   if dialed.starts_with("+") { return dialed.size < least_foreign_size }
@@ -106,13 +142,10 @@ fn national(keys: Str) -> Text {
 
 // ## Telling phone numbers from other numbers
 
-fn might_be_phone(text: Str, number: Digits) -> Bool {
+fn might_be_phone(number: Digits) -> Bool {
   keys = number.keys
-  if keys.has('*') or text[number.end..].starts_with("#") { return true }
-  if is_round(keys) or (is_rand_sign(text[..number.start]) and not keys.starts_with("0")) {
-    return false
-  }
-
+  if keys.has('*') { return true }
+  if is_round(keys) or (is_rand_sign(number.before) and not keys.starts_with("0")) { return false }
   keys.size >= 5 or (keys.size >= 3 and keys.starts_with("1"))
 }
 
@@ -128,17 +161,17 @@ fn is_rand_sign(before: Str) -> Bool {
   rest.bytes.last() is not some('A'..='Z')
 }
 
-// Takes in a code's star and hash, and an area code's opening bracket.
-fn as_phone(text: Str, number: Digits) -> Phone {
-  var start = number.start, end = number.end, dialed = national(number.keys)
-  (before, within) = (text[..start], text[start..end])
-  if text[end..].starts_with("#") {
-    end += 1
-    dialed.add("#")
-    if before.ends_with("*") { (start, dialed) = (start - 1, "*{dialed}") }
-  } else if before.ends_with("(") and within.has(')') and not within.has('(') {
-    start -= 1
+// Moves a code's first star, or an area code's opening bracket, from the words before to the
+// number.
+fn as_phone(number: Digits) -> (Text, Phone) {
+  Digits { before, written, keys } = number
+  if keys.ends_with("#") and before.strip_suffix("*") is some(words) {
+    return (words, Phone { written: "*{written}", dialed: "*{keys}" })
   }
 
-  Phone { start, end, written: text[start..end], dialed }
+  if written.has(')') and not written.has('(') and before.strip_suffix("(") is some(words) {
+    return (words, Phone { written: "({written}", dialed: national(keys) })
+  }
+
+  (before, Phone { written, dialed: national(keys) })
 }

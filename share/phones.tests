@@ -17,7 +17,7 @@ test "a number is the same however it's written" {
   text: Text = "Ḓivhani ku-{written}."
   [phone] = find(text) else panic("there's one number")
   expect phone.dialed == "0115550123" and phone.is_callable()
-  expect phone.written == written and text[phone.start..phone.end] == written
+  expect phone.written == written
 }
 
 test "short numbers and codes are found" {
@@ -87,12 +87,16 @@ table Fragment | text: Str {
   wide         | "５"
 }
 
-// The page cuts a paragraph at these places to make its links.
-test "the numbers in any text are in order and don't overlap" (fragments: List<Fragment>) {
+// The page draws a paragraph from its pieces.
+test "the pieces of any text add up to it" (fragments: List<Fragment>) {
   text = fragments.map(fragment => fragment.text).join("")
-  var end = 0
-  for phone in find(text) {
-    expect end <= phone.start and text[phone.start..phone.end] == phone.written
-    end = phone.end
+  var whole = ""
+  for piece in pieces(text) {
+    match piece {
+      :words(words) => whole.add(words)
+      :phone(phone) => whole.add(phone.written)
+    }
   }
+
+  expect whole == text
 }

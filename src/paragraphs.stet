@@ -1,0 +1,190 @@
+// A paragraph, with every revision and translation that it has had. This decides which of them are
+// current. It knows nothing of the store, or of who is asking.
+import unicode
+import ../share/languages { Language }
+import ../share/phones
+
+pub type Wording = Text
+  where not unicode.trim(it).is_empty() and it.char_count() <= 2_000,
+    "Write something, in up to 2,000 characters."
+
+pub data Stamp { user_id: Text, at: Moment }
+
+// A revision or a translation, by its place in the paragraph's list. Those lists only grow, so a
+// screen that has been open for a day still names just the text that it shows.
+pub type Version = revision(Size) | translation(Size)
+
+pub data Revision { text: Wording, changes_meaning: Bool, saved: Stamp }
+
+pub data Translation {
+  language: Language,
+  text: Wording,
+  source: Version,  // What the translator was looking at.
+  revision: Size,   // The revision that it descends from, through any number of translations.
+  saved: Stamp,
+  withdrawn: Stamp? = none,
+}
+
+pub type Standing = current | outdated | withdrawn
+
+pub type Refusal = unknown_source | same_language | different_phones
+pub type PhonesChangeMeaning {}
+
+pub type Paragraph {
+  pub readonly language: Language,
+  pub readonly revisions: List<Revision>,
+  pub readonly translations: List<Translation> = [],
+}
+  claim @revisions.size > 0
+  claim every translation in @translations { translation.revision < @revisions.size }
+  claim every at in 0..@translations.size { follows_its_source(@translations, at) }
+
+// A translation descends from the same revision as its source, and is withdrawn if that is.
+fn follows_its_source(translations: [Translation], at: Int) -> Bool {
+  translation = translations[at]
+  match translation.source {
+    :revision(source) => translation.revision == source
+    :translation(source) => source < at
+      and translation.revision == translations[source].revision
+      and (translations[source].withdrawn is none or translation.withdrawn is not none)
+  }
+}
+
+pub fn Paragraph.new(language: Language, text: Wording, saved: Stamp) -> Paragraph {
+  Paragraph { language, revisions: [Revision { text, changes_meaning: true, saved }] }
+}
+
+// ## What's current
+
+pub fn Paragraph.latest(self) -> Size { @revisions.size - 1 }
+pub fn Paragraph.original(self) -> Str { @revisions[@latest()].text }
+
+pub fn Paragraph.meaning_changed_since(self, revision: Size) -> Bool {
+  any later in revision + 1..@revisions.size { @revisions[later].changes_meaning }
+}
+
+pub fn Paragraph.standing(self, translation: Translation) -> Standing {
+  if translation.withdrawn is not none { return :withdrawn }
+  if @meaning_changed_since(translation.revision) { :outdated } else { :current }
+}
+
+pub fn Paragraph.is_current(self, version: Version) -> Bool {
+  match version {
+    :revision(at) => at < @revisions.size and not @meaning_changed_since(at)
+    :translation(at) => at < @translations.size and @standing(@translations[at]) is :current
+  }
+}
+
+// Returns none if there's no such version.
+pub fn Paragraph.language_of(self, version: Version) -> Language? {
+  match version {
+    :revision(at) => if at < @revisions.size { @language } else { none }
+    :translation(at) => @translations.get(at)?.language
+  }
+}
+
+// Whether every current translation has the phone numbers that the original has now. This isn't a
+// claim on the type, since saved paragraphs have to load even if numbers come to be read otherwise.
+pub fn Paragraph.phones_agree(self) -> Bool {
+  @translations.all(it => @standing(it) is not :current or phones.are_same(it.text, @original()))
+}
+
+// ## Changes
+
+pub fn Paragraph.revise(edit self, revision: Revision) {
+  claim succeeds == (revision.changes_meaning or phones.are_same(old @original(), revision.text))
+  claim if fails { identical(self, old self) } else { @original() == revision.text }
+  claim @translations == old @translations
+
+  // A change of meaning outdates every translation, and a change of wording outdates none.
+  claim every translation in @translations {
+    if succeeds and revision.changes_meaning {
+      @standing(translation) is not :current
+    } else {
+      @standing(translation) == (old self).standing(translation)
+    }
+  }
+
+  claim if old @phones_agree() { @phones_agree() }
+
+  // Otherwise the translations would stay current, and send people to the old number.
+  if not revision.changes_meaning and not phones.are_same(@original(), revision.text) {
+    fail PhonesChangeMeaning {}
+  }
+
+  @revisions.push(revision)
+}
+
+// A translation of a version that's no longer current is kept, but is never current itself.
+pub fn Paragraph.translate(
+  edit self,
+  source: Version,
+  language: Language,
+  text: Wording,
+  saved: Stamp,
+) {
+  claim succeeds
+    == ((old self).language_of(source) is some(source_language)
+      and language != source_language
+      and language != @language
+      and phones.are_same(text, @original()))
+  claim if fails { identical(self, old self) }
+  claim if succeeds {
+    @is_current(:translation(old @translations.size)) == (old self).is_current(source)
+  }
+
+  claim if old @phones_agree() { @phones_agree() }
+
+  from_language = @language_of(source) else fail Refusal.unknown_source
+  if language == from_language or language == @language { fail Refusal.same_language }
+  if not phones.are_same(text, @original()) { fail Refusal.different_phones }
+
+  @translations.push(match source {
+    :revision(revision) => Translation { language, text, source, revision, saved }
+    :translation(at) => Translation { ..@translations[at], language, text, source, saved }
+  })
+}
+
+// Withdraws every translation into a language, and all that were made from those. The earlier ones
+// go too, since they probably have the same mistake, and would otherwise be shown in its place.
+pub fn Paragraph.withdraw(edit self, language: Language, stamp: Stamp) {
+  claim @revisions == old @revisions and @translations.size == old @translations.size
+  claim every at in 0..@translations.size {
+    @translations[at] == after_withdrawal(old @translations[at], @translations, language, stamp)
+  }
+
+  claim every translation in @translations {
+    if translation.language == language { @standing(translation) is :withdrawn }
+  }
+
+  claim if old @phones_agree() { @phones_agree() }
+
+  // A source comes before its translations, so one pass reaches every descendant.
+  var done = List<Translation>()
+  for at, translation in @translations {
+    invariant done.size == at
+    invariant every i in 0..at {
+      done[i] == after_withdrawal(@translations[i], done, language, stamp)
+    }
+
+    done.push(after_withdrawal(translation, done, language, stamp))
+  }
+
+  @translations = done
+}
+
+fn after_withdrawal(
+  translation: Translation,
+  sources: [Translation],
+  language: Language,
+  stamp: Stamp,
+) -> Translation {
+  has_withdrawn_source = translation.source is :translation(at)
+    and sources.get(at) is some(source)
+    and source.withdrawn is not none
+  if translation.withdrawn is none and (translation.language == language or has_withdrawn_source) {
+    Translation { ..translation, withdrawn: stamp }
+  } else {
+    translation
+  }
+}
