@@ -1,5 +1,7 @@
 // A paragraph, with every revision and translation that it has had. This decides which of them are
 // current. It knows nothing of the store, or of who is asking.
+part descent
+
 import unicode
 import ../share/languages { Language }
 import ../share/phones

@@ -1,0 +1,60 @@
+// Which version of a paragraph a reader gets.
+import ../share/languages { Language }
+import ./paragraphs { Paragraph, Version }
+
+// The version in the reader's highest-ranked language that has a current one, or else the original.
+pub fn best_version(paragraph: Paragraph, ranking: [Language]) -> Version {
+  claim paragraph.is_current(result)
+  claim every at in 0..ranking.size {
+    if has_current(paragraph, ranking[at])
+        and (every better in 0..at { not has_current(paragraph, ranking[better]) }) {
+      paragraph.language_of(result) == ranking[at]
+    }
+  }
+
+  claim if (every language in ranking { not has_current(paragraph, language) }) {
+    result is :revision(_)
+  }
+
+  claim if result is :revision(at) { at == paragraph.revisions.size - 1 }
+
+  for at, language in ranking {
+    invariant every better in 0..at { not has_current(paragraph, ranking[better]) }
+
+    if current_in(paragraph, language) is some(version) { return version }
+  }
+
+  :revision(paragraph.latest())
+}
+
+// The newest current version in a language.
+pub fn current_in(paragraph: Paragraph, language: Language) -> Version? {
+  claim (result is not none) == has_current(paragraph, language)
+  claim if result is some(version) {
+    paragraph.is_current(version) and paragraph.language_of(version) == language
+  }
+
+  if language == paragraph.language { return :revision(paragraph.latest()) }
+  at = try paragraph.translations.find_last_where(
+    it => it.language == language and paragraph.standing(it) is :current
+  )
+  :translation(at)
+}
+
+pub spec fn has_current(paragraph: Paragraph, language: Language) -> Bool {
+  language == paragraph.language or any translation in paragraph.translations {
+    translation.language == language and paragraph.standing(translation) is :current
+  }
+}
+
+pub type Status = original | current | outdated | withdrawn | missing
+
+// Whether a paragraph can be read in a language, and if not, what became of its last translation.
+pub fn status_in(paragraph: Paragraph, language: Language) -> Status {
+  claim (result is :original | :current) == has_current(paragraph, language)
+
+  if language == paragraph.language { return :original }
+  if current_in(paragraph, language) is not none { return :current }
+  last = paragraph.translations.last_where(it => it.language == language) else return :missing
+  if last.withdrawn is none { :outdated } else { :withdrawn }
+}
