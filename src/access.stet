@@ -1,10 +1,12 @@
 // Who may see and do what. Queries and mutations get their rows from these functions, and don't
 // test the user themselves.
+import calls
 import server/backend { User }
 import server/private_rows { Private }
 import ../share/languages { Ranking }
+import ./paragraphs { Paragraph }
 import ./roles { Role }
-import ./state { State }
+import ./state { Notice, State }
 
 // ## Roles
 
@@ -20,6 +22,74 @@ fn may(rank: Int, action: Action) -> Bool { rank >= lowest_role(action).rank() }
 
 // The page draws its links from this, so that it offers only what the server would allow.
 pub fn allowed(user: User) -> List<Action> { Action.all.filter(action => may(user.role, action)) }
+
+// A query passes `user.role` as the rank. A mutation passes `tx.role`, which is the one that the
+// store's rules are proved by.
+pub fn permit(rank: Int, action: Action) {
+  if not may(rank, action) { fail calls.forbidden(refusal(action)) }
+}
+
+table refusal(action: Action) -> Str {
+  :translate     => "Only translators and editors can do that. An admin can make you one."
+  :write_notices => "Only editors can do that. An admin can make you one."
+  :manage_people => "Only admins can do that."
+}
+
+// ## Notices
+
+fn may_see(rank: Int, found: Notice) -> Bool {
+  found.stage is :published or may(rank, :write_notices)
+}
+
+const no_such_notice = "That notice isn't on the board. It may have been taken down."
+
+pub fn notice(db: State, rank: Int, id: Str, action: Action) -> Notice {
+  permit(rank, action)
+  if db.notices.get(id) is some(found) and may_see(rank, found) { return found }
+  fail calls.not_found(no_such_notice)
+}
+
+pub fn paragraph(db: State, rank: Int, notice_id: Str, id: Str, action: Action) -> Paragraph {
+  _ = notice(db, rank, notice_id, action)
+  db.paragraphs.get((notice_id, id))
+    else fail calls.not_found("An editor has removed that paragraph.")
+}
+
+// A notice with its paragraphs and their ids, in order. The heading is the first.
+pub data WholeNotice { id: Text, notice: Notice, paragraphs: List<(Text, Paragraph)> }
+
+pub fn WholeNotice.heading(self) -> read Paragraph { @paragraphs[0].1 }
+
+pub fn whole_notice(db: State, rank: Int, id: Str, action: Action) -> WholeNotice {
+  with_paragraphs(db, id, notice(db, rank, id, action))
+}
+
+pub fn whole_notices(db: State, rank: Int, action: Action) -> List<WholeNotice> {
+  permit(rank, action)
+  visible_notices(db, rank)
+}
+
+// Urgent notices come first, and then the newest.
+fn visible_notices(db: State, rank: Int) -> List<WholeNotice> {
+  var found = List<WholeNotice>()
+  for row in db.notices.all().reversed() {
+    if may_see(rank, row.value()) { found.push(with_paragraphs(db, row.key(), row.value())) }
+  }
+
+  found.sort_by(it => (not it.notice.is_urgent, -it.notice.stage_began.ms()))
+  found
+}
+
+fn with_paragraphs(db: State, notice_id: Str, found: Notice) -> WholeNotice {
+  in_order = found.paragraph_ids().map(id => {
+    (
+      copy id,
+      db.paragraphs.get((notice_id, id)) else panic("a notice's paragraphs are saved with it"),
+    )
+  })
+
+  WholeNotice { id: notice_id, notice: found, paragraphs: in_order }
+}
 
 // ## Rankings
 // The languages that someone speaks say a lot about who they are, so those rows are private.

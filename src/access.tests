@@ -31,7 +31,11 @@ test "only an admin can tell what a member's email address is" with scenarios {
 }
 
 // Each lists what a role may use after `except`, so that a route that's added later is refused too.
-const above_editors = "/_calls/people/*"
+const for_readers =
+  "/_calls/session /_calls/sign_out /_calls/account/* /_calls/reset/* /_calls/readers/*"
+
+const above_translators: Text = "/_calls/* except {for_readers}"
+const above_editors: Text = "{above_translators} /_calls/desk/*"
 
 // This is called for each of two users, on one server. If the test can't make an export work, it
 // prints a line to add here, and a release waits for that.
@@ -40,11 +44,16 @@ fn set_up_users(name: Str) -> Customer {
   expect signed_out.post("/_calls/sign_out", "").status() == 204
   ((editor, _), (leaver, leaver_id)) =
     (invited("editor-{name}", :editor), invited("left-{name}", :editor))
+  (translator, _) = invited("translator-{name}", :translator)
   Customer {
     people: [user],
     staff: [copy admin, copy editor],
-    staff_only: ["/_calls/people/*"],
-    refused: [(signed_out, "/_calls/readers/rank"), (editor, above_editors)],
+    staff_only: ["/_calls/people/*", "/_calls/desk/*"],
+    refused: [
+      (signed_out, "/_calls/readers/rank"),
+      (translator, above_translators),
+      (editor, above_editors),
+    ],
     leavers: [(leaver, admin.new_call(Server.people.set_disabled(leaver_id, true)))],
   }
 }

@@ -7,7 +7,8 @@ spec fn Paragraph.descends_from(self, at: Int, ancestor: Version) -> Bool {
   decreases at
 
   source = @translations[at].source
-  source == ancestor or (source is :translation(parent) and parent < at and @descends_from(parent, ancestor))
+  source == ancestor
+    or (source is :translation(parent) and parent < at and @descends_from(parent, ancestor))
 }
 
 // Nothing is current that descends from a version that isn't, whenever it was saved.

@@ -1,8 +1,9 @@
 // A paragraph, with every revision and translation that it has had. This decides which of them are
-// current. It knows nothing of the store, or of who is asking.
+// current. It knows nothing of who is asking.
 part descent
 
 import unicode
+import server/store
 import ../share/languages { Language }
 import ../share/phones
 
@@ -40,6 +41,8 @@ pub type Paragraph {
   claim @revisions.size > 0
   claim every translation in @translations { translation.revision < @revisions.size }
   claim every at in 0..@translations.size { follows_its_source(@translations, at) }
+
+pub Paragraph is store.Row
 
 // A translation descends from the same revision as its source, and is withdrawn if that is.
 fn follows_its_source(translations: [Translation], at: Int) -> Bool {

@@ -5,6 +5,8 @@ import server/private_rows { Private }
 import server/saved_state
 import server/store
 import ../share/languages { Ranking }
+import ./history_rules
+import ./paragraphs { Paragraph }
 import ./roles { Role }
 
 // A form shows the message that follows each `where`.
@@ -13,10 +15,29 @@ pub type UserName = Text
 
 pub data Preference { ranking: Ranking }
 
+pub type Stage = draft | published | taken_down
+
+pub const max_paragraphs = 40
+
+// A heading is a paragraph too, so it's revised and translated in the same way.
+pub data Notice {
+  heading_id: Text,
+  body_ids: List<Text> = [],
+  stage: Stage = :draft,
+  stage_began: Moment,
+  is_urgent: Bool = false,
+}
+
+pub fn Notice.paragraph_ids(self) -> List<Text> { [copy @heading_id] + @body_ids }
+
 pub type State {
   // By user id. Show these to others, and not email addresses.
   pub names: store.Table<Text, UserName> = store.Table(),
   pub rankings: store.Table<Text, Private<Preference>> = store.Table(),  // by user id
+  pub notices: store.Table<Text, Notice> = store.Table(),                // by id
+
+  // By the notice's id and then the paragraph's.
+  pub paragraphs: store.Table<(Text, Text), Paragraph> = store.Table(),
 }
 
 pub State is store.Tables
@@ -43,7 +64,7 @@ pub State is saved_state.Stored {
   // nothing is saved. state.tests breaks each of them on purpose.
   fn rules(before: State, after: State, edit tx: saved_state.Tx) {
     // A new table won't compile until it's listed here. Give it a rule, or write `name: _`.
-    State { names, rankings } = after
+    State { names, rankings, notices, paragraphs } = after
 
     only_own_name = names.all_changes(before.names, (member_id, _, _) => member_id == tx.user_id)
     tx.guard_rule(
@@ -55,6 +76,45 @@ pub State is saved_state.Stored {
       reader_id == tx.user_id and (row is none or row?.owner == tx.user_id)
     })
 
-    tx.guard_rule("only you can rank your languages", only_own_ranking)
+    kept_only_own_ranking = tx.keeps_rule("only you can rank your languages", only_own_ranking)
+    proved require kept_only_own_ranking
+
+    is_editor = tx.role >= Role.editor.rank()
+    notices_unchanged = notices.all_changes(before.notices, (_, _, _) => false)
+    kept_notices =
+      tx.keeps_rule("only an editor can change a notice", is_editor or notices_unchanged)
+    proved require kept_notices
+
+    only_translates = paragraphs.all_changes(before.paragraphs, (key, was, now) => {
+      tx.role >= Role.translator.rank()
+        and notices.get(key.0)?.stage == :published
+        and was?.revisions == now?.revisions
+    })
+
+    kept_originals = tx.keeps_rule(
+      "only editors write, and translators only translate what's published",
+      is_editor or only_translates,
+    )
+    proved require kept_originals
+
+    keeps_history = paragraphs.all_changes(
+      before.paragraphs,
+      (_, was, now) => history_rules.keeps_history(was, now),
+    )
+    tx.guard_rule("a paragraph's history isn't rewritten", keeps_history)
+
+    is_signed = paragraphs.all_changes(
+      before.paragraphs,
+      (_, was, now) => history_rules.is_signed_by(tx.user_id, was, now),
+    )
+    tx.guard_rule("nobody writes in someone else's name", is_signed)
+
+    keeps_phones = paragraphs.all_changes(
+      before.paragraphs,
+      (_, was, now) => history_rules.keeps_phones(was, now),
+    )
+    kept_phones =
+      tx.keeps_rule("a current translation has the original's phone numbers", keeps_phones)
+    proved require kept_phones
   }
 }

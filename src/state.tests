@@ -1,9 +1,16 @@
 // These tests break each rule in `State.rules` on purpose. The mutations never do, so nothing else
 // would notice if a rule were weakened or removed.
+import ./paragraphs { new_meaning, stamp, translated }
 
-// Returns whether the rules let `user_id` make this edit.
+// Returns whether the rules let `user_id` make this edit. The notice "public" is published and
+// "draft" isn't, and each has a heading that has been translated.
 fn is_allowed(user_id: Str, role: Int = 0, make_edit: fn(edit State)) -> Bool {
-  before = State {}
+  var before = State {}
+  for (id, stage) in [("public", Stage.published), ("draft", Stage.draft)] {
+    before.notices.insert(id, Notice { heading_id: "1", stage, stage_began: Moment.epoch() })
+    before.paragraphs.insert((id, "1"), translated())
+  }
+
   var after = copy before, tx = saved_state.fake_tx(user_id, Moment.epoch(), role)
   make_edit(edit after)
   saved_state.run_rules(before, after, edit tx)
@@ -20,4 +27,36 @@ test "only you can rank your languages" {
   anns = Private("ann", Preference { ranking: [:zulu] })
   expect is_allowed("ann", db => db.rankings.put("ann", anns))
   expect not is_allowed("bo", Role.admin.rank(), db => db.rankings.put(each("ann", "bo"), anns))
+}
+
+test "only an editor can change a notice or its original" {
+  var revised = translated()
+  revised.revise(new_meaning("Call 116."))
+  for role in Role.all {
+    may = role is :editor | :admin
+    expect is_allowed("ann", role.rank(), db => db.notices.remove("public")) == may
+    expect is_allowed("ann", role.rank(), db => db.paragraphs.remove(("public", "1"))) == may
+    expect is_allowed("ann", role.rank(), db => db.paragraphs.put(("public", "1"), revised)) == may
+  }
+}
+
+test "a translator can translate a published notice, in their own name" {
+  var paragraph = translated()
+  paragraph.translate(:revision(0), :sotho, "Letsetsa 112.", stamp)
+  rank = Role.translator.rank()
+  expect is_allowed("ann", rank, db => db.paragraphs.put(("public", "1"), paragraph))
+  expect not is_allowed("ann", rank, db => db.paragraphs.put(("draft", "1"), paragraph))
+  expect not is_allowed("bo", rank, db => db.paragraphs.put(("public", "1"), paragraph))
+  expect not is_allowed("ann", db => db.paragraphs.put(("public", "1"), paragraph))
+}
+
+test "not even an admin can rewrite a paragraph's history" {
+  fresh = Paragraph(:english, "Call 112.", stamp)
+  expect not is_allowed("ann", Role.admin.rank(), db => db.paragraphs.put(("public", "1"), fresh))
+
+  var withdrawn = translated()
+  withdrawn.withdraw(:zulu, stamp)
+  expect history_rules.keeps_history(translated(), withdrawn)
+  expect not history_rules.keeps_history(withdrawn, translated())
+  expect not history_rules.keeps_history(fresh, Paragraph(:english, "Call 116.", stamp))
 }

@@ -1,0 +1,129 @@
+// The editors' desk, where notices are drafted, published and taken down.
+import calls { Seen }
+import fields
+import unicode
+import server/backend { Tx, User }
+import ../share/languages { Language }
+import ./access { WholeNotice }
+import ./choosing
+import ./paragraphs { Paragraph, Stamp, Wording }
+import ./state { max_paragraphs, Notice, State }
+
+pub type Stage = state.Stage
+
+pub data Summary {
+  key id: Text,
+  title: Text,
+  language: Language,
+  stage: Stage,
+  is_urgent: Bool,
+  complete_in: List<Language>,
+  held_back: Int,  // How many translations are outdated or withdrawn, and haven't been redone.
+}
+
+pub Summary is fields.Fields
+
+export query list(user: User, db: State) -> List<Summary> {
+  access.whole_notices(db, user.role, :write_notices).map(summarize)
+}
+
+fn summarize(whole: WholeNotice) -> Summary {
+  var complete_in = List<Language>(), held_back = 0
+  for language in Language.all {
+    statuses = whole.paragraphs.map(((_, paragraph)) => choosing.status_in(paragraph, language))
+    if statuses.all(status => status is :original | :current) { complete_in.push(language) }
+    held_back += statuses.count(status => status is :outdated | :withdrawn)
+  }
+
+  Summary {
+    id: whole.id,
+    title: whole.heading().original(),
+    language: whole.heading().language,
+    stage: whole.notice.stage,
+    is_urgent: whole.notice.is_urgent,
+    complete_in,
+    held_back,
+  }
+}
+
+// Starts a draft, with a paragraph for each line of `body`, and returns its id.
+export mutation create(
+  edit db: State,
+  edit tx: Tx,
+  language: Language,
+  heading: Wording,
+  body: Text,
+) -> Text {
+  access.permit(tx.role, :write_notices)
+  (id, stamp) = (tx.new_id(), Stamp { user_id: tx.user_id, at: tx.now })
+  var notice = Notice { heading_id: tx.new_id(), stage_began: tx.now }
+  db.paragraphs.insert((id, notice.heading_id), Paragraph(language, heading, stamp))
+  for text in split_into_paragraphs(body) {
+    paragraph_id = tx.new_id()
+    db.paragraphs.insert((id, paragraph_id), Paragraph(language, text, stamp))
+    notice.body_ids.push(paragraph_id)
+  }
+
+  db.notices.insert(id, notice)
+  id
+}
+
+fn split_into_paragraphs(body: Str) -> List<Wording> {
+  lines = body.lines().map(line => unicode.trim(line)).filter(line => not line.is_empty())
+  if lines.size > max_paragraphs {
+    fail calls.invalid("A notice can have up to {max_paragraphs} paragraphs.", field: "body")
+  }
+
+  lines.map(line => {
+    Wording.of(Text(line))
+      else fail calls.invalid("Keep each paragraph to 2,000 characters.", field: "body")
+  })
+}
+
+// What an editor goes by when they publish a notice, take it down or delete it.
+pub data Outline { id: Text, stage: Stage, stage_began: Moment, texts: List<Text> }
+
+fn Outline.new(whole: WholeNotice) -> Outline {
+  Outline {
+    id: whole.id,
+    stage: whole.notice.stage,
+    stage_began: whole.notice.stage_began,
+    texts: whole.paragraphs.map(((_, paragraph)) => Text(paragraph.original())),
+  }
+}
+
+export query outline(user: User, db: State, id: Text) -> Outline {
+  Outline(access.whole_notice(db, user.role, id, :write_notices))
+}
+
+// Refuses if another editor has changed the notice, so that nobody publishes what they haven't
+// read.
+fn as_seen(db: State, tx: Tx, seen: Seen<Outline>) -> Notice {
+  whole = access.whole_notice(db, tx.role, seen.value.id, :write_notices)
+  seen.check_unchanged(Outline(whole))
+  whole.notice
+}
+
+export mutation publish(edit db: State, edit tx: Tx, seen: Seen<Outline>) {
+  notice = as_seen(db, tx, seen)
+  db.notices.put(seen.value.id, Notice { ..notice, stage: :published, stage_began: tx.now })
+}
+
+export mutation take_down(edit db: State, edit tx: Tx, seen: Seen<Outline>) {
+  notice = as_seen(db, tx, seen)
+  db.notices.put(seen.value.id, Notice { ..notice, stage: :taken_down, stage_began: tx.now })
+}
+
+export mutation delete(edit db: State, edit tx: Tx, seen: Seen<Outline>) {
+  notice = as_seen(db, tx, seen)
+  if notice.stage is :published {
+    fail calls.invalid("Take the notice down before you delete it.")
+  }
+
+  for id in notice.paragraph_ids() { db.paragraphs.remove((seen.value.id, id)) }
+  db.notices.remove(seen.value.id)
+}
+
+export mutation set_urgent(edit db: State, edit tx: Tx, id: Text, is_urgent: Bool) {
+  db.notices.put(id, Notice { ..access.notice(db, tx.role, id, :write_notices), is_urgent })
+}

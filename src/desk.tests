@@ -1,0 +1,52 @@
+import server/scenarios { TestClient }
+import ./main { play }
+import ./people { invited }
+
+with scenarios
+
+pub fn new_editor(name: Str = "eve") -> TestClient { invited(name, :editor).0 }
+
+pub fn seen_now(editor: TestClient, id: Str) -> Seen<Outline> {
+  Seen.of(editor.send(Server.desk.outline(id)))
+}
+
+// Returns the notice's id.
+pub fn published(
+  editor: TestClient,
+  heading: Wording,
+  body: Str,
+  language: Language = :english,
+) -> Text {
+  id = editor.send(Server.desk.create(language, heading, body))
+  editor.send(Server.desk.publish(seen_now(editor, id)))
+  id
+}
+
+test "each line that isn't blank becomes a paragraph, within the limits" {
+  expect split_into_paragraphs(" One.\r\n\r\n\u{a0}\nTwo.\n") == ["One.", "Two."]
+  expect split_into_paragraphs("a\n".repeat(40)).size == 40
+  expect split_into_paragraphs("a\n".repeat(41)) fails e and e.message.contains("up to 40")
+  expect split_into_paragraphs("a".repeat(2_001)) fails e and e.message.contains("2,000")
+}
+
+test "a notice has to be taken down before it's deleted" {
+  play(() => {
+    eve = new_editor()
+    id = published(eve, "Floods", "Call 112.")
+    expect eve.send(Server.desk.delete(seen_now(eve, id))) fails e
+      and e.message.contains("Take the notice down")
+    eve.send(Server.desk.take_down(seen_now(eve, id)))
+    eve.send(Server.desk.delete(seen_now(eve, id)))
+    expect eve.send(Server.desk.list()).is_empty()
+  })
+}
+
+test "a translator can't draft, publish or even list notices" {
+  play(() => {
+    (eve, (tom, _)) = (new_editor(), invited("tom", :translator))
+    id = eve.send(Server.desk.create(:english, "Floods", ""))
+    expect tom.send(Server.desk.create(:zulu, "Izikhukhula", "")) fails e and e.kind is :forbidden
+    expect tom.send(Server.desk.publish(seen_now(eve, id))) fails e and e.kind is :forbidden
+    expect tom.send(Server.desk.list()) fails e and e.message.contains("Only editors")
+  })
+}
