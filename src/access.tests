@@ -35,7 +35,7 @@ const for_readers =
   "/_calls/session /_calls/sign_out /_calls/account/* /_calls/reset/* /_calls/readers/*"
 
 const above_translators: Text = "/_calls/* except {for_readers}"
-const above_editors: Text = "{above_translators} /_calls/desk/*"
+const above_editors: Text = "{above_translators} /_calls/desk/* /_calls/revising/*"
 
 // This is called for each of two users, on one server. If the test can't make an export work, it
 // prints a line to add here, and a release waits for that.
@@ -48,7 +48,7 @@ fn set_up_users(name: Str) -> Customer {
   Customer {
     people: [user],
     staff: [copy admin, copy editor],
-    staff_only: ["/_calls/people/*", "/_calls/desk/*"],
+    staff_only: ["/_calls/people/*", "/_calls/desk/*", "/_calls/revising/*"],
     refused: [
       (signed_out, "/_calls/readers/rank"),
       (translator, above_translators),

@@ -6,8 +6,8 @@ import server/backend { Tx, User }
 import ../share/languages { Language }
 import ./access { WholeNotice }
 import ./choosing
-import ./paragraphs { Paragraph, Stamp, Wording }
-import ./state { max_paragraphs, Notice, State }
+import ./paragraphs { Paragraph, Wording }
+import ./state { max_paragraphs, Notice, stamp_of, State }
 
 pub type Stage = state.Stage
 
@@ -55,7 +55,7 @@ export mutation create(
   body: Text,
 ) -> Text {
   access.permit(tx.role, :write_notices)
-  (id, stamp) = (tx.new_id(), Stamp { user_id: tx.user_id, at: tx.now })
+  (id, stamp) = (tx.new_id(), stamp_of(tx))
   var notice = Notice { heading_id: tx.new_id(), stage_began: tx.now }
   db.paragraphs.insert((id, notice.heading_id), Paragraph(language, heading, stamp))
   for text in split_into_paragraphs(body) {

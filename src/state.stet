@@ -6,7 +6,7 @@ import server/saved_state
 import server/store
 import ../share/languages { Ranking }
 import ./history_rules
-import ./paragraphs { Paragraph }
+import ./paragraphs { Paragraph, Stamp }
 import ./roles { Role }
 
 // A form shows the message that follows each `where`.
@@ -29,6 +29,8 @@ pub data Notice {
 }
 
 pub fn Notice.paragraph_ids(self) -> List<Text> { [copy @heading_id] + @body_ids }
+
+pub fn stamp_of(tx: saved_state.Tx) -> Stamp { Stamp { user_id: tx.user_id, at: tx.now } }
 
 pub type State {
   // By user id. Show these to others, and not email addresses.
