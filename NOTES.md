@@ -45,4 +45,4 @@
 ### Phone numbers
 - These count: any number of five digits or more, a three- or four-digit one that begins with 1, and a code such as \*120\*7867#. Amounts in rand and round quantities, such as 100 or 25000, don't.
 - Spaces, hyphens, brackets and repeats make no difference, and +27 is the same as a leading 0.
-- A number is a link to call only if it's a full number, a code, or a known emergency number.
+- A number is a link to call only if it's a full number or a known emergency number.

@@ -49,10 +49,10 @@ pub fn only_in(text: Str, other: Str) -> List<Phone> {
 
 pub fn listed(phones: [Phone]) -> Text { phones.map(phone => phone.written).join(", ") }
 
-// The rest might be street numbers or SMS lines, so they're checked but aren't made links.
+// The rest are checked but aren't made links. They might be street numbers or SMS lines, or else
+// they're codes, which a link isn't allowed to dial.
 pub fn Phone.is_callable(self) -> Bool {
   emergency_numbers.has(@dialed)
-    or @dialed.ends_with("#")
     or @dialed.starts_with("+")
     or (@dialed.starts_with("0") and @dialed.size == national_size)
 }

@@ -47,7 +47,7 @@ test "dates, times, money and quantities aren't phone numbers" {
 
 test "only a sure number is callable" {
   found = find("120 Main Road, SMS 31531, 116, *120*7867#")
-  expect found.map(phone => phone.is_callable()) == [false, false, true, true]
+  expect found.map(phone => phone.is_callable()) == [false, false, true, false]
 }
 
 test "order and repeats don't matter, but a number that's added, dropped or changed does" {

@@ -25,7 +25,28 @@
 
 .chips { display: flex; flex-wrap: wrap; align-items: center; gap: .375rem }
 
+.language-tag {
+  padding: .125rem .5rem;
+  border-radius: 1rem;
+  background: var(--language-tint);
+  color: var(--language-text);
+  font-size: .8125rem;
+  font-weight: 600;
+  white-space: nowrap;
+}
+
+.caption, .dateline {
+  display: flex;
+  flex-wrap: wrap;
+  align-items: center;
+  gap: .25rem .625rem;
+  color: var(--muted-foreground);
+  font-size: .8125rem;
+}
+
 /* The frame */
+body { background: light-dark(#faf7f1, var(--background)) }
+.back { display: inline-flex; align-items: center; gap: .375rem; width: fit-content; text-decoration: none }
 .shell > header .brand { font-family: var(--font-heading) }
 .account-link { display: flex; align-items: center; gap: .5rem; color: inherit; text-decoration: none }
 .with-aside { display: grid; gap: 2rem; grid-template-columns: minmax(0, 1fr); align-items: start }
@@ -35,6 +56,17 @@
 }
 
 /* Ranking languages */
+.language-panel { display: grid; gap: .625rem }
+
+@media (min-width: 56rem) {
+  .language-panel { order: 1 }
+  .language-panel :is(.unfold, .summary) { display: none }
+}
+
+@media (max-width: 55.99rem) {
+  .language-panel.folded > .stack, .language-panel:not(.folded) > .summary { display: none }
+}
+
 .ranking { counter-reset: rank }
 .ranked-language { display: flex; flex: 1; align-items: center; gap: .625rem; font-weight: 600 }
 .ranked-language > button { margin-inline-start: auto }
@@ -49,6 +81,35 @@
   background: var(--language-tint);
   color: var(--language-text);
   font-size: .8125rem;
+}
+
+/* Reading notices */
+.welcome h1 { font-size: clamp(1.75rem, 5vw, 2.5rem) }
+.notice-placeholder { height: 12rem }
+.urgent { border-top: 4px solid var(--destructive) }
+.phone { position: relative; font-weight: 700; white-space: nowrap }
+
+.notice-card { position: relative; display: grid; gap: .625rem; overflow-wrap: anywhere }
+.notice-card:hover { box-shadow: 0 2px 12px #0002 }
+.notice-card h2 { font-size: 1.375rem }
+.notice-card h2 a { color: inherit; text-decoration: none }
+.notice-card h2 a::after { content: ""; position: absolute; inset: 0 }
+.notice-card footer { display: flex; flex-wrap: wrap; justify-content: space-between; gap: .5rem; margin-top: .25rem }
+
+.beads { display: flex; flex-wrap: wrap; gap: 2px; margin-inline-end: .25rem }
+.beads i { width: .75rem; height: .75rem; border-radius: 50%; background: var(--language) }
+
+.notice { display: grid; gap: 1.5rem; padding: clamp(1rem, 4vw, 2.25rem) }
+.passage { display: grid; gap: .5rem; padding-inline-start: 1rem; border-inline-start: 4px solid var(--language) }
+.words { white-space: pre-line; overflow-wrap: anywhere }
+p.words { font-size: 1.125rem; line-height: 1.6 }
+h1.words { font-size: clamp(1.5rem, 4vw, 2rem); line-height: 1.2 }
+.original { color: var(--muted-foreground); white-space: pre-line; overflow-wrap: anywhere }
+.held-back { display: inline-flex; align-items: center; gap: .25rem }
+
+@media print {
+  .language-panel, .back, .notice > label { display: none }
+  .with-aside { display: block }
 }
 
 /* Signing in */

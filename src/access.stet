@@ -69,6 +69,18 @@ pub fn whole_notices(db: State, rank: Int, action: Action) -> List<WholeNotice> 
   visible_notices(db, rank)
 }
 
+pub fn published_notice(db: State, id: Str) -> WholeNotice {
+  claim if succeeds { result.notice.stage is :published }
+
+  if db.notices.get(id) is some(found) and found.stage is :published {
+    return with_paragraphs(db, id, found)
+  }
+
+  fail calls.not_found(no_such_notice)
+}
+
+pub fn published_notices(db: State) -> List<WholeNotice> { visible_notices(db, Role.reader.rank()) }
+
 // Urgent notices come first, and then the newest.
 fn visible_notices(db: State, rank: Int) -> List<WholeNotice> {
   var found = List<WholeNotice>()

@@ -12,6 +12,7 @@ test "each route keeps users apart" with scenarios {
   access_test.run(play, set_up_users, [
     :shared("/_calls/account/join"),
     :shared("/_calls/reset/*"),
+    :shared("/_calls/board/*"),
   ])
 }
 
@@ -31,8 +32,7 @@ test "only an admin can tell what a member's email address is" with scenarios {
 }
 
 // Each lists what a role may use after `except`, so that a route that's added later is refused too.
-const for_readers =
-  "/_calls/session /_calls/sign_out /_calls/account/* /_calls/reset/* /_calls/readers/*"
+const for_readers = "/_calls/session /_calls/sign_out /_calls/account/* /_calls/reset/* /_calls/readers/* /_calls/board/*"
 
 const above_translators: Text = "/_calls/* except {for_readers}"
 const above_editors: Text = "{above_translators} /_calls/desk/* /_calls/revising/*"

@@ -88,6 +88,15 @@ pub fn Paragraph.language_of(self, version: Version) -> Language? {
   }
 }
 
+pub fn Paragraph.text_of(self, version: Version) -> Str {
+  require @language_of(version) is not none
+
+  match version {
+    :revision(at) => @revisions[at].text
+    :translation(at) => @translations[at].text
+  }
+}
+
 // Whether every current translation has the phone numbers that the original has now. This isn't a
 // claim on the type, since saved paragraphs have to load even if numbers come to be read otherwise.
 pub fn Paragraph.phones_agree(self) -> Bool {

@@ -4,6 +4,7 @@ import storage
 import extra/sortable { Sortable }
 import ../../share/languages { Language, Ranking }
 import ../../src/readers
+import ./passages { LanguageTag }
 
 live on_device = storage.slot("ranking", List<Language>(), area: :device)
 
@@ -24,7 +25,25 @@ pub helper my_languages(on_account: Ranking?) {
   }
 }
 
-pub view LanguagePicker(mine: my_languages) {
+// On a phone this folds away once it has been filled in, so that the notices come first.
+pub view LanguagePanel(mine: my_languages) {
+  var is_open = mine.ranking.is_empty()
+
+  <aside class="card language-panel" class.folded={not @is_open}>
+    <header class="row">
+      <h2>"Your languages"</h2>
+      <button class="small end unfold" aria-expanded={@is_open} on.click={@is_open = not @is_open}>
+        if @is_open { "Done" } else { "Change" }
+      </button>
+    </header>
+    <p class="chips summary">
+      for language in mine.ranking key language { <LanguageTag language={language}/> }
+    </p>
+    <LanguagePicker mine={mine}/>
+  </aside>
+}
+
+view LanguagePicker(mine: my_languages) {
   live others = Language.all.filter(language => not mine.ranking.has(language))
 
   fn reorder(move: sortable.Move<Language>) {

@@ -57,6 +57,10 @@ view Masthead(viewer: account.Viewer?) {
 
 fn is_open(section: Str) -> Bool { (router.segments().first() else "notices") == section }
 
+pub view BackLink(children: view(), ...a) {
+  <a class="back" ...><Icon name={icons.arrow_left}/>children()</a>
+}
+
 // An input and its label. If what's typed is refused, Stet puts the reason after the label, inside
 // the div.
 pub view Field(label: Str, ...input) {<div><label>{label} <input .../></label></div>}
