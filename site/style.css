@@ -112,6 +112,11 @@ h1.words { font-size: clamp(1.5rem, 4vw, 2rem); line-height: 1.2 }
   .with-aside { display: block }
 }
 
+/* The editors' desk */
+.beads .hollow { background: none; box-shadow: inset 0 0 0 1px var(--input) }
+.new-notice { max-width: 46rem }
+.new-notice textarea { min-height: 12rem }
+
 /* Signing in */
 .sign-in { width: 100%; max-width: 24rem; margin-inline: auto }
 .signed-out { visibility: hidden }

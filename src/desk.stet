@@ -46,6 +46,12 @@ fn summarize(whole: WholeNotice) -> Summary {
   }
 }
 
+// The language to offer for a new notice, which is the editor's own best.
+export query usual_language(user: User, db: State) -> Language {
+  access.permit(user.role, :write_notices)
+  access.own_ranking(db, user).first() else :english
+}
+
 // Starts a draft, with a paragraph for each line of `body`, and returns its id.
 export mutation create(
   edit db: State,

@@ -1,3 +1,4 @@
+import test_tabs { css, open_tab }
 import server/scenarios { TestClient }
 import ./main { play }
 import ./people { invited }
@@ -48,5 +49,35 @@ test "a translator can't draft, publish or even list notices" {
     expect tom.send(Server.desk.create(:zulu, "Izikhukhula", "")) fails e and e.kind is :forbidden
     expect tom.send(Server.desk.publish(seen_now(eve, id))) fails e and e.kind is :forbidden
     expect tom.send(Server.desk.list()) fails e and e.message.contains("Only editors")
+  })
+}
+
+test "an editor takes a notice from a draft to the board, and away again" with test_tabs {
+  play(() => {
+    tab = new_editor().open_tab("/")
+    tab.click("Desk")
+    expect tab.is_visible("Nobody has written a notice yet.")
+    tab.click("New notice")
+    tab.type("The language that you're writing in", "Afrikaans")
+    tab.type("Heading", "Vloede")
+    tab.type("Text", "Bly tuis.\n\nBel 112.")
+    tab.click("Save draft")
+    expect tab.texts(css(".words")) == ["Vloede", "Bly tuis.", "Bel 112."]
+    tab.click("Pin to the top as urgent")
+    tab.click("Publish")
+    expect open_tab("/", browser: "phone").texts(css(".urgent .language-tag")) == ["Afrikaans"]
+
+    tab.click("Take down")
+    tab.click("Delete")
+    tab.click("Delete it")
+    expect tab.address() == "/desk" and tab.is_visible("Nobody has written a notice yet.")
+  })
+}
+
+test "a reader isn't offered the desk, and is told why it's closed" with test_tabs {
+  play(() => {
+    tab = invited("ann").0.open_tab(each("/desk", "/desk/new"))
+    expect tab.texts(css("nav a")) == ["Notices"]
+    expect tab.is_visible("Only editors can do that. An admin can make you one.")
   })
 }

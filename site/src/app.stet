@@ -5,6 +5,8 @@ import site
 import ./layout { Layout }
 import ./account_screen
 import ./board_screen
+import ./desk_screens
+import ./manuscript_screen
 import ./notice_screen
 import ./people_screen
 import ./reset_screens

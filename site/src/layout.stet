@@ -2,7 +2,9 @@
 import avatar { Avatar }
 import icons { Icon }
 import router
+import widgets/dialog
 import widgets/toasts
+import widgets/tooltips
 import ../../src/account
 import ./sign_in { SignInAgain }
 
@@ -20,7 +22,9 @@ pub view Layout(children: view()) {
   <div class="shell" class.signed-out={Server.session_ended}>
     <Masthead viewer={@viewer}/>
     <main class="flow">children()</main>
+    <dialog.ConfirmDialog/>
     <toasts.ToastList/>
+    <tooltips.Tooltips/>
   </div>
 
   // The last title wins, and the screen's may be private.
@@ -36,6 +40,11 @@ view Masthead(viewer: account.Viewer?) {
       <a href="/" aria-current={if is_open("notices") { "page" }}>
         <Icon name={icons.megaphone}/>"Notices"
       </a>
+      if @allowed.has(:write_notices) {
+        <a href="/desk" aria-current={if is_open("desk") { "page" }}>
+          <Icon name={icons.pen_line}/>"Desk"
+        </a>
+      }
       if @allowed.has(:manage_people) {
         <a href="/people" aria-current={if is_open("people") { "page" }}>
           <Icon name={icons.users}/>"People"
