@@ -34,7 +34,8 @@ test "only an admin can tell what a member's email address is" with scenarios {
 // Each lists what a role may use after `except`, so that a route that's added later is refused too.
 const for_readers = "/_calls/session /_calls/sign_out /_calls/account/* /_calls/reset/* /_calls/readers/* /_calls/board/*"
 
-const above_translators: Text = "/_calls/* except {for_readers}"
+const for_translators = "/_calls/translating/* /_calls/worksheets/*"
+const above_translators: Text = "/_calls/* except {for_readers} {for_translators}"
 const above_editors: Text = "{above_translators} /_calls/desk/* /_calls/revising/*"
 
 // This is called for each of two users, on one server. If the test can't make an export work, it
@@ -48,7 +49,10 @@ fn set_up_users(name: Str) -> Customer {
   Customer {
     people: [user],
     staff: [copy admin, copy editor],
-    staff_only: ["/_calls/people/*", "/_calls/desk/*", "/_calls/revising/*"],
+    staff_only: [
+      "/_calls/people/*", "/_calls/desk/*", "/_calls/revising/*", "/_calls/translating/*",
+      "/_calls/worksheets/*",
+    ],
     refused: [
       (signed_out, "/_calls/readers/rank"),
       (translator, above_translators),

@@ -10,6 +10,8 @@ import ./readers
 import ./reset
 import ./revising
 import ./state { database }
+import ./translating
+import ./worksheets
 
 // To keep one user from filling the server, add `calls_per_tenant` (`stet doc OVERLOAD`).
 pub fn config() -> http.Config {
@@ -27,6 +29,8 @@ pub fn add(edit router: backend.Router) {
   readers.add_routes(edit router)
   reset.add_routes(edit router)
   revising.add_routes(edit router)
+  translating.add_routes(edit router)
+  worksheets.add_routes(edit router)
   backend.add_sign_out(edit router, database)
   router.background(() => account_mail.send_codes(database))
   router.background(() => account_mail.send_links(database))

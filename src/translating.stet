@@ -1,0 +1,94 @@
+// Saving a translation, and withdrawing one that's wrong.
+import calls { CallError, Seen }
+import server/backend { Tx }
+import ../share/languages { Language }
+import ../share/phones
+import ./access
+import ./choosing
+import ./paragraphs { Paragraph, Refusal, Stamp, Standing, Version, Wording }
+import ./state { stamp_of, State }
+
+// What a translator's screen showed while they worked, however long ago that was.
+pub data Basis {
+  language: Language,
+  source: Version,
+  replaces: Version?,  // The translation that was current in `language`, if one was.
+}
+
+// Returns whether readers will get the translation, or else why it's held back.
+export mutation save(
+  edit db: State,
+  edit tx: Tx,
+  id: Text,
+  paragraph_id: Text,
+  basis: Basis,
+  text: Wording,
+  corrects_mistake: Bool = false,
+) -> Standing {
+  var paragraph = access.paragraph(db, tx.role, id, paragraph_id, :translate)
+  make_way(edit paragraph, basis, corrects_mistake, stamp_of(tx))
+  paragraph.translate(basis.source, basis.language, text, stamp_of(tx)) catch refusal {
+    fail explained(refusal, paragraph, basis, text)
+  }
+
+  standing = paragraph.standing(paragraph.translations[paragraph.translations.size - 1])
+  db.paragraphs.put((id, paragraph_id), paragraph)
+  standing
+}
+
+// Deals with the translation that readers have now, if there is one.
+fn make_way(edit paragraph: Paragraph, basis: Basis, corrects_mistake: Bool, stamp: Stamp) {
+  current = choosing.current_in(paragraph, basis.language) else return
+  was_source_current = paragraph.is_current(basis.source)
+  if current != basis.replaces {
+    if was_source_current { fail calls.invalid(unseen_translation) }
+  } else if corrects_mistake {
+    paragraph.withdraw(basis.language, stamp)
+    if was_source_current and not paragraph.is_current(basis.source) {
+      fail calls.invalid(source_shares_mistake)
+    }
+  }
+}
+
+const unseen_translation =
+  "Someone else has translated this since you began. Read theirs before you replace it."
+
+const source_shares_mistake = "The text that you're working from was made from the mistaken translation. Work from the original instead."
+
+fn explained(refusal: Refusal, paragraph: Paragraph, basis: Basis, text: Str) -> CallError {
+  match refusal {
+    :unknown_source => calls.invalid("This paragraph has no such version to translate from.")
+    :same_language => calls.invalid("That text is already in {basis.language.label}.")
+    :different_phones => calls.invalid(phone_mismatch(paragraph, basis.source, text), field: "text")
+  }
+}
+
+fn phone_mismatch(paragraph: Paragraph, source: Version, text: Str) -> Text {
+  original = paragraph.original()
+  (missing, extra) = (phones.only_in(original, text), phones.only_in(text, original))
+  var message = "The phone numbers have to match the original's."
+  if not phones.are_same(paragraph.text_of(source), original) {
+    message.add(" Those have changed since you began.")
+  }
+
+  if not missing.is_empty() { message.add(" Missing: {phones.listed(missing)}.") }
+  if not extra.is_empty() { message.add(" Not in the original: {phones.listed(extra)}.") }
+  message
+}
+
+export mutation withdraw(
+  edit db: State,
+  edit tx: Tx,
+  id: Text,
+  paragraph_id: Text,
+  language: Language,
+  seen: Seen<Version>,
+) {
+  var paragraph = access.paragraph(db, tx.role, id, paragraph_id, :translate)
+  some(:translation(current)) = choosing.current_in(paragraph, language)
+    else fail calls.invalid("There's no current {language.label} translation to withdraw.")
+
+  seen.check_unchanged(:translation(current))
+  paragraph.withdraw(language, stamp_of(tx))
+  db.paragraphs.put((id, paragraph_id), paragraph)
+}

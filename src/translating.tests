@@ -1,0 +1,169 @@
+import calls { ExportCall }
+import tasks
+import server/scenarios { TestClient, anonymous, kill, start }
+import ./account { joined }
+import ./board
+import ./desk { new_editor, published, seen_now }
+import ./main { play }
+import ./people { invited }
+import ./revising { revise_to }
+import ./worksheets
+
+with scenarios
+
+pub fn new_translator(name: Str = "tom") -> TestClient { invited(name, :translator).0 }
+
+// Reads the worksheet now, and returns the call that would save a translation from it.
+pub fn begin(
+  translator: TestClient,
+  id: Str,
+  number: Int,
+  languages: (Language, Language),
+  text: Wording,
+  corrects_mistake: Bool = false,
+) -> ExportCall<Standing> {
+  (from_language, language) = languages
+  job = copy translator.send(Server.worksheets.open(id, language)).jobs[number]
+  source = job.other_sources.first_where(it => it.language == from_language) else job.original
+  expect source.language == from_language
+  basis = Basis { language, source: source.version, replaces: job.current }
+  Server.translating.save(id, job.id, basis, text, corrects_mistake)
+}
+
+pub fn translate(
+  translator: TestClient,
+  id: Str,
+  number: Int,
+  languages: (Language, Language),
+  text: Wording,
+) {
+  expect translator.send(begin(translator, id, number, languages, text)) == :current
+}
+
+// A notice whose one paragraph has gone from English to isiZulu, and from that to isiXhosa.
+pub fn relayed(editor: TestClient, translator: TestClient) -> Text {
+  id = published(editor, "Floods", "Call 0800 555 012.")
+  translate(translator, id, 1, (:english, :zulu), "Shayela u-0800 555 012.")
+  translate(translator, id, 1, (:zulu, :xhosa), "Tsalela u-0800 555 012.")
+  id
+}
+
+// The first paragraph, as a reader of just this language gets it.
+pub fn read_in(id: Str, language: Language) -> Text {
+  copy anonymous().send(Server.board.notice(id, [language])).body[0].text
+}
+
+test "a change of meaning holds back a chain of translations, even after a crash" {
+  play(() => {
+    (eve, tom) = (new_editor(), new_translator())
+    id = relayed(eve, tom)
+    revise_to(eve, id, 1, "Phone 0800 555 012.", :wording)
+    expect read_in(id, :xhosa) == "Tsalela u-0800 555 012."
+
+    late = begin(tom, id, 1, (each(:english, :xhosa), :sotho), "Letsetsa 0800 555 012.")
+    revise_to(eve, id, 1, "Don't phone 0800 555 012.", :meaning)
+    kill()
+    start([])
+    expect tom.send(late) == :outdated
+    for language in Language.all { expect read_in(id, language) == "Don't phone 0800 555 012." }
+  })
+}
+
+test "a translation that races a change of meaning is held back whichever wins" {
+  play(() => {
+    simulate(only: [], () => {
+      (eve, tom) = (new_editor(), new_translator())
+      id = published(eve, "Floods", "Stay.")
+      saving = begin(tom, id, 1, (:english, :afrikaans), "Bly.")
+      _ = tasks.map_index(2, i => {
+        if i == 0 { revise_to(eve, id, 1, "Leave.", :meaning) } else { _ = tom.send(saving) }
+      })
+
+      expect read_in(id, :afrikaans) == "Leave."
+    })
+  })
+}
+
+test "of two translators who save at once, the second is told to read the first's" {
+  play(() => {
+    simulate(only: [], () => {
+      (id, team) =
+        (published(new_editor(), "Floods", ""), [new_translator(), new_translator("tia")])
+      saving = begin(team[0], id, 0, (:english, :afrikaans), "Vloede")
+      replies = tasks.map_index(2, i => team[i].post_call(saving))
+      expect replies.count(reply => reply.status() == 200) == 1
+      expect replies.count(reply => reply.contains("Read theirs before you replace it.")) == 1
+    })
+  })
+}
+
+test "a translation with other phone numbers is refused, and told which" {
+  play(() => {
+    (eve, tom) = (new_editor(), new_translator())
+    id = relayed(eve, tom)
+    expect tom.send(begin(tom, id, 1, (:zulu, :sotho), "Letsetsa 0800 555 021.")) fails e
+      and e.message.ends_with(
+        "original's. Missing: 0800 555 012. Not in the original: 0800 555 021."
+      )
+
+    late = begin(tom, id, 1, (:zulu, :sotho), "Letsetsa 0800 555 012.")
+    expect revise_to(eve, id, 1, "Call 112.", :wording) fails e and e.field == "change"
+    revise_to(eve, id, 1, "Call 112.", :meaning)
+    expect tom.send(late) fails e and e.message.contains("changed since you began. Missing: 112.")
+  })
+}
+
+test "rewording a translation spares what was made from it, and correcting it doesn't" {
+  play(() => {
+    tom = new_translator()
+    id = relayed(new_editor(), tom)
+    translate(tom, id, 1, (:english, :zulu), "Fonela u-0800 555 012.")
+    expect read_in(id, :xhosa) == "Tsalela u-0800 555 012."
+
+    corrected = "Sicela ushayele u-0800 555 012."
+    circular = begin(tom, id, 1, (:xhosa, :zulu), corrected, corrects_mistake: true)
+    expect tom.send(circular) fails e and e.message.contains("Work from the original")
+    expect read_in(id, :zulu) == "Fonela u-0800 555 012."
+
+    _ = tom.send(begin(tom, id, 1, (:english, :zulu), corrected, corrects_mistake: true))
+    expect read_in(id, :zulu) == corrected and read_in(id, :xhosa) == "Call 0800 555 012."
+  })
+}
+
+pub fn withdrawal(
+  translator: TestClient,
+  id: Str,
+  number: Int,
+  language: Language,
+) -> ExportCall<()> {
+  job = copy translator.send(Server.worksheets.open(id, language)).jobs[number]
+  Server.translating.withdraw(id, job.id, language, Seen.of(job.current else panic("it's current")))
+}
+
+test "a translation can be withdrawn, but not if it's newer than the one that was seen" {
+  play(() => {
+    tom = new_translator()
+    id = relayed(new_editor(), tom)
+    late = withdrawal(tom, id, 1, :zulu)
+    translate(tom, id, 1, (:english, :zulu), "Fonela u-0800 555 012.")
+    expect tom.send(late) fails e and e.code == "changed_elsewhere"
+    tom.send(withdrawal(tom, id, 1, :zulu))
+    for language in Language.all { expect read_in(id, language) == "Call 0800 555 012." }
+  })
+}
+
+test "a reader can't translate, and only an editor can once a notice is taken down" {
+  play(() => {
+    (eve, tom, ann) = (new_editor(), new_translator(), joined("ann"))
+    id = relayed(eve, tom)
+    saving = begin(tom, id, 0, (:english, :afrikaans), "Vloede")
+    expect anonymous().send(saving) fails e and e.kind is :signed_out
+    expect ann.send(saving) fails e and e.kind is :forbidden
+    expect ann.send(withdrawal(tom, id, 1, :zulu)) fails e and e.kind is :forbidden
+
+    eve.send(Server.desk.take_down(seen_now(eve, id)))
+    expect tom.send(saving) fails e and e.message.contains("may have been taken down")
+    expect tom.send(Server.worksheets.open(id, :zulu)) fails e and e.kind is :not_found
+    expect eve.send(saving) == :current
+  })
+}
