@@ -116,6 +116,16 @@ h1.words { font-size: clamp(1.5rem, 4vw, 2rem); line-height: 1.2 }
 .beads .hollow { background: none; box-shadow: inset 0 0 0 1px var(--input) }
 .new-notice { max-width: 46rem }
 .new-notice textarea { min-height: 12rem }
+.manuscript { display: grid; gap: .75rem }
+.paragraph { flex: 1; min-width: 0 }
+.heading p.words { font-family: var(--font-heading); font-size: 1.375rem; font-weight: 600; line-height: 1.3 }
+.statuses { flex: 1 1 12rem }
+
+.meaning-question { display: grid; gap: .5rem; grid-template-columns: repeat(auto-fit, minmax(14rem, 1fr)) }
+.meaning-question label { align-items: start; padding: .75rem; border: 1px solid var(--border); border-radius: var(--radius) }
+.meaning-question label:has(:checked) { border-color: var(--primary); background: var(--accent) }
+.meaning-question span { display: grid; gap: .125rem }
+.meaning-question .field-error { grid-column: 1 / -1 }
 
 /* Signing in */
 .sign-in { width: 100%; max-width: 24rem; margin-inline: auto }

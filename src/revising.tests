@@ -1,7 +1,9 @@
 import tasks
-import server/scenarios { TestClient }
+import test_tabs { css }
+import server/scenarios { TestClient, wait }
 import ./desk { new_editor, published, seen_now }
 import ./main { play }
+import ./translating { read_in, relayed, translate }
 
 with scenarios
 
@@ -67,5 +69,84 @@ test "of two editors who revise a paragraph at once, one is refused" {
       expect replies.count(reply => reply.status() == 200) == 1
       expect original(editors[0], id, 1).revision == 1
     })
+  })
+}
+
+// ## Through the page
+
+test "an editor has to say whether the meaning changes, and sees what follows" with test_tabs {
+  play(() => {
+    eve = new_editor()
+    id = relayed(eve, eve)
+    tab = eve.open_tab("/desk/{id}")
+    expect tab.texts(css(".statuses .badge")) == ["isiZulu", "isiXhosa"]
+    tab.click("Revise paragraph 1")
+    tab.type("Revised text", "Call 112.")
+    expect tab.is_visible("Translations must keep: 112")
+    expect tab.is_visible("Holds back 2 translations, and any being written.")
+    tab.click("Save revision")
+    expect original(eve, id, 1).revision == 0
+
+    tab.click("No, only the wording")
+    tab.click("Save revision")
+    expect tab.is_visible(phones_change_meaning)
+    tab.click("Yes, the meaning")
+    tab.click("Save revision")
+    expect tab.texts(css(".statuses .badge")) == ["isiZulu outdated", "isiXhosa outdated"]
+  })
+}
+
+test "the question is asked again if another editor has revised the paragraph" with test_tabs {
+  play(() => {
+    eve = new_editor()
+    id = published(eve, "Floods", "Stay.")
+    tab = eve.open_tab("/desk/{id}")
+    tab.click("Revise paragraph 1")
+    tab.type("Revised text", "Stay put.")
+    tab.click("No, only the wording")
+
+    revise_to(new_editor("ed"), id, 1, "Leave.", :meaning)
+    wait(2s)
+    expect tab.value("Revised text") == "Stay put." and not tab.is_checked("No, only the wording")
+    tab.click("Yes, the meaning")
+    tab.click("Save revision")
+    expect read_in(id, :english) == "Leave."
+    tab.click("Keep mine")
+    tab.click("Save revision")
+    expect read_in(id, :english) == "Stay put."
+  })
+}
+
+test "paragraphs are added once, moved and removed on the page" with test_tabs {
+  play(() => {
+    eve = new_editor()
+    id = published(eve, "Floods", "One.\nTwo.")
+    tab = eve.open_tab("/desk/{id}")
+    tab.type("New paragraph", "Three.")
+    tab.set_network(:lost_reply(1))
+    tab.click("Add paragraph")
+    wait(45s)
+    tab.click("Move Three.")
+    for key in ["arrowup", "enter"] { tab.press(key) }
+    tab.click("Remove paragraph 1")
+    tab.click("Remove it")
+    expect tab.texts(css(".words")) == ["Floods", "Three.", "Two."]
+    expect seen_now(eve, id).value.texts == ["Floods", "Three.", "Two."]
+  })
+}
+
+test "the desk counts each notice's complete languages, and what's held back" with test_tabs {
+  play(() => {
+    eve = new_editor()
+    id = relayed(eve, eve)
+    translate(eve, id, 0, (:english, :zulu), "Izikhukhula")
+    tab = eve.open_tab("/desk")
+    expect tab.texts(css(".coverage")) == ["2 of 11"]
+      and tab.texts(css(".held-back-count")) == ["0"]
+    expect tab.count(css(".hollow")) == 9 and tab.count(css(".hollow.in-zulu")) == 0
+    revise_to(eve, id, 1, "Call 112.", :meaning)
+    wait(2s)
+    expect tab.texts(css(".coverage")) == ["1 of 11"]
+      and tab.texts(css(".held-back-count")) == ["2"]
   })
 }

@@ -1,11 +1,15 @@
 // Where an editor works on one notice.
 import calls
 import router
+import extra/sortable { Sortable }
 import widgets/dialog
+import ../../share/languages { Language }
+import ../../share/ordering
 import ../../src/desk { Outline }
-import ../../src/revising
+import ../../src/revising { Manuscript, Original }
 import ./desk_screens { StageBadges }
 import ./layout { BackLink, Layout }
+import ./paragraph_editor { ParagraphCard }
 
 view ManuscriptScreen(id: Text) at "/desk/{id}" in Layout {
   live outline = await Server.desk.outline(id)
@@ -16,10 +20,67 @@ view ManuscriptScreen(id: Text) at "/desk/{id}" in Layout {
   <hgroup><h1>"Edit a notice"</h1><p>"The original is in {@manuscript.language.label}."</p></hgroup>
   <div class="with-aside">
     <div class="stack">
-      for at, text in @outline.texts key at { <p class="card words">{text}</p> }
+      <ParagraphCard
+        notice_id={id}
+        language={@manuscript.language}
+        paragraph={@manuscript.heading}
+        name="the heading"
+        is_heading={true}
+      />
+      <Body id={id} manuscript={@manuscript}/>
+      <NewParagraphForm id={id} language={@manuscript.language}/>
     </div>
     <Publishing outline={@outline} is_urgent={@manuscript.is_urgent}/>
   </div>
+}
+
+view Body(id: Text, manuscript: Manuscript) {
+  live moves =
+    Server.revising.move.pending.map(call => (copy call.args.paragraph_id, copy call.args.before))
+  live body = after_moves(manuscript.body, @moves)
+
+  <Sortable
+    class="manuscript"
+    items={@body}
+    id={paragraph => paragraph.id}
+    name={paragraph => paragraph.text.first_chars(40)}
+    label="Paragraphs"
+    by_handle_only={true}
+    on.move={Server.revising.move(id, value.id, value.before)}
+  >
+    view row(paragraph) {
+      number = (@body.find_where(it => it.id == paragraph.id) else 0) + 1
+      <ParagraphCard
+        notice_id={id}
+        language={manuscript.language}
+        paragraph={paragraph}
+        name="paragraph {number}"
+      />
+    }
+  </Sortable>
+}
+
+// A paragraph stays where it was dropped while that's being saved.
+fn after_moves(body: [Original], moves: [(Text, Text?)]) -> List<Original> {
+  var ids = body.map(paragraph => copy paragraph.id)
+  for (id, before) in moves {
+    if ordering.moved(ids, id, before) is some(order) { ids = order }
+  }
+
+  ids.filter_map(id => body.first_where(paragraph => paragraph.id == id))
+}
+
+view NewParagraphForm(id: Text, language: Language) {
+  <form
+    key={id}
+    on.submit={
+      await Server.revising.add(id, form)
+      form.reset()
+    }
+  >
+    <div><label>"New paragraph" <textarea name="text" lang={language.tag}></textarea></label></div>
+    <footer><button>"Add paragraph"</button></footer>
+  </form>
 }
 
 view Publishing(outline: Outline, is_urgent: Bool) {
