@@ -127,6 +127,13 @@ h1.words { font-size: clamp(1.5rem, 4vw, 2rem); line-height: 1.2 }
 .meaning-question span { display: grid; gap: .125rem }
 .meaning-question .field-error { grid-column: 1 / -1 }
 
+/* Translating */
+.gap { display: grid; padding-block: .25rem }
+.helps { display: inline-flex; align-items: center; gap: .625rem }
+.helps strong { min-width: 2ch }
+.bar { width: 6rem; height: .5rem; border-radius: 1rem; background: var(--muted); overflow: hidden }
+.bar i { display: block; height: 100%; background: var(--language) }
+
 /* Signing in */
 .sign-in { width: 100%; max-width: 24rem; margin-inline: auto }
 .signed-out { visibility: hidden }

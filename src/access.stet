@@ -3,7 +3,8 @@
 import calls
 import server/backend { User }
 import server/private_rows { Private }
-import ../share/languages { Ranking }
+import ../share/languages { Language, Ranking }
+import ./demand { Group }
 import ./paragraphs { Paragraph }
 import ./roles { Role }
 import ./state { Notice, State }
@@ -109,6 +110,21 @@ fn with_paragraphs(db: State, notice_id: Str, found: Notice) -> WholeNotice {
 pub fn own_ranking(db: State, user: User) -> Ranking {
   stored = db.rankings.get(user.id) else return []
   own(user, stored)?.ranking else []
+}
+
+// How many readers have each ranking. This is the only way to anyone else's, and it gives no ids.
+pub fn audience(db: State, user: User) -> List<Group> {
+  claim succeeds == (user.role >= Role.translator.rank())
+
+  permit(user.role, :translate)
+  var counts = Map<List<Language>, Int>()
+  for row in db.rankings.all() {
+    stored = row.value()
+    preference = stored.read(private_rows.read_as(stored.owner)) else panic("that's its owner")
+    if not preference.ranking.is_empty() { counts.get_or_insert(preference.ranking, 0) += 1 }
+  }
+
+  counts.map((ranking, readers) => Group { ranking, readers })
 }
 
 // Returns none if the row is someone else's.

@@ -4,6 +4,7 @@ import calls { CallError }
 import site
 import ./layout { Layout }
 import ./account_screen
+import ./backlog_screen
 import ./board_screen
 import ./desk_screens
 import ./manuscript_screen

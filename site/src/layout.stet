@@ -40,6 +40,11 @@ view Masthead(viewer: account.Viewer?) {
       <a href="/" aria-current={if is_open("notices") { "page" }}>
         <Icon name={icons.megaphone}/>"Notices"
       </a>
+      if @allowed.has(:translate) {
+        <a href="/translate" aria-current={if is_open("translate") { "page" }}>
+          <Icon name={icons.languages}/>"Translate"
+        </a>
+      }
       if @allowed.has(:write_notices) {
         <a href="/desk" aria-current={if is_open("desk") { "page" }}>
           <Icon name={icons.pen_line}/>"Desk"

@@ -1,0 +1,71 @@
+import test_tabs { css }
+import server/scenarios { TestClient, wait }
+import ./account { joined }
+import ./desk { new_editor, published }
+import ./main { play }
+import ./readers { reader }
+import ./revising { revise_to }
+import ./translating { new_translator, translate }
+
+with scenarios
+
+fn add_readers() {
+  _ = reader("ann", [:xhosa, :zulu])
+  _ = reader("bo", [:xhosa, :zulu])
+  _ = reader("cy", [:zulu, :english, :xhosa])
+  _ = reader("di", [:english, :zulu])
+  _ = reader("ed", [:zulu, :sotho])
+  _ = reader("flo", [:afrikaans, :english])
+  _ = joined("gus")
+}
+
+fn wanted(translator: TestClient) -> List<(Language, Int, Int)> {
+  gaps = translator.send(Server.backlog.list()).gaps
+  gaps.filter(gap => gap.helps > 0).map(gap => (gap.language, gap.helps, gap.stranded))
+}
+
+test "a translation helps those who rank it above all that they can read now" {
+  play(() => {
+    add_readers()
+    (eve, tom) = (new_editor(), new_translator())
+    _ = eve.send(Server.desk.create(:english, "Draft", ""))
+    id = published(eve, "Floods", "")
+    expect wanted(tom) == [(:zulu, 4, 3), (:xhosa, 2, 2), (:sotho, 1, 1), (:afrikaans, 1, 0)]
+    translate(tom, id, 0, (:english, :zulu), "Izikhukhula")
+    expect wanted(tom) == [(:xhosa, 2, 0), (:afrikaans, 1, 0)]
+
+    _ = published(eve, "Izikhukula", "", language: :xhosa)
+    expect wanted(tom) == [
+      (:zulu, 3, 2), (:english, 3, 2), (:xhosa, 2, 0), (:afrikaans, 1, 1), (:sotho, 1, 1),
+      (:afrikaans, 1, 0),
+    ]
+    expect joined("mal").send(Server.backlog.list()) fails e and e.kind is :forbidden
+  })
+}
+
+test "the list and its totals follow an edit, and narrow to a translator's languages"
+    with test_tabs {
+  play(() => {
+    add_readers()
+    (eve, tom) = (new_editor(), new_translator())
+    tom.send(Server.readers.rank([:english, :xhosa]))
+    tab = tom.open_tab("/translate")
+    expect tab.is_visible("Nothing is waiting to be translated.")
+
+    id = published(eve, "Floods", "")
+    translate(tom, id, 0, (:english, :zulu), "Izikhukhula")
+    revise_to(eve, id, 0, "Fires", :meaning)
+    wait(2s)
+    expect tab.texts(css(".stats dd")) == ["7", "10", "4", "1"]
+    expect tab.texts(css("td .language-tag"))[..4]
+      == ["isiZulu", "isiXhosa", "Sesotho", "Afrikaans"]
+    expect tab.texts(css("td .badge"))[..2] == ["Outdated", "Not started"]
+    expect tab.texts(css(".helps"))[..5] == ["4", "2", "1", "1", "0"]
+    expect tab.texts(css(".stranded"))[..4] == ["3", "2", "1", "0"]
+    expect tab.attribute(css(".helps.in-xhosa i"), "style")?.contains("50%") == true
+
+    tab.click("Only my languages")
+    expect tab.texts(css("td .language-tag")) == ["isiXhosa"]
+    expect tab.texts(css(".stats dd")) == ["7", "1", "1", "0"]
+  })
+}
