@@ -134,6 +134,27 @@ h1.words { font-size: clamp(1.5rem, 4vw, 2rem); line-height: 1.2 }
 .bar { width: 6rem; height: .5rem; border-radius: 1rem; background: var(--muted); overflow: hidden }
 .bar i { display: block; height: 100%; background: var(--language) }
 
+.job h2 { font-family: var(--font-sans); font-size: .875rem }
+.side-by-side { display: grid; gap: 1rem 2rem; grid-template-columns: minmax(0, 1fr); align-items: start }
+.side-by-side textarea { min-height: 7rem; font-size: 1.0625rem }
+.translated { white-space: pre-line; overflow-wrap: anywhere }
+.passage.stale { border-inline-start: 4px dotted var(--input); color: var(--muted-foreground) }
+.phone-checks:empty { display: none }
+.since { padding: .75rem; border-radius: var(--radius); background: var(--muted) }
+
+.interrupted {
+  display: grid;
+  gap: .625rem;
+  justify-items: start;
+  padding: 1rem;
+  border-radius: var(--radius);
+  background: light-dark(#fdf3d7, #3a2f12);
+}
+
+@media (min-width: 48rem) {
+  .side-by-side { grid-template-columns: repeat(2, minmax(0, 1fr)) }
+}
+
 /* Signing in */
 .sign-in { width: 100%; max-width: 24rem; margin-inline: auto }
 .signed-out { visibility: hidden }

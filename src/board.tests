@@ -2,7 +2,9 @@ import test_tabs { css, open_tab }
 import server/scenarios { anonymous, becomes_true, wait }
 import ./desk { new_editor, published, seen_now }
 import ./main { play }
+import ./readers { reader }
 import ./revising { revise_to }
+import ./translating { translate }
 
 with scenarios
 
@@ -51,5 +53,40 @@ test "an open notice follows its revisions, and goes when it's taken down" with 
     expect becomes_true(5s, () => tab.has_text(css("main"), "It may have been taken down."))
     expect not tab.is_visible("Leave.")
     expect anonymous().send(Server.board.notice(id, [])) fails e and e.kind is :not_found
+  })
+}
+
+test "each paragraph is in the reader's best current language, and says which" with test_tabs {
+  play(() => {
+    eve = new_editor()
+    id = published(eve, "Floods", "Stay.\nCall 112.\nBoil water.")
+    translate(eve, id, 0, (:english, :zulu), "Izikhukhula")
+    translate(eve, id, 1, (:english, :afrikaans), "Bly.")
+    translate(eve, id, 1, (:afrikaans, :zulu), "Hlala.")
+    translate(eve, id, 2, (:english, :afrikaans), "Bel 112.")
+    translate(eve, id, 3, (:english, :xhosa), "Bilisa amanzi.")
+
+    tab = reader("ann", [:zulu, :afrikaans]).open_tab("/")
+    expect tab.texts(css(".notice-card .language-tag")) == ["isiZulu", "Afrikaans", "English"]
+    expect tab.count(css(".beads .in-zulu")) == 2
+    tab.click("Izikhukhula")
+    expect tab.texts(css(".words")) == ["Izikhukhula", "Hlala.", "Bel 112.", "Boil water."]
+    expect tab.texts(css(".passage .language-tag"))
+      == ["isiZulu", "isiZulu", "Afrikaans", "English"]
+    expect tab.texts(css(".words[lang=af]")) == ["Bel 112."] and tab.count(css(".held-back")) == 0
+    tab.click("Show the English original too")
+    expect tab.texts(css(".original")) == ["Floods", "Stay.", "Call 112."]
+
+    revise_to(eve, id, 1, "Leave.", :meaning)
+    wait(2s)
+    expect tab.texts(css(".words"))[1] == "Leave."
+    expect tab.texts(css(".held-back")) == ["The isiZulu is waiting to be updated."]
+    translate(eve, id, 1, (:english, :zulu), "Hamba.")
+    wait(2s)
+    expect tab.texts(css(".words"))[1] == "Hamba." and tab.count(css(".held-back")) == 0
+
+    visitor = open_tab("/notices/{id}", browser: "phone")
+    visitor.click("Add isiXhosa")
+    expect visitor.texts(css(".words")) == ["Floods", "Leave.", "Call 112.", "Bilisa amanzi."]
   })
 }

@@ -5,8 +5,10 @@ import ../share/languages { Language }
 import ../share/phones
 import ./access
 import ./choosing
-import ./paragraphs { Paragraph, Refusal, Stamp, Standing, Version, Wording }
+import ./paragraphs { Paragraph, Refusal, Stamp, Standing, Version }
 import ./state { stamp_of, State }
+
+pub type Wording = paragraphs.Wording
 
 // What a translator's screen showed while they worked, however long ago that was.
 pub data Basis {
@@ -82,7 +84,7 @@ export mutation withdraw(
   id: Text,
   paragraph_id: Text,
   language: Language,
-  seen: Seen<Version>,
+  seen: Seen<Version?>,
 ) {
   var paragraph = access.paragraph(db, tx.role, id, paragraph_id, :translate)
   some(:translation(current)) = choosing.current_in(paragraph, language)

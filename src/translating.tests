@@ -137,7 +137,7 @@ pub fn withdrawal(
   language: Language,
 ) -> ExportCall<()> {
   job = copy translator.send(Server.worksheets.open(id, language)).jobs[number]
-  Server.translating.withdraw(id, job.id, language, Seen.of(job.current else panic("it's current")))
+  Server.translating.withdraw(id, job.id, language, Seen.of(job.current))
 }
 
 test "a translation can be withdrawn, but not if it's newer than the one that was seen" {

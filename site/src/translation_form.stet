@@ -1,0 +1,150 @@
+// The form in which one paragraph is translated.
+import calls
+import icons { Icon }
+import page
+import widgets/tabs
+import widgets/toasts
+import ../../share/languages { Language }
+import ../../share/phones
+import ../../src/translating { Basis }
+import ../../src/worksheets { Job, Source }
+import ./team_parts { Changes }
+
+// `on.publish` is called if what's saved goes to readers, and isn't held back.
+pub view TranslationForm(id: Text, language: Language, job: Job, on.publish, on.close) {
+  // `job` follows other people's changes, but what's typed here doesn't. So the form keeps the job
+  // as it was, and saves against that, until the translator says that they've caught up.
+  var began = copy job
+  var text = job.existing?.text else ""
+
+  // A touched-up translation still owes its words to the same source, so that's the default.
+  var source_language = job.existing?.source_language else job.original.language
+  live source = source_in(@began, @source_language)
+
+  action save(corrects_mistake: Bool = false) {
+    skip if running
+
+    basis = Basis { language, source: @source.version, replaces: @began.current }
+    wording = translating.Wording.of(@text)
+      else fail calls.invalid("Write the translation, in up to 2,000 characters.", field: "text")
+    standing = await Server.translating.save(id, job.id, basis, wording, corrects_mistake)
+    if standing is :current {
+      toasts.show("Saved in {language.label}.", kind: :success)
+      await on.publish()
+    } else {
+      toasts.show(
+        "Saved, but held back, since the text that you worked from is {standing.name}.",
+        kind: :warning,
+        duration: 0s,
+      )
+    }
+
+    await on.close()
+  }
+
+  if interruption(@began, job, @source) is some(reason) {
+    <Interrupted reason={reason} began={@began} job={job} on.catch_up={@began = job}/>
+  }
+  <div class="side-by-side">
+    <SourcePane job={@began} source={@source} on.choose={@source_language = value}/>
+
+    // After a reload the page puts typing back only if the key is the same, so words that were
+    // typed for an old text can't reappear beside a new one.
+    <form key="{@began.meaning} {@source.text}" on.submit={save(form)}>
+      <div>
+        <label>
+          "Your {language.label}"
+          <textarea name="text" lang={language.tag} value={edit @text} autofocus></textarea>
+        </label>
+      </div>
+      <PhoneChecklist original={job.original.text} text={@text}/>
+      if @began.current is not none {
+        <label>
+          <input type="checkbox" name="corrects_mistake"/>
+          "The old one was wrong, so withdraw what was translated from it"
+        </label>
+      }
+      <footer>
+        <button class="primary">"Save translation"</button>
+        <button type="button" on.click={on.close()}>"Cancel"</button>
+      </footer>
+    </form>
+  </div>
+}
+
+fn source_in(job: Job, language: Language) -> Source {
+  job.other_sources.first_where(source => source.language == language) else job.original
+}
+
+view SourcePane(job: Job, source: Source, on.choose: Language) {
+  live languages = [job.original.language] + job.other_sources.map(it => it.language)
+  var id = page.uuid()
+
+  <div class="stack source">
+    <tabs.Tabs
+      id="source-{@id}"
+      aria-label="Translate from"
+      items={@languages}
+      selected={source.language}
+      on.select={on.choose(value)}
+    >
+      view label(language) { "From {language.label}" }
+    </tabs.Tabs>
+    <tabs.Panel id="source-{@id}">
+      <p class="words" lang={source.language.tag}>{source.text}</p>
+    </tabs.Panel>
+    if job.existing is some(existing) and existing.original_then != job.original.text {
+      <div class="since">
+        <small class="muted">"How the original has changed since it was last translated"</small>
+        <Changes before={existing.original_then} after={job.original.text}/>
+      </div>
+    }
+  </div>
+}
+
+// Shows as they type what the server will check when they save.
+view PhoneChecklist(original: Str, text: Str) {
+  live missing = phones.only_in(original, text)
+
+  <div class="chips phone-checks">
+    for at, phone in phones.find(original) key at {
+      if @missing.has(phone) {
+        <span class="badge warning"><Icon name={icons.phone}/>"Needs {phone.written}"</span>
+      } else {
+        <span class="badge success"><Icon name={icons.check}/>"Has {phone.written}"</span>
+      }
+    }
+    for at, phone in phones.only_in(text, original) key at {
+      <span class="badge danger">
+        <Icon name={icons.x}/>"{phone.written} isn't in the original"
+      </span>
+    }
+  </div>
+}
+
+// ## What others have done meanwhile
+
+table Interruption | message: Str {
+  new_meaning      | "An editor has changed the meaning since you began. If you save without the new text, yours will be held back."
+  new_translation  | "Someone else has translated this since you began."
+  changed_source   | "The text that you're working from has been reworded or withdrawn."
+}
+
+fn interruption(began: Job, now: Job, source: Source) -> Interruption? {
+  if now.meaning != began.meaning { return :new_meaning }
+  if now.current is not none and now.current != began.current { return :new_translation }
+  if source_in(now, source.language) != source { :changed_source } else { none }
+}
+
+view Interrupted(reason: Interruption, began: Job, job: Job, on.catch_up) {
+  <div class="interrupted" role="alert">
+    <strong>{reason.message}</strong>
+    if job.original.text != began.original.text {
+      <Changes before={began.original.text} after={job.original.text}/>
+    }
+    if job.current is not none and job.current != began.current and job.existing is some(theirs) {
+      <p>"{theirs.author} wrote: {theirs.text}"</p>
+    }
+    <button class="small" on.click={on.catch_up()}>"Carry on from the latest"</button>
+  </div>
+}

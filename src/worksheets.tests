@@ -1,0 +1,140 @@
+// A translator's screen, and what readers get from it.
+import test_tabs { BrowserTab, css }
+import server/scenarios { wait }
+import ./desk { new_editor, published }
+import ./main { play }
+import ./readers { reader }
+import ./revising { revise_to }
+import ./translating { new_translator, read_in, relayed, translate, withdrawal }
+
+with scenarios, test_tabs
+
+fn statuses(tab: BrowserTab) -> List<Text> { tab.texts(css(".job header .badge")) }
+
+test "a translator goes from the list through a notice, and is warned of phone numbers" {
+  play(() => {
+    _ = reader("ann", [:afrikaans])
+    id = published(new_editor(), "Floods", "Call 112 or 10111.")
+    tab = new_translator().open_tab("/translate")
+    tab.click(css("tr:has(.in-afrikaans) a", text: "Floods"))
+    tab.click("Save translation")
+    expect tab.has_text(css("form"), "in up to 2,000 characters.")
+    tab.type("Your Afrikaans", "Vloede")
+    tab.click("Save translation")
+    expect tab.is_visible("1 of 2 current in Afrikaans")
+
+    tab.type("Your Afrikaans", "Bel 112 of 10112.")
+    expect tab.texts(css(".phone-checks .badge"))
+      == ["Has 112", "Needs 10111", "10112 isn't in the original"]
+    tab.click("Save translation")
+    expect tab.has_text(css("form"), "Missing: 10111. Not in the original: 10112.")
+    tab.type("Your Afrikaans", "Bel 112 of 10111.")
+    tab.set_network(:lost_reply(1))
+    tab.click("Save translation")
+    wait(45s)
+    expect statuses(tab) == ["Current", "Current"] and tab.count(css("form")) == 0
+    expect read_in(id, :afrikaans) == "Bel 112 of 10111."
+  })
+}
+
+test "a translation from another is withdrawn with it, even after it's touched up" {
+  play(() => {
+    tom = new_translator()
+    id = relayed(new_editor(), tom)
+    tab = tom.open_tab("/translate/{id}/swati")
+    tab.click("Translate Paragraph 1")
+    expect tab.texts(css("[role=tab]")) == ["From English", "From isiZulu", "From isiXhosa"]
+    tab.click("From isiZulu")
+    expect tab.texts(css(".source .words")) == ["Shayela u-0800 555 012."]
+    tab.type("Your siSwati", "Shayela ku 0800 555 012.")
+    tab.click("Save translation")
+    tab.click("Edit Paragraph 1")
+    tab.type("Your siSwati", "Shayela ku-0800 555 012.")
+    tab.click("Save translation")
+    expect tab.has_text(css(".passage"), "By tom, from isiZulu")
+
+    tab.type("Translate into", "isiZulu")
+    if each(true, false) {
+      tab.click("Withdraw Paragraph 1")
+      tab.click("Withdraw it")
+      expect statuses(tab) == ["Not started", "Withdrawn"]
+    } else {
+      tab.click("Edit Paragraph 1")
+      tab.click("The old one was wrong, so withdraw what was translated from it")
+      tab.click("Save translation")
+      expect statuses(tab) == ["Not started", "Current"]
+    }
+
+    expect read_in(id, :swati) == "Call 0800 555 012."
+  })
+}
+
+test "what's typed for an old meaning is held back, though the screen has heard of the new" {
+  play(() => {
+    eve = new_editor()
+    id = published(eve, "Floods", "Stay.")
+    tab = new_translator().open_tab("/translate/{id}/afrikaans")
+    tab.click("Translate Paragraph 1")
+    tab.type("Your Afrikaans", "Bly.")
+    revise_to(eve, id, 1, "Leave.", :meaning)
+    wait(2s)
+    expect tab.has_text(css(".interrupted"), "An editor has changed the meaning")
+    expect tab.texts(css(".source .words")) == ["Stay."]
+    tab.click("Save translation")
+    expect tab.has_text(css("body"), "Saved, but held back") and statuses(tab)[1] == "Outdated"
+    expect read_in(id, :afrikaans) == "Leave."
+
+    tab.click("Update Paragraph 1")
+    expect tab.value("Your Afrikaans") == "Bly." and tab.has_text(css(".since"), "Leave")
+  })
+}
+
+test "a translator who catches up keeps their typing, and saves for the new meaning" {
+  play(() => {
+    eve = new_editor()
+    id = published(eve, "Floods", "Stay.")
+    tab = new_translator().open_tab("/translate/{id}/afrikaans")
+    tab.click("Translate Paragraph 1")
+    tab.type("Your Afrikaans", "Bly.")
+    revise_to(eve, id, 1, "Stay home.", :meaning)
+    translate(eve, id, 1, (:english, :afrikaans), "Bly by die huis.")
+    wait(2s)
+    expect tab.is_visible("eve wrote: Bly by die huis.")
+    tab.click("Carry on from the latest")
+    expect tab.value("Your Afrikaans") == "Bly."
+      and tab.texts(css(".source .words")) == ["Stay home."]
+    tab.type("Your Afrikaans", "Bly tuis.")
+    tab.click("Save translation")
+    expect read_in(id, :afrikaans) == "Bly tuis."
+  })
+}
+
+test "a reload puts typing back only if the meaning is the same" {
+  play(() => {
+    (eve, changes) = (new_editor(), each(false, true))
+    id = published(eve, "Floods", "Stay.")
+    paragraph_id = copy eve.send(Server.worksheets.open(id, :afrikaans)).jobs[1].id
+    tab = new_translator().open_tab("/translate/{id}/afrikaans?start={paragraph_id}")
+    tab.type("Your Afrikaans", "Bly.")
+    if changes { revise_to(eve, id, 1, "Leave.", :meaning) }
+    wait(2s)
+    tab.reload()
+    expect tab.value("Your Afrikaans") == if changes { "" } else { "Bly." }
+  })
+}
+
+test "a translator is told when their source is withdrawn, and what they save is held back" {
+  play(() => {
+    eve = new_editor()
+    id = relayed(eve, eve)
+    tab = new_translator().open_tab("/translate/{id}/swati")
+    tab.click("Translate Paragraph 1")
+    tab.click("From isiXhosa")
+    tab.type("Your siSwati", "Shayela ku-0800 555 012.")
+    eve.send(withdrawal(eve, id, 1, :zulu))
+    wait(2s)
+    expect tab.has_text(css(".interrupted"), "reworded or withdrawn")
+    tab.click("Save translation")
+    expect statuses(tab)[1] == "Withdrawn" and read_in(id, :swati) == "Call 0800 555 012."
+  })
+}
