@@ -1,12 +1,11 @@
 // The form in which one paragraph is translated.
-import calls
 import icons { Icon }
 import page
 import widgets/tabs
 import widgets/toasts
 import ../../share/languages { Language }
 import ../../share/phones
-import ../../src/translating { Basis }
+import ../../src/translating { Basis, Wording }
 import ../../src/worksheets { Job, Source }
 import ./team_parts { Changes }
 
@@ -15,19 +14,17 @@ pub view TranslationForm(id: Text, language: Language, job: Job, on.publish, on.
   // `job` follows other people's changes, but what's typed here doesn't. So the form keeps the job
   // as it was, and saves against that, until the translator says that they've caught up.
   var began = copy job
-  var text = job.existing?.text else ""
+  var typed = job.existing?.text else ""
 
   // A touched-up translation still owes its words to the same source, so that's the default.
   var source_language = job.existing?.source_language else job.original.language
   live source = source_in(@began, @source_language)
 
-  action save(corrects_mistake: Bool = false) {
+  action save(text: Wording, corrects_mistake: Bool = false) {
     skip if running
 
     basis = Basis { language, source: @source.version, replaces: @began.current }
-    wording = translating.Wording.of(@text)
-      else fail calls.invalid("Write the translation, in up to 2,000 characters.", field: "text")
-    standing = await Server.translating.save(id, job.id, basis, wording, corrects_mistake)
+    standing = await Server.translating.save(id, job.id, basis, text, corrects_mistake)
     if standing is :current {
       toasts.show("Saved in {language.label}.", kind: :success)
       await on.publish()
@@ -54,16 +51,14 @@ pub view TranslationForm(id: Text, language: Language, job: Job, on.publish, on.
       <div>
         <label>
           "Your {language.label}"
-          <textarea name="text" lang={language.tag} value={edit @text} autofocus></textarea>
+          <textarea name="text" lang={language.tag} value={edit @typed} autofocus></textarea>
         </label>
       </div>
-      <PhoneChecklist original={job.original.text} text={@text}/>
-      if @began.current is not none {
-        <label>
-          <input type="checkbox" name="corrects_mistake"/>
-          "The old one was wrong, so withdraw what was translated from it"
-        </label>
-      }
+      <PhoneChecklist original={job.original.text} text={@typed}/>
+      <label hidden={@began.current is none}>
+        <input type="checkbox" name="corrects_mistake"/>
+        "The old one was wrong, so withdraw what was translated from it"
+      </label>
       <footer>
         <button class="primary">"Save translation"</button>
         <button type="button" on.click={on.close()}>"Cancel"</button>

@@ -60,7 +60,7 @@ view WorksheetScreen(
             />
           }
         </header>
-        if @open_ids.has(job.id) {
+        if job.status is not :original and @open_ids.has(job.id) {
           <TranslationForm
             key={job.id}
             id={id}
