@@ -2,7 +2,11 @@
 
 @palette { color: #0b6b4f; gray: warm }
 
-:root { --font-size: 1rem; --font-heading: Georgia, "Noto Serif", "DejaVu Serif", serif }
+:root {
+  --font-size: 1rem;
+  --font-heading: Georgia, "Noto Serif", "DejaVu Serif", serif;
+  --background: light-dark(#faf7f1, #12110f);
+}
 
 /* Each language has a color, which always comes with its name. */
 .in-zulu { --hue: 155 }
@@ -22,6 +26,9 @@
   --language-text: light-dark(oklch(.4 .1 var(--hue)), oklch(.86 .09 var(--hue)));
   --language-tint: light-dark(oklch(.95 .035 var(--hue)), oklch(.29 .045 var(--hue)));
 }
+
+/* These cards space their parts with gaps, in place of an article's margins. */
+:is(.notice-card, .notice, .job, .language-panel) :is(header, h1, h2, p) { margin-block: 0 }
 
 .chips { display: flex; flex-wrap: wrap; align-items: center; gap: .375rem }
 
@@ -45,11 +52,18 @@
 }
 
 /* The frame */
-body { background: light-dark(#faf7f1, var(--background)) }
+.shell > header {
+  border-bottom: 4px solid;
+  border-image: repeating-linear-gradient(
+    115deg,
+    #0b6b4f 0 18px, #f2b632 0 36px, #c8402f 0 54px, #27509b 0 72px, #222 0 90px
+  ) 4;
+}
+
 .back { display: inline-flex; align-items: center; gap: .375rem; width: fit-content; text-decoration: none }
 .shell > header .brand { font-family: var(--font-heading) }
 .account-link { display: flex; align-items: center; gap: .5rem; color: inherit; text-decoration: none }
-.with-aside { display: grid; gap: 2rem; grid-template-columns: minmax(0, 1fr); align-items: start }
+.with-aside { display: grid; gap: 1rem; grid-template-columns: minmax(0, 1fr); align-items: start }
 
 @media (min-width: 56rem) {
   .with-aside { grid-template-columns: minmax(0, 1fr) 20rem; gap: 2.5rem }
@@ -84,6 +98,7 @@ body { background: light-dark(#faf7f1, var(--background)) }
 }
 
 /* Reading notices */
+.welcome { padding-bottom: .75rem }
 .welcome h1 { font-size: clamp(1.75rem, 5vw, 2.5rem) }
 .notice-placeholder { height: 12rem }
 .urgent { border-top: 4px solid var(--destructive) }
@@ -91,7 +106,7 @@ body { background: light-dark(#faf7f1, var(--background)) }
 
 .notice-card { position: relative; display: grid; gap: .625rem; overflow-wrap: anywhere }
 .notice-card:hover { box-shadow: 0 2px 12px #0002 }
-.notice-card h2 { font-size: 1.375rem }
+.notice-card h2 { font-family: var(--font-heading); font-size: 1.3125rem; line-height: 1.3 }
 .notice-card h2 a { color: inherit; text-decoration: none }
 .notice-card h2 a::after { content: ""; position: absolute; inset: 0 }
 .notice-card footer { display: flex; flex-wrap: wrap; justify-content: space-between; gap: .5rem; margin-top: .25rem }
@@ -117,6 +132,9 @@ h1.words { font-size: clamp(1.5rem, 4vw, 2rem); line-height: 1.2 }
 .new-notice { max-width: 46rem }
 .new-notice textarea { min-height: 12rem }
 .manuscript { display: grid; gap: .75rem }
+.manuscript > li { border-radius: .75rem }
+.manuscript .paragraph { border: 0; box-shadow: none; background: none; padding: 1rem .5rem }
+.publishing > :is(button, .button) { width: 100% }
 .paragraph { flex: 1; min-width: 0 }
 .heading p.words { font-family: var(--font-heading); font-size: 1.375rem; font-weight: 600; line-height: 1.3 }
 .statuses { flex: 1 1 12rem }
@@ -134,7 +152,7 @@ h1.words { font-size: clamp(1.5rem, 4vw, 2rem); line-height: 1.2 }
 .bar { width: 6rem; height: .5rem; border-radius: 1rem; background: var(--muted); overflow: hidden }
 .bar i { display: block; height: 100%; background: var(--language) }
 
-.job h2 { font-family: var(--font-sans); font-size: .875rem }
+.job h2 { flex: none; margin: 0; font-family: var(--font-sans); font-size: .875rem }
 .side-by-side { display: grid; gap: 1rem 2rem; grid-template-columns: minmax(0, 1fr); align-items: start }
 .side-by-side textarea { min-height: 7rem; font-size: 1.0625rem }
 .translated { white-space: pre-line; overflow-wrap: anywhere }

@@ -10,11 +10,12 @@ import ./roles { Role }
 import ./state { database, Preference, State }
 
 pub type UserName = state.UserName
+pub type Action = access.Action
 
 pub fn name_of(db: State, user_id: Str) -> Text { db.names.get(user_id) else "" }
 
 // Who is looking at the page.
-pub data Viewer { name: Text, role: Role, allowed: List<access.Action> }
+pub data Viewer { name: Text, role: Role, allowed: List<Action> }
 
 // A visitor gets none.
 export query viewer(user: User?, db: State) -> Viewer? by anyone {

@@ -50,6 +50,7 @@ test "the list and its totals follow an edit, and narrow to a translator's langu
     (eve, tom) = (new_editor(), new_translator())
     tom.send(Server.readers.rank([:english, :xhosa]))
     tab = tom.open_tab("/translate")
+    expect tab.texts(css("header nav a")) == ["Notices", "Translate"]
     expect tab.is_visible("Nothing is waiting to be translated.")
 
     id = published(eve, "Floods", "")

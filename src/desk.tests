@@ -77,7 +77,7 @@ test "an editor takes a notice from a draft to the board, and away again" with t
 test "a reader isn't offered the desk, and is told why it's closed" with test_tabs {
   play(() => {
     tab = invited("ann").0.open_tab(each("/desk", "/desk/new"))
-    expect tab.texts(css("nav a")) == ["Notices"]
+    expect tab.count(css("nav a")) == 0
     expect tab.is_visible("Only editors can do that. An admin can make you one.")
   })
 }

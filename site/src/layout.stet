@@ -36,26 +36,9 @@ view Masthead(viewer: account.Viewer?) {
 
   <header>
     <a class="brand" href="/"><Icon name={icons.messages_square}/>"Notices in Your Language"</a>
-    <nav>
-      <a href="/" aria-current={if is_open("notices") { "page" }}>
-        <Icon name={icons.megaphone}/>"Notices"
-      </a>
-      if @allowed.has(:translate) {
-        <a href="/translate" aria-current={if is_open("translate") { "page" }}>
-          <Icon name={icons.languages}/>"Translate"
-        </a>
-      }
-      if @allowed.has(:write_notices) {
-        <a href="/desk" aria-current={if is_open("desk") { "page" }}>
-          <Icon name={icons.pen_line}/>"Desk"
-        </a>
-      }
-      if @allowed.has(:manage_people) {
-        <a href="/people" aria-current={if is_open("people") { "page" }}>
-          <Icon name={icons.users}/>"People"
-        </a>
-      }
-    </nav>
+
+    // A reader has only the board, and on a phone a bar for that would just cover it.
+    if not @allowed.is_empty() { <TeamNav allowed={@allowed}/> }
     <div class="row end">
       if viewer is some(member) {
         <a class="account-link" href="/account" aria-label="Your account, {member.name}">
@@ -67,6 +50,29 @@ view Masthead(viewer: account.Viewer?) {
       }
     </div>
   </header>
+}
+
+view TeamNav(allowed: List<account.Action>) {
+  <nav>
+    <a href="/" aria-current={if is_open("notices") { "page" }}>
+      <Icon name={icons.megaphone}/>"Notices"
+    </a>
+    if allowed.has(:translate) {
+      <a href="/translate" aria-current={if is_open("translate") { "page" }}>
+        <Icon name={icons.languages}/>"Translate"
+      </a>
+    }
+    if allowed.has(:write_notices) {
+      <a href="/desk" aria-current={if is_open("desk") { "page" }}>
+        <Icon name={icons.pen_line}/>"Desk"
+      </a>
+    }
+    if allowed.has(:manage_people) {
+      <a href="/people" aria-current={if is_open("people") { "page" }}>
+        <Icon name={icons.users}/>"People"
+      </a>
+    }
+  </nav>
 }
 
 fn is_open(section: Str) -> Bool { (router.segments().first() else "notices") == section }

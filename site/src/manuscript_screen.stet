@@ -102,7 +102,7 @@ view Publishing(outline: Outline, is_urgent: Bool) {
     }
   }
 
-  <aside class="card stack">
+  <aside class="card stack publishing">
     <StageBadges stage={outline.stage} is_urgent={@shown_urgent}/>
     <label>
       <input
