@@ -123,7 +123,7 @@ h1.words { font-size: clamp(1.5rem, 4vw, 2rem); line-height: 1.2 }
 .held-back { display: inline-flex; align-items: center; gap: .25rem }
 
 @media print {
-  .language-panel, .back, .notice > label { display: none }
+  .language-panel, .notice-links, .notice > label { display: none }
   .with-aside { display: block }
 }
 
@@ -172,6 +172,12 @@ h1.words { font-size: clamp(1.5rem, 4vw, 2rem); line-height: 1.2 }
 @media (min-width: 48rem) {
   .side-by-side { grid-template-columns: repeat(2, minmax(0, 1fr)) }
 }
+
+/* A paragraph's history */
+.history { width: 56rem }
+.history > .side-by-side { margin-top: 1rem }
+.family-tree { max-height: 50vh }
+.family-tree .badge { margin-inline-start: .5rem }
 
 /* Signing in */
 .sign-in { width: 100%; max-width: 24rem; margin-inline: auto }

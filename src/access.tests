@@ -34,7 +34,9 @@ test "only an admin can tell what a member's email address is" with scenarios {
 // Each lists what a role may use after `except`, so that a route that's added later is refused too.
 const for_readers = "/_calls/session /_calls/sign_out /_calls/account/* /_calls/reset/* /_calls/readers/* /_calls/board/*"
 
-const for_translators = "/_calls/backlog/* /_calls/translating/* /_calls/worksheets/*"
+const for_translators =
+  "/_calls/backlog/* /_calls/history/* /_calls/translating/* /_calls/worksheets/*"
+
 const above_translators: Text = "/_calls/* except {for_readers} {for_translators}"
 const above_editors: Text = "{above_translators} /_calls/desk/* /_calls/revising/*"
 
@@ -51,7 +53,7 @@ fn set_up_users(name: Str) -> Customer {
     staff: [copy admin, copy editor],
     staff_only: [
       "/_calls/people/*", "/_calls/desk/*", "/_calls/revising/*", "/_calls/translating/*",
-      "/_calls/worksheets/*", "/_calls/backlog/*",
+      "/_calls/worksheets/*", "/_calls/backlog/*", "/_calls/history/*",
     ],
     refused: [
       (signed_out, "/_calls/readers/rank"),

@@ -6,6 +6,7 @@ import ./account_mail
 import ./backlog
 import ./board
 import ./desk
+import ./history
 import ./people
 import ./readers
 import ./reset
@@ -27,6 +28,7 @@ pub fn add(edit router: backend.Router) {
   backlog.add_routes(edit router)
   board.add_routes(edit router)
   desk.add_routes(edit router)
+  history.add_routes(edit router)
   people.add_routes(edit router)
   readers.add_routes(edit router)
   reset.add_routes(edit router)

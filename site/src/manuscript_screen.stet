@@ -10,6 +10,7 @@ import ../../src/revising { Manuscript, Original }
 import ./desk_screens { StageBadges }
 import ./layout { BackLink, Layout }
 import ./paragraph_editor { ParagraphCard }
+import ./worksheet_screen { TranslateLink }
 
 view ManuscriptScreen(id: Text) at "/desk/{id}" in Layout {
   live outline = await Server.desk.outline(id)
@@ -17,7 +18,12 @@ view ManuscriptScreen(id: Text) at "/desk/{id}" in Layout {
 
   <title>"Edit: {@manuscript.heading.text}"</title>
   <BackLink href="/desk">"Editors' desk"</BackLink>
-  <hgroup><h1>"Edit a notice"</h1><p>"The original is in {@manuscript.language.label}."</p></hgroup>
+  <header>
+    <hgroup>
+      <h1>"Edit a notice"</h1><p>"The original is in {@manuscript.language.label}."</p>
+    </hgroup>
+    <TranslateLink id={id} original={@manuscript.language}/>
+  </header>
   <div class="with-aside">
     <div class="stack">
       <ParagraphCard

@@ -2,19 +2,31 @@
 import calls
 import icons { Icon }
 import ../../share/languages { Language }
+import ../../src/account
 import ../../src/board { Assembled, Passage }
 import ../../src/readers
 import ./language_picker { LanguagePanel, my_languages }
 import ./layout { BackLink, Layout }
 import ./passages { CallableText, Dateline, LanguageTag }
+import ./worksheet_screen { TranslateLink }
 
 view NoticeScreen(id: Text) at "/notices/{id}" in Layout {
+  live viewer = await Server.account.viewer()
+  live allowed = @viewer?.allowed else []
   live saved_ranking = await Server.readers.my_ranking()
   live mine = my_languages(@saved_ranking)
   live latest = Server.board.notice(id, @mine.ranking)
   live assembled = calls.keep_previous(@latest)
 
-  <BackLink href="/">"All notices"</BackLink>
+  <div class="row notice-links">
+    <BackLink href="/">"All notices"</BackLink>
+    <div class="chips end">
+      if @allowed.has(:translate) and @assembled.value is some(notice) {
+        <TranslateLink id={id} original={notice.language}/>
+      }
+      if @allowed.has(:write_notices) { <a class="button" href="/desk/{id}">"Edit"</a> }
+    </div>
+  </div>
   <div class="with-aside">
     <LanguagePanel mine={@mine}/>
     if @latest.failure is some(error) {

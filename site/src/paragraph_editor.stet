@@ -6,6 +6,7 @@ import widgets/dialog
 import ../../share/languages { Language }
 import ../../share/phones
 import ../../src/revising { Original }
+import ./history_dialog { HistoryButton }
 import ./team_parts { Changes, StatusBadge }
 
 pub view ParagraphCard(
@@ -49,6 +50,7 @@ pub view ParagraphCard(
           <button class="small" aria-label="Revise {name}" on.click={@is_revising = true}>
             "Revise"
           </button>
+          <HistoryButton id={notice_id} paragraph_id={paragraph.id} name={name}/>
           if not is_heading {
             <button
               class="ghost icon small"

@@ -6,9 +6,11 @@ import widgets/relative_time { RelativeTime }
 import ../../share/languages { Language }
 import ../../src/translating
 import ../../src/worksheets { Job }
+import ./history_dialog { HistoryButton }
 import ./layout { BackLink, Layout }
 import ./team_parts { StatusBadge }
 import ./translation_form { TranslationForm }
+import ../../src/readers
 
 // `start` is the id of a paragraph whose form is open to begin with.
 view WorksheetScreen(
@@ -77,6 +79,16 @@ view WorksheetScreen(
   </div>
 }
 
+// Leads to the worksheet for the viewer's best language, other than the original's.
+pub view TranslateLink(id: Text, original: Language) {
+  live ranking = Server.readers.my_ranking()
+  live candidates = (if @ranking is some(some(ranked)) { ranked } else { [] }) + Language.all
+
+  if @candidates.first_where(it => it != original) is some(language) {
+    <a class="button" href="/translate/{id}/{language.name}">"Translate this notice"</a>
+  }
+}
+
 view JobButtons(id: Text, language: Language, job: Job, name: Str, on.open) {
   live decision = calls.deciding_on(job.current)
   live verb = match job.status {
@@ -107,6 +119,7 @@ view JobButtons(id: Text, language: Language, job: Job, name: Str, on.open) {
       </button>
     }
     <button class="small" aria-label="{@verb} {name}" on.click={on.open()}>{@verb}</button>
+    <HistoryButton id={id} paragraph_id={job.id} name={name}/>
   </div>
 }
 
