@@ -33,7 +33,7 @@
 - A notice's original language is fixed when it's created. It has up to 40 paragraphs, of up to 2,000 characters each.
 - The board lists urgent notices first, and then the most recently published.
 - A published notice has to be taken down before it can be deleted. Taking it down keeps its translations.
-- Changing the meaning back doesn't revive old translations. A translator can check one and save it again.
+- Changing the meaning back doesn't revive old translations. A translator can save one again unchanged, once they've confirmed that it's still right.
 - An editor who called a change "only wording" by mistake can save the same text again as a change of meaning.
 
 ### Translations

@@ -86,6 +86,10 @@ test "what's typed for an old meaning is held back, though the screen has heard 
 
     tab.click("Update Paragraph 1")
     expect tab.value("Your Afrikaans") == "Bly." and tab.has_text(css(".since"), "Leave")
+    tab.click("Save translation")
+    expect tab.is_visible("Is this still right?") and read_in(id, :afrikaans) == "Leave."
+    tab.click("Yes, it's right")
+    expect read_in(id, :afrikaans) == "Bly."
   })
 }
 

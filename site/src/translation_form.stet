@@ -1,6 +1,7 @@
 // The form in which one paragraph is translated.
 import icons { Icon }
 import page
+import widgets/dialog
 import widgets/tabs
 import widgets/toasts
 import ../../share/languages { Language }
@@ -22,6 +23,18 @@ pub view TranslationForm(id: Text, language: Language, job: Job, on.publish, on.
 
   action save(text: Wording, corrects_mistake: Bool = false) {
     skip if running
+
+    // The form begins with the held-back text, so one careless press would put that on the board.
+    if job.current is none and job.existing?.text == text {
+      detail = "It was held back, and you haven't changed it."
+      if not await dialog.confirm(
+        "Is this still right?",
+        detail: detail,
+        accept: "Yes, it's right",
+      ) {
+        return
+      }
+    }
 
     basis = Basis { language, source: @source.version, replaces: @began.current }
     standing = await Server.translating.save(id, job.id, basis, text, corrects_mistake)
