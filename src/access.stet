@@ -51,6 +51,14 @@ pub fn notice(db: State, rank: Int, id: Str, action: Action) -> Notice {
 }
 
 pub fn paragraph(db: State, rank: Int, notice_id: Str, id: Str, action: Action) -> Paragraph {
+  claim if succeeds {
+    db.paragraphs.row((notice_id, id)) is some(row) and identical(row, result)
+  }
+
+  claim if succeeds {
+    rank >= Role.editor.rank() or db.notices.row(notice_id)?.stage == :published
+  }
+
   _ = notice(db, rank, notice_id, action)
   db.paragraphs.get((notice_id, id))
     else fail calls.not_found("An editor has removed that paragraph.")

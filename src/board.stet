@@ -1,6 +1,7 @@
 // The published notices, assembled for a reader. The ranking comes from the page, since a visitor's
 // is on their device.
 import ../share/languages { Language, Ranking }
+import ../share/phones
 import ./access { WholeNotice }
 import ./choosing
 import ./paragraphs { Paragraph }
@@ -56,6 +57,12 @@ fn assemble(whole: WholeNotice, ranking: Ranking) -> Assembled {
 
 fn passage_for(id: Str, paragraph: Paragraph, ranking: Ranking) -> Passage {
   claim is_current_text(paragraph, result.language, result.text)
+  claim choosing.is_best_language(paragraph, ranking, result.language)
+
+  // Nobody is sent to a wrong number. `State.rules` keeps `phones_agree` true of what's saved.
+  claim if paragraph.phones_agree() {
+    result.text == paragraph.original() or phones.are_same(result.text, paragraph.original())
+  }
 
   version = choosing.best_version(paragraph, ranking)
   language = paragraph.language_of(version) else panic("the best version exists")

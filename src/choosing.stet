@@ -5,17 +5,7 @@ import ./paragraphs { Paragraph, Version }
 // The version in the reader's highest-ranked language that has a current one, or else the original.
 pub fn best_version(paragraph: Paragraph, ranking: [Language]) -> Version {
   claim paragraph.is_current(result)
-  claim every at in 0..ranking.size {
-    if has_current(paragraph, ranking[at])
-        and (every better in 0..at { not has_current(paragraph, ranking[better]) }) {
-      paragraph.language_of(result) == ranking[at]
-    }
-  }
-
-  claim if (every language in ranking { not has_current(paragraph, language) }) {
-    result is :revision(_)
-  }
-
+  claim paragraph.language_of(result) is some(best) and is_best_language(paragraph, ranking, best)
   claim if result is :revision(at) { at == paragraph.revisions.size - 1 }
 
   for at, language in ranking {
@@ -25,6 +15,14 @@ pub fn best_version(paragraph: Paragraph, ranking: [Language]) -> Version {
   }
 
   :revision(paragraph.latest())
+}
+
+pub spec fn is_best_language(
+  paragraph: Paragraph,
+  ranking: [Language],
+  language: Language,
+) -> Bool {
+  language == (ranking.first_where(it => has_current(paragraph, it)) else paragraph.language)
 }
 
 // The newest current version in a language.

@@ -6,6 +6,7 @@ import server/backend { Tx, User }
 import ../share/languages { Language }
 import ./access { WholeNotice }
 import ./choosing
+import ./history_rules { keeps_phones }
 import ./paragraphs { Paragraph, Wording }
 import ./state { max_paragraphs, Notice, stamp_of, State }
 
@@ -65,6 +66,10 @@ export mutation create(
   var notice = Notice { heading_id: tx.new_id(), stage_began: tx.now }
   db.paragraphs.insert((id, notice.heading_id), Paragraph(language, heading, stamp))
   for text in split_into_paragraphs(body) {
+    invariant every key: (Text, Text) {
+      keeps_phones((old db).paragraphs.row(key), db.paragraphs.row(key))
+    }
+
     paragraph_id = tx.new_id()
     db.paragraphs.insert((id, paragraph_id), Paragraph(language, text, stamp))
     notice.body_ids.push(paragraph_id)

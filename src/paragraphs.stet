@@ -40,22 +40,25 @@ pub type Paragraph {
 }
   claim @revisions.size > 0
   claim every translation in @translations { translation.revision < @revisions.size }
-  claim every at in 0..@translations.size { follows_its_source(@translations, at) }
+  claim every at in 0..@translations.size {
+    follows_its_source(@translations[at], @translations[..at])
+  }
 
 pub Paragraph is store.Row
 
 // A translation descends from the same revision as its source, and is withdrawn if that is.
-fn follows_its_source(translations: [Translation], at: Int) -> Bool {
-  translation = translations[at]
+fn follows_its_source(translation: Translation, earlier: [Translation]) -> Bool {
   match translation.source {
-    :revision(source) => translation.revision == source
-    :translation(source) => source < at
-      and translation.revision == translations[source].revision
-      and (translations[source].withdrawn is none or translation.withdrawn is not none)
+    :revision(at) => translation.revision == at
+    :translation(at) => earlier.get(at) is some(source)
+      and translation.revision == source.revision
+      and (source.withdrawn is none or translation.withdrawn is not none)
   }
 }
 
 pub fn Paragraph.new(language: Language, text: Wording, saved: Stamp) -> Paragraph {
+  claim result.phones_agree()
+
   Paragraph { language, revisions: [Revision { text, changes_meaning: true, saved }] }
 }
 
@@ -143,8 +146,15 @@ pub fn Paragraph.translate(
       and language != @language
       and phones.are_same(text, @original()))
   claim if fails { identical(self, old self) }
+  claim @revisions == old @revisions
   claim if succeeds {
     @is_current(:translation(old @translations.size)) == (old self).is_current(source)
+  }
+
+  claim if succeeds {
+    @translations.last() is some(added)
+      and (added.source, added.language, added.text) == (source, language, text)
+      and @translations == old @translations + [added]
   }
 
   claim if old @phones_agree() { @phones_agree() }
@@ -169,6 +179,10 @@ pub fn Paragraph.withdraw(edit self, language: Language, stamp: Stamp) {
 
   claim every translation in @translations {
     if translation.language == language { @standing(translation) is :withdrawn }
+  }
+
+  claim every version: Version {
+    if @is_current(version) { (old self).is_current(version) }
   }
 
   claim if old @phones_agree() { @phones_agree() }

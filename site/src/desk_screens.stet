@@ -75,6 +75,8 @@ view NewNoticeScreen() at "/desk/new" in Layout {
   <title>"New notice"</title>
   <BackLink href="/desk">"Editors' desk"</BackLink>
   <hgroup><h1>"New notice"</h1><p>"It starts as a draft, which only editors can see."</p></hgroup>
+
+  // allow(unchecked-edit): The language is only a suggestion, and this form replaces nothing.
   <form
     class="card new-notice"
     key={1}

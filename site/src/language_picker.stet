@@ -19,7 +19,7 @@ pub helper my_languages(on_account: Ranking?) {
   pub live ranking: Ranking =
     Server.readers.rank.pending.last()?.args.ranking else on_account else @device_ranking
 
-  pub fn set(languages: List<Language>) {
+  pub fn set(take languages: List<Language>) {
     chosen = Ranking.of(languages) else return
     if @is_visitor { @on_device.set(chosen) } else { Server.readers.rank(chosen) }
   }
