@@ -43,6 +43,6 @@
 - Every account with a ranking counts as one reader, including the team's and those that are disabled. Visitors aren't counted.
 
 ### Phone numbers
-- These count: any number of five digits or more, a three- or four-digit one that begins with 1, and a code such as \*120\*7867#. Amounts in rand and round quantities, such as 100 or 25000, don't.
+- These count: any number of five digits or more, a three- or four-digit one that begins with 0 or 1, and a code such as \*120\*7867#. Amounts in rand and round quantities, such as 100 or 25000, don't.
 - Spaces, hyphens, brackets and repeats make no difference, and +27 is the same as a leading 0.
 - A number is a link to call only if it's a full number or a known emergency number.

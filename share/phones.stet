@@ -111,19 +111,19 @@ fn joined(groups: [Digits]) -> List<Digits> {
 // Whether `next` is more of `number`, and not a date's month, a time or another number.
 fn goes_on(number: Digits, next: Digits) -> Bool {
   (gap, dialed) = (next.before, national(number.keys))
-  if dialed.ends_with("#") or next.keys.starts_with("#") { return false }
+  if dialed.ends_with("#") or next.keys.starts_with("#") or next.keys.starts_with("+") {
+    return false
+  }
+
   if gap == "*" { return true }
   if emergency_numbers.has(dialed) or is_round(dialed) or not is_spacing(gap) { return false }
   if dialed.starts_with("+") { return dialed.size < least_foreign_size }
   if dialed.size >= national_size { return false }
   if dialed.starts_with("0") { return number.keys.size >= 3 }
   if next.keys.size < 3 or gap.char_count() > 1 { return false }
-
-  match dialed.size {
-    1 | 2 => not next.keys.starts_with("0")  // "10 111" is one number, and "9 0800…" is two.
-    4 => false                               // It's probably a year.
-    else => true
-  }
+  if emergency_numbers.has(next.keys) { return false }
+  if next.keys.starts_with("0") { return gap == "-" and dialed.size >= 3 }
+  dialed.size != 4  // Four digits are probably a year.
 }
 
 fn is_spacing(gap: Str) -> Bool {
@@ -146,7 +146,7 @@ fn might_be_phone(number: Digits) -> Bool {
   keys = number.keys
   if keys.has('*') { return true }
   if is_round(keys) or (is_rand_sign(number.before) and not keys.starts_with("0")) { return false }
-  keys.size >= 5 or (keys.size >= 3 and keys.starts_with("1"))
+  keys.size >= 5 or (keys.size >= 3 and (keys.starts_with("0") or keys.starts_with("1")))
 }
 
 // A quantity such as 100, 1500 or 25000, or the zeros of "1 000 000".

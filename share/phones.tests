@@ -34,6 +34,13 @@ test "a number ends where it's complete" {
   expect dialed("SMS 31531 - 0800 555 012") == ["31531", "0800555012"]
 }
 
+test "a number isn't swallowed by one that comes just before it" {
+  before = each("24/7", "Room 204", "R370", "option 1")
+  phone = each("0800 555 012", "+27 11 555 0123", "112", "10111")
+  expect dialed("{before} {phone}") == dialed(phone)
+  expect not are_same("WhatsApp 27 82 555 0123", "WhatsApp 27 82 555 0132")
+}
+
 test "dates, times, money and quantities aren't phone numbers" {
   text = each(
     "",
