@@ -2,8 +2,11 @@ import server/access_test { Customer }
 import server/scenarios { anonymous }
 import server/two_worlds
 import ./account { joined, signed_in }
+import ./desk { new_editor, published }
 import ./main { play }
 import ./people { invited }
+import ./readers
+import ./translating { new_translator, relayed }
 
 // This fails if a user can see or change what's another's, or use what's only for staff. It finds
 // each export by itself.
@@ -31,8 +34,44 @@ test "only an admin can tell what a member's email address is" with scenarios {
   })
 }
 
+test "only editors can tell what a draft says" with scenarios {
+  set_time_limit(5m)
+  two_worlds.run(play, worlds => {
+    eve = new_editor()
+    _ = worlds.secretly_either(
+      owner: eve,
+      outsiders: [new_translator(), anonymous()],
+      () => eve.post_call(Server.desk.create(:english, "Floods", "Stay.")),
+      () => eve.post_call(Server.desk.create(:afrikaans, "Brande", "Vlug.")),
+    )
+  })
+}
+
+test "not even an admin can tell which reader ranked which language" with scenarios {
+  set_time_limit(5m)
+  two_worlds.run(play, worlds => {
+    (admin, ann, bo) = (signed_in("admin"), joined("ann"), joined("bo"))
+    _ = published(admin, "Floods", "")
+    _ = worlds.secretly_either(
+      owner: ann,
+      outsiders: [admin],
+      () => {
+        bo.send(Server.readers.rank([:venda]))
+        ann.post_call(Server.readers.rank([:zulu]))
+      },
+      () => {
+        bo.send(Server.readers.rank([:zulu]))
+        ann.post_call(Server.readers.rank([:venda]))
+      },
+    )
+  })
+}
+
 // Each lists what a role may use after `except`, so that a route that's added later is refused too.
-const for_readers = "/_calls/session /_calls/sign_out /_calls/account/* /_calls/reset/* /_calls/readers/* /_calls/board/*"
+const for_readers = """
+  /_calls/session /_calls/sign_out /_calls/account/* /_calls/reset/* /_calls/readers/*
+  /_calls/board/*
+  """
 
 const for_translators =
   "/_calls/backlog/* /_calls/history/* /_calls/translating/* /_calls/worksheets/*"
@@ -48,6 +87,8 @@ fn set_up_users(name: Str) -> Customer {
   ((editor, _), (leaver, leaver_id)) =
     (invited("editor-{name}", :editor), invited("left-{name}", :editor))
   (translator, _) = invited("translator-{name}", :translator)
+  user.send(Server.readers.rank([:zulu, :english]))
+  _ = relayed(editor, editor)
   Customer {
     people: [user],
     staff: [copy admin, copy editor],
