@@ -61,7 +61,7 @@
 }
 
 .back { display: inline-flex; align-items: center; gap: .375rem; width: fit-content; text-decoration: none }
-.shell > header .brand { font-family: var(--font-heading) }
+.shell > header .brand { font-family: var(--font-heading); font-size: clamp(.875rem, 3vw, 1.0625rem); line-height: 1.15 }
 .account-link { display: flex; align-items: center; gap: .5rem; color: inherit; text-decoration: none }
 .with-aside { display: grid; gap: 1rem; grid-template-columns: minmax(0, 1fr); align-items: start }
 

@@ -10,7 +10,7 @@ view AccountScreen() at "/account" in Layout {
   if @viewer is some(member) {
     <div class="stack sign-in">
       <header class="row">
-        <hgroup><h1>"Your account"</h1><p>"{member.name}, {member.role.name}"</p></hgroup>
+        <hgroup><h1>"Your account"</h1><p>"{member.name} ({member.role.name})"</p></hgroup>
         <button class="end" on.click={Server.sign_out("/")}>"Sign out"</button>
       </header>
       <PasswordForm/>

@@ -14,7 +14,7 @@ view BoardScreen() at "/" in Layout {
 
   <hgroup class="welcome">
     <h1>"Helpline notices"</h1>
-    <p>"Every paragraph in the best of your languages that's up to date."</p>
+    <p>"Each paragraph comes in your best language that has an up-to-date version."</p>
   </hgroup>
   <div class="with-aside">
     <LanguagePanel mine={@mine}/>

@@ -24,6 +24,9 @@ pub view SignInForm() {
 
   <div class="card stack sign-in">
     <h1>"Welcome"</h1>
+    <p class="muted">
+      "You can read without an account. With one, your languages count toward what's translated next."
+    </p>
     if @is_joining {
       <JoinForm/>
     } else {
