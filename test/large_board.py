@@ -1,0 +1,71 @@
+#!/usr/bin/env python3
+"""Runs the built server with a board of the largest notices allowed, and times what people ask."""
+import json
+import os
+import subprocess
+import time
+import urllib.request
+import uuid
+
+URL = os.environ["URL"].rstrip("/")
+NOTICES = 50
+LONGEST = "Call 0800 555 012.  " * 99 + "Or else call 10111.."
+assert len(LONGEST) == 2000
+
+cookie = ""
+
+
+def call(name, **arguments):
+    global cookie
+    headers = {
+        "content-type": "application/json",
+        "cookie": cookie,
+        "idempotency-key": str(uuid.uuid4()),
+        "origin": URL,
+    }
+    request = urllib.request.Request(f"{URL}/_calls/{name}", json.dumps(arguments).encode(), headers)
+    with urllib.request.urlopen(request, timeout=30) as reply:
+        cookie = (reply.headers["set-cookie"] or cookie).split(";")[0]
+        return json.loads(reply.read() or "null")
+
+
+def timed(name, **arguments):
+    began = time.monotonic()
+    result = call(name, **arguments)
+    print(f"{name}: {1000 * (time.monotonic() - began):.0f} ms")
+    return result
+
+
+def wait_until_up():
+    for _ in range(300):
+        try:
+            return urllib.request.urlopen(f"{URL}/healthz").close()
+        except OSError:
+            time.sleep(0.1)
+    raise SystemExit("The server didn't start.")
+
+
+def check_large_board():
+    call("account/sign_in", email="admin@example.com", password="a-password")
+    body = "\n".join([LONGEST] * 40)
+    for _ in range(NOTICES):
+        notice_id = call("desk/create", language="english", heading=LONGEST, body=body)
+        call("desk/publish", seen=call("desk/outline", id=notice_id))
+
+    job = timed("worksheets/open", id=notice_id, language="zulu")["jobs"][40]
+    basis = {"language": "zulu", "source": job["original"]["version"], "replaces": None}
+    timed("translating/save", id=notice_id, paragraph_id=job["id"], basis=basis, text=LONGEST)
+
+    passages = timed("board/notice", id=notice_id, ranking=["zulu"])["body"]
+    assert [passage["language"] for passage in passages] == ["english"] * 39 + ["zulu"]
+    assert len(timed("board/previews", ranking=["zulu"])) == NOTICES
+    assert len(timed("backlog/list")["gaps"]) == NOTICES * 41 * 10 - 1
+
+
+settings = {**os.environ, "ADMIN_EMAIL": "admin@example.com", "ADMIN_PASSWORD": "a-password"}
+with subprocess.Popen([os.environ["PROGRAM"]], env=settings) as server:
+    try:
+        wait_until_up()
+        check_large_board()
+    finally:
+        server.terminate()
