@@ -32,12 +32,15 @@
 - A notice's heading is revised and translated like any paragraph, but can't be moved or removed.
 - A notice's original language is fixed when it's created. It has up to 40 paragraphs, of up to 2,000 characters each.
 - The board lists urgent notices first, and then the most recently published.
+- A notice says "Updated" once a paragraph has been added or has changed its meaning since it was published.
 - A published notice has to be taken down before it can be deleted. Taking it down keeps its translations.
 - Changing the meaning back doesn't revive old translations. A translator can save one again unchanged, once they've confirmed that it's still right.
 - An editor who called a change "only wording" by mistake can save the same text again as a change of meaning.
 
 ### Translations
-- Readers get the newest current translation in a language. Replacing one needs the translator to have seen it.
+- Readers get the newest current translation in a language. If that's withdrawn because its source was, an earlier one from another source is shown again.
+- A translation's source is the text whose tab is open when it's saved, as that was when the translator began or last caught up.
+- Replacing a current translation needs the translator to have seen it.
 - Rewording a translation leaves those that were made from it current. Withdrawing it, or correcting a mistake in it, withdraws all of that language's earlier versions and everything that's made from them, then or later.
 - A missing translation helps a reader who ranks its language above every language that the paragraph is current in. Ties go to the one with more readers who can't read the paragraph at all, and then to the board's order.
 - Every account with a ranking counts as one reader, including the team's and those that are disabled. Visitors aren't counted.
