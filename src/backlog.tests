@@ -70,3 +70,15 @@ test "the list and its totals follow an edit, and narrow to a translator's langu
     expect tab.texts(css(".stats dd")) == ["7", "1", "1", "0"]
   })
 }
+
+test "each row says which paragraph it is, and opens that one's form" with test_tabs {
+  play(() => {
+    _ = reader("ann", [:venda])
+    _ = published(new_editor(), "Floods", "Stay.\nCall 112.")
+    tab = new_translator().open_tab("/translate")
+    expect tab.texts(css(".gap small"))[..3]
+      == ["Heading", "Paragraph 1 of Floods", "Paragraph 2 of Floods"]
+    tab.click(css("tr:has(.in-venda) a", text: "Call 112."))
+    expect tab.texts(css(".source .words")) == ["Call 112."] and tab.value("Your Tshivenḓa") == ""
+  })
+}

@@ -3,7 +3,7 @@ import test_tabs { css }
 import server/scenarios { TestClient, wait }
 import ./desk { new_editor, published, seen_now }
 import ./main { play }
-import ./translating { read_in, relayed, translate }
+import ./translating { read_in, relayed, translate, withdrawal }
 
 with scenarios
 
@@ -144,6 +144,7 @@ test "the desk counts each notice's complete languages, and what's held back" wi
     expect tab.texts(css(".coverage")) == ["2 of 11"]
       and tab.texts(css(".held-back-count")) == ["0"]
     expect tab.count(css(".hollow")) == 9 and tab.count(css(".hollow.in-zulu")) == 0
+    eve.send(withdrawal(eve, id, 1, :xhosa))
     revise_to(eve, id, 1, "Call 112.", :meaning)
     wait(2s)
     expect tab.texts(css(".coverage")) == ["1 of 11"]

@@ -69,6 +69,17 @@ test "a change of meaning holds back a chain of translations, even after a crash
   })
 }
 
+test "a correction from an old screen is kept, but leaves the newer translation on the board" {
+  play(() => {
+    (eve, tom) = (new_editor(), new_translator())
+    id = relayed(eve, tom)
+    late = begin(tom, id, 1, (:english, :zulu), "Fonela u-0800 555 012.", corrects_mistake: true)
+    revise_to(eve, id, 1, "Don't call 0800 555 012.", :meaning)
+    translate(eve, id, 1, (:english, :zulu), "Ungashayeli u-0800 555 012.")
+    expect tom.send(late) == :outdated and read_in(id, :zulu) == "Ungashayeli u-0800 555 012."
+  })
+}
+
 test "a translation that races a change of meaning is held back whichever wins" {
   play(() => {
     simulate(only: [], () => {

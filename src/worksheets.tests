@@ -142,3 +142,20 @@ test "a translator is told when their source is withdrawn, and what they save is
     expect statuses(tab)[1] == "Withdrawn" and read_in(id, :swati) == "Call 0800 555 012."
   })
 }
+
+test "a translator can't replace a colleague's new translation until they've caught up" {
+  play(() => {
+    eve = new_editor()
+    id = published(eve, "Floods", "Stay.")
+    tab = new_translator().open_tab("/translate/{id}/afrikaans")
+    tab.click("Translate Paragraph 1")
+    tab.type("Your Afrikaans", "Bly.")
+    translate(eve, id, 1, (:english, :afrikaans), "Bly daar.")
+    wait(2s)
+    tab.click("Save translation")
+    expect tab.has_text(css("form"), "Read theirs") and read_in(id, :afrikaans) == "Bly daar."
+    tab.click("Carry on from the latest")
+    tab.click("Save translation")
+    expect read_in(id, :afrikaans) == "Bly."
+  })
+}
