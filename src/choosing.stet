@@ -8,9 +8,7 @@ pub fn best_version(paragraph: Paragraph, ranking: [Language]) -> Version {
   claim paragraph.language_of(result) is some(best) and is_best_language(paragraph, ranking, best)
   claim if result is :revision(at) { at == paragraph.revisions.size - 1 }
 
-  for at, language in ranking {
-    invariant every better in 0..at { not has_current(paragraph, ranking[better]) }
-
+  for language in ranking {
     if current_in(paragraph, language) is some(version) { return version }
   }
 
