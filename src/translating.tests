@@ -124,6 +124,36 @@ test "a translation with other phone numbers is refused, and told which" {
   })
 }
 
+// Why an Afrikaans translation of the first paragraph is refused, or none if it's saved.
+fn refusal(translator: TestClient, id: Str, text: Wording) -> Text? {
+  _ = translator.send(begin(translator, id, 1, (:english, :afrikaans), text)) catch e {
+    return e.message.trim_prefix("The phone numbers have to match the original's. ")
+  }
+
+  expect read_in(id, :afrikaans) == text
+  none
+}
+
+test "another line can't be changed, dropped or added, by a translation or as only wording" {
+  play(() => {
+    eve = new_editor()
+    id = published(eve, "Floods", "Call 011 555 0123/4.")
+    expect refusal(eve, id, "Bel 011 555 0123/5.")
+      == "Missing: 011 555 0123/4. Not in the original: 011 555 0123/5."
+    expect refusal(eve, id, "Bel 011 555 0123.") == "Missing: 011 555 0123/4."
+    expect refusal(eve, id, "Bel 011 555 0123/4/5.") == "Not in the original: 011 555 0123/5."
+    expect refusal(eve, id, "Bel 011-555-0123/4.") is none
+
+    expect revise_to(eve, id, 1, "Call 011 555 0123/7.", :wording) fails e and e.field == "change"
+    revise_to(eve, id, 1, "Call 011 555 0123/7.", :meaning)
+    expect read_in(id, :afrikaans) == "Call 011 555 0123/7."
+
+    revise_to(eve, id, 1, "Call 011 555 2345/6/7.", :meaning)
+    expect refusal(eve, id, "Bel 011 555 2345/6/8.")
+      == "Missing: 011 555 2345/7. Not in the original: 011 555 2345/8."
+  })
+}
+
 test "rewording a translation spares what was made from it, and correcting it doesn't" {
   play(() => {
     tom = new_translator()

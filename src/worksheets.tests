@@ -37,6 +37,25 @@ test "a translator goes from the list through a notice, and is warned of phone n
   })
 }
 
+test "the checklist names another line by its number, and the link dials only the first" {
+  play(() => {
+    id = published(new_editor(), "Floods", "Call 011 555 0123/4.")
+    tab = new_translator().open_tab("/translate/{id}/afrikaans")
+    tab.click("Translate Paragraph 1")
+    tab.type("Your Afrikaans", "Bel 011 555 0123/5.")
+    expect tab.texts(css(".phone-checks .badge"))
+      == ["Has 011 555 0123", "Needs 011 555 0123/4", "011 555 0123/5 isn't in the original"]
+    tab.type("Your Afrikaans", "Bel 011-555-0123/4.")
+    expect tab.texts(css(".phone-checks .badge")) == ["Has 011 555 0123", "Has 011 555 0123/4"]
+    tab.click("Save translation")
+
+    notice = reader("ann", [:afrikaans]).open_tab("/notices/{id}")
+    expect notice.texts(css(".words")) == ["Floods", "Bel 011-555-0123/4."]
+    expect notice.texts(css("a.phone")) == ["011-555-0123"]
+    expect notice.attribute("011-555-0123", "href") == "tel:0115550123"
+  })
+}
+
 test "a translation from another is withdrawn with it, even after it's touched up" {
   play(() => {
     tom = new_translator()
