@@ -107,3 +107,78 @@ test "the pieces of any text add up to it" (fragments: List<Fragment>) {
 
   expect whole == text
 }
+
+// ## Numbers that are drawn at random
+
+type Digit = Int where 0 <= it <= 9
+
+// Each x stands for a digit.
+table Layout | pattern: Str {
+  spaced     | "0xx xxx xxxx"
+  unbroken   | "0xxxxxxxxx"
+  hyphenated | "0xx-xxx-xxxx"
+  dotted     | "0xx.xxx.xxxx"
+  bracketed  | "(0xx) xxx xxxx"
+  toll_free  | "0xxx xxx xxx"
+  in_pairs   | "0xxx xx xx xx"
+  in_halves  | "0xxxx xxxxx"
+  abroad     | "+27 xx xxx xxxx"
+}
+
+// Dialing 082 911 or 084 124 calls an ambulance, so no full number begins that way.
+type NineDigits = [Digit; 9] where it[0] != 0 and spelled(it[..5]) is not "82911" | "84124"
+
+data FullNumber { layout: Layout, digits: NineDigits }
+
+fn FullNumber.dialed(self) -> Text { "0{spelled(@digits)}" }
+
+fn FullNumber.text(self) -> Text {
+  var text: Text = @layout.pattern
+  for digit in @digits {
+    (before, after) = text.cut('x')
+    text = "{before}{digit}{after else panic("a layout has nine places")}"
+  }
+
+  text
+}
+
+fn spelled(digits: [Digit]) -> Text { digits.map(digit => "{digit}").join("") }
+
+// Changes each digit of `middle` in turn to each of the others.
+fn expect_every_digit_checked(before: Str, middle: Str, after: Str) {
+  for at, byte in middle.bytes {
+    if not byte.is_digit() { continue }
+    for digit in 0..=9 {
+      changed: Text = "{middle[..at]}{digit}{middle[at + 1..]}"
+      expect are_same("{before}{middle}{after}", "{before}{changed}{after}") == (changed == middle)
+    }
+  }
+}
+
+// A line has from one to four digits.
+type Line = Int where 0 <= it <= 9_999
+type LineWidth = Int where 1 <= it <= 4
+
+test "every line of a number is checked and named, and only the first is a link" (
+  number: FullNumber,
+  drawn: [(Line, LineWidth); 3],
+) {
+  // After a slash, an emergency number is still a number of its own.
+  lines = Set.of(drawn.map(((line, width)) => line.zero_pad(width)))
+    .filter(line => line is not "107" | "112" | "116")
+    .map(line => "/{line}")
+  (first, after) = (number.text(), each(".", " 24 hours a day", ", 500 times"))
+  for count in 1..=lines.size {
+    (fewer, given) = (lines[..count - 1].join(""), lines[..count].join(""))
+    text: Text = "Call {first}{given}{after}"
+    expect listed(only_in(text, "Call {first}{fewer}{after}")) == "{first}{lines[count - 1]}"
+    expect are_same(text, "Bel {number.dialed()}{lines[..count].reversed().join("")}.")
+    expect find(text).filter(it => it.is_callable()).map(it => it.dialed) == [number.dialed()]
+  }
+
+  expect_every_digit_checked("Call ", "{first}{lines.join("")}", after)
+}
+
+test "two whole numbers with a slash between them are two" (first: FullNumber, second: FullNumber) {
+  expect dialed("{first.text()}/{second.text()}") == [first.dialed(), second.dialed()]
+}
