@@ -4,7 +4,9 @@
 import unicode
 
 // `dialed` is what a caller in South Africa would press, which is the same however it's written.
-pub data Phone { written: Text, dialed: Text }
+// Another line, such as the "/4" of "011 555 0123/4", has the number that it follows as its
+// `first_line`. Which digits it replaces would be a guess, so its `dialed` is "0115550123/4".
+pub data Phone { written: Text, dialed: Text, first_line: Text = "" }
 
 pub type Piece = words(Text) | phone(Phone)
 
@@ -17,14 +19,21 @@ const least_foreign_size = 12  // This counts the plus.
 // Cuts a text into its phone numbers and the words around them.
 pub fn pieces(text: Str) -> List<Piece> {
   (groups, ending) = digit_groups(text)
-  var found = List<Piece>()
-  for number in joined(groups) {
-    if might_be_phone(number) {
-      (before, phone) = as_phone(number)
-      found.push(:words(before))
-      found.push(:phone(phone))
-    } else {
+  var found = List<Piece>(), at = 0
+  while at < groups.size {
+    number = joined(groups[at..])
+    at += number.group_count
+    if not might_be_phone(number) {
       found.push(:words("{number.before}{number.written}"))
+      continue
+    }
+
+    (before, phone) = as_phone(number)
+    found.push(:words(before))
+    found.push(:phone(phone))
+    while at < groups.size and begins_other_line(groups[at..], phone) {
+      found.push(:phone(as_other_line(groups[at], phone)))
+      at += 1
     }
   }
 
@@ -47,21 +56,35 @@ pub fn only_in(text: Str, other: Str) -> List<Phone> {
   find(text).filter(phone => not others.any(it => it.dialed == phone.dialed))
 }
 
-pub fn listed(phones: [Phone]) -> Text { phones.map(phone => phone.written).join(", ") }
+// What to call it away from its text, where "/4" alone wouldn't say whose line it is.
+pub fn Phone.name(self) -> Text { "{@first_line}{@written}" }
+
+pub fn listed(phones: [Phone]) -> Text { phones.map(phone => phone.name()).join(", ") }
 
 // The rest are checked but aren't made links. They might be street numbers or SMS lines, or else
 // they're codes, which a link isn't allowed to dial.
-pub fn Phone.is_callable(self) -> Bool {
-  emergency_numbers.has(@dialed)
-    or @dialed.starts_with("+")
-    or (@dialed.starts_with("0") and @dialed.size == national_size)
+pub fn Phone.is_callable(self) -> Bool { @first_line.is_empty() and is_whole(@dialed) }
+
+fn is_whole(dialed: Str) -> Bool {
+  emergency_numbers.has(dialed)
+    or dialed.starts_with("+")
+    or (dialed.starts_with("0") and dialed.size == national_size)
 }
 
 // ## Gathering digits into numbers
 
 // `before` is the text since the previous digits. `keys` has the digits in ASCII, and any plus,
 // star or hash that goes with them.
-data Digits { before: Text, written: Text, keys: Text }
+data Digits { before: Text, written: Text, keys: Text, group_count: Size = 1 }
+
+fn Digits.is_plain(self) -> Bool { @keys.bytes.all(key => key.is_digit()) }
+
+fn Digits.add(edit self, group: Digits) {
+  @written.add("{group.before}{group.written}")
+  if group.before == "*" { @keys.add("*") }
+  @keys.add(group.keys)
+  @group_count += 1
+}
 
 // Returns each run of digits, and the text after the last.
 fn digit_groups(text: Str) -> (List<Digits>, Text) {
@@ -92,20 +115,26 @@ fn key_for(char: Char) -> Text? {
   if char == '#' { "#" } else { "{try unicode.digit_value(char)}" }
 }
 
-// Joins groups such as "0800", "555" and "012" into whole numbers.
-fn joined(groups: [Digits]) -> List<Digits> {
-  var numbers = List<Digits>()
-  for group in groups {
-    if edit numbers.last() is some(number) and goes_on(number, group) {
-      number.written.add("{group.before}{group.written}")
-      if group.before == "*" { number.keys.add("*") }
-      number.keys.add(group.keys)
-    } else {
-      numbers.push(group)
-    }
+// The number that `groups` begins with, which joins those such as "0800", "555" and "012".
+fn joined(groups: [Digits]) -> Digits {
+  var number = groups[0]
+  for group in groups[1..] {
+    if not goes_on(number, group) { break }
+    number.add(group)
   }
 
-  numbers
+  number
+}
+
+// Whether a whole number begins here, where the first group might instead belong to what's before.
+fn begins_whole_number(groups: [Digits]) -> Bool {
+  number = joined(groups)
+  if not is_whole(national(number.keys)) { return false }
+  if number.group_count == 1 or (groups[0].keys.size, groups[1].keys.size) == (3, 3) { return true }
+
+  // "0124 082 555 2345" begins with ten digits too, but its number is the one that ends later.
+  later = joined(groups[1..])
+  later.group_count < number.group_count or not is_whole(national(later.keys))
 }
 
 // Whether `next` is more of `number`, and not a date's month, a time or another number.
@@ -164,7 +193,7 @@ fn is_rand_sign(before: Str) -> Bool {
 // Moves a code's first star, or an area code's opening bracket, from the words before to the
 // number.
 fn as_phone(number: Digits) -> (Text, Phone) {
-  Digits { before, written, keys } = number
+  Digits { before, written, keys, group_count: _ } = number
   if keys.ends_with("#") and before.strip_suffix("*") is some(words) {
     return (words, Phone { written: "*{written}", dialed: "*{keys}" })
   }
@@ -174,4 +203,28 @@ fn as_phone(number: Digits) -> (Text, Phone) {
   }
 
   (before, Phone { written, dialed: national(keys) })
+}
+
+// ## Other lines
+
+// Whether `groups` begins with another of `first`'s lines, and not with a number of its own.
+fn begins_other_line(groups: [Digits], first: Phone) -> Bool {
+  line = groups[0]
+  if line.before != "/" or not line.is_plain() or begins_whole_number(groups) { return false }
+
+  // These are numbers of their own: "/555 2345", "/31531", and the second of "1020/1021".
+  number = joined(groups)
+  is_spaced = number.group_count > 1
+    and min(line.keys.size, groups[1].keys.size) >= 3
+    and not begins_whole_number(groups[1..])
+  if is_spaced { return not might_be_phone(number) }
+  not might_be_phone(line) or (line.keys.size < 5 and first.dialed.size > 5)
+}
+
+fn as_other_line(line: Digits, first: Phone) -> Phone {
+  Phone {
+    written: "/{line.written}",
+    dialed: "{first.dialed}/{line.keys}",
+    first_line: first.written,
+  }
 }

@@ -41,6 +41,18 @@ test "a number isn't swallowed by one that comes just before it" {
   expect not are_same("WhatsApp 27 82 555 0123", "WhatsApp 27 82 555 0132")
 }
 
+test "digits after a slash are another line, unless they're a number of their own" {
+  expect dialed("011 555 0123/4 500 homes") == ["0115550123", "0115550123/4"]
+  expect dialed("SMS 31531/2") == ["31531", "31531/2"]
+  expect dialed("011 555 0123/0124 082 555 2345/6")
+    == ["0115550123", "0115550123/0124", "0825552345", "0825552345/6"]
+  own = each("112", "31531", "555 2345", "0800 055 555", "08600 10111", "+263 77 555 0123")
+  expect dialed("011 555 0123/{own} or") == ["0115550123"] + dialed(own)
+  expect dialed("1020/1021, 10111/1022") == ["1020", "1021", "10111", "1022"]
+  expect dialed("011 555 0123 / 4, 24/7, 2027/01/08") == ["0115550123"]
+  expect not are_same("011 555 0123/4, 021 555 0123", "011 555 0123, 021 555 0123/4")
+}
+
 test "dates, times, money and quantities aren't phone numbers" {
   text = each(
     "",
@@ -87,6 +99,7 @@ table Fragment | text: Str {
   plus         | "+"
   star         | "*"
   hash         | "#"
+  slash        | "/"
   open         | "("
   close        | ")"
   rand         | "R"

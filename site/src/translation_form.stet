@@ -117,14 +117,14 @@ view PhoneChecklist(original: Str, text: Str) {
   <div class="chips phone-checks">
     for at, phone in phones.find(original) key at {
       if @missing.has(phone) {
-        <span class="badge warning"><Icon name={icons.phone}/>"Needs {phone.written}"</span>
+        <span class="badge warning"><Icon name={icons.phone}/>"Needs {phone.name()}"</span>
       } else {
-        <span class="badge success"><Icon name={icons.check}/>"Has {phone.written}"</span>
+        <span class="badge success"><Icon name={icons.check}/>"Has {phone.name()}"</span>
       }
     }
     for at, phone in phones.only_in(text, original) key at {
       <span class="badge danger">
-        <Icon name={icons.x}/>"{phone.written} isn't in the original"
+        <Icon name={icons.x}/>"{phone.name()} isn't in the original"
       </span>
     }
   </div>
