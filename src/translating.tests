@@ -154,6 +154,24 @@ test "another line can't be changed, dropped or added, by a translation or as on
   })
 }
 
+test "an amount in rand can be set out another way, but a number after it can't change" {
+  play(() => {
+    eve = new_editor()
+    id = published(eve, "Grants", "The grant is R2,190. Call 0800 60 10 11.")
+    expect refusal(eve, id, "Die toelaag is R2 190. Bel 0800 60 10 11.") is none
+    revise_to(eve, id, 1, "The grant is R2190. Call 0800 60 10 11.", :wording)
+    expect read_in(id, :afrikaans) == "Die toelaag is R2 190. Bel 0800 60 10 11."
+
+    revise_to(eve, id, 1, "It is R2 080, or R1,180.50.", :meaning)
+    expect refusal(eve, id, "Dit is R2080, of R1 180,50.") is none
+
+    revise_to(eve, id, 1, "Grant R370 082 555 0123", :meaning)
+    expect refusal(eve, id, "Toelaag R370 083 555 0123")
+      == "Missing: 082 555 0123. Not in the original: 083 555 0123."
+    expect refusal(eve, id, "Toelaag R370. Bel 0825550123.") is none
+  })
+}
+
 test "rewording a translation spares what was made from it, and correcting it doesn't" {
   play(() => {
     tom = new_translator()

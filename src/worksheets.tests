@@ -56,6 +56,22 @@ test "the checklist names another line by its number, and the link dials only th
   })
 }
 
+test "neither the checklist nor the editor's form lists an amount in rand" {
+  play(() => {
+    eve = new_editor()
+    body = "The grant is R2,190. Call 0800 60 10 11.\nIt is R2 080, or R1,180.50."
+    id = published(eve, "Grants", body)
+    tab = eve.open_tab("/translate/{id}/afrikaans")
+    tab.click("Translate Paragraph 1")
+    tab.type("Your Afrikaans", "Die toelaag is R2 190. Bel 0800 60 10 11.")
+    expect tab.texts(css(".phone-checks .badge")) == ["Has 0800 60 10 11"]
+
+    desk = eve.open_tab("/desk/{id}")
+    desk.click("Revise paragraph 2")
+    expect desk.is_visible("No phone numbers found.")
+  })
+}
+
 test "a translation from another is withdrawn with it, even after it's touched up" {
   play(() => {
     tom = new_translator()
