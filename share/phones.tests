@@ -195,3 +195,59 @@ test "every line of a number is checked and named, and only the first is a link"
 test "two whole numbers with a slash between them are two" (first: FullNumber, second: FullNumber) {
   expect dialed("{first.text()}/{second.text()}") == [first.dialed(), second.dialed()]
 }
+
+// A whole number below a billion, by its thousands.
+type Thousand = Int where 0 <= it <= 999
+data Quantity { lead: Thousand, second: Thousand?, third: Thousand? }
+
+fn Quantity.thousands(self) -> List<Text> { [@second, @third].filter_map(it => it?.zero_pad(3)) }
+
+fn Quantity.text(self, mark: Str) -> Text {
+  "{max(@lead, 1)}{@thousands().map(it => "{mark}{it}").join("")}"
+}
+
+// See README.md's limits.
+fn Quantity.has_emergency_number(self) -> Bool {
+  @thousands().any(it => it is "107" | "112" | "116")
+    or @thousands().join("") is "082911" | "084124"
+}
+
+// "R1 050 000 0800 555 012" has the same shape as R1 followed by 050 000 0800.
+fn spells_full_number(amount: Str, phone: Str) -> Bool {
+  ending = amount.chars.list().reversed()
+  ending.size > 7
+    and ending[6] == '0'
+    and ending[5] != '0'
+    and not ending[3].is_digit()
+    and not ending[7].is_digit()
+    and phone.cut(' ').0.size == 4
+}
+
+test "no part of an amount is a phone number, and one that follows it still is" (
+  rand: Quantity,
+  number: FullNumber,
+) {
+  if rand.has_emergency_number() { return }
+  for mark in ["", ",", " ", "\u{a0}", "\u{202f}", "."] {
+    for sign in ["R", "R ", "R\u{a0}", "ku-R"] {
+      for cents in ["", ".50", ",05"] {
+        amount: Text = "{sign}{rand.text(mark)}{cents}"
+        expect dialed("It is {amount}.") == [] and dialed("{amount} {amount}/month") == []
+        for phone in [number.text(), "112", "10111", "31531", "082 911", "*120*7867#"] {
+          expect dialed("{amount}, {phone}") == dialed(phone)
+          if not spells_full_number(amount, phone) {
+            expect dialed("{amount} {phone}") == dialed(phone)
+          }
+        }
+      }
+    }
+  }
+}
+
+test "every amount up to R20,000 is money, however it's set out" {
+  for rand in 1_000..=20_000 {
+    (thousands, rest) = (rand / 1_000, (rand % 1_000).zero_pad(3))
+    expect dialed("R{rand} or R{thousands},{rest}") == []
+    expect dialed("R{thousands} {rest}") == if rest is "107" | "112" | "116" { [rest] } else { [] }
+  }
+}
