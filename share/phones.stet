@@ -21,9 +21,10 @@ pub fn pieces(text: Str) -> List<Piece> {
   (groups, ending) = digit_groups(text)
   var found = List<Piece>(), at = 0
   while at < groups.size {
-    number = joined(groups[at..])
+    is_money = begins_amount(groups[at])
+    number = if is_money { amount(groups[at..]) } else { joined(groups[at..]) }
     at += number.group_count
-    if not might_be_phone(number) {
+    if is_money or not might_be_phone(number) {
       found.push(:words("{number.before}{number.written}"))
       continue
     }
@@ -132,6 +133,8 @@ fn begins_whole_number(groups: [Digits]) -> Bool {
   if not is_whole(national(number.keys)) { return false }
   if number.group_count == 1 or (groups[0].keys.size, groups[1].keys.size) == (3, 3) { return true }
 
+  if groups[1].keys.size == 5 and number.group_count > 2 { return false }  // "080 10111 24 hours"
+
   // "0124 082 555 2345" begins with ten digits too, but its number is the one that ends later.
   later = joined(groups[1..])
   later.group_count < number.group_count or not is_whole(national(later.keys))
@@ -159,9 +162,13 @@ fn is_spacing(gap: Str) -> Bool {
   gap == "." or (gap.char_count() <= 3 and unicode.trim_where(gap, is_spacer).is_empty())
 }
 
-// The range is Unicode's narrow spaces, hyphens and dashes, which come with pasted text.
+// The ranges are Unicode's hyphens, dashes and narrow spaces, which come with pasted text.
 fn is_spacer(char: Char) -> Bool {
-  char is ' ' | '-' | '(' | ')' | '\u{a0}' | '\u{202f}' | '\u{2000}'..='\u{2013}'
+  is_space(char) or char is '-' | '(' | ')' | '\u{2010}'..='\u{2013}'
+}
+
+fn is_space(char: Char) -> Bool {
+  char is ' ' | '\u{a0}' | '\u{202f}' | '\u{2000}'..='\u{200f}'
 }
 
 fn national(keys: Str) -> Text {
@@ -174,7 +181,7 @@ fn national(keys: Str) -> Text {
 fn might_be_phone(number: Digits) -> Bool {
   keys = number.keys
   if keys.has('*') { return true }
-  if is_round(keys) or (is_rand_sign(number.before) and not keys.starts_with("0")) { return false }
+  if is_round(keys) { return false }
   keys.size >= 5 or (keys.size >= 3 and (keys.starts_with("0") or keys.starts_with("1")))
 }
 
@@ -182,12 +189,6 @@ fn might_be_phone(number: Digits) -> Bool {
 fn is_round(keys: Str) -> Bool {
   if keys.starts_with("0") or keys.starts_with("+") { return keys.starts_with("000") }
   if keys.size <= 4 { keys.ends_with("00") } else { keys.size <= 7 and keys.ends_with("000") }
-}
-
-// A prefix can run into the sign, as in isiZulu's "uR370", but "OR 10111" isn't money.
-fn is_rand_sign(before: Str) -> Bool {
-  rest = before.trim().strip_suffix("R") else return false
-  rest.bytes.last() is not some('A'..='Z')
 }
 
 // Moves a code's first star, or an area code's opening bracket, from the words before to the
@@ -227,4 +228,77 @@ fn as_other_line(line: Digits, first: Phone) -> Phone {
     dialed: "{first.dialed}/{line.keys}",
     first_line: first.written,
   }
+}
+
+// ## Amounts
+
+fn begins_amount(group: Digits) -> Bool {
+  is_rand_sign(group.before)
+    and group.is_plain()
+    and (group.keys == "0" or not group.keys.starts_with("0"))
+}
+
+// A prefix can run into the sign, as in isiZulu's "uR370", but "OR 10111" isn't money.
+fn is_rand_sign(before: Str) -> Bool {
+  rest = unicode.trim(before).strip_suffix("R") else return false
+  rest.bytes.last() is not some('A'..='Z')
+}
+
+// The amount in rand that `groups` begins with.
+fn amount(groups: [Digits]) -> Digits {
+  var number = with_thousands(groups)
+  rest = groups[number.group_count..]
+  if not rest.is_empty() and ends_amount(rest[0]) and not begins_whole_number(rest) {
+    number.add(rest[0])
+  }
+
+  number
+}
+
+// Cents, a tariff's decimals as in "R2.1875", or the top of a range as in "R120-150".
+fn ends_amount(group: Digits) -> Bool {
+  group.is_plain() and match group.before {
+    "," => group.keys.size <= 2
+    "." => group.keys.size <= 4
+    "-" | "\u{2013}" => group.keys.size == 3
+    else => false
+  }
+}
+
+// The first of `groups`, along with those that are its thousands.
+fn with_thousands(groups: [Digits]) -> Digits {
+  var number = groups[0]
+  if number.keys.size > 3 { return number }
+  for at in 1..groups.size {
+    group = groups[at]
+    mark = thousands_mark(group.before) else break
+    if mark != thousands_mark(groups[1].before) or group.keys.size != 3 or not group.is_plain() {
+      break
+    }
+
+    if is_phone_after(number, groups[at..]) { break }
+    number.add(group)
+  }
+
+  number
+}
+
+type Mark = comma | point | space
+
+fn thousands_mark(gap: Str) -> Mark? {
+  if gap == "," { return :comma }
+  if gap == "." { return :point }
+  if gap.char_count() == 1 and unicode.trim_where(gap, is_space).is_empty() { :space } else { none }
+}
+
+// Whether three digits that could be `number`'s thousands begin a phone number instead.
+fn is_phone_after(number: Digits, groups: [Digits]) -> Bool {
+  if emergency_numbers.has(groups[0].keys) { return thousands_mark(groups[0].before) == :space }
+  if groups[0].keys.starts_with("00") { return false }  // No area code does.
+  next = groups.get(1) else return false
+  if next.before == "." and next.keys.size <= 2 { return false }  // Those are cents.
+
+  // "R370 555-2345" ends with a local number, but "R2 190-2500" is a range.
+  (next.before == "-" and next.keys.size == 4 and number.keys.size > 1)
+    or begins_whole_number(groups)
 }

@@ -64,6 +64,17 @@ test "dates, times, money and quantities aren't phone numbers" {
   expect dialed(text) == []
 }
 
+test "an amount ends where a phone number begins, and no sooner" {
+  expect dialed("R120-150, R2 190-2500, R2.1875, R0,125, R2,112, R112, R1 002 700.50") == []
+  expect dialed("R370 112, R370-116, R2190 135, R370 1020") == ["112", "116", "135", "1020"]
+  expect dialed("R100 555-2345, R370 082 911") == ["5552345", "082911"]
+  expect dialed("R2 080 10111 24/7") == ["10111"]
+  expect dialed("R2 080 0800 555 012") == ["0800555012"]
+  expect dialed("R370 082 055 5123 500 times") == ["0820555123"]
+  expect dialed("R2,190,082 555 0123") == ["0825550123"]
+  expect dialed("Dr R 011 555 0123, Mr R +27 11 555 0124") == ["0115550123", "0115550124"]
+}
+
 test "only a sure number is callable" {
   found = find("120 Main Road, SMS 31531, 116, *120*7867#")
   expect found.map(phone => phone.is_callable()) == [false, false, true, false]
@@ -100,6 +111,7 @@ table Fragment | text: Str {
   star         | "*"
   hash         | "#"
   slash        | "/"
+  comma        | ","
   open         | "("
   close        | ")"
   rand         | "R"
