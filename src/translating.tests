@@ -172,6 +172,19 @@ test "an amount in rand can be set out another way, but a number after it can't 
   })
 }
 
+test "a comma can set off a quantity's thousands, or separate two phone numbers" {
+  play(() => {
+    eve = new_editor()
+    id = published(eve, "Water", "12,500 homes have no water.")
+    expect refusal(eve, id, "12 500 huise het nie water nie.") is none
+    expect refusal(eve, id, "12500 huise het nie water nie.") is none
+
+    revise_to(eve, id, 1, "Call 10111,112 or 011 555 0123/082 555 0123.", :meaning)
+    expect refusal(eve, id, "Bel 112, 10111, 082 555 0123 of 011 555 0123.") is none
+    expect refusal(eve, id, "Bel 10111, 082 555 0123 of 011 555 0123.") == "Missing: 112."
+  })
+}
+
 test "rewording a translation spares what was made from it, and correcting it doesn't" {
   play(() => {
     tom = new_translator()
