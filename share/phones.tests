@@ -263,3 +263,29 @@ test "every amount up to R20,000 is money, however it's set out" {
     expect dialed("R{thousands} {rest}") == if rest is "107" | "112" | "116" { [rest] } else { [] }
   }
 }
+
+test "a quantity is the same however its thousands are set off" (
+  quantity: Quantity,
+  number: FullNumber,
+) {
+  for after in [" homes", ", {number.text()}"] {
+    unbroken: Text = "{quantity.text("")}{after}"
+    (with_commas, with_spaces) = ("{quantity.text(",")}{after}", "{quantity.text(" ")}{after}")
+    expect dialed(with_commas) == dialed(with_spaces)
+    if not quantity.has_emergency_number() and quantity.lead is not 107 | 112 | 116 {
+      expect dialed(with_commas) == dialed(unbroken)
+    }
+  }
+}
+
+test "phone numbers that are listed with commas stay apart" (
+  first: FullNumber,
+  second: FullNumber,
+) {
+  phones = [first.text(), second.text(), "112", "116", "10111", "10 177", "31531", "082 911"]
+  for one in phones {
+    for other in phones {
+      expect dialed("{one},{other}") == dialed(one) + dialed(other)
+    }
+  }
+}
