@@ -49,5 +49,6 @@
 - These count: any number of five digits or more, a three- or four-digit one that begins with 0 or 1, and a code such as \*120\*7867#. Amounts in rand and round quantities, such as 100 or 25000, don't.
 - Digits that follow a number after a slash, with no spaces, are another line, as is each further one in "011 555 0123/4/5". They're checked like any number, and named with the first, as in "011 555 0123/5". A whole number after a slash is a number of its own.
 - No part of an amount after the rand sign counts, however its thousands are set off, and with or without cents. A phone number straight after it does. README.md gives the limits.
+- A quantity is one number however its thousands are set off, so "12,050", "12 050" and "12050" are alike. Phone numbers that are listed with commas stay separate.
 - Spaces, hyphens, brackets and repeats make no difference, and +27 is the same as a leading 0.
 - A number is a link to call only if it's a full number or a known emergency number. The link dials the first line alone.

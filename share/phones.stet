@@ -22,7 +22,7 @@ pub fn pieces(text: Str) -> List<Piece> {
   var found = List<Piece>(), at = 0
   while at < groups.size {
     is_money = begins_amount(groups[at])
-    number = if is_money { amount(groups[at..]) } else { joined(groups[at..]) }
+    number = if is_money { amount(groups[at..]) } else { first_number(groups[at..]) }
     at += number.group_count
     if is_money or not might_be_phone(number) {
       found.push(:words("{number.before}{number.written}"))
@@ -116,10 +116,20 @@ fn key_for(char: Char) -> Text? {
   if char == '#' { "#" } else { "{try unicode.digit_value(char)}" }
 }
 
-// The number that `groups` begins with, which joins those such as "0800", "555" and "012".
-fn joined(groups: [Digits]) -> Digits {
-  var number = groups[0]
-  for group in groups[1..] {
+// The number that `groups` begins with, if it isn't money.
+fn first_number(groups: [Digits]) -> Digits {
+  first = groups[0]
+  may_have_thousands =
+    first.is_plain() and not emergency_numbers.has(first.keys) and not first.keys.starts_with("0")
+  if may_have_thousands { extended(with_thousands(groups), groups) } else { joined(groups) }
+}
+
+// Joins the first groups, such as "0800", "555" and "012", as a phone number's would be.
+fn joined(groups: [Digits]) -> Digits { extended(groups[0], groups) }
+
+// `number` is the first few of `groups`. This adds those that it goes on into.
+fn extended(take number: Digits, groups: [Digits]) -> Digits {
+  for group in groups[number.group_count..] {
     if not goes_on(number, group) { break }
     number.add(group)
   }
@@ -148,7 +158,11 @@ fn goes_on(number: Digits, next: Digits) -> Bool {
   }
 
   if gap == "*" { return true }
-  if emergency_numbers.has(dialed) or is_round(dialed) or not is_spacing(gap) { return false }
+  if emergency_numbers.has(dialed) or is_round(dialed) { return false }
+
+  // An emergency number can cut a quantity in two, as in "112,050,250", and the rest still joins.
+  is_thousands = (number.before, number.keys.size, gap, next.keys.size) == (",", 3, ",", 3)
+  if not is_thousands and not is_spacing(gap) { return false }
   if dialed.starts_with("+") { return dialed.size < least_foreign_size }
   if dialed.size >= national_size { return false }
   if dialed.starts_with("0") { return number.keys.size >= 3 }
@@ -185,10 +199,11 @@ fn might_be_phone(number: Digits) -> Bool {
   keys.size >= 5 or (keys.size >= 3 and (keys.starts_with("0") or keys.starts_with("1")))
 }
 
-// A quantity such as 100, 1500 or 25000, or the zeros of "1 000 000".
+// A quantity such as 100, 1500, 25000 or 60000000, or just its zeros.
 fn is_round(keys: Str) -> Bool {
   if keys.starts_with("0") or keys.starts_with("+") { return keys.starts_with("000") }
-  if keys.size <= 4 { keys.ends_with("00") } else { keys.size <= 7 and keys.ends_with("000") }
+  if keys.size <= 4 { return keys.ends_with("00") }
+  if keys.size <= 7 { keys.ends_with("000") } else { keys.size <= 10 and keys.ends_with("000000") }
 }
 
 // Moves a code's first star, or an area code's opening bracket, from the words before to the
@@ -230,7 +245,7 @@ fn as_other_line(line: Digits, first: Phone) -> Phone {
   }
 }
 
-// ## Amounts
+// ## Amounts and thousands
 
 fn begins_amount(group: Digits) -> Bool {
   is_rand_sign(group.before)
@@ -293,7 +308,10 @@ fn thousands_mark(gap: Str) -> Mark? {
 
 // Whether three digits that could be `number`'s thousands begin a phone number instead.
 fn is_phone_after(number: Digits, groups: [Digits]) -> Bool {
-  if emergency_numbers.has(groups[0].keys) { return thousands_mark(groups[0].before) == :space }
+  if emergency_numbers.has(groups[0].keys) {
+    return thousands_mark(groups[0].before) == :space or not begins_amount(number)
+  }
+
   if groups[0].keys.starts_with("00") { return false }  // No area code does.
   next = groups.get(1) else return false
   if next.before == "." and next.keys.size <= 2 { return false }  // Those are cents.

@@ -75,6 +75,15 @@ test "an amount ends where a phone number begins, and no sooner" {
   expect dialed("Dr R 011 555 0123, Mr R +27 11 555 0124") == ["0115550123", "0115550124"]
 }
 
+test "a quantity is read whole, but not into a phone number" {
+  expect dialed("12,050; 12 050; 100,250") == ["12050", "12050", "100250"]
+  expect dialed("2,080; 2 080; 1,250,000; 60,000,000; 60 000 000") == []
+  expect dialed("107,112,116; 112,135; 135,112")
+    == ["107", "112", "116", "112", "135", "135", "112"]
+  expect dialed("112,001,116") == dialed("112 001 116")
+  expect dialed("135,082 555 0123") == ["135", "0825550123"]
+}
+
 test "only a sure number is callable" {
   found = find("120 Main Road, SMS 31531, 116, *120*7867#")
   expect found.map(phone => phone.is_callable()) == [false, false, true, false]
