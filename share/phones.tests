@@ -109,6 +109,13 @@ test "changing any one digit is noticed" {
   }
 }
 
+test "a full number's last digits are checked when its first belong to another number" {
+  expect not are_same("Call 082 911 2345", "Bel 082 911 2346")
+  expect not are_same("Ext 0124 082 555 2345", "Uitbr 0124 082 555 2346")
+  expect not are_same("012 2027 0100 10 00 00", "012 2027 0100 10 10 00")
+  expect not are_same("Call #082 555 2345", "Bel #083 555 2345")
+}
+
 table Fragment | text: Str {
   area         | "011"
   pair         | "27"
