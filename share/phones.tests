@@ -305,3 +305,30 @@ test "phone numbers that are listed with commas stay apart" (
     }
   }
 }
+
+table Neighbor | text: Str {
+  words        | "Call "
+  hash         | "#"
+  star         | "*"
+  sign         | "R"
+  amount       | "R370 "
+  thousands    | "R2 080 "
+  option       | "option 1 "
+  room         | "204-"
+  short        | "012 "
+  reference    | "0124 "
+  line         | "011 555 0123/4 "
+  slash        | "011 555 0123/"
+  ambulance    | "082 911 "
+  round        | "500 "
+  year         | "2027 "
+}
+
+test "every digit of a full number is checked, whatever is around it" (
+  before: [Neighbor; 2],
+  number: FullNumber,
+  after: Neighbor,
+) {
+  (one, other) = (before[0].text, before[1].text)
+  expect_every_digit_checked("{one}{other}", number.text(), " {after.text}")
+}
