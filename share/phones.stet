@@ -20,11 +20,18 @@ const least_foreign_size = 12  // This counts the plus.
 pub fn pieces(text: Str) -> List<Piece> {
   (groups, ending) = digit_groups(text)
   var found = List<Piece>(), at = 0
+  var full_end = 0  // Where the groups end that could be read as a full number.
   while at < groups.size {
     is_money = begins_amount(groups[at])
-    number = if is_money { amount(groups[at..]) } else { first_number(groups[at..]) }
+    var number = if is_money { amount(groups[at..]) } else { first_number(groups[at..]) }
+    if not is_money {
+      full_end = max(full_end, at + full_reach(number, groups[at..]))
+    }
+
+    is_left_over = at < full_end and not might_be_phone(number)
+    if is_left_over { number.add_pairs(groups[at..full_end]) }
     at += number.group_count
-    if is_money or not might_be_phone(number) {
+    if is_money or not (is_left_over or might_be_phone(number)) {
       found.push(:words("{number.before}{number.written}"))
       continue
     }
@@ -93,7 +100,7 @@ fn digit_groups(text: Str) -> (List<Digits>, Text) {
   for char in text.chars {
     if key_for(char) is not some(key) {
       words.push_char(char)
-    } else if words.is_empty() and edit groups.last() is some(group) {
+    } else if words.is_empty() and edit groups.last() is some(group) and not is_cut(group, key) {
       group.written.push_char(char)
       group.keys.add(key)
     } else {
@@ -110,6 +117,9 @@ fn digit_groups(text: Str) -> (List<Digits>, Text) {
 
   (groups, words)
 }
+
+// The hash of "#082 555 2345" isn't one of its keys.
+fn is_cut(group: Digits, key: Str) -> Bool { group.keys.ends_with("#") and key == "0" }
 
 // Digits in any script count, so that a number can't be slipped past in another.
 fn key_for(char: Char) -> Text? {
@@ -319,4 +329,41 @@ fn is_phone_after(number: Digits, groups: [Digits]) -> Bool {
   // "R370 555-2345" ends with a local number, but "R2 190-2500" is a range.
   (next.before == "-" and next.keys.size == 4 and number.keys.size > 1)
     or begins_whole_number(groups)
+}
+
+// ## Numbers that overlap
+
+// "082 911 2345" is read as an emergency number and 2345, and "0124 082 555 2345" as ten digits and
+// 2345. Either could be wrong, so the digits that are left over have to be checked too. This
+// returns how many of `groups` it takes to finish every full number that could begin in `number`.
+fn full_reach(number: Digits, groups: [Digits]) -> Size {
+  var reach = 0
+  for at in 0..number.group_count {
+    if full_number_size(groups[at..]) is some(size) { reach = max(reach, at + size) }
+  }
+
+  reach
+}
+
+// Keeps left-over digits such as "60 10 11" together, so that one pair isn't taken for a repeat.
+fn Digits.add_pairs(edit self, groups: [Digits]) {
+  while groups.get(@group_count) is some(group) and group.keys.size <= 2 { @add(group) }
+}
+
+// How many groups make up the full South African number that `groups` begins with, if there's one.
+fn full_number_size(groups: [Digits]) -> Size? {
+  var keys = ""
+  for at, group in groups {
+    if at > 0 and not (is_spacing(group.before) and group.is_plain()) { return none }
+    keys.add(group.keys)
+    dialed = national(keys)
+    if keys.size < 3 or not dialed.starts_with("0") or is_round(dialed) { return none }
+    if dialed.size < national_size { continue }
+
+    // A last pair that's set off differently is a time or a date, as in "0123 08.00-16.00".
+    is_time = at > 1 and group.keys.size == 2 and group.before != groups[at - 1].before
+    return if dialed.size == national_size and not is_time { at + 1 } else { none }
+  }
+
+  none
 }

@@ -70,7 +70,7 @@ test "an amount ends where a phone number begins, and no sooner" {
   expect dialed("R100 555-2345, R370 082 911") == ["5552345", "082911"]
   expect dialed("R2 080 10111 24/7") == ["10111"]
   expect dialed("R2 080 0800 555 012") == ["0800555012"]
-  expect dialed("R370 082 055 5123 500 times") == ["0820555123"]
+  expect dialed("R370 082 055 5123 500 times") == ["0820555123", "500"]  // See `full_reach`.
   expect dialed("R2,190,082 555 0123") == ["0825550123"]
   expect dialed("Dr R 011 555 0123, Mr R +27 11 555 0124") == ["0115550123", "0115550124"]
 }
@@ -114,6 +114,12 @@ test "a full number's last digits are checked when its first belong to another n
   expect not are_same("Ext 0124 082 555 2345", "Uitbr 0124 082 555 2346")
   expect not are_same("012 2027 0100 10 00 00", "012 2027 0100 10 10 00")
   expect not are_same("Call #082 555 2345", "Bel #083 555 2345")
+}
+
+test "a time or a date after a number isn't taken for its left-over digits" {
+  phone = each("011 555 0123", "0800 055 555", "082 911")
+  after = each("08.00-16.00", "08:00", "24/7", "01.03.2027")
+  expect dialed("{phone} {after}") == dialed(phone)
 }
 
 table Fragment | text: Str {
