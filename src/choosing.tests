@@ -68,3 +68,11 @@ test "any history gives the version that a plain model does" (
     expect best_version(paragraph, ranking) == (choices.first() else original)
   }
 }
+
+test "a translation that was saved with a wrong line is held back until it's mended" {
+  var paragraph = paragraphs.with_wrong_line()
+  expect best_version(paragraph, [:afrikaans, :zulu]) == :translation(0)
+  expect status_in(paragraph, :afrikaans) == :outdated
+  paragraph.translate(:revision(0), :afrikaans, "Bel 011 555 0123/4.", stamp)
+  expect best_version(paragraph, [:afrikaans, :zulu]) == :translation(2)
+}

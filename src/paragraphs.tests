@@ -18,6 +18,14 @@ pub fn translated() -> Paragraph {
   paragraph
 }
 
+// As a release that didn't check other lines could have saved it.
+pub fn with_wrong_line() -> Paragraph {
+  var paragraph = Paragraph(:english, "Call 011 555 0123/4.", stamp)
+  paragraph.translate(:revision(0), :zulu, "Shayela u-011 555 0123/4.", stamp)
+  wrong = Translation { ..paragraph.translations[0], language: :afrikaans, text: "Bel 011 555 0123/5." }
+  Paragraph { ..paragraph, translations: paragraph.translations + [wrong] }
+}
+
 fn standings(paragraph: Paragraph) -> List<Standing> {
   paragraph.translations.map(translation => paragraph.standing(translation))
 }
