@@ -64,6 +64,11 @@ fn passage_for(id: Str, paragraph: Paragraph, ranking: Ranking) -> Passage {
     result.text == paragraph.original() or phones.are_same(result.text, paragraph.original())
   }
 
+  // Nor to a wrong line, even by a translation that was saved before those were checked.
+  claim if result.text.has('/') or paragraph.original().has('/') {
+    result.text == paragraph.original() or phones.are_same(result.text, paragraph.original())
+  }
+
   version = choosing.best_version(paragraph, ranking)
   language = paragraph.language_of(version) else panic("the best version exists")
   preferred = ranking[..(ranking.find(language) else ranking.size)]
