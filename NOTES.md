@@ -51,5 +51,6 @@
 - No part of an amount after the rand sign counts, however its thousands are set off, and with or without cents. A phone number straight after it does. README.md gives the limits.
 - A quantity is one number however its thousands are set off, so "12,050", "12 050" and "12050" are alike. Phone numbers that are listed with commas stay separate.
 - If two numbers could share digits, as in "082 911 2345" or "0124 082 555 2345", the first is the link, and the digits that are left over are checked too.
+- A translation that was saved with a wrong line, before those were checked, is held back as outdated until a translator mends it.
 - Spaces, hyphens, brackets and repeats make no difference, and +27 is the same as a leading 0.
 - A number is a link to call only if it's a full number or a known emergency number. The link dials the first line alone.

@@ -18,6 +18,8 @@ const least_foreign_size = 12  // This counts the plus.
 
 // Cuts a text into its phone numbers and the words around them.
 pub fn pieces(text: Str) -> List<Piece> {
+  claim never panics
+
   (groups, ending) = digit_groups(text)
   var found = List<Piece>(), at = 0
   var full_end = 0  // Where the groups end that could be read as a full number.
@@ -29,7 +31,7 @@ pub fn pieces(text: Str) -> List<Piece> {
     }
 
     is_left_over = at < full_end and not might_be_phone(number)
-    if is_left_over { number.add_pairs(groups[at..full_end]) }
+    if is_left_over { number.add_pairs(groups[at..], full_end - at) }
     at += number.group_count
     if is_money or not (is_left_over or might_be_phone(number)) {
       found.push(:words("{number.before}{number.written}"))
@@ -55,13 +57,15 @@ pub fn find(text: Str) -> List<Phone> {
 
 // Their order doesn't matter, and nor do repeats.
 pub fn are_same(text: Str, other: Str) -> Bool {
-  only_in(text, other).is_empty() and only_in(other, text).is_empty()
+  (ours, theirs) = (find(text), find(other))
+  missing_from(theirs, ours).is_empty() and missing_from(ours, theirs).is_empty()
 }
 
 // The numbers that `text` has and `other` lacks.
-pub fn only_in(text: Str, other: Str) -> List<Phone> {
-  others = find(other)
-  find(text).filter(phone => not others.any(it => it.dialed == phone.dialed))
+pub fn only_in(text: Str, other: Str) -> List<Phone> { missing_from(find(other), find(text)) }
+
+fn missing_from(others: [Phone], phones: [Phone]) -> List<Phone> {
+  phones.filter(phone => not others.any(it => it.dialed == phone.dialed))
 }
 
 // What to call it away from its text, where "/4" alone wouldn't say whose line it is.
@@ -84,6 +88,7 @@ fn is_whole(dialed: Str) -> Bool {
 // `before` is the text since the previous digits. `keys` has the digits in ASCII, and any plus,
 // star or hash that goes with them.
 data Digits { before: Text, written: Text, keys: Text, group_count: Size = 1 }
+  where group_count >= 1
 
 fn Digits.is_plain(self) -> Bool { @keys.bytes.all(key => key.is_digit()) }
 
@@ -139,8 +144,7 @@ fn joined(groups: [Digits]) -> Digits { extended(groups[0], groups) }
 
 // `number` is the first few of `groups`. This adds those that it goes on into.
 fn extended(take number: Digits, groups: [Digits]) -> Digits {
-  for group in groups[number.group_count..] {
-    if not goes_on(number, group) { break }
+  while groups.get(number.group_count) is some(group) and goes_on(number, group) {
     number.add(group)
   }
 
@@ -151,9 +155,9 @@ fn extended(take number: Digits, groups: [Digits]) -> Digits {
 fn begins_whole_number(groups: [Digits]) -> Bool {
   number = joined(groups)
   if not is_whole(national(number.keys)) { return false }
-  if number.group_count == 1 or (groups[0].keys.size, groups[1].keys.size) == (3, 3) { return true }
-
-  if groups[1].keys.size == 5 and number.group_count > 2 { return false }  // "080 10111 24 hours"
+  second = groups.get(1) else return true
+  if number.group_count == 1 or (groups[0].keys.size, second.keys.size) == (3, 3) { return true }
+  if second.keys.size == 5 and number.group_count > 2 { return false }  // "080 10111 24 hours"
 
   // "0124 082 555 2345" begins with ten digits too, but its number is the one that ends later.
   later = joined(groups[1..])
@@ -241,7 +245,8 @@ fn begins_other_line(groups: [Digits], first: Phone) -> Bool {
   // These are numbers of their own: "/555 2345", "/31531", and the second of "1020/1021".
   number = joined(groups)
   is_spaced = number.group_count > 1
-    and min(line.keys.size, groups[1].keys.size) >= 3
+    and groups.get(1) is some(second)
+    and min(line.keys.size, second.keys.size) >= 3
     and not begins_whole_number(groups[1..])
   if is_spaced { return not might_be_phone(number) }
   not might_be_phone(line) or (line.keys.size < 5 and first.dialed.size > 5)
@@ -272,9 +277,10 @@ fn is_rand_sign(before: Str) -> Bool {
 // The amount in rand that `groups` begins with.
 fn amount(groups: [Digits]) -> Digits {
   var number = with_thousands(groups)
-  rest = groups[number.group_count..]
-  if not rest.is_empty() and ends_amount(rest[0]) and not begins_whole_number(rest) {
-    number.add(rest[0])
+  if groups.get(number.group_count) is some(next)
+      and ends_amount(next)
+      and not begins_whole_number(groups[number.group_count..]) {
+    number.add(next)
   }
 
   number
@@ -294,14 +300,13 @@ fn ends_amount(group: Digits) -> Bool {
 fn with_thousands(groups: [Digits]) -> Digits {
   var number = groups[0]
   if number.keys.size > 3 { return number }
-  for at in 1..groups.size {
-    group = groups[at]
+  while groups.get(number.group_count) is some(group) {
     mark = thousands_mark(group.before) else break
     if mark != thousands_mark(groups[1].before) or group.keys.size != 3 or not group.is_plain() {
       break
     }
 
-    if is_phone_after(number, groups[at..]) { break }
+    if is_phone_after(number, groups[number.group_count..]) { break }
     number.add(group)
   }
 
@@ -338,7 +343,8 @@ fn is_phone_after(number: Digits, groups: [Digits]) -> Bool {
 // returns how many of `groups` it takes to finish every full number that could begin in `number`.
 fn full_reach(number: Digits, groups: [Digits]) -> Size {
   var reach = 0
-  for at in 0..number.group_count {
+  for at in 0..groups.size {
+    if at == number.group_count { break }
     if full_number_size(groups[at..]) is some(size) { reach = max(reach, at + size) }
   }
 
@@ -346,8 +352,10 @@ fn full_reach(number: Digits, groups: [Digits]) -> Size {
 }
 
 // Keeps left-over digits such as "60 10 11" together, so that one pair isn't taken for a repeat.
-fn Digits.add_pairs(edit self, groups: [Digits]) {
-  while groups.get(@group_count) is some(group) and group.keys.size <= 2 { @add(group) }
+fn Digits.add_pairs(edit self, groups: [Digits], most: Int) {
+  while @group_count < most and groups.get(@group_count) is some(group) and group.keys.size <= 2 {
+    @add(group)
+  }
 }
 
 // How many groups make up the full South African number that `groups` begins with, if there's one.

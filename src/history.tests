@@ -3,6 +3,7 @@ import server/scenarios
 import ./account { joined }
 import ./desk { new_editor }
 import ./main { play }
+import ./paragraphs
 import ./revising { original, revise_to }
 import ./translating { new_translator, relayed, translate, withdrawal }
 
@@ -35,4 +36,10 @@ test "a paragraph's history has each version under its source" with scenarios, t
     prying = Server.history.of_paragraph(id, original(eve, id, 1).id)
     expect joined("ann").send(prying) fails e and e.kind is :forbidden
   })
+}
+
+test "a translation that was saved with a wrong line is listed as outdated" {
+  paragraph = paragraphs.with_wrong_line()
+  expect fate_of(paragraph, :translation(0), :zulu) == :in_use
+  expect fate_of(paragraph, :translation(1), :afrikaans) == :outdated
 }

@@ -106,6 +106,13 @@ pub fn Paragraph.phones_agree(self) -> Bool {
   @translations.all(it => @standing(it) is not :current or phones.are_same(it.text, @original()))
 }
 
+// Whether a translation was saved with the wrong numbers before other lines, such as the "/4" of
+// "011 555 0123/4", were checked. Every read asks, so it only compares texts that have a slash.
+pub fn Paragraph.has_wrong_line(self, translation: Translation) -> Bool {
+  (translation.text.has('/') or @original().has('/'))
+    and not phones.are_same(translation.text, @original())
+}
+
 // ## Changes
 
 pub fn Paragraph.revise(edit self, revision: Revision) {

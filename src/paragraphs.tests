@@ -22,7 +22,12 @@ pub fn translated() -> Paragraph {
 pub fn with_wrong_line() -> Paragraph {
   var paragraph = Paragraph(:english, "Call 011 555 0123/4.", stamp)
   paragraph.translate(:revision(0), :zulu, "Shayela u-011 555 0123/4.", stamp)
-  wrong = Translation { ..paragraph.translations[0], language: :afrikaans, text: "Bel 011 555 0123/5." }
+  wrong = Translation {
+    ..paragraph.translations[0],
+    language: :afrikaans,
+    text: "Bel 011 555 0123/5.",
+  }
+
   Paragraph { ..paragraph, translations: paragraph.translations + [wrong] }
 }
 
