@@ -10,7 +10,8 @@ import uuid
 URL = os.environ["URL"].rstrip("/")
 NOTICES = 50
 LONGEST = "Call 0800 555 012.  " * 99 + "Or else call 10111.."
-assert len(LONGEST) == 2000
+MOST_LINES = "011 555 0123" + "/4" * 994
+assert len(LONGEST) == len(MOST_LINES) == 2000
 
 cookie = ""
 
@@ -62,10 +63,20 @@ def check_large_board():
     assert len(timed("backlog/list")["gaps"]) == NOTICES * 41 * 10 - 1
 
 
+def check_most_lines():
+    notice_id = call("desk/create", language="english", heading=MOST_LINES, body="")
+    call("desk/publish", seen=call("desk/outline", id=notice_id))
+    job = call("worksheets/open", id=notice_id, language="zulu")["jobs"][0]
+    basis = {"language": "zulu", "source": job["original"]["version"], "replaces": None}
+    timed("translating/save", id=notice_id, paragraph_id=job["id"], basis=basis, text=MOST_LINES)
+    assert timed("board/notice", id=notice_id, ranking=["zulu"])["heading"]["language"] == "zulu"
+
+
 settings = {**os.environ, "ADMIN_EMAIL": "admin@example.com", "ADMIN_PASSWORD": "a-password"}
 with subprocess.Popen([os.environ["PROGRAM"]], env=settings) as server:
     try:
         wait_until_up()
         check_large_board()
+        check_most_lines()
     finally:
         server.terminate()
