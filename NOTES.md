@@ -1,23 +1,21 @@
 # Notes
 
 ## Open questions
-- **What counts as a phone number?** The brief doesn't say, so the app errs toward checking too much. See "Phone numbers" below.
-- **Must phone numbers keep their order?** We say no, since languages order a sentence differently. So a translation that swaps the police's number with the ambulance's isn't caught.
-- **What if an old screen's translation has a number that the original has since dropped?** Two rules meet here. It's refused, and not saved as outdated, since its numbers differ from the original's as it stands.
-- **Should the buttons and menus be translated too?** They're in English for now, since the helpline's own translators should word them.
-- **Which languages?** South Africa's eleven written official languages. Sign Language would need video.
+- **Is "R370 082 911" an amount?** The ticket's only exceptions are 107, 112 and 116, but the text can't settle this either, nor "R1 050 000 0800 555 012". Digits that spell an ambulance's number or a full one are checked, since missing a wrong number is worse than refusing a right amount.
+- **Should every translation that's already saved be checked again?** Only those are whose text or original has a slash, since that's done on each read. One with another mistake that used to pass, such as a wrong SMS line straight after an amount, stays until someone withdraws it.
 
 ## Rules that must always hold
 1. A change of meaning outdates every translation descended from that paragraph, however many translations lie between.
 2. A translation that's saved afterward from an old screen is outdated too, and doesn't displace a current one.
 3. A translation that's outdated or withdrawn is never shown to a reader again.
 4. Each paragraph appears in the reader's highest-ranked language with a current version, or else in the original.
-5. A translation whose phone numbers differ from the original's is refused.
+5. A translation whose phone numbers differ from the original's is refused. So is a translation, or a change of wording, that alters any digit of a full South African number, or of another line that's given with it.
 6. No reader is shown other phone numbers than the original has now. So an editor can't call a change of number "only wording".
 7. Missing translations are listed by how many readers they would help, most first.
 8. What was written stays in a paragraph's history, in its author's name, for as long as the paragraph exists.
 9. Only you can see or change which languages you ranked. The team sees counts.
-10. Each person may do what their row says, and what the rows above it say, and no more.
+10. Nobody is refused for how an amount in rand sets off its thousands, apart from the limits in README.md.
+11. Each person may do what their row says, and what the rows above it say, and no more.
 
 | Who | May |
 |-|-|
@@ -28,6 +26,9 @@
 | An admin | See the accounts, invite and disable people, and give roles |
 
 ## Other rules
+### Languages
+- The languages are South Africa's eleven written official ones. Buttons and menus are in English.
+
 ### Notices
 - A notice's heading is revised and translated like any paragraph, but can't be moved or removed.
 - A notice's original language is fixed when it's created. It has up to 40 paragraphs, of up to 2,000 characters each.
@@ -40,6 +41,7 @@
 ### Translations
 - Readers get the newest current translation in a language. If that's withdrawn because its source was, an earlier one from another source is shown again.
 - A translation's source is the text whose tab is open when it's saved, as that was when the translator began or last caught up.
+- An old screen's translation with a number that the original has since dropped is refused, and not saved as outdated.
 - Replacing a current translation needs the translator to have seen it.
 - Rewording a translation leaves those that were made from it current. Withdrawing it, or correcting a mistake in it, withdraws all of that language's earlier versions and everything that's made from them, then or later.
 - A missing translation helps a reader who ranks its language above every language that the paragraph is current in. Ties go to the one with more readers who can't read the paragraph at all, and then to the board's order.
@@ -47,10 +49,10 @@
 
 ### Phone numbers
 - These count: any number of five digits or more, a three- or four-digit one that begins with 0 or 1, and a code such as \*120\*7867#. Amounts in rand and round quantities, such as 100 or 25000, don't.
-- Digits that follow a number after a slash, with no spaces, are another line, as is each further one in "011 555 0123/4/5". They're checked like any number, and named with the first, as in "011 555 0123/5". A whole number after a slash is a number of its own.
+- Digits that follow a number after a slash, with no spaces, are another line, as is each further one in "011 555 0123/4/5". They're checked like any number, and named with the first, as in "011 555 0123/5". They have to be given that way, and not written out in full. A whole number after a slash is a number of its own.
 - No part of an amount after the rand sign counts, however its thousands are set off, and with or without cents. A phone number straight after it does. README.md gives the limits.
 - A quantity is one number however its thousands are set off, so "12,050", "12 050" and "12050" are alike. Phone numbers that are listed with commas stay separate.
 - If two numbers could share digits, as in "082 911 2345" or "0124 082 555 2345", the first is the link, and the digits that are left over are checked too.
 - A translation that was saved with a wrong line, before those were checked, is held back as outdated until a translator mends it.
-- Spaces, hyphens, brackets and repeats make no difference, and +27 is the same as a leading 0.
+- Order, spaces, hyphens, brackets and repeats make no difference, and +27 is the same as a leading 0.
 - A number is a link to call only if it's a full number or a known emergency number. The link dials the first line alone.
