@@ -2,7 +2,6 @@
 
 ## Open questions
 - **Is "R370 082 911" an amount?** The ticket's only exceptions are 107, 112 and 116, but the text can't settle this either, nor "R1 050 000 0800 555 012". Digits that spell an ambulance's number or a full one are checked, since missing a wrong number is worse than refusing a right amount.
-- **Should every translation that's already saved be checked again?** Only those are whose text or original has a slash, since that's done on each read. One with another mistake that used to pass, such as a wrong SMS line straight after an amount, stays until someone withdraws it.
 
 ## Rules that must always hold
 1. A change of meaning outdates every translation descended from that paragraph, however many translations lie between.
@@ -53,6 +52,6 @@
 - No part of an amount after the rand sign counts, however its thousands are set off, and with or without cents. A phone number straight after it does. README.md gives the limits.
 - A quantity is one number however its thousands are set off, so "12,050", "12 050" and "12050" are alike. Phone numbers that are listed with commas stay separate.
 - If two numbers could share digits, as in "082 911 2345" or "0124 082 555 2345", the first is the link, and the digits that are left over are checked too.
-- A translation that was saved with a wrong line, before those were checked, is held back as outdated until a translator mends it.
+- Each release checks the saved translations again. One that passed before, and has the wrong numbers as they're read now, is held back as outdated until a translator mends it.
 - Order, spaces, hyphens, brackets and repeats make no difference, and +27 is the same as a leading 0.
 - A number is a link to call only if it's a full number or a known emergency number. The link dials the first line alone.

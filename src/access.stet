@@ -65,7 +65,15 @@ pub fn paragraph(db: State, rank: Int, notice_id: Str, id: Str, action: Action) 
 }
 
 // A notice with its paragraphs and their ids, in order. The heading is the first.
-pub data WholeNotice { id: Text, notice: Notice, paragraphs: List<(Text, Paragraph)> }
+pub type WholeNotice {
+  pub readonly id: Text,
+  pub readonly notice: Notice,
+  pub readonly paragraphs: List<(Text, Paragraph)>,
+  pub readonly phones_agree: Bool,
+}
+  claim if @phones_agree {
+    every entry in @paragraphs { entry.1.phones_agree() }
+  }
 
 pub fn WholeNotice.heading(self) -> read Paragraph { @paragraphs[0].1 }
 
@@ -102,14 +110,18 @@ fn visible_notices(db: State, rank: Int) -> List<WholeNotice> {
 }
 
 fn with_paragraphs(db: State, notice_id: Str, found: Notice) -> WholeNotice {
-  in_order = found.paragraph_ids().map(id => {
-    (
-      copy id,
-      db.paragraphs.get((notice_id, id)) else panic("a notice's paragraphs are saved with it"),
-    )
-  })
+  var in_order = List<(Text, Paragraph)>()
+  for id in found.paragraph_ids() {
+    invariant every entry in in_order {
+      db.paragraphs.row((notice_id, entry.0)) is some(row) and identical(row, entry.1)
+    }
 
-  WholeNotice { id: notice_id, notice: found, paragraphs: in_order }
+    saved = db.paragraphs.get((notice_id, id)) else panic("a notice's paragraphs are saved with it")
+    in_order.push((id, saved))
+  }
+
+  phones_agree = db.phones_agree_in(notice_id)
+  WholeNotice { id: notice_id, notice: found, paragraphs: in_order, phones_agree }
 }
 
 // ## Rankings

@@ -32,7 +32,9 @@ export query list(user: User, db: State) -> Backlog {
   var counted = Map<List<Language>, List<Demand>>(), gaps = List<Gap>()
   for whole in access.published_notices(db) {
     for number, (_, paragraph) in whole.paragraphs {
-      available = Language.all.filter(it => choosing.current_in(paragraph, it) is not none)
+      available = Language.all.filter(
+        it => choosing.current_in(paragraph, it, whole.phones_agree) is not none
+      )
       if not counted.has(available) { counted[available] = demand.for_missing(available, audience) }
       for wanted in counted[available] { gaps.push(Gap(whole, number, wanted)) }
     }
@@ -58,7 +60,7 @@ fn Gap.new(whole: WholeNotice, number: Int, wanted: Demand) -> Gap {
     number,
     excerpt: shortened(paragraph.original()),
     language: wanted.language,
-    status: choosing.status_in(paragraph, wanted.language),
+    status: choosing.status_in(paragraph, wanted.language, whole.phones_agree),
     helps: wanted.helps,
     stranded: wanted.stranded,
   }

@@ -43,7 +43,9 @@ export query notice(db: State, id: Text, ranking: Ranking) -> Assembled by anyon
 }
 
 fn assemble(whole: WholeNotice, ranking: Ranking) -> Assembled {
-  passages = whole.paragraphs.map(((id, paragraph)) => passage_for(id, paragraph, ranking))
+  passages = whole.paragraphs.map(
+    ((id, paragraph)) => passage_for(id, paragraph, ranking, whole.phones_agree)
+  )
   Assembled {
     id: whole.id,
     language: whole.heading().language,
@@ -55,21 +57,15 @@ fn assemble(whole: WholeNotice, ranking: Ranking) -> Assembled {
   }
 }
 
-fn passage_for(id: Str, paragraph: Paragraph, ranking: Ranking) -> Passage {
+fn passage_for(id: Str, paragraph: Paragraph, ranking: Ranking, phones_agree: Bool) -> Passage {
+  proved require if phones_agree { paragraph.phones_agree() }
   claim is_current_text(paragraph, result.language, result.text)
   claim choosing.is_best_language(paragraph, ranking, result.language)
 
-  // Nobody is sent to a wrong number. `State.rules` keeps `phones_agree` true of what's saved.
-  claim if paragraph.phones_agree() {
-    result.text == paragraph.original() or phones.are_same(result.text, paragraph.original())
-  }
+  // Nobody is sent to a wrong number, whichever release saved the translation.
+  claim phones.are_same(result.text, paragraph.original())
 
-  // Nor to a wrong line, even by a translation that was saved before those were checked.
-  claim if result.text.has('/') or paragraph.original().has('/') {
-    result.text == paragraph.original() or phones.are_same(result.text, paragraph.original())
-  }
-
-  version = choosing.best_version(paragraph, ranking)
+  version = choosing.best_version(paragraph, ranking, phones_agree)
   language = paragraph.language_of(version) else panic("the best version exists")
   preferred = ranking[..(ranking.find(language) else ranking.size)]
   Passage {
@@ -77,7 +73,9 @@ fn passage_for(id: Str, paragraph: Paragraph, ranking: Ranking) -> Passage {
     text: paragraph.text_of(version),
     language,
     original: if version is :translation(_) { paragraph.original() } else { none },
-    held_back: preferred.first_where(it => choosing.status_in(paragraph, it) is not :missing),
+    held_back: preferred.first_where(
+      it => choosing.status_in(paragraph, it, phones_agree) is not :missing
+    ),
   }
 }
 

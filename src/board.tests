@@ -2,8 +2,10 @@ import test_tabs { css, open_tab }
 import server/scenarios { anonymous, becomes_true, wait }
 import ./desk { new_editor, published, seen_now }
 import ./main { play }
+import ./paragraphs { stamp, with_wrong_number }
 import ./readers { reader }
 import ./revising { revise_to }
+import ./state { Notice }
 import ./translating { translate }
 
 with scenarios
@@ -89,4 +91,17 @@ test "each paragraph is in the reader's best current language, and says which" w
     visitor.click("Add isiXhosa")
     expect visitor.texts(css(".words")) == ["Floods", "Leave.", "Call 112.", "Bilisa amanzi."]
   })
+}
+
+test "a wrong number that an earlier release saved is held back until it's mended" {
+  var db = State {}, paragraph = with_wrong_number("It's R370 31531.", "Dis R370 31532.")
+  db.notices.insert("a", Notice { heading_id: "1", stage: :published, stage_began: stamp.at })
+  db.paragraphs.insert(("a", "1"), paragraph)
+  heading = copy notice(db, "a", [:afrikaans, :zulu]).heading
+  expect heading.language == :zulu and heading.held_back == :afrikaans
+  expect previews(db, [:afrikaans])[0].languages == [:english]
+
+  paragraph.translate(:revision(0), :afrikaans, "Dis R370 31531.", stamp)
+  db.paragraphs.put(("a", "1"), paragraph)
+  expect notice(db, "a", [:afrikaans, :zulu]).heading.text == "Dis R370 31531."
 }

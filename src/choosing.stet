@@ -1,16 +1,25 @@
 // Which version of a paragraph a reader gets.
+//
+// Comparing phone numbers is the slow part. A caller who knows that a paragraph's all agree can
+// skip it, by passing `phones_agree`, and gets the same answer.
 import ../share/languages { Language }
-import ./paragraphs { Paragraph, Version }
+import ../share/phones
+import ./paragraphs { Paragraph, Translation, Version }
 
 // The version in the reader's highest-ranked language that has a current one, or else the original.
-pub fn best_version(paragraph: Paragraph, ranking: [Language]) -> Version {
+pub fn best_version(
+  paragraph: Paragraph,
+  ranking: [Language],
+  phones_agree: Bool = false,
+) -> Version {
+  proved require if phones_agree { paragraph.phones_agree() }
   claim paragraph.is_current(result)
   claim paragraph.language_of(result) is some(best) and is_best_language(paragraph, ranking, best)
   claim if result is :revision(at) { at == paragraph.revisions.size - 1 }
-  claim if result is :translation(at) { not paragraph.has_wrong_line(paragraph.translations[at]) }
+  claim if result is :translation(at) { is_fit_to_read(paragraph, paragraph.translations[at]) }
 
   for language in ranking {
-    if current_in(paragraph, language) is some(version) { return version }
+    if current_in(paragraph, language, phones_agree) is some(version) { return version }
   }
 
   :revision(paragraph.latest())
@@ -24,42 +33,52 @@ pub spec fn is_best_language(
   language == (ranking.first_where(it => has_current(paragraph, it)) else paragraph.language)
 }
 
-// The newest current version in a language. One that has a wrong line counts as outdated.
-pub fn current_in(paragraph: Paragraph, language: Language) -> Version? {
+// The newest current version in a language. One that has the wrong phone numbers counts as
+// outdated.
+pub fn current_in(
+  paragraph: Paragraph,
+  language: Language,
+  phones_agree: Bool = false,
+) -> Version? {
+  proved require if phones_agree { paragraph.phones_agree() }
   claim (result is not none) == has_current(paragraph, language)
   claim if result is some(version) {
     paragraph.is_current(version) and paragraph.language_of(version) == language
   }
 
   claim if result is some(:translation(at)) {
-    not paragraph.has_wrong_line(paragraph.translations[at])
+    is_fit_to_read(paragraph, paragraph.translations[at])
   }
 
   if language == paragraph.language { return :revision(paragraph.latest()) }
   at = try paragraph.translations.find_last_where(
     it => it.language == language
       and paragraph.standing(it) is :current
-      and not paragraph.has_wrong_line(it)
+      and (phones_agree or paragraph.has_right_phones(it))
   )
   :translation(at)
 }
 
 pub spec fn has_current(paragraph: Paragraph, language: Language) -> Bool {
   language == paragraph.language or any translation in paragraph.translations {
-    translation.language == language
-      and paragraph.standing(translation) is :current
-      and not paragraph.has_wrong_line(translation)
+    translation.language == language and is_fit_to_read(paragraph, translation)
   }
+}
+
+pub spec fn is_fit_to_read(paragraph: Paragraph, translation: Translation) -> Bool {
+  paragraph.standing(translation) is :current
+    and phones.are_same(translation.text, paragraph.original())
 }
 
 pub type Status = original | current | outdated | withdrawn | missing
 
 // Whether a paragraph can be read in a language, and if not, what became of its last translation.
-pub fn status_in(paragraph: Paragraph, language: Language) -> Status {
+pub fn status_in(paragraph: Paragraph, language: Language, phones_agree: Bool = false) -> Status {
+  proved require if phones_agree { paragraph.phones_agree() }
   claim (result is :original | :current) == has_current(paragraph, language)
 
   if language == paragraph.language { return :original }
-  if current_in(paragraph, language) is not none { return :current }
+  if current_in(paragraph, language, phones_agree) is not none { return :current }
   last = paragraph.translations.last_where(it => it.language == language) else return :missing
   if last.withdrawn is none { :outdated } else { :withdrawn }
 }

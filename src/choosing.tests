@@ -76,3 +76,10 @@ test "a translation that was saved with a wrong line is held back until it's men
   paragraph.translate(:revision(0), :afrikaans, "Bel 011 555 0123/4.", stamp)
   expect best_version(paragraph, [:afrikaans, :zulu]) == :translation(2)
 }
+
+test "a wrong number that's held back doesn't return when the original is reworded" {
+  var paragraph = paragraphs.with_wrong_number("Call 10111/112.", "Bel 10111 of 116.")
+  expect status_in(paragraph, :afrikaans) == :outdated
+  paragraph.revise(reworded("Call 10111 or 112."))
+  expect best_version(paragraph, [:afrikaans, :zulu]) == :translation(0)
+}

@@ -31,7 +31,9 @@ export query list(user: User, db: State) -> List<Summary> {
 fn summarize(whole: WholeNotice) -> Summary {
   var complete_in = List<Language>(), held_back = 0
   for language in Language.all {
-    statuses = whole.paragraphs.map(((_, paragraph)) => choosing.status_in(paragraph, language))
+    statuses = whole.paragraphs.map(
+      ((_, paragraph)) => choosing.status_in(paragraph, language, whole.phones_agree)
+    )
     if statuses.all(status => status is :original | :current) { complete_in.push(language) }
     held_back += statuses.count(status => status is :outdated | :withdrawn)
   }

@@ -65,7 +65,8 @@ fn translation_entry(db: State, paragraph: Paragraph, at: Size) -> Entry {
 fn fate_of(paragraph: Paragraph, version: Version, language: Language) -> Fate {
   if choosing.current_in(paragraph, language) == version { return :in_use }
   if paragraph.is_current(version) {
-    is_wrong = version is :translation(at) and paragraph.has_wrong_line(paragraph.translations[at])
+    is_wrong =
+      version is :translation(at) and not paragraph.has_right_phones(paragraph.translations[at])
     return if is_wrong { :outdated } else { :reworded }
   }
 

@@ -103,14 +103,12 @@ pub fn Paragraph.text_of(self, version: Version) -> Str {
 // Whether every current translation has the phone numbers that the original has now. This isn't a
 // claim on the type, since saved paragraphs have to load even if numbers come to be read otherwise.
 pub fn Paragraph.phones_agree(self) -> Bool {
-  @translations.all(it => @standing(it) is not :current or phones.are_same(it.text, @original()))
+  @translations.all(it => @standing(it) is not :current or @has_right_phones(it))
 }
 
-// Whether a translation was saved with the wrong numbers before other lines, such as the "/4" of
-// "011 555 0123/4", were checked. Every read asks, so it only compares texts that have a slash.
-pub fn Paragraph.has_wrong_line(self, translation: Translation) -> Bool {
-  (translation.text.has('/') or @original().has('/'))
-    and not phones.are_same(translation.text, @original())
+// A translation that's current can have the wrong numbers, if an earlier release let it through.
+pub fn Paragraph.has_right_phones(self, translation: Translation) -> Bool {
+  phones.are_same(translation.text, @original())
 }
 
 // ## Changes

@@ -18,17 +18,17 @@ pub fn translated() -> Paragraph {
   paragraph
 }
 
-// As a release that didn't check other lines could have saved it.
-pub fn with_wrong_line() -> Paragraph {
-  var paragraph = Paragraph(:english, "Call 011 555 0123/4.", stamp)
-  paragraph.translate(:revision(0), :zulu, "Shayela u-011 555 0123/4.", stamp)
-  wrong = Translation {
-    ..paragraph.translations[0],
-    language: :afrikaans,
-    text: "Bel 011 555 0123/5.",
-  }
+// As a release that read numbers otherwise could have saved it. The isiZulu is right, and the
+// Afrikaans says `wrong`.
+pub fn with_wrong_number(right: Wording, wrong: Wording) -> Paragraph {
+  var paragraph = Paragraph(:english, right, stamp)
+  paragraph.translate(:revision(0), :zulu, right, stamp)
+  unchecked = Translation { ..paragraph.translations[0], language: :afrikaans, text: wrong }
+  Paragraph { ..paragraph, translations: paragraph.translations + [unchecked] }
+}
 
-  Paragraph { ..paragraph, translations: paragraph.translations + [wrong] }
+pub fn with_wrong_line() -> Paragraph {
+  with_wrong_number("Call 011 555 0123/4.", "Bel 011 555 0123/5.")
 }
 
 fn standings(paragraph: Paragraph) -> List<Standing> {

@@ -39,10 +39,31 @@ pub type State {
   pub notices: store.Table<Text, Notice> = store.Table(),                // by id
 
   // By the notice's id and then the paragraph's.
-  pub paragraphs: store.Table<(Text, Text), Paragraph> = store.Table(),
+  pub paragraphs: store.Table<(Text, Text), Paragraph, store.InMemory, ParagraphIndexes> =
+    store.Table(),
 }
 
 pub State is store.Tables
+
+// The paragraphs that have a translation with the wrong phone numbers, by notice. The store builds
+// this afresh at each start, so it goes by how this release reads numbers.
+pub data ParagraphIndexes { wrong_phones: store.Index<Text> }
+
+pub ParagraphIndexes is store.Indexes<(Text, Text), Paragraph> {
+  fn add_keys(edit self, key: (Text, Text), paragraph: Paragraph) {
+    if not paragraph.phones_agree() { @wrong_phones.add(key.0) }
+  }
+}
+
+pub fn State.phones_agree_in(self, notice_id: Str) -> Bool {
+  claim if result {
+    every id: Text {
+      if @paragraphs.row((notice_id, id)) is some(paragraph) { paragraph.phones_agree() }
+    }
+  }
+
+  @paragraphs.count_by(it => it.wrong_phones, notice_id) == 0
+}
 
 pub const database = saved_state.Database<State>.new()
 
