@@ -6,7 +6,6 @@ import server/backend { Tx, User }
 import ../share/languages { Language }
 import ./access { WholeNotice }
 import ./choosing
-import ./history_rules { keeps_phones }
 import ./paragraphs { Paragraph, Wording }
 import ./state { max_paragraphs, Notice, stamp_of, State }
 
@@ -69,7 +68,10 @@ export mutation create(
   db.paragraphs.insert((id, notice.heading_id), Paragraph(language, heading, stamp))
   for text in split_into_paragraphs(body) {
     invariant every key: (Text, Text) {
-      keeps_phones((old db).paragraphs.row(key), db.paragraphs.row(key))
+      identical(db.paragraphs.row(key), (old db).paragraphs.row(key))
+        or ((old db).paragraphs.row(key) is none
+          and db.paragraphs.row(key) is some(added)
+          and added.is_just_written(language, stamp))
     }
 
     paragraph_id = tx.new_id()

@@ -1,6 +1,6 @@
 // How a saved paragraph may change, for `State.rules`. `was` is none for a paragraph that's being
 // added, and `now` is none for one that's being removed.
-import ./paragraphs { Paragraph, Translation }
+import ./paragraphs { Paragraph, Translation, Version }
 
 // Nothing that was written is altered or dropped, and nothing that was withdrawn is restored.
 pub fn keeps_history(was: Paragraph?, now: Paragraph?) -> Bool {
@@ -18,6 +18,7 @@ fn is_kept(earlier: Translation, later: Translation) -> Bool {
   later == earlier or Translation { ..later, withdrawn: none } == earlier
 }
 
+// Each revision, translation and withdrawal that's new is in this user's name.
 pub fn is_signed_by(user_id: Str, was: Paragraph?, now: Paragraph?) -> Bool {
   later = now else return true
   (old_revisions, old_translations) = (was?.revisions.size else 0, was?.translations.size else 0)
@@ -25,11 +26,47 @@ pub fn is_signed_by(user_id: Str, was: Paragraph?, now: Paragraph?) -> Bool {
     and (every at in old_translations..later.translations.size {
       later.translations[at].saved.user_id == user_id
     })
+    and (every at in 0..later.translations.size {
+      later.translations[at].withdrawn is not some(stamp)
+        or stamp.user_id == user_id
+        or was_withdrawn(was, later.translations[at].source)
+        or was_withdrawn(was, :translation(at))
+    })
 }
 
-// The exception is for a paragraph that was saved by a release which read phone numbers otherwise.
-// It still has to be possible to mend that.
+// A late translation of a withdrawn one is withdrawn in the name of whoever withdrew that.
+fn was_withdrawn(was: Paragraph?, version: Version) -> Bool {
+  was is some(earlier)
+    and version is :translation(at)
+    and earlier.translations.get(at) is some(translation)
+    and translation.withdrawn is not none
+}
+
+// A translation that readers couldn't be given, for whatever reason, still can't.
+pub fn revives_nothing(was: Paragraph?, now: Paragraph?) -> Bool {
+  (some(earlier), some(later)) = (was, now) else return true
+  every at in 0..earlier.translations.size {
+    may_be_shown(earlier, at) or not may_be_shown(later, at)
+  }
+}
+
+fn may_be_shown(paragraph: Paragraph, at: Size) -> Bool {
+  paragraph.translations.get(at) is some(translation)
+    and paragraph.standing(translation) is :current
+    and paragraph.has_right_phones(translation)
+}
+
+// No translation comes to have the wrong numbers, as it's added or as its original changes. One
+// that an earlier release saved that way stays in the history, and excuses no other.
 pub fn keeps_phones(was: Paragraph?, now: Paragraph?) -> Bool {
   later = now else return true
-  later.phones_agree() or (was is some(earlier) and not earlier.phones_agree())
+  every at in 0..later.translations.size {
+    not has_wrong_phones(later, at) or (was is some(earlier) and has_wrong_phones(earlier, at))
+  }
+}
+
+fn has_wrong_phones(paragraph: Paragraph, at: Size) -> Bool {
+  paragraph.translations.get(at) is some(translation)
+    and paragraph.standing(translation) is :current
+    and not paragraph.has_right_phones(translation)
 }

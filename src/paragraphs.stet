@@ -57,9 +57,16 @@ fn follows_its_source(translation: Translation, earlier: [Translation]) -> Bool 
 }
 
 pub fn Paragraph.new(language: Language, text: Wording, saved: Stamp) -> Paragraph {
-  claim result.phones_agree()
+  claim result.is_just_written(language, saved) and result.original() == text
 
   Paragraph { language, revisions: [Revision { text, changes_meaning: true, saved }] }
+}
+
+pub spec fn Paragraph.is_just_written(self, language: Language, saved: Stamp) -> Bool {
+  @language == language
+    and @revisions is [only]
+    and only.saved == saved
+    and @translations.is_empty()
 }
 
 // ## What's current

@@ -31,6 +31,16 @@ pub fn with_wrong_line() -> Paragraph {
   with_wrong_number("Call 011 555 0123/4.", "Bel 011 555 0123/5.")
 }
 
+// These make changes that a paragraph's own methods would refuse.
+pub fn with_revision(paragraph: Paragraph, revision: Revision) -> Paragraph {
+  Paragraph { ..paragraph, revisions: paragraph.revisions + [revision] }
+}
+
+pub fn with_copy_of(paragraph: Paragraph, at: Size, text: Wording) -> Paragraph {
+  added = Translation { ..paragraph.translations[at], text }
+  Paragraph { ..paragraph, translations: paragraph.translations + [added] }
+}
+
 fn standings(paragraph: Paragraph) -> List<Standing> {
   paragraph.translations.map(translation => paragraph.standing(translation))
 }

@@ -124,13 +124,22 @@ pub State is saved_state.Stored {
       before.paragraphs,
       (_, was, now) => history_rules.keeps_history(was, now),
     )
-    tx.guard_rule("a paragraph's history isn't rewritten", keeps_history)
+    kept_history = tx.keeps_rule("a paragraph's history isn't rewritten", keeps_history)
+    proved require kept_history
+
+    revives_nothing = paragraphs.all_changes(
+      before.paragraphs,
+      (_, was, now) => history_rules.revives_nothing(was, now),
+    )
+    kept_held_back = tx.keeps_rule("what's held back is never shown again", revives_nothing)
+    proved require kept_held_back
 
     is_signed = paragraphs.all_changes(
       before.paragraphs,
       (_, was, now) => history_rules.is_signed_by(tx.user_id, was, now),
     )
-    tx.guard_rule("nobody writes in someone else's name", is_signed)
+    kept_signed = tx.keeps_rule("nobody writes in someone else's name", is_signed)
+    proved require kept_signed
 
     keeps_phones = paragraphs.all_changes(
       before.paragraphs,

@@ -1,6 +1,8 @@
 // These tests break each rule in `State.rules` on purpose. The mutations never do, so nothing else
 // would notice if a rule were weakened or removed.
-import ./paragraphs { new_meaning, stamp, translated }
+import ./paragraphs {
+  new_meaning, reworded, stamp, translated, with_copy_of, with_revision, with_wrong_number,
+}
 
 // Returns whether the rules let `user_id` make this edit. The notice "public" is published and
 // "draft" isn't, and each has a heading that has been translated.
@@ -59,4 +61,43 @@ test "not even an admin can rewrite a paragraph's history" {
   expect history_rules.keeps_history(translated(), withdrawn)
   expect not history_rules.keeps_history(withdrawn, translated())
   expect not history_rules.keeps_history(fresh, Paragraph(:english, "Call 116.", stamp))
+}
+
+// The rule that stops an editor, Ann, from making this change to a paragraph, if one does.
+fn broken_by(was: Paragraph, now: Paragraph) -> Text? {
+  var before = State {}, tx = saved_state.fake_tx("ann", Moment.epoch(), Role.editor.rank())
+  before.notices.insert("a", Notice { heading_id: "1", stage_began: Moment.epoch() })
+  before.paragraphs.insert(("a", "1"), was)
+  var after = copy before
+  after.paragraphs.put(("a", "1"), now)
+  saved_state.run_rules(before, after, edit tx)
+  tx.broken_rule.map(error => "{error.text()}")
+}
+
+test "nobody revises or withdraws in someone else's name" {
+  bos = Stamp { ..stamp, user_id: "bo" }
+  var revised = translated(), withdrawn = translated()
+  revised.revise(paragraphs.Revision { ..new_meaning("Call 116."), saved: bos })
+  withdrawn.withdraw(:zulu, bos)
+  expect broken_by(translated(), each(revised, withdrawn)) == "nobody writes in someone else's name"
+
+  // Bo's withdrawal reaches what Ann saves late.
+  var late = copy withdrawn
+  late.translate(:translation(0), :sotho, "Letsetsa 112.", stamp)
+  expect broken_by(withdrawn, late) is none
+}
+
+test "a wrong number that's held back can't be made right by rewording the original" {
+  var was = with_wrong_number("Call 112.", "Bel 116.")
+  was.withdraw(:zulu, stamp)
+  expect broken_by(was, with_revision(was, reworded("Call 116.")))
+    == "what's held back is never shown again"
+}
+
+test "no translation comes to have the wrong numbers, even beside one that already has" {
+  was = each(translated(), with_wrong_number("Call 112.", "Bel 116."))
+  now = each(with_copy_of(was, 0, "Shayela u-107."), with_revision(was, reworded("Call 107.")))
+  expect broken_by(was, now) == "a current translation has the original's phone numbers"
+  expect broken_by(was, with_copy_of(was, 0, "Fonela u-112.")) is none
+  expect broken_by(was, with_revision(was, reworded("Phone 112."))) is none
 }

@@ -41,7 +41,6 @@ export mutation save(
 // Deals with the translation that readers have now, if there is one.
 fn make_way(edit paragraph: Paragraph, basis: Basis, corrects_mistake: Bool, stamp: Stamp) {
   claim paragraph.revisions == old paragraph.revisions
-  claim if (old paragraph).phones_agree() { paragraph.phones_agree() }
 
   current = choosing.current_in(paragraph, basis.language) else return
   was_source_current = paragraph.is_current(basis.source)
