@@ -43,6 +43,7 @@
 - An old screen's translation with a number that the original has since dropped is refused, and not saved as outdated.
 - Replacing a current translation needs the translator to have seen it.
 - Rewording a translation leaves those that were made from it current. Withdrawing it, or correcting a mistake in it, withdraws all of that language's earlier versions and everything that's made from them, then or later.
+- A correction withdraws the mistaken translation even if the correction is held back itself, because its source has been withdrawn meanwhile.
 - A missing translation helps a reader who ranks its language above every language that the paragraph is current in. Ties go to the one with more readers who can't read the paragraph at all, and then to the board's order.
 - Every account with a ranking counts as one reader, including the team's and those that are disabled. Visitors aren't counted.
 

@@ -42,6 +42,12 @@ fn may_see(rank: Int, found: Notice) -> Bool {
   found.stage is :published or may(rank, :write_notices)
 }
 
+// The same rule as the table in NOTES.md gives it, for claims.
+pub spec fn may_translate(rank: Int, found: Notice?) -> Bool {
+  found is some(it)
+    and (rank >= Role.editor.rank() or (rank >= Role.translator.rank() and it.stage is :published))
+}
+
 const no_such_notice = "That notice isn't on the board. It may have been taken down."
 
 pub fn notice(db: State, rank: Int, id: Str, action: Action) -> Notice {

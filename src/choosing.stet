@@ -16,7 +16,7 @@ pub fn best_version(
   claim paragraph.is_current(result)
   claim paragraph.language_of(result) is some(best) and is_best_language(paragraph, ranking, best)
   claim if result is :revision(at) { at == paragraph.revisions.size - 1 }
-  claim if result is :translation(at) { is_fit_to_read(paragraph, paragraph.translations[at]) }
+  claim if result is :translation(at) { is_shown(paragraph, at) }
 
   for language in ranking {
     if current_in(paragraph, language, phones_agree) is some(version) { return version }
@@ -46,9 +46,7 @@ pub fn current_in(
     paragraph.is_current(version) and paragraph.language_of(version) == language
   }
 
-  claim if result is some(:translation(at)) {
-    is_fit_to_read(paragraph, paragraph.translations[at])
-  }
+  claim if result is some(:translation(at)) { is_shown(paragraph, at) }
 
   if language == paragraph.language { return :revision(paragraph.latest()) }
   at = try paragraph.translations.find_last_where(
@@ -57,6 +55,15 @@ pub fn current_in(
       and (phones_agree or paragraph.has_right_phones(it))
   )
   :translation(at)
+}
+
+// Whether this is the translation that readers of its language get.
+pub spec fn is_shown(paragraph: Paragraph, at: Int) -> Bool {
+  paragraph.translations.get(at) is some(translation)
+    and is_fit_to_read(paragraph, translation)
+    and every newer in paragraph.translations[at + 1..] {
+      newer.language != translation.language or not is_fit_to_read(paragraph, newer)
+    }
 }
 
 pub spec fn has_current(paragraph: Paragraph, language: Language) -> Bool {

@@ -3,9 +3,11 @@ import calls { Edit, Seen }
 import server/backend { Tx, User }
 import ../share/languages { Language }
 import ../share/ordering
+import ../share/phones
 import ./access
 import ./choosing
-import ./paragraphs { Paragraph, Revision, Wording }
+import ./paragraphs { Paragraph, Revision, Version, Wording }
+import ./roles { Role }
 import ./state { max_paragraphs, stamp_of, State }
 
 pub type Status = choosing.Status
@@ -52,6 +54,26 @@ export mutation revise(
   text: Edit<Wording>,
   change: Change,
 ) -> Wording {
+  spec was = (old db).paragraphs.row((id, paragraph_id))
+
+  // It's accepted from an editor who saw the latest text, unless they call a new number "wording".
+  claim succeeds
+    == (tx.role >= Role.editor.rank()
+      and db.notices.has(id)
+      and was is some(earlier)
+      and text.over(earlier.revisions[earlier.latest()].text) returns typed
+      and (change is :meaning or phones.are_same(earlier.original(), typed)))
+
+  claim if succeeds {
+    was is some(earlier)
+      and db.paragraphs.row((id, paragraph_id)) is some(later)
+      and text.over(earlier.revisions[earlier.latest()].text) == result
+      and is_saved_with_answer(earlier, later, result, change)
+      and (change is :wording or outdates_every_screen(earlier, later))
+  }
+
+  claim db.paragraphs.differs_only_at((old db).paragraphs, (id, paragraph_id))
+
   var paragraph = access.paragraph(db, tx.role, id, paragraph_id, :write_notices)
   revised = text.over(paragraph.revisions[paragraph.latest()].text)
   if revised == paragraph.original() and change is :wording { return revised }
@@ -60,6 +82,31 @@ export mutation revise(
   paragraph.revise(revision) catch _ { fail calls.invalid(phones_change_meaning, field: "change") }
   db.paragraphs.put((id, paragraph_id), paragraph)
   revised
+}
+
+// The same text, called "only wording", adds nothing to the history.
+spec fn is_saved_with_answer(
+  earlier: Paragraph,
+  later: Paragraph,
+  text: Str,
+  change: Change,
+) -> Bool {
+  later.translations == earlier.translations
+    and if change is :wording and text == earlier.original() {
+      later.revisions == earlier.revisions
+    } else {
+      later.revisions.last() is some(added)
+        and later.revisions == earlier.revisions + [added]
+        and added.text == text
+        and added.changes_meaning == (change is :meaning)
+    }
+}
+
+// No version is still current that a reader or a translator could have been shown.
+spec fn outdates_every_screen(earlier: Paragraph, later: Paragraph) -> Bool {
+  every version: Version {
+    earlier.language_of(version) is none or not later.is_current(version)
+  }
 }
 
 const phones_change_meaning = "You've changed the phone numbers, and that changes the meaning. Otherwise the translations would go on giving the old ones."

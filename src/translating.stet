@@ -4,7 +4,7 @@ import server/backend { Tx }
 import ../share/languages { Language }
 import ../share/phones
 import ./access
-import ./choosing
+import ./choosing { current_in }
 import ./paragraphs { Paragraph, Refusal, Stamp, Standing, Version }
 import ./state { stamp_of, State }
 
@@ -27,6 +27,21 @@ export mutation save(
   text: Wording,
   corrects_mistake: Bool = false,
 ) -> Standing {
+  spec was = (old db).paragraphs.row((id, paragraph_id))
+
+  claim if succeeds {
+    was is some(earlier)
+      and db.paragraphs.row((id, paragraph_id)) is some(later)
+      and is_saved_as_sent(earlier, later, basis, text, result)
+      and replaces_only_what_was_seen(earlier, later, basis, corrects_mistake)
+  }
+
+  claim if access.may_translate(tx.role, db.notices.row(id)) and was is some(earlier) {
+    succeeds or not is_in_order(earlier, basis, text, corrects_mistake)
+  }
+
+  claim db.paragraphs.differs_only_at((old db).paragraphs, (id, paragraph_id))
+
   var paragraph = access.paragraph(db, tx.role, id, paragraph_id, :translate)
   make_way(edit paragraph, basis, corrects_mistake, stamp_of(tx))
   paragraph.translate(basis.source, basis.language, text, stamp_of(tx)) catch refusal {
@@ -38,11 +53,60 @@ export mutation save(
   standing
 }
 
+// It's saved with the source that the screen named, and readers get it only if that's still
+// current.
+spec fn is_saved_as_sent(
+  earlier: Paragraph,
+  later: Paragraph,
+  basis: Basis,
+  text: Str,
+  standing: Standing,
+) -> Bool {
+  at = earlier.translations.size
+  later.revisions == earlier.revisions
+    and later.translations.size == at + 1
+    and later.translations.last() is some(added)
+    and (added.source, added.language) == (basis.source, basis.language)
+    and added.text == text
+    and phones.are_same(text, earlier.original())
+    and standing == later.standing(added)
+    and (standing is :current) == earlier.is_current(basis.source)
+    and (standing is :current) == choosing.is_shown(later, at)
+}
+
+// The translation that readers had is withdrawn if the translator saw it and called it wrong.
+// Otherwise the earlier ones stay as they are.
+spec fn replaces_only_what_was_seen(
+  earlier: Paragraph,
+  later: Paragraph,
+  basis: Basis,
+  corrects_mistake: Bool,
+) -> Bool {
+  shown = current_in(earlier, basis.language)
+  others = later.translations[..min(earlier.translations.size, later.translations.size)]
+  (shown is none or shown == basis.replaces or not earlier.is_current(basis.source))
+    and if corrects_mistake and shown is not none and shown == basis.replaces {
+      every it in others { it.language != basis.language or it.withdrawn is not none }
+    } else {
+      others == earlier.translations
+    }
+}
+
+// What can't be refused. A correction can be, if its source was made from the mistake.
+spec fn is_in_order(paragraph: Paragraph, basis: Basis, text: Str, corrects_mistake: Bool) -> Bool {
+  paragraph.language_of(basis.source) is some(source_language)
+    and basis.language != source_language
+    and basis.language != paragraph.language
+    and phones.are_same(text, paragraph.original())
+    and current_in(paragraph, basis.language) == basis.replaces
+    and (not corrects_mistake or basis.source is :revision(_))
+}
+
 // Deals with the translation that readers have now, if there is one.
 fn make_way(edit paragraph: Paragraph, basis: Basis, corrects_mistake: Bool, stamp: Stamp) {
   claim paragraph.revisions == old paragraph.revisions
 
-  current = choosing.current_in(paragraph, basis.language) else return
+  current = current_in(paragraph, basis.language) else return
   was_source_current = paragraph.is_current(basis.source)
   if current != basis.replaces {
     if was_source_current { fail calls.invalid(unseen_translation) }
@@ -88,8 +152,20 @@ export mutation withdraw(
   language: Language,
   seen: Seen<Version?>,
 ) {
+  claim if succeeds {
+    (old db).paragraphs.row((id, paragraph_id)) is some(earlier)
+      and current_in(earlier, language) == seen.value
+  }
+
+  claim if succeeds {
+    db.paragraphs.row((id, paragraph_id)) is some(later)
+      and not choosing.has_current(later, language)
+  }
+
+  claim db.paragraphs.differs_only_at((old db).paragraphs, (id, paragraph_id))
+
   var paragraph = access.paragraph(db, tx.role, id, paragraph_id, :translate)
-  some(:translation(current)) = choosing.current_in(paragraph, language)
+  some(:translation(current)) = current_in(paragraph, language)
     else fail calls.invalid("There's no current {language.label} translation to withdraw.")
 
   seen.check_unchanged(:translation(current))

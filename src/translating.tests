@@ -202,6 +202,17 @@ test "rewording a translation spares what was made from it, and correcting it do
   })
 }
 
+test "a correction whose source has been withdrawn still withdraws the mistake" {
+  play(() => {
+    tom = new_translator()
+    id = relayed(new_editor(), tom)
+    translate(tom, id, 1, (:english, :sotho), "Letsa 0800 555 012.")
+    late = begin(tom, id, 1, (:zulu, :sotho), "Letsetsa 0800 555 012.", corrects_mistake: true)
+    tom.send(withdrawal(tom, id, 1, :zulu))
+    expect tom.send(late) == :withdrawn and read_in(id, :sotho) == "Call 0800 555 012."
+  })
+}
+
 pub fn withdrawal(
   translator: TestClient,
   id: Str,

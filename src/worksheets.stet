@@ -60,6 +60,15 @@ fn job_for(db: State, id: Str, paragraph: Paragraph, language: Language) -> Job 
 }
 
 fn source_in(paragraph: Paragraph, language: Language) -> Source? {
+  // The page sends this version back, so it has to name just the text that's shown.
+  claim (result is not none) == choosing.has_current(paragraph, language)
+  claim if result is some(source) {
+    paragraph.is_current(source.version)
+      and paragraph.language_of(source.version) == source.language
+      and source.language == language
+      and paragraph.text_of(source.version) == source.text
+  }
+
   version = try choosing.current_in(paragraph, language)
   Source { version, language, text: paragraph.text_of(version) }
 }
