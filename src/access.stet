@@ -81,6 +81,17 @@ pub type WholeNotice {
     every entry in @paragraphs { entry.1.phones_agree() }
   }
 
+// It's the saved notice, with each of its saved paragraphs in its place.
+pub spec fn WholeNotice.is_saved_in(self, db: State) -> Bool {
+  db.notices.row(@id) == @notice
+    and @paragraphs.size == @notice.body_ids.size + 1
+    and every number, entry in @paragraphs {
+      entry.0 == @notice.id_at(number)
+        and db.paragraphs.row((@id, entry.0)) is some(row)
+        and identical(row, entry.1)
+    }
+}
+
 pub fn WholeNotice.heading(self) -> read Paragraph { @paragraphs[0].1 }
 
 pub fn whole_notice(db: State, rank: Int, id: Str, action: Action) -> WholeNotice {
@@ -93,7 +104,9 @@ pub fn whole_notices(db: State, rank: Int, action: Action) -> List<WholeNotice> 
 }
 
 pub fn published_notice(db: State, id: Str) -> WholeNotice {
+  claim succeeds == (db.notices.row(id)?.stage == :published)
   claim if succeeds { result.notice.stage is :published }
+  claim if succeeds { result.id == id and result.is_saved_in(db) }
 
   if db.notices.get(id) is some(found) and found.stage is :published {
     return with_paragraphs(db, id, found)
@@ -102,22 +115,71 @@ pub fn published_notice(db: State, id: Str) -> WholeNotice {
   fail calls.not_found(no_such_notice)
 }
 
-pub fn published_notices(db: State) -> List<WholeNotice> { visible_notices(db, Role.reader.rank()) }
+pub fn published_notices(db: State) -> List<WholeNotice> {
+  claim every whole in result { whole.notice.stage is :published and whole.is_saved_in(db) }
+  claim lists_each_published_once(db, result.map(it => it.id))
+  claim every at in 1..result.size { may_precede(result[at - 1].notice, result[at].notice) }
+
+  visible_notices(db, Role.reader.rank())
+}
+
+pub spec fn lists_each_published_once(db: State, ids: [Text]) -> Bool {
+  (every id: Text { ids.has(id) == (db.notices.row(id)?.stage == :published) })
+    and every i in 0..ids.size {
+      every j in 0..i { ids[i] != ids[j] }
+    }
+}
 
 // Urgent notices come first, and then the newest.
+pub spec fn may_precede(first: Notice, second: Notice) -> Bool {
+  if first.is_urgent == second.is_urgent {
+    first.stage_began.ms() >= second.stage_began.ms()
+  } else {
+    first.is_urgent
+  }
+}
+
 fn visible_notices(db: State, rank: Int) -> List<WholeNotice> {
+  rows = visible_rows(db, rank)
   var found = List<WholeNotice>()
-  for row in db.notices.all().reversed() {
-    if may_see(rank, row.value()) { found.push(with_paragraphs(db, row.key(), row.value())) }
+  for at, (id, saved) in rows {
+    invariant found.size == at and every i in 0..at {
+      found[i].id == rows[i].0 and found[i].notice == rows[i].1 and found[i].is_saved_in(db)
+    }
+
+    found.push(with_paragraphs(db, id, saved))
   }
 
-  found.sort_by(it => (not it.notice.is_urgent, -it.notice.stage_began.ms()))
   found
 }
 
+fn visible_rows(db: State, rank: Int) -> List<(Text, Notice)> {
+  claim every row in result { db.notices.row(row.0) == row.1 and may_see(rank, row.1) }
+  claim every id: Text {
+    if db.notices.row(id) is some(saved) and may_see(rank, saved) {
+      any row in result { row.0 == id }
+    }
+  }
+
+  claim every i in 0..result.size {
+    every j in 0..i { result[i].0 != result[j].0 }
+  }
+
+  claim every at in 1..result.size { may_precede(result[at - 1].1, result[at].1) }
+
+  var rows = db.notices.all().to_list().filter(row => may_see(rank, row.1))
+  rows.reverse()
+  rows.sort_by(row => (not row.1.is_urgent, -row.1.stage_began.ms()))
+  rows
+}
+
 fn with_paragraphs(db: State, notice_id: Str, found: Notice) -> WholeNotice {
+  claim result.id == notice_id and result.notice == found
+  claim if db.notices.row(notice_id) == found { result.is_saved_in(db) }
+
   var in_order = List<(Text, Paragraph)>()
-  for id in found.paragraph_ids() {
+  for number, id in found.paragraph_ids() {
+    invariant in_order.size == number and every at, entry in in_order { entry.0 == found.id_at(at) }
     invariant every entry in in_order {
       db.paragraphs.row((notice_id, entry.0)) is some(row) and identical(row, entry.1)
     }

@@ -30,19 +30,71 @@ pub data Assembled {
 pub data Preview { opening: Assembled, languages: List<Language> }
 
 export query previews(db: State, ranking: Ranking) -> List<Preview> by anyone {
-  access.published_notices(db).map(whole => {
+  claim succeeds and access.lists_each_published_once(db, result.map(it => it.opening.id))
+  claim succeeds and every preview in result { is_assembled(db, ranking, preview.opening, 1) }
+  claim succeeds and every at in 1..result.size {
+    db.notices.row(result[at - 1].opening.id) is some(first)
+      and db.notices.row(result[at].opening.id) is some(second)
+      and access.may_precede(first, second)
+  }
+
+  wholes = access.published_notices(db)
+  var found = List<Preview>()
+  for at, whole in wholes {
+    invariant found.size == at and every i in 0..at {
+      found[i].opening.id == wholes[i].id and is_assembled(db, ranking, found[i].opening, 1)
+    }
+
     var opening = assemble(whole, ranking)
     languages = [opening.heading.language] + opening.body.map(passage => passage.language)
     opening.body.truncate(1)
-    Preview { opening, languages }
-  })
+    found.push(Preview { opening, languages })
+  }
+
+  prove found.map(it => it.opening.id) == wholes.map(it => it.id)
+  found
 }
 
 export query notice(db: State, id: Text, ranking: Ranking) -> Assembled by anyone {
+  claim succeeds == (db.notices.row(id)?.stage == :published)
+  claim if succeeds { result.id == id and is_assembled(db, ranking, result, none) }
+
   assemble(access.published_notice(db, id), ranking)
 }
 
+// It's a published notice, with the reader's best passage in each place, up to a limit if there's
+// one.
+spec fn is_assembled(db: State, ranking: Ranking, shown: Assembled, limit: Int?) -> Bool {
+  db.notices.row(shown.id) is some(saved)
+    and saved.stage is :published
+    and (shown.is_urgent, shown.published_at) == (saved.is_urgent, saved.stage_began)
+    and shown.body.size == min(saved.body_ids.size, limit else saved.body_ids.size)
+    and is_best_passage(db.paragraphs.row((shown.id, saved.heading_id)), ranking, shown.heading)
+    and every at, passage in shown.body {
+      is_best_passage(db.paragraphs.row((shown.id, saved.body_ids[at])), ranking, passage)
+    }
+}
+
+spec fn is_best_passage(saved: Paragraph?, ranking: Ranking, passage: Passage) -> Bool {
+  opaque
+
+  saved is some(paragraph)
+    and is_current_text(paragraph, passage.language, passage.text)
+    and choosing.is_best_language(paragraph, ranking, passage.language)
+    // Nobody is sent to a wrong number, whichever release saved the translation.
+    and phones.are_same(passage.text, paragraph.original())
+    and (passage.original is none or passage.original == paragraph.original())
+}
+
 fn assemble(whole: WholeNotice, ranking: Ranking) -> Assembled {
+  claim result.id == whole.id and result.body.size == whole.paragraphs.size - 1
+  claim (result.is_urgent, result.published_at)
+    == (whole.notice.is_urgent, whole.notice.stage_began)
+  claim is_best_passage(whole.paragraphs[0].1, ranking, result.heading)
+  claim every at, passage in result.body {
+    is_best_passage(whole.paragraphs[at + 1].1, ranking, passage)
+  }
+
   passages = whole.paragraphs.map(
     ((id, paragraph)) => passage_for(id, paragraph, ranking, whole.phones_agree)
   )
@@ -59,11 +111,7 @@ fn assemble(whole: WholeNotice, ranking: Ranking) -> Assembled {
 
 fn passage_for(id: Str, paragraph: Paragraph, ranking: Ranking, phones_agree: Bool) -> Passage {
   proved require if phones_agree { paragraph.phones_agree() }
-  claim is_current_text(paragraph, result.language, result.text)
-  claim choosing.is_best_language(paragraph, ranking, result.language)
-
-  // Nobody is sent to a wrong number, whichever release saved the translation.
-  claim phones.are_same(result.text, paragraph.original())
+  claim is_best_passage(paragraph, ranking, result)
 
   version = choosing.best_version(paragraph, ranking, phones_agree)
   language = paragraph.language_of(version) else panic("the best version exists")
@@ -81,8 +129,8 @@ fn passage_for(id: Str, paragraph: Paragraph, ranking: Ranking, phones_agree: Bo
 
 spec fn is_current_text(paragraph: Paragraph, language: Language, text: Str) -> Bool {
   (language == paragraph.language and text == paragraph.original())
-    or any it in paragraph.translations {
-      it.language == language and it.text == text and paragraph.standing(it) is :current
+    or any at, it in paragraph.translations {
+      it.language == language and it.text == text and choosing.is_shown(paragraph, at)
     }
 }
 

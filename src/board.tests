@@ -105,3 +105,20 @@ test "a wrong number that an earlier release saved is held back until it's mende
   db.paragraphs.put(("a", "1"), paragraph)
   expect notice(db, "a", [:afrikaans, :zulu]).heading.text == "Dis R370 31531."
 }
+
+test "notices that are published at the same moment are listed with the last written first" {
+  var db = State {}
+  for id in ["a", "b", "c"] {
+    saved = Notice {
+      heading_id: "1",
+      stage: :published,
+      stage_began: stamp.at,
+      is_urgent: id == "a",
+    }
+
+    db.notices.insert(id, saved)
+    db.paragraphs.insert((id, "1"), Paragraph(:english, "Floods", stamp))
+  }
+
+  expect previews(db, []).map(it => it.opening.id) == ["a", "c", "b"]
+}

@@ -30,6 +30,11 @@ pub data Notice {
 
 pub fn Notice.paragraph_ids(self) -> List<Text> { [copy @heading_id] + @body_ids }
 
+// The heading is number 0.
+pub spec fn Notice.id_at(self, number: Int) -> Text? {
+  if number == 0 { @heading_id } else { @body_ids.get(number - 1) }
+}
+
 pub fn stamp_of(tx: saved_state.Tx) -> Stamp { Stamp { user_id: tx.user_id, at: tx.now } }
 
 pub type State {
