@@ -7,7 +7,7 @@ import ../share/languages { Language, Ranking }
 import ./demand { Group }
 import ./paragraphs { Paragraph }
 import ./roles { Role }
-import ./state { Notice, State }
+import ./state { Notice, Preference, State }
 
 // ## Roles
 
@@ -203,16 +203,28 @@ pub fn own_ranking(db: State, user: User) -> Ranking {
 // How many readers have each ranking. This is the only way to anyone else's, and it gives no ids.
 pub fn audience(db: State, user: User) -> List<Group> {
   claim succeeds == (user.role >= Role.translator.rank())
+  claim if succeeds { demand.stands_for(result, saved_rankings(db)) }
 
   permit(user.role, :translate)
-  var counts = Map<List<Language>, Int>()
-  for row in db.rankings.all() {
-    stored = row.value()
+  var rankings = List<List<Language>>()
+  rows = db.rankings.all().to_list()
+  for at, (_, stored) in rows {
+    invariant rankings == rankings_of(rows[..at])
+
     preference = stored.read(private_rows.read_as(stored.owner)) else panic("that's its owner")
-    if not preference.ranking.is_empty() { counts.get_or_insert(preference.ranking, 0) += 1 }
+    if not preference.ranking.is_empty() { rankings.push(preference.ranking) }
   }
 
-  counts.map((ranking, readers) => Group { ranking, readers })
+  demand.grouped(rankings)
+}
+
+// One for each account that has ranked a language.
+pub spec fn saved_rankings(db: State) -> [List<Language>] { rankings_of(db.rankings.entries()) }
+
+spec fn rankings_of(rows: [(Text, Private<Preference>)]) -> [List<Language>] {
+  rows
+    .map(row => row.1.read(private_rows.read_as(row.1.owner))?.ranking else [])
+    .filter(it => not it.is_empty())
 }
 
 // Returns none if the row is someone else's.

@@ -1,10 +1,14 @@
 // The translations that are missing from the board, with the most useful first.
+part backlog_rules
+
 import fields
 import server/backend { User }
 import ../share/languages { Language }
 import ./access { WholeNotice }
-import ./choosing { Status }
-import ./demand { Demand }
+import ./choosing { is_readable_in, Status }
+import ./demand { Demand, Group, Tally }
+import ./paragraphs { Paragraph }
+import ./roles { Role }
 import ./state { State }
 
 // One paragraph that has no current version in one language.
@@ -26,26 +30,103 @@ pub Gap is fields.Fields
 pub data Backlog { readers: Int, gaps: List<Gap> }
 
 export query list(user: User, db: State) -> Backlog {
-  audience = access.audience(db, user)
-
-  // Counting is the slow part, and many paragraphs are available in the same languages.
-  var counted = Map<List<Language>, List<Demand>>(), gaps = List<Gap>()
-  for whole in access.published_notices(db) {
-    for number, (_, paragraph) in whole.paragraphs {
-      available = Language.all.filter(
-        it => choosing.current_in(paragraph, it, whole.phones_agree) is not none
-      )
-      if not counted.has(available) { counted[available] = demand.for_missing(available, audience) }
-      for wanted in counted[available] { gaps.push(Gap(whole, number, wanted)) }
-    }
+  claim succeeds == (user.role >= Role.translator.rank())
+  claim if succeeds { result.readers == access.saved_rankings(db).size }
+  claim if succeeds {
+    every gap in result.gaps { is_missing_and_counted(db, gap) }
   }
 
-  Backlog { readers: audience.sum(group => group.readers), gaps: most_useful_first(gaps) }
+  claim if succeeds { misses_none(db, result.gaps) and has_no_repeats(result.gaps) }
+  claim if succeeds {
+    every at in 1..result.gaps.size { may_precede(result.gaps[at - 1], result.gaps[at]) }
+  }
+
+  audience = access.audience(db, user)
+  wholes = access.published_notices(db)
+  var tally = Tally(audience), gaps = List<Gap>()
+  for at, whole in wholes {
+    invariant tally.audience == audience and has_no_repeats(gaps)
+    invariant every gap in gaps { is_missing_and_counted(db, gap) }
+    invariant every gap in gaps {
+      any i in 0..at { wholes[i].id == gap.notice_id }
+    }
+
+    invariant every i in 0..at { covers(gaps, wholes[i]) }
+
+    found = gaps_in(whole, edit tally)
+    prove every gap in found { is_missing_and_counted(db, gap) } by {
+      matches_the_store(db, whole, audience, gap)
+    }
+
+    gaps.append(found)
+  }
+
+  sorted = most_useful_first(gaps)
+  proof sorting_misses_none(db, wholes, gaps, sorted)
+  Backlog { readers: audience.sum(group => group.readers), gaps: sorted }
+}
+
+fn gaps_in(whole: WholeNotice, edit tally: Tally) -> List<Gap> {
+  claim tally.audience == old tally.audience
+  claim every gap in result {
+    gap.notice_id == whole.id and is_gap_in(whole, tally.audience, gap)
+  }
+
+  claim covers(result, whole) and has_no_repeats(result)
+
+  var gaps = List<Gap>()
+  for number in 0..whole.paragraphs.size {
+    invariant tally.audience == old tally.audience and has_no_repeats(gaps)
+    invariant every gap in gaps {
+      gap.notice_id == whole.id and gap.number < number and is_gap_in(whole, tally.audience, gap)
+    }
+
+    invariant every done in 0..number {
+      covers_paragraph(gaps, whole.id, done, whole.paragraphs[done].1)
+    }
+
+    gaps.append(gaps_at(whole, number, edit tally))
+  }
+
+  gaps
+}
+
+fn gaps_at(whole: WholeNotice, number: Size, edit tally: Tally) -> List<Gap> {
+  require number < whole.paragraphs.size
+  claim tally.audience == old tally.audience
+  claim every gap in result {
+    gap.notice_id == whole.id and gap.number == number and is_gap_in(whole, tally.audience, gap)
+  }
+
+  claim covers_paragraph(result, whole.id, number, whole.paragraphs[number].1)
+    and has_no_repeats(result)
+
+  available = choosing.current_languages(whole.paragraphs[number].1, whole.phones_agree)
+  demands = tally.for_missing(available)
+  var gaps = List<Gap>()
+  for at, wanted in demands {
+    invariant gaps.size == at and every i in 0..at {
+      gaps[i].language == demands[i].language
+        and gaps[i].notice_id == whole.id
+        and gaps[i].number == number
+        and is_gap_in(whole, tally.audience, gaps[i])
+    }
+
+    gap = Gap(whole, number, wanted)
+    proof found_gap(whole, tally.audience, gap, available)
+    gaps.push(gap)
+  }
+
+  prove every wanted in demands {
+    any gap in gaps { gap.language == wanted.language }
+  }
+
+  gaps
 }
 
 fn most_useful_first(gaps: [Gap]) -> List<Gap> {
   claim is_permutation(result, gaps)
-  claim every at in 1..result.size { result[at - 1].helps >= result[at].helps }
+  claim every at in 1..result.size { may_precede(result[at - 1], result[at]) }
 
   gaps.sorted_by(gap => (-gap.helps, -gap.stranded))
 }

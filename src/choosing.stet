@@ -67,6 +67,8 @@ pub spec fn is_shown(paragraph: Paragraph, at: Int) -> Bool {
 }
 
 pub spec fn has_current(paragraph: Paragraph, language: Language) -> Bool {
+  opaque
+
   language == paragraph.language or any translation in paragraph.translations {
     translation.language == language and is_fit_to_read(paragraph, translation)
   }
@@ -75,6 +77,26 @@ pub spec fn has_current(paragraph: Paragraph, language: Language) -> Bool {
 pub spec fn is_fit_to_read(paragraph: Paragraph, translation: Translation) -> Bool {
   paragraph.standing(translation) is :current
     and phones.are_same(translation.text, paragraph.original())
+}
+
+pub fn current_languages(paragraph: Paragraph, phones_agree: Bool) -> List<Language> {
+  proved require if phones_agree { paragraph.phones_agree() }
+  claim is_readable_in(paragraph, result)
+
+  var found = List<Language>()
+  for at, language in Language.all {
+    invariant every it: Language {
+      found.has(it) == (Language.all[..at].has(it) and has_current(paragraph, it))
+    }
+
+    if current_in(paragraph, language, phones_agree) is not none { found.push(language) }
+  }
+
+  found
+}
+
+pub spec fn is_readable_in(paragraph: Paragraph, languages: [Language]) -> Bool {
+  every it: Language { languages.has(it) == has_current(paragraph, it) }
 }
 
 pub type Status = original | current | outdated | withdrawn | missing

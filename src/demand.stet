@@ -1,10 +1,68 @@
-// How many readers a missing translation would help.
+// How many readers a missing translation would help. `available` is always the languages that the
+// paragraph can be read in now.
 import ../share/languages { Language }
 import ./choosing { best_version, has_current }
 import ./paragraphs { Paragraph }
 
+// The reader ranks this language above all that are available.
+pub spec fn would_prefer(ranking: [Language], language: Language, available: [Language]) -> Bool {
+  opaque
+
+  ranking.find(language) is some(place) and every it in ranking[..place] { not available.has(it) }
+}
+
+// The reader understands this language, and none that's available.
+pub spec fn would_need(ranking: [Language], language: Language, available: [Language]) -> Bool {
+  opaque
+
+  ranking.has(language) and every it in ranking { not available.has(it) }
+}
+
+// ## Groups of readers
+
 // The readers who have the same ranking. Nothing here says who they are.
 pub data Group { ranking: List<Language>, readers: Int }
+
+pub fn grouped(rankings: [List<Language>]) -> List<Group> {
+  claim stands_for(result, rankings)
+
+  var groups = List<Group>(), places = Map<List<Language>, Size>()
+  for at, ranking in rankings {
+    invariant stands_for(groups, rankings[..at])
+    invariant every key, place in places { place < groups.size and groups[place].ranking == key }
+
+    if places.get(ranking) is some(place) {
+      groups[place].readers += 1
+    } else {
+      places[ranking] = groups.size
+      groups.push(Group { ranking, readers: 1 })
+    }
+  }
+
+  groups
+}
+
+// Adding up the groups comes to the same as counting the readers one by one.
+pub spec fn stands_for(audience: [Group], rankings: [List<Language>]) -> Bool {
+  audience.sum(it => it.readers) == rankings.size and every language: Language {
+    every available: List<Language> {
+      helped(audience, language, available)
+          == rankings.count(it => would_prefer(it, language, available))
+        and stranded(audience, language, available)
+          == rankings.count(it => would_need(it, language, available))
+    }
+  }
+}
+
+pub spec fn helped(audience: [Group], language: Language, available: [Language]) -> Int {
+  audience.sum(it => if would_prefer(it.ranking, language, available) { it.readers } else { 0 })
+}
+
+pub spec fn stranded(audience: [Group], language: Language, available: [Language]) -> Int {
+  audience.sum(it => if would_need(it.ranking, language, available) { it.readers } else { 0 })
+}
+
+// ## Counting
 
 pub data Demand {
   language: Language,
@@ -12,21 +70,61 @@ pub data Demand {
   stranded: Int,  // How many of those understand none of the paragraph's current versions.
 }
 
-// The demand for each language that a paragraph lacks, if it can be read in those `available`.
-pub fn for_missing(available: [Language], audience: [Group]) -> List<Demand> {
-  Language.all.filter(language => not available.has(language)).map(language => {
-    var demand = Demand { language, helps: 0, stranded: 0 }
-    for group in audience {
-      if not would_help(language, available, group.ranking) { continue }
-      demand.helps += group.readers
-      if not group.ranking.any(it => available.has(it)) { demand.stranded += group.readers }
-    }
+// Counting is the slow part, and many paragraphs are available in the same languages.
+pub type Tally {
+  pub readonly audience: List<Group>,
+  counted: Map<List<Language>, List<Demand>> = Map(),
+}
+  claim every available, demands in @counted { is_for_missing(demands, available, @audience) }
 
-    demand
+pub fn Tally.new(take audience: List<Group>) -> Tally { Tally { audience } }
+
+// The demand for each language that a paragraph lacks.
+pub fn Tally.for_missing(edit self, available: List<Language>) -> List<Demand> {
+  claim is_for_missing(result, available, @audience) and @audience == old @audience
+
+  if @counted.get(available) is some(demands) { return demands }
+  missing = Language.all.filter(it => not available.has(it))
+  demands = missing.map(it => for_language(it, available, @audience))
+  @counted[available] = demands
+  demands
+}
+
+pub spec fn is_for_missing(demands: [Demand], available: [Language], audience: [Group]) -> Bool {
+  (every it in demands {
+    not available.has(it.language) and is_counted(it, available, audience)
   })
+    and (every language: Language {
+      available.has(language) or any it in demands { it.language == language }
+    })
+    and every i in 0..demands.size {
+      every j in 0..i { demands[i].language != demands[j].language }
+    }
+}
+
+spec fn is_counted(demand: Demand, available: [Language], audience: [Group]) -> Bool {
+  demand.helps == helped(audience, demand.language, available)
+    and demand.stranded == stranded(audience, demand.language, available)
+}
+
+fn for_language(language: Language, available: [Language], audience: [Group]) -> Demand {
+  claim result.language == language and is_counted(result, available, audience)
+
+  var demand = Demand { language, helps: 0, stranded: 0 }
+  for at, group in audience {
+    invariant demand.language == language and is_counted(demand, available, audience[..at])
+
+    if not would_help(language, available, group.ranking) { continue }
+    demand.helps += group.readers
+    if not group.ranking.any(it => available.has(it)) { demand.stranded += group.readers }
+  }
+
+  demand
 }
 
 fn would_help(language: Language, available: [Language], ranking: [Language]) -> Bool {
+  claim result == would_prefer(ranking, language, available)
+
   ranking.first_where(it => it == language or available.has(it)) == language
 }
 
