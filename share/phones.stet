@@ -148,7 +148,18 @@ fn digit_groups(text: Str) -> (List<Digits>, Text) {
     }
   }
 
+  for edit group in groups { group.leave_out_number_sign() }
+
   (groups, words)
+}
+
+// The hash of "#112" or "#10 177" would hide what kind of number follows it.
+fn Digits.leave_out_number_sign(edit self) {
+  keys = Text(@keys.strip_prefix("#") else return)
+  if keys.size is not 1..=3 or keys.has('#') or @before.ends_with("*") { return }
+  @before.add("#")
+  @written = Text(@written.trim_prefix("#"))
+  @keys = keys
 }
 
 // The hash of "#082 555 2345" isn't one of its keys.
@@ -164,7 +175,23 @@ fn first_number(groups: [Digits]) -> Digits {
   first = groups[0]
   may_have_thousands =
     first.is_plain() and not emergency_numbers.has(first.keys) and not first.keys.starts_with("0")
-  if may_have_thousands { extended(with_thousands(groups), groups) } else { joined(groups) }
+  if not may_have_thousands { return joined(groups) }
+  with_local_half(extended(with_thousands(groups), groups), groups)
+}
+
+// A 0 usually begins the next number, but that of "555 0123" is more of a local one.
+fn with_local_half(take number: Digits, groups: [Digits]) -> Digits {
+  next = groups.get(number.group_count) else return number
+  is_local = groups[number.group_count - 1].keys.size == 3
+    and number.keys.size <= 6
+    and not is_round(number.keys)
+    and not emergency_numbers.has(number.keys)
+    and thousands_mark(next.before) == :space
+    and next.keys.size == 4
+    and next.keys.starts_with("0")
+    and not begins_whole_number(groups[number.group_count..])
+  if is_local { number.add(next) }
+  number
 }
 
 // Joins the first groups, such as "0800", "555" and "012", as a phone number's would be.
@@ -211,7 +238,9 @@ fn goes_on(number: Digits, next: Digits) -> Bool {
   if next.keys.size < 3 or gap.char_count() > 1 { return false }
   if emergency_numbers.has(next.keys) { return false }
   if next.keys.starts_with("0") { return gap == "-" and dialed.size >= 3 }
-  dialed.size != 4  // Four digits are probably a year.
+
+  // Four digits are probably a year, but those of "option 1 555 2345" may begin a local number.
+  dialed.size != 4 or (next.keys.size == 4 and number.group_count > 1)
 }
 
 fn is_spacing(gap: Str) -> Bool {
@@ -236,10 +265,12 @@ fn national(keys: Str) -> Text {
 
 fn might_be_phone(number: Digits) -> Bool {
   keys = number.keys
-  if keys.has('*') { return true }
+  if keys.has('*') or (keys.size > 1 and is_code(number)) { return true }
   if is_round(keys) { return false }
   keys.size >= 5 or (keys.size >= 3 and (keys.starts_with("0") or keys.starts_with("1")))
 }
+
+fn is_code(number: Digits) -> Bool { number.before.ends_with("*") and number.keys.ends_with("#") }
 
 // A quantity such as 100, 1500, 25000 or 60000000, or just its zeros.
 fn is_round(keys: Str) -> Bool {
@@ -271,7 +302,7 @@ fn begins_other_line(groups: [Digits], first: Phone) -> Bool {
   if line.before != "/" or not line.is_plain() or begins_whole_number(groups) { return false }
 
   // These are numbers of their own: "/555 2345", "/31531", and the second of "1020/1021".
-  number = joined(groups)
+  number = with_local_half(joined(groups), groups)
   is_spaced = number.group_count > 1
     and groups.get(1) is some(second)
     and min(line.keys.size, second.keys.size) >= 3

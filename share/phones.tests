@@ -179,11 +179,14 @@ data FullNumber { layout: Layout, digits: NineDigits }
 
 fn FullNumber.dialed(self) -> Text { "0{spelled(@digits)}" }
 
-fn FullNumber.text(self) -> Text {
-  var text: Text = @layout.pattern
-  for digit in @digits {
-    (before, after) = text.cut('x')
-    text = "{before}{digit}{after else panic("a layout has nine places")}"
+fn FullNumber.text(self) -> Text { filled(@layout.pattern, @digits) }
+
+// Puts a digit in place of each x.
+fn filled(pattern: Str, digits: [Digit]) -> Text {
+  var text: Text = pattern
+  for digit in digits {
+    (before, some(after)) = text.cut('x') else break
+    text = "{before}{digit}{after}"
   }
 
   text
@@ -321,6 +324,7 @@ table Neighbor | text: Str {
   thousands    | "R2 080 "
   option       | "option 1 "
   room         | "204-"
+  flat         | "flat 204 "
   short        | "012 "
   reference    | "0124 "
   line         | "011 555 0123/4 "
@@ -337,4 +341,85 @@ test "every digit of a full number is checked, whatever is around it" (
 ) {
   (one, other) = (before[0].text, before[1].text)
   expect_every_digit_checked("{one}{other}", number.text(), " {after.text}")
+}
+
+// ## Short numbers and codes
+
+test "each number of three to five digits counts or doesn't, as NOTES.md says" {
+  set_time_limit(2m)
+  for width in 3..=5 {
+    for value in 0..10.pow(width) {
+      digits = value.zero_pad(width)
+      is_quantity = if digits.starts_with("0") {
+        digits.starts_with("000")
+      } else {
+        value % (if width == 5 { 1_000 } else { 100 }) == 0
+      }
+
+      counts = not is_quantity and (width == 5 or digits[0] is '0' | '1')
+      expect find("Call {digits}.").map(it => it.written) == if counts { [digits] } else { [] }
+    }
+  }
+}
+
+test "a short number or a code isn't lost to its neighbors" {
+  expect dialed("Dial *555#, *31# or *200#.") == ["*555#", "*31#", "*200#"]
+  expect dialed("Call #112 or #10 001.") == ["112", "10001"]
+  expect dialed("555 0123, 555-0007, 555 0007") == ["5550123", "5550007", "5550007"]
+  expect dialed("011 555 0123/555 0007") == ["0115550123", "5550007"]
+  expect not are_same("Call #555 2345", "Bel #555 2346")
+  expect not are_same("Option 2 555 2345", "Opsie 2 555 2346")
+  expect dialed("Press * or #, then *#. It's #2 of 2027 2028.") == []
+}
+
+// Each x stands for a digit.
+table Short  | pattern: Str {
+  three      | "1xx"
+  leading_0  | "0xx"
+  four       | "1xxx"
+  service    | "10xxx"
+  split      | "10 xxx"
+  sms        | "xxxxx"
+  ambulance  | "08x xxx"
+  local      | "xxx xxxx"
+  hyphenated | "xxx-xxxx"
+  foreign    | "+26x xx xxx xxxx"
+}
+
+// Whether NOTES.md's rules, or README.md's limits, have some of its digits read as something else.
+fn is_read_otherwise(before: Neighbor, short: Short, number: Str, after: Neighbor) -> Bool {
+  (first, last) = (number.cut(' ').0.cut('-').0, number.cut(' ').1 else number)
+  is_round = number.starts_with("000") or first.ends_with("00") or last.ends_with("00")
+  is_money = before is :sign or (before is :amount | :thousands and number.cut(' ').0.size == 3)
+  is_other_line = before is :slash and short is :split
+  has_emergency_number = short is :split and last is "107" | "112" | "116"
+  runs_into_full_number =
+    short is :local and last.starts_with("0") and (after is :ambulance or last == "0027")
+  is_round or is_money or is_other_line or has_emergency_number or runs_into_full_number
+}
+
+test "every digit of a short number is checked, whatever is around it" (
+  before: Neighbor,
+  short: Short,
+  digits: [Digit; 10],
+  after: Neighbor,
+) {
+  // No exchange begins with 0 or 1, since those begin area codes and short numbers.
+  first = if short is :local | :hyphenated { max(digits[0], 2) } else { digits[0] }
+  number = filled(short.pattern, [first] + digits[1..])
+  if is_read_otherwise(before, short, number, after) { return }
+  expect_every_digit_checked(before.text, number, " {after.text}")
+}
+
+type Part = Int where 0 <= it <= 99_999
+type Parts = List<Part> where 1 <= it.size <= 4
+
+test "every digit of a code is checked, whatever is around it" (
+  before: Neighbor,
+  parts: Parts,
+  after: Neighbor,
+) {
+  code: Text = "{parts.map(part => "*{part}").join("")}#"
+  expect dialed("Dial {code}.") == [code]
+  expect_every_digit_checked(before.text, code, " {after.text}")
 }
