@@ -1,12 +1,19 @@
+import calls { Edit, Seen }
 import server/access_test { Customer }
-import server/scenarios { anonymous }
+import server/scenarios { Reply, TestClient, anonymous, checkpoint }
 import server/two_worlds
-import ./account { joined, signed_in }
-import ./desk { new_editor, published }
+import ./account { joined, mailed_code, signed_in }
+import ./desk { new_editor, seen_now }
 import ./main { play }
+import ./paragraphs { Version, Wording }
 import ./people { invited }
 import ./readers
-import ./translating { new_translator, relayed }
+import ./revising { original }
+import ./translating { Basis, new_translator, relayed, translate }
+import ./reset
+import ./board
+import ./worksheets
+import ./history
 
 // This fails if a user can see or change what's another's, or use what's only for staff. It finds
 // each export by itself.
@@ -24,26 +31,58 @@ test "each route keeps users apart" with scenarios {
 test "only an admin can tell what a member's email address is" with scenarios {
   set_time_limit(5m)
   two_worlds.run(play, worlds => {
-    (admin, (bo, _)) = (signed_in("admin"), invited("bo"))
+    (admin, eve) = (signed_in("admin"), new_editor())
+    outsiders = [invited("bo").0, anonymous(), copy eve]
+    id = relayed(eve, eve)
     _ = worlds.secretly_either(
       owner: admin,
-      outsiders: [bo, anonymous()],
-      () => admin.post_call(Server.people.invite("Ann", "ann@example.com", :reader)),
-      () => admin.post_call(Server.people.invite("Ann", "amy@example.com", :reader)),
+      outsiders: outsiders,
+      () => ann_translates(admin, "ann", id),
+      () => ann_translates(admin, "amy", id),
     )
+    known = known_of(eve, id, "Call 0800 555 012.")
+    for outsider in outsiders { try_notice(outsider, known) }
   })
+}
+
+// Ann is invited at this mailbox, and her name then goes into the notice's history.
+fn ann_translates(admin: TestClient, mailbox: Str, id: Str) -> Reply {
+  since = checkpoint()
+  reply = admin.post_call(Server.people.invite("Ann", "{mailbox}@example.com", :translator))
+  anonymous().send(Server.reset.set_password(mailed_code(mailbox, since), "a-password"))
+  ann = signed_in(mailbox)
+  translate(ann, id, 1, (:english, :afrikaans), "Bel 0800 555 012.")
+
+  // Otherwise an outsider signs in as her, since everyone in these tests has the same password.
+  ann.send(Server.account.change_password("a-password", "hers-alone"))
+  reply
 }
 
 test "only editors can tell what a draft says" with scenarios {
   set_time_limit(5m)
   two_worlds.run(play, worlds => {
-    eve = new_editor()
+    (eve, outsiders) = (new_editor(), [new_translator(), anonymous()])
     _ = worlds.secretly_either(
       owner: eve,
-      outsiders: [new_translator(), anonymous()],
-      () => eve.post_call(Server.desk.create(:english, "Floods", "Stay.")),
-      () => eve.post_call(Server.desk.create(:afrikaans, "Brande", "Vlug.")),
+      outsiders: outsiders,
+      () => eve.post_call(Server.desk.create(:english, "Floods", "Call 112.\nStay.")),
+      () => eve.post_call(Server.desk.create(:afrikaans, "Brande", "Bel 107.\nVlug.")),
     )
+    known = known_of(eve, eve.send(Server.desk.list())[0].id, "Call 112.")
+    for outsider in outsiders { try_notice(outsider, known) }
+  })
+}
+
+test "only editors can tell what has become of a notice since it was taken down" with scenarios {
+  set_time_limit(5m)
+  two_worlds.run(play, worlds => {
+    (eve, tom) = (new_editor(), new_translator())
+    id = relayed(eve, tom)
+    known = known_of(eve, id, "Call 0800 555 012.")
+    eve.send(Server.desk.take_down(seen_now(eve, id)))
+    deleting = Server.desk.delete(seen_now(eve, id))
+    _ = worlds.secretly(owner: eve, outsiders: [tom, anonymous()], () => eve.post_call(deleting))
+    for outsider in [tom, anonymous()] { try_notice(outsider, known) }
   })
 }
 
@@ -51,7 +90,7 @@ test "not even an admin can tell which reader ranked which language" with scenar
   set_time_limit(5m)
   two_worlds.run(play, worlds => {
     (admin, ann, bo) = (signed_in("admin"), joined("ann"), joined("bo"))
-    _ = published(admin, "Floods", "")
+    id = relayed(admin, admin)
     _ = worlds.secretly_either(
       owner: ann,
       outsiders: [admin],
@@ -64,7 +103,39 @@ test "not even an admin can tell which reader ranked which language" with scenar
         ann.post_call(Server.readers.rank([:venda]))
       },
     )
+    try_notice(admin, known_of(admin, id, "Call 0800 555 012."))
+    since = checkpoint()
+    admin.send(Server.reset.send_link("admin@example.com"))
+    admin.send(Server.reset.set_password(mailed_code("admin", since), "a-password"))
   })
+}
+
+// All that an outsider would need to name a notice and its first paragraph, and a guess at its
+// text.
+data Known { id: Text, paragraph_id: Text, guess: Wording }
+
+fn known_of(editor: TestClient, id: Str, guess: Wording) -> Known {
+  Known { id, paragraph_id: original(editor, id, 1).id, guess }
+}
+
+// `two_worlds` can't make up calls whose inputs have to agree, so this makes those about a notice.
+// Only the replies matter, and most are refusals.
+fn try_notice(outsider: TestClient, known: Known) {
+  Known { id, paragraph_id, guess } = known
+  rankings: [Ranking] = [[], [:afrikaans], [:xhosa, :english]]
+  for ranking in rankings {
+    _ = outsider.post_call(Server.board.notice(id, ranking))
+    _ = outsider.post_call(Server.board.previews(ranking))
+  }
+
+  _ = outsider.post_call(Server.worksheets.open(id, :afrikaans))
+  _ = outsider.post_call(Server.history.of_paragraph(id, paragraph_id))
+  basis = Basis { language: :sotho, source: :revision(0), replaces: none }
+  _ = outsider.post_call(Server.translating.save(id, paragraph_id, basis, guess))
+  seen = Seen.of(some(Version.translation(1)))
+  _ = outsider.post_call(Server.translating.withdraw(id, paragraph_id, :xhosa, seen))
+  _ = outsider.post_call(Server.revising.revise(id, paragraph_id, Edit.of(guess, guess), :meaning))
+  _ = outsider.post_call(Server.revising.move(id, paragraph_id, none))
 }
 
 // Each lists what a role may use after `except`, so that a route that's added later is refused too.
@@ -88,7 +159,10 @@ fn set_up_users(name: Str) -> Customer {
     (invited("editor-{name}", :editor), invited("left-{name}", :editor))
   (translator, _) = invited("translator-{name}", :translator)
   user.send(Server.readers.rank([:zulu, :english]))
-  _ = relayed(editor, editor)
+  id = relayed(editor, editor)
+  editor.send(Server.revising.add(id, "Stay."))
+  added = original(editor, id, 2)
+  editor.send(Server.revising.move(id, original(editor, id, 1).id, added.id))
   Customer {
     people: [user],
     staff: [copy admin, copy editor],
