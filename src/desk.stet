@@ -7,6 +7,7 @@ import ../share/languages { Language }
 import ./access { WholeNotice }
 import ./choosing
 import ./paragraphs { Paragraph, Wording }
+import ./roles { Role }
 import ./state { max_paragraphs, Notice, stamp_of, State }
 
 pub type Stage = state.Stage
@@ -24,6 +25,8 @@ pub data Summary {
 pub Summary is fields.Fields
 
 export query list(user: User, db: State) -> List<Summary> {
+  claim succeeds == (user.role >= Role.editor.rank())
+
   access.whole_notices(db, user.role, :write_notices).map(summarize)
 }
 

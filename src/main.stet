@@ -10,15 +10,24 @@ import server/compression
 import server/config
 import server/earlier_pages
 import server/http
+import server/members
 import server/private_rows
 import server/saved_state
 import ./access
+import ./backlog
 import ./people
+import ./privacy
 import ./routes
 import ./state { database }
 
 // Nothing else can look inside a saved ranking.
 claim never uses private_rows.read_as except [access.own, access.audience]
+
+// Other people's rankings leave only as that list's counts.
+claim never uses access.audience except [backlog.list]
+
+// Only the admins' screen lists the accounts, with their email addresses.
+claim never uses members.Members.list except [people.list]
 
 fn main() {
   system.private_file_modes()  // so that this machine's other users can't read what it saves

@@ -7,6 +7,14 @@ import ./state { Preference, State }
 
 // A visitor gets none, since their ranking is on their device.
 export query my_ranking(user: User?, db: State) -> Ranking? by anyone {
+  claim succeeds and (result is none) == (user is none)
+  claim if succeeds
+      and user is some(reader)
+      and result is some(ranking)
+      and not ranking.is_empty() {
+    db.rankings.row(reader.id) is some(stored) and access.own(reader, stored)?.ranking == ranking
+  }
+
   access.own_ranking(db, try user)
 }
 
