@@ -69,7 +69,8 @@ export mutation create(
   (id, stamp) = (tx.new_id(), stamp_of(tx))
   var notice = Notice { heading_id: tx.new_id(), stage_began: tx.now }
   db.paragraphs.insert((id, notice.heading_id), Paragraph(language, heading, stamp))
-  for text in split_into_paragraphs(body) {
+  for at, text in split_into_paragraphs(body) {
+    invariant notice.body_ids.size == at
     invariant every key: (Text, Text) {
       identical(db.paragraphs.row(key), (old db).paragraphs.row(key))
         or ((old db).paragraphs.row(key) is none
@@ -87,6 +88,8 @@ export mutation create(
 }
 
 fn split_into_paragraphs(body: Str) -> List<Wording> {
+  claim if succeeds { result.size <= max_paragraphs }
+
   lines = body.lines().map(line => unicode.trim(line)).filter(line => not line.is_empty())
   if lines.size > max_paragraphs {
     fail calls.invalid("A notice can have up to {max_paragraphs} paragraphs.", field: "body")
@@ -111,6 +114,8 @@ fn Outline.new(whole: WholeNotice) -> Outline {
 }
 
 export query outline(user: User, db: State, id: Text) -> Outline {
+  claim succeeds == (user.role >= Role.editor.rank() and db.notices.has(id))
+
   Outline(access.whole_notice(db, user.role, id, :write_notices))
 }
 

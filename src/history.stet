@@ -27,6 +27,10 @@ pub data Entry {
 pub data History { revisions: List<Entry>, translations: List<Entry> }
 
 export query of_paragraph(user: User, db: State, id: Text, paragraph_id: Text) -> History {
+  claim succeeds
+    == (access.may_translate(user.role, db.notices.row(id))
+      and db.paragraphs.has((id, paragraph_id)))
+
   paragraph = access.paragraph(db, user.role, id, paragraph_id, :translate)
   History {
     revisions: List.filled_by(paragraph.revisions.size, at => revision_entry(db, paragraph, at)),

@@ -23,6 +23,8 @@ pub data Original {
 pub data Manuscript { language: Language, is_urgent: Bool, heading: Original, body: List<Original> }
 
 export query manuscript(user: User, db: State, id: Text) -> Manuscript {
+  claim succeeds == (user.role >= Role.editor.rank() and db.notices.has(id))
+
   whole = access.whole_notice(db, user.role, id, :write_notices)
   originals = whole.paragraphs.map(((paragraph_id, paragraph)) => Original(paragraph_id, paragraph))
   Manuscript {

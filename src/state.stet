@@ -30,6 +30,14 @@ pub data Notice {
 
 pub fn Notice.paragraph_ids(self) -> List<Text> { [copy @heading_id] + @body_ids }
 
+fn Notice.lists(self, id: Str) -> Bool { @heading_id == id or @body_ids.has(id) }
+
+fn keeps_its_shape(was: Notice?, now: Notice?) -> Bool {
+  later = now else return was?.stage != :published
+  later.body_ids.size <= max(max_paragraphs, was?.body_ids.size else 0)
+    and (was is not some(earlier) or later.heading_id == earlier.heading_id)
+}
+
 // The heading is number 0.
 pub spec fn Notice.id_at(self, number: Int) -> Text? {
   if number == 0 { @heading_id } else { @body_ids.get(number - 1) }
@@ -95,10 +103,11 @@ pub State is saved_state.Stored {
     State { names, rankings, notices, paragraphs } = after
 
     only_own_name = names.all_changes(before.names, (member_id, _, _) => member_id == tx.user_id)
-    tx.guard_rule(
+    kept_names = tx.keeps_rule(
       "only an admin can set someone else's name",
       only_own_name or tx.role >= Role.admin.rank(),
     )
+    proved require kept_names
 
     only_own_ranking = rankings.all_changes(before.rankings, (reader_id, _, row) => {
       reader_id == tx.user_id and (row is none or row?.owner == tx.user_id)
@@ -112,6 +121,28 @@ pub State is saved_state.Stored {
     kept_notices =
       tx.keeps_rule("only an editor can change a notice", is_editor or notices_unchanged)
     proved require kept_notices
+
+    keeps_shape = notices.all_changes(before.notices, (_, was, now) => keeps_its_shape(was, now))
+    kept_shape = tx.keeps_rule(
+      "a notice keeps its heading and its limit, and isn't deleted from the board",
+      keeps_shape,
+    )
+    proved require kept_shape
+
+    // One missing paragraph would take the whole board down.
+    lists_saved_ones = notices.all_changes(before.notices, (id, was, now) => {
+      now is not some(notice)
+        or ((was is not none or paragraphs.has((id, notice.heading_id)))
+          and notice.body_ids.all(it => was?.lists(it) == true or paragraphs.has((id, it))))
+    })
+
+    removes_unlisted_ones = paragraphs.all_changes(before.paragraphs, (key, _, now) => {
+      now is not none or notices.get(key.0)?.lists(key.1) != true
+    })
+
+    kept_whole =
+      tx.keeps_rule("a notice's paragraphs exist", lists_saved_ones and removes_unlisted_ones)
+    proved require kept_whole
 
     only_translates = paragraphs.all_changes(before.paragraphs, (key, was, now) => {
       tx.role >= Role.translator.rank()

@@ -5,12 +5,13 @@ import ./paragraphs {
 }
 
 // Returns whether the rules let `user_id` make this edit. The notice "public" is published and
-// "draft" isn't, and each has a heading that has been translated.
+// "draft" isn't, and each has a heading that has been translated, and a paragraph that it doesn't
+// list.
 fn is_allowed(user_id: Str, role: Int = 0, make_edit: fn(edit State)) -> Bool {
   var before = State {}
   for (id, stage) in [("public", Stage.published), ("draft", Stage.draft)] {
     before.notices.insert(id, Notice { heading_id: "1", stage, stage_began: Moment.epoch() })
-    before.paragraphs.insert((id, "1"), translated())
+    for number in ["1", "2"] { before.paragraphs.insert((id, number), translated()) }
   }
 
   var after = copy before, tx = saved_state.fake_tx(user_id, Moment.epoch(), role)
@@ -36,9 +37,26 @@ test "only an editor can change a notice or its original" {
   revised.revise(new_meaning("Call 116."))
   for role in Role.all {
     may = role is :editor | :admin
-    expect is_allowed("ann", role.rank(), db => db.notices.remove("public")) == may
-    expect is_allowed("ann", role.rank(), db => db.paragraphs.remove(("public", "1"))) == may
+    expect is_allowed("ann", role.rank(), db => db.notices.remove("draft")) == may
+    expect is_allowed("ann", role.rank(), db => db.paragraphs.remove(("public", "2"))) == may
     expect is_allowed("ann", role.rank(), db => db.paragraphs.put(("public", "1"), revised)) == may
+  }
+}
+
+test "not even an admin can delete what's published, or leave a notice without a paragraph" {
+  admin = Role.admin.rank()
+  notice = Notice { heading_id: "1", stage_began: Moment.epoch() }
+  expect not is_allowed("ann", admin, db => db.notices.remove("public"))
+  expect not is_allowed("ann", admin, db => db.paragraphs.remove(("draft", "1")))
+  expect not is_allowed("ann", admin, db => db.notices.put("new", notice))
+  expect not is_allowed("ann", admin, db => db.notices.put("draft", Notice {
+    ..notice,
+    heading_id: "2",
+  }))
+
+  for (id, count, is_fair) in [("2", 40, true), ("2", 41, false), ("3", 1, false)] {
+    longer = Notice { ..notice, body_ids: List.filled(count, Text(id)) }
+    expect is_allowed("ann", admin, db => db.notices.put("draft", longer)) == is_fair
   }
 }
 

@@ -5,6 +5,7 @@ import ../share/languages { Language }
 import ../share/phones
 import ./access
 import ./choosing { current_in }
+import ./history_rules
 import ./paragraphs { Paragraph, Refusal, Stamp, Standing, Version }
 import ./state { stamp_of, State }
 
@@ -35,6 +36,8 @@ export mutation save(
       and is_saved_as_sent(earlier, later, basis, text, result)
       and replaces_only_what_was_seen(earlier, later, basis, corrects_mistake)
   }
+
+  claim history_rules.is_signed_by(tx.user_id, was, db.paragraphs.row((id, paragraph_id)))
 
   claim if access.may_translate(tx.role, db.notices.row(id)) and was is some(earlier) {
     succeeds or not is_in_order(earlier, basis, text, corrects_mistake)
@@ -105,6 +108,10 @@ spec fn is_in_order(paragraph: Paragraph, basis: Basis, text: Str, corrects_mist
 // Deals with the translation that readers have now, if there is one.
 fn make_way(edit paragraph: Paragraph, basis: Basis, corrects_mistake: Bool, stamp: Stamp) {
   claim paragraph.revisions == old paragraph.revisions
+  claim paragraph.translations.size == old paragraph.translations.size
+  claim every at, it in paragraph.translations {
+    it.withdrawn == stamp or it.withdrawn == (old paragraph).translations[at].withdrawn
+  }
 
   current = current_in(paragraph, basis.language) else return
   was_source_current = paragraph.is_current(basis.source)

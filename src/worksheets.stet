@@ -31,6 +31,8 @@ pub data Job {
 pub data Worksheet { title: Text, original_language: Language, jobs: List<Job> }
 
 export query open(user: User, db: State, id: Text, language: Language) -> Worksheet {
+  claim succeeds == access.may_translate(user.role, db.notices.row(id))
+
   whole = access.whole_notice(db, user.role, id, :translate)
   Worksheet {
     title: whole.heading().original(),
