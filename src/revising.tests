@@ -55,11 +55,11 @@ test "nobody publishes or removes a text that has changed since they saw it" {
 
 test "of two editors who revise a paragraph at once, one is refused" {
   play(() => {
+    editors = [new_editor("eve"), new_editor("ed")]
+    id = published(editors[0], "Floods", "Wait.")
+    paragraph = original(editors[0], id, 1)
+    texts: [Wording] = ["Stay.", "Leave."]
     simulate(only: [], () => {
-      editors = [new_editor("eve"), new_editor("ed")]
-      id = published(editors[0], "Floods", "Wait.")
-      paragraph = original(editors[0], id, 1)
-      texts: [Wording] = ["Stay.", "Leave."]
       replies = tasks.map_index(2, i => {
         editors[i].post_call(
           Server.revising.revise(id, paragraph.id, Edit.of(paragraph.text, texts[i]), :meaning)

@@ -1,12 +1,12 @@
-import calls { ExportCall }
+import calls { Edit, ExportCall }
 import tasks
-import server/scenarios { TestClient, anonymous, kill, start }
+import server/scenarios { TestClient, anonymous, kill, start, wait }
 import ./account { joined }
 import ./board
 import ./desk { new_editor, published, seen_now }
 import ./main { play }
 import ./people { invited }
-import ./revising { revise_to }
+import ./revising { original, revise_to }
 import ./worksheets
 
 with scenarios
@@ -82,10 +82,10 @@ test "a correction from an old screen is kept, but leaves the newer translation 
 
 test "a translation that races a change of meaning is held back whichever wins" {
   play(() => {
+    (eve, tom) = (new_editor(), new_translator())
+    id = published(eve, "Floods", "Stay.")
+    saving = begin(tom, id, 1, (:english, :afrikaans), "Bly.")
     simulate(only: [], () => {
-      (eve, tom) = (new_editor(), new_translator())
-      id = published(eve, "Floods", "Stay.")
-      saving = begin(tom, id, 1, (:english, :afrikaans), "Bly.")
       _ = tasks.map_index(2, i => {
         if i == 0 { revise_to(eve, id, 1, "Leave.", :meaning) } else { _ = tom.send(saving) }
       })
@@ -95,12 +95,33 @@ test "a translation that races a change of meaning is held back whichever wins" 
   })
 }
 
+test "a change of meaning is saved whole or not at all, whenever the server or its disk fails" {
+  set_time_limit(5m)
+  play(() => {
+    eve = new_editor()
+    id = relayed(eve, eve)
+    was = original(eve, id, 1)
+    call = Server.revising.revise(id, was.id, Edit.of(was.text, "Call 112."), :meaning)
+    is_confirmed = simulate(() => {
+      _ = eve.send(call) catch _ { return false }
+      true
+    })
+
+    wait(1m)
+    shown = [Language.english, :zulu, :xhosa].map(language => read_in(id, language))
+    if is_confirmed or shown[0] == "Call 112." {
+      expect shown == ["Call 112.", "Call 112.", "Call 112."]
+    } else {
+      expect shown == ["Call 0800 555 012.", "Shayela u-0800 555 012.", "Tsalela u-0800 555 012."]
+    }
+  })
+}
+
 test "of two translators who save at once, the second is told to read the first's" {
   play(() => {
+    (id, team) = (published(new_editor(), "Floods", ""), [new_translator(), new_translator("tia")])
+    saving = begin(team[0], id, 0, (:english, :afrikaans), "Vloede")
     simulate(only: [], () => {
-      (id, team) =
-        (published(new_editor(), "Floods", ""), [new_translator(), new_translator("tia")])
-      saving = begin(team[0], id, 0, (:english, :afrikaans), "Vloede")
       replies = tasks.map_index(2, i => team[i].post_call(saving))
       expect replies.count(reply => reply.status() == 200) == 1
       expect replies.count(reply => reply.contains("Read theirs before you replace it.")) == 1
