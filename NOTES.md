@@ -2,6 +2,7 @@
 
 ## Open questions
 - **Is "R370 082 911" an amount?** The ticket's only exceptions are 107, 112 and 116, but the text can't settle this either, nor "R1 050 000 0800 555 012". Digits that spell an ambulance's number or a full one are checked, since missing a wrong number is worse than refusing a right amount.
+- **Is "Option 2 555 2345" a phone number, or a quantity and a year?** It's checked as one number, and so is "Room 204 0830", for the same reason. So a right translation that puts a word between those digits is refused, until the editor does the same.
 
 ## Rules that must always hold
 1. A change of meaning outdates every translation descended from that paragraph, however many translations lie between.
