@@ -256,6 +256,17 @@ test "a translation can be withdrawn, but not if it's newer than the one that wa
   })
 }
 
+test "an edit of a translation that has been withdrawn meanwhile is refused" {
+  play(() => {
+    (eve, tom) = (new_editor(), new_translator())
+    id = relayed(eve, tom)
+    late = begin(tom, id, 1, (:english, :xhosa), "Tsalela u-0800 555 012!", each(false, true))
+    eve.send(withdrawal(eve, id, 1, each(:xhosa, :zulu)))
+    expect tom.send(late) fails e and e.message.contains("has been withdrawn")
+    expect read_in(id, :xhosa) == "Call 0800 555 012."
+  })
+}
+
 test "a reader can't translate, and only an editor can once a notice is taken down" {
   play(() => {
     (eve, tom, ann) = (new_editor(), new_translator(), joined("ann"))

@@ -194,3 +194,37 @@ test "a translator can't replace a colleague's new translation until they've cau
     expect read_in(id, :afrikaans) == "Bly."
   })
 }
+
+test "a translator can't put back a withdrawn translation until they've caught up" {
+  play(() => {
+    eve = new_editor()
+    id = relayed(eve, eve)
+    tab = new_translator().open_tab("/translate/{id}/zulu")
+    tab.click("Edit Paragraph 1")
+    tab.type("Your isiZulu", "Shayela u-0800 555 012!")
+    eve.send(withdrawal(eve, id, 1, :zulu))
+    wait(2s)
+    tab.click("Save translation")
+    expect read_in(id, :zulu) == "Call 0800 555 012."
+    expect tab.has_text(css(".interrupted"), "you began with has been withdrawn")
+    tab.click("Carry on from the latest")
+    tab.click("Save translation")
+    expect read_in(id, :zulu) == "Shayela u-0800 555 012!"
+  })
+}
+
+test "after a reload, an edit of a withdrawn translation is only quoted" {
+  play(() => {
+    eve = new_editor()
+    id = relayed(eve, eve)
+    paragraph_id = copy eve.send(Server.worksheets.open(id, :zulu)).jobs[1].id
+    tab = new_translator().open_tab("/translate/{id}/zulu?start={paragraph_id}")
+    tab.type("Your isiZulu", "Shayela u-0800 555 012!")
+    wait(2s)
+    eve.send(withdrawal(eve, id, 1, :zulu))
+    tab.reload()
+    tab.click("Save translation")
+    expect read_in(id, :zulu) == "Call 0800 555 012." and tab.is_visible("Is this still right?")
+    expect tab.has_text(css("body"), "You had typed: “Shayela u-0800 555 012!”")
+  })
+}
