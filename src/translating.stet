@@ -37,6 +37,11 @@ export mutation save(
       and replaces_only_what_was_seen(earlier, later, basis, corrects_mistake)
   }
 
+  // A form begins with the text that it replaces, so it could bring back a withdrawn mistake.
+  claim if succeeds and result is :current and basis.replaces is some(began_with) {
+    was is some(earlier) and earlier.is_current(began_with)
+  }
+
   claim history_rules.is_signed_by(tx.user_id, was, db.paragraphs.row((id, paragraph_id)))
 
   claim if access.may_translate(tx.role, db.notices.row(id)) and was is some(earlier) {
@@ -87,7 +92,7 @@ spec fn replaces_only_what_was_seen(
 ) -> Bool {
   shown = current_in(earlier, basis.language)
   others = later.translations[..min(earlier.translations.size, later.translations.size)]
-  (shown is none or shown == basis.replaces or not earlier.is_current(basis.source))
+  (shown == basis.replaces or not earlier.is_current(basis.source))
     and if corrects_mistake and shown is not none and shown == basis.replaces {
       every it in others { it.language != basis.language or it.withdrawn is not none }
     } else {
