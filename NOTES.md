@@ -42,7 +42,7 @@
 - Readers get the newest current translation in a language. If that's withdrawn because its source was, an earlier one from another source is shown again.
 - A translation's source is the text whose tab is open when it's saved, as that was when the translator began or last caught up.
 - An old screen's translation with a number that the original has since dropped is refused, and not saved as outdated.
-- Replacing a current translation needs the translator to have seen it.
+- Replacing a current translation needs the translator to have seen it. If the one that they're editing is withdrawn meanwhile, their save is refused until they've caught up.
 - Rewording a translation leaves those that were made from it current. Withdrawing it, or correcting a mistake in it, withdraws all of that language's earlier versions and everything that's made from them, then or later.
 - A correction withdraws the mistaken translation even if the correction is held back itself, because its source has been withdrawn meanwhile.
 - A missing translation helps a reader who ranks its language above every language that the paragraph is current in. Ties go to the one with more readers who can't read the paragraph at all, and then to the board's order.

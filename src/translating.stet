@@ -110,7 +110,8 @@ spec fn is_in_order(paragraph: Paragraph, basis: Basis, text: Str, corrects_mist
     and (not corrects_mistake or basis.source is :revision(_))
 }
 
-// Deals with the translation that readers have now, if there is one.
+// Checks that readers have the translation that the screen showed, or likewise have none, and
+// withdraws it if it's being corrected.
 fn make_way(edit paragraph: Paragraph, basis: Basis, corrects_mistake: Bool, stamp: Stamp) {
   claim paragraph.revisions == old paragraph.revisions
   claim paragraph.translations.size == old paragraph.translations.size
@@ -118,11 +119,12 @@ fn make_way(edit paragraph: Paragraph, basis: Basis, corrects_mistake: Bool, sta
     it.withdrawn == stamp or it.withdrawn == (old paragraph).translations[at].withdrawn
   }
 
-  current = current_in(paragraph, basis.language) else return
+  current = current_in(paragraph, basis.language)
   was_source_current = paragraph.is_current(basis.source)
   if current != basis.replaces {
-    if was_source_current { fail calls.invalid(unseen_translation) }
-  } else if corrects_mistake {
+    reason = if current is none { withdrawn_translation } else { unseen_translation }
+    if was_source_current { fail calls.invalid(reason) }
+  } else if corrects_mistake and current is not none {
     paragraph.withdraw(basis.language, stamp)
     if was_source_current and not paragraph.is_current(basis.source) {
       fail calls.invalid(source_shares_mistake)
@@ -132,6 +134,8 @@ fn make_way(edit paragraph: Paragraph, basis: Basis, corrects_mistake: Bool, sta
 
 const unseen_translation =
   "Someone else has translated this since you began. Read theirs before you replace it."
+
+const withdrawn_translation = "The translation that you began with has been withdrawn. Check that yours doesn't have its mistake, and carry on from the latest."
 
 const source_shares_mistake = "The text that you're working from was made from the mistaken translation. Work from the original instead."
 

@@ -59,8 +59,8 @@ pub view TranslationForm(id: Text, language: Language, job: Job, on.publish, on.
     <SourcePane job={@began} source={@source} on.choose={@source_language = value}/>
 
     // After a reload the page puts typing back only if the key is the same, so words that were
-    // typed for an old text can't reappear beside a new one.
-    <form key="{@began.meaning} {@source.text}" on.submit={save(form)}>
+    // typed for an old text can't reappear beside a new one, nor an edit of what's been withdrawn.
+    <form key="{@began.meaning} {@began.status.name} {@source.text}" on.submit={save(form)}>
       <div>
         <label>
           "Your {language.label}"
@@ -135,12 +135,16 @@ view PhoneChecklist(original: Str, text: Str) {
 table Interruption | message: Str {
   new_meaning      | "An editor has changed the meaning since you began. If you save without the new text, yours will be held back."
   new_translation  | "Someone else has translated this since you began."
+  withdrawn        | "The translation that you began with has been withdrawn. Check that yours doesn't have its mistake."
   changed_source   | "The text that you're working from has been reworded or withdrawn."
 }
 
 fn interruption(began: Job, now: Job, source: Source) -> Interruption? {
   if now.meaning != began.meaning { return :new_meaning }
-  if now.current is not none and now.current != began.current { return :new_translation }
+  if now.current != began.current {
+    return if now.current is none { :withdrawn } else { :new_translation }
+  }
+
   if source_in(now, source.language) != source { :changed_source } else { none }
 }
 
