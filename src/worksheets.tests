@@ -9,6 +9,8 @@ import ./translating { new_translator, read_in, relayed, translate, withdrawal }
 
 with scenarios, test_tabs
 
+const was_wrong = "The old one was wrong, so withdraw what was translated from it"
+
 fn statuses(tab: BrowserTab) -> List<Text> { tab.texts(css(".job header .badge")) }
 
 test "a translator goes from the list through a notice, and is warned of phone numbers" {
@@ -95,7 +97,7 @@ test "a translation from another is withdrawn with it, even after it's touched u
       expect statuses(tab) == ["Not started", "Withdrawn"]
     } else {
       tab.click("Edit Paragraph 1")
-      tab.click("The old one was wrong, so withdraw what was translated from it")
+      tab.click(was_wrong)
       tab.click("Save translation")
       expect statuses(tab) == ["Not started", "Current"]
     }
@@ -226,5 +228,23 @@ test "after a reload, an edit of a withdrawn translation is only quoted" {
     tab.click("Save translation")
     expect read_in(id, :zulu) == "Call 0800 555 012." and tab.is_visible("Is this still right?")
     expect tab.has_text(css("body"), "You had typed: “Shayela u-0800 555 012!”")
+  })
+}
+
+test "a correction that's told to work from the original is still a correction when it does" {
+  play(() => {
+    tom = new_translator()
+    id = relayed(new_editor(), tom)
+    tab = tom.open_tab("/translate/{id}/zulu")
+    tab.click("Edit Paragraph 1")
+    tab.click("From isiXhosa")
+    tab.type("Your isiZulu", "Fonela u-0800 555 012.")
+    tab.click(was_wrong)
+    tab.click("Save translation")
+    expect tab.has_text(css("form"), "Work from the original instead.")
+    tab.click("From English")
+    tab.click("Save translation")
+    expect read_in(id, :zulu) == "Fonela u-0800 555 012."
+    expect read_in(id, :xhosa) == "Call 0800 555 012."
   })
 }
