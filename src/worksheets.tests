@@ -1,6 +1,7 @@
 // A translator's screen, and what readers get from it.
 import test_tabs { BrowserTab, css }
-import server/scenarios { wait }
+import server/scenarios { TestClient, wait }
+import ./paragraphs { Wording }
 import ./desk { new_editor, published }
 import ./main { play }
 import ./readers { reader }
@@ -246,5 +247,40 @@ test "a correction that's told to work from the original is still a correction w
     tab.click("Save translation")
     expect read_in(id, :zulu) == "Fonela u-0800 555 012."
     expect read_in(id, :xhosa) == "Call 0800 555 012."
+  })
+}
+
+type Distraction = other_source | new_wording | new_meaning | colleague | withdrawal
+
+// `number` keeps each text different from the last.
+fn distract(tab: BrowserTab, editor: TestClient, id: Str, distraction: Distraction, number: Int) {
+  text = Wording.of("Call 0800 555 012{"!".repeat(number)}") else panic("that's short")
+  match distraction {
+    :other_source => return tab.click(css("[role=tab][aria-selected=false]"))
+    :new_wording => revise_to(editor, id, 1, text, :wording)
+    :new_meaning => revise_to(editor, id, 1, text, :meaning)
+    :colleague => translate(editor, id, 1, (:english, :zulu), text)
+    :withdrawal => editor.send(withdrawal(editor, id, 1, :zulu))
+  }
+
+  wait(2s)
+  tab.click("Carry on from the latest")
+}
+
+test "all that's entered in the form stays there, whatever happens round it" {
+  play(() => {
+    eve = new_editor()
+    id = relayed(eve, eve)
+    tab = eve.open_tab("/translate/{id}/zulu")
+    tab.click("Edit Paragraph 1")
+    tab.type("Your isiZulu", "Fonela u-0800 555 012.")
+    tab.click(was_wrong)
+
+    // The box is hidden while there's no current translation, so a colleague then makes one.
+    for number, distraction in [each(Distraction.all), :colleague] {
+      distract(tab, eve, id, distraction, number)
+    }
+
+    expect tab.value("Your isiZulu") == "Fonela u-0800 555 012." and tab.is_checked(was_wrong)
   })
 }
