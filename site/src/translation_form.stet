@@ -15,7 +15,10 @@ pub view TranslationForm(id: Text, language: Language, job: Job, on.publish, on.
   // `job` follows other people's changes, but what's typed here doesn't. So the form keeps the job
   // as it was, and saves against that, until the translator says that they've caught up.
   var began = copy job
+
+  // The form is drawn afresh when its source changes, so each of its entries is kept out here.
   var typed = job.existing?.text else ""
+  var was_wrong = false
 
   // A touched-up translation still owes its words to the same source, so that's the default.
   var source_language = job.existing?.source_language else job.original.language
@@ -69,7 +72,7 @@ pub view TranslationForm(id: Text, language: Language, job: Job, on.publish, on.
       </div>
       <PhoneChecklist original={job.original.text} text={@typed}/>
       <label hidden={@began.current is none}>
-        <input type="checkbox" name="corrects_mistake"/>
+        <input type="checkbox" name="corrects_mistake" checked={edit @was_wrong}/>
         "The old one was wrong, so withdraw what was translated from it"
       </label>
       <footer>
