@@ -175,6 +175,21 @@ test "another line can't be changed, dropped or added, by a translation or as on
   })
 }
 
+test "a full number is checked across a line break or a long dash, and however it begins" {
+  play(() => {
+    eve = new_editor()
+    start_of_number = each("082 555\n", "082\u{2014}555\u{2014}", "(0)82 555 ")
+    id = published(eve, "Floods", "Stay.")
+    revise_to(eve, id, 1, Wording("Call {start_of_number}23 45."), :meaning)
+    expect refusal(eve, id, Wording("Bel {start_of_number}23 46.")) is not none
+    expect refusal(eve, id, "Bel 082 555 2345.") is none
+
+    revise_to(eve, id, 1, "WhatsApp 2782 555 2345.", :meaning)
+    expect refusal(eve, id, "Stuur na 2783 555 2345.") is not none
+    expect refusal(eve, id, "Stuur na 27 82 555 2345.") is none
+  })
+}
+
 test "an amount in rand can be set out another way, but a number after it can't change" {
   play(() => {
     eve = new_editor()
