@@ -343,6 +343,68 @@ test "every digit of a full number is checked, whatever is around it" (
   expect_every_digit_checked("{one}{other}", number.text(), " {after.text}")
 }
 
+// What typing, pasting or a word processor can leave between a number's groups.
+table Spacer  | text: Str {
+  space       | " "
+  wide        | "     "
+  tab         | "\t"
+  line_break  | "\n"
+  windows     | "\r\n"
+  ideographic | "\u{3000}"
+  hyphen      | "-"
+  em_dash     | "\u{2014}"
+  minus       | "\u{2212}"
+  soft_hyphen | "\u{ad}"
+  word_joiner | "\u{2060}"
+}
+
+// Each _ stands for a gap.
+table Grouping | pattern: Str      | start: Str {
+  usual        | "0xx_xxx_xxxx"    | "0"
+  toll_free    | "0xxx_xxx_xxx"    | "0"
+  bracketed    | "(0xx)_xxx_xxxx"  | "0"
+  bare_zero    | "(0)xx_xxx_xxxx"  | "0"
+  abroad       | "+27_xx_xxx_xxxx" | "0"
+  without_plus | "27_xx_xxx_xxxx"  | "27"
+  run_together | "27xx_xxx_xxxx"   | "27"
+}
+
+type Gap = List<Spacer> where 1 <= it.size <= 3
+data PastedNumber { grouping: Grouping, digits: NineDigits, gaps: [Gap; 3] }
+
+fn PastedNumber.text(self) -> Text {
+  var text = filled(@grouping.pattern, @digits)
+  for gap in @gaps {
+    (before, some(after)) = text.cut('_') else break
+    text = "{before}{gap.map(it => it.text).join("")}{after}"
+  }
+
+  text
+}
+
+test "a full number is the same whatever spaces and dashes are in it" (number: PastedNumber) {
+  expect dialed("Call {number.text()}.") == ["{number.grouping.start}{spelled(number.digits)}"]
+}
+
+test "every digit of a pasted number is checked, whatever is around it" (
+  before: Neighbor,
+  number: PastedNumber,
+  after: Neighbor,
+) {
+  // After the rand sign, a number without its 0 or its plus is an amount.
+  if before is :sign and number.grouping.start == "27" { return }
+  expect_every_digit_checked(before.text, number.text(), " {after.text}")
+}
+
+test "what's on the next line doesn't run into a number" (number: FullNumber) {
+  others = ["0124", "012", "135", "1020", "31531", "112", "082 911", "R2 080", "March 27"]
+  for other in others {
+    expect dialed("{other}\n{number.text()}") == dialed(other) + [number.dialed()]
+  }
+
+  expect dialed("31531\n32312\n135\n1020") == ["31531", "32312", "135", "1020"]
+}
+
 // ## Short numbers and codes
 
 test "each number of three to five digits counts or doesn't, as NOTES.md says" {
