@@ -57,4 +57,5 @@
 - If two numbers could share digits, as in "082 911 2345" or "0124 082 555 2345", the first is the link, and the digits that are left over are checked too.
 - Each release checks the saved translations again. One that passed before, and has the wrong numbers as they're read now, is held back as outdated until a translator mends it.
 - Order, spaces, hyphens, brackets and repeats make no difference, and +27 is the same as a leading 0.
+- A full number can also be broken by line breaks, tabs, long dashes or any amount of space, and can begin "(0)82". One that begins 27 with no plus is checked whole, but isn't a link, and has to keep its 27.
 - A number is a link to call only if it's a full number or a known emergency number. The link dials the first line alone.

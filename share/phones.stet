@@ -27,6 +27,7 @@ pub fn pieces(text: Str) -> List<Piece> {
     is_money = begins_amount(groups[at])
     var number = if is_money { amount(groups[at..]) } else { first_number(groups[at..]) }
     if not is_money {
+      number.complete(groups[at..])
       full_end = max(full_end, at + full_reach(number, groups[at..]))
     }
 
@@ -299,7 +300,7 @@ fn as_phone(number: Digits) -> (Text, Phone) {
 // Whether `groups` begins with another of `first`'s lines, and not with a number of its own.
 fn begins_other_line(groups: [Digits], first: Phone) -> Bool {
   line = groups[0]
-  if line.before != "/" or not line.is_plain() or begins_whole_number(groups) { return false }
+  if line.before != "/" or not line.is_plain() or begins_whole_or_broken(groups) { return false }
 
   // These are numbers of their own: "/555 2345", "/31531", and the second of "1020/1021".
   number = with_local_half(joined(groups), groups)
@@ -338,7 +339,7 @@ fn amount(groups: [Digits]) -> Digits {
   var number = with_thousands(groups)
   if groups.get(number.group_count) is some(next)
       and ends_amount(next)
-      and not begins_whole_number(groups[number.group_count..]) {
+      and not begins_whole_or_broken(groups[number.group_count..]) {
     number.add(next)
   }
 
@@ -392,7 +393,7 @@ fn is_phone_after(number: Digits, groups: [Digits]) -> Bool {
 
   // "R370 555-2345" ends with a local number, but "R2 190-2500" is a range.
   (next.before == "-" and next.keys.size == 4 and number.keys.size > 1)
-    or begins_whole_number(groups)
+    or begins_whole_or_broken(groups)
 }
 
 // ## Numbers that overlap
@@ -419,18 +420,70 @@ fn Digits.add_pairs(edit self, groups: [Digits], most: Int) {
 
 // How many groups make up the full South African number that `groups` begins with, if there's one.
 fn full_number_size(groups: [Digits]) -> Size? {
-  var keys = ""
+  var keys = "", plus = ""
   for at, group in groups {
-    if at > 0 and not (is_spacing(group.before) and group.is_plain()) { return none }
-    keys.add(group.keys)
-    dialed = national(keys)
-    if keys.size < 3 or not dialed.starts_with("0") or is_round(dialed) { return none }
+    if at > 0 and not (is_loose_spacing(group.before) and group.is_plain()) { return none }
+    keys.add(group.keys.trim_prefix("#"))
+
+    // WhatsApp's "27 82 555 2345" might be another kind of number, so only here is it given a plus.
+    if at == 0 and keys.starts_with("27") and keys.size is 2 | 4 { plus = "+" }
+    if keys.starts_with("270") { return none }
+    dialed = national("{plus}{keys}")
+
+    // One or two digits would be a day or an hour, apart from the 0 of "(0)82".
+    is_bare_zero = keys == "0" and groups.get(1)?.before.starts_with(")") == true
+    if plus.size + keys.size < 3 and not is_bare_zero { return none }
+    if not dialed.starts_with("0") or is_round(dialed) { return none }
     if dialed.size < national_size { continue }
 
-    // A last pair that's set off differently is a time or a date, as in "0123 08.00-16.00".
-    is_time = at > 1 and group.keys.size == 2 and group.before != groups[at - 1].before
+    is_time = at > 1 and is_time_or_date(groups[at - 1], group)
     return if dialed.size == national_size and not is_time { at + 1 } else { none }
   }
 
   none
+}
+
+// A last pair that's set off differently is one, as in "0123 08.00-16.00", but not in "555-23 45".
+fn is_time_or_date(previous: Digits, last: Digits) -> Bool {
+  if last.keys.size != 2 or last.before == previous.before { return false }
+  if not unicode.trim(last.before).is_empty() { return true }
+  previous.before == "."
+    or (previous.keys.size != 2 and not unicode.trim(previous.before).is_empty())
+}
+
+// Any amount of any kind of space, dash or bracket, or of what can't be seen.
+fn is_loose_spacing(gap: Str) -> Bool {
+  gap == "." or gap.chars.list().all(char => {
+    is_spacer(char)
+      or char.is_space()
+      or unicode.category(char) is :dash_punctuation
+      or char is '\u{2212}' | '\u{ad}' | '\u{2060}' | '\u{feff}'
+  })
+}
+
+// ## Full numbers that are broken up
+
+// A line break or a long dash usually ends a number, but not one that it leaves short of full.
+fn Digits.complete(edit self, groups: [Digits]) {
+  size = full_number_size(groups) else return
+  if is_whole(national(@keys)) or is_before_another(self, groups, size) { return }
+  while @group_count < size and groups.get(@group_count) is some(group) { @add(group) }
+}
+
+// Whether the groups that would make `number` full, up to `size`, begin a whole number of their
+// own, as in "Room 2715 0800 555 012".
+fn is_before_another(number: Digits, groups: [Digits], size: Size) -> Bool {
+  if number.group_count >= groups.size { return false }
+  next = joined(groups[number.group_count..])
+  next.keys.size > 3
+    and is_whole(national(next.keys))
+    and next.group_count >= size - number.group_count
+}
+
+// The usual three digits and three begin a number even if another could share its last digits.
+fn begins_whole_or_broken(groups: [Digits]) -> Bool {
+  if begins_whole_number(groups) { return true }
+  (number, size) = (joined(groups), full_number_size(groups) else 0)
+  is_usual = groups is [first, second, ..] and (first.keys.size, second.keys.size) == (3, 3)
+  number.group_count < size and (is_usual or not is_before_another(number, groups, size))
 }

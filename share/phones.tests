@@ -69,6 +69,7 @@ test "an amount ends where a phone number begins, and no sooner" {
   expect dialed("R370 112, R370-116, R2190 135, R370 1020") == ["112", "116", "135", "1020"]
   expect dialed("R100 555-2345, R370 082 911") == ["5552345", "082911"]
   expect dialed("R2 080 10111 24/7") == ["10111"]
+  expect dialed("R1 271 000 10111") == ["10111"]
   expect dialed("R2 080 0800 555 012") == ["0800555012"]
   expect dialed("R370 082 055 5123 500 times") == ["0820555123", "500"]  // See `full_reach`.
   expect dialed("R2,190,082 555 0123") == ["0825550123"]
@@ -114,6 +115,11 @@ test "a full number's last digits are checked when its first belong to another n
   expect not are_same("Ext 0124 082 555 2345", "Uitbr 0124 082 555 2346")
   expect not are_same("012 2027 0100 10 00 00", "012 2027 0100 10 10 00")
   expect not are_same("Call #082 555 2345", "Bel #083 555 2345")
+  expect not are_same("R2 080 010\n001 0000 012", "R2 080 011\n001 0000 012")
+  expect dialed("011\n011\n0010 011 555 0123").has("0110110010")
+  expect dialed("Room 2715 0800 555 012").has("0800555012")
+  expect not are_same("Call #2782 555\n2345", "Bel #2782 555\n2346")
+  expect not are_same("011 555 0123/27 82\n555 2345", "011 555 0123/27 83\n555 2345")
 }
 
 test "a time or a date after a number isn't taken for its left-over digits" {
@@ -383,6 +389,8 @@ fn PastedNumber.text(self) -> Text {
 }
 
 test "a full number is the same whatever spaces and dashes are in it" (number: PastedNumber) {
+  // An ambulance's number on a line of its own is a number of its own.
+  if spelled(number.digits[3..]) is "082911" | "084124" { return }
   expect dialed("Call {number.text()}.") == ["{number.grouping.start}{spelled(number.digits)}"]
 }
 
@@ -402,6 +410,9 @@ test "what's on the next line doesn't run into a number" (number: FullNumber) {
     expect dialed("{other}\n{number.text()}") == dialed(other) + [number.dialed()]
   }
 
+  expect dialed("555 0123\n082 911") == ["5550123", "082911"]
+  expect dialed("0800-1600\n- 10 177") == ["08001600", "10177"]
+  expect dialed("R1 050 000\n0800 555 012").has("0800555012")
   expect dialed("31531\n32312\n135\n1020") == ["31531", "32312", "135", "1020"]
 }
 
