@@ -90,6 +90,11 @@ test "only a sure number is callable" {
   expect found.map(phone => phone.is_callable()) == [false, false, true, false]
 }
 
+test "a number abroad that begins 00 is checked to its end, and no part of one is a link" {
+  expect not are_same("Call 00263 77 555 2345", "Bel 00263 77 555 2346")
+  expect not find(each("00263 77 555 2345", "+10 000 people")).any(it => it.is_callable())
+}
+
 test "order and repeats don't matter, but a number that's added, dropped or changed does" {
   original = "Call 0800 555 012 or 112."
   expect are_same(original, "112, 0800-555-012, 112")
