@@ -421,6 +421,27 @@ test "what's on the next line doesn't run into a number" (number: FullNumber) {
   expect dialed("31531\n32312\n135\n1020") == ["31531", "32312", "135", "1020"]
 }
 
+// The neighbors' numbers, and Britain's.
+table Abroad | pattern: Str {
+  zimbabwe   | "263 xx xxx xxxx"
+  mozambique | "258 xx xxx xxxx"
+  namibia    | "264 xx xxx xxx"
+  lesotho    | "266 xxxx xxxx"
+  botswana   | "267 xxx xxxx"
+  britain    | "44 xx xxxx xxxx"
+}
+
+test "a number abroad is checked whole, and a link dials all of it or none" (
+  abroad: Abroad,
+  digits: [Digit; 10],
+) {
+  number: Text = "{each("+", "00")}{filled(abroad.pattern, digits)}"
+  expect dialed("Call {number}.") == [number.replace(" ", "")]
+  expect_every_digit_checked("Call ", number, ".")
+  expect find(number)[0].is_callable() == number.starts_with("+")
+  expect not find(number.cut_last(' ').0.first_bytes(10)).any(it => it.is_callable())
+}
+
 // ## Short numbers and codes
 
 test "each number of three to five digits counts or doesn't, as NOTES.md says" {
