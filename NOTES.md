@@ -58,4 +58,4 @@
 - Each release checks the saved translations again. One that passed before, and has the wrong numbers as they're read now, is held back as outdated until a translator mends it.
 - Order, spaces, hyphens, brackets and repeats make no difference, and +27 is the same as a leading 0.
 - A full number can also be broken by line breaks, tabs, long dashes or any amount of space, and can begin "(0)82". One that begins 27 with no plus is checked whole, but isn't a link, and has to keep its 27.
-- A number is a link to call only if it's a full number or a known emergency number. The link dials the first line alone.
+- A number is a link to call only if it's a full number, a known emergency number, or a plus and at least ten digits. The link dials the first line alone. A number abroad that begins 00 is checked whole, but isn't a link.

@@ -14,7 +14,10 @@ pub type Piece = words(Text) | phone(Phone)
 const emergency_numbers: [Str] = ["107", "112", "116", "10111", "10177", "082911", "084124"]
 
 const national_size = 10
-const least_foreign_size = 12  // This counts the plus.
+
+// These count the plus. Most numbers abroad have at least 12 keys, and Botswana's have 11.
+const usual_foreign_size = 12
+const least_foreign_size = 11
 
 // Cuts a text into its phone numbers and the words around them.
 pub fn pieces(text: Str) -> List<Piece> {
@@ -108,8 +111,8 @@ pub fn Phone.is_callable(self) -> Bool { @first_line.is_empty() and is_whole(@di
 
 fn is_whole(dialed: Str) -> Bool {
   emergency_numbers.has(dialed)
-    or dialed.starts_with("+")
-    or (dialed.starts_with("0") and dialed.size == national_size)
+    or (dialed.starts_with("+") and dialed.size >= least_foreign_size)
+    or (dialed.starts_with("0") and not dialed.starts_with("00") and dialed.size == national_size)
 }
 
 // ## Gathering digits into numbers
@@ -233,7 +236,8 @@ fn goes_on(number: Digits, next: Digits) -> Bool {
   // An emergency number can cut a quantity in two, as in "112,050,250", and the rest still joins.
   is_thousands = (number.before, number.keys.size, gap, next.keys.size) == (",", 3, ",", 3)
   if not is_thousands and not is_spacing(gap) { return false }
-  if dialed.starts_with("+") { return dialed.size < least_foreign_size }
+  if dialed.starts_with("+") { return dialed.size < usual_foreign_size }
+  if dialed.starts_with("00") { return 3 <= dialed.size <= usual_foreign_size }
   if dialed.size >= national_size { return false }
   if dialed.starts_with("0") { return number.keys.size >= 3 }
   if next.keys.size < 3 or gap.char_count() > 1 { return false }
