@@ -471,6 +471,12 @@ test "a short number or a code isn't lost to its neighbors" {
   expect dialed("Press * or #, then *#. It's #2 of 2027 2028.") == []
 }
 
+test "a code that leaves a blank is checked, but WhatsApp's bold isn't a code" {
+  expect not are_same("Dial *555*ID number#.", "Skakel *556*ID-nommer#.")
+  expect are_same("Dial *555*ID number#.", "Skakel *555*ID-nommer#.")
+  expect dialed("*250* homes press #, and *350*, press #") == []
+}
+
 // Each x stands for a digit.
 table Short  | pattern: Str {
   three      | "1xx"
