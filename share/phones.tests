@@ -528,3 +528,13 @@ test "every digit of a code is checked, whatever is around it" (
   expect dialed("Dial {code}.") == [code]
   expect_every_digit_checked(before.text, code, " {after.text}")
 }
+
+test "every digit of a code is checked, wherever it leaves a blank" (parts: Parts) {
+  for place in 1..=parts.size {
+    for blank in ["ID", "ID number", "<inombolo yakho>"] {
+      var written = parts.map(part => "*{part}")
+      written.insert(place, "*{blank}")
+      expect_every_digit_checked("Dial ", "{written.join("")}#", " now.")
+    }
+  }
+}
