@@ -37,7 +37,8 @@ pub fn pieces(text: Str) -> List<Piece> {
     is_left_over = at < full_end and not might_be_phone(number)
     if is_left_over { number.add_pairs(groups[at..], full_end - at) }
     at += number.group_count
-    if is_money or not (is_left_over or might_be_phone(number)) {
+    is_before_blank = groups.get(at) is some(next) and opens_code(number, next)
+    if is_money or not (is_left_over or is_before_blank or might_be_phone(number)) {
       found.push(:words("{number.before}{number.written}"))
       continue
     }
@@ -276,6 +277,13 @@ fn might_be_phone(number: Digits) -> Bool {
 }
 
 fn is_code(number: Digits) -> Bool { number.before.ends_with("*") and number.keys.ends_with("#") }
+
+// As in "*555*ID#". The star that closes WhatsApp's bold, as in "*250* homes", ends a word instead.
+fn opens_code(number: Digits, next: Digits) -> Bool {
+  blank = next.before.strip_prefix("*") else return false
+  number.before.ends_with("*")
+    and blank.bytes.first() is not some(' ' | '\n' | '.' | ',' | ':' | ';' | '!' | '?' | ')')
+}
 
 // A quantity such as 100, 1500, 25000 or 60000000, or just its zeros.
 fn is_round(keys: Str) -> Bool {

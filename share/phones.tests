@@ -531,7 +531,7 @@ test "every digit of a code is checked, whatever is around it" (
 
 test "every digit of a code is checked, wherever it leaves a blank" (parts: Parts) {
   for place in 1..=parts.size {
-    for blank in ["ID", "ID number", "<inombolo yakho>"] {
+    for blank in ["ID", "ID number", "<inombolo yakho>", "'n nommer"] {
       var written = parts.map(part => "*{part}")
       written.insert(place, "*{blank}")
       expect_every_digit_checked("Dial ", "{written.join("")}#", " now.")
