@@ -57,6 +57,7 @@ test "dates, times, money and quantities aren't phone numbers" {
   text = each(
     "",
     "On 2027-03-01, 01-03-2027, 01.03.2027 or 1/3/2027, in 2026-2027",
+    "On 15-11-2027 or 15.12.2027",
     "08:00-16:00, 08.00-16.00 or 08h00",
     "R370, uR150, R 1 250, R12 500 or R2190.50",
     "100 litres, 1500 homes, 25 000, 250 000 or 1 000 000 people, aged 18-35",
