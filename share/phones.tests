@@ -65,6 +65,24 @@ test "dates, times, money and quantities aren't phone numbers" {
   expect dialed(text) == []
 }
 
+test "no day of the year is a phone number, or hides a whole one that follows it" {
+  for month in 1..=12 {
+    for day in 1..=31 {
+      for mark in ["-", ".", "/"] {
+        for width in 1..=2 {
+          parts = [day.zero_pad(width), month.zero_pad(width), "2027"]
+          for date in [parts.join(mark), parts.reversed().join(mark)] {
+            expect dialed("On {date}.") == []
+            for phone in ["112", "10111", "082 911", "0800 555 012"] {
+              expect dialed("On {date} {phone}.") == dialed(phone)
+            }
+          }
+        }
+      }
+    }
+  }
+}
+
 test "an amount ends where a phone number begins, and no sooner" {
   expect dialed("R120-150, R2 190-2500, R2.1875, R0,125, R2,112, R112, R1 002 700.50") == []
   expect dialed("R370 112, R370-116, R2190 135, R370 1020") == ["112", "116", "135", "1020"]
