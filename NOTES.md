@@ -49,7 +49,7 @@
 - Every account with a ranking counts as one reader, including the team's and those that are disabled. Visitors aren't counted.
 
 ### Phone numbers
-- These count: any number of five digits or more, a three- or four-digit one that begins with 0 or 1, and a code such as \*120\*7867#, \*555# or \*555\*ID#. Amounts in rand and round quantities, such as 100 or 25000, don't.
+- These count: any number of five digits or more, a three- or four-digit one that begins with 0 or 1, and a code such as \*120\*7867#, \*555# or \*555\*ID#. Dates such as 15-11-2027, amounts in rand and round quantities, such as 100 or 25000, don't.
 - Digits that follow a number after a slash, with no spaces, are another line, as is each further one in "011 555 0123/4/5". They're checked like any number, and named with the first, as in "011 555 0123/5". They have to be given that way, and not written out in full. A whole number after a slash is a number of its own.
 - No part of an amount after the rand sign counts, however its thousands are set off, and with or without cents. A phone number straight after it does. README.md gives the limits.
 - A quantity is one number however its thousands are set off, so "12,050", "12 050" and "12050" are alike. Phone numbers that are listed with commas stay separate.

@@ -242,11 +242,19 @@ fn goes_on(number: Digits, next: Digits) -> Bool {
   if dialed.size >= national_size { return false }
   if dialed.starts_with("0") { return number.keys.size >= 3 }
   if next.keys.size < 3 or gap.char_count() > 1 { return false }
-  if emergency_numbers.has(next.keys) { return false }
+  if emergency_numbers.has(next.keys) or are_month_and_year(number, next) { return false }
   if next.keys.starts_with("0") { return gap == "-" and dialed.size >= 3 }
 
   // Four digits are probably a year, but those of "option 1 555 2345" may begin a local number.
   dialed.size != 4 or (next.keys.size == 4 and number.group_count > 1)
+}
+
+// As in "15-11-2027" or "15.11.2027".
+fn are_month_and_year(month: Digits, year: Digits) -> Bool {
+  month.before == year.before
+    and year.before is "-" | "."
+    and month.keys.parse_digits(10) is some(1..=12)
+    and year.keys.parse_digits(10) is some(2_000..=2_099)
 }
 
 fn is_spacing(gap: Str) -> Bool {
@@ -435,6 +443,8 @@ fn full_number_size(groups: [Digits]) -> Size? {
   var keys = "", plus = ""
   for at, group in groups {
     if at > 0 and not (is_loose_spacing(group.before) and group.is_plain()) { return none }
+    is_date = at == 2 and groups[0].keys == "27" and are_month_and_year(groups[1], group)
+    if is_date { return none }
     keys.add(group.keys.trim_prefix("#"))
 
     // WhatsApp's "27 82 555 2345" might be another kind of number, so only here is it given a plus.
