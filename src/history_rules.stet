@@ -1,6 +1,6 @@
 // How a saved paragraph may change, for `State.rules`. `was` is none for a paragraph that's being
 // added, and `now` is none for one that's being removed.
-import ./paragraphs { Paragraph, Translation, Version }
+import ./paragraphs { Paragraph, Stamp, Translation, Version }
 
 // Nothing that was written is altered or dropped, and nothing that was withdrawn is restored.
 pub fn keeps_history(was: Paragraph?, now: Paragraph?) -> Bool {
@@ -29,17 +29,17 @@ pub fn is_signed_by(user_id: Str, was: Paragraph?, now: Paragraph?) -> Bool {
     and (every at in 0..later.translations.size {
       later.translations[at].withdrawn is not some(stamp)
         or stamp.user_id == user_id
-        or was_withdrawn(was, later.translations[at].source)
-        or was_withdrawn(was, :translation(at))
+        or was_withdrawn(was, later.translations[at].source, stamp)
+        or was_withdrawn(was, :translation(at), stamp)
     })
 }
 
 // A late translation of a withdrawn one is withdrawn in the name of whoever withdrew that.
-fn was_withdrawn(was: Paragraph?, version: Version) -> Bool {
+fn was_withdrawn(was: Paragraph?, version: Version, stamp: Stamp) -> Bool {
   was is some(earlier)
     and version is :translation(at)
     and earlier.translations.get(at) is some(translation)
-    and translation.withdrawn is not none
+    and translation.withdrawn == stamp
 }
 
 // A translation that readers couldn't be given, for whatever reason, still can't.

@@ -41,6 +41,12 @@ pub fn with_copy_of(paragraph: Paragraph, at: Size, text: Wording) -> Paragraph 
   Paragraph { ..paragraph, translations: paragraph.translations + [added] }
 }
 
+pub fn with_last_withdrawn_by(paragraph: Paragraph, withdrawn: Stamp) -> Paragraph {
+  last = paragraph.translations.size - 1
+  altered = Translation { ..paragraph.translations[last], withdrawn }
+  Paragraph { ..paragraph, translations: paragraph.translations[..last] + [altered] }
+}
+
 fn standings(paragraph: Paragraph) -> List<Standing> {
   paragraph.translations.map(translation => paragraph.standing(translation))
 }

@@ -103,6 +103,10 @@ test "nobody revises or withdraws in someone else's name" {
   var late = copy withdrawn
   late.translate(:translation(0), :sotho, "Letsetsa 112.", stamp)
   expect broken_by(withdrawn, late) is none
+
+  // But she can't put that withdrawal down to Cy.
+  framed = paragraphs.with_last_withdrawn_by(late, Stamp { ..stamp, user_id: "cy" })
+  expect broken_by(withdrawn, framed) == "nobody writes in someone else's name"
 }
 
 test "a wrong number that's held back can't be made right by rewording the original" {
