@@ -473,13 +473,13 @@ fn is_time_or_date(previous: Digits, last: Digits) -> Bool {
     or (previous.keys.size != 2 and not unicode.trim(previous.before).is_empty())
 }
 
-// Any amount of any kind of space, dash or bracket, or of what can't be seen.
+// Any amount of spaces, dashes and brackets, or of what can't be seen.
 fn is_loose_spacing(gap: Str) -> Bool {
   gap == "." or gap.chars.list().all(char => {
     is_spacer(char)
       or char.is_space()
-      or unicode.category(char) is :dash_punctuation
-      or char is '\u{2212}' | '\u{ad}' | '\u{2060}' | '\u{feff}'
+      or char is '\u{2014}' | '\u{2015}' | '\u{2212}' | '\u{ff0d}'  // long dashes and minus signs
+      or char is '\u{ad}' | '\u{2060}' | '\u{feff}'  // a soft hyphen and word joiners
   })
 }
 
