@@ -1,9 +1,6 @@
 # Notes
 
 ## Open questions
-- **Is "R370 082 911" an amount?** The ticket's only exceptions are 107, 112 and 116, but the text can't settle this either, nor "R1 050 000 0800 555 012". Digits that spell an ambulance's number or a full one are checked, since missing a wrong number is worse than refusing a right amount.
-- **Is "Option 2 555 2345" a phone number, or a quantity and a year?** It's checked as one number, and so is "Room 204 0830", for the same reason. So a right translation that puts a word between those digits is refused, until the editor does the same.
-- **Should a second line count if it's given another way?** Only "011 555 2345/6" does. In "011 555 2345 / 2346", "… or 2346" and "011 555 2345-7", a translation can change the second line. Checking any digits that closely follow a number would catch that, and refuse some right translations of the years and quantities there.
 - **Should the helpline list the short numbers that it uses?** "SMS 32000" and "911" aren't checked, since they look like quantities, and nor is the 135 of "R370 135" or "Option 2 135". A translation can change them unnoticed. A list would settle those, but someone would have to keep it.
 - **Should an editor be able to swap two numbers as "only wording"?** Today they can turn "Police 10177, ambulance 10111" into "Police 10111, ambulance 10177" that way, and the translations keep the mistake. Refusing it would also make a harmless reordering outdate them all.
 - **Which countries' numbers will notices give?** Where a number abroad ends is a guess, so the link in "+267 391 2345 24 hours" dials the 24 too. Each country's length would settle it, or else such numbers could stop being links.
