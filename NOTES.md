@@ -6,7 +6,6 @@
 - **Which countries' numbers will notices give?** Where a number abroad ends is a guess, so the link in "+267 391 2345 24 hours" dials the 24 too. Each country's length would settle it, or else such numbers could stop being links.
 - **Should translators see what a notice said before it was published?** Its history has every revision, so a caller's name that an editor took out of the draft is there. The history could begin at publication instead.
 - **Should removing a paragraph mark a notice "Updated"?** It doesn't, so a returning reader isn't told that an instruction has gone.
-- **May a translation be longer than 2,000 characters?** It can't today, so a paragraph near that limit may not fit in a wordier language until an editor splits it.
 
 ## Rules that must always hold
 1. A change of meaning outdates every translation descended from that paragraph, however many translations lie between.
@@ -35,7 +34,7 @@
 
 ### Notices
 - A notice's heading is revised and translated like any paragraph, but can't be moved or removed.
-- A notice's original language is fixed when it's created. It has up to 40 paragraphs, of up to 2,000 characters each.
+- A notice's original language is fixed when it's created. It has up to 40 paragraphs, of up to 2,000 characters each. A translation of one can have up to 4,000.
 - The board lists urgent notices first, and then the most recently published.
 - A notice says "Updated" once a paragraph has been added or has changed its meaning since it was published.
 - A published notice has to be taken down before it can be deleted. Taking it down keeps its translations.

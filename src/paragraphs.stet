@@ -11,6 +11,11 @@ pub type Wording = Text
   where not unicode.trim(it).is_empty() and it.char_count() <= 2_000,
     "Write something, in up to 2,000 characters."
 
+// A translator can't split a paragraph, and some languages take more words.
+pub type TranslatedWording = Text
+  where not unicode.trim(it).is_empty() and it.char_count() <= 4_000,
+    "Write something, in up to 4,000 characters."
+
 pub data Stamp { user_id: Text, at: Moment }
 
 // A revision or a translation, by its place in the paragraph's list. Those lists only grow, so a
@@ -21,7 +26,7 @@ pub data Revision { text: Wording, changes_meaning: Bool, saved: Stamp }
 
 pub data Translation {
   language: Language,
-  text: Wording,
+  text: TranslatedWording,
   source: Version,  // What the translator was looking at.
   revision: Size,   // The revision that it descends from, through any number of translations.
   saved: Stamp,
@@ -149,7 +154,7 @@ pub fn Paragraph.translate(
   edit self,
   source: Version,
   language: Language,
-  text: Wording,
+  text: TranslatedWording,
   saved: Stamp,
 ) {
   claim succeeds

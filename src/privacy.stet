@@ -7,7 +7,7 @@ import ../share/languages { Language, Ranking }
 import ./board
 import ./desk { Outline }
 import ./history
-import ./paragraphs { Version, Wording }
+import ./paragraphs { TranslatedWording, Version, Wording }
 import ./revising { Change, Original }
 import ./roles { Role }
 import ./state { State }
@@ -21,7 +21,7 @@ pub type Request =
   | history(paragraph_id: Text)
   | manuscript
   | outline
-  | translate(paragraph_id: Text, basis: Basis, text: Wording, corrects_mistake: Bool)
+  | translate(paragraph_id: Text, basis: Basis, text: TranslatedWording, corrects_mistake: Bool)
   | withdraw(paragraph_id: Text, language: Language, seen: Seen<Version?>)
   | revise(paragraph_id: Text, text: Edit<Wording>, change: Change)
   | add(Wording)

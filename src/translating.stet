@@ -9,7 +9,7 @@ import ./history_rules
 import ./paragraphs { Paragraph, Refusal, Stamp, Standing, Version }
 import ./state { stamp_of, State }
 
-pub type Wording = paragraphs.Wording
+pub type TranslatedWording = paragraphs.TranslatedWording
 
 // What a translator's screen showed while they worked, however long ago that was.
 pub data Basis {
@@ -25,7 +25,7 @@ export mutation save(
   id: Text,
   paragraph_id: Text,
   basis: Basis,
-  text: Wording,
+  text: TranslatedWording,
   corrects_mistake: Bool = false,
 ) -> Standing {
   spec was = (old db).paragraphs.row((id, paragraph_id))

@@ -5,6 +5,7 @@ import ./account { joined }
 import ./board
 import ./desk { new_editor, published, seen_now }
 import ./main { play }
+import ./paragraphs { Wording }
 import ./people { invited }
 import ./revising { original, revise_to }
 import ./worksheets
@@ -19,7 +20,7 @@ pub fn begin(
   id: Str,
   number: Int,
   languages: (Language, Language),
-  text: Wording,
+  text: TranslatedWording,
   corrects_mistake: Bool = false,
 ) -> ExportCall<Standing> {
   (from_language, language) = languages
@@ -35,7 +36,7 @@ pub fn translate(
   id: Str,
   number: Int,
   languages: (Language, Language),
-  text: Wording,
+  text: TranslatedWording,
 ) {
   expect translator.send(begin(translator, id, number, languages, text)) == :current
 }
@@ -146,7 +147,7 @@ test "a translation with other phone numbers is refused, and told which" {
 }
 
 // Why an Afrikaans translation of the first paragraph is refused, or none if it's saved.
-fn refusal(translator: TestClient, id: Str, text: Wording) -> Text? {
+fn refusal(translator: TestClient, id: Str, text: TranslatedWording) -> Text? {
   _ = translator.send(begin(translator, id, 1, (:english, :afrikaans), text)) catch e {
     return e.message.trim_prefix("The phone numbers have to match the original's. ")
   }
@@ -181,7 +182,7 @@ test "a full number is checked across a line break or a long dash, and however i
     start_of_number = each("082 555\n", "082\u{2014}555\u{2014}", "(0)82 555 ")
     id = published(eve, "Floods", "Stay.")
     revise_to(eve, id, 1, Wording("Call {start_of_number}23 45."), :meaning)
-    expect refusal(eve, id, Wording("Bel {start_of_number}23 46.")) is not none
+    expect refusal(eve, id, TranslatedWording("Bel {start_of_number}23 46.")) is not none
     expect refusal(eve, id, "Bel 082 555 2345.") is none
 
     revise_to(eve, id, 1, "WhatsApp 2782 555 2345.", :meaning)

@@ -5,7 +5,7 @@ import ./paragraphs { Wording }
 import ./desk { new_editor, published }
 import ./main { play }
 import ./readers { reader }
-import ./revising { revise_to }
+import ./revising { original, revise_to }
 import ./translating { new_translator, read_in, relayed, translate, withdrawal }
 
 with scenarios, test_tabs
@@ -21,7 +21,7 @@ test "a translator goes from the list through a notice, and is warned of phone n
     tab = new_translator().open_tab("/translate")
     tab.click(css("tr:has(.in-afrikaans) a", text: "Floods"))
     tab.click("Save translation")
-    expect tab.has_text(css("form"), "in up to 2,000 characters.")
+    expect tab.has_text(css("form"), "in up to 4,000 characters.")
     tab.type("Your Afrikaans", "Vloede")
     tab.click("Save translation")
     expect tab.is_visible("1 of 2 current in Afrikaans")
@@ -282,5 +282,37 @@ test "all that's entered in the form stays there, whatever happens round it" {
     }
 
     expect tab.value("Your isiZulu") == "Fonela u-0800 555 012." and tab.is_checked(was_wrong)
+  })
+}
+
+test "a translation can have 4,000 characters, and an original only 2,000" {
+  play(() => {
+    eve = new_editor()
+    id = published(eve, "Floods", "a".repeat(1_900))
+    (longest, tom) = ("ḓ".repeat(4_000), new_translator())
+    tab = tom.open_tab("/translate/{id}/venda")
+    tab.click("Translate Paragraph 1")
+    tab.paste("Your Tshivenḓa", "{longest}a")
+    tab.click("Save translation")
+    expect tab.has_text(css("form"), "in up to 4,000 characters.")
+    tab.press_in("Your Tshivenḓa", "backspace")
+    tab.click("Save translation")
+    expect reader("ann", [:venda]).open_tab("/notices/{id}").texts(css(".words"))[1] == longest
+
+    tab.type("Translate into", "Xitsonga")
+    tab.click("Translate Paragraph 1")
+    tab.click("From Tshivenḓa")
+    expect tab.texts(css(".source .words")) == [longest]
+    tab.paste("Your Xitsonga", "x".repeat(4_000))
+    tab.click("Save translation")
+    expect read_in(id, :tsonga) == "x".repeat(4_000)
+
+    desk = eve.open_tab("/desk/{id}")
+    desk.click("Revise paragraph 1")
+    desk.paste("Revised text", "a".repeat(101))
+    desk.click("Yes, the meaning")
+    desk.click("Save revision")
+    expect desk.has_text(css("main"), "in up to 2,000 characters.")
+    expect original(eve, id, 1).revision == 0
   })
 }

@@ -11,7 +11,10 @@ URL = os.environ["URL"].rstrip("/")
 NOTICES = 50
 LONGEST = "Call 0800 555 012.  " * 99 + "Or else call 10111.."
 MOST_LINES = "011 555 0123" + "/4" * 994
+LONGEST_TRANSLATION = LONGEST * 2
+MOST_LINES_TRANSLATED = MOST_LINES + "/4" * 1000
 assert len(LONGEST) == len(MOST_LINES) == 2000
+assert len(LONGEST_TRANSLATION) == len(MOST_LINES_TRANSLATED) == 4000
 
 cookie = ""
 
@@ -46,6 +49,11 @@ def wait_until_up():
     raise SystemExit("The server didn't start.")
 
 
+def translation(job, language, text):
+    basis = {"language": language, "source": job["original"]["version"], "replaces": job["current"]}
+    return {"paragraph_id": job["id"], "basis": basis, "text": text}
+
+
 def check_large_board():
     call("account/sign_in", email="admin@example.com", password="a-password")
     body = "\n".join([LONGEST] * 40)
@@ -54,11 +62,11 @@ def check_large_board():
         call("desk/publish", seen=call("desk/outline", id=notice_id))
 
     job = timed("worksheets/open", id=notice_id, language="zulu")["jobs"][40]
-    basis = {"language": "zulu", "source": job["original"]["version"], "replaces": None}
-    timed("translating/save", id=notice_id, paragraph_id=job["id"], basis=basis, text=LONGEST)
+    timed("translating/save", id=notice_id, **translation(job, "zulu", LONGEST_TRANSLATION))
 
     passages = timed("board/notice", id=notice_id, ranking=["zulu"])["body"]
     assert [passage["language"] for passage in passages] == ["english"] * 39 + ["zulu"]
+    assert passages[39]["text"] == LONGEST_TRANSLATION
     assert len(timed("board/previews", ranking=["zulu"])) == NOTICES
     assert len(timed("backlog/list")["gaps"]) == NOTICES * 41 * 10 - 1
 
@@ -67,8 +75,7 @@ def check_most_lines():
     notice_id = call("desk/create", language="english", heading=MOST_LINES, body="")
     call("desk/publish", seen=call("desk/outline", id=notice_id))
     job = call("worksheets/open", id=notice_id, language="zulu")["jobs"][0]
-    basis = {"language": "zulu", "source": job["original"]["version"], "replaces": None}
-    timed("translating/save", id=notice_id, paragraph_id=job["id"], basis=basis, text=MOST_LINES)
+    timed("translating/save", id=notice_id, **translation(job, "zulu", MOST_LINES_TRANSLATED))
     assert timed("board/notice", id=notice_id, ranking=["zulu"])["heading"]["language"] == "zulu"
 
 

@@ -6,7 +6,7 @@ import widgets/tabs
 import widgets/toasts
 import ../../share/languages { Language }
 import ../../share/phones
-import ../../src/translating { Basis, Wording }
+import ../../src/translating { Basis, TranslatedWording }
 import ../../src/worksheets { Job, Source }
 import ./team_parts { Changes }
 
@@ -24,7 +24,7 @@ pub view TranslationForm(id: Text, language: Language, job: Job, on.publish, on.
   var source_language = job.existing?.source_language else job.original.language
   live source = source_in(@began, @source_language)
 
-  action save(text: Wording, corrects_mistake: Bool = false) {
+  action save(text: TranslatedWording, corrects_mistake: Bool = false) {
     skip if running
 
     // The form begins with the held-back text, so one careless press would put that on the board.
