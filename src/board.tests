@@ -6,7 +6,7 @@ import ./paragraphs { stamp, with_wrong_number }
 import ./readers { reader }
 import ./revising { revise_to }
 import ./state { Notice }
-import ./translating { translate }
+import ./translating { begin, translate }
 
 with scenarios
 
@@ -35,6 +35,22 @@ test "a notice's phone numbers can be called" with test_tabs {
     expect tab.texts(css(".words")) == ["Help", text]
     expect tab.texts(css("a.phone")) == ["+27 11 555 0123", "112"]
     expect tab.attribute("+27 11 555 0123", "href") == "tel:0115550123"
+  })
+}
+
+test "a number abroad is checked, but isn't a link" with test_tabs {
+  play(() => {
+    eve = new_editor()
+    text = "Call +267 391 2345 24 hours a day, or +263 77 555 2345, or +27 11 555 0123."
+    id = published(eve, "Help", text)
+    for tab in [open_tab("/"), open_tab("/notices/{id}")] {
+      expect tab.texts(css("a.phone")) == ["+27 11 555 0123"]
+      expect tab.attribute("+27 11 555 0123", "href") == "tel:0115550123"
+    }
+
+    wrong = "Bel +267 391 2345 24 uur per dag, of +263 77 555 2346, of +27 11 555 0123."
+    expect eve.send(begin(eve, id, 1, (:english, :afrikaans), wrong)) fails e
+      and e.message.ends_with("Missing: +263 77 555 2345. Not in the original: +263 77 555 2346.")
   })
 }
 
