@@ -461,6 +461,20 @@ test "a number abroad is checked whole, and a link dials all of it or none" (
   expect not find(number.cut_last(' ').0.first_bytes(10)).any(it => it.is_callable())
 }
 
+type CountryCode = Int where 1 <= it <= 999
+type Group = List<Digit> where 1 <= it.size <= 4
+type Groups = List<Group> where 1 <= it.size <= 6
+
+test "whatever a link dials is in South Africa" (country: CountryCode, groups: Groups) {
+  start = each("+{country} ", "00{country} ", "+27 ", "")
+  for phone in find("Call {start}{groups.map(it => spelled(it)).join(" ")} hours a day.") {
+    if not phone.is_callable() { continue }
+    is_full = phone.dialed.size == 10 and phone.dialed[0] == '0' and phone.dialed[1] is '1'..='9'
+    expect is_full
+      or phone.dialed is "107" | "112" | "116" | "10111" | "10177" | "082911" | "084124"
+  }
+}
+
 // ## Short numbers and codes
 
 test "each number of three to five digits counts or doesn't, as NOTES.md says" {
