@@ -3,7 +3,6 @@
 ## Open questions
 - **Should the helpline list the short numbers that it uses?** "SMS 32000" and "911" aren't checked, since they look like quantities, and nor is the 135 of "R370 135" or "Option 2 135". A translation can change them unnoticed. A list would settle those, but someone would have to keep it.
 - **Should an editor be able to swap two numbers as "only wording"?** Today they can turn "Police 10177, ambulance 10111" into "Police 10111, ambulance 10177" that way, and the translations keep the mistake. Refusing it would also make a harmless reordering outdate them all.
-- **Which countries' numbers will notices give?** Where a number abroad ends is a guess, so the link in "+267 391 2345 24 hours" dials the 24 too. Each country's length would settle it, or else such numbers could stop being links.
 - **Should translators see what a notice said before it was published?** Its history has every revision, so a caller's name that an editor took out of the draft is there. The history could begin at publication instead.
 - **Should removing a paragraph mark a notice "Updated"?** It doesn't, so a returning reader isn't told that an instruction has gone.
 
@@ -61,4 +60,4 @@
 - Each release checks the saved translations again. One that passed before, and has the wrong numbers as they're read now, is held back as outdated until a translator mends it.
 - Order, spaces, hyphens, brackets and repeats make no difference, and +27 is the same as a leading 0.
 - A full number can also be broken by line breaks, tabs, long dashes or any amount of space, and can begin "(0)82". One that begins 27 with no plus is checked whole, but isn't a link, and has to keep its 27.
-- A number is a link to call only if it's a full number, a known emergency number, or a plus and at least ten digits. The link dials the first line alone. A number abroad that begins 00 is checked whole, but isn't a link.
+- A number is a link to call only if it's a full South African number, with or without +27, or a known emergency number. The link dials the first line alone. A number abroad, with a plus or with 00, is checked but isn't a link.

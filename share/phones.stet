@@ -107,8 +107,10 @@ pub fn Phone.name(self) -> Text { "{@first_line}{@written}" }
 pub fn listed(phones: [Phone]) -> Text { phones.map(phone => phone.name()).join(", ") }
 
 // The rest are checked but aren't made links. They might be street numbers or SMS lines, or else
-// they're codes, which a link isn't allowed to dial.
-pub fn Phone.is_callable(self) -> Bool { @first_line.is_empty() and is_whole(@dialed) }
+// they're codes, which a link isn't allowed to dial, or numbers abroad, whose end is a guess.
+pub fn Phone.is_callable(self) -> Bool {
+  @first_line.is_empty() and is_whole(@dialed) and not @dialed.starts_with("+")
+}
 
 fn is_whole(dialed: Str) -> Bool {
   emergency_numbers.has(dialed)

@@ -450,14 +450,14 @@ table Abroad | pattern: Str {
   britain    | "44 xx xxxx xxxx"
 }
 
-test "a number abroad is checked whole, and a link dials all of it or none" (
+test "a number abroad is checked whole, and no part of it is a link" (
   abroad: Abroad,
   digits: [Digit; 10],
 ) {
   number: Text = "{each("+", "00")}{filled(abroad.pattern, digits)}"
   expect dialed("Call {number}.") == [number.replace(" ", "")]
   expect_every_digit_checked("Call ", number, ".")
-  expect find(number)[0].is_callable() == number.starts_with("+")
+  expect not find(number)[0].is_callable()
   expect not find(number.cut_last(' ').0.first_bytes(10)).any(it => it.is_callable())
 }
 
