@@ -1,5 +1,6 @@
 import calls { Edit, ExportCall }
 import tasks
+import test_tabs { css }
 import server/scenarios { TestClient, anonymous, kill, start, wait }
 import ./account { joined }
 import ./board
@@ -7,6 +8,7 @@ import ./desk { new_editor, published, seen_now }
 import ./main { play }
 import ./paragraphs { Wording }
 import ./people { invited }
+import ./readers { reader }
 import ./revising { original, revise_to }
 import ./worksheets
 
@@ -219,6 +221,23 @@ test "a comma can set off a quantity's thousands, or separate two phone numbers"
     revise_to(eve, id, 1, "Call 10111,112 or 011 555 0123/082 555 0123.", :meaning)
     expect refusal(eve, id, "Bel 112, 10111, 082 555 0123 of 011 555 0123.") is none
     expect refusal(eve, id, "Bel 10111, 082 555 0123 of 011 555 0123.") == "Missing: 112."
+  })
+}
+
+test "a round SMS line can't be changed or dropped, but other round numbers can" with test_tabs {
+  play(() => {
+    eve = new_editor()
+    id = published(eve, "Help", "SMS HELP to 32000.")
+    expect refusal(eve, id, "SMS HELP na 33000.") == "Missing: 32000. Not in the original: 33000."
+    expect refusal(eve, id, "SMS HELP.") == "Missing: 32000."
+    expect refusal(eve, id, "SMS HELP na 32000.") is none
+    expect revise_to(eve, id, 1, "SMS HELP to 33000.", :wording) fails e and e.field == "change"
+
+    tab = reader("ann", [:afrikaans]).open_tab("/notices/{id}")
+    expect tab.texts(css(".words"))[1] == "SMS HELP na 32000." and tab.count(css("a.phone")) == 0
+
+    revise_to(eve, id, 1, "35,000 homes and 25,000 shops get R40 000.", :meaning)
+    expect refusal(eve, id, "35 000 huise en 25 duisend winkels kry veertig duisend rand.") is none
   })
 }
 
