@@ -485,7 +485,7 @@ test "each number of three to five digits counts or doesn't, as NOTES.md says" {
       is_quantity = if digits.starts_with("0") {
         digits.starts_with("000")
       } else {
-        value % (if width == 5 { 1_000 } else { 100 }) == 0
+        value % (if width == 5 { 1_000 } else { 100 }) == 0 and value is not 30_000..=49_000
       }
 
       counts = not is_quantity and (width == 5 or digits[0] is '0' | '1')
@@ -547,6 +547,33 @@ test "every digit of a short number is checked, whatever is around it" (
   number = filled(short.pattern, [first] + digits[1..])
   if is_read_otherwise(before, short, number, after) { return }
   expect_every_digit_checked(before.text, number, " {after.text}")
+}
+
+const thousands_marks: [Str] = ["", ",", ".", " ", "\u{a0}", "\u{202f}"]
+
+test "a round SMS line is the same however it's set off, and is never a link or an amount" {
+  for thousands in 30..=49 {
+    for mark in thousands_marks {
+      line: Text = "{thousands}{mark}000"
+      for before in ["SMS ", "#", "*", "option 1 ", "24/7 ", "R2 ", "R1.50-", "112, ", "31531/"] {
+        expect dialed("{before}{line} 24 hours") == dialed(before) + ["{thousands}000"]
+      }
+
+      expect not find(line).any(it => it.is_callable())
+      expect dialed("R{line}, R {line}.50, uR{line} or R25{mark}000-{line}") == []
+    }
+  }
+}
+
+test "a round SMS line can't be changed or dropped, whatever is around it" {
+  (before, after) = (each(Neighbor.all), each(Neighbor.all))
+  if before is :sign { return }
+  for mark in thousands_marks {
+    for line in ["30{mark}000", "32{mark}000", "49{mark}000"] {
+      expect_every_digit_checked(before.text, line, " {after.text}")
+      expect not are_same("{before.text}{line}, {after.text}", "{before.text}, {after.text}")
+    }
+  }
 }
 
 type Part = Int where 0 <= it <= 99_999
