@@ -1,7 +1,6 @@
 # Notes
 
 ## Open questions
-- **Should the helpline list the short numbers that it uses?** "SMS 32000" and "911" aren't checked, since they look like quantities, and nor is the 135 of "R370 135" or "Option 2 135". A translation can change them unnoticed. A list would settle those, but someone would have to keep it.
 - **Should an editor be able to swap two numbers as "only wording"?** Today they can turn "Police 10177, ambulance 10111" into "Police 10111, ambulance 10177" that way, and the translations keep the mistake. Refusing it would also make a harmless reordering outdate them all.
 - **Should translators see what a notice said before it was published?** Its history has every revision, so a caller's name that an editor took out of the draft is there. The history could begin at publication instead.
 - **Should removing a paragraph mark a notice "Updated"?** It doesn't, so a returning reader isn't told that an instruction has gone.
@@ -52,6 +51,7 @@
 
 ### Phone numbers
 - These count: any number of five digits or more, a three- or four-digit one that begins with 0 or 1, and a code such as \*120\*7867#, \*555# or \*555\*ID#. Dates such as 15-11-2027, amounts in rand and round quantities, such as 100 or 25000, don't.
+- The round numbers from 30000 to 49000 do count, however their thousands are set off, since they may be SMS lines. They aren't links. The top of a range in rand, as in "R25 000-40 000", isn't one.
 - Digits that follow a number after a slash, with no spaces, are another line, as is each further one in "011 555 0123/4/5". They're checked like any number, and named with the first, as in "011 555 0123/5". They have to be given that way, and not written out in full. A whole number after a slash is a number of its own.
 - No part of an amount after the rand sign counts, however its thousands are set off, and with or without cents. A phone number straight after it does. README.md gives the limits.
 - A quantity is one number however its thousands are set off, so "12,050", "12 050" and "12050" are alike. Phone numbers that are listed with commas stay separate.

@@ -131,7 +131,7 @@ fn Digits.add(edit self, group: Digits) {
   @written.add("{group.before}{group.written}")
   if group.before == "*" { @keys.add("*") }
   @keys.add(group.keys)
-  @group_count += 1
+  @group_count += group.group_count
 }
 
 // Returns each run of digits, and the text after the last.
@@ -163,7 +163,8 @@ fn digit_groups(text: Str) -> (List<Digits>, Text) {
 // The hash of "#112" or "#10 177" would hide what kind of number follows it.
 fn Digits.leave_out_number_sign(edit self) {
   keys = Text(@keys.strip_prefix("#") else return)
-  if keys.size is not 1..=3 or keys.has('#') or @before.ends_with("*") { return }
+  if keys.size is not 1..=3 and not is_round_sms_line(keys) { return }
+  if keys.has('#') or @before.ends_with("*") { return }
   @before.add("#")
   @written = Text(@written.trim_prefix("#"))
   @keys = keys
@@ -207,10 +208,30 @@ fn joined(groups: [Digits]) -> Digits { extended(groups[0], groups) }
 // `number` is the first few of `groups`. This adds those that it goes on into.
 fn extended(take number: Digits, groups: [Digits]) -> Digits {
   while groups.get(number.group_count) is some(group) and goes_on(number, group) {
+    if is_before_sms_line(number, groups[number.group_count..]) { break }
     number.add(group)
   }
 
   number
+}
+
+// Joined up, "option 1 32000" would be a quantity, and go unchecked. A code, a number abroad or a
+// full one, such as "08600 32000", does go on.
+fn is_before_sms_line(number: Digits, rest: [Digits]) -> Bool {
+  begins_round_sms_line(rest)
+    and rest[0].before != "*"
+    and number.is_plain()
+    and not number.keys.starts_with("00")
+    and not (number.keys.starts_with("0") and number.keys.size >= 5)
+}
+
+fn begins_round_sms_line(groups: [Digits]) -> Bool {
+  match groups {
+    [first, second, ..] if first.keys.size == 2 =>
+      thousands_mark(second.before) is not none and is_round_sms_line("{first.keys}{second.keys}")
+    [first, ..] => is_round_sms_line(first.keys)
+    else => false
+  }
 }
 
 // Whether a whole number begins here, where the first group might instead belong to what's before.
@@ -282,7 +303,7 @@ fn national(keys: Str) -> Text {
 fn might_be_phone(number: Digits) -> Bool {
   keys = number.keys
   if keys.has('*') or (keys.size > 1 and is_code(number)) { return true }
-  if is_round(keys) { return false }
+  if is_round(keys) { return is_round_sms_line(keys) }
   keys.size >= 5 or (keys.size >= 3 and (keys.starts_with("0") or keys.starts_with("1")))
 }
 
@@ -300,6 +321,11 @@ fn is_round(keys: Str) -> Bool {
   if keys.starts_with("0") or keys.starts_with("+") { return keys.starts_with("000") }
   if keys.size <= 4 { return keys.ends_with("00") }
   if keys.size <= 7 { keys.ends_with("000") } else { keys.size <= 10 and keys.ends_with("000000") }
+}
+
+// The text can't tell "SMS 32000" from a quantity, so all from 30000 to 49000 count.
+fn is_round_sms_line(keys: Str) -> Bool {
+  keys.size == 5 and is_round(keys) and keys.parse_digits(10) is some(30_000..=49_000)
 }
 
 // Moves a code's first star, or an area code's opening bracket, from the words before to the
@@ -324,7 +350,8 @@ fn begins_other_line(groups: [Digits], first: Phone) -> Bool {
   line = groups[0]
   if line.before != "/" or not line.is_plain() or begins_whole_or_broken(groups) { return false }
 
-  // These are numbers of their own: "/555 2345", "/31531", and the second of "1020/1021".
+  // These are numbers of their own: "/32 000", "/555 2345", "/31531", and the end of "1020/1021".
+  if begins_round_sms_line(groups) { return false }
   number = with_local_half(joined(groups), groups)
   is_spaced = number.group_count > 1
     and groups.get(1) is some(second)
@@ -359,10 +386,14 @@ fn is_rand_sign(before: Str) -> Bool {
 // The amount in rand that `groups` begins with.
 fn amount(groups: [Digits]) -> Digits {
   var number = with_thousands(groups)
-  if groups.get(number.group_count) is some(next)
-      and ends_amount(next)
-      and not begins_whole_or_broken(groups[number.group_count..]) {
+  rest = groups[number.group_count..]
+  next = rest.first() else return number
+  if ends_amount(next) and not begins_whole_or_broken(rest) {
     number.add(next)
+  } else if number.keys.size > 3
+      and next.before is "-" | "\u{2013}"
+      and begins_round_sms_line(rest) {
+    number.add(with_thousands(rest))  // That's the top of a range, as in "R25 000-40 000".
   }
 
   number

@@ -565,6 +565,12 @@ test "a round SMS line is the same however it's set off, and is never a link or 
   }
 }
 
+test "a longer number isn't cut short where it looks like a round SMS line" {
+  number =
+    each("08600 32000", "082 32 000 12", "+263 77 32 000 12", "00263 77 32000", "*120*32000*1#")
+  expect dialed(number) == [number.replace(" ", "")]
+}
+
 test "a round SMS line can't be changed or dropped, whatever is around it" {
   (before, after) = (each(Neighbor.all), each(Neighbor.all))
   if before is :sign { return }
