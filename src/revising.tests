@@ -72,6 +72,24 @@ test "of two editors who revise a paragraph at once, one is refused" {
   })
 }
 
+test "putting phone numbers in another order changes the meaning" {
+  play(() => {
+    eve = new_editor()
+    id = published(eve, "Help", "Police 10177, ambulance 10111.")
+    translate(eve, id, 1, (:english, :afrikaans), "Ambulans 10111, polisie 10177.")
+    mended = "Police 10111, ambulance 10177."
+    expect revise_to(eve, id, 1, mended, :wording) fails e
+      and e.field == "change"
+      and e.message.contains("another order")
+
+    repeated = "For the police call 10177. For an ambulance call 10111, not 10177."
+    revise_to(eve, id, 1, repeated, :wording)
+    expect read_in(id, :afrikaans) == "Ambulans 10111, polisie 10177."
+    revise_to(eve, id, 1, mended, :meaning)
+    expect read_in(id, :afrikaans) == mended
+  })
+}
+
 // ## Through the page
 
 test "an editor has to say whether the meaning changes, and sees what follows" with test_tabs {
