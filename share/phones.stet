@@ -131,7 +131,7 @@ fn Digits.add(edit self, group: Digits) {
   @written.add("{group.before}{group.written}")
   if group.before == "*" { @keys.add("*") }
   @keys.add(group.keys)
-  @group_count += group.group_count
+  @group_count += 1
 }
 
 // Returns each run of digits, and the text after the last.
@@ -386,16 +386,13 @@ fn is_rand_sign(before: Str) -> Bool {
 // The amount in rand that `groups` begins with.
 fn amount(groups: [Digits]) -> Digits {
   var number = with_thousands(groups)
+  next = groups.get(number.group_count) else return number
   rest = groups[number.group_count..]
-  next = rest.first() else return number
-  if ends_amount(next) and not begins_whole_or_broken(rest) {
-    number.add(next)
-  } else if number.keys.size > 3
-      and next.before is "-" | "\u{2013}"
-      and begins_round_sms_line(rest) {
-    number.add(with_thousands(rest))  // That's the top of a range, as in "R25 000-40 000".
-  }
 
+  // The top of "R25 000-40 000" isn't an SMS line.
+  is_range =
+    number.keys.size > 3 and next.before is "-" | "\u{2013}" and begins_round_sms_line(rest)
+  if (is_range or ends_amount(next)) and not begins_whole_or_broken(rest) { number.add(next) }
   number
 }
 
