@@ -68,6 +68,25 @@ pub fn are_same(text: Str, other: Str) -> Bool {
   missing_from(theirs, ours).is_empty() and missing_from(ours, theirs).is_empty()
 }
 
+// Whether they have the same numbers, in the order in which each is first given.
+pub fn are_in_same_order(text: Str, other: Str) -> Bool {
+  claim if result { are_same(text, other) }
+
+  as_first_given(find(text)) == as_first_given(find(other))
+}
+
+fn as_first_given(phones: [Phone]) -> List<Text> {
+  claim every phone in phones { result.has(phone.dialed) }
+  claim every dialed in result {
+    any phone in phones { phone.dialed == dialed }
+  }
+
+  var found = List<Text>()
+  for phone in phones { found.push_unique(phone.dialed) }
+
+  found
+}
+
 // The numbers that `text` has and `other` lacks.
 pub fn only_in(text: Str, other: Str) -> List<Phone> {
   claim result == find(text).filter(phone => not gives(other, phone.dialed))

@@ -1,5 +1,6 @@
 // How a saved paragraph may change, for `State.rules`. `was` is none for a paragraph that's being
 // added, and `now` is none for one that's being removed.
+import ../share/phones
 import ./paragraphs { Paragraph, Stamp, Translation, Version }
 
 // Nothing that was written is altered or dropped, and nothing that was withdrawn is restored.
@@ -69,4 +70,13 @@ fn has_wrong_phones(paragraph: Paragraph, at: Size) -> Bool {
   paragraph.translations.get(at) is some(translation)
     and paragraph.standing(translation) is :current
     and not paragraph.has_right_phones(translation)
+}
+
+// A new revision that's "only wording" has the numbers of the one before it, in the same order.
+pub fn rewords_no_phones(was: Paragraph?, now: Paragraph?) -> Bool {
+  later = now else return true
+  every at in max(1, was?.revisions.size else 0)..later.revisions.size {
+    later.revisions[at].changes_meaning
+      or phones.are_in_same_order(later.revisions[at - 1].text, later.revisions[at].text)
+  }
 }

@@ -184,5 +184,12 @@ pub State is saved_state.Stored {
     kept_phones =
       tx.keeps_rule("a current translation has the original's phone numbers", keeps_phones)
     proved require kept_phones
+
+    keeps_order = paragraphs.all_changes(
+      before.paragraphs,
+      (_, was, now) => history_rules.rewords_no_phones(was, now),
+    )
+    kept_order = tx.keeps_rule("a change of wording keeps the phone numbers in order", keeps_order)
+    proved require kept_order
   }
 }

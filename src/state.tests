@@ -123,3 +123,13 @@ test "no translation comes to have the wrong numbers, even beside one that alrea
   expect broken_by(was, with_copy_of(was, 0, "Fonela u-112.")) is none
   expect broken_by(was, with_revision(was, reworded("Phone 112."))) is none
 }
+
+test "no new wording swaps two numbers, even after a saved one that did" {
+  first = Paragraph(:english, "Call 112 or 116.", stamp)
+  swapped = with_revision(first, reworded("Call 116 or 112."))
+  rule = "a change of wording keeps the phone numbers in order"
+  expect broken_by(first, swapped) == rule
+  expect broken_by(swapped, with_revision(swapped, reworded("Call 112 or 116."))) == rule
+  expect broken_by(swapped, with_revision(swapped, reworded("Phone 116 or 112."))) is none
+  expect broken_by(first, with_revision(first, new_meaning("Call 116 or 112."))) is none
+}
