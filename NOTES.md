@@ -1,7 +1,6 @@
 # Notes
 
 ## Open questions
-- **Should an editor be able to swap two numbers as "only wording"?** Today they can turn "Police 10177, ambulance 10111" into "Police 10111, ambulance 10177" that way, and the translations keep the mistake. Refusing it would also make a harmless reordering outdate them all.
 - **Should translators see what a notice said before it was published?** Its history has every revision, so a caller's name that an editor took out of the draft is there. The history could begin at publication instead.
 - **Should removing a paragraph mark a notice "Updated"?** It doesn't, so a returning reader isn't told that an instruction has gone.
 
@@ -11,7 +10,7 @@
 3. A translation that's outdated or withdrawn is never shown to a reader again.
 4. Each paragraph appears in the reader's highest-ranked language with a current version, or else in the original.
 5. A translation whose phone numbers differ from the original's is refused. So is a translation, or a change of wording, that alters any digit of a full South African number, or of another line that's given with it.
-6. No reader is shown other phone numbers than the original has now. So an editor can't call a change of number "only wording".
+6. No reader is shown other phone numbers than the original has now. So an editor can't call a change of number "only wording". Nor is putting a paragraph's phone numbers in another order ever "only wording".
 7. Missing translations are listed by how many readers they would help, most first.
 8. What was written stays in a paragraph's history, in its author's name, for as long as the paragraph exists.
 9. Only you can see or change which languages you ranked. The team sees counts.
@@ -58,6 +57,7 @@
 - Three digits, a space and four more are one local number, as in "555 0123", unless a full number begins with the four.
 - If two numbers could share digits, as in "082 911 2345" or "0124 082 555 2345", the first is the link, and the digits that are left over are checked too.
 - Each release checks the saved translations again. One that passed before, and has the wrong numbers as they're read now, is held back as outdated until a translator mends it.
-- Order, spaces, hyphens, brackets and repeats make no difference, and +27 is the same as a leading 0.
+- Spaces, hyphens, brackets and repeats make no difference, and +27 is the same as a leading 0.
+- A translation may give the numbers in any order. A change of wording has to keep the order in which each is first given, or the form refuses it, as it does a changed number. Revisions that were saved before that rule stay as they are.
 - A full number can also be broken by line breaks, tabs, long dashes or any amount of space, and can begin "(0)82". One that begins 27 with no plus is checked whole, but isn't a link, and has to keep its 27.
 - A number is a link to call only if it's a full South African number, with or without +27, or a known emergency number. The link dials the first line alone. A number abroad, with a plus or with 00, is checked but isn't a link.

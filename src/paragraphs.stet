@@ -126,7 +126,8 @@ pub fn Paragraph.has_right_phones(self, translation: Translation) -> Bool {
 // ## Changes
 
 pub fn Paragraph.revise(edit self, revision: Revision) {
-  claim succeeds == (revision.changes_meaning or phones.are_same(old @original(), revision.text))
+  claim succeeds
+    == (revision.changes_meaning or phones.are_in_same_order(old @original(), revision.text))
   claim if fails { identical(self, old self) } else { @original() == revision.text }
   claim @translations == old @translations
 
@@ -141,8 +142,8 @@ pub fn Paragraph.revise(edit self, revision: Revision) {
 
   claim if old @phones_agree() { @phones_agree() }
 
-  // Otherwise the translations would stay current, and send people to the old number.
-  if not revision.changes_meaning and not phones.are_same(@original(), revision.text) {
+  // Otherwise the translations would stay current, and send people to the wrong number.
+  if not revision.changes_meaning and not phones.are_in_same_order(@original(), revision.text) {
     fail PhonesChangeMeaning {}
   }
 

@@ -58,13 +58,14 @@ export mutation revise(
 ) -> Wording {
   spec was = (old db).paragraphs.row((id, paragraph_id))
 
-  // It's accepted from an editor who saw the latest text, unless they call a new number "wording".
+  // It's accepted from an editor who saw the latest text, unless they call a new number, or a new
+  // order of the numbers, "wording".
   claim succeeds
     == (tx.role >= Role.editor.rank()
       and db.notices.has(id)
       and was is some(earlier)
       and text.over(earlier.revisions[earlier.latest()].text) returns typed
-      and (change is :meaning or phones.are_same(earlier.original(), typed)))
+      and (change is :meaning or phones.are_in_same_order(earlier.original(), typed)))
 
   claim if succeeds {
     was is some(earlier)
@@ -81,7 +82,12 @@ export mutation revise(
   if revised == paragraph.original() and change is :wording { return revised }
 
   revision = Revision { text: revised, changes_meaning: change is :meaning, saved: stamp_of(tx) }
-  paragraph.revise(revision) catch _ { fail calls.invalid(phones_change_meaning, field: "change") }
+  paragraph.revise(revision) catch _ {
+    is_reordered = phones.are_same(paragraph.original(), revised)
+    reason = if is_reordered { order_changes_meaning } else { phones_change_meaning }
+    fail calls.invalid(reason, field: "change")
+  }
+
   db.paragraphs.put((id, paragraph_id), paragraph)
   revised
 }
@@ -112,6 +118,8 @@ spec fn outdates_every_screen(earlier: Paragraph, later: Paragraph) -> Bool {
 }
 
 const phones_change_meaning = "You've changed the phone numbers, and that changes the meaning. Otherwise the translations would go on giving the old ones."
+
+const order_changes_meaning = "You've put the phone numbers in another order, and that changes the meaning. Otherwise the translations could go on giving each for the wrong thing."
 
 export mutation add(edit db: State, edit tx: Tx, id: Text, text: Wording) {
   var notice = access.notice(db, tx.role, id, :write_notices)

@@ -114,6 +114,22 @@ test "an editor has to say whether the meaning changes, and sees what follows" w
   })
 }
 
+test "the form tells an editor who swaps two numbers that it changes the meaning" with test_tabs {
+  play(() => {
+    eve = new_editor()
+    id = published(eve, "Help", "Police 10177, ambulance 10111.")
+    tab = eve.open_tab("/desk/{id}")
+    tab.click("Revise paragraph 1")
+    tab.type("Revised text", "Police 10111, ambulance 10177.")
+    tab.click("No, only the wording")
+    tab.click("Save revision")
+    expect tab.is_visible(order_changes_meaning) and original(eve, id, 1).revision == 0
+    tab.click("Yes, the meaning")
+    tab.click("Save revision")
+    expect read_in(id, :english) == "Police 10111, ambulance 10177."
+  })
+}
+
 test "the question is asked again if another editor has revised the paragraph" with test_tabs {
   play(() => {
     eve = new_editor()
