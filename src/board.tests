@@ -1,10 +1,11 @@
+import calls { Seen }
 import test_tabs { css, open_tab }
-import server/scenarios { anonymous, becomes_true, wait }
+import server/scenarios { anonymous, becomes_true, kill, start, wait }
 import ./desk { new_editor, published, seen_now }
 import ./main { play }
 import ./paragraphs { stamp, with_wrong_number }
 import ./readers { reader }
-import ./revising { revise_to }
+import ./revising { original, revise_to }
 import ./state { Notice }
 import ./translating { begin, translate }
 
@@ -71,6 +72,40 @@ test "an open notice follows its revisions, and goes when it's taken down" with 
     expect becomes_true(5s, () => tab.has_text(css("main"), "It may have been taken down."))
     expect not tab.is_visible("Leave.")
     expect anonymous().send(Server.board.notice(id, [])) fails e and e.kind is :not_found
+  })
+}
+
+// When the board and the notice itself say that it was updated.
+fn updated_at(id: Str) -> Moment? {
+  at = anonymous().send(Server.board.notice(id, [])).revised_at
+  expect anonymous().send(Server.board.previews([])).map(it => it.opening.revised_at) == [at]
+  at
+}
+
+test "removing a paragraph marks a notice as updated, and moving one doesn't" with test_tabs {
+  play(() => {
+    eve = new_editor()
+    id = published(eve, "Floods", "Boil tap water before you drink it.\nStay.")
+    wait(1h)
+    eve.send(Server.revising.move(id, original(eve, id, 1).id, none))
+    expect updated_at(id) is none
+
+    wait(1h)
+    began = Clock.now()
+    eve.send(Server.revising.remove(id, Seen.of(original(eve, id, 2))))
+    removed_at = updated_at(id)
+    expect removed_at is some(at) and began <= at <= Clock.now()
+    kill()
+    start([])
+    wait(5m)
+    expect updated_at(id) == removed_at
+    for address in ["/", "/notices/{id}"] {
+      expect open_tab(address).texts(css(".dateline strong")) == ["Updated 5 minutes ago"]
+    }
+
+    eve.send(Server.desk.take_down(seen_now(eve, id)))
+    eve.send(Server.desk.publish(seen_now(eve, id)))
+    expect updated_at(id) is none
   })
 }
 
