@@ -1,9 +1,9 @@
 import calls { Seen }
 import test_tabs { css, open_tab }
-import server/scenarios { anonymous, becomes_true, kill, start, wait }
+import server/scenarios { TestClient, anonymous, becomes_true, kill, start, wait }
 import ./desk { new_editor, published, seen_now }
 import ./main { play }
-import ./paragraphs { stamp, with_wrong_number }
+import ./paragraphs { stamp, with_wrong_number, Wording }
 import ./readers { reader }
 import ./revising { original, revise_to }
 import ./state { Notice }
@@ -106,6 +106,49 @@ test "removing a paragraph marks a notice as updated, and moving one doesn't" wi
     eve.send(Server.desk.take_down(seen_now(eve, id)))
     eve.send(Server.desk.publish(seen_now(eve, id)))
     expect updated_at(id) is none
+  })
+}
+
+type Step = add | remove | move | reword | change_meaning | translate | pin | publish_again
+
+fn take_step(editor: TestClient, id: Str, step: Step) {
+  last = original(editor, id, seen_now(editor, id).value.texts.size - 1)
+  match step {
+    :add => editor.send(Server.revising.add(id, "New."))
+    :remove => editor.send(Server.revising.remove(id, Seen.of(last)))
+    :move => editor.send(Server.revising.move(id, original(editor, id, 1).id, none))
+    :reword => revise_to(editor, id, 1, Wording("{original(editor, id, 1).text}!"), :wording)
+    :change_meaning =>
+      revise_to(editor, id, 0, Wording("No {original(editor, id, 0).text}"), :meaning)
+    :translate => translate(editor, id, 0, (:english, :afrikaans), "Vloede")
+    :pin => editor.send(Server.desk.set_urgent(id, true))
+    :publish_again => {
+      editor.send(Server.desk.take_down(seen_now(editor, id)))
+      editor.send(Server.desk.publish(seen_now(editor, id)))
+    }
+  }
+}
+
+// What a notice tells people, apart from its order and its exclamation marks.
+fn gist(editor: TestClient, id: Str) -> List<Text> {
+  seen_now(editor, id).value.texts.map(it => it.replace("!", "")).sorted()
+}
+
+test "a notice was updated when what it tells people last changed on the board" {
+  set_time_limit(2m)
+  play(() => {
+    eve = new_editor()
+    id = published(eve, "Floods", "One.\nTwo.\nThree.")
+    for step in [each(Step.all), each(Step.all)] {
+      wait(1s)
+      (began, said, was_updated_at) = (Clock.now(), gist(eve, id), updated_at(id))
+      take_step(eve, id, step)
+      if gist(eve, id) != said {
+        expect updated_at(id) is some(at) and began <= at <= Clock.now()
+      } else {
+        expect updated_at(id) == if step is :publish_again { none } else { was_updated_at }
+      }
+    }
   })
 }
 
