@@ -2,7 +2,6 @@
 
 ## Open questions
 - **Should translators see what a notice said before it was published?** Its history has every revision, so a caller's name that an editor took out of the draft is there. The history could begin at publication instead.
-- **Should removing a paragraph mark a notice "Updated"?** It doesn't, so a returning reader isn't told that an instruction has gone.
 
 ## Rules that must always hold
 1. A change of meaning outdates every translation descended from that paragraph, however many translations lie between.
@@ -33,7 +32,7 @@
 - A notice's heading is revised and translated like any paragraph, but can't be moved or removed.
 - A notice's original language is fixed when it's created. It has up to 40 paragraphs, of up to 2,000 characters each. A translation of one can have up to 4,000.
 - The board lists urgent notices first, and then the most recently published.
-- A notice says "Updated" once a paragraph has been added or has changed its meaning since it was published.
+- A notice says "Updated" once a paragraph has been added, removed or changed in meaning since it was last published, with the time of the latest. Moving one doesn't count. A removal that an earlier release saved left no time, and isn't marked.
 - A published notice has to be taken down before it can be deleted. Taking it down keeps its translations.
 - Changing the meaning back doesn't revive old translations. A translator can save one again unchanged, once they've confirmed that it's still right.
 - An editor who called a change "only wording" by mistake can save the same text again as a change of meaning.

@@ -135,10 +135,9 @@ spec fn is_current_text(paragraph: Paragraph, language: Language, text: Str) -> 
 }
 
 fn last_change_of_meaning(whole: WholeNotice) -> Moment? {
-  whole.paragraphs
-    .filter_map(
-      ((_, paragraph)) => paragraph.revisions.last_where(it => it.changes_meaning)?.saved.at
-    )
-    .filter(at => at > whole.notice.stage_began)
-    .max()
+  var changes = whole.paragraphs.filter_map(
+    ((_, paragraph)) => paragraph.revisions.last_where(it => it.changes_meaning)?.saved.at
+  )
+  if whole.notice.last_removal is some(at) { changes.push(at) }
+  changes.filter(at => at > whole.notice.stage_began).max()
 }

@@ -143,6 +143,7 @@ export mutation remove(edit db: State, edit tx: Tx, id: Text, seen: Seen<Origina
   seen.check_unchanged(Original(paragraph_id, paragraph))
   db.paragraphs.remove((id, paragraph_id))
   notice.body_ids.retain(other => other != paragraph_id)
+  notice.last_removal = tx.now
   db.notices.put(id, notice)
 }
 

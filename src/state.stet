@@ -26,6 +26,7 @@ pub data Notice {
   stage: Stage = :draft,
   stage_began: Moment,
   is_urgent: Bool = false,
+  last_removal: Moment? = none,  // When a paragraph was last removed.
 }
 
 pub fn Notice.paragraph_ids(self) -> List<Text> { [copy @heading_id] + @body_ids }
