@@ -1,11 +1,14 @@
 import test_tabs { css }
-import server/scenarios
+import server/scenarios { TestClient, anonymous, kill, start }
 import ./account { joined }
-import ./desk { new_editor }
+import ./desk { new_editor, published, seen_now }
 import ./main { play }
+import ./board
 import ./paragraphs
 import ./revising { original, revise_to }
-import ./translating { new_translator, relayed, translate, withdrawal }
+import ./translating { Basis, begin, new_translator, read_in, relayed, translate, withdrawal }
+import ./backlog
+import ./worksheets
 
 test "a paragraph's history has each version under its source" with scenarios, test_tabs {
   play(() => {
@@ -42,4 +45,136 @@ test "a translation that was saved with a wrong line is listed as outdated" {
   paragraph = paragraphs.with_wrong_line()
   expect fate_of(paragraph, :translation(0), :zulu) == :in_use
   expect fate_of(paragraph, :translation(1), :afrikaans) == :outdated
+}
+
+// ## What was taken out before readers could see it
+
+// Every reply that someone can get about a notice and its first paragraph, run together.
+fn all_sent_to(client: TestClient, id: Str, paragraph_id: Str) -> Text {
+  var replies = [
+    client.post_call(Server.history.of_paragraph(id, paragraph_id)),
+    client.post_call(Server.backlog.list()),
+  ].list()
+  for language in [Language.afrikaans, :zulu, :xhosa] {
+    replies.push(client.post_call(Server.worksheets.open(id, language)))
+    replies.push(client.post_call(Server.board.notice(id, [language])))
+  }
+
+  expect replies.all(reply => reply.status() == 200)
+  replies.map(reply => copy reply.body).join("\n")
+}
+
+fn texts_in_history(client: TestClient, id: Str, paragraph_id: Str) -> List<Text> {
+  past = client.send(Server.history.of_paragraph(id, paragraph_id))
+  (past.revisions + past.translations).map(entry => copy entry.text)
+}
+
+test "a name that was taken out of a draft is for editors alone" with scenarios, test_tabs {
+  play(() => {
+    (eve, tom) = (new_editor(), new_translator())
+    drafted = "Thandi Mokoena told us that the clinic is shut."
+    translated = "Thandi Mokoena sê die kliniek is toe."
+    id = eve.send(Server.desk.create(:english, "Clinic", drafted))
+    translate(eve, id, 1, (:english, :afrikaans), translated)
+    revise_to(eve, id, 1, "The clinic is shut.", :meaning)
+    eve.send(Server.desk.publish(seen_now(eve, id)))
+
+    paragraph_id = original(eve, id, 1).id
+    expect not all_sent_to(tom, id, paragraph_id).contains("Thandi")
+    expect texts_in_history(eve, id, paragraph_id) == [drafted, "The clinic is shut.", translated]
+    for source in [Version.revision(0), :translation(0), :translation(9)] {
+      basis = Basis { language: :zulu, source, replaces: none }
+      expect tom.send(Server.translating.save(id, paragraph_id, basis, "Ivaliwe.")) fails e
+        and e.message == "This paragraph has no such version to translate from."
+    }
+
+    tab = tom.open_tab("/translate/{id}/afrikaans?start={paragraph_id}")
+    expect tab.value("Your Afrikaans") == "" and tab.count(css(".since")) == 0
+    tab.click("Cancel")
+    tab.click("History of Paragraph 1")
+    expect tab.texts(css(".version")) == ["As published"]
+    expect tab.texts(css("dialog .words")) == ["The clinic is shut."]
+    expect tab.count(css("dialog .changes")) == 0
+  })
+}
+
+test "a draft's translation that readers get is open, but its source isn't"
+    with scenarios, test_tabs {
+  play(() => {
+    (eve, tom) = (new_editor(), new_translator())
+    id = eve.send(Server.desk.create(:english, "Clinic", "Thandi says the clinic is shut."))
+    translate(eve, id, 1, (:english, :afrikaans), "Die kliniek is toe.")
+    revise_to(eve, id, 1, "The clinic is shut.", :wording)
+    eve.send(Server.desk.publish(seen_now(eve, id)))
+    expect read_in(id, :afrikaans) == "Die kliniek is toe."
+
+    translate(tom, id, 1, (:afrikaans, :zulu), "Umtholampilo uvaliwe.")
+    expect not all_sent_to(tom, id, original(eve, id, 1).id).contains("Thandi")
+    tab = tom.open_tab("/translate/{id}/afrikaans")
+    tab.click("History of Paragraph 1")
+    expect tab.texts(css(".version")) == ["As published", "Afrikaans", "isiZulu"]
+    tab.click(css(".version", text: "Afrikaans"))
+    expect tab.is_visible("Made from a draft, which only editors can see.")
+    tab.click("Close")
+
+    tab.click("Edit Paragraph 1")
+    expect tab.value("Your Afrikaans") == "Die kliniek is toe." and tab.count(css(".since")) == 0
+    tab.type("Your Afrikaans", "Die kliniek is gesluit.")
+    tab.click("Save translation")
+    expect read_in(id, :afrikaans) == "Die kliniek is gesluit."
+  })
+}
+
+test "what was on the board before a take-down stays open" with scenarios, test_tabs {
+  play(() => {
+    (eve, tom) = (new_editor(), new_translator())
+    id = published(eve, "Clinic", "Open on Monday.")
+    translate(tom, id, 1, (:english, :afrikaans), "Oop op Maandag.")
+    eve.send(Server.desk.take_down(seen_now(eve, id)))
+    revise_to(eve, id, 1, "Sipho says Tuesday.", :meaning)
+    revise_to(eve, id, 1, "Open on Tuesday.", each(:meaning, :wording))
+    eve.send(Server.desk.publish(seen_now(eve, id)))
+    if each(false, true) {
+      kill()
+      start([])
+    }
+
+    paragraph_id = original(eve, id, 1).id
+    expect not all_sent_to(tom, id, paragraph_id).contains("Sipho")
+    expect texts_in_history(tom, id, paragraph_id)
+      == ["Open on Monday.", "Open on Tuesday.", "Oop op Maandag."]
+
+    tab = tom.open_tab("/translate/{id}/afrikaans")
+    expect tab.texts(css(".stale .translated")) == ["Oop op Maandag."]
+    tab.click("History of Paragraph 1")
+    expect tab.texts(css(".version")) == ["New meaning", "First written", "Afrikaans"]
+    expect tab.texts(css("dialog .words")) == ["Open on Tuesday."]
+    expect tab.has_text(css("dialog .changes"), "Monday")
+  })
+}
+
+test "a draft's translation doesn't come back when the one that replaced it goes" with scenarios {
+  play(() => {
+    (eve, tom) = (new_editor(), new_translator())
+    id = eve.send(Server.desk.create(:english, "Clinic", "It's shut."))
+    translate(eve, id, 1, (:english, :afrikaans), "Thandi sê dis toe.")
+    translate(eve, id, 1, (:english, :zulu), "Ivaliwe.")
+    translate(eve, id, 1, (:zulu, :afrikaans), "Dis toe.")
+    eve.send(Server.desk.publish(seen_now(eve, id)))
+    tom.send(withdrawal(tom, id, 1, :zulu))
+    expect read_in(id, :afrikaans) == "It's shut."
+    expect not all_sent_to(tom, id, original(eve, id, 1).id).contains("Thandi")
+  })
+}
+
+test "an editor's late translation of a draft is for editors too" with scenarios {
+  play(() => {
+    (eve, tom) = (new_editor(), new_translator())
+    id = eve.send(Server.desk.create(:english, "Clinic", "Thandi says it's shut."))
+    late = begin(eve, id, 1, (:english, :afrikaans), "Thandi sê dis toe.")
+    revise_to(eve, id, 1, "It's shut.", :meaning)
+    eve.send(Server.desk.publish(seen_now(eve, id)))
+    expect eve.send(late) == :outdated
+    expect not all_sent_to(tom, id, original(eve, id, 1).id).contains("Thandi")
+  })
 }
