@@ -2,14 +2,15 @@ import calls { Edit, Seen }
 import server/access_test { Customer }
 import server/scenarios { Reply, TestClient, anonymous, checkpoint }
 import server/two_worlds
+import ../share/languages { Language }
 import ./account { joined, mailed_code, signed_in }
 import ./desk { new_editor, seen_now }
 import ./main { play }
 import ./paragraphs { Version, Wording }
 import ./people { invited }
 import ./readers
-import ./revising { original }
-import ./translating { Basis, new_translator, relayed, translate }
+import ./revising { original, revise_to }
+import ./translating { Basis, new_translator, relayed, translate, withdrawal }
 import ./reset
 import ./board
 import ./worksheets
@@ -84,6 +85,40 @@ test "only editors can tell what has become of a notice since it was taken down"
     _ = worlds.secretly(owner: eve, outsiders: [tom, anonymous()], () => eve.post_call(deleting))
     for outsider in [tom, anonymous()] { try_notice(outsider, known) }
   })
+}
+
+test "only editors can tell what was taken out before a notice went up" with scenarios {
+  set_time_limit(5m)
+  two_worlds.run(play, worlds => {
+    (eve, tom) = (new_editor(), new_translator())
+    _ = worlds.secretly_either(
+      owner: eve,
+      outsiders: [tom],
+      () => take_out_and_publish(eve, "Thandi says call 112."),
+      () => take_out_and_publish(eve, "Sipho says to call 107."),
+    )
+    try_notice(tom, known_of(eve, eve.send(Server.desk.list())[0].id, "Call 112."))
+  })
+}
+
+// The secret is outdated, withdrawn and replaced, in a draft and again after a take-down.
+fn take_out_and_publish(editor: TestClient, secret: Wording) -> Reply {
+  id = editor.send(Server.desk.create(:english, "Floods", secret))
+  translate(editor, id, 1, (:english, :afrikaans), secret)
+  revise_to(editor, id, 1, "Call 116.", :meaning)
+  editor.send(Server.desk.publish(seen_now(editor, id)))
+  editor.send(Server.desk.take_down(seen_now(editor, id)))
+
+  with_name = Wording("{secret.cut(' ').0} says stay.")
+  revise_to(editor, id, 1, with_name, :meaning)
+  for language in [Language.zulu, :xhosa] {
+    translate(editor, id, 1, (:english, language), with_name)
+  }
+
+  editor.send(withdrawal(editor, id, 1, :zulu))
+  translate(editor, id, 1, (:english, :xhosa), "Hlala.")
+  revise_to(editor, id, 1, "Stay.", :wording)
+  editor.post_call(Server.desk.publish(seen_now(editor, id)))
 }
 
 test "not even an admin can tell which reader ranked which language" with scenarios {

@@ -4,8 +4,8 @@ import ./account { joined }
 import ./desk { new_editor, published, seen_now }
 import ./main { play }
 import ./board
-import ./paragraphs
-import ./revising { original, revise_to }
+import ./paragraphs { Standing, Wording }
+import ./revising { Change, original, revise_to }
 import ./translating { Basis, begin, new_translator, read_in, relayed, translate, withdrawal }
 import ./backlog
 import ./worksheets
@@ -176,5 +176,92 @@ test "an editor's late translation of a draft is for editors too" with scenarios
     eve.send(Server.desk.publish(seen_now(eve, id)))
     expect eve.send(late) == :outdated
     expect not all_sent_to(tom, id, original(eve, id, 1).id).contains("Thandi")
+  })
+}
+
+type Tongue = Language where it is :afrikaans | :zulu | :xhosa
+
+type Step =
+  | publish
+  | take_down
+  | revise(Change)
+  | translate(source: u8, into: Tongue)
+  | withdraw(Tongue)
+
+// Each version's text is unique. One that's written off the board waits for the next publication.
+data Ledger { open: List<Text> = [], waiting: List<Text> = [], secret: List<Text> = [] }
+
+fn Ledger.went_up(edit self, id: Str) {
+  on_board = [Language.english, :afrikaans, :zulu, :xhosa].map(language => read_in(id, language))
+  for text in @waiting {
+    if on_board.has(text) { @open.push(text) } else { @secret.push(text) }
+  }
+
+  @waiting.clear()
+}
+
+// Saves a translation from a screen of any age. Returns its source's text and its own standing, or
+// none if the source is in that language.
+fn translate_from_any(
+  editor: TestClient,
+  id: Str,
+  pick: u8,
+  language: Language,
+  text: Wording,
+) -> (Text, Standing)? {
+  job = copy editor.send(Server.worksheets.open(id, language)).jobs[1]
+  past = editor.send(Server.history.of_paragraph(id, job.id))
+  entries = past.revisions + past.translations
+  source = entries[Int(pick) % entries.size]
+  if source.language == language { return none }
+  basis = Basis { language, source: source.version, replaces: job.current }
+  (copy source.text, editor.send(Server.translating.save(id, job.id, basis, text)))
+}
+
+test "after any steps, translators get just what readers could have seen" (steps: [Step; 14])
+    with scenarios {
+  set_time_limit(5m)
+  play(() => {
+    (eve, tom) = (new_editor(), new_translator())
+    id = eve.send(Server.desk.create(:english, "Clinic", "[first]"))
+    paragraph_id = original(eve, id, 1).id
+    var ledger = Ledger { waiting: ["[first]"] }, is_up = false
+    for number, step in steps[..] + [Step.publish] {
+      text = Wording("[step {number}]")
+      match step {
+        :publish => {
+          eve.send(Server.desk.publish(seen_now(eve, id)))
+          ledger.went_up(id)
+          is_up = true
+        }
+        :take_down => {
+          eve.send(Server.desk.take_down(seen_now(eve, id)))
+          is_up = false
+        }
+        :revise(change) => {
+          revise_to(eve, id, 1, text, change)
+          if is_up { ledger.open.push(text) } else { ledger.waiting.push(text) }
+        }
+        :translate(pick, language) => {
+          (source, standing) = translate_from_any(eve, id, pick, language, text) else continue
+          if not is_up {
+            ledger.waiting.push(text)
+          } else if standing is not :current and ledger.secret.has(source) {
+            ledger.secret.push(text)
+          } else {
+            ledger.open.push(text)
+          }
+        }
+        :withdraw(language) => _ = eve.post_call(withdrawal(eve, id, 1, language))
+      }
+
+      if not is_up { continue }
+      sent = all_sent_to(tom, id, paragraph_id)
+      expect ledger.secret.filter(it => sent.contains(it)) == []
+      expect texts_in_history(tom, id, paragraph_id).sorted() == ledger.open.sorted()
+    }
+
+    expect texts_in_history(eve, id, paragraph_id).sorted()
+      == (ledger.open + ledger.secret).sorted()
   })
 }
