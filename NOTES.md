@@ -1,7 +1,8 @@
 # Notes
 
 ## Open questions
-- **Should translators see what a notice said before it was published?** Its history has every revision, so a caller's name that an editor took out of the draft is there. The history could begin at publication instead.
+- **Should a translation that was replaced in a draft ever come back?** When a translation is withdrawn with its source, readers get the one before it. If that one was replaced before the notice went up, they don't, and get their next language instead. Otherwise it would be on the board, where translators could read it (rule 11).
+- **Who should see an editor's late translation of a draft?** An editor can save one from an old screen after the notice has gone up. If it's held back and its source is for editors alone, so is it, since it has the draft's words (rule 11).
 
 ## Rules that must always hold
 1. A change of meaning outdates every translation descended from that paragraph, however many translations lie between.
@@ -14,14 +15,15 @@
 8. What was written stays in a paragraph's history, in its author's name, for as long as the paragraph exists.
 9. Only you can see or change which languages you ranked. The team sees counts.
 10. Nobody is refused for how an amount in rand sets off its thousands, apart from the limits in README.md.
-11. Each person may do what their row says, and what the rows above it say, and no more.
+11. A translator is never sent text that was taken out of a notice before readers could see it.
+12. Each person may do what their row says, and what the rows above it say, and no more.
 
 | Who | May |
 |-|-|
 | A visitor | Read published notices, and rank languages on their own device |
 | A reader, which is anyone who joins | Keep a ranking on their account, where it counts toward the list of missing translations |
-| A translator | See that list and the history of published notices, translate them, and withdraw a wrong translation |
-| An editor | Write, revise, publish, take down and delete notices, and see and translate those that aren't published |
+| A translator | See that list and the history of published notices, apart from what's for editors alone, translate them, and withdraw a wrong translation |
+| An editor | Write, revise, publish, take down and delete notices, see and translate those that aren't published, and see the whole history |
 | An admin | See the accounts, invite and disable people, and give roles |
 
 ## Other rules
@@ -37,8 +39,14 @@
 - Changing the meaning back doesn't revive old translations. A translator can save one again unchanged, once they've confirmed that it's still right.
 - An editor who called a change "only wording" by mistake can save the same text again as a change of meaning.
 
+### What's for editors alone
+- A revision or a translation is for editors alone if it was written off the board, in a draft or after a take-down, and was replaced, outdated or withdrawn before the notice next went up. All else is open to translators, including what was on the board before a take-down, and every translation that readers get.
+- A translator who names such a version as their source is told that there's no such version.
+- In a translator's history, a translation whose source is hidden stands by itself, and each revision is compared with the last one that they can see.
+- A language whose translations are all hidden still shows as "Outdated" or "Withdrawn", but the translator's form begins empty.
+
 ### Translations
-- Readers get the newest current translation in a language. If that's withdrawn because its source was, an earlier one from another source is shown again.
+- Readers get the newest current translation in a language. If that's withdrawn because its source was, an earlier one from another source is shown again, unless it's for editors alone.
 - A translation's source is the text whose tab is open when it's saved, as that was when the translator began or last caught up.
 - An old screen's translation with a number that the original has since dropped is refused, and not saved as outdated.
 - Replacing a current translation needs the translator to have seen it. If the one that they're editing is withdrawn meanwhile, their save is refused until they've caught up.

@@ -5,7 +5,7 @@ import server/backend { User }
 import server/private_rows { Private }
 import ../share/languages { Language, Ranking }
 import ./demand { Group }
-import ./paragraphs { Paragraph }
+import ./paragraphs { Paragraph, Version }
 import ./roles { Role }
 import ./state { Notice, Preference, State }
 
@@ -68,6 +68,13 @@ pub fn paragraph(db: State, rank: Int, notice_id: Str, id: Str, action: Action) 
   _ = notice(db, rank, notice_id, action)
   db.paragraphs.get((notice_id, id))
     else fail calls.not_found("An editor has removed that paragraph.")
+}
+
+// Whether someone who may see a paragraph may also read this version of it.
+pub fn may_read(rank: Int, found: Paragraph, version: Version) -> Bool {
+  claim result == (rank >= Role.editor.rank() or not found.for_editors.has(version))
+
+  may(rank, :write_notices) or not found.for_editors.has(version)
 }
 
 // A notice with its paragraphs and their ids, in order. The heading is the first.

@@ -4,7 +4,7 @@
 // skip it, by passing `phones_agree`, and gets the same answer.
 import ../share/languages { Language }
 import ../share/phones
-import ./paragraphs { Paragraph, Translation, Version }
+import ./paragraphs { Paragraph, Version }
 
 // The version in the reader's highest-ranked language that has a current one, or else the original.
 pub fn best_version(
@@ -34,7 +34,7 @@ pub spec fn is_best_language(
 }
 
 // The newest current version in a language. One that has the wrong phone numbers counts as
-// outdated.
+// outdated, and one that was replaced in a draft doesn't come back.
 pub fn current_in(
   paragraph: Paragraph,
   language: Language,
@@ -47,35 +47,43 @@ pub fn current_in(
   }
 
   claim if result is some(:translation(at)) { is_shown(paragraph, at) }
+  claim if result is some(version) { not paragraph.for_editors.has(version) }
 
   if language == paragraph.language { return :revision(paragraph.latest()) }
-  at = try paragraph.translations.find_last_where(
-    it => it.language == language
-      and paragraph.standing(it) is :current
-      and (phones_agree or paragraph.has_right_phones(it))
-  )
-  :translation(at)
+  for at, it in reverse paragraph.translations {
+    if it.language == language
+        and paragraph.standing(it) is :current
+        and not paragraph.for_editors.has(:translation(at))
+        and (phones_agree or paragraph.has_right_phones(it)) {
+      return :translation(at)
+    }
+  }
+
+  none
 }
 
 // Whether this is the translation that readers of its language get.
-pub spec fn is_shown(paragraph: Paragraph, at: Int) -> Bool {
+pub spec fn is_shown(paragraph: Paragraph, at: Size) -> Bool {
   paragraph.translations.get(at) is some(translation)
-    and is_fit_to_read(paragraph, translation)
-    and every newer in paragraph.translations[at + 1..] {
-      newer.language != translation.language or not is_fit_to_read(paragraph, newer)
+    and is_fit_to_read(paragraph, at)
+    and every newer in at + 1..paragraph.translations.size {
+      paragraph.translations[newer].language != translation.language
+        or not is_fit_to_read(paragraph, newer)
     }
 }
 
 pub spec fn has_current(paragraph: Paragraph, language: Language) -> Bool {
   opaque
 
-  language == paragraph.language or any translation in paragraph.translations {
-    translation.language == language and is_fit_to_read(paragraph, translation)
+  language == paragraph.language or any at, translation in paragraph.translations {
+    translation.language == language and is_fit_to_read(paragraph, at)
   }
 }
 
-pub spec fn is_fit_to_read(paragraph: Paragraph, translation: Translation) -> Bool {
-  paragraph.standing(translation) is :current
+pub spec fn is_fit_to_read(paragraph: Paragraph, at: Size) -> Bool {
+  paragraph.translations.get(at) is some(translation)
+    and paragraph.standing(translation) is :current
+    and not paragraph.for_editors.has(:translation(at))
     and phones.are_same(translation.text, paragraph.original())
 }
 

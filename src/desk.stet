@@ -6,6 +6,7 @@ import server/backend { Tx, User }
 import ../share/languages { Language }
 import ./access { WholeNotice }
 import ./choosing
+import ./drafts
 import ./paragraphs { Paragraph, Wording }
 import ./roles { Role }
 import ./state { max_paragraphs, Notice, stamp_of, State }
@@ -129,11 +130,19 @@ fn as_seen(db: State, tx: Tx, seen: Seen<Outline>) -> Notice {
 
 export mutation publish(edit db: State, edit tx: Tx, seen: Seen<Outline>) {
   notice = as_seen(db, tx, seen)
+  for id in notice.paragraph_ids() {
+    _ = db.paragraphs.update((seen.value.id, id), paragraph => drafts.put_up(edit paragraph))
+  }
+
   db.notices.put(seen.value.id, Notice { ..notice, stage: :published, stage_began: tx.now })
 }
 
 export mutation take_down(edit db: State, edit tx: Tx, seen: Seen<Outline>) {
   notice = as_seen(db, tx, seen)
+  for id in notice.paragraph_ids() {
+    _ = db.paragraphs.update((seen.value.id, id), paragraph => paragraph.come_down())
+  }
+
   db.notices.put(seen.value.id, Notice { ..notice, stage: :taken_down, stage_began: tx.now })
 }
 

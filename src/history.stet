@@ -14,7 +14,8 @@ pub data Signature { name: Text, at: Moment }
 
 pub data Entry {
   version: Version,
-  source: Version? = none,  // A revision has none.
+  // A revision has none, and nor has a translation whose source is hidden.
+  source: Version? = none,
   language: Language,
   text: Text,
   changes_meaning: Bool = false,
@@ -23,7 +24,7 @@ pub data Entry {
   withdrawn: Signature? = none,
 }
 
-// Both lists have the oldest first.
+// Both lists have the oldest first, and only what the viewer may read.
 pub data History { revisions: List<Entry>, translations: List<Entry> }
 
 export query of_paragraph(user: User, db: State, id: Text, paragraph_id: Text) -> History {
@@ -31,33 +32,59 @@ export query of_paragraph(user: User, db: State, id: Text, paragraph_id: Text) -
     == (access.may_translate(user.role, db.notices.row(id))
       and db.paragraphs.has((id, paragraph_id)))
 
+  claim if succeeds {
+    db.paragraphs.row((id, paragraph_id)) is some(saved)
+      and (every entry in result.revisions { is_fit_to_send(user.role, saved, entry) })
+      and (every entry in result.translations { is_fit_to_send(user.role, saved, entry) })
+  }
+
   paragraph = access.paragraph(db, user.role, id, paragraph_id, :translate)
   History {
-    revisions: List.filled_by(paragraph.revisions.size, at => revision_entry(db, paragraph, at)),
-    translations: List.filled_by(
-      paragraph.translations.size,
-      at => translation_entry(db, paragraph, at),
-    ),
+    revisions: revision_entries(db, user.role, paragraph),
+    translations: List
+      .filled_by(paragraph.translations.size, at => translation_entry(db, user.role, paragraph, at))
+      .filter(entry => access.may_read(user.role, paragraph, entry.version)),
   }
 }
 
-fn revision_entry(db: State, paragraph: Paragraph, at: Size) -> Entry {
-  revision = paragraph.revisions[at]
-  Entry {
-    version: :revision(at),
-    language: paragraph.language,
-    text: revision.text,
-    changes_meaning: revision.changes_meaning,
-    fate: fate_of(paragraph, :revision(at), paragraph.language),
-    saved: Signature(db, revision.saved),
-  }
+spec fn is_fit_to_send(rank: Int, paragraph: Paragraph, entry: Entry) -> Bool {
+  paragraph.language_of(entry.version) is not none
+    and entry.text == paragraph.text_of(entry.version)
+    and access.may_read(rank, paragraph, entry.version)
 }
 
-fn translation_entry(db: State, paragraph: Paragraph, at: Size) -> Entry {
+fn revision_entries(db: State, rank: Int, paragraph: Paragraph) -> List<Entry> {
+  claim every entry in result { is_fit_to_send(rank, paragraph, entry) }
+
+  // A change of meaning in a hidden revision is put down to the next one that's listed.
+  var entries = List<Entry>(), changes_meaning = false
+  for at, revision in paragraph.revisions {
+    changes_meaning = changes_meaning or revision.changes_meaning
+    if not access.may_read(rank, paragraph, :revision(at)) { continue }
+    entries.push(Entry {
+      version: :revision(at),
+      language: paragraph.language,
+      text: revision.text,
+      changes_meaning,
+      fate: fate_of(paragraph, :revision(at), paragraph.language),
+      saved: Signature(db, revision.saved),
+    })
+
+    changes_meaning = false
+  }
+
+  entries
+}
+
+fn translation_entry(db: State, rank: Int, paragraph: Paragraph, at: Size) -> Entry {
   translation = paragraph.translations[at]
   Entry {
     version: :translation(at),
-    source: translation.source,
+    source: if access.may_read(rank, paragraph, translation.source) {
+      translation.source
+    } else {
+      none
+    },
     language: translation.language,
     text: translation.text,
     fate: fate_of(paragraph, :translation(at), translation.language),

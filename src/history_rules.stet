@@ -3,12 +3,14 @@
 import ../share/phones
 import ./paragraphs { Paragraph, Stamp, Translation, Version }
 
-// Nothing that was written is altered or dropped, and nothing that was withdrawn is restored.
+// Nothing that was written is altered or dropped, nothing that was withdrawn is restored, and
+// what's for editors stays so.
 pub fn keeps_history(was: Paragraph?, now: Paragraph?) -> Bool {
   (some(earlier), some(later)) = (was, now) else return true
   later.language == earlier.language
     and later.revisions.size >= earlier.revisions.size
     and later.translations.size >= earlier.translations.size
+    and (earlier.for_editors.all(version => later.for_editors.has(version)))
     and (every at in 0..earlier.revisions.size { later.revisions[at] == earlier.revisions[at] })
     and (every at in 0..earlier.translations.size {
       is_kept(earlier.translations[at], later.translations[at])

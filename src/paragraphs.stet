@@ -35,6 +35,10 @@ pub data Translation {
 
 pub type Standing = current | outdated | withdrawn
 
+// Off the board, this has the sizes of the paragraph's lists when it came down, or 0 if it has
+// never been up. The versions after those are drafts.
+pub type Place = on_board | off_board(revisions: Size, translations: Size)
+
 pub type Refusal = unknown_source | same_language | different_phones
 pub type PhonesChangeMeaning {}
 
@@ -42,8 +46,18 @@ pub type Paragraph {
   pub readonly language: Language,
   pub readonly revisions: List<Revision>,
   pub readonly translations: List<Translation> = [],
+  pub readonly place: Place = :off_board(0, 0),
+
+  // What was taken out before readers could see it. Nobody else is ever sent these.
+  pub readonly for_editors: List<Version> = [],
 }
   claim @revisions.size > 0
+  claim every version in @for_editors {
+    match version {
+      :revision(at) => at < @revisions.size - 1
+      :translation(at) => at < @translations.size
+    }
+  }
   claim every translation in @translations { translation.revision < @revisions.size }
   claim every at in 0..@translations.size {
     follows_its_source(@translations[at], @translations[..at])
@@ -74,6 +88,12 @@ pub spec fn Paragraph.is_just_written(self, language: Language, saved: Stamp) ->
     and @translations.is_empty()
 }
 
+pub fn Paragraph.has_same_texts(self, other: Paragraph) -> Bool {
+  @language == other.language
+    and @revisions == other.revisions
+    and @translations == other.translations
+}
+
 // ## What's current
 
 pub fn Paragraph.latest(self) -> Size { @revisions.size - 1 }
@@ -92,6 +112,22 @@ pub fn Paragraph.is_current(self, version: Version) -> Bool {
   match version {
     :revision(at) => at < @revisions.size and not @meaning_changed_since(at)
     :translation(at) => at < @translations.size and @standing(@translations[at]) is :current
+  }
+}
+
+pub fn Paragraph.versions(self) -> List<Version> {
+  claim every version: Version { result.has(version) == (@language_of(version) is not none) }
+
+  List.filled_by(@revisions.size, at => Version.revision(at))
+    + List.filled_by(@translations.size, at => Version.translation(at))
+}
+
+// Whether it was written off the board, and the notice hasn't gone up since.
+pub fn Paragraph.is_draft(self, version: Version) -> Bool {
+  :off_board(revisions, translations) = @place else return false
+  match version {
+    :revision(at) => revisions <= at < @revisions.size
+    :translation(at) => translations <= at < @translations.size
   }
 }
 
@@ -181,10 +217,38 @@ pub fn Paragraph.translate(
   if language == from_language or language == @language { fail Refusal.same_language }
   if not phones.are_same(text, @original()) { fail Refusal.different_phones }
 
+  // Readers will never get an editor's late translation of a draft, and it has the draft's words.
+  is_for_editors = @for_editors.has(source) and not @is_current(source)
   @translations.push(match source {
     :revision(revision) => Translation { language, text, source, revision, saved }
     :translation(at) => Translation { ..@translations[at], language, text, source, saved }
   })
+
+  if is_for_editors { @for_editors.push(:translation(@translations.size - 1)) }
+}
+
+// Keeps each draft for editors from now on, apart from the latest original and those in `seen`.
+pub fn Paragraph.go_up(edit self, seen: [Version]) {
+  claim @has_same_texts(old self) and @place is :on_board
+  claim every version: Version {
+    @for_editors.has(version)
+      == ((old @for_editors).has(version)
+        or ((old self).is_draft(version)
+          and not seen.has(version)
+          and version != :revision(@latest())))
+  }
+
+  unseen =
+    @versions().filter(it => @is_draft(it) and not seen.has(it) and it != :revision(@latest()))
+  @for_editors.append(unseen)
+  @place = :on_board
+}
+
+pub fn Paragraph.come_down(edit self) {
+  claim identical(self, Paragraph { ..old self, place: @place }) and @place is not :on_board
+  claim every version: Version { @is_draft(version) == (old self).is_draft(version) }
+
+  if @place is :on_board { @place = :off_board(@revisions.size, @translations.size) }
 }
 
 // Withdraws every translation into a language, and all that were made from those. The earlier ones

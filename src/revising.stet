@@ -6,6 +6,7 @@ import ../share/ordering
 import ../share/phones
 import ./access
 import ./choosing
+import ./drafts
 import ./paragraphs { Paragraph, Revision, Version, Wording }
 import ./roles { Role }
 import ./state { max_paragraphs, stamp_of, State }
@@ -129,7 +130,9 @@ export mutation add(edit db: State, edit tx: Tx, id: Text, text: Wording) {
 
   language = access.paragraph(db, tx.role, id, notice.heading_id, :write_notices).language
   paragraph_id = tx.new_id()
-  db.paragraphs.insert((id, paragraph_id), Paragraph(language, text, stamp_of(tx)))
+  var paragraph = Paragraph(language, text, stamp_of(tx))
+  if notice.stage is :published { drafts.put_up(edit paragraph) }
+  db.paragraphs.insert((id, paragraph_id), paragraph)
   notice.body_ids.push(paragraph_id)
   db.notices.put(id, notice)
 }

@@ -45,12 +45,20 @@ export mutation save(
   claim history_rules.is_signed_by(tx.user_id, was, db.paragraphs.row((id, paragraph_id)))
 
   claim if access.may_translate(tx.role, db.notices.row(id)) and was is some(earlier) {
-    succeeds or not is_in_order(earlier, basis, text, corrects_mistake)
+    if access.may_read(tx.role, earlier, basis.source) {
+      succeeds or not is_in_order(earlier, basis, text, corrects_mistake)
+    } else {
+      fails
+    }
   }
 
   claim db.paragraphs.differs_only_at((old db).paragraphs, (id, paragraph_id))
 
   var paragraph = access.paragraph(db, tx.role, id, paragraph_id, :translate)
+  if not access.may_read(tx.role, paragraph, basis.source) {
+    fail explained(:unknown_source, paragraph, basis, text)
+  }
+
   make_way(edit paragraph, basis, corrects_mistake, stamp_of(tx))
   paragraph.translate(basis.source, basis.language, text, stamp_of(tx)) catch refusal {
     fail explained(refusal, paragraph, basis, text)

@@ -9,13 +9,13 @@ import ./state { State }
 
 pub data Source { version: Version, language: Language, text: Text }
 
-// The translation that readers get, or else the last one that was made.
+// The translation that readers get, or else the last one that the viewer may read.
 pub data Existing {
   text: Text,
   author: Text,
   saved_at: Moment,
   source_language: Language,
-  original_then: Text,
+  original_then: Text,  // If the viewer may not read that revision, this is the next that they may.
 }
 
 pub data Job {
@@ -32,21 +32,50 @@ pub data Worksheet { title: Text, original_language: Language, jobs: List<Job> }
 
 export query open(user: User, db: State, id: Text, language: Language) -> Worksheet {
   claim succeeds == access.may_translate(user.role, db.notices.row(id))
+  claim if succeeds {
+    every job in result.jobs {
+      db.paragraphs.row((id, job.id)) is some(saved) and is_fit_to_send(user.role, saved, job)
+    }
+  }
 
   whole = access.whole_notice(db, user.role, id, :translate)
   Worksheet {
     title: whole.heading().original(),
     original_language: whole.heading().language,
-    jobs: whole.paragraphs.map(((job_id, paragraph)) => job_for(db, job_id, paragraph, language)),
+    jobs: whole.paragraphs.map(
+      ((job_id, paragraph)) => job_for(db, user.role, job_id, paragraph, language)
+    ),
   }
 }
 
-fn job_for(db: State, id: Str, paragraph: Paragraph, language: Language) -> Job {
+spec fn is_fit_to_send(rank: Int, paragraph: Paragraph, job: Job) -> Bool {
+  is_readable(rank, paragraph, job.original.text)
+    and (every source in job.other_sources { is_readable(rank, paragraph, source.text) })
+    and (job.existing is not some(existing)
+      or (is_readable(rank, paragraph, existing.text)
+        and is_readable(rank, paragraph, existing.original_then)))
+}
+
+spec fn is_readable(rank: Int, paragraph: Paragraph, text: Str) -> Bool {
+  any version: Version {
+    paragraph.language_of(version) is not none
+      and paragraph.text_of(version) == text
+      and access.may_read(rank, paragraph, version)
+  }
+}
+
+fn job_for(db: State, rank: Int, id: Str, paragraph: Paragraph, language: Language) -> Job {
+  claim result.id == id and is_fit_to_send(rank, paragraph, result)
+
   current = choosing.current_in(paragraph, language)
-  shown = if current is some(:translation(at)) {
-    paragraph.translations.get(at)
+  shown = if current is some(:translation(_)) {
+    current
   } else {
-    paragraph.translations.last_where(it => it.language == language)
+    paragraph.versions().last_where(
+      it => it is :translation(_)
+        and paragraph.language_of(it) == language
+        and access.may_read(rank, paragraph, it)
+    )
   }
 
   others = Language.all.filter(it => it != language and it != paragraph.language)
@@ -57,7 +86,11 @@ fn job_for(db: State, id: Str, paragraph: Paragraph, language: Language) -> Job 
     original: source_in(paragraph, paragraph.language) else panic("an original is always current"),
     other_sources: others.filter_map(it => source_in(paragraph, it)),
     current,
-    existing: shown.map(translation => describe(db, paragraph, translation)),
+    existing: if shown is some(:translation(at)) {
+      describe(db, rank, paragraph, paragraph.translations[at])
+    } else {
+      none
+    },
   }
 }
 
@@ -69,19 +102,25 @@ fn source_in(paragraph: Paragraph, language: Language) -> Source? {
       and paragraph.language_of(source.version) == source.language
       and source.language == language
       and paragraph.text_of(source.version) == source.text
+      and not paragraph.for_editors.has(source.version)
   }
 
   version = try choosing.current_in(paragraph, language)
   Source { version, language, text: paragraph.text_of(version) }
 }
 
-fn describe(db: State, paragraph: Paragraph, translation: Translation) -> Existing {
+fn describe(db: State, rank: Int, paragraph: Paragraph, translation: Translation) -> Existing {
+  claim result.text == translation.text and is_readable(rank, paragraph, result.original_then)
+
+  var then = translation.revision
+  while not access.may_read(rank, paragraph, :revision(then)) { then += 1 }
+
   Existing {
     text: translation.text,
     author: account.name_of(db, translation.saved.user_id),
     saved_at: translation.saved.at,
     source_language: paragraph.language_of(translation.source)
       else panic("a source is never removed"),
-    original_then: paragraph.revisions[translation.revision].text,
+    original_then: paragraph.text_of(:revision(then)),
   }
 }

@@ -39,9 +39,10 @@ view HistoryDialog(id: Text, paragraph_id: Text, on.close) {
 }
 
 view FamilyTree(past: History) {
-  var selected = id_of(:revision(past.revisions.size - 1))
+  var selected = id_of(past.revisions[past.revisions.size - 1].version)
   live entries = past.revisions.reversed() + past.translations
-  live outline = trees.from_records(@entries, as_item, entry => entry.source.map(id_of))
+  live outline =
+    trees.from_records(@entries, entry => as_item(entry, past), entry => entry.source.map(id_of))
   live tree = tree_view.tree(
     @outline,
     selected: @selected,
@@ -73,7 +74,10 @@ view EntryDetail(entry: Entry, past: History) {
         "Withdrawn by {withdrawn.name}, " <RelativeTime at={withdrawn.at} is_past={true}/>
       </small>
     }
-    if entry.version is :revision(at) and at > 0 {
+    if entry.version is :translation(_) and entry.source is none {
+      <small class="muted">"Made from a draft, which only editors can see."</small>
+    }
+    if past.revisions.find_where(it => it.version == entry.version) is some(at) and at > 0 {
       <Changes before={past.revisions[at - 1].text} after={entry.text}/>
     }
   </div>
@@ -88,10 +92,11 @@ view FateBadge(fate: Fate) {
   }
 }
 
-fn as_item(entry: Entry) -> trees.Item {
+fn as_item(entry: Entry, past: History) -> trees.Item {
   label = match entry.version {
     :translation(_) => entry.language.label
     :revision(0) => "First written"
+    :revision(_) if entry.version == past.revisions[0].version => "As published"
     :revision(_) => if entry.changes_meaning { "New meaning" } else { "New wording" }
   }
 
