@@ -21,6 +21,12 @@ fn is_kept(earlier: Translation, later: Translation) -> Bool {
   later == earlier or Translation { ..later, withdrawn: none } == earlier
 }
 
+// Nothing is written or withdrawn, as when the server sorts out what an earlier release published.
+pub fn only_catches_up(was: Paragraph?, now: Paragraph?) -> Bool {
+  (some(earlier), some(later)) = (was, now) else return false
+  later.has_same_texts(earlier) and earlier.place is not :on_board and later.place is :on_board
+}
+
 // Each revision, translation and withdrawal that's new is in this user's name.
 pub fn is_signed_by(user_id: Str, was: Paragraph?, now: Paragraph?) -> Bool {
   later = now else return true

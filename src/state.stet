@@ -146,7 +146,7 @@ pub State is saved_state.Stored {
     proved require kept_whole
 
     only_translates = paragraphs.all_changes(before.paragraphs, (key, was, now) => {
-      tx.role >= Role.translator.rank()
+      (tx.role >= Role.translator.rank() or history_rules.only_catches_up(was, now))
         and notices.get(key.0)?.stage == :published
         and was?.revisions == now?.revisions
     })

@@ -70,6 +70,15 @@ test "a translator can translate a published notice, in their own name" {
   expect not is_allowed("ann", db => db.paragraphs.put(("public", "1"), paragraph))
 }
 
+test "with no caller, a published paragraph can be sorted out, but not translated" {
+  var paragraph = translated()
+  paragraph.go_up(paragraph.versions())
+  expect is_allowed("", db => db.paragraphs.put(("public", "1"), paragraph))
+  expect not is_allowed("", db => db.paragraphs.put(("draft", "1"), paragraph))
+  paragraph.translate(:revision(0), :sotho, "Letsetsa 112.", Stamp { ..stamp, user_id: "" })
+  expect not is_allowed("", db => db.paragraphs.put(("public", "1"), paragraph))
+}
+
 test "not even an admin can rewrite a paragraph's history" {
   fresh = Paragraph(:english, "Call 112.", stamp)
   expect not is_allowed("ann", Role.admin.rank(), db => db.paragraphs.put(("public", "1"), fresh))
