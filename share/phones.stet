@@ -72,19 +72,13 @@ pub fn are_same(text: Str, other: Str) -> Bool {
 pub fn are_in_same_order(text: Str, other: Str) -> Bool {
   claim if result { are_same(text, other) }
 
-  as_first_given(find(text)) == as_first_given(find(other))
+  as_first_given(text) == as_first_given(other)
 }
 
-fn as_first_given(phones: [Phone]) -> List<Text> {
-  claim every phone in phones { result.has(phone.dialed) }
-  claim every dialed in result {
-    any phone in phones { phone.dialed == dialed }
-  }
+fn as_first_given(text: Str) -> List<Text> {
+  claim every dialed: Text { result.has(dialed) == gives(text, dialed) }
 
-  var found = List<Text>()
-  for phone in phones { found.push_unique(phone.dialed) }
-
-  found
+  Set.of(find(text).map(phone => copy phone.dialed)).into_list()
 }
 
 // The numbers that `text` has and `other` lacks.

@@ -47,6 +47,7 @@ pub fn current_in(
   }
 
   claim if result is some(:translation(at)) { is_shown(paragraph, at) }
+  claim if language == paragraph.language { result == :revision(paragraph.latest()) }
   claim if result is some(version) { not paragraph.for_editors.has(version) }
 
   if language == paragraph.language { return :revision(paragraph.latest()) }

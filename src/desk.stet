@@ -129,20 +129,21 @@ fn as_seen(db: State, tx: Tx, seen: Seen<Outline>) -> Notice {
 }
 
 export mutation publish(edit db: State, edit tx: Tx, seen: Seen<Outline>) {
-  notice = as_seen(db, tx, seen)
-  for id in notice.paragraph_ids() {
-    _ = db.paragraphs.update((seen.value.id, id), paragraph => drafts.put_up(edit paragraph))
+  spec id = seen.value.id
+  claim if succeeds {
+    db.notices.row(id) is some(saved) and every it in saved.paragraph_ids() {
+      drafts.went_up((old db).paragraphs.row((id, it)), db.paragraphs.row((id, it)))
+    }
   }
 
+  notice = as_seen(db, tx, seen)
+  drafts.put_notice_up(edit db, seen.value.id, notice)
   db.notices.put(seen.value.id, Notice { ..notice, stage: :published, stage_began: tx.now })
 }
 
 export mutation take_down(edit db: State, edit tx: Tx, seen: Seen<Outline>) {
   notice = as_seen(db, tx, seen)
-  for id in notice.paragraph_ids() {
-    _ = db.paragraphs.update((seen.value.id, id), paragraph => paragraph.come_down())
-  }
-
+  drafts.take_notice_down(edit db, seen.value.id, notice)
   db.notices.put(seen.value.id, Notice { ..notice, stage: :taken_down, stage_began: tx.now })
 }
 

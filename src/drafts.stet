@@ -3,25 +3,69 @@
 import server/rules
 import ../share/languages { Language }
 import ./choosing { current_in }
+import ./history_rules
 import ./paragraphs { Paragraph, Translation, Version }
-import ./state { database, State }
+import ./state { database, Notice, State }
 
-// A draft is opened to translators exactly if readers are about to get it.
 pub fn put_up(edit paragraph: Paragraph) {
-  claim paragraph.has_same_texts(old paragraph) and paragraph.place is :on_board
-  claim every version: Version {
-    paragraph.for_editors.has(version)
-      == ((old paragraph.for_editors).has(version)
-        or ((old paragraph).is_draft(version) and not is_in_use(old paragraph, version)))
-  }
+  claim went_up(old paragraph, paragraph)
 
   paragraph.go_up(Language.all.filter_map(language => current_in(paragraph, language)))
 }
 
+pub fn put_notice_up(edit db: State, id: Str, notice: Notice) {
+  claim only_moves_paragraphs(old db, db)
+  claim every it in notice.paragraph_ids() {
+    went_up((old db).paragraphs.row((id, it)), db.paragraphs.row((id, it)))
+  }
+
+  ids = notice.paragraph_ids()
+  for done, paragraph_id in ids {
+    invariant only_moves_paragraphs(old db, db)
+    invariant every it: Text {
+      (was, now) = ((old db).paragraphs.row((id, it)), db.paragraphs.row((id, it)))
+      if ids[..done].has(it) { went_up(was, now) } else { identical(was, now) }
+    }
+
+    _ = db.paragraphs.update((id, paragraph_id), paragraph => put_up(edit paragraph))
+  }
+}
+
+pub fn take_notice_down(edit db: State, id: Str, notice: Notice) {
+  claim only_moves_paragraphs(old db, db)
+  claim every it in notice.paragraph_ids() { db.paragraphs.row((id, it))?.place != :on_board }
+
+  ids = notice.paragraph_ids()
+  for done, paragraph_id in ids {
+    invariant only_moves_paragraphs(old db, db)
+    invariant every it in ids[..done] { db.paragraphs.row((id, it))?.place != :on_board }
+
+    _ = db.paragraphs.update((id, paragraph_id), paragraph => paragraph.come_down())
+  }
+}
+
+// Each draft is now for editors unless readers were about to get it, and nothing else is newly so.
+pub spec fn went_up(earlier: Paragraph?, later: Paragraph?) -> Bool {
+  (some(was), some(now)) = (earlier, later) else return earlier is none and later is none
+  now.has_same_texts(was) and now.place is :on_board and every version: Version {
+    now.for_editors.has(version)
+      == (was.for_editors.has(version) or (was.is_draft(version) and not is_in_use(was, version)))
+  }
+}
+
 spec fn is_in_use(paragraph: Paragraph, version: Version) -> Bool {
-  match version {
-    :revision(at) => at == paragraph.revisions.size - 1
-    :translation(at) => choosing.is_shown(paragraph, at)
+  paragraph.language_of(version) is some(language) and current_in(paragraph, language) == version
+}
+
+// This is what the store's rules need to know of a loop over a notice's paragraphs.
+spec fn only_moves_paragraphs(before: State, after: State) -> Bool {
+  identical(after, State { ..before, paragraphs: after.paragraphs }) and every key: (Text, Text) {
+    match (before.paragraphs.row(key), after.paragraphs.row(key)) {
+      (some(was), some(now)) => now.has_same_texts(was)
+        and every version in was.for_editors { now.for_editors.has(version) }
+      (none, none) => true
+      else => false
+    }
   }
 }
 
@@ -45,9 +89,22 @@ fn is_behind(db: State, id: Str) -> Bool {
 }
 
 fn catch_up_on(edit db: State, id: Str) {
+  claim only_moves_paragraphs(old db, db)
+  claim every key: (Text, Text) {
+    (was, now) = ((old db).paragraphs.row(key), db.paragraphs.row(key))
+    identical(was, now)
+      or (db.notices.row(key.0)?.stage == :published and history_rules.only_catches_up(was, now))
+  }
+
   notice = db.notices.get(id) else return
   if notice.stage is not :published { return }
   for paragraph_id in notice.paragraph_ids() {
+    invariant only_moves_paragraphs(old db, db)
+    invariant every key: (Text, Text) {
+      (was, now) = ((old db).paragraphs.row(key), db.paragraphs.row(key))
+      identical(was, now) or (key.0 == id and history_rules.only_catches_up(was, now))
+    }
+
     var paragraph = db.paragraphs.get((id, paragraph_id)) else continue
     if paragraph.place is :on_board { continue }
     seen = paragraph.versions().filter(it => not had_gone(paragraph, it, notice.stage_began))

@@ -1,6 +1,6 @@
 // A paragraph that's built here has never been put up, like one that an earlier release saved.
 import ./paragraphs { Revision, Stamp, Wording }
-import ./state { Notice, Stage }
+import ./state { Stage }
 
 fn at_hour(hour: Int) -> Stamp { Stamp { user_id: "eve", at: Moment.epoch() + 1h * hour } }
 

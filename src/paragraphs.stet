@@ -118,8 +118,25 @@ pub fn Paragraph.is_current(self, version: Version) -> Bool {
 pub fn Paragraph.versions(self) -> List<Version> {
   claim every version: Version { result.has(version) == (@language_of(version) is not none) }
 
-  List.filled_by(@revisions.size, at => Version.revision(at))
-    + List.filled_by(@translations.size, at => Version.translation(at))
+  var found = List<Version>()
+  for at in 0..@revisions.size {
+    invariant every it: Version { found.has(it) == (it is :revision(i) and i < at) }
+
+    found.push(:revision(at))
+  }
+
+  for at in 0..@translations.size {
+    invariant every it: Version {
+      found.has(it) == match it {
+        :revision(i) => i < @revisions.size
+        :translation(i) => i < at
+      }
+    }
+
+    found.push(:translation(at))
+  }
+
+  found
 }
 
 // Whether it was written off the board, and the notice hasn't gone up since.

@@ -66,7 +66,9 @@ export mutation revise(
       and db.notices.has(id)
       and was is some(earlier)
       and text.over(earlier.revisions[earlier.latest()].text) returns typed
-      and (change is :meaning or phones.are_in_same_order(earlier.original(), typed)))
+      and (change is :meaning
+        or typed == earlier.original()
+        or phones.are_in_same_order(earlier.original(), typed)))
 
   claim if succeeds {
     was is some(earlier)
