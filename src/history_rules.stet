@@ -54,6 +54,7 @@ fn was_withdrawn(was: Paragraph?, version: Version, stamp: Stamp) -> Bool {
 // A translation that readers couldn't be given, for whatever reason, still can't.
 pub fn revives_nothing(was: Paragraph?, now: Paragraph?) -> Bool {
   (some(earlier), some(later)) = (was, now) else return true
+  if later.has_same_texts(earlier) { return true }  // That saves rereading a notice as it goes up.
   every at in 0..earlier.translations.size {
     may_be_shown(earlier, at) or not may_be_shown(later, at)
   }
@@ -69,6 +70,7 @@ fn may_be_shown(paragraph: Paragraph, at: Size) -> Bool {
 // that an earlier release saved that way stays in the history, and excuses no other.
 pub fn keeps_phones(was: Paragraph?, now: Paragraph?) -> Bool {
   later = now else return true
+  if was?.has_same_texts(later) == true { return true }
   every at in 0..later.translations.size {
     not has_wrong_phones(later, at) or (was is some(earlier) and has_wrong_phones(earlier, at))
   }

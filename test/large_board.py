@@ -9,6 +9,7 @@ import uuid
 
 URL = os.environ["URL"].rstrip("/")
 NOTICES = 50
+OTHER_LANGUAGES = "zulu xhosa afrikaans sepedi tswana sotho tsonga swati venda ndebele".split()
 LONGEST = "Call 0800 555 012.  " * 99 + "Or else call 10111.."
 MOST_LINES = "011 555 0123" + "/4" * 994
 LONGEST_TRANSLATION = LONGEST * 2
@@ -50,7 +51,7 @@ def wait_until_up():
 
 
 def translation(job, language, text):
-    basis = {"language": language, "source": job["original"]["version"], "replaces": job["current"]}
+    basis = {"language": language, "source": job["original"]["version"], "replaces": job.get("current")}
     return {"paragraph_id": job["id"], "basis": basis, "text": text}
 
 
@@ -71,6 +72,19 @@ def check_large_board():
     assert len(timed("backlog/list")["gaps"]) == NOTICES * 41 * 10 - 1
 
 
+def check_fully_translated_draft():
+    body = "\n".join([LONGEST] * 40)
+    notice_id = call("desk/create", language="english", heading=LONGEST, body=body)
+    for language in OTHER_LANGUAGES:
+        for job in call("worksheets/open", id=notice_id, language=language)["jobs"]:
+            call("translating/save", id=notice_id, **translation(job, language, LONGEST_TRANSLATION))
+
+    timed("desk/publish", seen=call("desk/outline", id=notice_id))
+    passages = timed("board/notice", id=notice_id, ranking=["venda"])["body"]
+    assert [passage["text"] for passage in passages] == [LONGEST_TRANSLATION] * 40
+    timed("desk/take_down", seen=call("desk/outline", id=notice_id))
+
+
 def check_most_lines():
     notice_id = call("desk/create", language="english", heading=MOST_LINES, body="")
     call("desk/publish", seen=call("desk/outline", id=notice_id))
@@ -84,6 +98,7 @@ with subprocess.Popen([os.environ["PROGRAM"]], env=settings) as server:
     try:
         wait_until_up()
         check_large_board()
+        check_fully_translated_draft()
         check_most_lines()
     finally:
         server.terminate()
