@@ -1,3 +1,4 @@
+import tasks
 import test_tabs { css }
 import server/scenarios { TestClient, anonymous, kill, start }
 import ./account { joined }
@@ -114,7 +115,7 @@ test "a draft's translation that readers get is open, but its source isn't"
     tab.click("History of Paragraph 1")
     expect tab.texts(css(".version")) == ["As published", "Afrikaans", "isiZulu"]
     tab.click(css(".version", text: "Afrikaans"))
-    expect tab.is_visible("Made from a draft, which only editors can see.")
+    expect tab.is_visible("Made from a text that only editors can see.")
     tab.click("Close")
 
     tab.click("Edit Paragraph 1")
@@ -176,6 +177,43 @@ test "an editor's late translation of a draft is for editors too" with scenarios
     eve.send(Server.desk.publish(seen_now(eve, id)))
     expect eve.send(late) == :outdated
     expect not all_sent_to(tom, id, original(eve, id, 1).id).contains("Thandi")
+  })
+}
+
+test "a heading or an added paragraph is hidden only if it was never on the board" with scenarios {
+  play(() => {
+    (eve, tom) = (new_editor(), new_translator())
+    id = eve.send(Server.desk.create(:english, "Thandi's clinic", ""))
+    revise_to(eve, id, 0, "Clinic", :meaning)
+    eve.send(Server.desk.publish(seen_now(eve, id)))
+    eve.send(Server.revising.add(id, "Come early."))
+    eve.send(Server.desk.take_down(seen_now(eve, id)))
+    eve.send(Server.revising.add(id, "Ask Sipho."))
+    revise_to(eve, id, 1, "Come late.", :meaning)
+    revise_to(eve, id, 2, "Ask a nurse.", :meaning)
+    eve.send(Server.desk.publish(seen_now(eve, id)))
+    expect [0, 1, 2].flat_map(number => texts_in_history(tom, id, original(eve, id, number).id))
+      == ["Clinic", "Come early.", "Come late.", "Ask a nurse."]
+  })
+}
+
+test "a translation that's mended as its notice goes up is hidden only if that came first"
+    with scenarios {
+  play(() => {
+    (eve, ed, tom) = (new_editor(), new_editor("ed"), new_translator())
+    id = eve.send(Server.desk.create(:english, "Clinic", "It's shut."))
+    translate(eve, id, 1, (:english, :afrikaans), "Thandi sê dis toe.")
+    mending = begin(ed, id, 1, (:english, :afrikaans), "Dis toe.")
+    (publishing, paragraph_id) = (Server.desk.publish(seen_now(eve, id)), original(eve, id, 1).id)
+    simulate(only: [], () => {
+      _ = tasks.map_index(2, i => if i == 0 { eve.send(publishing) } else { _ = ed.send(mending) })
+      went_up = tom.send(Server.board.notice(id, [])).published_at
+      mended = tom.send(Server.history.of_paragraph(id, paragraph_id)).translations
+      expect mended.last()?.text == "Dis toe." and read_in(id, :afrikaans) == "Dis toe."
+      if mended.last()?.saved.at is some(at) and at != went_up {
+        expect mended.size == if at < went_up { 1 } else { 2 }
+      }
+    })
   })
 }
 

@@ -90,6 +90,13 @@ test "not even an admin can rewrite a paragraph's history" {
   expect not history_rules.keeps_history(fresh, Paragraph(:english, "Call 116.", stamp))
 }
 
+test "what's for editors alone stays so" {
+  var hidden = translated(), open = translated()
+  hidden.go_up([])
+  open.go_up(open.versions())
+  expect broken_by(hidden, open) == "a paragraph's history isn't rewritten"
+}
+
 // The rule that stops an editor, Ann, from making this change to a paragraph, if one does.
 fn broken_by(was: Paragraph, now: Paragraph) -> Text? {
   var before = State {}, tx = saved_state.fake_tx("ann", Moment.epoch(), Role.editor.rank())

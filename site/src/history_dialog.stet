@@ -75,7 +75,7 @@ view EntryDetail(entry: Entry, past: History) {
       </small>
     }
     if entry.version is :translation(_) and entry.source is none {
-      <small class="muted">"Made from a draft, which only editors can see."</small>
+      <small class="muted">"Made from a text that only editors can see."</small>
     }
     if past.revisions.find_where(it => it.version == entry.version) is some(at) and at > 0 {
       <Changes before={past.revisions[at - 1].text} after={entry.text}/>
