@@ -32,6 +32,7 @@ pub data Worksheet { title: Text, original_language: Language, jobs: List<Job> }
 
 export query open(user: User, db: State, id: Text, language: Language) -> Worksheet {
   claim succeeds == access.may_translate(user.role, db.notices.row(id))
+  claim if succeeds { result.title == result.jobs[0].original.text }
   claim if succeeds {
     every job in result.jobs {
       db.paragraphs.row((id, job.id)) is some(saved) and is_fit_to_send(user.role, saved, job)
@@ -65,7 +66,8 @@ spec fn is_readable(rank: Int, paragraph: Paragraph, text: Str) -> Bool {
 }
 
 fn job_for(db: State, rank: Int, id: Str, paragraph: Paragraph, language: Language) -> Job {
-  claim result.id == id and is_fit_to_send(rank, paragraph, result)
+  claim result.id == id and result.original.text == paragraph.original()
+  claim is_fit_to_send(rank, paragraph, result)
 
   current = choosing.current_in(paragraph, language)
   shown = if current is some(:translation(_)) {
