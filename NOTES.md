@@ -41,7 +41,7 @@
 
 ### What's for editors alone
 - A revision or a translation is for editors alone if it was written off the board, in a draft or after a take-down, and was replaced, outdated or withdrawn before the notice next went up. All else is open to translators, including what was on the board before a take-down, and every translation that readers get.
-- A notice that an earlier release saved doesn't show what was once on the board. So all that had been replaced, outdated or withdrawn by its latest publication is hidden, unless readers have it again. For one that was off the board at the upgrade, that's when it next goes up.
+- A notice that an earlier release saved doesn't show what was once on the board. So all that had been replaced, outdated or withdrawn by its latest publication is hidden, unless readers have it again because what replaced it was withdrawn. For one that was off the board at the upgrade, that's when it next goes up, since even a saved take-down doesn't prove that readers ever had it.
 - A translator who names such a version as their source is told that there's no such version.
 - In a translator's history, a translation whose source is hidden stands by itself, and each revision is compared with the last one that they can see.
 - A language whose translations are all hidden still shows as "Outdated" or "Withdrawn", but the translator's form begins empty.
