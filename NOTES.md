@@ -1,8 +1,8 @@
 # Notes
 
 ## Open questions
-- **Should a translation that was replaced in a draft ever come back?** When a translation is withdrawn with its source, readers get the one before it. If that one was replaced before the notice went up, they don't, and get their next language instead. Otherwise it would be on the board, where translators could read it (rule 11).
-- **Who should see an editor's late translation of a draft?** An editor can save one from an old screen after the notice has gone up. If it's held back and its source is for editors alone, so is it, since it has the draft's words (rule 11).
+- **Was a notice ever open, if both its times passed while the server was stopped?** It ends up taken down, but nobody could have read it. So a closed one counts as having stayed closed, and what's taken out of it afterward is for editors alone (rule 11).
+- **Should opening be refused from an old screen?** It is if the notice has changed since, just as publishing is, so that nobody sends translators a name that they haven't seen. Closing isn't.
 
 ## Rules that must always hold
 1. A change of meaning outdates every translation descended from that paragraph, however many translations lie between.
@@ -15,15 +15,17 @@
 8. What was written stays in a paragraph's history, in its author's name, for as long as the paragraph exists.
 9. Only you can see or change which languages you ranked. The team sees counts.
 10. Nobody is refused for how an amount in rand sets off its thousands, apart from the limits in README.md.
-11. A translator is never sent text that was taken out of a notice before readers could see it.
-12. Each person may do what their row says, and what the rows above it say, and no more.
+11. A translator is never sent text that was written and taken out while a notice was closed to them.
+12. Only an editor, or a time that an editor set and nobody has since changed or cleared, puts a notice up or takes it down, and never before that time.
+13. No reader or visitor is sent anything of a notice that's off the board, open or not.
+14. Each person may do what their row says, and what the rows above it say, and no more.
 
 | Who | May |
 |-|-|
 | A visitor | Read published notices, and rank languages on their own device |
 | A reader, which is anyone who joins | Keep a ranking on their account, where it counts toward the list of missing translations |
-| A translator | See that list and the history of published notices, apart from what's for editors alone, translate them, and withdraw a wrong translation |
-| An editor | Write, revise, publish, take down and delete notices, see and translate those that aren't published, and see the whole history |
+| A translator | See that list and the history of published and open notices, apart from what's for editors alone, translate them, and withdraw a wrong translation |
+| An editor | Write, revise, open, close, publish, take down and delete notices, set their times, see and translate those that are closed, and see the whole history |
 | An admin | See the accounts, invite and disable people, and give roles |
 
 ## Other rules
@@ -39,9 +41,25 @@
 - Changing the meaning back doesn't revive old translations. A translator can save one again unchanged, once they've confirmed that it's still right.
 - An editor who called a change "only wording" by mistake can save the same text again as a change of meaning.
 
+### Opening
+- An editor can open a notice that's off the board to translators, and close it again. While it's open, they work on it as on a published one. Closing keeps the translations, and translators are then refused as if it didn't exist.
+- New drafts, those that an earlier release saved, and notices that come down are closed.
+- An open notice's missing translations are in the list, marked "Not up yet", with its time to go up if it has one. A closed one's aren't, even for an editor.
+- The editor's screen says "N of M readers can read all of it". M is the readers that the list counts. N is those who, for the heading and each paragraph, rank some language in which it's current.
+
+### Times
+- An editor can give a notice that's off the board a time to go up, and any notice a time to come down, and can change or clear either. Later revisions keep them, and a time doesn't open a notice. The desk shows each notice's times, and whether it's open.
+- They're entered and shown to the minute, in South African time, whatever the device's zone.
+- A time has to be in the future, and coming down has to be after going up.
+- Setting a time to go up is refused if the notice has changed since the editor's screen showed it. Clearing it, or setting only the time to come down, isn't. Nobody's save replaces times that they haven't seen.
+- At its time, a notice goes up as if an editor had published it then, so "Posted", "Updated" and the board's order go by that time. It comes down as if it were taken down.
+- Each happens once, within ten seconds, even if the editor has since been disabled. Times that passed while the server was stopped take effect before it answers anyone.
+- Publishing by hand clears the time to go up, and keeps the other. Taking down by hand clears the time to come down. One that passes while the notice is off the board is dropped, and changes nothing else.
+
 ### What's for editors alone
-- A revision or a translation is for editors alone if it was written off the board, in a draft or after a take-down, and was replaced, outdated or withdrawn before the notice next went up. All else is open to translators, including what was on the board before a take-down, and every translation that readers get.
-- A notice that an earlier release saved doesn't show what was once on the board. So all that had been replaced, outdated or withdrawn by its latest publication is hidden, unless readers have it again because what replaced it was withdrawn. For one that was off the board at the upgrade, that's when it next goes up, since even a saved take-down doesn't prove that readers ever had it.
+- A revision or a translation is for editors alone if it was written while the notice was closed, and was replaced, outdated or withdrawn before the notice was next opened or went up. All else is open to translators, including what they could see before a closing or a take-down, and every translation that readers get.
+- An editor's late translation of such a version is for editors alone too, if it's held back.
+- A notice that an earlier release saved doesn't show what was once on the board. So all that had been replaced, outdated or withdrawn by its latest publication is hidden, unless readers have it again because what replaced it was withdrawn. For one that was off the board at the upgrade, that's when it's next opened or goes up, since even a saved take-down doesn't prove that readers ever had it.
 - A translator who names such a version as their source is told that there's no such version.
 - In a translator's history, a translation whose source is hidden stands by itself, and each revision is compared with the last one that they can see.
 - A language whose translations are all hidden still shows as "Outdated" or "Withdrawn", but the translator's form begins empty.
@@ -53,7 +71,7 @@
 - Replacing a current translation needs the translator to have seen it. If the one that they're editing is withdrawn meanwhile, their save is refused until they've caught up.
 - Rewording a translation leaves those that were made from it current. Withdrawing it, or correcting a mistake in it, withdraws all of that language's earlier versions and everything that's made from them, then or later.
 - A correction withdraws the mistaken translation even if the correction is held back itself, because its source has been withdrawn meanwhile.
-- A missing translation helps a reader who ranks its language above every language that the paragraph is current in. Ties go to the one with more readers who can't read the paragraph at all, and then to the board's order.
+- A missing translation helps a reader who ranks its language above every language that the paragraph is current in. Ties go to the one with more readers who can't read the paragraph at all, and then to published notices, in the board's order. Open ones follow: those due soonest, and then those with no time. Of those due together, or with no time, the last opened is first.
 - Every account with a ranking counts as one reader, including the team's and those that are disabled. Visitors aren't counted.
 
 ### Phone numbers
