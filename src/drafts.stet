@@ -1,11 +1,12 @@
 // What was taken out of a notice before readers could see it is for editors alone. This decides
 // which versions those are, as a paragraph goes on the board.
 import server/rules
+import server/saved_state { Operator }
 import ../share/languages { Language }
 import ./choosing { current_in }
 import ./history_rules
 import ./paragraphs { Paragraph, Translation, Version }
-import ./state { database, Notice, State }
+import ./state { database, Notice, State, the_server }
 
 pub fn put_up(edit paragraph: Paragraph) {
   claim went_up(old paragraph, paragraph)
@@ -74,10 +75,13 @@ spec fn only_moves_paragraphs(before: State, after: State) -> Bool {
 // board, since what's been replaced is hidden when it's next published.
 
 // Runs before the server takes requests.
-pub fn catch_up() {
+pub fn catch_up(operator: Operator) {
   for id in database.state().notices.all().keys() {
     if is_behind(database.state(), id) {
-      database.change(rules.no_caller(), (db, _) => catch_up_on(edit db, id))
+      database.change(rules.no_caller(), (db, tx) => {
+        tx.act_for(operator, the_server)
+        catch_up_on(edit db, id)
+      })
     }
   }
 }

@@ -46,6 +46,10 @@ pub spec fn Notice.id_at(self, number: Int) -> Text? {
 
 pub fn stamp_of(tx: saved_state.Tx) -> Stamp { Stamp { user_id: tx.user_id, at: tx.now } }
 
+// The server does its own work in this name, which no account has. It can't use "", since that's a
+// visitor's too. Taking the name needs the store's Operator, which no query or mutation is given.
+pub const the_server = "(server)"
+
 pub type State {
   // By user id. Show these to others, and not email addresses.
   pub names: store.Table<Text, UserName> = store.Table(),
@@ -146,14 +150,19 @@ pub State is saved_state.Stored {
     proved require kept_whole
 
     only_translates = paragraphs.all_changes(before.paragraphs, (key, was, now) => {
-      (tx.role >= Role.translator.rank() or history_rules.only_catches_up(was, now))
+      tx.role >= Role.translator.rank()
         and notices.get(key.0)?.stage == :published
         and was?.revisions == now?.revisions
+        and was?.place == now?.place
+    })
+
+    only_catches_up = paragraphs.all_changes(before.paragraphs, (key, was, now) => {
+      notices.get(key.0)?.stage == :published and history_rules.only_catches_up(was, now)
     })
 
     kept_originals = tx.keeps_rule(
       "only editors write, and translators only translate what's published",
-      is_editor or only_translates,
+      is_editor or only_translates or (tx.user_id == the_server and only_catches_up),
     )
     proved require kept_originals
 

@@ -70,13 +70,17 @@ test "a translator can translate a published notice, in their own name" {
   expect not is_allowed("ann", db => db.paragraphs.put(("public", "1"), paragraph))
 }
 
-test "with no caller, a published paragraph can be sorted out, but not translated" {
+test "only the server sorts out a published paragraph, and it can't translate one" {
   var paragraph = translated()
   paragraph.go_up(paragraph.versions())
-  expect is_allowed("", db => db.paragraphs.put(("public", "1"), paragraph))
-  expect not is_allowed("", db => db.paragraphs.put(("draft", "1"), paragraph))
-  paragraph.translate(:revision(0), :sotho, "Letsetsa 112.", Stamp { ..stamp, user_id: "" })
-  expect not is_allowed("", db => db.paragraphs.put(("public", "1"), paragraph))
+  expect is_allowed(the_server, db => db.paragraphs.put(("public", "1"), paragraph))
+  expect not is_allowed(the_server, db => db.paragraphs.put(("draft", "1"), paragraph))
+  for (user_id, role) in [("", Role.reader), ("ann", :reader), ("ann", :translator)] {
+    expect not is_allowed(user_id, role.rank(), db => db.paragraphs.put(("public", "1"), paragraph))
+  }
+
+  paragraph.translate(:revision(0), :sotho, "Letsetsa 112.", Stamp { ..stamp, user_id: the_server })
+  expect not is_allowed(the_server, db => db.paragraphs.put(("public", "1"), paragraph))
 }
 
 test "not even an admin can rewrite a paragraph's history" {
