@@ -39,13 +39,16 @@ table refusal(action: Action) -> Str {
 // ## Notices
 
 fn may_see(rank: Int, found: Notice) -> Bool {
-  found.stage is :published or may(rank, :write_notices)
+  found.stage is :published
+    or (found.opened_at is not none and may(rank, :translate))
+    or may(rank, :write_notices)
 }
 
 // The same rule as the table in NOTES.md gives it, for claims.
 pub spec fn may_translate(rank: Int, found: Notice?) -> Bool {
   found is some(it)
-    and (rank >= Role.editor.rank() or (rank >= Role.translator.rank() and it.stage is :published))
+    and (rank >= Role.editor.rank()
+      or (rank >= Role.translator.rank() and it.is_with_translators()))
 }
 
 const no_such_notice = "That notice isn't on the board. It may have been taken down."
@@ -62,7 +65,7 @@ pub fn paragraph(db: State, rank: Int, notice_id: Str, id: Str, action: Action) 
   }
 
   claim if succeeds {
-    rank >= Role.editor.rank() or db.notices.row(notice_id)?.stage == :published
+    rank >= Role.editor.rank() or db.notices.row(notice_id)?.is_with_translators() == true
   }
 
   _ = notice(db, rank, notice_id, action)

@@ -74,6 +74,27 @@ test "only editors can tell what a draft says" with scenarios {
   })
 }
 
+test "no reader or visitor can tell what an open notice says" with scenarios {
+  set_time_limit(5m)
+  two_worlds.run(play, worlds => {
+    (eve, outsiders) = (new_editor(), [joined("ann"), anonymous()])
+    _ = worlds.secretly_either(
+      owner: eve,
+      outsiders: outsiders,
+      () => draft_and_open(eve, "Floods", "Call 112."),
+      () => draft_and_open(eve, "Fires", "Call 107."),
+    )
+    known = known_of(eve, eve.send(Server.desk.list())[0].id, "Call 112.")
+    for outsider in outsiders { try_notice(outsider, known) }
+  })
+}
+
+fn draft_and_open(editor: TestClient, heading: Wording, body: Wording) -> Reply {
+  id = editor.send(Server.desk.create(:english, heading, body))
+  translate(editor, id, 1, (:english, :afrikaans), body)
+  editor.post_call(Server.desk.open(seen_now(editor, id)))
+}
+
 test "only editors can tell what has become of a notice since it was taken down" with scenarios {
   set_time_limit(5m)
   two_worlds.run(play, worlds => {

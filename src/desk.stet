@@ -1,4 +1,4 @@
-// The editors' desk, where notices are drafted, published and taken down.
+// The editors' desk, where notices are drafted, opened to translators, published and taken down.
 import calls { Seen }
 import fields
 import unicode
@@ -19,6 +19,7 @@ pub data Summary {
   language: Language,
   stage: Stage,
   is_urgent: Bool,
+  is_open: Bool,
   complete_in: List<Language>,
   held_back: Int,  // How many translations are outdated or withdrawn, and haven't been redone.
 }
@@ -47,6 +48,7 @@ fn summarize(whole: WholeNotice) -> Summary {
     language: whole.heading().language,
     stage: whole.notice.stage,
     is_urgent: whole.notice.is_urgent,
+    is_open: whole.notice.opened_at is not none,
     complete_in,
     held_back,
   }
@@ -102,7 +104,7 @@ fn split_into_paragraphs(body: Str) -> List<Wording> {
   })
 }
 
-// What an editor goes by when they publish a notice, take it down or delete it.
+// What an editor goes by when they open a notice, publish it, take it down or delete it.
 pub data Outline { id: Text, stage: Stage, stage_began: Moment, texts: List<Text> }
 
 fn Outline.new(whole: WholeNotice) -> Outline {
@@ -128,23 +130,38 @@ fn as_seen(db: State, tx: Tx, seen: Seen<Outline>) -> Notice {
   whole.notice
 }
 
-export mutation publish(edit db: State, edit tx: Tx, seen: Seen<Outline>) {
-  spec id = seen.value.id
-  claim if succeeds {
-    db.notices.row(id) is some(saved) and every it in saved.paragraph_ids() {
-      drafts.went_up((old db).paragraphs.row((id, it)), db.paragraphs.row((id, it)))
-    }
-  }
+export mutation open(edit db: State, edit tx: Tx, seen: Seen<Outline>) {
+  claim if succeeds { drafts.notice_went_up(old db, db, seen.value.id) }
 
   notice = as_seen(db, tx, seen)
-  drafts.put_notice_up(edit db, seen.value.id, notice)
-  db.notices.put(seen.value.id, Notice { ..notice, stage: :published, stage_began: tx.now })
+  check_is_off_the_board(notice)
+  drafts.save_notice(edit db, seen.value.id, Notice {
+    ..notice,
+    opened_at: notice.opened_at else tx.now,
+  })
+}
+
+// This takes no Seen, so that an editor who has to close a notice at once can.
+export mutation close(edit db: State, edit tx: Tx, id: Text) {
+  notice = access.notice(db, tx.role, id, :write_notices)
+  check_is_off_the_board(notice)
+  drafts.save_notice(edit db, id, Notice { ..notice, opened_at: none })
+}
+
+fn check_is_off_the_board(notice: Notice) {
+  if notice.stage is :published { fail calls.invalid("This notice is already on the board.") }
+}
+
+export mutation publish(edit db: State, edit tx: Tx, seen: Seen<Outline>) {
+  claim if succeeds { drafts.notice_went_up(old db, db, seen.value.id) }
+
+  notice = as_seen(db, tx, seen)
+  drafts.save_notice(edit db, seen.value.id, notice.published(tx.now))
 }
 
 export mutation take_down(edit db: State, edit tx: Tx, seen: Seen<Outline>) {
   notice = as_seen(db, tx, seen)
-  drafts.take_notice_down(edit db, seen.value.id, notice)
-  db.notices.put(seen.value.id, Notice { ..notice, stage: :taken_down, stage_began: tx.now })
+  drafts.save_notice(edit db, seen.value.id, notice.taken_down(tx.now))
 }
 
 export mutation delete(edit db: State, edit tx: Tx, seen: Seen<Outline>) {

@@ -1,5 +1,10 @@
 import test_tabs { css, open_tab }
-import server/scenarios { TestClient }
+import server/scenarios { TestClient, anonymous }
+import ./account { joined }
+import ./board
+import ./revising { revise_to }
+import ./translating { begin, new_translator, translate }
+import ./worksheets
 import ./main { play }
 import ./people { invited }
 
@@ -21,6 +26,19 @@ pub fn published(
   id = editor.send(Server.desk.create(language, heading, body))
   editor.send(Server.desk.publish(seen_now(editor, id)))
   id
+}
+
+// Returns the id of a draft that's open to translators.
+pub fn opened(editor: TestClient, heading: Wording, body: Str) -> Text {
+  id = editor.send(Server.desk.create(:english, heading, body))
+  editor.send(Server.desk.open(seen_now(editor, id)))
+  id
+}
+
+pub fn is_hidden_from(translator: TestClient, id: Str) -> Bool {
+  reply = translator.post_call(Server.worksheets.open(id, :zulu))
+  if_missing = translator.post_call(Server.worksheets.open("missing", :zulu))
+  (reply.status(), reply.body) == (if_missing.status(), if_missing.body)
 }
 
 test "each line that isn't blank becomes a paragraph, within the limits" {
@@ -49,6 +67,58 @@ test "a translator can't draft, publish or even list notices" {
     expect tom.send(Server.desk.create(:zulu, "Izikhukhula", "")) fails e and e.kind is :forbidden
     expect tom.send(Server.desk.publish(seen_now(eve, id))) fails e and e.kind is :forbidden
     expect tom.send(Server.desk.list()) fails e and e.message.contains("Only editors")
+  })
+}
+
+test "a notice is translated before it goes up, and readers get nothing until it does" {
+  play(() => {
+    (eve, tom) = (new_editor(), new_translator())
+    body = "Grants are paid on 3 March. Call 0800 60 10 11."
+    id = eve.send(Server.desk.create(:english, "Grant dates", body))
+    expect is_hidden_from(tom, id)
+
+    eve.send(Server.desk.open(seen_now(eve, id)))
+    translate(tom, id, 0, (:english, :afrikaans), "Toelaagdatums")
+    wrong = "Toelaes word op 3 Maart betaal. Bel 0800 60 10 12."
+    expect tom.send(begin(tom, id, 1, (:english, :afrikaans), wrong)) fails e
+      and e.message.contains("Missing: 0800 60 10 11.")
+    right = "Toelaes word op 3 Maart betaal. Bel 0800 60 10 11."
+    translate(tom, id, 1, (:english, :afrikaans), right)
+
+    for outsider in [joined("ann"), anonymous()] {
+      reply = outsider.post_call(Server.board.notice(id, [:afrikaans]))
+      if_missing = outsider.post_call(Server.board.notice("missing", [:afrikaans]))
+      expect reply.status() == 404 and if_missing.status() == 404 and reply.body == if_missing.body
+      expect outsider.send(Server.board.previews([])).is_empty() and is_hidden_from(outsider, id)
+    }
+
+    eve.send(Server.desk.publish(seen_now(eve, id)))
+    shown = anonymous().send(Server.board.notice(id, [:afrikaans]))
+    expect shown.heading.text == "Toelaagdatums" and shown.body.map(it => it.text) == [right]
+    expect shown.revised_at is none
+
+    eve.send(Server.desk.take_down(seen_now(eve, id)))
+    expect is_hidden_from(tom, id)
+  })
+}
+
+test "only an editor opens or closes a notice, and only one that's off the board" {
+  play(() => {
+    (eve, tom) = (new_editor(), new_translator())
+    id = opened(eve, "Floods", "")
+    expect tom.send(Server.desk.close(id)) fails e and e.kind is :forbidden
+    eve.send(Server.desk.close(id))
+    expect tom.send(Server.desk.open(seen_now(eve, id))) fails e and e.kind is :forbidden
+
+    unread = Server.desk.open(seen_now(eve, id))
+    revise_to(eve, id, 0, "Thandi's floods", :meaning)
+    expect eve.send(unread) fails e and e.code == "changed_elsewhere"
+    expect is_hidden_from(tom, id)
+
+    eve.send(Server.desk.publish(seen_now(eve, id)))
+    for call in [Server.desk.open(seen_now(eve, id)), Server.desk.close(id)] {
+      expect eve.send(call) fails e and e.message == "This notice is already on the board."
+    }
   })
 }
 

@@ -1,5 +1,5 @@
-// What was taken out of a notice before readers could see it is for editors alone. This decides
-// which versions those are, as a paragraph goes on the board.
+// What was written and taken out while a notice was closed to translators is for editors alone.
+// This decides which versions those are, as the notice is opened or goes on the board.
 import server/rules
 import server/saved_state { Operator }
 import ../share/languages { Language }
@@ -14,7 +14,18 @@ pub fn put_up(edit paragraph: Paragraph) {
   paragraph.go_up(Language.all.filter_map(language => current_in(paragraph, language)))
 }
 
-pub fn put_notice_up(edit db: State, id: Str, notice: Notice) {
+// Saves a notice that may have gone up, come down, been opened or been closed.
+pub fn save_notice(edit db: State, id: Str, notice: Notice) {
+  if notice.is_with_translators() {
+    put_notice_up(edit db, id, notice)
+  } else {
+    take_notice_down(edit db, id, notice)
+  }
+
+  db.notices.put(id, notice)
+}
+
+fn put_notice_up(edit db: State, id: Str, notice: Notice) {
   claim only_moves_paragraphs(old db, db)
   claim every it in notice.paragraph_ids() {
     went_up((old db).paragraphs.row((id, it)), db.paragraphs.row((id, it)))
@@ -28,11 +39,12 @@ pub fn put_notice_up(edit db: State, id: Str, notice: Notice) {
       if ids[..done].has(it) { went_up(was, now) } else { identical(was, now) }
     }
 
+    if db.paragraphs.get((id, paragraph_id))?.place == :on_board { continue }
     _ = db.paragraphs.update((id, paragraph_id), paragraph => put_up(edit paragraph))
   }
 }
 
-pub fn take_notice_down(edit db: State, id: Str, notice: Notice) {
+fn take_notice_down(edit db: State, id: Str, notice: Notice) {
   claim only_moves_paragraphs(old db, db)
   claim every it in notice.paragraph_ids() { db.paragraphs.row((id, it))?.place != :on_board }
 
@@ -41,7 +53,14 @@ pub fn take_notice_down(edit db: State, id: Str, notice: Notice) {
     invariant only_moves_paragraphs(old db, db)
     invariant every it in ids[..done] { db.paragraphs.row((id, it))?.place != :on_board }
 
+    if db.paragraphs.get((id, paragraph_id))?.place != :on_board { continue }
     _ = db.paragraphs.update((id, paragraph_id), paragraph => paragraph.come_down())
+  }
+}
+
+pub spec fn notice_went_up(before: State, after: State, id: Text) -> Bool {
+  after.notices.row(id) is some(saved) and every it in saved.paragraph_ids() {
+    went_up(before.paragraphs.row((id, it)), after.paragraphs.row((id, it)))
   }
 }
 
@@ -72,7 +91,7 @@ spec fn only_moves_paragraphs(before: State, after: State) -> Bool {
 
 // ## Notices that an earlier release published
 // Their paragraphs load as if they had never been up. That's right for a notice that's off the
-// board, since what's been replaced is hidden when it's next published.
+// board, since what's been replaced is hidden when it's next opened or published.
 
 // Runs before the server takes requests.
 pub fn catch_up(operator: Operator) {

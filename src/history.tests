@@ -2,7 +2,7 @@ import tasks
 import test_tabs { css }
 import server/scenarios { TestClient, anonymous, kill, start }
 import ./account { joined }
-import ./desk { new_editor, published, seen_now }
+import ./desk { is_hidden_from, new_editor, opened, published, seen_now }
 import ./main { play }
 import ./board
 import ./paragraphs { Standing, Wording }
@@ -48,17 +48,19 @@ test "a translation that was saved with a wrong line is listed as outdated" {
   expect fate_of(paragraph, :translation(1), :afrikaans) == :outdated
 }
 
-// ## What was taken out before readers could see it
+// ## What was taken out while a notice was closed
 
 // Every reply that someone can get about a notice and its first paragraph, run together.
-fn all_sent_to(client: TestClient, id: Str, paragraph_id: Str) -> Text {
+pub fn all_sent_to(client: TestClient, id: Str, paragraph_id: Str, is_up: Bool = true) -> Text {
   var replies = [
     client.post_call(Server.history.of_paragraph(id, paragraph_id)),
     client.post_call(Server.backlog.list()),
   ].list()
   for language in [Language.afrikaans, :zulu, :xhosa] {
     replies.push(client.post_call(Server.worksheets.open(id, language)))
-    replies.push(client.post_call(Server.board.notice(id, [language])))
+    if is_up {
+      replies.push(client.post_call(Server.board.notice(id, [language])))
+    }
   }
 
   expect replies.all(reply => reply.status() == 200)
@@ -217,25 +219,108 @@ test "a translation that's mended as its notice goes up is hidden only if that c
   })
 }
 
+test "what's taken out while a notice is closed is for editors alone" with scenarios {
+  play(() => {
+    (eve, tom) = (new_editor(), new_translator())
+    id = eve.send(Server.desk.create(:english, "Clinic", "Thandi says the clinic is shut."))
+    paragraph_id = original(eve, id, 1).id
+    revise_to(eve, id, 1, "The clinic is shut on Monday.", :meaning)
+    eve.send(Server.desk.open(seen_now(eve, id)))
+    translate(tom, id, 1, (:english, :afrikaans), "Die kliniek is Maandag toe.")
+    late = begin(tom, id, 1, (:english, :zulu), "Uvaliwe ngoMsombuluko.")
+    eve.send(Server.desk.close(id))
+    expect tom.send(late) fails e and e.kind is :not_found
+    revise_to(eve, id, 1, "Sipho says Tuesday.", :meaning)
+    revise_to(eve, id, 1, "The clinic is shut on Tuesday.", :meaning)
+    eve.send(Server.desk.open(seen_now(eve, id)))
+
+    is_up = each(false, true)
+    if is_up { eve.send(Server.desk.publish(seen_now(eve, id))) }
+    if each(false, true) {
+      kill()
+      start([])
+    }
+
+    sent = all_sent_to(tom, id, paragraph_id, is_up)
+    expect not sent.contains("Thandi") and not sent.contains("Sipho")
+    expect texts_in_history(tom, id, paragraph_id) == [
+      "The clinic is shut on Monday.",
+      "The clinic is shut on Tuesday.",
+      "Die kliniek is Maandag toe.",
+    ]
+    expect tom.send(Server.worksheets.open(id, :afrikaans)).jobs[1].status == :outdated
+  })
+}
+
+test "what's written while a notice is open stays open" with scenarios {
+  play(() => {
+    (eve, tom, tia) = (new_editor(), new_translator(), new_translator("tia"))
+    id = opened(eve, "Clinic", "Open on Monday.")
+    translate(tom, id, 1, (:english, :afrikaans), "Oop op Maandag.")
+    late = begin(tia, id, 1, (:afrikaans, :zulu), "Kuvuliwe ngoMsombuluko.")
+    revise_to(eve, id, 1, "Open on Tuesday.", :meaning)
+    expect tia.send(late) == :outdated
+    eve.send(Server.revising.add(id, "Come early."))
+    revise_to(eve, id, 2, "Come late.", :meaning)
+
+    eve.send(Server.desk.publish(seen_now(eve, id)))
+    expect [read_in(id, :afrikaans), read_in(id, :zulu)] == ["Open on Tuesday."; 2]
+    expect tom.send(Server.board.notice(id, [])).revised_at is none
+    expect texts_in_history(tom, id, original(eve, id, 1).id)
+      == ["Open on Monday.", "Open on Tuesday.", "Oop op Maandag.", "Kuvuliwe ngoMsombuluko."]
+    expect texts_in_history(tom, id, original(eve, id, 2).id) == ["Come early.", "Come late."]
+  })
+}
+
+test "a translation that races a closing is kept exactly if its translator is told so"
+    with scenarios {
+  play(() => {
+    (eve, tom) = (new_editor(), new_translator())
+    id = opened(eve, "Clinic", "It's shut.")
+    (saving, paragraph_id) =
+      (begin(tom, id, 1, (:english, :afrikaans), "Dis toe."), original(eve, id, 1).id)
+    simulate(only: [], () => {
+      statuses = tasks.map_index(2, i => {
+        if i == 0 {
+          tom.post_call(saving).status()
+        } else {
+          eve.post_call(Server.desk.close(id)).status()
+        }
+      })
+
+      expect statuses[0] is 200 | 404 and is_hidden_from(tom, id)
+      expect texts_in_history(eve, id, paragraph_id).has("Dis toe.") == (statuses[0] == 200)
+    })
+  })
+}
+
 type Tongue = Language where it is :afrikaans | :zulu | :xhosa
 
 type Step =
   | publish
   | take_down
+  | open
+  | close
   | revise(Change)
   | translate(source: u8, into: Tongue)
   | withdraw(Tongue)
 
-// Each version's text is unique. One that's written off the board waits for the next publication.
+// Each version's text is unique. One that's written while the notice is closed waits until it
+// isn't.
 data Ledger { open: List<Text> = [], waiting: List<Text> = [], secret: List<Text> = [] }
 
-fn Ledger.went_up(edit self, id: Str) {
-  on_board = [Language.english, :afrikaans, :zulu, :xhosa].map(language => read_in(id, language))
+fn Ledger.went_up(edit self, on_board: [Text]) {
   for text in @waiting {
     if on_board.has(text) { @open.push(text) } else { @secret.push(text) }
   }
 
   @waiting.clear()
+}
+
+// The first paragraph's current texts, as an editor's worksheet gives them.
+fn current_texts(editor: TestClient, id: Str) -> List<Text> {
+  job = copy editor.send(Server.worksheets.open(id, :venda)).jobs[1]
+  ([job.original] + job.other_sources).map(source => copy source.text)
 }
 
 // Saves a translation from a screen of any age. Returns its source's text and its own standing, or
@@ -256,33 +341,44 @@ fn translate_from_any(
   (copy source.text, editor.send(Server.translating.save(id, job.id, basis, text)))
 }
 
-test "after any steps, translators get just what readers could have seen" (steps: [Step; 14])
-    with scenarios {
+test "after any steps, translators get just what wasn't taken out while it was closed" (
+  steps: [Step; 18],
+) with scenarios {
   set_time_limit(5m)
   play(() => {
     (eve, tom) = (new_editor(), new_translator())
     id = eve.send(Server.desk.create(:english, "Clinic", "[first]"))
     paragraph_id = original(eve, id, 1).id
-    var ledger = Ledger { waiting: ["[first]"] }, is_up = false
+    var ledger = Ledger { waiting: ["[first]"] }, is_up = false, is_open = false
     for number, step in steps[..] + [Step.publish] {
       text = Wording("[step {number}]")
       match step {
         :publish => {
           eve.send(Server.desk.publish(seen_now(eve, id)))
-          ledger.went_up(id)
-          is_up = true
+          ledger.went_up([Language.english, :afrikaans, :zulu, :xhosa].map(it => read_in(id, it)))
+          (is_up, is_open) = (true, true)
         }
         :take_down => {
           eve.send(Server.desk.take_down(seen_now(eve, id)))
-          is_up = false
+          (is_up, is_open) = (false, false)
+        }
+        :open | :close if is_up => {}
+        :open => {
+          ledger.went_up(current_texts(eve, id))
+          eve.send(Server.desk.open(seen_now(eve, id)))
+          is_open = true
+        }
+        :close => {
+          eve.send(Server.desk.close(id))
+          is_open = false
         }
         :revise(change) => {
           revise_to(eve, id, 1, text, change)
-          if is_up { ledger.open.push(text) } else { ledger.waiting.push(text) }
+          if is_open { ledger.open.push(text) } else { ledger.waiting.push(text) }
         }
         :translate(pick, language) => {
           (source, standing) = translate_from_any(eve, id, pick, language, text) else continue
-          if not is_up {
+          if not is_open {
             ledger.waiting.push(text)
           } else if standing is not :current and ledger.secret.has(source) {
             ledger.secret.push(text)
@@ -293,8 +389,9 @@ test "after any steps, translators get just what readers could have seen" (steps
         :withdraw(language) => _ = eve.post_call(withdrawal(eve, id, 1, language))
       }
 
-      if not is_up { continue }
-      sent = all_sent_to(tom, id, paragraph_id)
+      expect is_hidden_from(tom, id) == not is_open
+      if not is_open { continue }
+      sent = all_sent_to(tom, id, paragraph_id, is_up)
       expect ledger.secret.filter(it => sent.contains(it)) == []
       expect texts_in_history(tom, id, paragraph_id).sorted() == ledger.open.sorted()
     }

@@ -35,8 +35,9 @@ pub data Translation {
 
 pub type Standing = current | outdated | withdrawn
 
-// Off the board, this has the sizes of the paragraph's lists when it came down, or 0 if it has
-// never been up. The versions after those are drafts.
+// Here, opening a notice to translators counts as going up, and closing it as coming down. Off the
+// board, this has the sizes of the paragraph's lists when it came down, or 0 if it has never been
+// up. The versions after those are drafts.
 pub type Place = on_board | off_board(revisions: Size, translations: Size)
 
 pub type Refusal = unknown_source | same_language | different_phones
@@ -48,7 +49,7 @@ pub type Paragraph {
   pub readonly translations: List<Translation> = [],
   pub readonly place: Place = :off_board(0, 0),
 
-  // What was taken out before readers could see it. Nobody else is ever sent these.
+  // What was written and taken out while the notice was closed. Nobody else is ever sent these.
   pub readonly for_editors: List<Version> = [],
 }
   claim @revisions.size > 0
@@ -139,7 +140,7 @@ pub fn Paragraph.versions(self) -> List<Version> {
   found
 }
 
-// Whether it was written off the board, and the notice hasn't gone up since.
+// Whether it was written while the notice was closed, and that has stayed closed since.
 pub fn Paragraph.is_draft(self, version: Version) -> Bool {
   :off_board(revisions, translations) = @place else return false
   match version {

@@ -1,5 +1,5 @@
 // Proves that a notice which isn't published can't be told from one that doesn't exist, by anyone
-// below an editor. Nothing calls this code.
+// below an editor, apart from translators while it's open to them. Nothing calls this code.
 import calls { CallError, Edit, Seen }
 import error
 import server/backend { Tx, User }
@@ -28,6 +28,8 @@ pub type Request =
   | remove(Seen<Original>)
   | move(paragraph_id: Text, before: Text?)
   | set_urgent(Bool)
+  | open(Seen<Outline>)
+  | close
   | publish(Seen<Outline>)
   | take_down(Seen<Outline>)
   | delete(Seen<Outline>)
@@ -42,8 +44,11 @@ pub fn unpublished_looks_missing(
 ) -> ProofOnly<Bool> fails nothing {
   claim result
 
-  is_editor = user.role >= Role.editor.rank() or tx.role >= Role.editor.rank()
-  if is_editor or db.notices.get(id)?.stage == :published { return proof_only(true) }
+  (rank, saved) = (max(user.role, tx.role), db.notices.get(id))
+  is_open_to_them = rank >= Role.translator.rank() and saved?.opened_at is not none
+  if rank >= Role.editor.rank() or is_open_to_them or saved?.stage == :published {
+    return proof_only(true)
+  }
 
   var empty = State {}
   refusal = refusal_of(edit db, edit tx, user, id, request)
@@ -83,6 +88,8 @@ fn send(edit db: State, edit tx: Tx, user: User, id: Text, request: Request) {
     :remove(seen) => revising.remove(edit db, edit tx, id, seen)
     :move(paragraph_id, before) => revising.move(edit db, edit tx, id, paragraph_id, before)
     :set_urgent(is_urgent) => desk.set_urgent(edit db, edit tx, id, is_urgent)
+    :open(seen) => desk.open(edit db, edit tx, seen)
+    :close => desk.close(edit db, edit tx, id)
     :publish(seen) => desk.publish(edit db, edit tx, seen)
     :take_down(seen) => desk.take_down(edit db, edit tx, seen)
     :delete(seen) => desk.delete(edit db, edit tx, seen)

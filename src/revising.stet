@@ -21,7 +21,13 @@ pub data Original {
   statuses: List<(Language, Status)>,
 }
 
-pub data Manuscript { language: Language, is_urgent: Bool, heading: Original, body: List<Original> }
+pub data Manuscript {
+  language: Language,
+  is_urgent: Bool,
+  is_open: Bool,
+  heading: Original,
+  body: List<Original>,
+}
 
 export query manuscript(user: User, db: State, id: Text) -> Manuscript {
   claim succeeds == (user.role >= Role.editor.rank() and db.notices.has(id))
@@ -31,6 +37,7 @@ export query manuscript(user: User, db: State, id: Text) -> Manuscript {
   Manuscript {
     language: whole.heading().language,
     is_urgent: whole.notice.is_urgent,
+    is_open: whole.notice.opened_at is not none,
     heading: originals[0],
     body: originals[1..],
   }
@@ -133,7 +140,7 @@ export mutation add(edit db: State, edit tx: Tx, id: Text, text: Wording) {
   language = access.paragraph(db, tx.role, id, notice.heading_id, :write_notices).language
   paragraph_id = tx.new_id()
   var paragraph = Paragraph(language, text, stamp_of(tx))
-  if notice.stage is :published { drafts.put_up(edit paragraph) }
+  if notice.is_with_translators() { drafts.put_up(edit paragraph) }
   db.paragraphs.insert((id, paragraph_id), paragraph)
   notice.body_ids.push(paragraph_id)
   db.notices.put(id, notice)

@@ -27,6 +27,17 @@ pub data Notice {
   stage_began: Moment,
   is_urgent: Bool = false,
   last_removal: Moment? = none,  // When a paragraph was last removed.
+  opened_at: Moment? = none,  // When it was opened to translators, if it's open and off the board.
+}
+
+pub fn Notice.is_with_translators(self) -> Bool { @stage is :published or @opened_at is not none }
+
+pub fn Notice.published(self, at: Moment) -> Notice {
+  Notice { ..self, stage: :published, stage_began: at, opened_at: none }
+}
+
+pub fn Notice.taken_down(self, at: Moment) -> Notice {
+  Notice { ..self, stage: :taken_down, stage_began: at, opened_at: none }
 }
 
 pub fn Notice.paragraph_ids(self) -> List<Text> { [copy @heading_id] + @body_ids }
@@ -151,7 +162,7 @@ pub State is saved_state.Stored {
 
     only_translates = paragraphs.all_changes(before.paragraphs, (key, was, now) => {
       tx.role >= Role.translator.rank()
-        and notices.get(key.0)?.stage == :published
+        and notices.get(key.0)?.is_with_translators() == true
         and was?.revisions == now?.revisions
         and was?.place == now?.place
     })
@@ -161,7 +172,7 @@ pub State is saved_state.Stored {
     })
 
     kept_originals = tx.keeps_rule(
-      "only editors write, and translators only translate what's published",
+      "only editors write, and translators only translate what's published or open",
       is_editor or only_translates or (tx.user_id == the_server and only_catches_up),
     )
     proved require kept_originals

@@ -4,13 +4,20 @@ import ./paragraphs {
   new_meaning, reworded, stamp, translated, with_copy_of, with_revision, with_wrong_number,
 }
 
-// Returns whether the rules let `user_id` make this edit. The notice "public" is published and
-// "draft" isn't, and each has a heading that has been translated, and a paragraph that it doesn't
-// list.
+// Returns whether the rules let `user_id` make this edit. The notice "public" is published,
+// "open" is open to translators and "draft" is neither. Each has a heading that has been
+// translated, and a paragraph that it doesn't list.
 fn is_allowed(user_id: Str, role: Int = 0, make_edit: fn(edit State)) -> Bool {
   var before = State {}
-  for (id, stage) in [("public", Stage.published), ("draft", Stage.draft)] {
-    before.notices.insert(id, Notice { heading_id: "1", stage, stage_began: Moment.epoch() })
+  for (id, stage) in [("public", Stage.published), ("open", :draft), ("draft", :draft)] {
+    opened_at = if id == "open" { some(Moment.epoch()) } else { none }
+    before.notices.insert(id, Notice {
+      heading_id: "1",
+      stage,
+      stage_began: Moment.epoch(),
+      opened_at,
+    })
+
     for number in ["1", "2"] { before.paragraphs.insert((id, number), translated()) }
   }
 
@@ -60,14 +67,15 @@ test "not even an admin can delete what's published, or leave a notice without a
   }
 }
 
-test "a translator can translate a published notice, in their own name" {
+test "a translator can translate a published or an open notice, in their own name" {
   var paragraph = translated()
   paragraph.translate(:revision(0), :sotho, "Letsetsa 112.", stamp)
   rank = Role.translator.rank()
-  expect is_allowed("ann", rank, db => db.paragraphs.put(("public", "1"), paragraph))
+  id: Text = each("public", "open")
+  expect is_allowed("ann", rank, db => db.paragraphs.put((id, "1"), paragraph))
   expect not is_allowed("ann", rank, db => db.paragraphs.put(("draft", "1"), paragraph))
-  expect not is_allowed("bo", rank, db => db.paragraphs.put(("public", "1"), paragraph))
-  expect not is_allowed("ann", db => db.paragraphs.put(("public", "1"), paragraph))
+  expect not is_allowed("bo", rank, db => db.paragraphs.put((id, "1"), paragraph))
+  expect not is_allowed("ann", db => db.paragraphs.put((id, "1"), paragraph))
 }
 
 test "only the server sorts out a published paragraph, and it can't translate one" {
