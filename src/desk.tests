@@ -1,5 +1,5 @@
 import test_tabs { css, open_tab }
-import server/scenarios { TestClient, anonymous }
+import server/scenarios { TestClient, anonymous, becomes_true }
 import ./account { joined }
 import ./board
 import ./revising { revise_to }
@@ -141,6 +141,33 @@ test "an editor takes a notice from a draft to the board, and away again" with t
     tab.click("Delete")
     tab.click("Delete it")
     expect tab.address() == "/desk" and tab.is_visible("Nobody has written a notice yet.")
+  })
+}
+
+test "an editor opens and closes a notice, and a translator's screen follows" with test_tabs {
+  play(() => {
+    (eve, tom) = (new_editor(), new_translator())
+    id = eve.send(Server.desk.create(:english, "Floods", ""))
+    (desk, tab) = (eve.open_tab("/desk"), eve.open_tab("/desk/{id}"))
+    expect desk.texts(css("td .badge")) == ["Draft", "Closed"]
+    tab.click("Open to translators")
+    expect becomes_true(5s, () => desk.texts(css("td .badge")) == ["Draft", "Open to translators"])
+
+    sheet = tom.open_tab("/translate/{id}/afrikaans")
+    sheet.click("Translate Heading")
+    sheet.type("Your Afrikaans", "Vloede")
+    sheet.click("Save translation")
+    expect sheet.texts(css(".translated")) == ["Vloede"]
+
+    tab.click("Close to translators")
+    expect tab.texts(css(".publishing .badge")) == ["Draft", "Closed"]
+    expect tab.texts(css(".statuses .badge")) == ["Afrikaans"]
+    expect becomes_true(5s, () => sheet.has_text(css("main"), "That notice isn't on the board."))
+    tab.click("Open to translators")
+    tab.click("Publish")
+    expect tab.texts(css(".publishing .badge")) == ["Published"]
+    tab.click("Take down")
+    expect tab.texts(css(".publishing .badge")) == ["Taken down", "Closed"]
   })
 }
 

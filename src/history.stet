@@ -25,7 +25,11 @@ pub data Entry {
 }
 
 // Both lists have the oldest first, and only what the viewer may read.
-pub data History { revisions: List<Entry>, translations: List<Entry> }
+pub data History {
+  revisions: List<Entry>,
+  translations: List<Entry>,
+  published_at: Moment?,  // This is none while the notice is off the board.
+}
 
 export query of_paragraph(user: User, db: State, id: Text, paragraph_id: Text) -> History {
   claim succeeds
@@ -39,7 +43,9 @@ export query of_paragraph(user: User, db: State, id: Text, paragraph_id: Text) -
   }
 
   paragraph = access.paragraph(db, user.role, id, paragraph_id, :translate)
+  notice = access.notice(db, user.role, id, :translate)
   History {
+    published_at: if notice.stage is :published { notice.stage_began } else { none },
     revisions: revision_entries(db, user.role, paragraph),
     translations: List
       .filled_by(paragraph.translations.size, at => translation_entry(db, user.role, paragraph, at))

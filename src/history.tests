@@ -1,6 +1,6 @@
 import tasks
 import test_tabs { css }
-import server/scenarios { TestClient, anonymous, kill, start }
+import server/scenarios { TestClient, anonymous, kill, start, wait }
 import ./account { joined }
 import ./desk { is_hidden_from, new_editor, opened, published, seen_now }
 import ./main { play }
@@ -249,6 +249,21 @@ test "what's taken out while a notice is closed is for editors alone" with scena
       "Die kliniek is Maandag toe.",
     ]
     expect tom.send(Server.worksheets.open(id, :afrikaans)).jobs[1].status == :outdated
+  })
+}
+
+test "a history doesn't call a text published if it was only opened" with scenarios, test_tabs {
+  play(() => {
+    (eve, tom) = (new_editor(), new_translator())
+    id = eve.send(Server.desk.create(:english, "Thandi's clinic", ""))
+    revise_to(eve, id, 0, "Monday's clinic", :meaning)
+    eve.send(Server.desk.open(seen_now(eve, id)))
+    revise_to(eve, id, 0, "Tuesday's clinic", :meaning)
+    wait(1s)
+    if each(false, true) { eve.send(Server.desk.publish(seen_now(eve, id))) }
+    tab = tom.open_tab("/translate/{id}/zulu")
+    tab.click("History of Heading")
+    expect tab.texts(css(".version")) == ["New meaning", "First shared"]
   })
 }
 

@@ -30,7 +30,11 @@ view DeskScreen() at "/desk" in Layout {
         "title" => <a class="row-link" href="/desk/{notice.id}" lang={notice.language.tag}>
           {notice.title}
         </a>
-        "stage" => <StageBadges stage={notice.stage} is_urgent={notice.is_urgent}/>
+        "stage" => <StageBadges
+          stage={notice.stage}
+          is_urgent={notice.is_urgent}
+          is_open={notice.is_open}
+        />
         "coverage" => <Coverage notice={notice}/>
         else => <span class="held-back-count" class.warning={notice.held_back > 0}>
           "{notice.held_back}"
@@ -51,9 +55,14 @@ fn stage_options() -> List<data_table.FilterOption> {
   Stage.all.map(stage => data_table.FilterOption { value: stage.name, label: stage_label(stage) })
 }
 
-pub view StageBadges(stage: Stage, is_urgent: Bool) {
+pub view StageBadges(stage: Stage, is_urgent: Bool, is_open: Bool) {
   <span class="chips">
     <span class="badge" class.success={stage is :published}>{stage_label(stage)}</span>
+    if is_open {
+      <span class="badge primary">"Open to translators"</span>
+    } else if stage is not :published {
+      <span class="badge">"Closed"</span>
+    }
     if is_urgent { <span class="badge danger">"Urgent"</span> }
   </span>
 }

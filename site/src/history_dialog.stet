@@ -96,11 +96,20 @@ fn as_item(entry: Entry, past: History) -> trees.Item {
   label = match entry.version {
     :translation(_) => entry.language.label
     :revision(0) => "First written"
-    :revision(_) if entry.version == past.revisions[0].version => "As published"
+    :revision(_) if entry.version == past.revisions[0].version => if began_on_the_board(past) {
+      "As published"
+    } else {
+      "First shared"
+    }
     :revision(_) => if entry.changes_meaning { "New meaning" } else { "New wording" }
   }
 
   trees.Item { id: id_of(entry.version), label, starts_open: true }
+}
+
+// Whether the earliest revision that's listed is the one with which the notice went up.
+fn began_on_the_board(past: History) -> Bool {
+  past.published_at is some(at) and past.revisions[1..].all(it => it.saved.at >= at)
 }
 
 fn id_of(version: Version) -> Text {

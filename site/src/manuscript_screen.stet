@@ -36,7 +36,7 @@ view ManuscriptScreen(id: Text) at "/desk/{id}" in Layout {
       <Body id={id} manuscript={@manuscript}/>
       <NewParagraphForm id={id} language={@manuscript.language}/>
     </div>
-    <Publishing outline={@outline} is_urgent={@manuscript.is_urgent}/>
+    <Publishing outline={@outline} is_urgent={@manuscript.is_urgent} is_open={@manuscript.is_open}/>
   </div>
 }
 
@@ -89,7 +89,7 @@ view NewParagraphForm(id: Text, language: Language) {
   </form>
 }
 
-view Publishing(outline: Outline, is_urgent: Bool) {
+view Publishing(outline: Outline, is_urgent: Bool, is_open: Bool) {
   live decision = calls.deciding_on(outline)
   live shown_urgent = Server.desk.set_urgent.pending_for(outline.id)?.is_urgent else is_urgent
 
@@ -109,7 +109,7 @@ view Publishing(outline: Outline, is_urgent: Bool) {
   }
 
   <aside class="card stack publishing">
-    <StageBadges stage={outline.stage} is_urgent={@shown_urgent}/>
+    <StageBadges stage={outline.stage} is_urgent={@shown_urgent} is_open={is_open}/>
     <label>
       <input
         type="checkbox"
@@ -124,9 +124,17 @@ view Publishing(outline: Outline, is_urgent: Bool) {
       <a class="button" href="/notices/{outline.id}">"See it on the board"</a>
       <button on.click={await Server.desk.take_down(@decision.seen)}>"Take down"</button>
     } else {
-      <p class="muted">
-        "Only editors can see this. Publishing sends it to readers and translators."
-      </p>
+      if is_open {
+        <p class="muted">
+          "Translators see each change as soon as you save it. Publishing sends it to readers."
+        </p>
+        <button on.click={await Server.desk.close(outline.id)}>"Close to translators"</button>
+      } else {
+        <p class="muted">
+          "Only editors can see this. Publishing sends it to readers and translators."
+        </p>
+        <button on.click={await Server.desk.open(@decision.seen)}>"Open to translators"</button>
+      }
       <button class="primary" on.click={await Server.desk.publish(@decision.seen)}>
         "Publish"
       </button>
