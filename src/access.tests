@@ -204,7 +204,9 @@ const for_translators =
   "/_calls/backlog/* /_calls/history/* /_calls/translating/* /_calls/worksheets/*"
 
 const above_translators: Text = "/_calls/* except {for_readers} {for_translators}"
-const above_editors: Text = "{above_translators} /_calls/desk/* /_calls/revising/*"
+
+const above_editors: Text =
+  "{above_translators} /_calls/desk/* /_calls/revising/* /_calls/scheduling/*"
 
 // This is called for each of two users, on one server. If the test can't make an export work, it
 // prints a line to add here, and a release waits for that.
@@ -224,7 +226,7 @@ fn set_up_users(name: Str) -> Customer {
     staff: [copy admin, copy editor],
     staff_only: [
       "/_calls/people/*", "/_calls/desk/*", "/_calls/revising/*", "/_calls/translating/*",
-      "/_calls/worksheets/*", "/_calls/backlog/*", "/_calls/history/*",
+      "/_calls/worksheets/*", "/_calls/backlog/*", "/_calls/history/*", "/_calls/scheduling/*",
     ],
     refused: [
       (signed_out, "/_calls/readers/rank"),

@@ -124,7 +124,7 @@ export query outline(user: User, db: State, id: Text) -> Outline {
 
 // Refuses if another editor has changed the notice, so that nobody publishes what they haven't
 // read.
-fn as_seen(db: State, tx: Tx, seen: Seen<Outline>) -> Notice {
+pub fn as_seen(db: State, tx: Tx, seen: Seen<Outline>) -> Notice {
   whole = access.whole_notice(db, tx.role, seen.value.id, :write_notices)
   seen.check_unchanged(Outline(whole))
   whole.notice
@@ -148,7 +148,7 @@ export mutation close(edit db: State, edit tx: Tx, id: Text) {
   drafts.save_notice(edit db, id, Notice { ..notice, opened_at: none })
 }
 
-fn check_is_off_the_board(notice: Notice) {
+pub fn check_is_off_the_board(notice: Notice) {
   if notice.stage is :published { fail calls.invalid("This notice is already on the board.") }
 }
 

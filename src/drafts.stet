@@ -116,7 +116,7 @@ fn catch_up_on(edit db: State, id: Str) {
   claim every key: (Text, Text) {
     (was, now) = ((old db).paragraphs.row(key), db.paragraphs.row(key))
     identical(was, now)
-      or (db.notices.row(key.0)?.stage == :published and history_rules.only_catches_up(was, now))
+      or (db.notices.row(key.0)?.stage == :published and history_rules.only_moves(was, now, true))
   }
 
   notice = db.notices.get(id) else return
@@ -125,7 +125,7 @@ fn catch_up_on(edit db: State, id: Str) {
     invariant only_moves_paragraphs(old db, db)
     invariant every key: (Text, Text) {
       (was, now) = ((old db).paragraphs.row(key), db.paragraphs.row(key))
-      identical(was, now) or (key.0 == id and history_rules.only_catches_up(was, now))
+      identical(was, now) or (key.0 == id and history_rules.only_moves(was, now, true))
     }
 
     var paragraph = db.paragraphs.get((id, paragraph_id)) else continue

@@ -21,10 +21,12 @@ fn is_kept(earlier: Translation, later: Translation) -> Bool {
   later == earlier or Translation { ..later, withdrawn: none } == earlier
 }
 
-// Nothing is written or withdrawn, as when the server sorts out what an earlier release published.
-pub fn only_catches_up(was: Paragraph?, now: Paragraph?) -> Bool {
+// It goes on or off the board with its notice, and nothing is written or withdrawn.
+pub fn only_moves(was: Paragraph?, now: Paragraph?, goes_up: Bool) -> Bool {
   (some(earlier), some(later)) = (was, now) else return false
-  later.has_same_texts(earlier) and earlier.place is not :on_board and later.place is :on_board
+  later.has_same_texts(earlier)
+    and (earlier.place is :on_board) != goes_up
+    and (later.place is :on_board) == goes_up
 }
 
 // Each revision, translation and withdrawal that's new is in this user's name.

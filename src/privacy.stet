@@ -10,6 +10,7 @@ import ./history
 import ./paragraphs { TranslatedWording, Version, Wording }
 import ./revising { Change, Original }
 import ./roles { Role }
+import ./scheduling { Times }
 import ./state { State }
 import ./translating { Basis }
 import ./worksheets
@@ -30,6 +31,7 @@ pub type Request =
   | set_urgent(Bool)
   | open(Seen<Outline>)
   | close
+  | set_times(Seen<Outline>, Edit<Times>)
   | publish(Seen<Outline>)
   | take_down(Seen<Outline>)
   | delete(Seen<Outline>)
@@ -90,6 +92,7 @@ fn send(edit db: State, edit tx: Tx, user: User, id: Text, request: Request) {
     :set_urgent(is_urgent) => desk.set_urgent(edit db, edit tx, id, is_urgent)
     :open(seen) => desk.open(edit db, edit tx, seen)
     :close => desk.close(edit db, edit tx, id)
+    :set_times(seen, times) => _ = scheduling.set_times(edit db, edit tx, seen, times)
     :publish(seen) => desk.publish(edit db, edit tx, seen)
     :take_down(seen) => desk.take_down(edit db, edit tx, seen)
     :delete(seen) => desk.delete(edit db, edit tx, seen)

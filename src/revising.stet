@@ -9,6 +9,7 @@ import ./choosing
 import ./drafts
 import ./paragraphs { Paragraph, Revision, Version, Wording }
 import ./roles { Role }
+import ./scheduling { Times }
 import ./state { max_paragraphs, stamp_of, State }
 
 pub type Status = choosing.Status
@@ -25,6 +26,7 @@ pub data Manuscript {
   language: Language,
   is_urgent: Bool,
   is_open: Bool,
+  times: Times,
   heading: Original,
   body: List<Original>,
 }
@@ -38,6 +40,7 @@ export query manuscript(user: User, db: State, id: Text) -> Manuscript {
     language: whole.heading().language,
     is_urgent: whole.notice.is_urgent,
     is_open: whole.notice.opened_at is not none,
+    times: Times(whole.notice),
     heading: originals[0],
     body: originals[1..],
   }

@@ -11,6 +11,7 @@ import ./people
 import ./readers
 import ./reset
 import ./revising
+import ./scheduling
 import ./state { database }
 import ./translating
 import ./worksheets
@@ -33,9 +34,11 @@ pub fn add(edit router: backend.Router) {
   readers.add_routes(edit router)
   reset.add_routes(edit router)
   revising.add_routes(edit router)
+  scheduling.add_routes(edit router)
   translating.add_routes(edit router)
   worksheets.add_routes(edit router)
   backend.add_sign_out(edit router, database)
+  database.background(edit router, operator => scheduling.keep_times(operator))
   router.background(() => account_mail.send_codes(database))
   router.background(() => account_mail.send_links(database))
 }

@@ -28,16 +28,27 @@ pub data Notice {
   is_urgent: Bool = false,
   last_removal: Moment? = none,  // When a paragraph was last removed.
   opened_at: Moment? = none,  // When it was opened to translators, if it's open and off the board.
+  goes_up_at: Moment? = none,
+  comes_down_at: Moment? = none,
 }
 
 pub fn Notice.is_with_translators(self) -> Bool { @stage is :published or @opened_at is not none }
 
-pub fn Notice.published(self, at: Moment) -> Notice {
-  Notice { ..self, stage: :published, stage_began: at, opened_at: none }
+pub fn Notice.published(take self, at: Moment) -> Notice {
+  // A time that has just passed off the board may not have been dropped yet.
+  comes_down_at = if @comes_down_at is some(down) and down > at { some(down) } else { none }
+  Notice {
+    ..self,
+    stage: :published,
+    stage_began: at,
+    opened_at: none,
+    goes_up_at: none,
+    comes_down_at,
+  }
 }
 
-pub fn Notice.taken_down(self, at: Moment) -> Notice {
-  Notice { ..self, stage: :taken_down, stage_began: at, opened_at: none }
+pub fn Notice.taken_down(take self, at: Moment) -> Notice {
+  Notice { ..self, stage: :taken_down, stage_began: at, opened_at: none, comes_down_at: none }
 }
 
 pub fn Notice.paragraph_ids(self) -> List<Text> { [copy @heading_id] + @body_ids }
@@ -48,6 +59,33 @@ fn keeps_its_shape(was: Notice?, now: Notice?) -> Bool {
   later = now else return was?.stage != :published
   later.body_ids.size <= max(max_paragraphs, was?.body_ids.size else 0)
     and (was is not some(earlier) or later.heading_id == earlier.heading_id)
+}
+
+// All that the server may do to a notice: use up each time that has come, to put the notice up or
+// take it down as of that time.
+fn follows_its_times(was: Notice?, now: Notice?, clock: Moment) -> Bool {
+  (some(earlier), some(later)) = (was, now) else return false
+  is_up_due = earlier.goes_up_at is some(up) and up <= clock
+  is_down_due = earlier.comes_down_at is some(down) and down <= clock
+  left_in_place = Notice {
+    ..earlier,
+    goes_up_at: if is_up_due { none } else { earlier.goes_up_at },
+    comes_down_at: if is_down_due { none } else { earlier.comes_down_at },
+  }
+
+  moved = Notice {
+    ..left_in_place,
+    stage: later.stage,
+    stage_began: later.stage_began,
+    opened_at: none,
+  }
+
+  later == left_in_place
+    or (later == moved and match later.stage {
+      :published => is_up_due and later.stage_began == earlier.goes_up_at
+      :taken_down => is_down_due and later.stage_began == earlier.comes_down_at
+      :draft => false
+    })
 }
 
 // The heading is number 0.
@@ -65,7 +103,7 @@ pub type State {
   // By user id. Show these to others, and not email addresses.
   pub names: store.Table<Text, UserName> = store.Table(),
   pub rankings: store.Table<Text, Private<Preference>> = store.Table(),  // by user id
-  pub notices: store.Table<Text, Notice> = store.Table(),                // by id
+  pub notices: store.Table<Text, Notice, store.InMemory, NoticeIndexes> = store.Table(),  // by id
 
   // By the notice's id and then the paragraph's.
   pub paragraphs: store.Table<(Text, Text), Paragraph, store.InMemory, ParagraphIndexes> =
@@ -73,6 +111,15 @@ pub type State {
 }
 
 pub State is store.Tables
+
+pub data NoticeIndexes { next_time: store.Due }
+
+pub NoticeIndexes is store.Indexes<Text, Notice> {
+  // A notice that has both times goes up first.
+  fn add_keys(edit self, _id: Text, notice: Notice) {
+    @next_time.add(if notice.goes_up_at is none { notice.comes_down_at } else { notice.goes_up_at })
+  }
+}
 
 // The paragraphs that have a translation with the wrong phone numbers, by notice. The store builds
 // this afresh at each start, so it goes by how this release reads numbers.
@@ -133,9 +180,15 @@ pub State is saved_state.Stored {
     proved require kept_only_own_ranking
 
     is_editor = tx.role >= Role.editor.rank()
-    notices_unchanged = notices.all_changes(before.notices, (_, _, _) => false)
-    kept_notices =
-      tx.keeps_rule("only an editor can change a notice", is_editor or notices_unchanged)
+    is_server = tx.user_id == the_server
+    only_on_time = notices.all_changes(
+      before.notices,
+      (_, was, now) => is_server and follows_its_times(was, now, tx.now),
+    )
+    kept_notices = tx.keeps_rule(
+      "only an editor, or a time that has come, can change a notice",
+      is_editor or only_on_time,
+    )
     proved require kept_notices
 
     keeps_shape = notices.all_changes(before.notices, (_, was, now) => keeps_its_shape(was, now))
@@ -167,13 +220,14 @@ pub State is saved_state.Stored {
         and was?.place == now?.place
     })
 
-    only_catches_up = paragraphs.all_changes(before.paragraphs, (key, was, now) => {
-      notices.get(key.0)?.stage == :published and history_rules.only_catches_up(was, now)
+    only_moves = paragraphs.all_changes(before.paragraphs, (key, was, now) => {
+      notices.get(key.0) is some(notice)
+        and history_rules.only_moves(was, now, notice.is_with_translators())
     })
 
     kept_originals = tx.keeps_rule(
       "only editors write, and translators only translate what's published or open",
-      is_editor or only_translates or (tx.user_id == the_server and only_catches_up),
+      is_editor or only_translates or (is_server and only_moves),
     )
     proved require kept_originals
 

@@ -50,6 +50,43 @@ test "only an editor can change a notice or its original" {
   }
 }
 
+test "only the server acts on a notice's times, and only once they have come" {
+  (eight, five) = (Moment.epoch() + 8h, Moment.epoch() + 17h)
+  waiting = Notice {
+    heading_id: "1",
+    stage_began: Moment.epoch(),
+    goes_up_at: eight,
+    comes_down_at: five,
+  }
+
+  (up, down) = (waiting.published(eight), waiting.published(eight).taken_down(five))
+  expect may_change(the_server, waiting, up, eight) and may_change(the_server, up, down, five)
+  expect not may_change(the_server, waiting, up, eight - 1ms)
+  expect not may_change(the_server, up, down, five - 1ms)
+  expect not may_change(each("", "ann"), waiting, up, eight)
+
+  expect not may_change(the_server, Notice { ..waiting, goes_up_at: none }, up, eight)
+  expect not may_change(the_server, Notice { ..up, comes_down_at: none }, down, five)
+  for changed in [
+    Notice { ..up, stage_began: eight + 1s },
+    Notice { ..up, goes_up_at: eight },
+    Notice { ..up, comes_down_at: none },
+    Notice { ..up, is_urgent: true },
+    Notice { ..waiting, goes_up_at: none, opened_at: eight },
+  ] {
+    expect not may_change(the_server, waiting, changed, eight + 1s)
+  }
+}
+
+fn may_change(user_id: Str, was: Notice, now: Notice, clock: Moment) -> Bool {
+  var before = State {}, tx = saved_state.fake_tx(user_id, clock)
+  before.notices.insert("a", was)
+  var after = copy before
+  after.notices.put("a", now)
+  saved_state.run_rules(before, after, edit tx)
+  tx.broken_rule is none
+}
+
 test "not even an admin can delete what's published, or leave a notice without a paragraph" {
   admin = Role.admin.rank()
   notice = Notice { heading_id: "1", stage_began: Moment.epoch() }
