@@ -19,6 +19,7 @@ import ./drafts
 import ./people
 import ./privacy
 import ./routes
+import ./scheduling
 import ./state { database }
 
 // Nothing else can look inside a saved ranking.
@@ -43,6 +44,7 @@ fn main() {
     earlier_pages.remember(edit page, database.upload_folder().path)
     people.add_first_admin()
     drafts.catch_up(operator)
+    scheduling.catch_up(operator)
 
     // Up to four cores serve requests. They share what's provided above, and each has its own
     // copy of anything that's created inside this call (stet doc SERVICE.cores).

@@ -2,6 +2,7 @@
 import calls { Edit, Seen }
 import server/backend { Tx }
 import server/jobs
+import server/rules
 import server/saved_state { Operator }
 import ../share/south_african_time { ClockTime, from_moment, to_moment }
 import ./access
@@ -54,6 +55,13 @@ export mutation set_times(
 }
 
 // ## When a time comes
+
+// Runs before the server takes requests, for the times that passed while it was stopped.
+pub fn catch_up(operator: Operator) {
+  for id in database.state().notices.all_by(it => it.next_time.index).through(Clock.now()).keys() {
+    database.change(rules.no_caller(), (db, tx) => act_on_times(edit db, edit tx, operator, id))
+  }
+}
 
 // Runs until the server stops.
 pub fn keep_times(operator: Operator) {

@@ -1,5 +1,6 @@
+import tasks
 import time
-import server/scenarios { TestClient, anonymous, wait }
+import server/scenarios { TestClient, anonymous, kill, set_disk_fault, start, wait }
 import ./account { signed_in }
 import ./board
 import ./desk { is_hidden_from, new_editor, opened, published, seen_now }
@@ -179,4 +180,199 @@ test "so is one that has passed just as the notice is published by hand" {
   waiting = Notice { heading_id: "1", stage_began: at("07:00"), comes_down_at: at("08:00") }
   expect as_of(waiting.published(at("08:00") + each(0s, 1s)), at("08:01")).stage == :published
   expect as_of(waiting.published(at("08:00") - 1s), at("08:01")).stage == :taken_down
+}
+
+// ## While the server is stopped
+
+fn stop_until(moment: Moment) {
+  kill()
+  wait_until(moment)
+  start([])
+}
+
+test "times that passed while the server was stopped take effect before it answers" {
+  play(() => {
+    eve = new_editor()
+    (x, y, z) = (drafted(eve, "X"), drafted(eve, "Y"), published(eve, "Z", ""))
+    schedule(eve, x, "08:00", "17:00")
+    schedule(eve, y, "08:00", "11:00")
+    schedule(eve, z, "", "09:00")
+    wait_until(at("07:00"))
+    stop_until(at("12:00"))
+    expect on_board() == ["X"] and posted_at(x) == at("08:00")
+    expect eve.send(Server.desk.list()).map(it => (copy it.title, it.stage))
+      == [("Y", :taken_down), ("Z", :taken_down), ("X", :published)]
+    wait_until(at("17:01"))
+    expect on_board() == []
+  })
+}
+
+test "they do even if that takes a while" {
+  play(() => {
+    eve = new_editor()
+    for _ in 0..5 {
+      schedule(eve, published(eve, "Over", ""), "", "09:00")
+      schedule(eve, drafted(eve, "Due"), "08:00", "")
+    }
+
+    set_disk_fault(:slow(50ms))
+    stop_until(at("12:00"))
+    expect on_board() == ["Due"; 5]
+  })
+}
+
+test "a closed notice that went up and came down unseen has stayed closed" {
+  play(() => {
+    (eve, tom) = (new_editor(), new_translator())
+    id = drafted(eve, "Clinic", "Thandi says it's shut.")
+    schedule(eve, id, "08:00", "11:00")
+    stop_until(at("12:00"))
+    revise_to(eve, id, 1, "It's shut.", :meaning)
+    eve.send(Server.desk.publish(seen_now(eve, id)))
+    expect not all_sent_to(tom, id, original(eve, id, 1).id).contains("Thandi")
+  })
+}
+
+// ## Races, faults and any series of steps
+
+test "a time that's changed just as it comes either puts the notice up or is replaced" {
+  play(() => {
+    (eve, ed) = (new_editor(), new_editor("ed"))
+    id = drafted(eve, "Clinic")
+    schedule(eve, id, "08:00", "")
+    wait_until(at("07:59"))
+    calls_made = [setting(eve, id, "15:00", ""), setting(ed, id, "16:00", "")]
+    wait_until(at("08:00") - each(0ms, 1ms, 20ms))
+    simulate(only: [], () => {
+      are_saved = tasks.map_index(2, i => {
+        _ = (if i == 0 { eve } else { ed }).send(calls_made[i]) catch e {
+          expect e.code == "changed_elsewhere"
+          return false
+        }
+
+        true
+      })
+
+      wait(10s)
+      match are_saved[..] {
+        [true, false] => expect on_board() == [] and times_of(eve, id) == typed("15:00", "")
+        [false, true] => expect on_board() == [] and times_of(eve, id) == typed("16:00", "")
+        else => expect are_saved == [false, false] and posted_at(id) == at("08:00")
+      }
+    })
+  })
+}
+
+test "a notice goes up whole and as of its time, whenever the server or its disk fails" {
+  set_time_limit(5m)
+  play(() => {
+    (eve, tom) = (new_editor(), new_translator())
+    id = drafted(eve, "Clinic", "Thandi says it's shut.")
+    revise_to(eve, id, 1, "It's shut.", :meaning)
+    schedule(eve, id, "08:00", "17:00")
+    wait_until(at("08:00") - 1s)
+    simulate(() => wait(3s))
+    wait(2m)
+    expect posted_at(id) == at("08:00") and times_of(eve, id) == typed("", "17:00")
+    expect not all_sent_to(tom, id, original(eve, id, 1).id).contains("Thandi")
+  })
+}
+
+// Counted from now. 0 and less are too early.
+type Hours = Int where -1 <= it <= 4
+
+type Step =
+  | publish
+  | take_down
+  | open
+  | close
+  | set(goes_up: Hours?, comes_down: Hours?)
+  | wait(Hours)
+  | stop(Hours)
+
+// One notice as the rules in NOTES.md have it, an hour at a time.
+data Model {
+  hour: Int = 0,
+  stage: desk.Stage = :draft,
+  posted: Int = 0,
+  is_open: Bool = false,
+  goes_up: Int? = none,
+  comes_down: Int? = none,
+}
+
+fn Model.publish(edit self) {
+  (@stage, @posted, @is_open, @goes_up) = (:published, @hour, false, none)
+}
+
+fn Model.take_down(edit self) { (@stage, @is_open, @comes_down) = (:taken_down, false, none) }
+
+fn Model.pass(edit self, hours: Int) {
+  for _ in 0..hours {
+    @hour += 1
+    if @goes_up == @hour { @publish() }
+    if @comes_down == @hour and @stage is :published { @take_down() }
+    if @comes_down == @hour { @comes_down = none }
+  }
+}
+
+fn Model.allows(self, goes_up: Int?, comes_down: Int?) -> Bool {
+  hours = [some(@hour), goes_up, comes_down].filter_map(it => it)
+  (goes_up is none or @stage is not :published)
+    and every i in 1..hours.size { hours[i - 1] < hours[i] }
+}
+
+fn on_the_hour(hour: Int) -> Moment { at("00:00") + 1h * hour }
+
+fn on_the_hours(goes_up: Int?, comes_down: Int?) -> Times {
+  Times {
+    goes_up: goes_up.map(it => from_moment(on_the_hour(it))),
+    comes_down: comes_down.map(it => from_moment(on_the_hour(it))),
+  }
+}
+
+test "after any steps, a notice is where a plain model has it" (steps: [Step; 16]) {
+  set_time_limit(5m)
+  play(() => {
+    (eve, tom) = (new_editor(), new_translator())
+    id = drafted(eve, "Clinic")
+    var model = Model {}
+    wait_until(on_the_hour(0) + 10s)
+    for step in steps {
+      match step {
+        :publish => {
+          eve.send(Server.desk.publish(seen_now(eve, id)))
+          model.publish()
+        }
+        :take_down => {
+          eve.send(Server.desk.take_down(seen_now(eve, id)))
+          model.take_down()
+        }
+        :open | :close => {
+          _ = eve.post_call(
+            if step is :open { Server.desk.open(seen_now(eve, id)) } else { Server.desk.close(id) }
+          )
+          model.is_open = step is :open and model.stage is not :published
+        }
+        :set(up, down) => {
+          (goes_up, comes_down) = (up.map(it => model.hour + it), down.map(it => model.hour + it))
+          change = Edit.of(times_of(eve, id), on_the_hours(goes_up, comes_down))
+          reply = eve.post_call(Server.scheduling.set_times(seen_now(eve, id), change))
+          expect (reply.status() == 200) == model.allows(goes_up, comes_down)
+          if reply.status() == 200 { (model.goes_up, model.comes_down) = (goes_up, comes_down) }
+        }
+        :wait(hours) | :stop(hours) => {
+          if hours <= 0 { continue }
+          model.pass(hours)
+          later = on_the_hour(model.hour) + 10s
+          if step is :stop(_) { stop_until(later) } else { wait_until(later) }
+        }
+      }
+
+      expect on_board().is_empty() == (model.stage is not :published)
+      expect model.stage is not :published or 0s <= posted_at(id) - on_the_hour(model.posted) < 1m
+      expect is_hidden_from(tom, id) == (model.stage is not :published and not model.is_open)
+      expect times_of(eve, id) == on_the_hours(model.goes_up, model.comes_down)
+      expect seen_now(eve, id).value.stage == model.stage
+    }
+  })
 }
