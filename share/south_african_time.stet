@@ -15,3 +15,9 @@ pub fn from_moment(at: Moment) -> ClockTime {
   to_the_minute = time.TimeOfDay { ..time.time_of_day(local), second: 0, ms: 0 }
   ClockTime(LocalTime { date: time.date(local), time: to_the_minute })
 }
+
+// As in "2 March 2027 at 08:00".
+pub fn in_words(shown: ClockTime) -> Text {
+  day = "{shown.date.day} {time.month_names[shown.date.month - 1]} {shown.date.year}"
+  "{day} at {shown.time.hour.zero_pad(2)}:{shown.time.minute.zero_pad(2)}"
+}

@@ -13,3 +13,4 @@ test "South Africa is two hours ahead of UTC, in summer and in winter" {
 }
 
 expect read_time("2027-03-02T08:00:30") is none
+expect read_time("2027-12-02T17:05").map(in_words) == "2 December 2027 at 17:05"

@@ -135,6 +135,11 @@ h1.words { font-size: clamp(1.5rem, 4vw, 2rem); line-height: 1.2 }
 .manuscript > li { border-radius: .75rem }
 .manuscript .paragraph { border: 0; box-shadow: none; background: none; padding: 1rem .5rem }
 .publishing > :is(button, .button) { width: 100% }
+.times h2 { font-size: 1.125rem }
+.saved-times { display: grid; font-size: .875rem }
+.time-field { display: grid; grid-template-columns: minmax(0, 1fr) auto; align-items: end; gap: .25rem }
+.time-field > button { grid-area: 1 / 2 }
+.time-field .field-error { grid-column: 1 / -1 }
 .paragraph { flex: 1; min-width: 0 }
 .heading p.words { font-family: var(--font-heading); font-size: 1.375rem; font-weight: 600; line-height: 1.3 }
 .statuses { flex: 1 1 12rem }

@@ -9,6 +9,7 @@ import ./choosing
 import ./drafts
 import ./paragraphs { Paragraph, Wording }
 import ./roles { Role }
+import ./scheduling { Times }
 import ./state { max_paragraphs, Notice, stamp_of, State }
 
 pub type Stage = state.Stage
@@ -20,6 +21,7 @@ pub data Summary {
   stage: Stage,
   is_urgent: Bool,
   is_open: Bool,
+  times: Times,
   complete_in: List<Language>,
   held_back: Int,  // How many translations are outdated or withdrawn, and haven't been redone.
 }
@@ -49,6 +51,7 @@ fn summarize(whole: WholeNotice) -> Summary {
     stage: whole.notice.stage,
     is_urgent: whole.notice.is_urgent,
     is_open: whole.notice.opened_at is not none,
+    times: Times(whole.notice),
     complete_in,
     held_back,
   }

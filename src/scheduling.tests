@@ -1,7 +1,8 @@
 import tasks
+import test_tabs { css, open_blank_tab, open_tab }
 import time
-import server/scenarios { TestClient, anonymous, kill, set_disk_fault, start, wait }
-import ./account { signed_in }
+import server/scenarios { TestClient, anonymous, becomes_true, kill, set_disk_fault, start, wait }
+import ./account { sign_in_by_form, signed_in }
 import ./board
 import ./desk { is_hidden_from, new_editor, opened, published, seen_now }
 import ./history { all_sent_to }
@@ -180,6 +181,130 @@ test "so is one that has passed just as the notice is published by hand" {
   waiting = Notice { heading_id: "1", stage_began: at("07:00"), comes_down_at: at("08:00") }
   expect as_of(waiting.published(at("08:00") + each(0s, 1s)), at("08:01")).stage == :published
   expect as_of(waiting.published(at("08:00") - 1s), at("08:01")).stage == :taken_down
+}
+
+// ## On the editor's screen
+
+const saved_times = ".saved-times > span"
+
+test "times are entered and shown in South African time, whatever the device's zone"
+    with test_tabs {
+  play(() => {
+    eve = new_editor()
+    id = drafted(eve, "Clinic")
+    tab = open_blank_tab()
+    tab.set_time_zone(each("UTC", "America/Los_Angeles"))
+    tab.visit("/desk/{id}")
+    sign_in_by_form(tab, "eve", "a-password")
+    expect tab.texts(css(saved_times)) == ["None set"]
+    tab.type("Time to go up", "2027-03-02T08:00")
+    tab.type("Time to come down", "2027-03-02T17:00")
+    tab.click("Save times")
+    in_words: List<Text> = [
+      "Goes up on 2 March 2027 at 08:00",
+      "Comes down on 2 March 2027 at 17:00",
+    ]
+    expect tab.texts(css(saved_times)) == in_words
+    tab.reload()
+    expect tab.value("Time to go up") == "2027-03-02T08:00"
+    tab.click("Desk")
+    expect tab.texts(css(saved_times)) == in_words
+
+    wait_until(at("07:59"))
+    visitor = open_tab("/", browser: "phone")
+    expect visitor.is_visible("There are no notices on the board right now.")
+    wait_until(at("08:01") + 1s)
+    expect visitor.texts(css(".dateline")) == ["Posted 1 minute ago"]
+    expect posted_at(id) == time.parse("2027-03-02T06:00:00Z")
+    expect tab.texts(css(saved_times)) == in_words[1..]
+      and tab.texts(css("td .badge")) == ["Published"]
+  })
+}
+
+test "the form gives the reason for a refusal, and clears either time" with test_tabs {
+  play(() => {
+    eve = new_editor()
+    id = drafted(eve, "Clinic")
+    schedule(eve, id, "12:00", "14:00")
+    wait_until(at("10:00"))
+    tab = eve.open_tab("/desk/{id}")
+    for (typed_time, reason) in [
+      ("2027-03-02T09:59", "The time to go up has to be in the future."),
+      ("2027-03-02T14:00", "The time to come down has to be after the time to go up."),
+    ] {
+      tab.type("Time to go up", typed_time)
+      tab.click("Save times")
+      expect tab.texts(css(".time-field .field-error")) == [reason]
+    }
+
+    tab.click("Clear the time to come down")
+    tab.click("Save times")
+    expect times_of(eve, id) == typed("14:00", "")
+    tab.click("Clear the time to go up")
+    tab.click("Save times")
+    expect times_of(eve, id) == typed("", "") and tab.texts(css(saved_times)) == ["None set"]
+  })
+}
+
+test "a time that's half typed isn't saved as none, and can be cleared" with test_tabs {
+  play(() => {
+    eve = new_editor()
+    id = drafted(eve, "Clinic")
+    schedule(eve, id, "", "14:00")
+    tab = eve.open_tab("/desk/{id}")
+    tab.press_in("Time to come down", "backspace")
+    tab.click("Save times")
+    expect times_of(eve, id) == typed("", "14:00") and tab.count(css(".field-error")) == 1
+    tab.click("Clear the time to come down")
+    tab.click("Save times")
+    expect times_of(eve, id) == typed("", "")
+  })
+}
+
+test "the form stops a time to go up once, if another editor has changed the text" with test_tabs {
+  play(() => {
+    (eve, ed) = (new_editor(), new_editor("ed"))
+    id = drafted(eve, "Clinic")
+    tab = eve.open_tab("/desk/{id}")
+    revise_to(ed, id, 0, "Thandi's clinic", :meaning)
+    expect becomes_true(5s, () => tab.is_visible("Thandi's clinic"))
+    tab.type("Time to come down", "2027-03-02T17:00")
+    tab.click("Save times")
+    expect times_of(eve, id) == typed("", "17:00")
+
+    tab.type("Time to go up", "2027-03-02T08:00")
+    revise_to(ed, id, 0, "Sipho's clinic", :meaning)
+    expect becomes_true(5s, () => tab.is_visible("Sipho's clinic"))
+    tab.click("Save times")
+    expect times_of(eve, id) == typed("", "17:00")
+    tab.click("Save times")
+    expect times_of(eve, id) == typed("08:00", "17:00")
+  })
+}
+
+test "a published notice takes only a time to come down" with test_tabs {
+  play(() => {
+    eve = new_editor()
+    id = drafted(eve, "Clinic")
+    had_a_time = each(false, true)
+    if had_a_time { schedule(eve, id, "07:00", "") }
+    tab = eve.open_tab("/desk/{id}")
+    tab.type("Time to go up", "2027-03-02T08:00")
+    tab.type("Time to come down", "2027-03-02T17:00")
+    tab.click("Publish")
+    expect not tab.is_visible("Time to go up")
+    tab.click("Save times")
+
+    // Publishing cleared a saved time under the form, which stops its next press.
+    if had_a_time {
+      expect tab.has_text(css("form.times"), "this has changed since you opened it")
+      tab.click("Save times")
+    }
+
+    expect times_of(eve, id) == typed("", "17:00")
+    tab.click("Take down")
+    expect [tab.value("Time to go up"), tab.value("Time to come down")] == ["", ""]
+  })
 }
 
 // ## While the server is stopped

@@ -5,12 +5,14 @@ import extra/data_table
 import ../../share/languages { Language }
 import ../../src/desk { Stage, Summary }
 import ./layout { BackLink, Field, Layout }
+import ./team_parts { SavedTimes }
 
 view DeskScreen() at "/desk" in Layout {
   live notices = await Server.desk.list()
   live columns = [
     data_table.column("title", "Notice", cell_class: "wrap"),
     data_table.column("stage", "Status", options: stage_options()),
+    data_table.column("times", "Times (South African)", has_data: false),
     data_table.column("coverage", "Complete in", has_data: false),
     data_table.column("held_back", "Held back"),
   ]
@@ -35,6 +37,7 @@ view DeskScreen() at "/desk" in Layout {
           is_urgent={notice.is_urgent}
           is_open={notice.is_open}
         />
+        "times" => <SavedTimes times={notice.times}/>
         "coverage" => <Coverage notice={notice}/>
         else => <span class="held-back-count" class.warning={notice.held_back > 0}>
           "{notice.held_back}"

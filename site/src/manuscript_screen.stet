@@ -10,6 +10,7 @@ import ../../src/revising { Manuscript, Original }
 import ./desk_screens { StageBadges }
 import ./layout { BackLink, Layout }
 import ./paragraph_editor { ParagraphCard }
+import ./times_form { TimesForm }
 import ./worksheet_screen { TranslateLink }
 
 view ManuscriptScreen(id: Text) at "/desk/{id}" in Layout {
@@ -36,7 +37,14 @@ view ManuscriptScreen(id: Text) at "/desk/{id}" in Layout {
       <Body id={id} manuscript={@manuscript}/>
       <NewParagraphForm id={id} language={@manuscript.language}/>
     </div>
-    <Publishing outline={@outline} is_urgent={@manuscript.is_urgent} is_open={@manuscript.is_open}/>
+    <aside class="stack">
+      <Publishing
+        outline={@outline}
+        is_urgent={@manuscript.is_urgent}
+        is_open={@manuscript.is_open}
+      />
+      <TimesForm outline={@outline} times={@manuscript.times}/>
+    </aside>
   </div>
 }
 
@@ -108,7 +116,7 @@ view Publishing(outline: Outline, is_urgent: Bool, is_open: Bool) {
     }
   }
 
-  <aside class="card stack publishing">
+  <div class="card stack publishing">
     <StageBadges stage={outline.stage} is_urgent={@shown_urgent} is_open={is_open}/>
     <label>
       <input
@@ -140,5 +148,5 @@ view Publishing(outline: Outline, is_urgent: Bool, is_open: Bool) {
       </button>
       <button class="ghost" on.click={delete()}>"Delete"</button>
     }
-  </aside>
+  </div>
 }

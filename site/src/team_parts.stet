@@ -2,7 +2,9 @@
 import icons { Icon }
 import extra/diff_view
 import extra/prose_diff
+import ../../share/south_african_time { in_words }
 import ../../src/revising { Status }
+import ../../src/scheduling { Times }
 
 pub table status_label(status: Status) -> Str {
   :original  => "Original"
@@ -26,6 +28,14 @@ pub view StatusBadge(status: Status, label: Str? = none) {
       :original | :missing => {}
     }
     {label else status_label(status)}
+  </span>
+}
+
+pub view SavedTimes(times: Times) {
+  <span class="saved-times">
+    if times.goes_up is some(up) { <span>"Goes up on {in_words(up)}"</span> }
+    if times.comes_down is some(down) { <span>"Comes down on {in_words(down)}"</span> }
+    if times.goes_up is none and times.comes_down is none { <span class="muted">"None set"</span> }
   </span>
 }
 
