@@ -140,6 +140,28 @@ pub spec fn lists_each_published_once(db: State, ids: [Text]) -> Bool {
     }
 }
 
+// The board, and then the open notices: those due soonest, and otherwise the last opened.
+pub fn notices_to_translate(db: State) -> List<WholeNotice> {
+  claim every whole in result { whole.notice.is_with_translators() and whole.is_saved_in(db) }
+  claim lists_each_to_translate_once(db, result.map(it => it.id))
+
+  var wholes = visible_notices(db, Role.translator.rank())
+  wholes.sort_by(whole => place_in_line(whole.notice))
+  wholes
+}
+
+fn place_in_line(found: Notice) -> (Int, Int, Int) {
+  opened_at = found.opened_at else return (0, 0, 0)
+  if found.goes_up_at is some(up) { (1, up.ms(), -opened_at.ms()) } else { (2, 0, -opened_at.ms()) }
+}
+
+pub spec fn lists_each_to_translate_once(db: State, ids: [Text]) -> Bool {
+  (every id: Text { ids.has(id) == (db.notices.row(id)?.is_with_translators() == true) })
+    and every i in 0..ids.size {
+      every j in 0..i { ids[i] != ids[j] }
+    }
+}
+
 // Urgent notices come first, and then the newest.
 pub spec fn may_precede(first: Notice, second: Notice) -> Bool {
   if first.is_urgent == second.is_urgent {

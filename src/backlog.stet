@@ -1,4 +1,5 @@
-// The translations that are missing from the board, with the most useful first.
+// The translations that are missing from the board and the open notices, with the most useful
+// first.
 part backlog_rules
 
 import fields
@@ -16,6 +17,8 @@ pub data Gap {
   notice_id: Text,
   title: Text,
   is_urgent: Bool,
+  is_up: Bool,
+  goes_up_at: Moment?,
   paragraph_id: Text,
   number: Int,  // The heading is 0.
   excerpt: Text,
@@ -42,7 +45,7 @@ export query list(user: User, db: State) -> Backlog {
   }
 
   audience = access.audience(db, user)
-  wholes = access.published_notices(db)
+  wholes = access.notices_to_translate(db)
   var tally = Tally(audience), gaps = List<Gap>()
   for at, whole in wholes {
     invariant tally.audience == audience and has_no_repeats(gaps)
@@ -137,6 +140,8 @@ fn Gap.new(whole: WholeNotice, number: Int, wanted: Demand) -> Gap {
     notice_id: whole.id,
     title: shortened(whole.heading().original()),
     is_urgent: whole.notice.is_urgent,
+    is_up: whole.notice.stage is :published,
+    goes_up_at: whole.notice.goes_up_at,
     paragraph_id,
     number,
     excerpt: shortened(paragraph.original()),

@@ -1,10 +1,11 @@
 import test_tabs { css }
 import server/scenarios { TestClient, wait }
 import ./account { joined }
-import ./desk { new_editor, published }
+import ./desk { new_editor, opened, published, seen_now }
 import ./main { play }
 import ./readers { reader }
 import ./revising { revise_to }
+import ./scheduling { schedule }
 import ./translating { new_translator, translate }
 
 with scenarios
@@ -80,5 +81,54 @@ test "each row says which paragraph it is, and opens that one's form" with test_
       == ["Heading", "Paragraph 1 of Floods", "Paragraph 2 of Floods"]
     tab.click(css("tr:has(.in-venda) a", text: "Call 112."))
     expect tab.texts(css(".source .words")) == ["Call 112."] and tab.value("Your Tshivenḓa") == ""
+  })
+}
+
+test "open notices join the list, after the published ones and by when they're due" with test_tabs {
+  play(() => {
+    _ = reader("ann", [:zulu])
+    _ = reader("bo", [:zulu, :english])
+    (eve, tom) = (new_editor(), new_translator())
+    _ = published(eve, "A", "")
+    schedule(eve, opened(eve, "C", ""), "08:00", "")
+    schedule(eve, opened(eve, "B", ""), "09:00", "")
+    _ = opened(eve, "D", "")
+    schedule(eve, eve.send(Server.desk.create(:english, "E", "")), "07:00", "")
+
+    viewer = each(tom, eve)
+    expect wanted(viewer) == [(:zulu, 2, 1); 4]
+    expect viewer.send(Server.backlog.list()).gaps.all(gap => gap.title != "E")
+    tab = viewer.open_tab("/translate")
+    expect tab.texts(css(".gap a"))[..4] == ["A", "C", "B", "D"]
+    expect tab.texts(css("tr:has(.in-zulu) .not-up")) == [
+      "Not up yet · Goes up on 2 March 2027 at 08:00, South African time",
+      "Not up yet · Goes up on 2 March 2027 at 09:00, South African time",
+      "Not up yet",
+    ]
+  })
+}
+
+fn zulu_titles(translator: TestClient) -> List<Text> {
+  gaps = translator.send(Server.backlog.list()).gaps
+  gaps.filter(gap => gap.language is :zulu).map(gap => copy gap.title)
+}
+
+test "an open notice goes by its figures first, and last by when it was opened" {
+  play(() => {
+    (eve, tom) = (new_editor(), new_translator())
+    (a, b, c) = (opened(eve, "A", ""), opened(eve, "B", ""), opened(eve, "C", ""))
+    eve.send(Server.desk.set_urgent(b, true))
+    eve.send(Server.desk.open(seen_now(eve, b)))
+    expect zulu_titles(tom) == ["C", "B", "A"]
+    eve.send(Server.desk.close(a))
+    expect zulu_titles(tom) == ["C", "B"]
+    eve.send(Server.desk.open(seen_now(eve, a)))
+    expect zulu_titles(tom) == ["A", "C", "B"]
+    for id in [c, b] { schedule(eve, id, "08:00", "") }
+    expect zulu_titles(tom) == ["C", "B", "A"]
+
+    _ = reader("ann", [:zulu, :xhosa])
+    translate(tom, published(eve, "Up", ""), 0, (:english, :xhosa), "Phezulu")
+    expect zulu_titles(tom) == ["C", "B", "A", "Up"]
   })
 }

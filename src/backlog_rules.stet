@@ -1,13 +1,13 @@
 // What the list of missing translations has to say, for backlog.stet's claims.
 part of backlog
 
-// It names a paragraph of a published notice, and a language that nobody can read that in. Its
-// figures are what you'd get by going through the saved rankings one by one.
+// It names a paragraph of a published or open notice, and a language that nobody can read that in.
+// Its figures are what you'd get by going through the saved rankings one by one.
 spec fn is_missing_and_counted(db: State, gap: Gap) -> Bool {
   opaque
 
   db.notices.row(gap.notice_id) is some(notice)
-    and notice.stage is :published
+    and notice.is_with_translators()
     and notice.id_at(gap.number) == gap.paragraph_id
     and db.paragraphs.row((gap.notice_id, gap.paragraph_id)) is some(paragraph)
     and not choosing.has_current(paragraph, gap.language)
@@ -24,7 +24,7 @@ spec fn counts_readers(gap: Gap, available: [Language], rankings: [List<Language
 
 spec fn misses_none(db: State, gaps: [Gap]) -> Bool {
   every id: Text {
-    if db.notices.row(id) is some(notice) and notice.stage is :published {
+    if db.notices.row(id) is some(notice) and notice.is_with_translators() {
       every number in 0..=notice.body_ids.size {
         notice.id_at(number) is some(paragraph_id)
           and db.paragraphs.row((id, paragraph_id)) is some(paragraph)
@@ -87,7 +87,7 @@ proof fn found_gap(whole: WholeNotice, audience: [Group], gap: Gap, available: L
 }
 
 proof fn matches_the_store(db: State, whole: WholeNotice, audience: [Group], gap: Gap) {
-  require whole.is_saved_in(db) and whole.notice.stage is :published
+  require whole.is_saved_in(db) and whole.notice.is_with_translators()
   require demand.stands_for(audience, access.saved_rankings(db))
   require gap.notice_id == whole.id and is_gap_in(whole, audience, gap)
   claim is_missing_and_counted(db, gap)
@@ -95,7 +95,7 @@ proof fn matches_the_store(db: State, whole: WholeNotice, audience: [Group], gap
 
 proof fn sorting_misses_none(db: State, wholes: [WholeNotice], gaps: [Gap], sorted: [Gap]) {
   require every whole in wholes { whole.is_saved_in(db) and covers(gaps, whole) }
-  require access.lists_each_published_once(db, wholes.map(it => it.id))
+  require access.lists_each_to_translate_once(db, wholes.map(it => it.id))
   require is_permutation(sorted, gaps)
   claim misses_none(db, sorted)
 

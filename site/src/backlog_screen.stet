@@ -2,6 +2,7 @@
 import storage
 import extra/data_table { FilterOption }
 import ../../share/languages { Language }
+import ../../share/south_african_time { from_moment, in_words }
 import ../../src/backlog { Gap }
 import ../../src/readers
 import ./layout { Layout }
@@ -96,6 +97,12 @@ view GapLink(gap: Gap) {
       if gap.is_urgent { <strong class="danger">"Urgent · "</strong> }
       if gap.number == 0 { "Heading" } else { "Paragraph {gap.number} of {gap.title}" }
     </small>
+    if not gap.is_up {
+      <small class="not-up">
+        <strong>"Not up yet"</strong>
+        if gap.goes_up_at is some(up) { " · Goes up on {in_words(from_moment(up))}, South African time" }
+      </small>
+    }
   </div>
 }
 
