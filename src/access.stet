@@ -156,7 +156,9 @@ fn place_in_line(found: Notice) -> (Int, Int, Int) {
 }
 
 pub spec fn lists_each_to_translate_once(db: State, ids: [Text]) -> Bool {
-  (every id: Text { ids.has(id) == (db.notices.row(id)?.is_with_translators() == true) })
+  (every id: Text {
+    ids.has(id) == (db.notices.row(id)?.is_with_translators() == true)
+  })
     and every i in 0..ids.size {
       every j in 0..i { ids[i] != ids[j] }
     }

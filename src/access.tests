@@ -184,6 +184,7 @@ fn try_notice(outsider: TestClient, known: Known) {
     _ = outsider.post_call(Server.board.previews(ranking))
   }
 
+  _ = outsider.post_call(Server.desk.reach(id))
   _ = outsider.post_call(Server.worksheets.open(id, :afrikaans))
   _ = outsider.post_call(Server.history.of_paragraph(id, paragraph_id))
   basis = Basis { language: :sotho, source: :revision(0), replaces: none }

@@ -18,6 +18,15 @@ pub spec fn would_need(ranking: [Language], language: Language, available: [Lang
   ranking.has(language) and every it in ranking { not available.has(it) }
 }
 
+// The reader understands one of the languages of each paragraph.
+pub spec fn reads_all(ranking: [Language], paragraphs: [List<Language>]) -> Bool {
+  opaque
+
+  every available in paragraphs {
+    any it in ranking { available.has(it) }
+  }
+}
+
 // ## Groups of readers
 
 // The readers who have the same ranking. Nothing here says who they are.
@@ -44,14 +53,22 @@ pub fn grouped(rankings: [List<Language>]) -> List<Group> {
 
 // Adding up the groups comes to the same as counting the readers one by one.
 pub spec fn stands_for(audience: [Group], rankings: [List<Language>]) -> Bool {
-  audience.sum(it => it.readers) == rankings.size and every language: Language {
-    every available: List<Language> {
-      helped(audience, language, available)
-          == rankings.count(it => would_prefer(it, language, available))
-        and stranded(audience, language, available)
-          == rankings.count(it => would_need(it, language, available))
+  audience.sum(it => it.readers) == rankings.size
+    and every language: Language {
+      every available: List<Language> {
+        helped(audience, language, available)
+            == rankings.count(it => would_prefer(it, language, available))
+          and stranded(audience, language, available)
+            == rankings.count(it => would_need(it, language, available))
+      }
     }
-  }
+    and every paragraphs: List<List<Language>> {
+      reached(audience, paragraphs) == rankings.count(it => reads_all(it, paragraphs))
+    }
+}
+
+pub spec fn reached(audience: [Group], paragraphs: [List<Language>]) -> Int {
+  audience.sum(it => if reads_all(it.ranking, paragraphs) { it.readers } else { 0 })
 }
 
 pub spec fn helped(audience: [Group], language: Language, available: [Language]) -> Int {
@@ -126,6 +143,16 @@ fn would_help(language: Language, available: [Language], ranking: [Language]) ->
   claim result == would_prefer(ranking, language, available)
 
   ranking.first_where(it => it == language or available.has(it)) == language
+}
+
+// How many can read the whole of a notice whose paragraphs are available in these languages.
+pub fn count_reached(audience: [Group], paragraphs: [List<Language>]) -> Int {
+  claim result == reached(audience, paragraphs)
+
+  audience.sum(group => {
+    can_read = paragraphs.all(available => group.ranking.any(it => available.has(it)))
+    if can_read { group.readers } else { 0 }
+  })
 }
 
 // A reader is counted exactly if they'd be given the translation once it was made.

@@ -6,6 +6,7 @@ import server/backend { Tx, User }
 import ../share/languages { Language }
 import ./access { WholeNotice }
 import ./choosing
+import ./demand
 import ./drafts
 import ./paragraphs { Paragraph, Wording }
 import ./roles { Role }
@@ -54,6 +55,37 @@ fn summarize(whole: WholeNotice) -> Summary {
     times: Times(whole.notice),
     complete_in,
     held_back,
+  }
+}
+
+pub data Reach { readers: Int, can_read_all: Int }
+
+export query reach(user: User, db: State, id: Text) -> Reach {
+  claim succeeds == (user.role >= Role.editor.rank() and db.notices.has(id))
+  claim if succeeds { result.readers == access.saved_rankings(db).size }
+  claim if succeeds {
+    db.notices.row(id) is some(saved)
+      and result.can_read_all
+        == access.saved_rankings(db).count(it => can_read_all(db, id, saved, it))
+  }
+
+  whole = access.whole_notice(db, user.role, id, :write_notices)
+  audience = access.audience(db, user)
+  available = whole.paragraphs.map(
+    ((_, paragraph)) => choosing.current_languages(paragraph, whole.phones_agree)
+  )
+  Reach {
+    readers: audience.sum(group => group.readers),
+    can_read_all: demand.count_reached(audience, available),
+  }
+}
+
+// For the heading and each paragraph, they rank some language in which it's current.
+spec fn can_read_all(db: State, id: Text, notice: Notice, ranking: [Language]) -> Bool {
+  every number in 0..=notice.body_ids.size {
+    notice.id_at(number) is some(paragraph_id)
+      and db.paragraphs.row((id, paragraph_id)) is some(paragraph)
+      and any language in ranking { choosing.has_current(paragraph, language) }
   }
 }
 

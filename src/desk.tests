@@ -2,6 +2,7 @@ import test_tabs { css, open_tab }
 import server/scenarios { TestClient, anonymous, becomes_true }
 import ./account { joined }
 import ./board
+import ./readers { reader }
 import ./revising { revise_to }
 import ./translating { begin, new_translator, translate }
 import ./worksheets
@@ -169,6 +170,36 @@ test "an editor opens and closes a notice, and a translator's screen follows" wi
     tab.click("Take down")
     expect tab.texts(css(".publishing .badge")) == ["Taken down", "Closed"]
   })
+}
+
+test "an editor's screen says how many readers can read all of a notice" with test_tabs {
+  play(() => {
+    eve = new_editor()
+    id = eve.send(Server.desk.create(:english, "Floods", "Stay."))
+    tab = eve.open_tab("/desk/{id}")
+    expect says(tab, "0 of 0")
+    _ = reader("ann", [:zulu])
+    _ = reader("bo", [:xhosa, :zulu])
+    _ = reader("cy", [:english])
+    _ = reader("di", [])
+    expect says(tab, "1 of 3")
+
+    translate(eve, id, 0, (:english, :zulu), "Izikhukhula")
+    translate(eve, id, 1, (:english, :xhosa), "Hlala apho.")
+    expect says(tab, "2 of 3")
+    translate(eve, id, 1, (:english, :zulu), "Hlala.")
+    expect says(tab, "3 of 3")
+    revise_to(eve, id, 1, "Leave.", :meaning)
+    expect says(tab, "1 of 3")
+
+    _ = reader("ed", [:english])
+    expect says(tab, "2 of 4")
+    expect new_translator().send(Server.desk.reach(id)) fails e and e.kind is :forbidden
+  })
+}
+
+fn says(tab: test_tabs.BrowserTab, figures: Str) -> Bool {
+  becomes_true(5s, () => tab.is_visible("{figures} readers can read all of it"))
 }
 
 test "a reader isn't offered the desk, and is told why it's closed" with test_tabs {

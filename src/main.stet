@@ -15,6 +15,7 @@ import server/private_rows
 import server/saved_state
 import ./access
 import ./backlog
+import ./desk
 import ./drafts
 import ./people
 import ./privacy
@@ -25,8 +26,8 @@ import ./state { database }
 // Nothing else can look inside a saved ranking.
 claim never uses private_rows.read_as except [access.own, access.audience]
 
-// Other people's rankings leave only as that list's counts.
-claim never uses access.audience except [backlog.list]
+// Other people's rankings leave only as that list's counts, and as how many can read a notice.
+claim never uses access.audience except [backlog.list, desk.reach]
 
 // Only the admins' screen lists the accounts, with their email addresses.
 claim never uses members.Members.list except [people.list]

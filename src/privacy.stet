@@ -22,6 +22,7 @@ pub type Request =
   | history(paragraph_id: Text)
   | manuscript
   | outline
+  | reach
   | translate(paragraph_id: Text, basis: Basis, text: TranslatedWording, corrects_mistake: Bool)
   | withdraw(paragraph_id: Text, language: Language, seen: Seen<Version?>)
   | revise(paragraph_id: Text, text: Edit<Wording>, change: Change)
@@ -80,6 +81,7 @@ fn send(edit db: State, edit tx: Tx, user: User, id: Text, request: Request) {
     :history(paragraph_id) => _ = history.of_paragraph(user, db, id, paragraph_id)
     :manuscript => _ = revising.manuscript(user, db, id)
     :outline => _ = desk.outline(user, db, id)
+    :reach => _ = desk.reach(user, db, id)
     :translate(paragraph_id, basis, text, corrects_mistake) =>
       _ = translating.save(edit db, edit tx, id, paragraph_id, basis, text, corrects_mistake)
     :withdraw(paragraph_id, language, seen) =>

@@ -100,7 +100,9 @@ view GapLink(gap: Gap) {
     if not gap.is_up {
       <small class="not-up">
         <strong>"Not up yet"</strong>
-        if gap.goes_up_at is some(up) { " · Goes up on {in_words(from_moment(up))}, South African time" }
+        if gap.goes_up_at is some(up) {
+          " · Goes up on {in_words(from_moment(up))}, South African time"
+        }
       </small>
     }
   </div>

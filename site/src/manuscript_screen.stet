@@ -16,12 +16,17 @@ import ./worksheet_screen { TranslateLink }
 view ManuscriptScreen(id: Text) at "/desk/{id}" in Layout {
   live outline = await Server.desk.outline(id)
   live manuscript = await Server.revising.manuscript(id)
+  live reach = await Server.desk.reach(id)
 
   <title>"Edit: {@manuscript.heading.text}"</title>
   <BackLink href="/desk">"Editors' desk"</BackLink>
   <header>
     <hgroup>
-      <h1>"Edit a notice"</h1><p>"The original is in {@manuscript.language.label}."</p>
+      <h1>"Edit a notice"</h1>
+      <p>"The original is in {@manuscript.language.label}."</p>
+      <p class="reach">
+        "{@reach.can_read_all.with_commas()} of {@reach.readers.with_commas()} readers can read all of it"
+      </p>
     </hgroup>
     <TranslateLink id={id} original={@manuscript.language}/>
   </header>
