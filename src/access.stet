@@ -238,6 +238,7 @@ pub fn own_ranking(db: State, user: User) -> Ranking {
 pub fn audience(db: State, user: User) -> List<Group> {
   claim succeeds == (user.role >= Role.translator.rank())
   claim if succeeds { demand.stands_for(result, saved_rankings(db)) }
+  claim if succeeds { demand.reaches_as_many(result, saved_rankings(db)) }
 
   permit(user.role, :translate)
   var rankings = List<List<Language>>()

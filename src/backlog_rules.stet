@@ -8,6 +8,7 @@ spec fn is_missing_and_counted(db: State, gap: Gap) -> Bool {
 
   db.notices.row(gap.notice_id) is some(notice)
     and notice.is_with_translators()
+    and is_marked(gap, notice)
     and notice.id_at(gap.number) == gap.paragraph_id
     and db.paragraphs.row((gap.notice_id, gap.paragraph_id)) is some(paragraph)
     and not choosing.has_current(paragraph, gap.language)
@@ -15,6 +16,10 @@ spec fn is_missing_and_counted(db: State, gap: Gap) -> Bool {
       is_readable_in(paragraph, available)
         and counts_readers(gap, available, access.saved_rankings(db))
     }
+}
+
+spec fn is_marked(gap: Gap, notice: state.Notice) -> Bool {
+  gap.is_up == (notice.stage is :published) and gap.goes_up_at == notice.goes_up_at
 }
 
 spec fn counts_readers(gap: Gap, available: [Language], rankings: [List<Language>]) -> Bool {
@@ -67,6 +72,7 @@ spec fn is_gap_in(whole: WholeNotice, audience: [Group], gap: Gap) -> Bool {
 
   whole.paragraphs.get(gap.number) is some(entry)
     and gap.paragraph_id == entry.0
+    and is_marked(gap, whole.notice)
     and not choosing.has_current(entry.1, gap.language)
     and any available: List<Language> {
       is_readable_in(entry.1, available) and counts_groups(gap, available, audience)
@@ -81,6 +87,7 @@ spec fn counts_groups(gap: Gap, available: [Language], audience: [Group]) -> Boo
 proof fn found_gap(whole: WholeNotice, audience: [Group], gap: Gap, available: List<Language>) {
   require whole.paragraphs.get(gap.number) is some(entry)
     and gap.paragraph_id == entry.0
+    and is_marked(gap, whole.notice)
     and is_readable_in(entry.1, available)
   require not available.has(gap.language) and counts_groups(gap, available, audience)
   claim is_gap_in(whole, audience, gap)

@@ -34,10 +34,12 @@ pub data Group { ranking: List<Language>, readers: Int }
 
 pub fn grouped(rankings: [List<Language>]) -> List<Group> {
   claim stands_for(result, rankings)
+  claim reaches_as_many(result, rankings)
 
   var groups = List<Group>(), places = Map<List<Language>, Size>()
   for at, ranking in rankings {
     invariant stands_for(groups, rankings[..at])
+    invariant reaches_as_many(groups, rankings[..at])
     invariant every key, place in places { place < groups.size and groups[place].ranking == key }
 
     if places.get(ranking) is some(place) {
@@ -53,18 +55,20 @@ pub fn grouped(rankings: [List<Language>]) -> List<Group> {
 
 // Adding up the groups comes to the same as counting the readers one by one.
 pub spec fn stands_for(audience: [Group], rankings: [List<Language>]) -> Bool {
-  audience.sum(it => it.readers) == rankings.size
-    and every language: Language {
-      every available: List<Language> {
-        helped(audience, language, available)
-            == rankings.count(it => would_prefer(it, language, available))
-          and stranded(audience, language, available)
-            == rankings.count(it => would_need(it, language, available))
-      }
+  audience.sum(it => it.readers) == rankings.size and every language: Language {
+    every available: List<Language> {
+      helped(audience, language, available)
+          == rankings.count(it => would_prefer(it, language, available))
+        and stranded(audience, language, available)
+          == rankings.count(it => would_need(it, language, available))
     }
-    and every paragraphs: List<List<Language>> {
-      reached(audience, paragraphs) == rankings.count(it => reads_all(it, paragraphs))
-    }
+  }
+}
+
+pub spec fn reaches_as_many(audience: [Group], rankings: [List<Language>]) -> Bool {
+  every paragraphs: List<List<Language>> {
+    reached(audience, paragraphs) == rankings.count(it => reads_all(it, paragraphs))
+  }
 }
 
 pub spec fn reached(audience: [Group], paragraphs: [List<Language>]) -> Int {

@@ -74,6 +74,7 @@ export query reach(user: User, db: State, id: Text) -> Reach {
   available = whole.paragraphs.map(
     ((_, paragraph)) => choosing.current_languages(paragraph, whole.phones_agree)
   )
+  proof counts_the_same(db, whole, available, access.saved_rankings(db))
   Reach {
     readers: audience.sum(group => group.readers),
     can_read_all: demand.count_reached(audience, available),
@@ -87,6 +88,28 @@ spec fn can_read_all(db: State, id: Text, notice: Notice, ranking: [Language]) -
       and db.paragraphs.row((id, paragraph_id)) is some(paragraph)
       and any language in ranking { choosing.has_current(paragraph, language) }
   }
+}
+
+proof fn counts_the_same(
+  db: State,
+  whole: WholeNotice,
+  available: List<List<Language>>,
+  rankings: [List<Language>],
+) {
+  require whole.is_saved_in(db) and available.size == whole.paragraphs.size
+  require every at, entry in whole.paragraphs { choosing.is_readable_in(entry.1, available[at]) }
+  claim rankings.count(it => demand.reads_all(it, available))
+    == rankings.count(it => can_read_all(db, whole.id, whole.notice, it))
+
+  prove every ranking in rankings {
+    demand.reads_all(ranking, available) == can_read_all(db, whole.id, whole.notice, ranking)
+  }
+
+  proof count_same(
+    rankings,
+    it => demand.reads_all(it, available),
+    it => can_read_all(db, whole.id, whole.notice, it),
+  )
 }
 
 // The language to offer for a new notice, which is the editor's own best.
@@ -178,6 +201,10 @@ export mutation open(edit db: State, edit tx: Tx, seen: Seen<Outline>) {
 
 // This takes no Seen, so that an editor who has to close a notice at once can.
 export mutation close(edit db: State, edit tx: Tx, id: Text) {
+  claim if succeeds {
+    not access.may_translate(Role.translator.rank(), db.notices.row(id))
+  }
+
   notice = access.notice(db, tx.role, id, :write_notices)
   check_is_off_the_board(notice)
   drafts.save_notice(edit db, id, Notice { ..notice, opened_at: none })
@@ -190,11 +217,27 @@ pub fn check_is_off_the_board(notice: Notice) {
 export mutation publish(edit db: State, edit tx: Tx, seen: Seen<Outline>) {
   claim if succeeds { drafts.notice_went_up(old db, db, seen.value.id) }
 
+  // It won't go up a second time, or come straight down for a time that had already passed.
+  claim if succeeds {
+    db.notices.row(seen.value.id) is some(saved)
+      and saved.goes_up_at is none
+      and every down: Moment {
+        (saved.comes_down_at == down)
+          == ((old db).notices.row(seen.value.id)?.comes_down_at == down and down > tx.now)
+      }
+  }
+
   notice = as_seen(db, tx, seen)
   drafts.save_notice(edit db, seen.value.id, notice.published(tx.now))
 }
 
 export mutation take_down(edit db: State, edit tx: Tx, seen: Seen<Outline>) {
+  claim if succeeds {
+    db.notices.row(seen.value.id) is some(saved)
+      and saved.comes_down_at is none
+      and not access.may_translate(Role.translator.rank(), saved)
+  }
+
   notice = as_seen(db, tx, seen)
   drafts.save_notice(edit db, seen.value.id, notice.taken_down(tx.now))
 }

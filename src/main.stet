@@ -32,6 +32,9 @@ claim never uses access.audience except [backlog.list, desk.reach]
 // Only the admins' screen lists the accounts, with their email addresses.
 claim never uses members.Members.list except [people.list]
 
+// Nothing else can act as the server, or as anyone but its caller.
+claim never uses saved_state.Tx.act_for except [drafts.catch_up, scheduling.act_on_times]
+
 fn main() {
   system.private_file_modes()  // so that this machine's other users can't read what it saves
   host = settings.host("HOST") else "127.0.0.1"

@@ -8,6 +8,7 @@ import ../share/south_african_time { ClockTime, from_moment, to_moment }
 import ./access
 import ./desk { Outline }
 import ./drafts
+import ./roles { Role }
 import ./state { database, Notice, State, the_server }
 
 pub data Times { goes_up: ClockTime?, comes_down: ClockTime? }
@@ -26,6 +27,27 @@ export mutation set_times(
   seen: Seen<Outline>,
   times: Edit<Times>,
 ) -> Times {
+  spec was = (old db).notices.row(seen.value.id)
+
+  claim succeeds
+    == (tx.role >= Role.editor.rank()
+      and was is some(earlier)
+      and times.over(Times(earlier)) returns wanted
+      and are_in_order(earlier, wanted, tx.now)
+      and (not is_new(wanted.goes_up, earlier.goes_up_at)
+        or desk.as_seen(old db, tx, seen) returns _))
+
+  // Nothing else changes, so a time doesn't open a notice.
+  claim if succeeds {
+    was is some(earlier)
+      and times.over(Times(earlier)) == result
+      and db.notices.row(seen.value.id) == Notice {
+        ..earlier,
+        goes_up_at: result.goes_up.map(to_moment),
+        comes_down_at: result.comes_down.map(to_moment),
+      }
+  }
+
   notice = access.notice(db, tx.role, seen.value.id, :write_notices)
   typed = times.over(Times(notice))
   (goes_up_at, comes_down_at) = (typed.goes_up.map(to_moment), typed.comes_down.map(to_moment))
@@ -54,6 +76,21 @@ export mutation set_times(
   typed
 }
 
+spec fn are_in_order(notice: Notice, wanted: Times, now: Moment) -> Bool {
+  (wanted.goes_up is not some(up)
+      or not is_new(up, notice.goes_up_at)
+      or (to_moment(up) > now and notice.stage is not :published))
+    and (wanted.comes_down is not some(down)
+      or not is_new(down, notice.comes_down_at)
+      or to_moment(down) > now)
+    and ((wanted.goes_up, wanted.comes_down) is not (some(first), some(last))
+      or to_moment(first) < to_moment(last))
+}
+
+spec fn is_new(wanted: ClockTime?, saved: Moment?) -> Bool {
+  wanted is some(shown) and saved != to_moment(shown)
+}
+
 // ## When a time comes
 
 // Runs before the server takes requests, for the times that passed while it was stopped.
@@ -73,10 +110,40 @@ pub fn keep_times(operator: Operator) {
 }
 
 fn act_on_times(edit db: State, edit tx: Tx, operator: Operator, id: Str) {
+  claim if succeeds {
+    (old db).notices.row(id) is some(was)
+      and db.notices.row(id) is some(saved)
+      and is_on_time(was, saved, tx.now)
+  }
+
+  claim if succeeds and db.notices.row(id)?.stage == :published {
+    drafts.notice_went_up(old db, db, id)
+  }
+
   tx.act_for(operator, the_server)
   tx.allow_when_full()  // It adds no text, and a warning that's over has to come down.
   notice = db.notices.get(id) else panic("a notice that's due is saved")
   drafts.save_notice(edit db, id, as_of(notice, tx.now))
+}
+
+// No time is left that has come, and the notice is where the latest of them put it.
+spec fn is_on_time(was: Notice, saved: Notice, now: Moment) -> Bool {
+  went_up = was.goes_up_at is some(up) and up <= now
+  was_up = went_up or was.stage is :published
+  came_down = was.comes_down_at is some(down)
+    and down <= now
+    and was_up
+    and not (went_up and was.goes_up_at is some(rose) and down <= rose)
+  [saved.goes_up_at, saved.comes_down_at].all(it => it is not some(at) or at > now)
+    and if came_down {
+      saved.stage is :taken_down
+        and saved.stage_began == was.comes_down_at
+        and saved.opened_at is none
+    } else if went_up {
+      saved.stage is :published and saved.stage_began == was.goes_up_at
+    } else {
+      saved == Notice { ..was, comes_down_at: saved.comes_down_at }
+    }
 }
 
 // What a notice has become by `now`, however late that's worked out.
