@@ -79,6 +79,15 @@ def check_fully_translated_draft():
         for job in call("worksheets/open", id=notice_id, language=language)["jobs"]:
             call("translating/save", id=notice_id, **translation(job, language, LONGEST_TRANSLATION))
 
+    timed("desk/open", seen=call("desk/outline", id=notice_id))
+    call("readers/rank", ranking=["venda"])
+    assert timed("desk/reach", id=notice_id) == {"readers": 1, "can_read_all": 1}
+    timed("desk/close", id=notice_id)
+
+    latest = {"goes_up": "9999-12-31T23:58:00", "comes_down": "9999-12-31T23:59:00"}
+    timed("scheduling/set_times", seen=call("desk/outline", id=notice_id), times={"was": {}, "now": latest})
+    assert timed("desk/list")[0]["times"] == latest
+
     timed("desk/publish", seen=call("desk/outline", id=notice_id))
     passages = timed("board/notice", id=notice_id, ranking=["venda"])["body"]
     assert [passage["text"] for passage in passages] == [LONGEST_TRANSLATION] * 40
