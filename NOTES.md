@@ -62,6 +62,7 @@
 - A notice that an earlier release saved doesn't show what was once on the board. So all that had been replaced, outdated or withdrawn by its latest publication is hidden, unless readers have it again because what replaced it was withdrawn. For one that was off the board at the upgrade, that's when it's next opened or goes up, since even a saved take-down doesn't prove that readers ever had it.
 - A translator who names such a version as their source is told that there's no such version.
 - In a translator's history, a translation whose source is hidden stands by itself, and each revision is compared with the last one that they can see.
+- If a translator's history begins after hidden revisions, the first is called "As published" if the notice is on the board and went up with it, and otherwise "First shared".
 - A language whose translations are all hidden still shows as "Outdated" or "Withdrawn", but the translator's form begins empty.
 
 ### Translations
