@@ -1,8 +1,7 @@
 # Notes
 
 ## Open questions
-- **Was a notice ever open, if both its times passed while the server was stopped?** It ends up taken down, but nobody could have read it. So a closed one counts as having stayed closed, and what's taken out of it afterward is for editors alone (rule 11).
-- **Should opening be refused from an old screen?** It is if the notice has changed since, just as publishing is, so that nobody sends translators a name that they haven't seen. Closing isn't.
+- **Should a translator be offered a translation from a notice that has come down?** They aren't, nor from a closed draft, since they may not see those notices (rules 11 and 14). An editor is offered them. So a line that's only in old notices has to be typed once more, unless an editor opens one of them.
 
 ## Rules that must always hold
 1. A change of meaning outdates every translation descended from that paragraph, however many translations lie between.
@@ -28,6 +27,9 @@
 | An editor | Write, revise, open, close, publish, take down and delete notices, set their times, see and translate those that are closed, and see the whole history |
 | An admin | See the accounts, invite and disable people, and give roles |
 
+15. An offer is a current translation, in the form's language, of a paragraph or heading that has exactly this text.
+16. An offer changes nothing that readers get, and no count, until someone saves it.
+
 ## Other rules
 ### Languages
 - The languages are South Africa's eleven written official ones. Buttons and menus are in English.
@@ -43,8 +45,9 @@
 
 ### Opening
 - An editor can open a notice that's off the board to translators, and close it again. While it's open, they work on it as on a published one. Closing keeps the translations, and translators are then refused as if it didn't exist.
+- Opening is refused if the notice has changed since the editor's screen showed it, just as publishing is. Closing isn't.
 - New drafts, those that an earlier release saved, and notices that come down are closed.
-- An open notice's missing translations are in the list, marked "Not up yet", with its time to go up if it has one. A closed one's aren't, even for an editor.
+- An open notice's missing translations are in the list, marked "Not up yet", with its time to go up if it has one. A closed one's aren't, even for an editor. The screen on which an open notice is translated has the same mark and time.
 - The editor's screen says "N of M readers can read all of it". M is the readers that the list counts. N is those who, for the heading and each paragraph, rank some language in which it's current.
 
 ### Times
@@ -54,6 +57,7 @@
 - Setting a time to go up is refused if the notice has changed since the editor's screen showed it. Clearing it, or setting only the time to come down, isn't. Nobody's save replaces times that they haven't seen.
 - At its time, a notice goes up as if an editor had published it then, so "Posted", "Updated" and the board's order go by that time. It comes down as if it were taken down.
 - Each happens once, within ten seconds, even if the editor has since been disabled. Times that passed while the server was stopped take effect before it answers anyone.
+- A closed notice whose two times both passed while the server was stopped counts as having stayed closed. So what's taken out of it afterward is for editors alone.
 - Publishing by hand clears the time to go up, and keeps the other. Taking down by hand clears the time to come down. One that passes while the notice is off the board is dropped, and changes nothing else.
 
 ### What's for editors alone
@@ -74,6 +78,13 @@
 - A correction withdraws the mistaken translation even if the correction is held back itself, because its source has been withdrawn meanwhile.
 - A missing translation helps a reader who ranks its language above every language that the paragraph is current in. Ties go to the one with more readers who can't read the paragraph at all, and then to published notices, in the board's order. Open ones follow: those due soonest, and then those with no time. Of those due together, or with no time, the last opened is first.
 - Every account with a ranking counts as one reader, including the team's and those that are disabled. Visitors aren't counted.
+
+### Offers
+- The form for a paragraph or heading that has no current translation in its language, whether it's missing, outdated or withdrawn, offers one from another notice under "Used before". It gives that notice's heading and the translator's name.
+- Two texts match if their originals are in the same language, and their latest texts are the same, character for character. A heading can match a paragraph. A notice's own paragraphs don't match each other.
+- Of the matches' current translations, in the notices that the viewer may see, only the one that was saved last is offered.
+- An open form's offer follows other people's changes. If its own paragraph is revised, it offers nothing until the translator has caught up or opened it again.
+- "Use this" replaces what's in the form, and saves nothing. What's then saved has the usual checks, is in the name of whoever saved it, and is made from the text whose tab is open. Revising, withdrawing or deleting either of the two leaves the other as it is.
 
 ### Phone numbers
 - These count: any number of five digits or more, a three- or four-digit one that begins with 0 or 1, and a code such as \*120\*7867#, \*555# or \*555\*ID#. Dates such as 15-11-2027, amounts in rand and round quantities, such as 100 or 25000, don't.
