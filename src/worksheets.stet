@@ -28,11 +28,23 @@ pub data Job {
   existing: Existing?,
 }
 
-pub data Worksheet { title: Text, original_language: Language, jobs: List<Job> }
+pub data Worksheet {
+  title: Text,
+  original_language: Language,
+  is_open: Bool,  // To translators, and so not up yet.
+  goes_up_at: Moment?,
+  jobs: List<Job>,
+}
 
 export query open(user: User, db: State, id: Text, language: Language) -> Worksheet {
   claim succeeds == access.may_translate(user.role, db.notices.row(id))
   claim if succeeds { result.title == result.jobs[0].original.text }
+  claim if succeeds {
+    db.notices.row(id) is some(saved)
+      and result.is_open == (saved.opened_at is not none)
+      and result.goes_up_at == saved.goes_up_at
+  }
+
   claim if succeeds {
     every job in result.jobs {
       db.paragraphs.row((id, job.id)) is some(saved) and is_fit_to_send(user.role, saved, job)
@@ -43,6 +55,8 @@ export query open(user: User, db: State, id: Text, language: Language) -> Worksh
   Worksheet {
     title: whole.heading().original(),
     original_language: whole.heading().language,
+    is_open: whole.notice.opened_at is not none,
+    goes_up_at: whole.notice.goes_up_at,
     jobs: whole.paragraphs.map(
       ((job_id, paragraph)) => job_for(db, user.role, job_id, paragraph, language)
     ),

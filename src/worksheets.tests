@@ -2,10 +2,11 @@
 import test_tabs { BrowserTab, css }
 import server/scenarios { TestClient, wait }
 import ./paragraphs { Wording }
-import ./desk { new_editor, published }
+import ./desk { new_editor, opened, published, seen_now }
 import ./main { play }
 import ./readers { reader }
 import ./revising { original, revise_to }
+import ./scheduling { schedule }
 import ./translating { new_translator, read_in, relayed, translate, withdrawal }
 
 with scenarios, test_tabs
@@ -37,6 +38,24 @@ test "a translator goes from the list through a notice, and is warned of phone n
     wait(45s)
     expect statuses(tab) == ["Current", "Current"] and tab.count(css("form")) == 0
     expect read_in(id, :afrikaans) == "Bel 112 of 10111."
+  })
+}
+
+test "an open notice's screen says that it isn't up yet, and when it's due, until it's up" {
+  play(() => {
+    eve = new_editor()
+    id = opened(eve, "Floods", "Call 112.")
+    tab = new_translator().open_tab("/translate/{id}/afrikaans")
+    expect tab.texts(css(".not-up")) == ["Not up yet"]
+    schedule(eve, id, "08:00", "17:00")
+    wait(2s)
+    expect tab.texts(css(".not-up"))
+      == ["Not up yet · Goes up on 2 March 2027 at 08:00, South African time"]
+
+    if each(true, false) { eve.send(Server.desk.publish(seen_now(eve, id))) } else { wait(21h) }
+    wait(2s)
+    expect tab.is_visible("0 of 2 current in Afrikaans")
+    expect not tab.screen().contains("Not up yet") and not tab.screen().contains("08:00")
   })
 }
 

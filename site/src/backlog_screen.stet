@@ -2,12 +2,11 @@
 import storage
 import extra/data_table { FilterOption }
 import ../../share/languages { Language }
-import ../../share/south_african_time { from_moment, in_words }
 import ../../src/backlog { Gap }
 import ../../src/readers
 import ./layout { Layout }
 import ./passages { LanguageTag }
-import ./team_parts { StatusBadge }
+import ./team_parts { NotUpYet, StatusBadge }
 
 live only_mine = storage.slot("only-my-languages", false)
 
@@ -97,14 +96,7 @@ view GapLink(gap: Gap) {
       if gap.is_urgent { <strong class="danger">"Urgent · "</strong> }
       if gap.number == 0 { "Heading" } else { "Paragraph {gap.number} of {gap.title}" }
     </small>
-    if not gap.is_up {
-      <small class="not-up">
-        <strong>"Not up yet"</strong>
-        if gap.goes_up_at is some(up) {
-          " · Goes up on {in_words(from_moment(up))}, South African time"
-        }
-      </small>
-    }
+    if not gap.is_up { <NotUpYet goes_up_at={gap.goes_up_at}/> }
   </div>
 }
 

@@ -2,7 +2,7 @@
 import icons { Icon }
 import extra/diff_view
 import extra/prose_diff
-import ../../share/south_african_time { in_words }
+import ../../share/south_african_time { from_moment, in_words }
 import ../../src/revising { Status }
 import ../../src/scheduling { Times }
 
@@ -37,6 +37,15 @@ pub view SavedTimes(times: Times) {
     if times.comes_down is some(down) { <span>"Comes down on {in_words(down)}"</span> }
     if times.goes_up is none and times.comes_down is none { <span class="muted">"None set"</span> }
   </span>
+}
+
+pub view NotUpYet(goes_up_at: Moment?) {
+  <small class="not-up">
+    <strong>"Not up yet"</strong>
+    if goes_up_at is some(up) {
+      " · Goes up on {in_words(from_moment(up))}, South African time"
+    }
+  </small>
 }
 
 pub view Changes(before: Str, after: Str) {

@@ -8,7 +8,7 @@ import ../../src/translating
 import ../../src/worksheets { Job }
 import ./history_dialog { HistoryButton }
 import ./layout { BackLink, Layout }
-import ./team_parts { StatusBadge }
+import ./team_parts { NotUpYet, StatusBadge }
 import ./translation_form { TranslationForm }
 import ../../src/readers
 
@@ -36,6 +36,7 @@ view WorksheetScreen(
     <hgroup>
       <h1 lang={@sheet.original_language.tag}>{@sheet.title}</h1>
       <p>"{@done} of {@sheet.jobs.size} current in {language.label}"</p>
+      if @sheet.is_open { <p><NotUpYet goes_up_at={@sheet.goes_up_at}/></p> }
     </hgroup>
     <select
       aria-label="Translate into"
