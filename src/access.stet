@@ -73,6 +73,14 @@ pub fn paragraph(db: State, rank: Int, notice_id: Str, id: Str, action: Action) 
     else fail calls.not_found("An editor has removed that paragraph.")
 }
 
+// The keys of the paragraphs whose latest text is this, in the notices that they may see.
+pub fn paragraphs_saying(db: State, rank: Int, text: Str) -> List<(Text, Text)> {
+  db.paragraphs
+    .all_with_key(it => it.original, text)
+    .keys()
+    .filter(key => db.notices.get(key.0) is some(found) and may_see(rank, found))
+}
+
 // Whether someone who may see a paragraph may also read this version of it.
 pub fn may_read(rank: Int, found: Paragraph, version: Version) -> Bool {
   claim result == (rank >= Role.editor.rank() or not found.for_editors.has(version))

@@ -10,11 +10,12 @@ import ./paragraphs { Version, Wording }
 import ./people { invited }
 import ./readers
 import ./revising { original, revise_to }
-import ./translating { Basis, new_translator, relayed, translate, withdrawal }
+import ./translating { Basis, begin, new_translator, relayed, translate, withdrawal }
 import ./reset
 import ./board
 import ./worksheets
 import ./history
+import ./offers
 
 // This fails if a user can see or change what's another's, or use what's only for staff. It finds
 // each export by itself.
@@ -108,6 +109,19 @@ test "only editors can tell what has become of a notice since it was taken down"
   })
 }
 
+test "no offer tells a translator of a closed notice that has the same text" with scenarios {
+  set_time_limit(5m)
+  two_worlds.run(play, worlds => {
+    (eve, tom) = (new_editor(), new_translator())
+    id = relayed(eve, tom)
+    known = known_of(eve, id, "Call 0800 555 012.")
+    draft = eve.send(Server.desk.create(:english, "Clinic", known.guess))
+    saving = begin(eve, draft, 1, (:english, :afrikaans), "Bel Thandi by 0800 555 012.")
+    _ = worlds.secretly(owner: eve, outsiders: [tom], () => eve.post_call(saving))
+    try_notice(tom, known)
+  })
+}
+
 test "only editors can tell what was taken out before a notice went up" with scenarios {
   set_time_limit(5m)
   two_worlds.run(play, worlds => {
@@ -187,6 +201,7 @@ fn try_notice(outsider: TestClient, known: Known) {
   _ = outsider.post_call(Server.desk.reach(id))
   _ = outsider.post_call(Server.worksheets.open(id, :afrikaans))
   _ = outsider.post_call(Server.history.of_paragraph(id, paragraph_id))
+  _ = outsider.post_call(Server.offers.find(id, paragraph_id, :revision(0), :afrikaans))
   basis = Basis { language: :sotho, source: :revision(0), replaces: none }
   _ = outsider.post_call(Server.translating.save(id, paragraph_id, basis, guess))
   seen = Seen.of(some(Version.translation(1)))
@@ -202,7 +217,7 @@ const for_readers = """
   """
 
 const for_translators =
-  "/_calls/backlog/* /_calls/history/* /_calls/translating/* /_calls/worksheets/*"
+  "/_calls/backlog/* /_calls/history/* /_calls/offers/* /_calls/translating/* /_calls/worksheets/*"
 
 const above_translators: Text = "/_calls/* except {for_readers} {for_translators}"
 
@@ -228,6 +243,7 @@ fn set_up_users(name: Str) -> Customer {
     staff_only: [
       "/_calls/people/*", "/_calls/desk/*", "/_calls/revising/*", "/_calls/translating/*",
       "/_calls/worksheets/*", "/_calls/backlog/*", "/_calls/history/*", "/_calls/scheduling/*",
+      "/_calls/offers/*",
     ],
     refused: [
       (signed_out, "/_calls/readers/rank"),

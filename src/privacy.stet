@@ -7,6 +7,7 @@ import ../share/languages { Language, Ranking }
 import ./board
 import ./desk { Outline }
 import ./history
+import ./offers
 import ./paragraphs { TranslatedWording, Version, Wording }
 import ./revising { Change, Original }
 import ./roles { Role }
@@ -20,6 +21,7 @@ pub type Request =
   | read(Ranking)
   | worksheet(Language)
   | history(paragraph_id: Text)
+  | offer(paragraph_id: Text, shown: Version, language: Language)
   | manuscript
   | outline
   | reach
@@ -79,6 +81,8 @@ fn send(edit db: State, edit tx: Tx, user: User, id: Text, request: Request) {
     :read(ranking) => _ = board.notice(db, id, ranking)
     :worksheet(language) => _ = worksheets.open(user, db, id, language)
     :history(paragraph_id) => _ = history.of_paragraph(user, db, id, paragraph_id)
+    :offer(paragraph_id, shown, language) =>
+      _ = offers.find(user, db, id, paragraph_id, shown, language)
     :manuscript => _ = revising.manuscript(user, db, id)
     :outline => _ = desk.outline(user, db, id)
     :reach => _ = desk.reach(user, db, id)

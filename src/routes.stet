@@ -7,6 +7,7 @@ import ./backlog
 import ./board
 import ./desk
 import ./history
+import ./offers
 import ./people
 import ./readers
 import ./reset
@@ -30,6 +31,7 @@ pub fn add(edit router: backend.Router) {
   board.add_routes(edit router)
   desk.add_routes(edit router)
   history.add_routes(edit router)
+  offers.add_routes(edit router)
   people.add_routes(edit router)
   readers.add_routes(edit router)
   reset.add_routes(edit router)

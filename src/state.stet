@@ -121,13 +121,17 @@ pub NoticeIndexes is store.Indexes<Text, Notice> {
   }
 }
 
-// The paragraphs that have a translation with the wrong phone numbers, by notice. The store builds
-// this afresh at each start, so it goes by how this release reads numbers.
-pub data ParagraphIndexes { wrong_phones: store.Index<Text> }
+pub data ParagraphIndexes {
+  // The paragraphs that have a translation with the wrong phone numbers, by notice. The store
+  // builds this afresh at each start, so it goes by how this release reads numbers.
+  wrong_phones: store.Index<Text>,
+  original: store.Index<Text>,  // Every paragraph, by its latest text.
+}
 
 pub ParagraphIndexes is store.Indexes<(Text, Text), Paragraph> {
   fn add_keys(edit self, key: (Text, Text), paragraph: Paragraph) {
     if not paragraph.phones_agree() { @wrong_phones.add(key.0) }
+    @original.add(paragraph.original())
   }
 }
 
