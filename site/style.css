@@ -165,6 +165,18 @@ h1.words { font-size: clamp(1.5rem, 4vw, 2rem); line-height: 1.2 }
 .phone-checks:empty { display: none }
 .since { padding: .75rem; border-radius: var(--radius); background: var(--muted) }
 
+.offer {
+  display: grid;
+  gap: .375rem;
+  justify-items: start;
+  padding: .75rem;
+  border: 1px solid var(--border);
+  border-radius: var(--radius);
+  overflow-wrap: anywhere;
+}
+
+.offer h3 { margin: 0; font-family: var(--font-sans); font-size: .875rem }
+
 .interrupted {
   display: grid;
   gap: .625rem;

@@ -1,11 +1,16 @@
 import calls { ExportCall, Seen }
+import test_tabs { BrowserTab, css }
 import server/scenarios { TestClient, kill, start, wait }
 import ./account { joined }
+import ./backlog
 import ./desk { new_editor, opened, published, seen_now }
+import ./history
 import ./main { play }
 import ./paragraphs { Wording }
+import ./readers { reader }
 import ./revising { original, revise_to }
-import ./translating { begin, new_translator, translate, withdrawal }
+import ./scheduling { schedule }
+import ./translating { begin, new_translator, read_in, translate, withdrawal }
 import ./worksheets
 import ./roles
 
@@ -146,5 +151,154 @@ test "the longest text is matched to its last character" {
     translate(tom, published(eve, "A", "{most}🌊"), 1, (:english, :afrikaans), "Vloede")
     expect offered(tom, published(eve, "B", "{most}🌊")) == "Vloede"
     expect offered(tom, published(eve, "C", "{most}🌋")) is none
+  })
+}
+
+// ## On the form
+
+fn open_form(translator: TestClient, id: Str, language: Language = :afrikaans) -> BrowserTab {
+  paragraph_id = copy translator.send(Server.worksheets.open(id, language)).jobs[1].id
+  translator.open_tab("/translate/{id}/{language.name}?start={paragraph_id}")
+}
+
+fn used_before(tab: BrowserTab) -> List<Text> { tab.texts(css(".offer > *")) }
+
+const from_floods: List<Text> = [
+  "Used before",
+  in_afrikaans,
+  "In “Flood warning”, by tom",
+  "Use this",
+]
+
+test "an offer changes nothing until it's saved, and is then the translator's own" with test_tabs {
+  play(() => {
+    (eve, tia, _) = (new_editor(), new_translator("tia"), reader("ann", [:afrikaans]))
+    (floods, id) = (flood_warning(eve, new_translator()), published(eve, "Grant dates", line))
+    (gaps, desk) = (tia.send(Server.backlog.list()), eve.send(Server.desk.list()))
+    expect gaps.gaps.any(it => it.notice_id == id and it.number == 1 and it.language is :afrikaans)
+    zulu_tab = open_form(tia, id, :zulu)
+    expect zulu_tab.value("Your isiZulu") == "" and used_before(zulu_tab).is_empty()
+
+    tab = open_form(tia, id)
+    expect tab.value("Your Afrikaans") == "" and used_before(tab) == from_floods
+    tab.click("Use this")
+    expect tab.value("Your Afrikaans") == in_afrikaans and read_in(id, :afrikaans) == line
+    expect tia.send(Server.backlog.list()) == gaps and eve.send(Server.desk.list()) == desk
+
+    tab.click("Save translation")
+    expect read_in(id, :afrikaans) == in_afrikaans
+    [saved] = tia.send(Server.history.of_paragraph(id, original(eve, id, 1).id)).translations
+      else panic("only one was saved")
+    expect saved.saved.name == "tia" and saved.source == :revision(0)
+    tab.click("Edit Paragraph 1")
+    expect tab.value("Your Afrikaans") == in_afrikaans and used_before(tab).is_empty()
+
+    tia.send(withdrawal(tia, floods, 1, :afrikaans))
+    eve.send(Server.desk.take_down(seen_now(eve, floods)))
+    eve.send(Server.desk.delete(seen_now(eve, floods)))
+    expect read_in(id, :afrikaans) == in_afrikaans
+    kill()
+    start([])
+    expect read_in(id, :afrikaans) == in_afrikaans
+  })
+}
+
+test "an offer that's changed has the usual checks, and can be used again" with test_tabs {
+  play(() => {
+    eve = new_editor()
+    (_, id) = (flood_warning(eve, new_translator()), published(eve, "Grant dates", line))
+    tab = open_form(new_translator("tia"), id)
+    tab.click("Use this")
+    tab.type("Your Afrikaans", "Vir berading, skakel 0800 428 429.")
+    tab.click("Save translation")
+    expect tab.has_text(css("form"), "Missing: 0800 428 428. Not in the original: 0800 428 429.")
+    tab.click("Use this")
+    expect tab.texts(css(".phone-checks .badge")) == ["Has 0800 428 428"]
+    expect not tab.has_text(css("form"), "Missing:")
+    tab.click("Save translation")
+    expect read_in(id, :afrikaans) == in_afrikaans
+  })
+}
+
+test "an offer is made from the text whose tab is open, and is withdrawn with that" with test_tabs {
+  play(() => {
+    (eve, tom) = (new_editor(), new_translator())
+    (floods, id) = (flood_warning(eve, tom), published(eve, "Grant dates", line))
+    translate(tom, id, 1, (:english, :zulu), in_zulu)
+    tab = open_form(tom, id)
+    for control in each(["Use this", "From isiZulu"], ["From isiZulu", "Use this"]) {
+      tab.click(control)
+    }
+
+    tab.click("Save translation")
+    expect tab.has_text(css(".passage"), "By tom, from isiZulu")
+    tom.send(withdrawal(tom, id, 1, :zulu))
+    expect read_in(id, :afrikaans) == line and read_in(floods, :afrikaans) == in_afrikaans
+
+    // The offer is now the very text that was held back, so it takes a second press.
+    wait(2s)
+    tab.click("Update Paragraph 1")
+    tab.click("Use this")
+    tab.click("Save translation")
+    expect tab.is_visible("Is this still right?") and read_in(id, :afrikaans) == line
+  })
+}
+
+test "an open form follows the offer, and keeps what's typed, even over a reload" with test_tabs {
+  play(() => {
+    (eve, tom) = (new_editor(), new_translator())
+    id = published(eve, "Grant dates", line)
+    tab = open_form(new_translator("tia"), id)
+    tab.type("Your Afrikaans", "Bel")
+    floods = flood_warning(eve, tom)
+    wait(2s)
+    expect used_before(tab) == from_floods and tab.value("Your Afrikaans") == "Bel"
+    tab.click("Use this")
+    wait(2s)
+    tab.reload()
+    expect tab.value("Your Afrikaans") == in_afrikaans
+    tom.send(withdrawal(tom, floods, 1, :afrikaans))
+    wait(2s)
+    expect used_before(tab).is_empty() and tab.value("Your Afrikaans") == in_afrikaans
+  })
+}
+
+test "a form that shows an old text offers nothing until it has caught up" with test_tabs {
+  play(() => {
+    (eve, tom) = (new_editor(), new_translator())
+    (a, id) = (published(eve, "A", "{monday}\n{tuesday}"), published(eve, "B", monday))
+    translate(tom, a, 1, (:english, :afrikaans), "Maandag.")
+    translate(tom, a, 2, (:english, :afrikaans), "Dinsdag.")
+    tab = open_form(tom, id)
+    expect used_before(tab)[1] == "Maandag."
+    revise_to(eve, id, 1, tuesday, each(:meaning, :wording))
+    wait(2s)
+    expect tab.texts(css(".source .words")) == [monday] and used_before(tab).is_empty()
+    tab.click("Carry on from the latest")
+    expect used_before(tab)[1] == "Dinsdag."
+  })
+}
+
+test "an offer goes into its own form, when several are open" with test_tabs {
+  play(() => {
+    (eve, tom) = (new_editor(), new_translator())
+    _ = flood_warning(eve, tom)
+    tab = open_form(tom, published(eve, "Grant dates", "{monday}\n{line}"))
+    tab.click("Translate Paragraph 2")
+    tab.click("Use this")
+    values = [2, 3].map(it => tab.value(css(".job:nth-child({it}) textarea")))
+    expect values == ["", in_afrikaans]
+  })
+}
+
+test "the form of an open draft has an offer too" with test_tabs {
+  play(() => {
+    (eve, tom) = (new_editor(), new_translator())
+    (_, id) = (flood_warning(eve, tom), opened(eve, "Grant dates", line))
+    schedule(eve, id, "08:00", "")
+    tab = open_form(tom, id)
+    expect used_before(tab) == from_floods
+      and tab.texts(css(".not-up"))
+        == ["Not up yet · Goes up on 2 March 2027 at 08:00, South African time"]
   })
 }

@@ -1,4 +1,5 @@
 // The form in which one paragraph is translated.
+import form_state
 import icons { Icon }
 import page
 import widgets/dialog
@@ -6,6 +7,7 @@ import widgets/tabs
 import widgets/toasts
 import ../../share/languages { Language }
 import ../../share/phones
+import ../../src/offers { Offer }
 import ../../src/translating { Basis, TranslatedWording }
 import ../../src/worksheets { Job, Source }
 import ./team_parts { Changes }
@@ -23,6 +25,9 @@ pub view TranslationForm(id: Text, language: Language, job: Job, on.publish, on.
   // A touched-up translation still owes its words to the same source, so that's the default.
   var source_language = job.existing?.source_language else job.original.language
   live source = source_in(@began, @source_language)
+
+  // This does follow other people's changes, so that one that's withdrawn is no longer offered.
+  live offer = Server.offers.find(id, job.id, @began.original.version, language)
 
   action save(text: TranslatedWording, corrects_mistake: Bool = false) {
     skip if running
@@ -63,7 +68,11 @@ pub view TranslationForm(id: Text, language: Language, job: Job, on.publish, on.
 
     // After a reload the page puts typing back only if the key is the same, so words that were
     // typed for an old text can't reappear beside a new one, nor an edit of what's been withdrawn.
-    <form key="{@began.meaning} {@began.status.name} {@source.text}" on.submit={save(form)}>
+    <form
+      id="translation-{job.id}"
+      key="{@began.meaning} {@began.status.name} {@source.text}"
+      on.submit={save(form)}
+    >
       <div>
         <label>
           "Your {language.label}"
@@ -71,6 +80,14 @@ pub view TranslationForm(id: Text, language: Language, job: Job, on.publish, on.
         </label>
       </div>
       <PhoneChecklist original={job.original.text} text={@typed}/>
+      if @offer is some(some(offer)) {
+        <UsedBefore
+          offer={offer}
+          language={language}
+          original_language={job.original.language}
+          on.use={await form_state.enter("translation-{job.id}", "text", offer.text)}
+        />
+      }
       <label hidden={@began.current is none}>
         <input type="checkbox" name="corrects_mistake" checked={edit @was_wrong}/>
         "The old one was wrong, so withdraw what was translated from it"
@@ -110,6 +127,17 @@ view SourcePane(job: Job, source: Source, on.choose: Language) {
         <Changes before={existing.original_then} after={job.original.text}/>
       </div>
     }
+  </div>
+}
+
+view UsedBefore(offer: Offer, language: Language, original_language: Language, on.use) {
+  <div class="offer" role="group" aria-label="Used before">
+    <h3>"Used before"</h3>
+    <p class="translated" lang={language.tag}>{offer.text}</p>
+    <small class="muted">
+      "In “" <span lang={original_language.tag}>{offer.title}</span> "”, by {offer.author}"
+    </small>
+    <button type="button" class="small" on.click={on.use()}>"Use this"</button>
   </div>
 }
 
