@@ -94,6 +94,15 @@ def check_fully_translated_draft():
     timed("desk/take_down", seen=call("desk/outline", id=notice_id))
 
 
+def check_offer_among_most_matches():
+    """Every paragraph that has been saved so far has this text."""
+    notice_id = call("desk/create", language="english", heading=LONGEST, body="")
+    job = call("worksheets/open", id=notice_id, language="venda")["jobs"][0]
+    shown = job["original"]["version"]
+    offer = timed("offers/find", id=notice_id, paragraph_id=job["id"], shown=shown, language="venda")
+    assert (offer["text"], offer["title"]) == (LONGEST_TRANSLATION, LONGEST)
+
+
 def check_most_lines():
     notice_id = call("desk/create", language="english", heading=MOST_LINES, body="")
     call("desk/publish", seen=call("desk/outline", id=notice_id))
@@ -108,6 +117,7 @@ with subprocess.Popen([os.environ["PROGRAM"]], env=settings) as server:
         wait_until_up()
         check_large_board()
         check_fully_translated_draft()
+        check_offer_among_most_matches()
         check_most_lines()
     finally:
         server.terminate()
