@@ -75,6 +75,14 @@ pub fn paragraph(db: State, rank: Int, notice_id: Str, id: Str, action: Action) 
 
 // The keys of the paragraphs whose latest text is this, in the notices that they may see.
 pub fn paragraphs_saying(db: State, rank: Int, text: Str) -> List<(Text, Text)> {
+  claim every key: (Text, Text) {
+    result.has(key)
+      == (db.paragraphs.row(key) is some(saved)
+        and saved.original() == text
+        and db.notices.row(key.0) is some(found)
+        and may_see(rank, found))
+  }
+
   db.paragraphs
     .all_with_key(it => it.original, text)
     .keys()

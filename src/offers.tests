@@ -141,7 +141,7 @@ test "a translation that an earlier release saved with a wrong line isn't offere
   var db = State {}
   db.notices.insert("a", state.Notice { heading_id: "1", stage_began: Moment.epoch() })
   db.paragraphs.insert(("a", "1"), paragraph)
-  expect last_saved(db, editor, "b", paragraph, :zulu) == ("a", paragraph.translations[0])
+  expect last_saved(db, editor, "b", paragraph, :zulu)?.translation == paragraph.translations[0]
   expect last_saved(db, editor, "b", paragraph, :afrikaans) is none
 }
 
