@@ -1,4 +1,5 @@
 import calls { ExportCall, Seen }
+import tasks
 import test_tabs { BrowserTab, css }
 import server/scenarios { TestClient, kill, start, wait }
 import ./account { joined }
@@ -151,6 +152,30 @@ test "the longest text is matched to its last character" {
     translate(tom, published(eve, "A", "{most}🌊"), 1, (:english, :afrikaans), "Vloede")
     expect offered(tom, published(eve, "B", "{most}🌊")) == "Vloede"
     expect offered(tom, published(eve, "C", "{most}🌋")) is none
+  })
+}
+
+test "a reused translation stands, though the first is withdrawn as it's saved" {
+  play(() => {
+    (eve, tom, tia) = (new_editor(), new_translator(), new_translator("tia"))
+    (floods, id) = (flood_warning(eve, tom), published(eve, "Grant dates", line))
+    looking = asking(eve, published(eve, "Clinic", line))
+    saving = begin(tia, id, 1, (:english, :afrikaans), in_afrikaans)
+    withdrawing = withdrawal(tom, floods, 1, :afrikaans)
+    first = Offer { text: in_afrikaans, title: "Flood warning", author: "tom" }
+    reused = Offer { text: in_afrikaans, title: "Grant dates", author: "tia" }
+    simulate(only: [], () => {
+      _ = tasks.map_index(3, i => match i {
+        0 => { expect tia.send(saving) == :current }
+        1 => tom.send(withdrawing)
+        else => {
+          expect eve.send(looking) is not some(it) or it == first or it == reused
+        }
+      })
+
+      expect read_in(floods, :afrikaans) == line and read_in(id, :afrikaans) == in_afrikaans
+      expect eve.send(looking) == reused
+    })
   })
 }
 
