@@ -7,7 +7,7 @@ import ./main { play }
 import ./readers { reader }
 import ./revising { original, revise_to }
 import ./scheduling { schedule }
-import ./translating { new_translator, read_in, relayed, translate, withdrawal }
+import ./translating { begin, new_translator, read_in, relayed, translate, withdrawal }
 
 with scenarios, test_tabs
 
@@ -248,6 +248,60 @@ test "after a reload, an edit of a withdrawn translation is only quoted" {
     tab.click("Save translation")
     expect read_in(id, :zulu) == "Call 0800 555 012." and tab.is_visible("Is this still right?")
     expect tab.has_text(css("body"), "You had typed: “Shayela u-0800 555 012!”")
+  })
+}
+
+const old_advice = "Drink die kraanwater."
+const new_advice = "Moenie die kraanwater drink nie."
+
+fn is_asking(tab: BrowserTab) -> Bool { tab.is_visible("Is this still right?") }
+
+test "an outdated translation is still asked about after a colleague's is held back" {
+  play(() => {
+    (eve, tia) = (new_editor(), new_translator("tia"))
+    id = published(eve, "Water", "Drink the tap water.")
+    translate(tia, id, 1, (:english, :afrikaans), old_advice)
+    late = begin(tia, id, 1, (:english, :afrikaans), "Drink gerus die kraanwater.")
+    revise_to(eve, id, 1, "Do not drink the tap water.", :meaning)
+    tab = new_translator().open_tab("/translate/{id}/afrikaans")
+    tab.click("Update Paragraph 1")
+    expect tia.send(late) == :outdated
+    wait(2s)
+    tab.click("Save translation")
+    expect is_asking(tab)
+    tab.click(css("dialog button", text: "Cancel"))
+    expect read_in(id, :afrikaans) == "Do not drink the tap water."
+
+    tab.type("Your Afrikaans", new_advice)
+    tab.click("Save translation")
+    expect not is_asking(tab) and read_in(id, :afrikaans) == new_advice
+  })
+}
+
+test "a held-back translation is still asked about after catching up with the right one" {
+  play(() => {
+    (eve, tia) = (new_editor(), new_translator("tia"))
+    id = published(eve, "Water", "Drink the tap water.")
+    translate(tia, id, 1, (:english, :afrikaans), old_advice)
+    if each(true, false) {
+      revise_to(eve, id, 1, "Do not drink the tap water.", :meaning)
+    } else {
+      eve.send(withdrawal(eve, id, 1, :afrikaans))
+    }
+
+    tab = new_translator().open_tab("/translate/{id}/afrikaans")
+    tab.click("Update Paragraph 1")
+    translate(tia, id, 1, (:english, :afrikaans), new_advice)
+    wait(2s)
+    tab.click("Carry on from the latest")
+    tab.click("Save translation")
+    expect is_asking(tab)
+    tab.click(css("dialog button", text: "Cancel"))
+    expect read_in(id, :afrikaans) == new_advice
+
+    tab.click("Save translation")
+    tab.click("Yes, it's right")
+    expect read_in(id, :afrikaans) == old_advice and tab.count(css("form")) == 0
   })
 }
 
