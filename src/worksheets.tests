@@ -305,6 +305,64 @@ test "a held-back translation is still asked about after catching up with the ri
   })
 }
 
+// Whether each leaves an Afrikaans that was made from the isiZulu outdated or withdrawn.
+table Meanwhile     | holds_back: Bool {
+  new_wording       | false
+  touch_up          | false
+  new_meaning       | true
+  late_save         | true
+  withdrawal        | true
+  source_withdrawal | true
+  correction        | true
+}
+
+type Meanwhiles = List<Meanwhile> where it.size <= 3
+
+// `number` keeps each text different from the last.
+fn happen(editor: TestClient, id: Str, event: Meanwhile, number: Int) {
+  (english, afrikaans) = (Wording("Stay {number}."), Wording("Bly {number}."))
+  saving = begin(editor, id, 1, (:english, :afrikaans), afrikaans, event is :correction)
+  match event {
+    :new_wording => revise_to(editor, id, 1, english, :wording)
+    :new_meaning | :late_save => revise_to(editor, id, 1, english, :meaning)
+    :withdrawal | :source_withdrawal => {
+      language = if event is :withdrawal { Language.afrikaans } else { :zulu }
+      is_there = read_in(id, language) != read_in(id, :english)
+      if is_there { editor.send(withdrawal(editor, id, 1, language)) }
+    }
+    :touch_up | :correction => {}
+  }
+
+  if event is :touch_up | :late_save | :correction { _ = editor.send(saving) }
+}
+
+test "an untouched form asks exactly if what it began with is held back, whatever has happened" (
+  events: Meanwhiles,
+) {
+  set_time_limit(3m)
+  play(() => {
+    (eve, before) = (new_editor(), each(Meanwhile.new_wording, :new_meaning, :withdrawal))
+    id = published(eve, "Floods", "Stay.")
+    translate(eve, id, 1, (:english, :zulu), "Hlala.")
+    translate(eve, id, 1, (:zulu, :afrikaans), "Bly.")
+    happen(eve, id, before, 9)
+    tab = eve.open_tab("/translate/{id}/afrikaans")
+    tab.click(if before.holds_back { "Update Paragraph 1" } else { "Edit Paragraph 1" })
+    for number, event in events { happen(eve, id, event, number) }
+
+    wait(2s)
+    if tab.is_visible("Carry on from the latest") { tab.click("Carry on from the latest") }
+    shown = read_in(id, :afrikaans)
+    tab.click("Save translation")
+    if before.holds_back or events.any(it => it.holds_back) {
+      expect is_asking(tab) and read_in(id, :afrikaans) == shown
+      tab.click("Yes, it's right")
+    }
+
+    expect not is_asking(tab) and read_in(id, :afrikaans) == "Bly."
+  })
+}
+
 test "a correction that's told to work from the original is still a correction when it does" {
   play(() => {
     tom = new_translator()
