@@ -29,6 +29,7 @@
 
 15. An offer is a current translation, in the form's language, of a paragraph or heading that has exactly this text.
 16. An offer changes nothing that readers get, and no count, until someone saves it.
+17. An outdated or withdrawn translation never goes back to readers unchanged from the form that began with it, unless the translator confirms it.
 
 ## Other rules
 ### Languages
@@ -73,6 +74,7 @@
 - Readers get the newest current translation in a language. If that's withdrawn because its source was, an earlier one from another source is shown again, unless it's for editors alone.
 - A translation's source is the text whose tab is open when it's saved, as that was when the translator began or last caught up.
 - An old screen's translation with a number that the original has since dropped is refused, and not saved as outdated.
+- "Is this still right?" is asked if the form still has the text that it began with, and that translation is by then outdated or withdrawn, whatever anyone has saved since. One that was only reworded isn't asked about. While a language has no current translation, its latest held-back text is asked about too.
 - Replacing a current translation needs the translator to have seen it. If the one that they're editing is withdrawn meanwhile, their save is refused until they've caught up.
 - Rewording a translation leaves those that were made from it current. Withdrawing it, or correcting a mistake in it, withdraws all of that language's earlier versions and everything that's made from them, then or later.
 - A correction withdraws the mistaken translation even if the correction is held back itself, because its source has been withdrawn meanwhile.

@@ -3,6 +3,7 @@ import calls { CallError, Seen }
 import server/backend { Tx }
 import ../share/languages { Language }
 import ../share/phones
+import ../share/refusals
 import ./access
 import ./choosing { current_in }
 import ./history_rules
@@ -16,6 +17,10 @@ pub data Basis {
   language: Language,
   source: Version,
   replaces: Version?,  // The translation that was current in `language`, if one was.
+
+  // The translation whose text the form began with, until they confirm that it's still right.
+  // Catching up doesn't change this, since it doesn't change what's in the form.
+  began_with: Version? = none,
 }
 
 // Returns whether readers will get the translation, or else why it's held back.
@@ -38,8 +43,17 @@ export mutation save(
   }
 
   // A form begins with the text that it replaces, so it could bring back a withdrawn mistake.
-  claim if succeeds and result is :current and basis.replaces is some(began_with) {
-    was is some(earlier) and earlier.is_current(began_with)
+  claim if succeeds and result is :current and basis.replaces is some(replaced) {
+    was is some(earlier) and earlier.is_current(replaced)
+  }
+
+  // Nor do readers get a held-back translation again, word for word, unless it's been confirmed.
+  claim if succeeds and result is :current and was is some(earlier) {
+    every at, it in earlier.translations {
+      if basis.began_with == :translation(at) and it.text == text {
+        earlier.standing(it) is :current or not access.may_read(tx.role, earlier, :translation(at))
+      }
+    }
   }
 
   claim history_rules.is_signed_by(tx.user_id, was, db.paragraphs.row((id, paragraph_id)))
@@ -59,12 +73,17 @@ export mutation save(
     fail explained(:unknown_source, paragraph, basis, text)
   }
 
+  is_unconfirmed = repeats_held_back(tx.role, paragraph, basis, text)
   make_way(edit paragraph, basis, corrects_mistake, stamp_of(tx))
   paragraph.translate(basis.source, basis.language, text, stamp_of(tx)) catch refusal {
     fail explained(refusal, paragraph, basis, text)
   }
 
   standing = paragraph.standing(paragraph.translations[paragraph.translations.size - 1])
+  if is_unconfirmed and standing is :current {
+    fail calls.invalid(unchanged_translation).with_code(refusals.unconfirmed)
+  }
+
   db.paragraphs.put((id, paragraph_id), paragraph)
   standing
 }
@@ -116,6 +135,18 @@ spec fn is_in_order(paragraph: Paragraph, basis: Basis, text: Str, corrects_mist
     and phones.are_same(text, paragraph.original())
     and current_in(paragraph, basis.language) == basis.replaces
     and (not corrects_mistake or basis.source is :revision(_))
+    and (basis.began_with is not some(:translation(at))
+      or paragraph.translations.get(at)?.text != text
+      or paragraph.is_current(:translation(at)))
+}
+
+// One that's hidden from the caller counts as missing, or they could test a guess at its words.
+fn repeats_held_back(rank: Int, paragraph: Paragraph, basis: Basis, text: Str) -> Bool {
+  basis.began_with is some(:translation(at))
+    and access.may_read(rank, paragraph, :translation(at))
+    and paragraph.translations.get(at) is some(translation)
+    and translation.text == text
+    and paragraph.standing(translation) is not :current
 }
 
 // Checks that readers have the translation that the screen showed, or likewise have none, and
@@ -144,6 +175,9 @@ const unseen_translation =
   "Someone else has translated this since you began. Read theirs before you replace it."
 
 const withdrawn_translation = "The translation that you began with has been withdrawn. Check that yours doesn't have its mistake, and carry on from the latest."
+
+const unchanged_translation =
+  "This was held back, and you haven't changed it. Confirm that it's still right."
 
 const source_shares_mistake = "The text that you're working from was made from the mistaken translation. Work from the original instead."
 

@@ -302,6 +302,26 @@ test "an edit of a translation that has been withdrawn meanwhile is refused" {
   })
 }
 
+test "a translator can't test a guess at a hidden translation by saying that they began with it" {
+  play(() => {
+    (eve, tom) = (new_editor(), new_translator())
+    id = eve.send(Server.desk.create(:english, "Ask Thandi", ""))
+    translate(eve, id, 0, (:english, :afrikaans), "Vra Thandi")
+    revise_to(eve, id, 0, "Ask us", :meaning)
+    eve.send(Server.desk.publish(seen_now(eve, id)))
+    basis = Basis {
+      language: :afrikaans,
+      source: :revision(1),
+      replaces: none,
+      began_with: :translation(0),
+    }
+
+    guess = Server.translating.save(id, original(eve, id, 0).id, basis, "Vra Thandi")
+    expect eve.send(guess) fails e and e.code == refusals.unconfirmed
+    expect tom.send(guess) == :current
+  })
+}
+
 test "a reader can't translate, and only an editor can once a notice is taken down" {
   play(() => {
     (eve, tom, ann) = (new_editor(), new_translator(), joined("ann"))

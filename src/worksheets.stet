@@ -4,13 +4,14 @@ import ../share/languages { Language }
 import ./access
 import ./account
 import ./choosing { Status }
-import ./paragraphs { Paragraph, Translation, Version }
+import ./paragraphs { Paragraph, Version }
 import ./state { State }
 
 pub data Source { version: Version, language: Language, text: Text }
 
 // The translation that readers get, or else the last one that the viewer may read.
 pub data Existing {
+  version: Version,
   text: Text,
   author: Text,
   saved_at: Moment,
@@ -103,7 +104,7 @@ fn job_for(db: State, rank: Int, id: Str, paragraph: Paragraph, language: Langua
     other_sources: others.filter_map(it => source_in(paragraph, it)),
     current,
     existing: if shown is some(:translation(at)) {
-      describe(db, rank, paragraph, paragraph.translations[at])
+      describe(db, rank, paragraph, at)
     } else {
       none
     },
@@ -125,13 +126,17 @@ fn source_in(paragraph: Paragraph, language: Language) -> Source? {
   Source { version, language, text: paragraph.text_of(version) }
 }
 
-fn describe(db: State, rank: Int, paragraph: Paragraph, translation: Translation) -> Existing {
-  claim result.text == translation.text and is_readable(rank, paragraph, result.original_then)
+fn describe(db: State, rank: Int, paragraph: Paragraph, at: Size) -> Existing {
+  require at < paragraph.translations.size
+  claim result.version == :translation(at) and result.text == paragraph.translations[at].text
+  claim is_readable(rank, paragraph, result.original_then)
 
+  translation = paragraph.translations[at]
   var then = translation.revision
   while not access.may_read(rank, paragraph, :revision(then)) { then += 1 }
 
   Existing {
+    version: :translation(at),
     text: translation.text,
     author: account.name_of(db, translation.saved.user_id),
     saved_at: translation.saved.at,

@@ -363,6 +363,26 @@ test "an untouched form asks exactly if what it began with is held back, whateve
   })
 }
 
+test "the question is asked even if the page hasn't heard that its translation is withdrawn" {
+  play(() => {
+    eve = new_editor()
+    id = published(eve, "Floods", "Stay.")
+    translate(eve, id, 1, (:english, :zulu), "Hamba.")
+    translate(eve, id, 1, (:zulu, :afrikaans), "Gaan.")
+    tab = new_translator().open_tab("/translate/{id}/afrikaans")
+    tab.click("Edit Paragraph 1")
+    tab.click("From English")
+    translate(eve, id, 1, (:english, :afrikaans), "Bly.")
+    wait(2s)
+    tab.click("Carry on from the latest")
+    tab.set_network(:late_request(5s))
+    tab.click("Save translation")
+    eve.send(withdrawal(eve, id, 1, :zulu))
+    wait(10s)
+    expect is_asking(tab) and read_in(id, :afrikaans) == "Bly."
+  })
+}
+
 test "a correction that's told to work from the original is still a correction when it does" {
   play(() => {
     tom = new_translator()

@@ -7,6 +7,7 @@ import widgets/tabs
 import widgets/toasts
 import ../../share/languages { Language }
 import ../../share/phones
+import ../../share/refusals
 import ../../src/offers { Offer }
 import ../../src/translating { Basis, TranslatedWording }
 import ../../src/worksheets { Job, Source }
@@ -22,6 +23,9 @@ pub view TranslationForm(id: Text, language: Language, job: Job, on.publish, on.
   var typed = job.existing?.text else ""
   var was_wrong = false
 
+  // Where that text came from, which catching up doesn't change.
+  var began_with = job.existing?.version
+
   // A touched-up translation still owes its words to the same source, so that's the default.
   var source_language = job.existing?.source_language else job.original.language
   live source = source_in(@began, @source_language)
@@ -33,19 +37,18 @@ pub view TranslationForm(id: Text, language: Language, job: Job, on.publish, on.
     skip if running
 
     // The form begins with the held-back text, so one careless press would put that on the board.
-    if job.current is none and job.existing?.text == text {
-      detail = "It was held back, and you haven't changed it."
-      if not await dialog.confirm(
-        "Is this still right?",
-        detail: detail,
-        accept: "Yes, it's right",
-      ) {
-        return
-      }
+    is_held_back = job.current is none and job.existing?.text == text
+    if is_held_back and not await is_still_right() { return }
+
+    // Only the server can tell whether what it began with is held back by now.
+    confirmed = Basis { language, source: @source.version, replaces: @began.current }
+    basis = Basis { ..confirmed, began_with: if is_held_back { none } else { @began_with } }
+    standing = await Server.translating.save(id, job.id, basis, text, corrects_mistake) catch e {
+      if e.code != refusals.unconfirmed { fail e }
+      if not await is_still_right() { return }
+      await Server.translating.save(id, job.id, confirmed, text, corrects_mistake)
     }
 
-    basis = Basis { language, source: @source.version, replaces: @began.current }
-    standing = await Server.translating.save(id, job.id, basis, text, corrects_mistake)
     if standing is :current {
       toasts.show("Saved in {language.label}.", kind: :success)
       await on.publish()
@@ -98,6 +101,11 @@ pub view TranslationForm(id: Text, language: Language, job: Job, on.publish, on.
       </footer>
     </form>
   </div>
+}
+
+fn is_still_right() -> Bool {
+  detail = "It was held back, and you haven't changed it."
+  await dialog.confirm("Is this still right?", detail: detail, accept: "Yes, it's right")
 }
 
 fn source_in(job: Job, language: Language) -> Source {
