@@ -8,6 +8,7 @@ import ./readers { reader }
 import ./revising { original, revise_to }
 import ./scheduling { schedule }
 import ./translating { begin, new_translator, read_in, relayed, translate, withdrawal }
+import ./history
 
 with scenarios, test_tabs
 
@@ -398,6 +399,65 @@ test "a correction that's told to work from the original is still a correction w
     tab.click("Save translation")
     expect read_in(id, :zulu) == "Fonela u-0800 555 012."
     expect read_in(id, :xhosa) == "Call 0800 555 012."
+  })
+}
+
+// Ticks the box on a correction of the Afrikaans, with the isiZulu's tab open.
+fn begin_correction(translator: TestClient, id: Str) -> BrowserTab {
+  tab = translator.open_tab("/translate/{id}/afrikaans")
+  tab.click("Edit Paragraph 1")
+  tab.click("From isiZulu")
+  tab.type("Your Afrikaans", "Moenie drink nie.")
+  tab.click(was_wrong)
+  tab
+}
+
+fn mistranslate(translator: TestClient, id: Str) {
+  translate(translator, id, 1, (:english, :zulu), "Ungaphuzi.")
+  translate(translator, id, 1, (:english, :afrikaans), "Drink.")
+  translate(translator, id, 1, (:afrikaans, :xhosa), "Sela.")
+}
+
+type TouchUp = in_draft | before | meanwhile
+
+test "a correction that would leave the mistake up is refused, and kept until they catch up" {
+  play(() => {
+    (eve, touch_up) = (new_editor(), each(TouchUp.before, :meanwhile, :in_draft))
+    id = eve.send(Server.desk.create(:english, "Water", "Do not drink."))
+    mistranslate(eve, id)
+    if touch_up is :in_draft { translate(eve, id, 1, (:zulu, :afrikaans), "Drink dit.") }
+    eve.send(Server.desk.publish(seen_now(eve, id)))
+    if touch_up is :before { translate(eve, id, 1, (:zulu, :afrikaans), "Drink dit.") }
+    tab = begin_correction(new_translator(), id)
+    if touch_up is :meanwhile { translate(eve, id, 1, (:english, :afrikaans), "Drink dit.") }
+    eve.send(withdrawal(eve, id, 1, :zulu))
+    wait(2s)
+
+    paragraph_id = original(eve, id, 1).id
+    past = eve.send(Server.history.of_paragraph(id, paragraph_id))
+    tab.click("Save translation")
+    expect eve.send(Server.history.of_paragraph(id, paragraph_id)) == past
+    expect tab.has_text(css("form"), "Nothing was saved or withdrawn")
+    expect tab.value("Your Afrikaans") == "Moenie drink nie." and tab.is_checked(was_wrong)
+
+    tab.click("Carry on from the latest")
+    expect tab.texts(css(".source .words")) == ["Do not drink."] and tab.is_checked(was_wrong)
+    tab.click("Save translation")
+    expect read_in(id, :afrikaans) == "Moenie drink nie." and read_in(id, :xhosa) == "Do not drink."
+  })
+}
+
+test "with no touch-up, a correction that's held back still withdraws the mistake" {
+  play(() => {
+    eve = new_editor()
+    id = published(eve, "Water", "Do not drink.")
+    mistranslate(eve, id)
+    tab = begin_correction(new_translator(), id)
+    eve.send(withdrawal(eve, id, 1, :zulu))
+    wait(2s)
+    tab.click("Save translation")
+    expect tab.has_text(css("body"), "Saved, but held back")
+    expect read_in(id, :afrikaans) == "Do not drink." and read_in(id, :xhosa) == "Do not drink."
   })
 }
 
