@@ -104,6 +104,14 @@ pub fn Paragraph.meaning_changed_since(self, revision: Size) -> Bool {
   any later in revision + 1..@revisions.size { @revisions[later].changes_meaning }
 }
 
+// Whether the meaning has changed since this version, even if it's been withdrawn too.
+pub fn Paragraph.has_old_meaning(self, version: Version) -> Bool {
+  match version {
+    :revision(at) => @meaning_changed_since(at)
+    :translation(at) => @translations.get(at) is some(it) and @meaning_changed_since(it.revision)
+  }
+}
+
 pub fn Paragraph.standing(self, translation: Translation) -> Standing {
   if translation.withdrawn is not none { return :withdrawn }
   if @meaning_changed_since(translation.revision) { :outdated } else { :current }

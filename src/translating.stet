@@ -42,6 +42,12 @@ export mutation save(
       and replaces_only_what_was_seen(earlier, later, basis, corrects_mistake)
   }
 
+  claim if succeeds and corrects_mistake {
+    was is some(earlier)
+      and db.paragraphs.row((id, paragraph_id)) is some(later)
+      and leaves_no_mistake(earlier, later, basis)
+  }
+
   // A form begins with the text that it replaces, so it could bring back a withdrawn mistake.
   claim if succeeds and result is :current and basis.replaces is some(replaced) {
     was is some(earlier) and earlier.is_current(replaced)
@@ -125,6 +131,17 @@ spec fn replaces_only_what_was_seen(
     } else {
       others == earlier.translations
     }
+}
+
+// No earlier translation into the language is still current, and so nor is anything that was made
+// from one (descent.stet). Only those of a newer meaning than the translator saw are spared.
+spec fn leaves_no_mistake(earlier: Paragraph, later: Paragraph, basis: Basis) -> Bool {
+  seen = basis.replaces else basis.source
+  every at, it in earlier.translations {
+    if it.language == basis.language and later.is_current(:translation(at)) {
+      seen != :translation(at) and earlier.has_old_meaning(seen)
+    }
+  }
 }
 
 // What can't be refused. A correction can be, if its source was made from the mistake.
