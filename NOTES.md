@@ -30,6 +30,7 @@
 15. An offer is a current translation, in the form's language, of a paragraph or heading that has exactly this text.
 16. An offer changes nothing that readers get, and no count, until someone saves it.
 17. An outdated or withdrawn translation never goes back to readers unchanged from the form that began with it, unless the translator confirms it.
+18. Once a correction with the box ticked is accepted, no reader gets the mistake, or anything made from it.
 
 ## Other rules
 ### Languages
@@ -77,7 +78,9 @@
 - "Is this still right?" is asked if the form still has the text that it began with, and that translation is by then outdated or withdrawn, whatever anyone has saved since. One that was only reworded isn't asked about. While a language has no current translation, its latest held-back text is asked about too.
 - Replacing a current translation needs the translator to have seen it. If the one that they're editing is withdrawn meanwhile, their save is refused until they've caught up.
 - Rewording a translation leaves those that were made from it current. Withdrawing it, or correcting a mistake in it, withdraws all of that language's earlier versions and everything that's made from them, then or later.
-- A correction withdraws the mistaken translation even if the correction is held back itself, because its source has been withdrawn meanwhile.
+- A correction withdraws the mistaken translation even if the correction is held back itself, because its source has been withdrawn meanwhile. But if readers no longer get the very translation that the translator saw, and some version in that language is still current, it's refused until they've caught up. The form keeps the text and the tick.
+- A tick stays in sight after catching up, even if the language is left with no translation. It then withdraws any version that was replaced in a draft, and what was made from that.
+- A correction from before a change of meaning is saved as outdated, and withdraws nothing.
 - A missing translation helps a reader who ranks its language above every language that the paragraph is current in. Ties go to the one with more readers who can't read the paragraph at all, and then to published notices, in the board's order. Open ones follow: those due soonest, and then those with no time. Of those due together, or with no time, the last opened is first.
 - Every account with a ranking counts as one reader, including the team's and those that are disabled. Visitors aren't counted.
 

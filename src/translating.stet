@@ -115,8 +115,8 @@ spec fn is_saved_as_sent(
     and (standing is :current) == choosing.is_shown(later, at)
 }
 
-// The translation that readers had is withdrawn if the translator saw it and called it wrong.
-// Otherwise the earlier ones stay as they are.
+// The translation that readers had is withdrawn if the translator saw it and called it wrong. If
+// readers had none, `leaves_no_mistake` decides. Otherwise the earlier ones stay as they are.
 spec fn replaces_only_what_was_seen(
   earlier: Paragraph,
   later: Paragraph,
@@ -126,8 +126,9 @@ spec fn replaces_only_what_was_seen(
   shown = current_in(earlier, basis.language)
   others = later.translations[..min(earlier.translations.size, later.translations.size)]
   (shown == basis.replaces or not earlier.is_current(basis.source))
-    and if corrects_mistake and shown is not none and shown == basis.replaces {
-      every it in others { it.language != basis.language or it.withdrawn is not none }
+    and if corrects_mistake and shown == basis.replaces {
+      (every it in others { it.language != basis.language or it.withdrawn is not none })
+        or (shown is none and others == earlier.translations)
     } else {
       others == earlier.translations
     }
@@ -150,7 +151,9 @@ spec fn is_in_order(paragraph: Paragraph, basis: Basis, text: Str, corrects_mist
     and basis.language != source_language
     and basis.language != paragraph.language
     and phones.are_same(text, paragraph.original())
-    and current_in(paragraph, basis.language) == basis.replaces
+    and (current_in(paragraph, basis.language) == basis.replaces
+      or (paragraph.has_old_meaning(basis.source)
+        and paragraph.has_old_meaning(basis.replaces else basis.source)))
     and (not corrects_mistake or basis.source is :revision(_))
     and (basis.began_with is not some(:translation(at))
       or paragraph.translations.get(at)?.text != text
@@ -167,7 +170,8 @@ fn repeats_held_back(rank: Int, paragraph: Paragraph, basis: Basis, text: Str) -
 }
 
 // Checks that readers have the translation that the screen showed, or likewise have none, and
-// withdraws it if it's being corrected.
+// withdraws it if it's being corrected. A save that will be held back can skip the check, but only
+// if it has nothing to withdraw.
 fn make_way(edit paragraph: Paragraph, basis: Basis, corrects_mistake: Bool, stamp: Stamp) {
   claim paragraph.revisions == old paragraph.revisions
   claim paragraph.translations.size == old paragraph.translations.size
@@ -177,10 +181,12 @@ fn make_way(edit paragraph: Paragraph, basis: Basis, corrects_mistake: Bool, sta
 
   current = current_in(paragraph, basis.language)
   was_source_current = paragraph.is_current(basis.source)
+  has_mistake = has_mistake_to_withdraw(paragraph, basis, corrects_mistake)
   if current != basis.replaces {
     reason = if current is none { withdrawn_translation } else { unseen_translation }
     if was_source_current { fail calls.invalid(reason) }
-  } else if corrects_mistake and current is not none {
+    if has_mistake { fail calls.invalid(mistake_has_moved) }
+  } else if has_mistake {
     paragraph.withdraw(basis.language, stamp)
     if was_source_current and not paragraph.is_current(basis.source) {
       fail calls.invalid(source_shares_mistake)
@@ -188,10 +194,21 @@ fn make_way(edit paragraph: Paragraph, basis: Basis, corrects_mistake: Bool, sta
   }
 }
 
+// One that readers don't get counts too, since they may get what was made from it.
+fn has_mistake_to_withdraw(paragraph: Paragraph, basis: Basis, corrects_mistake: Bool) -> Bool {
+  corrects_mistake
+    and not paragraph.has_old_meaning(basis.replaces else basis.source)
+    and paragraph.translations.any(
+      it => it.language == basis.language and paragraph.standing(it) is :current
+    )
+}
+
 const unseen_translation =
   "Someone else has translated this since you began. Read theirs before you replace it."
 
 const withdrawn_translation = "The translation that you began with has been withdrawn. Check that yours doesn't have its mistake, and carry on from the latest."
+
+const mistake_has_moved = "Nothing was saved or withdrawn, because the translation that you're correcting has changed since you began. Carry on from the latest, and save again."
 
 const unchanged_translation =
   "This was held back, and you haven't changed it. Confirm that it's still right."

@@ -51,6 +51,14 @@ pub fn relayed(editor: TestClient, translator: TestClient) -> Text {
   id
 }
 
+// For "Do not drink.", the isiZulu is right. The Afrikaans is wrong, and so is the isiXhosa from
+// it.
+pub fn mistranslate(translator: TestClient, id: Str) {
+  translate(translator, id, 1, (:english, :zulu), "Ungaphuzi.")
+  translate(translator, id, 1, (:english, :afrikaans), "Drink.")
+  translate(translator, id, 1, (:afrikaans, :xhosa), "Sela.")
+}
+
 // The first paragraph, as a reader of just this language gets it.
 pub fn read_in(id: Str, language: Language) -> Text {
   copy anonymous().send(Server.board.notice(id, [language])).body[0].text
@@ -266,6 +274,29 @@ test "a correction whose source has been withdrawn still withdraws the mistake" 
     late = begin(tom, id, 1, (:zulu, :sotho), "Letsetsa 0800 555 012.", corrects_mistake: true)
     tom.send(withdrawal(tom, id, 1, :zulu))
     expect tom.send(late) == :withdrawn and read_in(id, :sotho) == "Call 0800 555 012."
+  })
+}
+
+test "a correction that races a touch-up and its source's withdrawal leaves no mistake, or fails" {
+  play(() => {
+    (eve, tom, tia) = (new_editor(), new_translator(), new_translator("tia"))
+    id = published(eve, "Water", "Do not drink.")
+    mistranslate(eve, id)
+    correction = begin(tom, id, 1, (:zulu, :afrikaans), "Moenie drink nie.", corrects_mistake: true)
+    touch_up = begin(tia, id, 1, (:english, :afrikaans), "Drink dit.")
+    withdrawing = withdrawal(eve, id, 1, :zulu)
+    simulate(only: [], () => {
+      are_saved = tasks.map_index(3, i => match i {
+        0 => tia.post_call(touch_up).status() == 200
+        1 => eve.post_call(withdrawing).status() == 200
+        else => tom.post_call(correction).status() == 200
+      })
+
+      shown = [read_in(id, :afrikaans), read_in(id, :xhosa)]
+      expect are_saved[0] != are_saved[2]
+      expect shown
+        == if are_saved[2] { ["Do not drink.", "Do not drink."] } else { ["Drink dit.", "Sela."] }
+    })
   })
 }
 

@@ -7,7 +7,7 @@ import ./main { play }
 import ./readers { reader }
 import ./revising { original, revise_to }
 import ./scheduling { schedule }
-import ./translating { begin, new_translator, read_in, relayed, translate, withdrawal }
+import ./translating { begin, mistranslate, new_translator, read_in, relayed, translate, withdrawal }
 import ./history
 
 with scenarios, test_tabs
@@ -412,12 +412,6 @@ fn begin_correction(translator: TestClient, id: Str) -> BrowserTab {
   tab
 }
 
-fn mistranslate(translator: TestClient, id: Str) {
-  translate(translator, id, 1, (:english, :zulu), "Ungaphuzi.")
-  translate(translator, id, 1, (:english, :afrikaans), "Drink.")
-  translate(translator, id, 1, (:afrikaans, :xhosa), "Sela.")
-}
-
 type TouchUp = in_draft | before | meanwhile
 
 test "a correction that would leave the mistake up is refused, and kept until they catch up" {
@@ -487,9 +481,9 @@ test "all that's entered in the form stays there, whatever happens round it" {
     tab.type("Your isiZulu", "Fonela u-0800 555 012.")
     tab.click(was_wrong)
 
-    // The box is hidden while there's no current translation, so a colleague then makes one.
     for number, distraction in [each(Distraction.all), :colleague] {
       distract(tab, eve, id, distraction, number)
+      expect tab.is_visible(was_wrong)
     }
 
     expect tab.value("Your isiZulu") == "Fonela u-0800 555 012." and tab.is_checked(was_wrong)

@@ -91,7 +91,8 @@ pub view TranslationForm(id: Text, language: Language, job: Job, on.publish, on.
           on.use={await form_state.enter("translation-{job.id}", "text", offer.text)}
         />
       }
-      <label hidden={@began.current is none}>
+      // A tick counts even once what it was for has gone, so it stays in sight.
+      <label hidden={@began.current is none and not @was_wrong}>
         <input type="checkbox" name="corrects_mistake" checked={edit @was_wrong}/>
         "The old one was wrong, so withdraw what was translated from it"
       </label>
