@@ -39,6 +39,16 @@ test "a notice's phone numbers can be called" with test_tabs {
   })
 }
 
+test "a number with a gap after its first digit or two is one link" with test_tabs {
+  play(() => {
+    body = "Call 08 600 10111.\nCall 0 800 112 112.\nFrom 05-03-2027 08:00."
+    tab = open_tab("/notices/{published(new_editor(), "Help", body)}")
+    expect tab.texts(css("a.phone")) == ["08 600 10111", "0 800 112 112"]
+    expect tab.attribute("08 600 10111", "href") == "tel:0860010111"
+    expect tab.attribute("0 800 112 112", "href") == "tel:0800112112"
+  })
+}
+
 test "a number abroad is checked, but isn't a link" with test_tabs {
   play(() => {
     eve = new_editor()

@@ -201,6 +201,26 @@ test "a full number is checked across a line break or a long dash, and however i
   })
 }
 
+test "a full number is checked when there's a gap after its first digit or two" {
+  play(() => {
+    eve = new_editor()
+    id = published(eve, "Help", "Call 0 800 60 10 11.")
+    expect refusal(eve, id, "Bel 0 800 60 10 12.")
+      == "Missing: 0 800 60 10 11. Not in the original: 0 800 60 10 12."
+    expect refusal(eve, id, "Bel.") == "Missing: 0 800 60 10 11."
+    expect refusal(eve, id, "Bel 0800 60 10 11.") is none
+    expect refusal(eve, id, "Bel 0-800-60-10-11.") is none
+    expect refusal(eve, id, "Bel 08 00 60 10 11.") is none
+    expect revise_to(eve, id, 1, "Call 0 800 60 10 12.", :wording) fails e and e.field == "change"
+
+    revise_to(eve, id, 1, "Call us.", :meaning)
+    expect refusal(eve, id, "Bel 0 800 60 10 11.") == "Not in the original: 0 800 60 10 11."
+
+    revise_to(eve, id, 1, "From 05-03-2027 08:00.", :meaning)
+    expect refusal(eve, id, "Vanaf 5 Maart 2027 om agt.") is none
+  })
+}
+
 test "an amount in rand can be set out another way, but a number after it can't change" {
   play(() => {
     eve = new_editor()

@@ -7,7 +7,9 @@ import ./main { play }
 import ./readers { reader }
 import ./revising { original, revise_to }
 import ./scheduling { schedule }
-import ./translating { begin, mistranslate, new_translator, read_in, relayed, translate, withdrawal }
+import ./translating {
+  begin, mistranslate, new_translator, read_in, relayed, translate, withdrawal,
+}
 import ./history
 
 with scenarios, test_tabs
