@@ -449,6 +449,87 @@ test "every digit of a pasted number is checked, whatever is around it" (
   expect_every_digit_checked(before.text, number.text(), " {after.text}")
 }
 
+// ## Gaps in any place
+
+fn links(text: Str) -> List<Text> {
+  find(text).filter(it => it.is_callable()).map(it => it.dialed)
+}
+
+table Joint | text: Str {
+  tight     | ""
+  space     | " "
+  hyphen    | "-"
+}
+
+fn with_joints(digits: Str, joints: [Joint]) -> Text {
+  List.filled_by(digits.size, at => "{digits[at..at + 1]}{joints.get(at)?.text else ""}").join("")
+}
+
+test "a full number is one link, wherever its spaces and hyphens fall" {
+  set_time_limit(2m)
+  number = each("0800601011", "0860010111", "0800112112", "0823200012", "0800055555")
+  for layout in 0..3.pow(9) {
+    text = with_joints(number, List.filled_by(9, at => Joint.all[layout / 3.pow(at) % 3]))
+    expect find("Call {text}.") == [Phone { written: text, dialed: number }]
+  }
+}
+
+// Whether some of its groups are shaped like a date's. See README.md's limits.
+fn may_hold_date(text: Str) -> Bool {
+  shapes = text.replace("-", " ")
+    .words()
+    .list()
+    .map(it => match it.to_int() {
+      some(1_900..=2_099) => "y"
+      else => if it.size <= 2 { "d" } else { "x" }
+    })
+    .join("")
+  shapes.contains("ddy")
+    or shapes.contains("ydd")
+    or text.words().list().any(it => it.split('-').list().map(part => part.size) == [2, 2, 2])
+}
+
+test "every digit of a full number is checked, wherever its gaps fall and whatever is around it" (
+  before: Neighbor,
+  digits: NineDigits,
+  joints: [Joint; 9],
+  after: Neighbor,
+) {
+  number: Text = "0{spelled(digits)}"
+  text = with_joints(number, joints)
+  if may_hold_date("{before.text}{text} {after.text}") { return }
+  expect dialed("Call {text}.") == [number] and links("Call {text}.") == [number]
+  expect dialed("011 555 0123/{text}") == ["0115550123", number]
+
+  // After the rand sign, a 0 by itself is an amount.
+  if before is :sign and joints[0] is not :tight { return }
+  expect_every_digit_checked(before.text, text, " {after.text}")
+}
+
+test "dates and times don't make up a full number, with each other or with one that follows" {
+  dates: [Str] = ["05-03-2027", "5-03-2027", "05.03.2027", "05 03 2027", "2027-03-05", "05-03-27"]
+  times: [Str] = ["08:00", "08h05", "08.05", "07:30-09:05", "8 am", "10 am"]
+  for first in dates + times {
+    for gap in [" ", " - ", "\n"] {
+      for second in dates + times {
+        expect links("Stage 0 {first}{gap}{second}") == [] and links("{first}{gap}{second}") == []
+      }
+
+      for phone in ["082 911", "10111 112", "082 555 2345", "0800 60 10 11", "0 800 60 10 11"] {
+        expect links("{first}{gap}{phone}") == links(phone)
+      }
+    }
+  }
+}
+
+test "a digit or two before a full number don't take its first digits" (number: FullNumber) {
+  for before in ["Ward 05", "ages 0-17", "0-5", "on 01-03", "at 08 30", "R190,05"] {
+    expect dialed("{before} {number.text()}") == [number.dialed()]
+  }
+
+  expect dialed("R190,05 10111 112") == ["10111", "112"]
+}
+
 test "what's on the next line doesn't run into a number" (number: FullNumber) {
   others = ["0124", "012", "135", "1020", "31531", "112", "082 911", "R2 080", "March 27"]
   for other in others {
