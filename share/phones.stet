@@ -135,8 +135,14 @@ fn is_whole(dialed: Str) -> Bool {
 
 // `before` is the text since the previous digits. `keys` has the digits in ASCII, and any plus,
 // star or hash that goes with them.
-data Digits { before: Text, written: Text, keys: Text, group_count: Size = 1 }
-  where group_count >= 1
+data Digits {
+  before: Text,
+  written: Text,
+  keys: Text,
+  group_count: Size = 1,
+  is_in_date: Bool = false,
+  is_in_time: Bool = false,
+} where group_count >= 1
 
 fn Digits.is_plain(self) -> Bool { @keys.bytes.all(key => key.is_digit()) }
 
@@ -169,6 +175,7 @@ fn digit_groups(text: Str) -> (List<Digits>, Text) {
   }
 
   for edit group in groups { group.leave_out_number_sign() }
+  mark_dates_and_times(edit groups)
 
   (groups, words)
 }
@@ -344,7 +351,7 @@ fn is_round_sms_line(keys: Str) -> Bool {
 // Moves a code's first star, or an area code's opening bracket, from the words before to the
 // number.
 fn as_phone(number: Digits) -> (Text, Phone) {
-  Digits { before, written, keys, group_count: _ } = number
+  Digits { before, written, keys, .. } = number
   if keys.ends_with("#") and before.strip_suffix("*") is some(words) {
     return (words, Phone { written: "*{written}", dialed: "*{keys}" })
   }
@@ -405,7 +412,11 @@ fn amount(groups: [Digits]) -> Digits {
   // The top of "R25 000-40 000" isn't an SMS line.
   is_range =
     number.keys.size > 3 and next.before is "-" | "\u{2013}" and begins_round_sms_line(rest)
-  if (is_range or ends_amount(next)) and not begins_whole_or_broken(rest) { number.add(next) }
+  is_cents = next.keys.size <= 2 and next.keys.starts_with("0")
+  if (is_range or ends_amount(next)) and (is_cents or not begins_whole_or_broken(rest)) {
+    number.add(next)
+  }
+
   number
 }
 
@@ -483,11 +494,26 @@ fn Digits.add_pairs(edit self, groups: [Digits], most: Int) {
 
 // How many groups make up the full South African number that `groups` begins with, if there's one.
 fn full_number_size(groups: [Digits]) -> Size? {
-  var keys = "", plus = ""
+  size = try ten_digits_size(groups)
+  [first, second, ..] = groups else return size
+  is_bare_zero = first.keys == "0" and second.before.starts_with(")")  // As in "(0)82".
+  if first.keys.size > 2 or not first.keys.starts_with("0") or is_bare_zero { return size }
+
+  // The short groups of "Ward 05 0800 60 10 11" or "ages 0-17 0800 055 555" come before a number.
+  at = groups[..size].find_where(it => it.keys.size >= 3) else return size
+  is_another = groups[at].keys.starts_with("0")
+    and not groups[at].keys.starts_with("00")
+    and ten_digits_size(groups[at..]) is not none
+  if is_another { none } else { size }
+}
+
+// The same, without asking whether its digits belong to a later number.
+fn ten_digits_size(groups: [Digits]) -> Size? {
+  var keys = "", plus = "", has_short_start = false
   for at, group in groups {
     if at > 0 and not (is_loose_spacing(group.before) and group.is_plain()) { return none }
     is_date = at == 2 and groups[0].keys == "27" and are_month_and_year(groups[1], group)
-    if is_date { return none }
+    if is_date or (has_short_start and keys.size < 3 and group.before == ".") { return none }
     keys.add(group.keys.trim_prefix("#"))
 
     // WhatsApp's "27 82 555 2345" might be another kind of number, so only here is it given a plus.
@@ -495,13 +521,14 @@ fn full_number_size(groups: [Digits]) -> Size? {
     if keys.starts_with("270") { return none }
     dialed = national("{plus}{keys}")
 
-    // One or two digits would be a day or an hour, apart from the 0 of "(0)82".
-    is_bare_zero = keys == "0" and groups.get(1)?.before.starts_with(")") == true
-    if plus.size + keys.size < 3 and not is_bare_zero { return none }
+    // One or two digits may begin "0 800 60 10 11", but "05-03-2027 08:00" has ten digits too.
+    if plus.size + keys.size < 3 { has_short_start = true }
+    tells_when = group.is_in_time or (group.is_in_date and (at == 0 or group.is_year()))
+    if has_short_start and (tells_when or keys.starts_with("00")) { return none }
     if not dialed.starts_with("0") or is_round(dialed) { return none }
     if dialed.size < national_size { continue }
 
-    is_time = at > 1 and is_time_or_date(groups[at - 1], group)
+    is_time = at > 1 and not has_short_start and is_time_or_date(groups[at - 1], group)
     return if dialed.size == national_size and not is_time { at + 1 } else { none }
   }
 
@@ -511,6 +538,7 @@ fn full_number_size(groups: [Digits]) -> Size? {
 // A last pair that's set off differently is one, as in "0123 08.00-16.00", but not in "555-23 45".
 fn is_time_or_date(previous: Digits, last: Digits) -> Bool {
   if last.keys.size != 2 or last.before == previous.before { return false }
+  if previous.keys.ends_with("000") { return false }  // Or "082 35 000-12" would be an SMS line.
   if not unicode.trim(last.before).is_empty() { return true }
   previous.before == "."
     or (previous.keys.size != 2 and not unicode.trim(previous.before).is_empty())
@@ -526,9 +554,53 @@ fn is_loose_spacing(gap: Str) -> Bool {
   })
 }
 
+// ## Dates and times
+
+fn mark_dates_and_times(edit groups: List<Digits>) {
+  var date_end = 0, time_end = 0
+  for at in 0..groups.size {
+    if begins_date(groups[at..]) { date_end = at + 3 }
+    if begins_time(groups[at..]) { time_end = at + 2 }
+    groups[at].is_in_date = at < date_end
+    groups[at].is_in_time = at < time_end
+  }
+}
+
+// As in "05-03-2027", "2027 03 05" or "05-03-27", but not "08-01-60-10-11".
+fn begins_date(groups: [Digits]) -> Bool {
+  [first, month, last, ..] = groups else return false
+  mark = month.before
+  if last.before != mark or not month.is_short_in(1, 12) { return false }
+  if first.is_year() { return last.is_short_in(1, 31) }
+  is_short_year = (month.keys.size, last.keys.size) == (2, 2)
+    and mark is "-" | "."
+    and mark != first.before
+    and mark != groups.get(3)?.before
+  first.is_short_in(1, 31) and (last.is_year() or is_short_year)
+}
+
+// As in "08:00", "08.00" or "8h00".
+fn begins_time(groups: [Digits]) -> Bool {
+  [hour, minutes, ..] = groups else return false
+  minutes.before is ":" | "." | "h" | "H"
+    and hour.is_short_in(0, 24)
+    and minutes.keys.size == 2
+    and minutes.is_short_in(0, 59)
+}
+
+// Whether it's one or two digits, from `least` to `most`.
+fn Digits.is_short_in(self, least: Int, most: Int) -> Bool {
+  @keys.size <= 2 and @keys.parse_digits(10) is some(value) and least <= value <= most
+}
+
+fn Digits.is_year(self) -> Bool {
+  @keys.size == 4 and @keys.parse_digits(10) is some(1_900..=2_099)
+}
+
 // ## Full numbers that are broken up
 
-// A line break or a long dash usually ends a number, but not one that it leaves short of full.
+// A line break, a long dash or a gap after the first digit or two usually ends a number, but not
+// one that it leaves short of full.
 fn Digits.complete(edit self, groups: [Digits]) {
   size = full_number_size(groups) else return
   if is_whole(national(@keys)) or is_before_another(self, groups, size) { return }

@@ -467,7 +467,7 @@ fn with_joints(digits: Str, joints: [Joint]) -> Text {
 
 test "a full number is one link, wherever its spaces and hyphens fall" {
   set_time_limit(2m)
-  number = each("0800601011", "0860010111", "0800112112", "0823200012", "0800055555")
+  number = each("0800601011", "0860010111", "0800112112", "0823500012", "0800055555")
   for layout in 0..3.pow(9) {
     text = with_joints(number, List.filled_by(9, at => Joint.all[layout / 3.pow(at) % 3]))
     expect find("Call {text}.") == [Phone { written: text, dialed: number }]
@@ -486,7 +486,7 @@ fn may_hold_date(text: Str) -> Bool {
     .join("")
   shapes.contains("ddy")
     or shapes.contains("ydd")
-    or text.words().list().any(it => it.split('-').list().map(part => part.size) == [2, 2, 2])
+    or text.words().list().any(it => it.split('-').list().map(part => part.size) is [1 | 2, 2, 2])
 }
 
 test "every digit of a full number is checked, wherever its gaps fall and whatever is around it" (
@@ -501,9 +501,19 @@ test "every digit of a full number is checked, wherever its gaps fall and whatev
   expect dialed("Call {text}.") == [number] and links("Call {text}.") == [number]
   expect dialed("011 555 0123/{text}") == ["0115550123", number]
 
-  // After the rand sign, a 0 by itself is an amount.
-  if before is :sign and joints[0] is not :tight { return }
-  expect_every_digit_checked(before.text, text, " {after.text}")
+  // These are README.md's limits, for a number that other digits or the rand sign run into.
+  groups = text.replace("-", " ").words().list()
+  is_amount = before is :sign and groups[0] == "0"
+  may_end_in_time = groups[0].size > 2 and groups[groups.size - 1].size == 2 and text.has('-')
+  may_hold_another =
+    groups[0].size <= 2 and groups.first_where(it => it.size > 2)?.starts_with("0") == true
+  if not is_amount {
+    expect_every_digit_checked(
+      if may_end_in_time { "Call " } else { before.text },
+      text,
+      if may_hold_another { "." } else { " {after.text}" },
+    )
+  }
 }
 
 test "dates and times don't make up a full number, with each other or with one that follows" {
