@@ -221,6 +221,29 @@ test "a full number is checked when there's a gap after its first digit or two" 
   })
 }
 
+test "a local number is checked though half of it is round, but a round quantity isn't" {
+  play(() => {
+    eve = new_editor()
+    id = published(eve, "Help", "Call 555 2000.")
+    expect refusal(eve, id, "Bel 556 2000.") == "Missing: 555 2000. Not in the original: 556 2000."
+    expect refusal(eve, id, "Bel 555 3000.") == "Missing: 555 2000. Not in the original: 555 3000."
+    expect refusal(eve, id, "Bel.") == "Missing: 555 2000."
+    expect refusal(eve, id, "Bel 555-2000.") is none
+    expect revise_to(eve, id, 1, "Call 556 2000.", :wording) fails e and e.field == "change"
+
+    revise_to(eve, id, 1, "Call 400-2345.", :meaning)
+    expect refusal(eve, id, "Bel 400-2346.") == "Missing: 400-2345. Not in the original: 400-2346."
+    revise_to(eve, id, 1, "Call 011 555 2000/555 3000.", :meaning)
+    expect refusal(eve, id, "Bel 011 555 2000/555 4000.")
+      == "Missing: 555 3000. Not in the original: 555 4000."
+
+    revise_to(eve, id, 1, "About 500 000 homes.", :meaning)
+    expect refusal(eve, id, "Sowat 'n halfmiljoen huise.") is none
+    revise_to(eve, id, 1, "It is R500-2000.", :meaning)
+    expect refusal(eve, id, "Dit is R500 tot R2000.") is none
+  })
+}
+
 test "an amount in rand can be set out another way, but a number after it can't change" {
   play(() => {
     eve = new_editor()
