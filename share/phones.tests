@@ -639,7 +639,8 @@ table Short  | pattern: Str {
 // Whether NOTES.md's rules, or README.md's limits, have some of its digits read as something else.
 fn is_read_otherwise(before: Neighbor, short: Short, number: Str, after: Neighbor) -> Bool {
   (first, last) = (number.cut(' ').0.cut('-').0, number.cut(' ').1 else number)
-  is_round = number.starts_with("000") or first.ends_with("00") or last.ends_with("00")
+  is_round = short is not :local | :hyphenated
+    and (number.starts_with("000") or first.ends_with("00") or last.ends_with("00"))
   is_money = before is :sign or (before is :amount | :thousands and number.cut(' ').0.size == 3)
   is_other_line = before is :slash and short is :split
   has_emergency_number = short is :split and last is "107" | "112" | "116"
@@ -659,6 +660,31 @@ test "every digit of a short number is checked, whatever is around it" (
   number = filled(short.pattern, [first] + digits[1..])
   if is_read_otherwise(before, short, number, after) { return }
   expect_every_digit_checked(before.text, number, " {after.text}")
+}
+
+test "any three digits and four more are one local number, round or not" {
+  gap = each(" ", "-", "\u{a0}", "\u{2011}")
+  for exchange in 100..=999 {
+    if exchange is 107 | 112 | 116 { continue }  // See README.md's limits.
+    for line in ["0000", "0100", "1000", "2000", "2027", "2300", "2345"] {
+      (local, keys) = ("{exchange}{gap}{line}", "{exchange}{line}")
+      expect dialed("Call {local}.") == [keys] and links("Call {local}.") == []
+      expect dialed("011 555 2000/{local}") == ["0115552000", keys]
+      expect dialed("{local} {local}") == [keys, keys]
+      if line.starts_with("2") { expect dialed("R{local} or R1,{local}") == [] }
+    }
+  }
+}
+
+test "a round local number is checked whatever is around it, but takes no other's digits" {
+  (before, after) = (each(Neighbor.all), each(Neighbor.all))
+  for local in ["400 2345", "400-2345", "555 2000", "555-2000", "500 0000", "500-1000"] {
+    if is_read_otherwise(before, :local, local.replace("-", " "), after) { continue }
+    expect_every_digit_checked(before.text, local, " {after.text}")
+  }
+
+  expect dialed("Room 400 0800 555 012, 400-0800 555 013") == ["0800555012", "0800555013"]
+  expect dialed("25 000 2027, 1,500-2000 or 5 552 000 homes") == []
 }
 
 const thousands_marks: [Str] = ["", ",", ".", " ", "\u{a0}", "\u{202f}"]
