@@ -8,7 +8,7 @@
 2. A translation that's saved afterward from an old screen is outdated too, and doesn't displace a current one.
 3. A translation that's outdated or withdrawn is never shown to a reader again.
 4. Each paragraph appears in the reader's highest-ranked language with a current version, or else in the original.
-5. A translation whose phone numbers differ from the original's is refused. So is a translation, or a change of wording, that alters any digit of a full South African number, or of another line that's given with it.
+5. A translation whose phone numbers differ from the original's is refused. So is a translation, or a change of wording, that alters any digit of a full or local South African number, or of another line that's given with it, apart from the limits in README.md.
 6. No reader is shown other phone numbers than the original has now. So an editor can't call a change of number "only wording". Nor is putting a paragraph's phone numbers in another order ever "only wording".
 7. Missing translations are listed by how many readers they would help, most first.
 8. What was written stays in a paragraph's history, in its author's name, for as long as the paragraph exists.
@@ -97,7 +97,7 @@
 - Digits that follow a number after a slash, with no spaces, are another line, as is each further one in "011 555 0123/4/5". They're checked like any number, and named with the first, as in "011 555 0123/5". They have to be given that way, and not written out in full. A whole number after a slash is a number of its own.
 - No part of an amount after the rand sign counts, however its thousands are set off, and with or without cents. A phone number straight after it does. README.md gives the limits.
 - A quantity is one number however its thousands are set off, so "12,050", "12 050" and "12050" are alike. Phone numbers that are listed with commas stay separate.
-- Three digits, a space and four more are one local number, as in "555 0123", unless a full number begins with the four.
+- Three digits, a space or a hyphen, and four more are one local number, round or not, as in "555 0123" or "400-2000", also after a slash. They aren't if a full number begins with the four, or if the three are part of an amount in rand.
 - If two numbers could share digits, as in "082 911 2345" or "0124 082 555 2345", the first is the link, and the digits that are left over are checked too.
 - Each release checks the saved translations again. One that passed before, and has the wrong numbers as they're read now, is held back as outdated until a translator mends it.
 - Spaces, hyphens, brackets and repeats make no difference, and +27 is the same as a leading 0.

@@ -140,6 +140,7 @@ data Digits {
   written: Text,
   keys: Text,
   group_count: Size = 1,
+  is_local: Bool = false,
   is_in_date: Bool = false,
   is_in_time: Bool = false,
 } where group_count >= 1
@@ -207,19 +208,34 @@ fn first_number(groups: [Digits]) -> Digits {
   with_local_half(extended(with_thousands(groups), groups), groups)
 }
 
-// A 0 usually begins the next number, but that of "555 0123" is more of a local one.
+// A round number usually ends there, and a 0 begins the next, but not in "400 2345" or "555 0123".
 fn with_local_half(take number: Digits, groups: [Digits]) -> Digits {
-  next = groups.get(number.group_count) else return number
-  is_local = groups[number.group_count - 1].keys.size == 3
-    and number.keys.size <= 6
-    and not is_round(number.keys)
-    and not emergency_numbers.has(number.keys)
-    and thousands_mark(next.before) == :space
-    and next.keys.size == 4
-    and next.keys.starts_with("0")
-    and not begins_whole_number(groups[number.group_count..])
-  if is_local { number.add(next) }
+  last = groups[number.group_count - 1]
+  is_round_quantity = number.group_count > 1 and last.before is "," | "." and is_round(number.keys)
+  if groups.get(number.group_count) is some(half)
+      and begins_local(groups[number.group_count - 1..])
+      and not (is_round_quantity or emergency_numbers.has(number.keys))
+      and not begins_whole_number(groups[number.group_count..]) {
+    number.add(half)
+  }
+
+  number.is_local = ends_in_local(number, groups)
   number
+}
+
+// Three digits, a space or a hyphen, and four more.
+fn begins_local(groups: [Digits]) -> Bool {
+  [exchange, line, ..] = groups else return false
+  (exchange.keys.size, line.keys.size) == (3, 4)
+    and exchange.is_plain()
+    and exchange.keys != "000"
+    and line.is_plain()
+    and line.before.chars.list() is [gap]
+    and (is_space(gap) or is_hyphen(gap))
+}
+
+fn ends_in_local(number: Digits, groups: [Digits]) -> Bool {
+  number.group_count > 1 and begins_local(groups[number.group_count - 2..])
 }
 
 // Joins the first groups, such as "0800", "555" and "012", as a phone number's would be.
@@ -228,7 +244,12 @@ fn joined(groups: [Digits]) -> Digits { extended(groups[0], groups) }
 // `number` is the first few of `groups`. This adds those that it goes on into.
 fn extended(take number: Digits, groups: [Digits]) -> Digits {
   while groups.get(number.group_count) is some(group) and goes_on(number, group) {
-    if is_before_sms_line(number, groups[number.group_count..]) { break }
+    rest = groups[number.group_count..]
+    are_two_locals = ends_in_local(number, groups)
+      and begins_local(rest)
+      and number.is_plain()
+      and not number.keys.starts_with("0")
+    if are_two_locals or is_before_sms_line(number, rest) { break }
     number.add(group)
   }
 
@@ -304,10 +325,10 @@ fn is_spacing(gap: Str) -> Bool {
   gap == "." or (gap.char_count() <= 3 and unicode.trim_where(gap, is_spacer).is_empty())
 }
 
+fn is_spacer(char: Char) -> Bool { is_space(char) or is_hyphen(char) or char is '(' | ')' }
+
 // The ranges are Unicode's hyphens, dashes and narrow spaces, which come with pasted text.
-fn is_spacer(char: Char) -> Bool {
-  is_space(char) or char is '-' | '(' | ')' | '\u{2010}'..='\u{2013}'
-}
+fn is_hyphen(char: Char) -> Bool { char is '-' | '\u{2010}'..='\u{2013}' }
 
 fn is_space(char: Char) -> Bool {
   char is ' ' | '\u{a0}' | '\u{202f}' | '\u{2000}'..='\u{200f}'
@@ -322,7 +343,7 @@ fn national(keys: Str) -> Text {
 
 fn might_be_phone(number: Digits) -> Bool {
   keys = number.keys
-  if keys.has('*') or (keys.size > 1 and is_code(number)) { return true }
+  if number.is_local or keys.has('*') or (keys.size > 1 and is_code(number)) { return true }
   if is_round(keys) { return is_round_sms_line(keys) }
   keys.size >= 5 or (keys.size >= 3 and (keys.starts_with("0") or keys.starts_with("1")))
 }
