@@ -65,6 +65,15 @@ test "a number abroad is checked, but isn't a link" with test_tabs {
   })
 }
 
+test "a number abroad isn't a link after a space, but a number after a time is" with test_tabs {
+  play(() => {
+    body = "Call 00 263 (0)77 555 2345.\nCall + 263 (0)77 555 2345.\nOpen until 16:00 082 555 2345."
+    tab = open_tab("/notices/{published(new_editor(), "Help", body)}")
+    expect tab.texts(css("a.phone")) == ["082 555 2345"]
+    expect tab.attribute("082 555 2345", "href") == "tel:0825552345"
+  })
+}
+
 test "an open notice follows its revisions, and goes when it's taken down" with test_tabs {
   play(() => {
     eve = new_editor()

@@ -244,6 +244,20 @@ test "a local number is checked though half of it is round, but a round quantity
   })
 }
 
+test "a number abroad keeps its country, though there's a space after its 00 or plus" {
+  play(() => {
+    (eve, exit) = (new_editor(), each("00", "+"))
+    id = published(eve, "Help", "Call {exit} 263 (0)77 555 2345.")
+    expect refusal(eve, id, TranslatedWording("Bel {exit} 264 (0)77 555 2345."))
+      == "Missing: {exit} 263 (0)77 555 2345. Not in the original: {exit} 264 (0)77 555 2345."
+
+    revise_to(eve, id, 1, Wording("Call {exit} 263 77 555 2345."), :meaning)
+    expect refusal(eve, id, TranslatedWording("Bel {exit}263 77 555 2345.")) is none
+    revise_to(eve, id, 1, Wording("Call {exit} 27 82 555 2345."), :meaning)
+    expect refusal(eve, id, "Bel 082 555 2345.") is none
+  })
+}
+
 test "an amount in rand can be set out another way, but a number after it can't change" {
   play(() => {
     eve = new_editor()
