@@ -573,12 +573,40 @@ test "a number abroad is checked whole, and no part of it is a link" (
   expect not find(number.cut_last(' ').0.first_bytes(10)).any(it => it.is_callable())
 }
 
+test "a gap after a 00 or a plus makes no difference to a whole number" (
+  abroad: Abroad,
+  digits: [Digit; 10],
+  gap: Gap,
+  before: Neighbor,
+  after: Neighbor,
+) {
+  (exit, space) = (each("+", "00"), gap.map(it => it.text).join(""))
+  patterns = [abroad.pattern, abroad.pattern.replace(" xx ", " (0)xx "), "27 8x xxx xxxx"]
+  for number in patterns.map(it => filled(it, digits)) {
+    for (start, end) in [("Call ", "."), ("", ""), ("{before.text}or ", " {after.text}")] {
+      (tight, spaced) = ("{start}{exit}{number}{end}", "{start}{exit}{space}{number}{end}")
+      expect dialed(spaced) == dialed(tight) and links(spaced) == links(tight)
+    }
+  }
+}
+
+test "a sum's plus, or the 00 of a time or an amount, doesn't make a number abroad" {
+  before = each("R350 +", "Police +", "ages 18+", "16:00", "16h00", "16.00", "R50,00", "R50.00")
+  for phone in ["112", "10111", "135", "082 555 2345", "116 0800 055 555", "10111 10177"] {
+    expect dialed("{before} {phone}") == dialed(phone)
+  }
+
+  expect dialed("{before} 1500 or {before} 25 000") == []
+  expect dialed("16:00 27 82 555 2345, 60+ 135 082 555 2345")
+    == ["27825552345", "135", "0825552345"]
+}
+
 type CountryCode = Int where 1 <= it <= 999
 type Group = List<Digit> where 1 <= it.size <= 4
 type Groups = List<Group> where 1 <= it.size <= 6
 
 test "whatever a link dials is in South Africa" (country: CountryCode, groups: Groups) {
-  start = each("+{country} ", "00{country} ", "+27 ", "")
+  start = each("+{country} ", "00{country} ", "+ {country} ", "00 {country} ", "+27 ", "")
   for phone in find("Call {start}{groups.map(it => spelled(it)).join(" ")} hours a day.") {
     if not phone.is_callable() { continue }
     is_full = phone.dialed.size == 10 and phone.dialed[0] == '0' and phone.dialed[1] is '1'..='9'
