@@ -104,4 +104,4 @@
 - A translation may give the numbers in any order. A change of wording has to keep the order in which each is first given, or the form refuses it, as it does a changed number. Revisions that were saved before that rule stay as they are.
 - A full South African number is the same number, and one link, wherever its spaces or hyphens fall, as in "0 800 60 10 11" or "08 600 10111". Dates and times, as in "05-03-2027 08:00", don't make one up.
 - A full number can also be broken by line breaks, tabs, long dashes or any amount of space, and can begin "(0)82". One that begins 27 with no plus is checked whole, but isn't a link, and has to keep its 27.
-- A number is a link to call only if it's a full South African number, with or without +27, or a known emergency number. The link dials the first line alone. A number abroad, with a plus or with 00, is checked but isn't a link.
+- A number is a link to call only if it's a full South African number, with or without +27, or a known emergency number. The link dials the first line alone. A number abroad, with a plus or with 00, is checked but isn't a link. A gap after the plus or the 00 makes no difference.

@@ -177,6 +177,7 @@ fn digit_groups(text: Str) -> (List<Digits>, Text) {
 
   for edit group in groups { group.leave_out_number_sign() }
   mark_dates_and_times(edit groups)
+  take_in_spaced_pluses(edit groups)
 
   (groups, words)
 }
@@ -239,7 +240,11 @@ fn ends_in_local(number: Digits, groups: [Digits]) -> Bool {
 }
 
 // Joins the first groups, such as "0800", "555" and "012", as a phone number's would be.
-fn joined(groups: [Digits]) -> Digits { extended(groups[0], groups) }
+fn joined(groups: [Digits]) -> Digits {
+  var number = groups[0]
+  if begins_spaced_exit_code(groups) { number.add(groups[1]) }
+  extended(number, groups)
+}
 
 // `number` is the first few of `groups`. This adds those that it goes on into.
 fn extended(take number: Digits, groups: [Digits]) -> Digits {
@@ -390,6 +395,7 @@ fn as_phone(number: Digits) -> (Text, Phone) {
 fn begins_other_line(groups: [Digits], first: Phone) -> Bool {
   line = groups[0]
   if line.before != "/" or not line.is_plain() or begins_whole_or_broken(groups) { return false }
+  if begins_spaced_exit_code(groups) { return false }
 
   // These are numbers of their own: "/32 000", "/555 2345", "/31531", and the end of "1020/1021".
   if begins_round_sms_line(groups) { return false }
@@ -543,7 +549,7 @@ fn ten_digits_size(groups: [Digits]) -> Size? {
     dialed = national("{plus}{keys}")
 
     // One or two digits may begin "0 800 60 10 11", but "05-03-2027 08:00" has ten digits too.
-    if plus.size + keys.size < 3 { has_short_start = true }
+    if plus.size + keys.size < 3 and not begins_spaced_exit_code(groups) { has_short_start = true }
     tells_when = group.is_in_time or (group.is_in_date and (at == 0 or group.is_year()))
     if has_short_start and (tells_when or keys.starts_with("00")) { return none }
     if not dialed.starts_with("0") or is_round(dialed) { return none }
@@ -573,6 +579,42 @@ fn is_loose_spacing(gap: Str) -> Bool {
       or char is '\u{2014}' | '\u{2015}' | '\u{2212}' | '\u{ff0d}'  // long dashes and minus signs
       or char is '\u{ad}' | '\u{2060}' | '\u{feff}'  // a soft hyphen and word joiners
   })
+}
+
+// ## A gap after a plus or a 00
+
+// Gives "+ 263 77 555 2345" its plus. That of "ages 18+" belongs to the digits before it.
+fn take_in_spaced_pluses(edit groups: List<Digits>) {
+  for at in 0..groups.size {
+    before = copy groups[at].before
+    (words, some(gap)) = before.cut_last('+') else continue
+    if (at > 0 and words.is_empty()) or not begins_country_code(gap, groups[at..]) { continue }
+    edit group = groups[at]
+    group.before = Text(words)
+    group.written = "+{gap}{group.written}"
+    group.keys = "+{group.keys}"
+  }
+}
+
+// As in "00 263 77 555 2345", but not "16:00 135 082 555 2345".
+fn begins_spaced_exit_code(groups: [Digits]) -> Bool {
+  [first, second, ..] = groups else return false
+  first.keys == "00" and not first.is_in_time and begins_country_code(second.before, groups[1..])
+}
+
+// Whether there are enough digits after `gap` for a number abroad, and so too many for most sums.
+fn begins_country_code(gap: Str, groups: [Digits]) -> Bool {
+  [first, ..] = groups else return false
+  if gap == "." or not is_loose_spacing(gap) or first.is_in_date { return false }
+  if first.keys.starts_with("0") or emergency_numbers.has(first.keys) { return false }
+  var keys = "+"
+  for at, group in groups {
+    if not group.is_plain() or (at > 0 and not is_loose_spacing(group.before)) { return false }
+    keys.add(group.keys)
+    if keys.size >= least_foreign_size { return true }
+  }
+
+  false
 }
 
 // ## Dates and times

@@ -497,7 +497,7 @@ test "every digit of a full number is checked, wherever its gaps fall and whatev
 ) {
   number: Text = "0{spelled(digits)}"
   text = with_joints(number, joints)
-  if may_hold_date("{before.text}{text} {after.text}") { return }
+  if may_hold_date(text) or may_hold_date("{before.text}{text} {after.text}") { return }
   expect dialed("Call {text}.") == [number] and links("Call {text}.") == [number]
   expect dialed("011 555 0123/{text}") == ["0115550123", number]
 
@@ -517,6 +517,7 @@ test "every digit of a full number is checked, wherever its gaps fall and whatev
 }
 
 test "dates and times don't make up a full number, with each other or with one that follows" {
+  expect links("01-10-00 0000, 05-03-27 0800") == []
   dates: [Str] = ["05-03-2027", "5-03-2027", "05.03.2027", "05 03 2027", "2027-03-05", "05-03-27"]
   times: [Str] = ["08:00", "08h05", "08.05", "07:30-09:05", "8 am", "10 am"]
   for first in dates + times {
