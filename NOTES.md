@@ -97,7 +97,7 @@
 - Digits that follow a number after a slash, with no spaces, are another line, as is each further one in "011 555 0123/4/5". They're checked like any number, and named with the first, as in "011 555 0123/5". They have to be given that way, and not written out in full. A whole number after a slash is a number of its own.
 - No part of an amount after the rand sign counts, however its thousands are set off, and with or without cents. A phone number straight after it does. README.md gives the limits.
 - A quantity is one number however its thousands are set off, so "12,050", "12 050" and "12050" are alike. Phone numbers that are listed with commas stay separate.
-- Three digits, a space or a hyphen, and four more are one local number, round or not, as in "555 0123" or "400-2000", also after a slash. They aren't if a full number begins with the four, or if the three are part of an amount in rand.
+- Three digits, a space or a hyphen, and four more are one local number, round or not, as in "555 0123" or "400-2000", also after a slash. They aren't if a full number begins with the four after a space, or if the three are part of an amount in rand.
 - If two numbers could share digits, as in "082 911 2345" or "0124 082 555 2345", the first is the link, and the digits that are left over are checked too.
 - Each release checks the saved translations again. One that passed before, and has the wrong numbers as they're read now, is held back as outdated until a translator mends it.
 - Spaces, hyphens, brackets and repeats make no difference, and +27 is the same as a leading 0.

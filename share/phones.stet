@@ -216,7 +216,7 @@ fn with_local_half(take number: Digits, groups: [Digits]) -> Digits {
   if groups.get(number.group_count) is some(half)
       and begins_local(groups[number.group_count - 1..])
       and not (is_round_quantity or emergency_numbers.has(number.keys))
-      and not begins_whole_number(groups[number.group_count..]) {
+      and (half.before == "-" or not begins_whole_number(groups[number.group_count..])) {
     number.add(half)
   }
 

@@ -712,7 +712,8 @@ test "a round local number is checked whatever is around it, but takes no other'
     expect_every_digit_checked(before.text, local, " {after.text}")
   }
 
-  expect dialed("Room 400 0800 555 012, 400-0800 555 013") == ["0800555012", "0800555013"]
+  expect dialed("Room 400 0800 555 012") == ["0800555012"]
+  expect dialed("200-0100 082 911") == ["2000100", "082911"]
   expect dialed("25 000 2027, 1,500-2000 or 5 552 000 homes") == []
 }
 
