@@ -219,6 +219,19 @@ test "a wrong number that an earlier release saved is held back until it's mende
   expect notice(db, "a", [:afrikaans, :zulu]).heading.text == "Dis R370 31531."
 }
 
+test "a saved translation is checked again for the numbers that its release didn't find" {
+  (english, afrikaans, is_right) = each(
+    ("Call 555 2000.", "Bel 556 2000.", false),
+    ("Call 0 800 60 10 11.", "Bel 0 800 60 10 12.", false),
+    ("Call + 263 (0)77 555 2345.", "Bel + 264 (0)77 555 2345.", false),
+    ("Call 400 2345.", "Bel 400 2345.", true),
+  )
+  var db = State {}
+  db.notices.insert("a", Notice { heading_id: "1", stage: :published, stage_began: stamp.at })
+  db.paragraphs.insert(("a", "1"), with_wrong_number(Wording(english), Wording(afrikaans)))
+  expect notice(db, "a", [:afrikaans]).heading.text == if is_right { afrikaans } else { english }
+}
+
 test "notices that are published at the same moment are listed with the last written first" {
   var db = State {}
   for id in ["a", "b", "c"] {

@@ -14,7 +14,8 @@ LONGEST = "Call 0800 555 012.  " * 99 + "Or else call 10111.."
 MOST_LINES = "011 555 0123" + "/4" * 994
 LONGEST_TRANSLATION = LONGEST * 2
 MOST_LINES_TRANSLATED = MOST_LINES + "/4" * 1000
-assert len(LONGEST) == len(MOST_LINES) == 2000
+MOST_GAPS = "0 1 " * 500
+assert len(LONGEST) == len(MOST_LINES) == len(MOST_GAPS) == 2000
 assert len(LONGEST_TRANSLATION) == len(MOST_LINES_TRANSLATED) == 4000
 
 cookie = ""
@@ -103,11 +104,11 @@ def check_offer_among_most_matches():
     assert (offer["text"], offer["title"]) == (LONGEST_TRANSLATION, LONGEST)
 
 
-def check_most_lines():
-    notice_id = call("desk/create", language="english", heading=MOST_LINES, body="")
+def check_crafted(original, translated):
+    notice_id = call("desk/create", language="english", heading=original, body="")
     call("desk/publish", seen=call("desk/outline", id=notice_id))
     job = call("worksheets/open", id=notice_id, language="zulu")["jobs"][0]
-    timed("translating/save", id=notice_id, **translation(job, "zulu", MOST_LINES_TRANSLATED))
+    timed("translating/save", id=notice_id, **translation(job, "zulu", translated))
     assert timed("board/notice", id=notice_id, ranking=["zulu"])["heading"]["language"] == "zulu"
 
 
@@ -118,6 +119,7 @@ with subprocess.Popen([os.environ["PROGRAM"]], env=settings) as server:
         check_large_board()
         check_fully_translated_draft()
         check_offer_among_most_matches()
-        check_most_lines()
+        check_crafted(MOST_LINES, MOST_LINES_TRANSLATED)
+        check_crafted(MOST_GAPS, MOST_GAPS * 2)
     finally:
         server.terminate()
