@@ -1,7 +1,7 @@
 # Notes
 
 ## Open questions
-- **Should a translator be offered a translation from a notice that has come down?** They aren't, nor from a closed draft, since they may not see those notices (rules 11 and 14). An editor is offered them. So a line that's only in old notices has to be typed once more, unless an editor opens one of them.
+None.
 
 ## Rules that must always hold
 1. A change of meaning outdates every translation descended from that paragraph, however many translations lie between.
@@ -41,6 +41,7 @@
 - A notice's original language is fixed when it's created. It has up to 40 paragraphs, of up to 2,000 characters each. A translation of one can have up to 4,000.
 - The board lists urgent notices first, and then the most recently published.
 - A notice says "Updated" once a paragraph has been added, removed or changed in meaning since it was last published, with the time of the latest. Moving one doesn't count. A removal that an earlier release saved left no time, and isn't marked.
+- In the board's list of notices, a line break within a paragraph shows as a space.
 - A published notice has to be taken down before it can be deleted. Taking it down keeps its translations.
 - Changing the meaning back doesn't revive old translations. A translator can save one again unchanged, once they've confirmed that it's still right.
 - An editor who called a change "only wording" by mistake can save the same text again as a change of meaning.
@@ -53,7 +54,7 @@
 - The editor's screen says "N of M readers can read all of it". M is the readers that the list counts. N is those who, for the heading and each paragraph, rank some language in which it's current.
 
 ### Times
-- An editor can give a notice that's off the board a time to go up, and any notice a time to come down, and can change or clear either. Later revisions keep them, and a time doesn't open a notice. The desk shows each notice's times, and whether it's open.
+- An editor can give a notice that's off the board a time to go up, and any notice a time to come down, and can change or clear either. Later revisions keep them, as does closing the notice, and a time doesn't open it. The desk shows each notice's times, and whether it's open.
 - They're entered and shown to the minute, in South African time, whatever the device's zone.
 - A time has to be in the future, and coming down has to be after going up.
 - Setting a time to go up is refused if the notice has changed since the editor's screen showed it. Clearing it, or setting only the time to come down, isn't. Nobody's save replaces times that they haven't seen.
@@ -73,7 +74,7 @@
 
 ### Translations
 - Readers get the newest current translation in a language. If that's withdrawn because its source was, an earlier one from another source is shown again, unless it's for editors alone.
-- A translation's source is the text whose tab is open when it's saved, as that was when the translator began or last caught up.
+- A translation's source is the text whose tab is open when it's saved, as that was when the translator began or last caught up. Catching up moves the tab to the original if its language has no current text, and back if it has one again.
 - An old screen's translation with a number that the original has since dropped is refused, and not saved as outdated.
 - "Is this still right?" is asked if the form still has the text that it began with, and that translation is by then outdated or withdrawn, whatever anyone has saved since. One that was only reworded isn't asked about. While a language has no current translation, its latest held-back text is asked about too.
 - Replacing a current translation needs the translator to have seen it. If the one that they're editing is withdrawn meanwhile, their save is refused until they've caught up.
@@ -88,7 +89,8 @@
 - The form for a paragraph or heading that has no current translation in its language, whether it's missing, outdated or withdrawn, offers one from another notice under "Used before". It gives that notice's heading and the translator's name.
 - Two texts match if their originals are in the same language, and their latest texts are the same, character for character. A heading can match a paragraph. A notice's own paragraphs don't match each other.
 - Of the matches' current translations, in the notices that the viewer may see, only the one that was saved last is offered.
-- An open form's offer follows other people's changes. If its own paragraph is revised, it offers nothing until the translator has caught up or opened it again.
+- A translator isn't offered one from a notice that's closed, even if it was once on the board. An editor is.
+- An open form's offer follows other people's changes. If its own paragraph is revised, it offers nothing until the translator has caught up or opened it again. If it's withdrawn after "Use this", its words stay in the form, with no warning.
 - "Use this" replaces what's in the form, and saves nothing. What's then saved has the usual checks, is in the name of whoever saved it, and is made from the text whose tab is open. Revising, withdrawing or deleting either of the two leaves the other as it is.
 
 ### Phone numbers
@@ -104,4 +106,4 @@
 - A translation may give the numbers in any order. A change of wording has to keep the order in which each is first given, or the form refuses it, as it does a changed number. Revisions that were saved before that rule stay as they are.
 - A full South African number is the same number, and one link, wherever its spaces or hyphens fall, as in "0 800 60 10 11" or "08 600 10111". Dates and times, as in "05-03-2027 08:00", don't make one up.
 - A full number can also be broken by line breaks, tabs, long dashes or any amount of space, and can begin "(0)82". One that begins 27 with no plus is checked whole, but isn't a link, and has to keep its 27.
-- A number is a link to call only if it's a full South African number, with or without +27, or a known emergency number. The link dials the first line alone. A number abroad, with a plus or with 00, is checked but isn't a link. A gap after the plus or the 00 makes no difference.
+- A number is a link to call only if it's a full South African number, with or without +27, or a known emergency number, even in "116 Main Road". The link dials the first line alone. A number abroad, with a plus or with 00, is checked but isn't a link. A gap after the plus or the 00 makes no difference.
