@@ -140,7 +140,7 @@ data Digits {
   written: Text,
   keys: Text,
   group_count: Size = 1,
-  is_local: Bool = false,
+  is_local: Bool = false,  // It ends with three digits and four, so it counts even if it's round.
   is_in_date: Bool = false,
   is_in_time: Bool = false,
 } where group_count >= 1
@@ -622,7 +622,7 @@ fn begins_country_code(gap: Str, groups: [Digits]) -> Bool {
 fn mark_dates_and_times(edit groups: List<Digits>) {
   var date_end = 0, time_end = 0
   for at in 0..groups.size {
-    if begins_date(groups[at..]) { date_end = at + 3 }
+    if at >= date_end and begins_date(groups[at..]) { date_end = at + 3 }
     if begins_time(groups[at..]) { time_end = at + 2 }
     groups[at].is_in_date = at < date_end
     groups[at].is_in_time = at < time_end

@@ -520,15 +520,16 @@ test "dates and times don't make up a full number, with each other or with one t
   expect links("01-10-00 0000, 05-03-27 0800") == []
   dates: [Str] = ["05-03-2027", "5-03-2027", "05.03.2027", "05 03 2027", "2027-03-05", "05-03-27"]
   times: [Str] = ["08:00", "08h05", "08.05", "07:30-09:05", "8 am", "10 am"]
+  phones = [
+    "082 911", "10111 112", "082 555 2345", "0800 60 10 11", "0 800 60 10 11", "01 11 222 333",
+  ]
   for first in dates + times {
     for gap in [" ", " - ", "\n"] {
       for second in dates + times {
         expect links("Stage 0 {first}{gap}{second}") == [] and links("{first}{gap}{second}") == []
       }
 
-      for phone in ["082 911", "10111 112", "082 555 2345", "0800 60 10 11", "0 800 60 10 11"] {
-        expect links("{first}{gap}{phone}") == links(phone)
-      }
+      for phone in phones { expect links("{first}{gap}{phone}") == links(phone) }
     }
   }
 }
