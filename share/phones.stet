@@ -140,7 +140,8 @@ data Digits {
   written: Text,
   keys: Text,
   group_count: Size = 1,
-  is_local: Bool = false,  // It ends with three digits and four, so it counts even if it's round.
+  last_added: Text? = none,  // The keys of its last group, if it has several.
+  is_local: Bool = false,    // It ends with three digits and four, so it counts even if it's round.
   is_in_date: Bool = false,
   is_in_time: Bool = false,
 } where group_count >= 1
@@ -148,6 +149,8 @@ data Digits {
 fn Digits.is_plain(self) -> Bool { @keys.bytes.all(key => key.is_digit()) }
 
 fn Digits.add(edit self, group: Digits) {
+  @is_local = is_local_half(self, group)
+  @last_added = group.keys
   @written.add("{group.before}{group.written}")
   if group.before == "*" { @keys.add("*") }
   @keys.add(group.keys)
@@ -211,38 +214,34 @@ fn first_number(groups: [Digits]) -> Digits {
 
 // A round number usually ends there, and a 0 begins the next, but not in "400 2345" or "555 0123".
 fn with_local_half(take number: Digits, groups: [Digits]) -> Digits {
-  last = groups[number.group_count - 1]
-  is_round_quantity = number.group_count > 1 and last.before is "," | "." and is_round(number.keys)
-  if groups.get(number.group_count) is some(half)
-      and begins_local(groups[number.group_count - 1..])
-      and not (is_round_quantity or emergency_numbers.has(number.keys))
-      and (half.before == "-" or not begins_whole_number(groups[number.group_count..])) {
-    number.add(half)
-  }
-
-  number.is_local = ends_in_local(number, groups)
+  next = groups.get(number.group_count) else return number
+  is_round_quantity = is_round(number.keys) and (number.written.has(',') or number.written.has('.'))
+  is_local = is_local_half(number, next)
+    and not is_round_quantity
+    and not emergency_numbers.has(number.keys)
+    and (next.before == "-" or not begins_whole_number(groups[number.group_count..]))
+  if is_local { number.add(next) }
   number
 }
 
-// Three digits, a space or a hyphen, and four more.
-fn begins_local(groups: [Digits]) -> Bool {
-  [exchange, line, ..] = groups else return false
-  (exchange.keys.size, line.keys.size) == (3, 4)
-    and exchange.is_plain()
-    and exchange.keys != "000"
-    and line.is_plain()
-    and line.before.chars.list() is [gap]
+// Whether `number` ends with three digits, and `next` is a space or a hyphen and four more.
+fn is_local_half(number: Digits, next: Digits) -> Bool {
+  exchange = number.last_added else number.keys
+  (exchange.size, next.keys.size) == (3, 4)
+    and exchange.bytes.all(key => key.is_digit())
+    and exchange != "000"
+    and next.is_plain()
+    and next.before.chars.list() is [gap]
     and (is_space(gap) or is_hyphen(gap))
-}
-
-fn ends_in_local(number: Digits, groups: [Digits]) -> Bool {
-  number.group_count > 1 and begins_local(groups[number.group_count - 2..])
 }
 
 // Joins the first groups, such as "0800", "555" and "012", as a phone number's would be.
 fn joined(groups: [Digits]) -> Digits {
   var number = groups[0]
-  if begins_spaced_exit_code(groups) { number.add(groups[1]) }
+  if begins_spaced_exit_code(groups) and groups.get(number.group_count) is some(country) {
+    number.add(country)
+  }
+
   extended(number, groups)
 }
 
@@ -250,8 +249,9 @@ fn joined(groups: [Digits]) -> Digits {
 fn extended(take number: Digits, groups: [Digits]) -> Digits {
   while groups.get(number.group_count) is some(group) and goes_on(number, group) {
     rest = groups[number.group_count..]
-    are_two_locals = ends_in_local(number, groups)
-      and begins_local(rest)
+    are_two_locals = number.is_local
+      and rest.get(1) is some(half)
+      and is_local_half(group, half)
       and number.is_plain()
       and not number.keys.starts_with("0")
     if are_two_locals or is_before_sms_line(number, rest) { break }
