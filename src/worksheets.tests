@@ -319,8 +319,6 @@ table Meanwhile     | holds_back: Bool {
   correction        | true
 }
 
-type Meanwhiles = List<Meanwhile> where it.size <= 3
-
 // `number` keeps each text different from the last.
 fn happen(editor: TestClient, id: Str, event: Meanwhile, number: Int) {
   (english, afrikaans) = (Wording("Stay {number}."), Wording("Bly {number}."))
@@ -339,9 +337,7 @@ fn happen(editor: TestClient, id: Str, event: Meanwhile, number: Int) {
   if event is :touch_up | :late_save | :correction { _ = editor.send(saving) }
 }
 
-test "an untouched form asks exactly if what it began with is held back, whatever has happened" (
-  events: Meanwhiles,
-) {
+test "an untouched form asks exactly if what it began with is held back, whatever has happened" {
   set_time_limit(3m)
   play(() => {
     (eve, before) = (new_editor(), each(Meanwhile.new_wording, :new_meaning, :withdrawal))
@@ -351,6 +347,7 @@ test "an untouched form asks exactly if what it began with is held back, whateve
     happen(eve, id, before, 9)
     tab = eve.open_tab("/translate/{id}/afrikaans")
     tab.click(if before.holds_back { "Update Paragraph 1" } else { "Edit Paragraph 1" })
+    events = [each(Meanwhile.all), each(Meanwhile.all)]
     for number, event in events { happen(eve, id, event, number) }
 
     wait(2s)
