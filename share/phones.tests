@@ -773,3 +773,26 @@ test "every digit of a code is checked, wherever it leaves a blank" (parts: Part
     }
   }
 }
+
+// ## README.md's limits and known bugs
+// These answers aren't wanted. They're here so that none changes unnoticed.
+
+test "known limit: some ways of writing a number hide it" {
+  text = each("08 01 2027 11", "08.00.60.10.11", "555 - 2345", "Option 2 135", "SMS 315 31")
+  expect find(text) == []
+}
+
+test "known limit: some numbers are read with too many digits, or too few" {
+  (text, written, is_link) = each(
+    ("08 30-16 30 24", "08 30-16 30 24", true),
+    ("08 00 055 555 2027", "055 555 2027", true),
+    ("555 0178 082 911", "0178 082 911", true),
+    ("10 112", "112", true),
+    ("1 500 2027", "1 500 2027", false),
+    ("+ 290 22345", "290 22345", false),
+    ("+234 803 123 45 67", "+234 803 123 45", false),
+    ("R350 + 150 082 555 2345", "+ 150 082 555 2345", false),
+  )
+  [phone] = find(text) else panic("there's one number")
+  expect phone.written == written and phone.is_callable() == is_link
+}

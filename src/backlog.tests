@@ -1,8 +1,9 @@
 import test_tabs { css }
 import server/scenarios { TestClient, wait }
-import ./account { joined }
+import ./account { joined, signed_in }
 import ./desk { new_editor, opened, published, seen_now }
 import ./main { play }
+import ./people { invited }
 import ./readers { reader }
 import ./revising { revise_to }
 import ./scheduling { schedule }
@@ -130,5 +131,31 @@ test "an open notice goes by its figures first, and last by when it was opened" 
     _ = reader("ann", [:zulu, :xhosa])
     translate(tom, published(eve, "Up", ""), 0, (:english, :xhosa), "Phezulu")
     expect zulu_titles(tom) == ["C", "B", "A", "Up"]
+  })
+}
+
+test "a row shows up to 70 characters, and a longer text is cut at a space" with test_tabs {
+  play(() => {
+    _ = reader("ann", [:venda])
+    stops = "Water tankers will stop at the clinic and at the school every morning"
+    _ = published(new_editor(), "Water", "{stops}.\n{stops} this week.")
+    expect "{stops}.".char_count() == 70
+    expect new_translator().open_tab("/translate").texts(css("tr:has(.in-venda) .gap a"))
+      == ["Water", "{stops}.", "{stops}…"]
+  })
+}
+
+test "a disabled account's ranking still counts" with test_tabs {
+  play(() => {
+    (eve, (ann, ann_id)) = (new_editor(), invited("ann"))
+    ann.send(Server.readers.rank([:venda]))
+    signed_in("admin").send(Server.people.set_disabled(ann_id, true))
+    id = published(eve, "Floods", "")
+
+    tab = eve.open_tab("/translate")
+    expect tab.texts(css(".stats dd"))[0] == "1"
+    expect tab.texts(css("td .language-tag"))[0] == "Tshivenḓa"
+      and tab.texts(css(".helps"))[0] == "1"
+    expect eve.open_tab("/desk/{id}").is_visible("0 of 1 readers can read all of it")
   })
 }

@@ -209,3 +209,12 @@ test "a reader isn't offered the desk, and is told why it's closed" with test_ta
     expect tab.is_visible("Only editors can do that. An admin can make you one.")
   })
 }
+
+test "a new notice begins in the editor's best language, or else in English" with test_tabs {
+  play(() => {
+    (eve, field) = (new_editor(), "The language that you're writing in")
+    expect eve.open_tab("/desk/new").value(field) == "english"
+    eve.send(Server.readers.rank([:xhosa, :english]))
+    expect eve.open_tab("/desk/new").value(field) == "xhosa"
+  })
+}

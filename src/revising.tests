@@ -185,3 +185,22 @@ test "the desk counts each notice's complete languages, and what's held back" wi
       and tab.texts(css(".held-back-count")) == ["2"]
   })
 }
+
+test "a change that was wrongly called wording can be saved again as meaning" with test_tabs {
+  play(() => {
+    eve = new_editor()
+    id = published(eve, "Water", "Drink.")
+    translate(eve, id, 1, (:english, :afrikaans), "Drink dit.")
+    revise_to(eve, id, 1, "Do not drink.", :wording)
+    expect read_in(id, :afrikaans) == "Drink dit."
+
+    wait(1m)
+    tab = eve.open_tab("/desk/{id}")
+    tab.click("Revise paragraph 1")
+    tab.click("Yes, the meaning")
+    tab.click("Save revision")
+    expect read_in(id, :afrikaans) == "Do not drink."
+    expect eve.open_tab("/notices/{id}").has_text(css(".dateline"), "Updated")
+    expect tab.texts(css(".statuses .badge")) == ["Afrikaans outdated"]
+  })
+}

@@ -44,6 +44,22 @@ test "a translator goes from the list through a notice, and is warned of phone n
   })
 }
 
+test "a notice leads a translator to their best language that isn't the original's" {
+  play(() => {
+    (eve, tom) = (new_editor(), new_translator())
+    ids = [published(eve, "Floods", ""), published(eve, "Izikhukhula", "", :zulu)]
+    expect ids.map(id => language_led_to(tom, id)) == ["zulu", "xhosa"]
+    tom.send(Server.readers.rank([:english, :venda]))
+    expect ids.map(id => language_led_to(tom, id)) == ["venda", "english"]
+  })
+}
+
+fn language_led_to(translator: TestClient, id: Str) -> Text {
+  tab = translator.open_tab("/notices/{id}")
+  tab.click("Translate this notice")
+  Text(tab.address().trim_prefix("/translate/{id}/"))
+}
+
 test "an open notice's screen says that it isn't up yet, and when it's due, until it's up" {
   play(() => {
     eve = new_editor()
@@ -150,6 +166,49 @@ test "what's typed for an old meaning is held back, though the screen has heard 
     expect tab.is_visible("Is this still right?") and read_in(id, :afrikaans) == "Leave."
     tab.click("Yes, it's right")
     expect read_in(id, :afrikaans) == "Bly."
+  })
+}
+
+test "the next form opens by itself only after a save that readers get" {
+  play(() => {
+    eve = new_editor()
+    id = published(eve, "Floods", "Stay.\nBoil water.")
+    tab = new_translator().open_tab("/translate/{id}/afrikaans")
+    tab.click("Translate Paragraph 1")
+    tab.type("Your Afrikaans", "Bly.")
+    revise_to(eve, id, 1, "Leave.", :meaning)
+    tab.click("Save translation")
+    expect tab.has_text(css("body"), "Saved, but held back") and tab.count(css("form")) == 0
+
+    tab.click("Update Paragraph 1")
+    tab.type("Your Afrikaans", "Gaan.")
+    tab.click("Save translation")
+    expect read_in(id, :afrikaans) == "Gaan." and tab.count(css("form")) == 1
+    expect tab.texts(css(".source .words")) == ["Boil water."]
+  })
+}
+
+test "catching up moves the tab to the original, and back once its language has a text again" {
+  play(() => {
+    eve = new_editor()
+    id = published(eve, "Floods", "Stay.")
+    translate(eve, id, 1, (:english, :zulu), "Hamba.")
+    tab = new_translator().open_tab("/translate/{id}/swati")
+    tab.click("Translate Paragraph 1")
+    tab.click("From isiZulu")
+    tab.type("Your siSwati", "Hlala.")
+    eve.send(withdrawal(eve, id, 1, :zulu))
+    wait(2s)
+    tab.click("Carry on from the latest")
+    expect tab.texts(css(".source .words")) == ["Stay."]
+
+    translate(new_translator("tia"), id, 1, (:english, :zulu), "Hlala lapho.")
+    revise_to(eve, id, 1, "Stay put.", :wording)
+    wait(2s)
+    tab.click("Carry on from the latest")
+    expect tab.texts(css(".source .words")) == ["Hlala lapho."]
+    tab.click("Save translation")
+    expect tab.has_text(css(".passage"), "By tom, from isiZulu") and read_in(id, :swati) == "Hlala."
   })
 }
 
@@ -305,6 +364,29 @@ test "a held-back translation is still asked about after catching up with the ri
     tab.click("Save translation")
     tab.click("Yes, it's right")
     expect read_in(id, :afrikaans) == old_advice and tab.count(css("form")) == 0
+  })
+}
+
+test "the latest held-back text is asked about, though the form didn't begin with it" {
+  play(() => {
+    eve = new_editor()
+    id = published(eve, "Water", "Drink.")
+    early = new_translator("tia").open_tab("/translate/{id}/afrikaans")
+    early.click("Translate Paragraph 1")
+    revise_to(eve, id, 1, "Do not drink.", :meaning)
+    tab = new_translator().open_tab("/translate/{id}/afrikaans")
+    tab.click("Translate Paragraph 1")
+    expect tab.value("Your Afrikaans") == ""
+    early.type("Your Afrikaans", "Drink gerus.")
+    early.click("Save translation")
+    expect early.has_text(css("body"), "Saved, but held back")
+
+    wait(2s)
+    tab.type("Your Afrikaans", "Drink gerus.")
+    tab.click("Save translation")
+    expect is_asking(tab) and read_in(id, :afrikaans) == "Do not drink."
+    tab.click("Yes, it's right")
+    expect read_in(id, :afrikaans) == "Drink gerus."
   })
 }
 
