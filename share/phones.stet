@@ -1,63 +1,10 @@
-// Finds the phone numbers in a paragraph. The server refuses a translation by these, and the page
-// uses them to warn people as they type. It's worse to miss a number than to check one too many,
-// so anything that might be one counts.
-import unicode
-
-// `dialed` is what a caller in South Africa would press, which is the same however it's written.
-// Another line, such as the "/4" of "011 555 0123/4", has the number that it follows as its
-// `first_line`. Which digits it replaces would be a guess, so its `dialed` is "0115550123/4".
-pub data Phone { written: Text, dialed: Text, first_line: Text = "" }
-
-pub type Piece = words(Text) | phone(Phone)
-
-// These are complete as they are, so digits that follow aren't part of them.
-const emergency_numbers: [Str] = ["107", "112", "116", "10111", "10177", "082911", "084124"]
-
-const national_size = 10
-
-// These count the plus. Most numbers abroad have at least 12 keys, and Botswana's have 11.
-const usual_foreign_size = 12
-const least_foreign_size = 11
-
-// Cuts a text into its phone numbers and the words around them.
-pub fn pieces(text: Str) -> List<Piece> {
-  claim never panics
-
-  (groups, ending) = digit_groups(text)
-  var found = List<Piece>(), at = 0
-  var full_end = 0  // Where the groups end that could be read as a full number.
-  while at < groups.size {
-    is_money = begins_amount(groups[at])
-    var number = if is_money { amount(groups[at..]) } else { first_number(groups[at..]) }
-    if not is_money {
-      number.complete(groups[at..])
-      full_end = max(full_end, at + full_reach(number, groups[at..]))
-    }
-
-    is_left_over = at < full_end and not might_be_phone(number)
-    if is_left_over { number.add_pairs(groups[at..], full_end - at) }
-    at += number.group_count
-    is_before_blank = groups.get(at) is some(next) and opens_code(number, next)
-    if is_money or not (is_left_over or is_before_blank or might_be_phone(number)) {
-      found.push(:words("{number.before}{number.written}"))
-      continue
-    }
-
-    (before, phone) = as_phone(number)
-    found.push(:words(before))
-    found.push(:phone(phone))
-    while at < groups.size and begins_other_line(groups[at..], phone) {
-      found.push(:phone(as_other_line(groups[at], phone)))
-      at += 1
-    }
-  }
-
-  found.push(:words(ending))
-  found
-}
+// Compares the phone numbers of two texts. The server refuses a translation by this, and the page
+// uses it to warn people as they type. What's proved here holds whichever numbers are found.
+import ./phones/finder { Phone }
 
 pub fn find(text: Str) -> List<Phone> {
-  pieces(text).filter_map(piece => if piece is :phone(phone) { some(copy phone) } else { none })
+  finder.pieces(text)
+    .filter_map(piece => if piece is :phone(phone) { some(copy phone) } else { none })
 }
 
 // Their order doesn't matter, and nor do repeats.
@@ -114,576 +61,4 @@ fn missing_from(others: [Phone], phones: [Phone]) -> List<Phone> {
   phones.filter(phone => not others.any(it => it.dialed == phone.dialed))
 }
 
-// What to call it away from its text, where "/4" alone wouldn't say whose line it is.
-pub fn Phone.name(self) -> Text { "{@first_line}{@written}" }
-
 pub fn listed(phones: [Phone]) -> Text { phones.map(phone => phone.name()).join(", ") }
-
-// The rest are checked but aren't made links. They might be street numbers or SMS lines, or else
-// they're codes, which a link isn't allowed to dial, or numbers abroad, whose end is a guess.
-pub fn Phone.is_callable(self) -> Bool {
-  @first_line.is_empty() and is_whole(@dialed) and not @dialed.starts_with("+")
-}
-
-fn is_whole(dialed: Str) -> Bool {
-  emergency_numbers.has(dialed)
-    or (dialed.starts_with("+") and dialed.size >= least_foreign_size)
-    or (dialed.starts_with("0") and not dialed.starts_with("00") and dialed.size == national_size)
-}
-
-// ## Gathering digits into numbers
-
-// `before` is the text since the previous digits. `keys` has the digits in ASCII, and any plus,
-// star or hash that goes with them.
-data Digits {
-  before: Text,
-  written: Text,
-  keys: Text,
-  group_count: Size = 1,
-  last_added: Text? = none,  // The keys of its last group, if it has several.
-  is_local: Bool = false,    // It ends with three digits and four, so it counts even if it's round.
-  is_in_date: Bool = false,
-  is_in_time: Bool = false,
-} where group_count >= 1
-
-fn Digits.is_plain(self) -> Bool { @keys.bytes.all(key => key.is_digit()) }
-
-fn Digits.add(edit self, group: Digits) {
-  @is_local = is_local_half(self, group)
-  @last_added = group.keys
-  @written.add("{group.before}{group.written}")
-  if group.before == "*" { @keys.add("*") }
-  @keys.add(group.keys)
-  @group_count += 1
-}
-
-// Returns each run of digits, and the text after the last.
-fn digit_groups(text: Str) -> (List<Digits>, Text) {
-  var groups = List<Digits>(), words = ""
-  for char in text.chars {
-    if key_for(char) is not some(key) {
-      words.push_char(char)
-    } else if words.is_empty() and edit groups.last() is some(group) and not is_cut(group, key) {
-      group.written.push_char(char)
-      group.keys.add(key)
-    } else {
-      plus = if words.ends_with("+") { "+" } else { "" }
-      groups.push(Digits {
-        before: words.trim_suffix(plus),
-        written: "{plus}{char}",
-        keys: "{plus}{key}",
-      })
-
-      words = ""
-    }
-  }
-
-  for edit group in groups { group.leave_out_number_sign() }
-  mark_dates_and_times(edit groups)
-  take_in_spaced_pluses(edit groups)
-
-  (groups, words)
-}
-
-// The hash of "#112" or "#10 177" would hide what kind of number follows it.
-fn Digits.leave_out_number_sign(edit self) {
-  keys = Text(@keys.strip_prefix("#") else return)
-  if keys.size is not 1..=3 and not is_round_sms_line(keys) { return }
-  if keys.has('#') or @before.ends_with("*") { return }
-  @before.add("#")
-  @written = Text(@written.trim_prefix("#"))
-  @keys = keys
-}
-
-// The hash of "#082 555 2345" isn't one of its keys.
-fn is_cut(group: Digits, key: Str) -> Bool { group.keys.ends_with("#") and key == "0" }
-
-// Digits in any script count, so that a number can't be slipped past in another.
-fn key_for(char: Char) -> Text? {
-  if char == '#' { "#" } else { "{try unicode.digit_value(char)}" }
-}
-
-// The number that `groups` begins with, if it isn't money.
-fn first_number(groups: [Digits]) -> Digits {
-  first = groups[0]
-  may_have_thousands =
-    first.is_plain() and not emergency_numbers.has(first.keys) and not first.keys.starts_with("0")
-  if not may_have_thousands { return joined(groups) }
-  with_local_half(extended(with_thousands(groups), groups), groups)
-}
-
-// A round number usually ends there, and a 0 begins the next, but not in "400 2345" or "555 0123".
-fn with_local_half(take number: Digits, groups: [Digits]) -> Digits {
-  next = groups.get(number.group_count) else return number
-  is_round_quantity = is_round(number.keys) and (number.written.has(',') or number.written.has('.'))
-  is_local = is_local_half(number, next)
-    and not is_round_quantity
-    and not emergency_numbers.has(number.keys)
-    and (next.before == "-" or not begins_whole_number(groups[number.group_count..]))
-  if is_local { number.add(next) }
-  number
-}
-
-// Whether `number` ends with three digits, and `next` is a space or a hyphen and four more.
-fn is_local_half(number: Digits, next: Digits) -> Bool {
-  exchange = number.last_added else number.keys
-  (exchange.size, next.keys.size) == (3, 4)
-    and exchange.bytes.all(key => key.is_digit())
-    and exchange != "000"
-    and next.is_plain()
-    and next.before.chars.list() is [gap]
-    and (is_space(gap) or is_hyphen(gap))
-}
-
-// Joins the first groups, such as "0800", "555" and "012", as a phone number's would be.
-fn joined(groups: [Digits]) -> Digits {
-  var number = groups[0]
-  if begins_spaced_exit_code(groups) and groups.get(number.group_count) is some(country) {
-    number.add(country)
-  }
-
-  extended(number, groups)
-}
-
-// `number` is the first few of `groups`. This adds those that it goes on into.
-fn extended(take number: Digits, groups: [Digits]) -> Digits {
-  while groups.get(number.group_count) is some(group) and goes_on(number, group) {
-    rest = groups[number.group_count..]
-    are_two_locals = number.is_local
-      and rest.get(1) is some(half)
-      and is_local_half(group, half)
-      and number.is_plain()
-      and not number.keys.starts_with("0")
-    if are_two_locals or is_before_sms_line(number, rest) { break }
-    number.add(group)
-  }
-
-  number
-}
-
-// Joined up, "option 1 32000" would be a quantity, and go unchecked. A code, a number abroad or a
-// full one, such as "08600 32000", does go on.
-fn is_before_sms_line(number: Digits, rest: [Digits]) -> Bool {
-  begins_round_sms_line(rest)
-    and rest[0].before != "*"
-    and number.is_plain()
-    and not number.keys.starts_with("00")
-    and not (number.keys.starts_with("0") and number.keys.size >= 5)
-}
-
-fn begins_round_sms_line(groups: [Digits]) -> Bool {
-  match groups {
-    [first, second, ..] if first.keys.size == 2 =>
-      thousands_mark(second.before) is not none and is_round_sms_line("{first.keys}{second.keys}")
-    [first, ..] => is_round_sms_line(first.keys)
-    else => false
-  }
-}
-
-// Whether a whole number begins here, where the first group might instead belong to what's before.
-fn begins_whole_number(groups: [Digits]) -> Bool {
-  number = joined(groups)
-  if not is_whole(national(number.keys)) { return false }
-  second = groups.get(1) else return true
-  if number.group_count == 1 or (groups[0].keys.size, second.keys.size) == (3, 3) { return true }
-  if second.keys.size == 5 and number.group_count > 2 { return false }  // "080 10111 24 hours"
-
-  // "0124 082 555 2345" begins with ten digits too, but its number is the one that ends later.
-  later = joined(groups[1..])
-  later.group_count < number.group_count or not is_whole(national(later.keys))
-}
-
-// Whether `next` is more of `number`, and not a date's month, a time or another number.
-fn goes_on(number: Digits, next: Digits) -> Bool {
-  (gap, dialed) = (next.before, national(number.keys))
-  if dialed.ends_with("#") or next.keys.starts_with("#") or next.keys.starts_with("+") {
-    return false
-  }
-
-  if gap == "*" { return true }
-  if emergency_numbers.has(dialed) or is_round(dialed) { return false }
-
-  // An emergency number can cut a quantity in two, as in "112,050,250", and the rest still joins.
-  is_thousands = (number.before, number.keys.size, gap, next.keys.size) == (",", 3, ",", 3)
-  if not is_thousands and not is_spacing(gap) { return false }
-  if dialed.starts_with("+") { return dialed.size < usual_foreign_size }
-  if dialed.starts_with("00") { return 3 <= dialed.size <= usual_foreign_size }
-  if dialed.size >= national_size { return false }
-  if dialed.starts_with("0") { return number.keys.size >= 3 }
-  if next.keys.size < 3 or gap.char_count() > 1 { return false }
-  if emergency_numbers.has(next.keys) or are_month_and_year(number, next) { return false }
-  if next.keys.starts_with("0") { return gap == "-" and dialed.size >= 3 }
-
-  // Four digits are probably a year, but those of "option 1 555 2345" may begin a local number.
-  dialed.size != 4 or (next.keys.size == 4 and number.group_count > 1)
-}
-
-// As in "15-11-2027" or "15.11.2027".
-fn are_month_and_year(month: Digits, year: Digits) -> Bool {
-  month.before == year.before
-    and year.before is "-" | "."
-    and month.keys.parse_digits(10) is some(1..=12)
-    and year.keys.parse_digits(10) is some(2_000..=2_099)
-}
-
-fn is_spacing(gap: Str) -> Bool {
-  gap == "." or (gap.char_count() <= 3 and unicode.trim_where(gap, is_spacer).is_empty())
-}
-
-fn is_spacer(char: Char) -> Bool { is_space(char) or is_hyphen(char) or char is '(' | ')' }
-
-// The ranges are Unicode's hyphens, dashes and narrow spaces, which come with pasted text.
-fn is_hyphen(char: Char) -> Bool { char is '-' | '\u{2010}'..='\u{2013}' }
-
-fn is_space(char: Char) -> Bool {
-  char is ' ' | '\u{a0}' | '\u{202f}' | '\u{2000}'..='\u{200f}'
-}
-
-fn national(keys: Str) -> Text {
-  rest = keys.strip_prefix("+27") else keys.strip_prefix("0027") else return keys
-  "0{rest.strip_prefix("0") else rest}"
-}
-
-// ## Telling phone numbers from other numbers
-
-fn might_be_phone(number: Digits) -> Bool {
-  keys = number.keys
-  if number.is_local or keys.has('*') or (keys.size > 1 and is_code(number)) { return true }
-  if is_round(keys) { return is_round_sms_line(keys) }
-  keys.size >= 5 or (keys.size >= 3 and (keys.starts_with("0") or keys.starts_with("1")))
-}
-
-fn is_code(number: Digits) -> Bool { number.before.ends_with("*") and number.keys.ends_with("#") }
-
-// As in "*555*ID#". The star that closes WhatsApp's bold, as in "*250* homes", ends a word instead.
-fn opens_code(number: Digits, next: Digits) -> Bool {
-  blank = next.before.strip_prefix("*") else return false
-  number.before.ends_with("*")
-    and blank.bytes.first() is not some(' ' | '\n' | '.' | ',' | ':' | ';' | '!' | '?' | ')')
-}
-
-// A quantity such as 100, 1500, 25000 or 60000000, or just its zeros.
-fn is_round(keys: Str) -> Bool {
-  if keys.starts_with("0") or keys.starts_with("+") { return keys.starts_with("000") }
-  if keys.size <= 4 { return keys.ends_with("00") }
-  if keys.size <= 7 { keys.ends_with("000") } else { keys.size <= 10 and keys.ends_with("000000") }
-}
-
-// The text can't tell "SMS 32000" from a quantity, so all from 30000 to 49000 count.
-fn is_round_sms_line(keys: Str) -> Bool {
-  keys.size == 5 and is_round(keys) and keys.parse_digits(10) is some(30_000..=49_000)
-}
-
-// Moves a code's first star, or an area code's opening bracket, from the words before to the
-// number.
-fn as_phone(number: Digits) -> (Text, Phone) {
-  Digits { before, written, keys, .. } = number
-  if keys.ends_with("#") and before.strip_suffix("*") is some(words) {
-    return (words, Phone { written: "*{written}", dialed: "*{keys}" })
-  }
-
-  if written.has(')') and not written.has('(') and before.strip_suffix("(") is some(words) {
-    return (words, Phone { written: "({written}", dialed: national(keys) })
-  }
-
-  (before, Phone { written, dialed: national(keys) })
-}
-
-// ## Other lines
-
-// Whether `groups` begins with another of `first`'s lines, and not with a number of its own.
-fn begins_other_line(groups: [Digits], first: Phone) -> Bool {
-  line = groups[0]
-  if line.before != "/" or not line.is_plain() or begins_whole_or_broken(groups) { return false }
-  if begins_spaced_exit_code(groups) { return false }
-
-  // These are numbers of their own: "/32 000", "/555 2345", "/31531", and the end of "1020/1021".
-  if begins_round_sms_line(groups) { return false }
-  number = with_local_half(joined(groups), groups)
-  is_spaced = number.group_count > 1
-    and groups.get(1) is some(second)
-    and min(line.keys.size, second.keys.size) >= 3
-    and not begins_whole_number(groups[1..])
-  if is_spaced { return not might_be_phone(number) }
-  not might_be_phone(line) or (line.keys.size < 5 and first.dialed.size > 5)
-}
-
-fn as_other_line(line: Digits, first: Phone) -> Phone {
-  Phone {
-    written: "/{line.written}",
-    dialed: "{first.dialed}/{line.keys}",
-    first_line: first.written,
-  }
-}
-
-// ## Amounts and thousands
-
-fn begins_amount(group: Digits) -> Bool {
-  is_rand_sign(group.before)
-    and group.is_plain()
-    and (group.keys == "0" or not group.keys.starts_with("0"))
-}
-
-// A prefix can run into the sign, as in isiZulu's "uR370", but "OR 10111" isn't money.
-fn is_rand_sign(before: Str) -> Bool {
-  rest = unicode.trim(before).strip_suffix("R") else return false
-  rest.bytes.last() is not some('A'..='Z')
-}
-
-// The amount in rand that `groups` begins with.
-fn amount(groups: [Digits]) -> Digits {
-  var number = with_thousands(groups)
-  next = groups.get(number.group_count) else return number
-  rest = groups[number.group_count..]
-
-  // The top of "R25 000-40 000" isn't an SMS line.
-  is_range =
-    number.keys.size > 3 and next.before is "-" | "\u{2013}" and begins_round_sms_line(rest)
-  is_cents = next.keys.size <= 2 and next.keys.starts_with("0")
-  if (is_range or ends_amount(next)) and (is_cents or not begins_whole_or_broken(rest)) {
-    number.add(next)
-  }
-
-  number
-}
-
-// Cents, a tariff's decimals as in "R2.1875", or the top of a range as in "R120-150".
-fn ends_amount(group: Digits) -> Bool {
-  group.is_plain() and match group.before {
-    "," => group.keys.size <= 2
-    "." => group.keys.size <= 4
-    "-" | "\u{2013}" => group.keys.size == 3
-    else => false
-  }
-}
-
-// The first of `groups`, along with those that are its thousands.
-fn with_thousands(groups: [Digits]) -> Digits {
-  var number = groups[0]
-  if number.keys.size > 3 { return number }
-  while groups.get(number.group_count) is some(group) {
-    mark = thousands_mark(group.before) else break
-    if mark != thousands_mark(groups[1].before) or group.keys.size != 3 or not group.is_plain() {
-      break
-    }
-
-    if is_phone_after(number, groups[number.group_count..]) { break }
-    number.add(group)
-  }
-
-  number
-}
-
-type Mark = comma | point | space
-
-fn thousands_mark(gap: Str) -> Mark? {
-  if gap == "," { return :comma }
-  if gap == "." { return :point }
-  if gap.char_count() == 1 and unicode.trim_where(gap, is_space).is_empty() { :space } else { none }
-}
-
-// Whether three digits that could be `number`'s thousands begin a phone number instead.
-fn is_phone_after(number: Digits, groups: [Digits]) -> Bool {
-  if emergency_numbers.has(groups[0].keys) {
-    return thousands_mark(groups[0].before) == :space or not begins_amount(number)
-  }
-
-  if groups[0].keys.starts_with("00") { return false }  // No area code does.
-  next = groups.get(1) else return false
-  if next.before == "." and next.keys.size <= 2 { return false }  // Those are cents.
-
-  // "R370 555-2345" ends with a local number, but "R2 190-2500" is a range.
-  (next.before == "-" and next.keys.size == 4 and number.keys.size > 1)
-    or begins_whole_or_broken(groups)
-}
-
-// ## Numbers that overlap
-
-// "082 911 2345" is read as an emergency number and 2345, and "0124 082 555 2345" as ten digits and
-// 2345. Either could be wrong, so the digits that are left over have to be checked too. This
-// returns how many of `groups` it takes to finish every full number that could begin in `number`.
-fn full_reach(number: Digits, groups: [Digits]) -> Size {
-  var reach = 0
-  for at in 0..groups.size {
-    if at == number.group_count { break }
-    if full_number_size(groups[at..]) is some(size) { reach = max(reach, at + size) }
-  }
-
-  reach
-}
-
-// Keeps left-over digits such as "60 10 11" together, so that one pair isn't taken for a repeat.
-fn Digits.add_pairs(edit self, groups: [Digits], most: Int) {
-  while @group_count < most and groups.get(@group_count) is some(group) and group.keys.size <= 2 {
-    @add(group)
-  }
-}
-
-// How many groups make up the full South African number that `groups` begins with, if there's one.
-fn full_number_size(groups: [Digits]) -> Size? {
-  size = try ten_digits_size(groups)
-  [first, second, ..] = groups else return size
-  is_bare_zero = first.keys == "0" and second.before.starts_with(")")  // As in "(0)82".
-  if first.keys.size > 2 or not first.keys.starts_with("0") or is_bare_zero { return size }
-
-  // The short groups of "Ward 05 0800 60 10 11" or "ages 0-17 0800 055 555" come before a number.
-  at = groups[..size].find_where(it => it.keys.size >= 3) else return size
-  is_another = groups[at].keys.starts_with("0")
-    and not groups[at].keys.starts_with("00")
-    and ten_digits_size(groups[at..]) is not none
-  if is_another { none } else { size }
-}
-
-// The same, without asking whether its digits belong to a later number.
-fn ten_digits_size(groups: [Digits]) -> Size? {
-  var keys = "", plus = "", has_short_start = false
-  for at, group in groups {
-    if at > 0 and not (is_loose_spacing(group.before) and group.is_plain()) { return none }
-    is_date = at == 2 and groups[0].keys == "27" and are_month_and_year(groups[1], group)
-    if is_date or (has_short_start and keys.size < 3 and group.before == ".") { return none }
-    keys.add(group.keys.trim_prefix("#"))
-
-    // WhatsApp's "27 82 555 2345" might be another kind of number, so only here is it given a plus.
-    if at == 0 and keys.starts_with("27") and keys.size is 2 | 4 { plus = "+" }
-    if keys.starts_with("270") { return none }
-    dialed = national("{plus}{keys}")
-
-    // One or two digits may begin "0 800 60 10 11", but "05-03-2027 08:00" has ten digits too.
-    if plus.size + keys.size < 3 and not begins_spaced_exit_code(groups) { has_short_start = true }
-    tells_when = group.is_in_time or (group.is_in_date and (at == 0 or group.is_year()))
-    if has_short_start and (tells_when or keys.starts_with("00")) { return none }
-    if not dialed.starts_with("0") or is_round(dialed) { return none }
-    if dialed.size < national_size { continue }
-
-    is_time = at > 1 and not has_short_start and is_time_or_date(groups[at - 1], group)
-    return if dialed.size == national_size and not is_time { at + 1 } else { none }
-  }
-
-  none
-}
-
-// A last pair that's set off differently is one, as in "0123 08.00-16.00", but not in "555-23 45".
-fn is_time_or_date(previous: Digits, last: Digits) -> Bool {
-  if last.keys.size != 2 or last.before == previous.before { return false }
-  if previous.keys.ends_with("000") { return false }  // Or "082 35 000-12" would be an SMS line.
-  if not unicode.trim(last.before).is_empty() { return true }
-  previous.before == "."
-    or (previous.keys.size != 2 and not unicode.trim(previous.before).is_empty())
-}
-
-// Any amount of spaces, dashes and brackets, or of what can't be seen.
-fn is_loose_spacing(gap: Str) -> Bool {
-  gap == "." or gap.chars.list().all(char => {
-    is_spacer(char)
-      or char.is_space()
-      or char is '\u{2014}' | '\u{2015}' | '\u{2212}' | '\u{ff0d}'  // long dashes and minus signs
-      or char is '\u{ad}' | '\u{2060}' | '\u{feff}'  // a soft hyphen and word joiners
-  })
-}
-
-// ## A gap after a plus or a 00
-
-// Gives "+ 263 77 555 2345" its plus. That of "ages 18+" belongs to the digits before it.
-fn take_in_spaced_pluses(edit groups: List<Digits>) {
-  for at in 0..groups.size {
-    before = copy groups[at].before
-    (words, some(gap)) = before.cut_last('+') else continue
-    if (at > 0 and words.is_empty()) or not begins_country_code(gap, groups[at..]) { continue }
-    edit group = groups[at]
-    group.before = Text(words)
-    group.written = "+{gap}{group.written}"
-    group.keys = "+{group.keys}"
-  }
-}
-
-// As in "00 263 77 555 2345", but not "16:00 135 082 555 2345".
-fn begins_spaced_exit_code(groups: [Digits]) -> Bool {
-  [first, second, ..] = groups else return false
-  first.keys == "00" and not first.is_in_time and begins_country_code(second.before, groups[1..])
-}
-
-// Whether there are enough digits after `gap` for a number abroad, and so too many for most sums.
-fn begins_country_code(gap: Str, groups: [Digits]) -> Bool {
-  [first, ..] = groups else return false
-  if gap == "." or not is_loose_spacing(gap) or first.is_in_date { return false }
-  if first.keys.starts_with("0") or emergency_numbers.has(first.keys) { return false }
-  var keys = "+"
-  for at, group in groups {
-    if not group.is_plain() or (at > 0 and not is_loose_spacing(group.before)) { return false }
-    keys.add(group.keys)
-    if keys.size >= least_foreign_size { return true }
-  }
-
-  false
-}
-
-// ## Dates and times
-
-fn mark_dates_and_times(edit groups: List<Digits>) {
-  var date_end = 0, time_end = 0
-  for at in 0..groups.size {
-    if at >= date_end and begins_date(groups[at..]) { date_end = at + 3 }
-    if begins_time(groups[at..]) { time_end = at + 2 }
-    groups[at].is_in_date = at < date_end
-    groups[at].is_in_time = at < time_end
-  }
-}
-
-// As in "05-03-2027", "2027 03 05" or "05-03-27", but not "08-01-60-10-11".
-fn begins_date(groups: [Digits]) -> Bool {
-  [first, month, last, ..] = groups else return false
-  mark = month.before
-  if last.before != mark or not month.is_short_in(1, 12) { return false }
-  if first.is_year() { return last.is_short_in(1, 31) }
-  is_short_year = (month.keys.size, last.keys.size) == (2, 2)
-    and mark is "-" | "."
-    and mark != first.before
-    and mark != groups.get(3)?.before
-  first.is_short_in(1, 31) and (last.is_year() or is_short_year)
-}
-
-// As in "08:00", "08.00" or "8h00".
-fn begins_time(groups: [Digits]) -> Bool {
-  [hour, minutes, ..] = groups else return false
-  minutes.before is ":" | "." | "h" | "H"
-    and hour.is_short_in(0, 24)
-    and minutes.keys.size == 2
-    and minutes.is_short_in(0, 59)
-}
-
-// Whether it's one or two digits, from `least` to `most`.
-fn Digits.is_short_in(self, least: Int, most: Int) -> Bool {
-  @keys.size <= 2 and @keys.parse_digits(10) is some(value) and least <= value <= most
-}
-
-fn Digits.is_year(self) -> Bool {
-  @keys.size == 4 and @keys.parse_digits(10) is some(1_900..=2_099)
-}
-
-// ## Full numbers that are broken up
-
-// A line break, a long dash or a gap after the first digit or two usually ends a number, but not
-// one that it leaves short of full.
-fn Digits.complete(edit self, groups: [Digits]) {
-  size = full_number_size(groups) else return
-  if is_whole(national(@keys)) or is_before_another(self, groups, size) { return }
-  while @group_count < size and groups.get(@group_count) is some(group) { @add(group) }
-}
-
-// Whether the groups that would make `number` full, up to `size`, begin a whole number of their
-// own, as in "Room 2715 0800 555 012".
-fn is_before_another(number: Digits, groups: [Digits], size: Size) -> Bool {
-  if number.group_count >= groups.size { return false }
-  next = joined(groups[number.group_count..])
-  next.keys.size > 3
-    and is_whole(national(next.keys))
-    and next.group_count >= size - number.group_count
-}
-
-// The usual three digits and three begin a number even if another could share its last digits.
-fn begins_whole_or_broken(groups: [Digits]) -> Bool {
-  if begins_whole_number(groups) { return true }
-  (number, size) = (joined(groups), full_number_size(groups) else 0)
-  is_usual = groups is [first, second, ..] and (first.keys.size, second.keys.size) == (3, 3)
-  number.group_count < size and (is_usual or not is_before_another(number, groups, size))
-}

@@ -2,7 +2,7 @@
 import icons { Icon }
 import widgets/relative_time { RelativeTime }
 import ../../share/languages { Language }
-import ../../share/phones
+import ../../share/phones/finder { Phone }
 import ../../src/board { Assembled }
 
 pub view LanguageTag(language: Language) {
@@ -11,7 +11,7 @@ pub view LanguageTag(language: Language) {
 
 // A text whose phone numbers can be tapped to call them.
 pub view CallableText(text: Str) {
-  for at, piece in phones.pieces(text) key at {
+  for at, piece in finder.pieces(text) key at {
     match piece {
       :words(words) => "{words}"
       :phone(phone) => <PhoneNumber phone={phone}/>
@@ -19,7 +19,7 @@ pub view CallableText(text: Str) {
   }
 }
 
-view PhoneNumber(phone: phones.Phone) {
+view PhoneNumber(phone: Phone) {
   if phone.is_callable() and Href.tel(phone.dialed) is some(link) {
     <a class="phone" dir="ltr" href={link}>{phone.written}</a>
   } else {
