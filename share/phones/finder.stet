@@ -26,19 +26,21 @@ pub fn pieces(text: Str) -> List<Piece> {
   var found = List<Piece>(), at = 0
   var full_end = 0  // Where the groups end that could be read as a full number.
   while at < groups.size {
-    is_money = begins_amount(groups[at])
-    var number = if is_money { amount(groups[at..]) } else { first_number(groups[at..]) }
-    if not is_money {
-      number.complete(groups[at..])
-      full_end = max(full_end, at + full_reach(number, groups[at..]))
+    if begins_amount(groups[at]) {
+      money = amount(groups[at..])
+      found.push(:words(money.as_words()))
+      at += money.size
+      continue
     }
 
+    var number = first_number(groups[at..])
+    number.complete()
+    full_end = max(full_end, at + full_reach(number))
     is_left_over = at < full_end and not might_be_phone(number)
-    if is_left_over { number.add_pairs(groups[at..], full_end - at) }
-    at += number.group_count
-    is_before_blank = groups.get(at) is some(next) and opens_code(number, next)
-    if is_money or not (is_left_over or is_before_blank or might_be_phone(number)) {
-      found.push(:words("{number.before}{number.written}"))
+    if is_left_over { number.add_pairs(full_end - at) }
+    at += number.size
+    if not (is_left_over or opens_code(number) or might_be_phone(number)) {
+      found.push(:words(number.as_words()))
       continue
     }
 
@@ -72,33 +74,55 @@ fn is_whole(dialed: Str) -> Bool {
 
 // ## Gathering digits into numbers
 
-// `before` is the text since the previous digits. `keys` has the digits in ASCII, and any plus,
-// star or hash that goes with them.
-data Digits {
-  before: Text,
+// One unbroken run of digits.
+data Group {
+  before: Text,  // The text since the previous group.
   written: Text,
-  keys: Text,
-  group_count: Size = 1,
-  last_added: Text? = none,  // The keys of its last group, if it has several.
-  is_local: Bool = false,    // It ends with three digits and four, so it counts even if it's round.
+  keys: Text,  // The digits in ASCII, and any plus or hash that goes with them.
   is_in_date: Bool = false,
   is_in_time: Bool = false,
-} where group_count >= 1
+}
 
-fn Digits.is_plain(self) -> Bool { @keys.bytes.all(key => key.is_digit()) }
+fn Group.is_plain(self) -> Bool { are_digits(@keys) }
 
-fn Digits.add(edit self, group: Digits) {
-  @is_local = is_local_half(self, group)
-  @last_added = group.keys
-  @written.add("{group.before}{group.written}")
+fn are_digits(keys: Str) -> Bool { keys.bytes.all(key => key.is_digit()) }
+
+// The first `size` of `groups`, read as one number. It may be a phone's, a quantity or an amount.
+type Number { groups: [Group], size: Size, keys: Text } where 1 <= size <= groups.size
+
+// The number that has only the first group.
+fn Number.new(groups: [Group]) -> Number { Number { groups, size: 1, keys: groups[0].keys } }
+
+fn Number.before(self) -> Str { @groups[0].before }
+fn Number.rest(self) -> [Group] { @groups[@size..] }
+fn Number.next(self) -> read Group? { @groups.get(@size) }
+fn Number.is_plain(self) -> Bool { are_digits(@keys) }
+
+// Whether it ends with three digits and four more, as "555 2000" does.
+fn Number.is_local(self) -> Bool {
+  @size > 1 and are_local_halves(@groups[@size - 2], @groups[@size - 1])
+}
+
+fn Number.written(self) -> Text {
+  var text = copy @groups[0].written
+  for group in @groups[1..@size] { text.add("{group.before}{group.written}") }
+  text
+}
+
+fn Number.as_words(self) -> Text { "{@before()}{@written()}" }
+
+fn Number.add_next(edit self) {
+  require @size < @groups.size
+
+  group = @groups[@size]
   if group.before == "*" { @keys.add("*") }
   @keys.add(group.keys)
-  @group_count += 1
+  @size += 1
 }
 
 // Returns each run of digits, and the text after the last.
-fn digit_groups(text: Str) -> (List<Digits>, Text) {
-  var groups = List<Digits>(), words = ""
+fn digit_groups(text: Str) -> (List<Group>, Text) {
+  var groups = List<Group>(), words = ""
   for char in text.chars {
     if key_for(char) is not some(key) {
       words.push_char(char)
@@ -107,7 +131,7 @@ fn digit_groups(text: Str) -> (List<Digits>, Text) {
       group.keys.add(key)
     } else {
       plus = if words.ends_with("+") { "+" } else { "" }
-      groups.push(Digits {
+      groups.push(Group {
         before: words.trim_suffix(plus),
         written: "{plus}{char}",
         keys: "{plus}{key}",
@@ -125,7 +149,7 @@ fn digit_groups(text: Str) -> (List<Digits>, Text) {
 }
 
 // The hash of "#112" or "#10 177" would hide what kind of number follows it.
-fn Digits.leave_out_number_sign(edit self) {
+fn Group.leave_out_number_sign(edit self) {
   keys = Text(@keys.strip_prefix("#") else return)
   if keys.size is not 1..=3 and not is_round_sms_line(keys) { return }
   if keys.has('#') or @before.ends_with("*") { return }
@@ -135,7 +159,7 @@ fn Digits.leave_out_number_sign(edit self) {
 }
 
 // The hash of "#082 555 2345" isn't one of its keys.
-fn is_cut(group: Digits, key: Str) -> Bool { group.keys.ends_with("#") and key == "0" }
+fn is_cut(group: Group, key: Str) -> Bool { group.keys.ends_with("#") and key == "0" }
 
 // Digits in any script count, so that a number can't be slipped past in another.
 fn key_for(char: Char) -> Text? {
@@ -143,74 +167,77 @@ fn key_for(char: Char) -> Text? {
 }
 
 // The number that `groups` begins with, if it isn't money.
-fn first_number(groups: [Digits]) -> Digits {
+fn first_number(groups: [Group]) -> Number {
   first = groups[0]
   may_have_thousands =
     first.is_plain() and not emergency_numbers.has(first.keys) and not first.keys.starts_with("0")
   if not may_have_thousands { return joined(groups) }
-  with_local_half(extended(with_thousands(groups), groups), groups)
+  with_local_half(extended(with_thousands(groups)))
 }
 
 // A round number usually ends there, and a 0 begins the next, but not in "400 2345" or "555 0123".
-fn with_local_half(take number: Digits, groups: [Digits]) -> Digits {
-  next = groups.get(number.group_count) else return number
-  is_round_quantity = is_round(number.keys) and (number.written.has(',') or number.written.has('.'))
-  is_local = is_local_half(number, next)
-    and not is_round_quantity
+fn with_local_half(take number: Number) -> Number {
+  [next, ..] = number.rest() else return number
+  is_local = are_local_halves(number.groups[number.size - 1], next)
+    and not is_round_quantity(number)
     and not emergency_numbers.has(number.keys)
-    and (next.before == "-" or not begins_whole_number(groups[number.group_count..]))
-  if is_local { number.add(next) }
+    and (next.before == "-" or not begins_whole_number(number.rest()))
+  if is_local { number.add_next() }
   number
 }
 
-// Whether `number` ends with three digits, and `next` is a space or a hyphen and four more.
-fn is_local_half(number: Digits, next: Digits) -> Bool {
-  exchange = number.last_added else number.keys
-  (exchange.size, next.keys.size) == (3, 4)
-    and exchange.bytes.all(key => key.is_digit())
-    and exchange != "000"
-    and next.is_plain()
-    and next.before.chars.list() is [gap]
+// As in "1,500-2000".
+fn is_round_quantity(number: Number) -> Bool {
+  is_round(number.keys) and number.written().bytes.any(it => it is ',' | '.')
+}
+
+// Three digits, a space or a hyphen, and four more.
+fn are_local_halves(exchange: Group, line: Group) -> Bool {
+  (exchange.keys.size, line.keys.size) == (3, 4)
+    and exchange.is_plain()
+    and exchange.keys != "000"
+    and line.is_plain()
+    and line.before.chars.list() is [gap]
     and (is_space(gap) or is_hyphen(gap))
 }
 
 // Joins the first groups, such as "0800", "555" and "012", as a phone number's would be.
-fn joined(groups: [Digits]) -> Digits {
-  var number = groups[0]
-  if begins_spaced_exit_code(groups) and groups.get(number.group_count) is some(country) {
-    number.add(country)
-  }
-
-  extended(number, groups)
+fn joined(groups: [Group]) -> Number {
+  var number = Number(groups)
+  if begins_spaced_exit_code(groups) { number.add_next() }
+  extended(number)
 }
 
-// `number` is the first few of `groups`. This adds those that it goes on into.
-fn extended(take number: Digits, groups: [Digits]) -> Digits {
-  while groups.get(number.group_count) is some(group) and goes_on(number, group) {
-    rest = groups[number.group_count..]
-    are_two_locals = number.is_local
-      and rest.get(1) is some(half)
-      and is_local_half(group, half)
-      and number.is_plain()
-      and not number.keys.starts_with("0")
-    if are_two_locals or is_before_sms_line(number, rest) { break }
-    number.add(group)
+// Adds the groups that it goes on into.
+fn extended(take number: Number) -> Number {
+  while number.next() is some(next) and goes_on(number, next) {
+    if is_before_local(number) or is_before_sms_line(number) { break }
+    number.add_next()
   }
 
   number
 }
 
+// As in "555 2345 555 2346".
+fn is_before_local(number: Number) -> Bool {
+  number.is_local()
+    and number.rest() is [exchange, line, ..]
+    and are_local_halves(exchange, line)
+    and number.is_plain()
+    and not number.keys.starts_with("0")
+}
+
 // Joined up, "option 1 32000" would be a quantity, and go unchecked. A code, a number abroad or a
 // full one, such as "08600 32000", does go on.
-fn is_before_sms_line(number: Digits, rest: [Digits]) -> Bool {
-  begins_round_sms_line(rest)
-    and rest[0].before != "*"
+fn is_before_sms_line(number: Number) -> Bool {
+  begins_round_sms_line(number.rest())
+    and number.next()?.before != "*"
     and number.is_plain()
     and not number.keys.starts_with("00")
     and not (number.keys.starts_with("0") and number.keys.size >= 5)
 }
 
-fn begins_round_sms_line(groups: [Digits]) -> Bool {
+fn begins_round_sms_line(groups: [Group]) -> Bool {
   match groups {
     [first, second, ..] if first.keys.size == 2 =>
       thousands_mark(second.before) is not none and is_round_sms_line("{first.keys}{second.keys}")
@@ -220,20 +247,20 @@ fn begins_round_sms_line(groups: [Digits]) -> Bool {
 }
 
 // Whether a whole number begins here, where the first group might instead belong to what's before.
-fn begins_whole_number(groups: [Digits]) -> Bool {
+fn begins_whole_number(groups: [Group]) -> Bool {
   number = joined(groups)
   if not is_whole(national(number.keys)) { return false }
   second = groups.get(1) else return true
-  if number.group_count == 1 or (groups[0].keys.size, second.keys.size) == (3, 3) { return true }
-  if second.keys.size == 5 and number.group_count > 2 { return false }  // "080 10111 24 hours"
+  if number.size == 1 or (groups[0].keys.size, second.keys.size) == (3, 3) { return true }
+  if second.keys.size == 5 and number.size > 2 { return false }  // "080 10111 24 hours"
 
   // "0124 082 555 2345" begins with ten digits too, but its number is the one that ends later.
   later = joined(groups[1..])
-  later.group_count < number.group_count or not is_whole(national(later.keys))
+  later.size < number.size or not is_whole(national(later.keys))
 }
 
 // Whether `next` is more of `number`, and not a date's month, a time or another number.
-fn goes_on(number: Digits, next: Digits) -> Bool {
+fn goes_on(number: Number, next: Group) -> Bool {
   (gap, dialed) = (next.before, national(number.keys))
   if dialed.ends_with("#") or next.keys.starts_with("#") or next.keys.starts_with("+") {
     return false
@@ -243,22 +270,23 @@ fn goes_on(number: Digits, next: Digits) -> Bool {
   if emergency_numbers.has(dialed) or is_round(dialed) { return false }
 
   // An emergency number can cut a quantity in two, as in "112,050,250", and the rest still joins.
-  is_thousands = (number.before, number.keys.size, gap, next.keys.size) == (",", 3, ",", 3)
+  is_thousands = (number.before(), number.keys.size, gap, next.keys.size) == (",", 3, ",", 3)
   if not is_thousands and not is_spacing(gap) { return false }
   if dialed.starts_with("+") { return dialed.size < usual_foreign_size }
   if dialed.starts_with("00") { return 3 <= dialed.size <= usual_foreign_size }
   if dialed.size >= national_size { return false }
   if dialed.starts_with("0") { return number.keys.size >= 3 }
   if next.keys.size < 3 or gap.char_count() > 1 { return false }
-  if emergency_numbers.has(next.keys) or are_month_and_year(number, next) { return false }
+  if emergency_numbers.has(next.keys) { return false }
+  if number.size == 1 and are_month_and_year(number.groups[0], next) { return false }
   if next.keys.starts_with("0") { return gap == "-" and dialed.size >= 3 }
 
   // Four digits are probably a year, but those of "option 1 555 2345" may begin a local number.
-  dialed.size != 4 or (next.keys.size == 4 and number.group_count > 1)
+  dialed.size != 4 or (next.keys.size == 4 and number.size > 1)
 }
 
 // As in "15-11-2027" or "15.11.2027".
-fn are_month_and_year(month: Digits, year: Digits) -> Bool {
+fn are_month_and_year(month: Group, year: Group) -> Bool {
   month.before == year.before
     and year.before is "-" | "."
     and month.keys.parse_digits(10) is some(1..=12)
@@ -285,19 +313,22 @@ fn national(keys: Str) -> Text {
 
 // ## Telling phone numbers from other numbers
 
-fn might_be_phone(number: Digits) -> Bool {
+fn might_be_phone(number: Number) -> Bool {
   keys = number.keys
-  if number.is_local or keys.has('*') or (keys.size > 1 and is_code(number)) { return true }
+  if number.is_local() or keys.has('*') or (keys.size > 1 and is_code(number)) { return true }
   if is_round(keys) { return is_round_sms_line(keys) }
   keys.size >= 5 or (keys.size >= 3 and (keys.starts_with("0") or keys.starts_with("1")))
 }
 
-fn is_code(number: Digits) -> Bool { number.before.ends_with("*") and number.keys.ends_with("#") }
+fn is_code(number: Number) -> Bool {
+  number.before().ends_with("*") and number.keys.ends_with("#")
+}
 
 // As in "*555*ID#". The star that closes WhatsApp's bold, as in "*250* homes", ends a word instead.
-fn opens_code(number: Digits, next: Digits) -> Bool {
+fn opens_code(number: Number) -> Bool {
+  next = number.next() else return false
   blank = next.before.strip_prefix("*") else return false
-  number.before.ends_with("*")
+  number.before().ends_with("*")
     and blank.bytes.first() is not some(' ' | '\n' | '.' | ',' | ':' | ';' | '!' | '?' | ')')
 }
 
@@ -315,8 +346,8 @@ fn is_round_sms_line(keys: Str) -> Bool {
 
 // Moves a code's first star, or an area code's opening bracket, from the words before to the
 // number.
-fn as_phone(number: Digits) -> (Text, Phone) {
-  Digits { before, written, keys, .. } = number
+fn as_phone(number: Number) -> (Text, Phone) {
+  (before, written, keys) = (number.before(), number.written(), number.keys[..])
   if keys.ends_with("#") and before.strip_suffix("*") is some(words) {
     return (words, Phone { written: "*{written}", dialed: "*{keys}" })
   }
@@ -331,23 +362,23 @@ fn as_phone(number: Digits) -> (Text, Phone) {
 // ## Other lines
 
 // Whether `groups` begins with another of `first`'s lines, and not with a number of its own.
-fn begins_other_line(groups: [Digits], first: Phone) -> Bool {
+fn begins_other_line(groups: [Group], first: Phone) -> Bool {
   line = groups[0]
   if line.before != "/" or not line.is_plain() or begins_whole_or_broken(groups) { return false }
   if begins_spaced_exit_code(groups) { return false }
 
   // These are numbers of their own: "/32 000", "/555 2345", "/31531", and the end of "1020/1021".
   if begins_round_sms_line(groups) { return false }
-  number = with_local_half(joined(groups), groups)
-  is_spaced = number.group_count > 1
+  number = with_local_half(joined(groups))
+  is_spaced = number.size > 1
     and groups.get(1) is some(second)
     and min(line.keys.size, second.keys.size) >= 3
     and not begins_whole_number(groups[1..])
   if is_spaced { return not might_be_phone(number) }
-  not might_be_phone(line) or (line.keys.size < 5 and first.dialed.size > 5)
+  not might_be_phone(Number(groups)) or (line.keys.size < 5 and first.dialed.size > 5)
 }
 
-fn as_other_line(line: Digits, first: Phone) -> Phone {
+fn as_other_line(line: Group, first: Phone) -> Phone {
   Phone {
     written: "/{line.written}",
     dialed: "{first.dialed}/{line.keys}",
@@ -357,10 +388,10 @@ fn as_other_line(line: Digits, first: Phone) -> Phone {
 
 // ## Amounts and thousands
 
-fn begins_amount(group: Digits) -> Bool {
-  is_rand_sign(group.before)
-    and group.is_plain()
-    and (group.keys == "0" or not group.keys.starts_with("0"))
+fn begins_amount(group: Group) -> Bool { is_amount(group.before, group.keys) }
+
+fn is_amount(before: Str, keys: Str) -> Bool {
+  is_rand_sign(before) and are_digits(keys) and (keys == "0" or not keys.starts_with("0"))
 }
 
 // A prefix can run into the sign, as in isiZulu's "uR370", but "OR 10111" isn't money.
@@ -370,24 +401,24 @@ fn is_rand_sign(before: Str) -> Bool {
 }
 
 // The amount in rand that `groups` begins with.
-fn amount(groups: [Digits]) -> Digits {
+fn amount(groups: [Group]) -> Number {
   var number = with_thousands(groups)
-  next = groups.get(number.group_count) else return number
-  rest = groups[number.group_count..]
+  rest = groups[number.size..]
+  [next, ..] = rest else return number
 
   // The top of "R25 000-40 000" isn't an SMS line.
   is_range =
     number.keys.size > 3 and next.before is "-" | "\u{2013}" and begins_round_sms_line(rest)
   is_cents = next.keys.size <= 2 and next.keys.starts_with("0")
   if (is_range or ends_amount(next)) and (is_cents or not begins_whole_or_broken(rest)) {
-    number.add(next)
+    number.add_next()
   }
 
   number
 }
 
 // Cents, a tariff's decimals as in "R2.1875", or the top of a range as in "R120-150".
-fn ends_amount(group: Digits) -> Bool {
+fn ends_amount(group: Group) -> Bool {
   group.is_plain() and match group.before {
     "," => group.keys.size <= 2
     "." => group.keys.size <= 4
@@ -397,17 +428,17 @@ fn ends_amount(group: Digits) -> Bool {
 }
 
 // The first of `groups`, along with those that are its thousands.
-fn with_thousands(groups: [Digits]) -> Digits {
-  var number = groups[0]
+fn with_thousands(groups: [Group]) -> Number {
+  var number = Number(groups)
   if number.keys.size > 3 { return number }
-  while groups.get(number.group_count) is some(group) {
+  while number.next() is some(group) {
     mark = thousands_mark(group.before) else break
     if mark != thousands_mark(groups[1].before) or group.keys.size != 3 or not group.is_plain() {
       break
     }
 
-    if is_phone_after(number, groups[number.group_count..]) { break }
-    number.add(group)
+    if is_phone_after(number) { break }
+    number.add_next()
   }
 
   number
@@ -421,10 +452,11 @@ fn thousands_mark(gap: Str) -> Mark? {
   if gap.char_count() == 1 and unicode.trim_where(gap, is_space).is_empty() { :space } else { none }
 }
 
-// Whether three digits that could be `number`'s thousands begin a phone number instead.
-fn is_phone_after(number: Digits, groups: [Digits]) -> Bool {
+// Whether the next three digits, which could be `number`'s thousands, begin a phone number instead.
+fn is_phone_after(number: Number) -> Bool {
+  groups = number.rest()
   if emergency_numbers.has(groups[0].keys) {
-    return thousands_mark(groups[0].before) == :space or not begins_amount(number)
+    return thousands_mark(groups[0].before) == :space or not is_amount(number.before(), number.keys)
   }
 
   if groups[0].keys.starts_with("00") { return false }  // No area code does.
@@ -440,26 +472,23 @@ fn is_phone_after(number: Digits, groups: [Digits]) -> Bool {
 
 // "082 911 2345" is read as an emergency number and 2345, and "0124 082 555 2345" as ten digits and
 // 2345. Either could be wrong, so the digits that are left over have to be checked too. This
-// returns how many of `groups` it takes to finish every full number that could begin in `number`.
-fn full_reach(number: Digits, groups: [Digits]) -> Size {
+// returns how many groups it takes to finish every full number that could begin in `number`.
+fn full_reach(number: Number) -> Size {
   var reach = 0
-  for at in 0..groups.size {
-    if at == number.group_count { break }
-    if full_number_size(groups[at..]) is some(size) { reach = max(reach, at + size) }
+  for at in 0..number.size {
+    if full_number_size(number.groups[at..]) is some(size) { reach = max(reach, at + size) }
   }
 
   reach
 }
 
 // Keeps left-over digits such as "60 10 11" together, so that one pair isn't taken for a repeat.
-fn Digits.add_pairs(edit self, groups: [Digits], most: Int) {
-  while @group_count < most and groups.get(@group_count) is some(group) and group.keys.size <= 2 {
-    @add(group)
-  }
+fn Number.add_pairs(edit self, most: Int) {
+  while @size < most and @next() is some(group) and group.keys.size <= 2 { @add_next() }
 }
 
 // How many groups make up the full South African number that `groups` begins with, if there's one.
-fn full_number_size(groups: [Digits]) -> Size? {
+fn full_number_size(groups: [Group]) -> Size? {
   size = try ten_digits_size(groups)
   [first, second, ..] = groups else return size
   is_bare_zero = first.keys == "0" and second.before.starts_with(")")  // As in "(0)82".
@@ -474,7 +503,7 @@ fn full_number_size(groups: [Digits]) -> Size? {
 }
 
 // The same, without asking whether its digits belong to a later number.
-fn ten_digits_size(groups: [Digits]) -> Size? {
+fn ten_digits_size(groups: [Group]) -> Size? {
   var keys = "", plus = "", has_short_start = false
   for at, group in groups {
     if at > 0 and not (is_loose_spacing(group.before) and group.is_plain()) { return none }
@@ -502,7 +531,7 @@ fn ten_digits_size(groups: [Digits]) -> Size? {
 }
 
 // A last pair that's set off differently is one, as in "0123 08.00-16.00", but not in "555-23 45".
-fn is_time_or_date(previous: Digits, last: Digits) -> Bool {
+fn is_time_or_date(previous: Group, last: Group) -> Bool {
   if last.keys.size != 2 or last.before == previous.before { return false }
   if previous.keys.ends_with("000") { return false }  // Or "082 35 000-12" would be an SMS line.
   if not unicode.trim(last.before).is_empty() { return true }
@@ -523,7 +552,7 @@ fn is_loose_spacing(gap: Str) -> Bool {
 // ## A gap after a plus or a 00
 
 // Gives "+ 263 77 555 2345" its plus. That of "ages 18+" belongs to the digits before it.
-fn take_in_spaced_pluses(edit groups: List<Digits>) {
+fn take_in_spaced_pluses(edit groups: List<Group>) {
   for at in 0..groups.size {
     before = copy groups[at].before
     (words, some(gap)) = before.cut_last('+') else continue
@@ -536,13 +565,13 @@ fn take_in_spaced_pluses(edit groups: List<Digits>) {
 }
 
 // As in "00 263 77 555 2345", but not "16:00 135 082 555 2345".
-fn begins_spaced_exit_code(groups: [Digits]) -> Bool {
+fn begins_spaced_exit_code(groups: [Group]) -> Bool {
   [first, second, ..] = groups else return false
   first.keys == "00" and not first.is_in_time and begins_country_code(second.before, groups[1..])
 }
 
 // Whether there are enough digits after `gap` for a number abroad, and so too many for most sums.
-fn begins_country_code(gap: Str, groups: [Digits]) -> Bool {
+fn begins_country_code(gap: Str, groups: [Group]) -> Bool {
   [first, ..] = groups else return false
   if gap == "." or not is_loose_spacing(gap) or first.is_in_date { return false }
   if first.keys.starts_with("0") or emergency_numbers.has(first.keys) { return false }
@@ -558,7 +587,7 @@ fn begins_country_code(gap: Str, groups: [Digits]) -> Bool {
 
 // ## Dates and times
 
-fn mark_dates_and_times(edit groups: List<Digits>) {
+fn mark_dates_and_times(edit groups: List<Group>) {
   var date_end = 0, time_end = 0
   for at in 0..groups.size {
     if at >= date_end and begins_date(groups[at..]) { date_end = at + 3 }
@@ -569,7 +598,7 @@ fn mark_dates_and_times(edit groups: List<Digits>) {
 }
 
 // As in "05-03-2027", "2027 03 05" or "05-03-27", but not "08-01-60-10-11".
-fn begins_date(groups: [Digits]) -> Bool {
+fn begins_date(groups: [Group]) -> Bool {
   [first, month, last, ..] = groups else return false
   mark = month.before
   if last.before != mark or not month.is_short_in(1, 12) { return false }
@@ -582,7 +611,7 @@ fn begins_date(groups: [Digits]) -> Bool {
 }
 
 // As in "08:00", "08.00" or "8h00".
-fn begins_time(groups: [Digits]) -> Bool {
+fn begins_time(groups: [Group]) -> Bool {
   [hour, minutes, ..] = groups else return false
   minutes.before is ":" | "." | "h" | "H"
     and hour.is_short_in(0, 24)
@@ -591,11 +620,11 @@ fn begins_time(groups: [Digits]) -> Bool {
 }
 
 // Whether it's one or two digits, from `least` to `most`.
-fn Digits.is_short_in(self, least: Int, most: Int) -> Bool {
+fn Group.is_short_in(self, least: Int, most: Int) -> Bool {
   @keys.size <= 2 and @keys.parse_digits(10) is some(value) and least <= value <= most
 }
 
-fn Digits.is_year(self) -> Bool {
+fn Group.is_year(self) -> Bool {
   @keys.size == 4 and @keys.parse_digits(10) is some(1_900..=2_099)
 }
 
@@ -603,26 +632,24 @@ fn Digits.is_year(self) -> Bool {
 
 // A line break, a long dash or a gap after the first digit or two usually ends a number, but not
 // one that it leaves short of full.
-fn Digits.complete(edit self, groups: [Digits]) {
-  size = full_number_size(groups) else return
-  if is_whole(national(@keys)) or is_before_another(self, groups, size) { return }
-  while @group_count < size and groups.get(@group_count) is some(group) { @add(group) }
+fn Number.complete(edit self) {
+  size = full_number_size(@groups) else return
+  if is_whole(national(@keys)) or is_before_another(self, size) { return }
+  while @size < size and @next() is not none { @add_next() }
 }
 
 // Whether the groups that would make `number` full, up to `size`, begin a whole number of their
 // own, as in "Room 2715 0800 555 012".
-fn is_before_another(number: Digits, groups: [Digits], size: Size) -> Bool {
-  if number.group_count >= groups.size { return false }
-  next = joined(groups[number.group_count..])
-  next.keys.size > 3
-    and is_whole(national(next.keys))
-    and next.group_count >= size - number.group_count
+fn is_before_another(number: Number, size: Size) -> Bool {
+  if number.rest().is_empty() { return false }
+  next = joined(number.rest())
+  next.keys.size > 3 and is_whole(national(next.keys)) and next.size >= size - number.size
 }
 
 // The usual three digits and three begin a number even if another could share its last digits.
-fn begins_whole_or_broken(groups: [Digits]) -> Bool {
+fn begins_whole_or_broken(groups: [Group]) -> Bool {
   if begins_whole_number(groups) { return true }
   (number, size) = (joined(groups), full_number_size(groups) else 0)
   is_usual = groups is [first, second, ..] and (first.keys.size, second.keys.size) == (3, 3)
-  number.group_count < size and (is_usual or not is_before_another(number, groups, size))
+  number.size < size and (is_usual or not is_before_another(number, size))
 }

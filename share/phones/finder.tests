@@ -575,8 +575,8 @@ test "a sum's plus, or the 00 of a time or an amount, doesn't make a number abro
 }
 
 type CountryCode = Int where 1 <= it <= 999
-type Group = List<Digit> where 1 <= it.size <= 4
-type Groups = List<Group> where 1 <= it.size <= 6
+type Run = List<Digit> where 1 <= it.size <= 4
+type Groups = List<Run> where 1 <= it.size <= 6
 
 test "whatever a link dials is in South Africa" (country: CountryCode, groups: Groups) {
   start = each("+{country} ", "00{country} ", "+ {country} ", "00 {country} ", "+27 ", "")
