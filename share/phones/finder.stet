@@ -1,6 +1,14 @@
 // Finds the phone numbers in a text. This is guesswork, and only tested. It's worse to miss a
 // number than to check one too many, so anything that might be one counts.
 import unicode
+import ./abroad { begins_spaced_exit_code }
+import ./dates
+import ./dialing {
+  are_digits, emergency_numbers, full_size, is_recognized, is_round, is_round_sms_line, national,
+  usual_foreign_size,
+}
+import ./gaps { is_loose_spacing, is_tight_spacing, thousands_mark }
+import ./groups { are_local_halves, begins_round_sms_line, Group, split }
 
 // `dialed` is what a caller in South Africa would press, which is the same however it's written.
 // Another line, such as the "/4" of "011 555 0123/4", has the number that it follows as its
@@ -9,20 +17,11 @@ pub data Phone { written: Text, dialed: Text, first_line: Text = "" }
 
 pub type Piece = words(Text) | phone(Phone)
 
-// These are complete as they are, so digits that follow aren't part of them.
-const emergency_numbers: [Str] = ["107", "112", "116", "10111", "10177", "082911", "084124"]
-
-const national_size = 10
-
-// These count the plus. Most numbers abroad have at least 12 keys, and Botswana's have 11.
-const usual_foreign_size = 12
-const least_foreign_size = 11
-
 // Cuts a text into its phone numbers and the words around them.
 pub fn pieces(text: Str) -> List<Piece> {
   claim never panics
 
-  (groups, ending) = digit_groups(text)
+  (groups, ending) = groups_in(text)
   var found = List<Piece>(), at = 0
   var full_end = 0  // Where the groups end that could be read as a full number.
   while at < groups.size {
@@ -57,35 +56,24 @@ pub fn pieces(text: Str) -> List<Piece> {
   found
 }
 
+// Returns the text's groups, and the words after the last.
+fn groups_in(text: Str) -> (List<Group>, Text) {
+  var (groups, ending) = split(text)
+  dates.mark(edit groups)
+  abroad.take_in_spaced_pluses(edit groups)
+  (groups, ending)
+}
+
 // What to call it away from its text, where "/4" alone wouldn't say whose line it is.
 pub fn Phone.name(self) -> Text { "{@first_line}{@written}" }
 
 // The rest are checked but aren't made links. They might be street numbers or SMS lines, or else
 // they're codes, which a link isn't allowed to dial, or numbers abroad, whose end is a guess.
 pub fn Phone.is_callable(self) -> Bool {
-  @first_line.is_empty() and is_whole(@dialed) and not @dialed.starts_with("+")
-}
-
-fn is_whole(dialed: Str) -> Bool {
-  emergency_numbers.has(dialed)
-    or (dialed.starts_with("+") and dialed.size >= least_foreign_size)
-    or (dialed.starts_with("0") and not dialed.starts_with("00") and dialed.size == national_size)
+  @first_line.is_empty() and is_recognized(@dialed) and not @dialed.starts_with("+")
 }
 
 // ## Gathering digits into numbers
-
-// One unbroken run of digits.
-data Group {
-  before: Text,  // The text since the previous group.
-  written: Text,
-  keys: Text,  // The digits in ASCII, and any plus or hash that goes with them.
-  is_in_date: Bool = false,
-  is_in_time: Bool = false,
-}
-
-fn Group.is_plain(self) -> Bool { are_digits(@keys) }
-
-fn are_digits(keys: Str) -> Bool { keys.bytes.all(key => key.is_digit()) }
 
 // The first `size` of `groups`, read as one number. It may be a phone's, a quantity or an amount.
 type Number { groups: [Group], size: Size, keys: Text } where 1 <= size <= groups.size
@@ -120,52 +108,6 @@ fn Number.add_next(edit self) {
   @size += 1
 }
 
-// Returns each run of digits, and the text after the last.
-fn digit_groups(text: Str) -> (List<Group>, Text) {
-  var groups = List<Group>(), words = ""
-  for char in text.chars {
-    if key_for(char) is not some(key) {
-      words.push_char(char)
-    } else if words.is_empty() and edit groups.last() is some(group) and not is_cut(group, key) {
-      group.written.push_char(char)
-      group.keys.add(key)
-    } else {
-      plus = if words.ends_with("+") { "+" } else { "" }
-      groups.push(Group {
-        before: words.trim_suffix(plus),
-        written: "{plus}{char}",
-        keys: "{plus}{key}",
-      })
-
-      words = ""
-    }
-  }
-
-  for edit group in groups { group.leave_out_number_sign() }
-  mark_dates_and_times(edit groups)
-  take_in_spaced_pluses(edit groups)
-
-  (groups, words)
-}
-
-// The hash of "#112" or "#10 177" would hide what kind of number follows it.
-fn Group.leave_out_number_sign(edit self) {
-  keys = Text(@keys.strip_prefix("#") else return)
-  if keys.size is not 1..=3 and not is_round_sms_line(keys) { return }
-  if keys.has('#') or @before.ends_with("*") { return }
-  @before.add("#")
-  @written = Text(@written.trim_prefix("#"))
-  @keys = keys
-}
-
-// The hash of "#082 555 2345" isn't one of its keys.
-fn is_cut(group: Group, key: Str) -> Bool { group.keys.ends_with("#") and key == "0" }
-
-// Digits in any script count, so that a number can't be slipped past in another.
-fn key_for(char: Char) -> Text? {
-  if char == '#' { "#" } else { "{try unicode.digit_value(char)}" }
-}
-
 // The number that `groups` begins with, if it isn't money.
 fn first_number(groups: [Group]) -> Number {
   first = groups[0]
@@ -189,16 +131,6 @@ fn with_local_half(take number: Number) -> Number {
 // As in "1,500-2000".
 fn is_round_quantity(number: Number) -> Bool {
   is_round(number.keys) and number.written().bytes.any(it => it is ',' | '.')
-}
-
-// Three digits, a space or a hyphen, and four more.
-fn are_local_halves(exchange: Group, line: Group) -> Bool {
-  (exchange.keys.size, line.keys.size) == (3, 4)
-    and exchange.is_plain()
-    and exchange.keys != "000"
-    and line.is_plain()
-    and line.before.chars.list() is [gap]
-    and (is_space(gap) or is_hyphen(gap))
 }
 
 // Joins the first groups, such as "0800", "555" and "012", as a phone number's would be.
@@ -237,26 +169,17 @@ fn is_before_sms_line(number: Number) -> Bool {
     and not (number.keys.starts_with("0") and number.keys.size >= 5)
 }
 
-fn begins_round_sms_line(groups: [Group]) -> Bool {
-  match groups {
-    [first, second, ..] if first.keys.size == 2 =>
-      thousands_mark(second.before) is not none and is_round_sms_line("{first.keys}{second.keys}")
-    [first, ..] => is_round_sms_line(first.keys)
-    else => false
-  }
-}
-
 // Whether a whole number begins here, where the first group might instead belong to what's before.
 fn begins_whole_number(groups: [Group]) -> Bool {
   number = joined(groups)
-  if not is_whole(national(number.keys)) { return false }
+  if not is_recognized(national(number.keys)) { return false }
   second = groups.get(1) else return true
   if number.size == 1 or (groups[0].keys.size, second.keys.size) == (3, 3) { return true }
   if second.keys.size == 5 and number.size > 2 { return false }  // "080 10111 24 hours"
 
   // "0124 082 555 2345" begins with ten digits too, but its number is the one that ends later.
   later = joined(groups[1..])
-  later.size < number.size or not is_whole(national(later.keys))
+  later.size < number.size or not is_recognized(national(later.keys))
 }
 
 // Whether `next` is more of `number`, and not a date's month, a time or another number.
@@ -271,44 +194,18 @@ fn goes_on(number: Number, next: Group) -> Bool {
 
   // An emergency number can cut a quantity in two, as in "112,050,250", and the rest still joins.
   is_thousands = (number.before(), number.keys.size, gap, next.keys.size) == (",", 3, ",", 3)
-  if not is_thousands and not is_spacing(gap) { return false }
+  if not is_thousands and not is_tight_spacing(gap) { return false }
   if dialed.starts_with("+") { return dialed.size < usual_foreign_size }
   if dialed.starts_with("00") { return 3 <= dialed.size <= usual_foreign_size }
-  if dialed.size >= national_size { return false }
+  if dialed.size >= full_size { return false }
   if dialed.starts_with("0") { return number.keys.size >= 3 }
   if next.keys.size < 3 or gap.char_count() > 1 { return false }
   if emergency_numbers.has(next.keys) { return false }
-  if number.size == 1 and are_month_and_year(number.groups[0], next) { return false }
+  if number.size == 1 and dates.are_month_and_recent_year(number.groups[0], next) { return false }
   if next.keys.starts_with("0") { return gap == "-" and dialed.size >= 3 }
 
   // Four digits are probably a year, but those of "option 1 555 2345" may begin a local number.
   dialed.size != 4 or (next.keys.size == 4 and number.size > 1)
-}
-
-// As in "15-11-2027" or "15.11.2027".
-fn are_month_and_year(month: Group, year: Group) -> Bool {
-  month.before == year.before
-    and year.before is "-" | "."
-    and month.keys.parse_digits(10) is some(1..=12)
-    and year.keys.parse_digits(10) is some(2_000..=2_099)
-}
-
-fn is_spacing(gap: Str) -> Bool {
-  gap == "." or (gap.char_count() <= 3 and unicode.trim_where(gap, is_spacer).is_empty())
-}
-
-fn is_spacer(char: Char) -> Bool { is_space(char) or is_hyphen(char) or char is '(' | ')' }
-
-// The ranges are Unicode's hyphens, dashes and narrow spaces, which come with pasted text.
-fn is_hyphen(char: Char) -> Bool { char is '-' | '\u{2010}'..='\u{2013}' }
-
-fn is_space(char: Char) -> Bool {
-  char is ' ' | '\u{a0}' | '\u{202f}' | '\u{2000}'..='\u{200f}'
-}
-
-fn national(keys: Str) -> Text {
-  rest = keys.strip_prefix("+27") else keys.strip_prefix("0027") else return keys
-  "0{rest.strip_prefix("0") else rest}"
 }
 
 // ## Telling phone numbers from other numbers
@@ -330,18 +227,6 @@ fn opens_code(number: Number) -> Bool {
   blank = next.before.strip_prefix("*") else return false
   number.before().ends_with("*")
     and blank.bytes.first() is not some(' ' | '\n' | '.' | ',' | ':' | ';' | '!' | '?' | ')')
-}
-
-// A quantity such as 100, 1500, 25000 or 60000000, or just its zeros.
-fn is_round(keys: Str) -> Bool {
-  if keys.starts_with("0") or keys.starts_with("+") { return keys.starts_with("000") }
-  if keys.size <= 4 { return keys.ends_with("00") }
-  if keys.size <= 7 { keys.ends_with("000") } else { keys.size <= 10 and keys.ends_with("000000") }
-}
-
-// The text can't tell "SMS 32000" from a quantity, so all from 30000 to 49000 count.
-fn is_round_sms_line(keys: Str) -> Bool {
-  keys.size == 5 and is_round(keys) and keys.parse_digits(10) is some(30_000..=49_000)
 }
 
 // Moves a code's first star, or an area code's opening bracket, from the words before to the
@@ -444,14 +329,6 @@ fn with_thousands(groups: [Group]) -> Number {
   number
 }
 
-type Mark = comma | point | space
-
-fn thousands_mark(gap: Str) -> Mark? {
-  if gap == "," { return :comma }
-  if gap == "." { return :point }
-  if gap.char_count() == 1 and unicode.trim_where(gap, is_space).is_empty() { :space } else { none }
-}
-
 // Whether the next three digits, which could be `number`'s thousands, begin a phone number instead.
 fn is_phone_after(number: Number) -> Bool {
   groups = number.rest()
@@ -507,7 +384,8 @@ fn ten_digits_size(groups: [Group]) -> Size? {
   var keys = "", plus = "", has_short_start = false
   for at, group in groups {
     if at > 0 and not (is_loose_spacing(group.before) and group.is_plain()) { return none }
-    is_date = at == 2 and groups[0].keys == "27" and are_month_and_year(groups[1], group)
+    is_date =
+      at == 2 and groups[0].keys == "27" and dates.are_month_and_recent_year(groups[1], group)
     if is_date or (has_short_start and keys.size < 3 and group.before == ".") { return none }
     keys.add(group.keys.trim_prefix("#"))
 
@@ -518,114 +396,16 @@ fn ten_digits_size(groups: [Group]) -> Size? {
 
     // One or two digits may begin "0 800 60 10 11", but "05-03-2027 08:00" has ten digits too.
     if plus.size + keys.size < 3 and not begins_spaced_exit_code(groups) { has_short_start = true }
-    tells_when = group.is_in_time or (group.is_in_date and (at == 0 or group.is_year()))
+    tells_when = group.is_in_time or (group.is_in_date and (at == 0 or dates.is_year(group)))
     if has_short_start and (tells_when or keys.starts_with("00")) { return none }
     if not dialed.starts_with("0") or is_round(dialed) { return none }
-    if dialed.size < national_size { continue }
+    if dialed.size < full_size { continue }
 
-    is_time = at > 1 and not has_short_start and is_time_or_date(groups[at - 1], group)
-    return if dialed.size == national_size and not is_time { at + 1 } else { none }
+    is_time = at > 1 and not has_short_start and dates.is_stray_pair(groups[at - 1], group)
+    return if dialed.size == full_size and not is_time { at + 1 } else { none }
   }
 
   none
-}
-
-// A last pair that's set off differently is one, as in "0123 08.00-16.00", but not in "555-23 45".
-fn is_time_or_date(previous: Group, last: Group) -> Bool {
-  if last.keys.size != 2 or last.before == previous.before { return false }
-  if previous.keys.ends_with("000") { return false }  // Or "082 35 000-12" would be an SMS line.
-  if not unicode.trim(last.before).is_empty() { return true }
-  previous.before == "."
-    or (previous.keys.size != 2 and not unicode.trim(previous.before).is_empty())
-}
-
-// Any amount of spaces, dashes and brackets, or of what can't be seen.
-fn is_loose_spacing(gap: Str) -> Bool {
-  gap == "." or gap.chars.list().all(char => {
-    is_spacer(char)
-      or char.is_space()
-      or char is '\u{2014}' | '\u{2015}' | '\u{2212}' | '\u{ff0d}'  // long dashes and minus signs
-      or char is '\u{ad}' | '\u{2060}' | '\u{feff}'  // a soft hyphen and word joiners
-  })
-}
-
-// ## A gap after a plus or a 00
-
-// Gives "+ 263 77 555 2345" its plus. That of "ages 18+" belongs to the digits before it.
-fn take_in_spaced_pluses(edit groups: List<Group>) {
-  for at in 0..groups.size {
-    before = copy groups[at].before
-    (words, some(gap)) = before.cut_last('+') else continue
-    if (at > 0 and words.is_empty()) or not begins_country_code(gap, groups[at..]) { continue }
-    edit group = groups[at]
-    group.before = Text(words)
-    group.written = "+{gap}{group.written}"
-    group.keys = "+{group.keys}"
-  }
-}
-
-// As in "00 263 77 555 2345", but not "16:00 135 082 555 2345".
-fn begins_spaced_exit_code(groups: [Group]) -> Bool {
-  [first, second, ..] = groups else return false
-  first.keys == "00" and not first.is_in_time and begins_country_code(second.before, groups[1..])
-}
-
-// Whether there are enough digits after `gap` for a number abroad, and so too many for most sums.
-fn begins_country_code(gap: Str, groups: [Group]) -> Bool {
-  [first, ..] = groups else return false
-  if gap == "." or not is_loose_spacing(gap) or first.is_in_date { return false }
-  if first.keys.starts_with("0") or emergency_numbers.has(first.keys) { return false }
-  var keys = "+"
-  for at, group in groups {
-    if not group.is_plain() or (at > 0 and not is_loose_spacing(group.before)) { return false }
-    keys.add(group.keys)
-    if keys.size >= least_foreign_size { return true }
-  }
-
-  false
-}
-
-// ## Dates and times
-
-fn mark_dates_and_times(edit groups: List<Group>) {
-  var date_end = 0, time_end = 0
-  for at in 0..groups.size {
-    if at >= date_end and begins_date(groups[at..]) { date_end = at + 3 }
-    if begins_time(groups[at..]) { time_end = at + 2 }
-    groups[at].is_in_date = at < date_end
-    groups[at].is_in_time = at < time_end
-  }
-}
-
-// As in "05-03-2027", "2027 03 05" or "05-03-27", but not "08-01-60-10-11".
-fn begins_date(groups: [Group]) -> Bool {
-  [first, month, last, ..] = groups else return false
-  mark = month.before
-  if last.before != mark or not month.is_short_in(1, 12) { return false }
-  if first.is_year() { return last.is_short_in(1, 31) }
-  is_short_year = (month.keys.size, last.keys.size) == (2, 2)
-    and mark is "-" | "."
-    and mark != first.before
-    and mark != groups.get(3)?.before
-  first.is_short_in(1, 31) and (last.is_year() or is_short_year)
-}
-
-// As in "08:00", "08.00" or "8h00".
-fn begins_time(groups: [Group]) -> Bool {
-  [hour, minutes, ..] = groups else return false
-  minutes.before is ":" | "." | "h" | "H"
-    and hour.is_short_in(0, 24)
-    and minutes.keys.size == 2
-    and minutes.is_short_in(0, 59)
-}
-
-// Whether it's one or two digits, from `least` to `most`.
-fn Group.is_short_in(self, least: Int, most: Int) -> Bool {
-  @keys.size <= 2 and @keys.parse_digits(10) is some(value) and least <= value <= most
-}
-
-fn Group.is_year(self) -> Bool {
-  @keys.size == 4 and @keys.parse_digits(10) is some(1_900..=2_099)
 }
 
 // ## Full numbers that are broken up
@@ -634,7 +414,7 @@ fn Group.is_year(self) -> Bool {
 // one that it leaves short of full.
 fn Number.complete(edit self) {
   size = full_number_size(@groups) else return
-  if is_whole(national(@keys)) or is_before_another(self, size) { return }
+  if is_recognized(national(@keys)) or is_before_another(self, size) { return }
   while @size < size and @next() is not none { @add_next() }
 }
 
@@ -643,7 +423,7 @@ fn Number.complete(edit self) {
 fn is_before_another(number: Number, size: Size) -> Bool {
   if number.rest().is_empty() { return false }
   next = joined(number.rest())
-  next.keys.size > 3 and is_whole(national(next.keys)) and next.size >= size - number.size
+  next.keys.size > 3 and is_recognized(national(next.keys)) and next.size >= size - number.size
 }
 
 // The usual three digits and three begin a number even if another could share its last digits.
