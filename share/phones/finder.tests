@@ -67,7 +67,7 @@ test "dates, times, money and quantities aren't phone numbers" {
   expect dialed(text) == []
 }
 
-test "no day of the year is a phone number, or hides a whole one that follows it" {
+test "no day of the year is a phone number, or hides a recognized one that follows it" {
   for month in 1..=12 {
     for day in 1..=31 {
       for mark in ["-", ".", "/"] {
@@ -92,7 +92,7 @@ test "an amount ends where a phone number begins, and no sooner" {
   expect dialed("R2 080 10111 24/7") == ["10111"]
   expect dialed("R1 271 000 10111") == ["10111"]
   expect dialed("R2 080 0800 555 012") == ["0800555012"]
-  expect dialed("R370 082 055 5123 500 times") == ["0820555123", "500"]  // See `full_reach`.
+  expect dialed("R370 082 055 5123 500 times") == ["0820555123", "500"]  // See readings.stet.
   expect dialed("R2,190,082 555 0123") == ["0825550123"]
   expect dialed("Dr R 011 555 0123, Mr R +27 11 555 0124") == ["0115550123", "0115550124"]
 }
@@ -191,7 +191,7 @@ table Layout | pattern: Str {
   toll_free  | "0xxx xxx xxx"
   in_pairs   | "0xxx xx xx xx"
   in_halves  | "0xxxx xxxxx"
-  abroad     | "+27 xx xxx xxxx"
+  plus_27    | "+27 xx xxx xxxx"
 }
 
 // Dialing 082 911 or 084 124 calls an ambulance, so no full number begins that way.
@@ -251,7 +251,7 @@ test "every line of a number is checked and named, and only the first is a link"
   expect_every_digit_checked("Call ", "{first}{lines.join("")}", after)
 }
 
-test "two whole numbers with a slash between them are two" (first: FullNumber, second: FullNumber) {
+test "two full numbers with a slash between them are two" (first: FullNumber, second: FullNumber) {
   expect dialed("{first.text()}/{second.text()}") == [first.dialed(), second.dialed()]
 }
 
@@ -386,7 +386,7 @@ table Grouping | pattern: Str      | start: Str {
   toll_free    | "0xxx_xxx_xxx"    | "0"
   bracketed    | "(0xx)_xxx_xxxx"  | "0"
   bare_zero    | "(0)xx_xxx_xxxx"  | "0"
-  abroad       | "+27_xx_xxx_xxxx" | "0"
+  plus_27      | "+27_xx_xxx_xxxx" | "0"
   without_plus | "27_xx_xxx_xxxx"  | "27"
   run_together | "27xx_xxx_xxxx"   | "27"
 }
@@ -525,6 +525,17 @@ test "what's on the next line doesn't run into a number" (number: FullNumber) {
   expect dialed("31531\n32312\n135\n1020") == ["31531", "32312", "135", "1020"]
 }
 
+test "a quantity gives way to a number on two lines, but a local number doesn't" {
+  expect dialed("12 082 555\n2345") == ["0825552345"]
+  expect dialed("204 0800 107 112") == ["0800107112"]
+  expect dialed("204 0800\n107 112") == ["2040800", "107", "112"]
+}
+
+test "a year of birth keeps a date from being a link, but not from being checked" {
+  expect links("06 02 1968 31") == [] and links("06 02 1868 31") == ["0602186831"]
+  expect dialed("15-11-1967") == ["111967"]  // See README.md's known bugs.
+}
+
 // The neighbors' numbers, and Britain's.
 table Abroad | pattern: Str {
   zimbabwe   | "263 xx xxx xxxx"
@@ -546,7 +557,7 @@ test "a number abroad is checked whole, and no part of it is a link" (
   expect not find(number.cut_last(' ').0.first_bytes(10)).any(it => it.is_callable())
 }
 
-test "a gap after a 00 or a plus makes no difference to a whole number" (
+test "a gap after a 00 or a plus makes no difference to a recognized number" (
   abroad: Abroad,
   digits: [Digit; 10],
   gap: Gap,
