@@ -189,7 +189,7 @@ pub fn as_seen(db: State, tx: Tx, seen: Seen<Outline>) -> Notice {
 }
 
 export mutation open(edit db: State, edit tx: Tx, seen: Seen<Outline>) {
-  claim if succeeds { drafts.notice_went_up(old db, db, seen.value.id) }
+  claim if succeeds { drafts.notice_was_shared(old db, db, seen.value.id) }
 
   notice = as_seen(db, tx, seen)
   check_is_off_the_board(notice)
@@ -215,7 +215,7 @@ pub fn check_is_off_the_board(notice: Notice) {
 }
 
 export mutation publish(edit db: State, edit tx: Tx, seen: Seen<Outline>) {
-  claim if succeeds { drafts.notice_went_up(old db, db, seen.value.id) }
+  claim if succeeds { drafts.notice_was_shared(old db, db, seen.value.id) }
 
   // It won't go up a second time, or come straight down for a time that had already passed.
   claim if succeeds {

@@ -8,68 +8,72 @@ import ./history_rules
 import ./paragraphs { Paragraph, Translation, Version }
 import ./state { database, Notice, State, the_server }
 
-pub fn put_up(edit paragraph: Paragraph) {
-  claim went_up(old paragraph, paragraph)
+pub fn share(edit paragraph: Paragraph) {
+  claim was_shared(old paragraph, paragraph)
 
-  paragraph.go_up(Language.all.filter_map(language => current_in(paragraph, language)))
+  paragraph.share(Language.all.filter_map(language => current_in(paragraph, language)))
 }
 
 // Saves a notice that may have gone up, come down, been opened or been closed.
 pub fn save_notice(edit db: State, id: Str, notice: Notice) {
   if notice.is_with_translators() {
-    put_notice_up(edit db, id, notice)
+    share_paragraphs(edit db, id, notice)
   } else {
-    take_notice_down(edit db, id, notice)
+    close_paragraphs(edit db, id, notice)
   }
 
   db.notices.put(id, notice)
 }
 
-fn put_notice_up(edit db: State, id: Str, notice: Notice) {
-  claim only_moves_paragraphs(old db, db)
+fn share_paragraphs(edit db: State, id: Str, notice: Notice) {
+  claim only_changes_places(old db, db)
   claim every it in notice.paragraph_ids() {
-    went_up((old db).paragraphs.row((id, it)), db.paragraphs.row((id, it)))
+    was_shared((old db).paragraphs.row((id, it)), db.paragraphs.row((id, it)))
   }
 
   ids = notice.paragraph_ids()
   for done, paragraph_id in ids {
-    invariant only_moves_paragraphs(old db, db)
+    invariant only_changes_places(old db, db)
     invariant every it: Text {
       (was, now) = ((old db).paragraphs.row((id, it)), db.paragraphs.row((id, it)))
-      if ids[..done].has(it) { went_up(was, now) } else { identical(was, now) }
+      if ids[..done].has(it) { was_shared(was, now) } else { identical(was, now) }
     }
 
-    if db.paragraphs.get((id, paragraph_id))?.place == :on_board { continue }
-    _ = db.paragraphs.update((id, paragraph_id), paragraph => put_up(edit paragraph))
+    if db.paragraphs.get((id, paragraph_id))?.place == :with_translators { continue }
+    _ = db.paragraphs.update((id, paragraph_id), paragraph => share(edit paragraph))
   }
 }
 
-fn take_notice_down(edit db: State, id: Str, notice: Notice) {
-  claim only_moves_paragraphs(old db, db)
-  claim every it in notice.paragraph_ids() { db.paragraphs.row((id, it))?.place != :on_board }
+fn close_paragraphs(edit db: State, id: Str, notice: Notice) {
+  claim only_changes_places(old db, db)
+  claim every it in notice.paragraph_ids() {
+    db.paragraphs.row((id, it))?.place != :with_translators
+  }
 
   ids = notice.paragraph_ids()
   for done, paragraph_id in ids {
-    invariant only_moves_paragraphs(old db, db)
-    invariant every it in ids[..done] { db.paragraphs.row((id, it))?.place != :on_board }
+    invariant only_changes_places(old db, db)
+    invariant every it in ids[..done] { db.paragraphs.row((id, it))?.place != :with_translators }
 
-    if db.paragraphs.get((id, paragraph_id))?.place != :on_board { continue }
-    _ = db.paragraphs.update((id, paragraph_id), paragraph => paragraph.come_down())
+    if db.paragraphs.get((id, paragraph_id))?.place != :with_translators { continue }
+    _ = db.paragraphs.update((id, paragraph_id), paragraph => paragraph.close())
   }
 }
 
-pub spec fn notice_went_up(before: State, after: State, id: Text) -> Bool {
+pub spec fn notice_was_shared(before: State, after: State, id: Text) -> Bool {
   after.notices.row(id) is some(saved) and every it in saved.paragraph_ids() {
-    went_up(before.paragraphs.row((id, it)), after.paragraphs.row((id, it)))
+    was_shared(before.paragraphs.row((id, it)), after.paragraphs.row((id, it)))
   }
 }
 
-// Each draft is now for editors unless readers were about to get it, and nothing else is newly so.
-pub spec fn went_up(earlier: Paragraph?, later: Paragraph?) -> Bool {
+// Each unshared version is now for editors unless readers were about to get it, and nothing else is
+// newly so.
+pub spec fn was_shared(earlier: Paragraph?, later: Paragraph?) -> Bool {
   (some(was), some(now)) = (earlier, later) else return earlier is none and later is none
-  now.has_same_texts(was) and now.place is :on_board and every version: Version {
+  now.has_same_texts(was) and now.place is :with_translators and every version: Version {
     now.for_editors.has(version)
-      == (was.for_editors.has(version) or (was.is_draft(version) and not is_in_use(was, version)))
+      == (was.for_editors.has(version)
+        or (was.is_unshared(version) and not is_in_use(was, version)))
   }
 }
 
@@ -78,7 +82,7 @@ spec fn is_in_use(paragraph: Paragraph, version: Version) -> Bool {
 }
 
 // This is what the store's rules need to know of a loop over a notice's paragraphs.
-spec fn only_moves_paragraphs(before: State, after: State) -> Bool {
+spec fn only_changes_places(before: State, after: State) -> Bool {
   identical(after, State { ..before, paragraphs: after.paragraphs }) and every key: (Text, Text) {
     match (before.paragraphs.row(key), after.paragraphs.row(key)) {
       (some(was), some(now)) => now.has_same_texts(was)
@@ -90,48 +94,49 @@ spec fn only_moves_paragraphs(before: State, after: State) -> Bool {
 }
 
 // ## Notices that an earlier release published
-// Their paragraphs load as if they had never been up. That's right for a notice that's off the
-// board, since what's been replaced is hidden when it's next opened or published.
+// Their paragraphs load as if translators had never had them. That's right for a notice that's off
+// the board, since what's been replaced is hidden when it's next opened or published.
 
 // Runs before the server takes requests.
-pub fn catch_up(operator: Operator) {
+pub fn upgrade_old_notices(operator: Operator) {
   for id in database.state().notices.all().keys() {
-    if is_behind(database.state(), id) {
+    if needs_upgrade(database.state(), id) {
       database.change(rules.no_caller(), (db, tx) => {
         tx.act_for(operator, the_server)
-        catch_up_on(edit db, id)
+        upgrade_notice(edit db, id)
       })
     }
   }
 }
 
-fn is_behind(db: State, id: Str) -> Bool {
+fn needs_upgrade(db: State, id: Str) -> Bool {
   db.notices.get(id) is some(notice)
     and notice.stage is :published
-    and db.paragraphs.get((id, notice.heading_id))?.place != :on_board
+    and db.paragraphs.get((id, notice.heading_id))?.place != :with_translators
 }
 
-fn catch_up_on(edit db: State, id: Str) {
-  claim only_moves_paragraphs(old db, db)
+fn upgrade_notice(edit db: State, id: Str) {
+  claim only_changes_places(old db, db)
   claim every key: (Text, Text) {
     (was, now) = ((old db).paragraphs.row(key), db.paragraphs.row(key))
     identical(was, now)
-      or (db.notices.row(key.0)?.stage == :published and history_rules.only_moves(was, now, true))
+      or (db.notices.row(key.0)?.stage == :published
+        and history_rules.only_changes_place(was, now, true))
   }
 
   notice = db.notices.get(id) else return
   if notice.stage is not :published { return }
   for paragraph_id in notice.paragraph_ids() {
-    invariant only_moves_paragraphs(old db, db)
+    invariant only_changes_places(old db, db)
     invariant every key: (Text, Text) {
       (was, now) = ((old db).paragraphs.row(key), db.paragraphs.row(key))
-      identical(was, now) or (key.0 == id and history_rules.only_moves(was, now, true))
+      identical(was, now) or (key.0 == id and history_rules.only_changes_place(was, now, true))
     }
 
     var paragraph = db.paragraphs.get((id, paragraph_id)) else continue
-    if paragraph.place is :on_board { continue }
+    if paragraph.place is :with_translators { continue }
     seen = paragraph.versions().filter(it => not had_gone(paragraph, it, notice.stage_began))
-    paragraph.go_up(seen)
+    paragraph.share(seen)
     db.paragraphs.put((id, paragraph_id), paragraph)
   }
 }

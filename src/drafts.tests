@@ -1,4 +1,4 @@
-// A paragraph that's built here has never been put up, like one that an earlier release saved.
+// A paragraph that's built here has never been shared, like one that an earlier release saved.
 import ./paragraphs { Revision, Stamp, Wording }
 import ./state { Stage }
 
@@ -15,9 +15,9 @@ fn upgraded(paragraph: Paragraph, stage: Stage = :published) -> Paragraph {
   var db = State {}
   db.notices.insert("a", Notice { heading_id: "1", stage, stage_began: at_hour(5).at })
   db.paragraphs.insert(("a", "1"), paragraph)
-  expect is_behind(db, "a") == (stage is :published)
-  catch_up_on(edit db, "a")
-  expect not is_behind(db, "a")
+  expect needs_upgrade(db, "a") == (stage is :published)
+  upgrade_notice(edit db, "a")
+  expect not needs_upgrade(db, "a")
   db.paragraphs.get(("a", "1")) else panic("it's still saved")
 }
 
@@ -64,7 +64,7 @@ test "an old notice that's off the board hides what has gone when it's next publ
   var paragraph = Paragraph(:english, "Sipho says Tuesday.", at_hour(0))
   revise(edit paragraph, "Open on Tuesday.", true, 6)
   var later = upgraded(paragraph, each(:draft, :taken_down))
-  put_up(edit later)
+  share(edit later)
   expect hidden(later) == ["Sipho says Tuesday."]
 }
 
@@ -72,9 +72,9 @@ test "what was on the board before the upgrade stays open after a take-down" {
   var paragraph = Paragraph(:english, "Open on Monday.", at_hour(0))
   revise(edit paragraph, "Open on Friday.", true, 6)
   var later = upgraded(paragraph)
-  later.come_down()
+  later.close()
   revise(edit later, "Sipho says Tuesday.", true, 7)
   revise(edit later, "Open on Tuesday.", true, 8)
-  put_up(edit later)
+  share(edit later)
   expect hidden(later) == ["Sipho says Tuesday."]
 }

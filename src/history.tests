@@ -324,9 +324,9 @@ type Step =
 // isn't.
 data Ledger { open: List<Text> = [], waiting: List<Text> = [], secret: List<Text> = [] }
 
-fn Ledger.went_up(edit self, on_board: [Text]) {
+fn Ledger.share(edit self, in_use: [Text]) {
   for text in @waiting {
-    if on_board.has(text) { @open.push(text) } else { @secret.push(text) }
+    if in_use.has(text) { @open.push(text) } else { @secret.push(text) }
   }
 
   @waiting.clear()
@@ -370,7 +370,7 @@ test "after any steps, translators get just what wasn't taken out while it was c
       match step {
         :publish => {
           eve.send(Server.desk.publish(seen_now(eve, id)))
-          ledger.went_up([Language.english, :afrikaans, :zulu, :xhosa].map(it => read_in(id, it)))
+          ledger.share([Language.english, :afrikaans, :zulu, :xhosa].map(it => read_in(id, it)))
           (is_up, is_open) = (true, true)
         }
         :take_down => {
@@ -379,7 +379,7 @@ test "after any steps, translators get just what wasn't taken out while it was c
         }
         :open | :close if is_up => {}
         :open => {
-          ledger.went_up(current_texts(eve, id))
+          ledger.share(current_texts(eve, id))
           eve.send(Server.desk.open(seen_now(eve, id)))
           is_open = true
         }

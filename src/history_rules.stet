@@ -21,12 +21,12 @@ fn is_kept(earlier: Translation, later: Translation) -> Bool {
   later == earlier or Translation { ..later, withdrawn: none } == earlier
 }
 
-// It goes on or off the board with its notice, and nothing is written or withdrawn.
-pub fn only_moves(was: Paragraph?, now: Paragraph?, goes_up: Bool) -> Bool {
+// It goes to translators or is closed with its notice, and nothing is written or withdrawn.
+pub fn only_changes_place(was: Paragraph?, now: Paragraph?, to_translators: Bool) -> Bool {
   (some(earlier), some(later)) = (was, now) else return false
   later.has_same_texts(earlier)
-    and (earlier.place is :on_board) != goes_up
-    and (later.place is :on_board) == goes_up
+    and (earlier.place is :with_translators) != to_translators
+    and (later.place is :with_translators) == to_translators
 }
 
 // Each revision, translation and withdrawal that's new is in this user's name.
@@ -56,7 +56,7 @@ fn was_withdrawn(was: Paragraph?, version: Version, stamp: Stamp) -> Bool {
 // A translation that readers couldn't be given, for whatever reason, still can't.
 pub fn revives_nothing(was: Paragraph?, now: Paragraph?) -> Bool {
   (some(earlier), some(later)) = (was, now) else return true
-  if later.has_same_texts(earlier) { return true }  // That saves rereading a notice as it goes up.
+  if later.has_same_texts(earlier) { return true }  // That saves rereading one that's only shared.
   every at in 0..earlier.translations.size {
     may_be_shown(earlier, at) or not may_be_shown(later, at)
   }

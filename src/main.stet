@@ -33,7 +33,7 @@ claim never uses access.audience except [backlog.list, desk.reach]
 claim never uses members.Members.list except [people.list]
 
 // Nothing else can act as the server, or as anyone but its caller.
-claim never uses saved_state.Tx.act_for except [drafts.catch_up, scheduling.act_on_times]
+claim never uses saved_state.Tx.act_for except [drafts.upgrade_old_notices, scheduling.act_on_times]
 
 fn main() {
   system.private_file_modes()  // so that this machine's other users can't read what it saves
@@ -47,8 +47,8 @@ fn main() {
     // After a deploy, a returning visitor then downloads only what has changed in the scripts.
     earlier_pages.remember(edit page, database.upload_folder().path)
     people.add_first_admin()
-    drafts.catch_up(operator)
-    scheduling.catch_up(operator)
+    drafts.upgrade_old_notices(operator)
+    scheduling.act_on_missed_times(operator)
 
     // Up to four cores serve requests. They share what's provided above, and each has its own
     // copy of anything that's created inside this call (stet doc SERVICE.cores).

@@ -35,10 +35,16 @@ pub data Translation {
 
 pub type Standing = current | outdated | withdrawn
 
-// Here, opening a notice to translators counts as going up, and closing it as coming down. Off the
-// board, this has the sizes of the paragraph's lists when it came down, or 0 if it has never been
-// up. The versions after those are drafts.
-pub type Place = on_board | off_board(revisions: Size, translations: Size)
+// A notice is with translators while it's published or open, and otherwise it's closed. `closed`
+// has the sizes of the paragraph's lists when it was closed, or 0 if translators have never had it.
+// The versions after those are unshared.
+pub type Place = with_translators | closed(revisions: Size, translations: Size)
+
+// These are the names that earlier releases saved.
+pub Place is store.Row {
+  with_translators as "on_board"
+  closed as "off_board"
+}
 
 pub type Refusal = unknown_source | same_language | different_phones
 pub type PhonesChangeMeaning {}
@@ -47,7 +53,7 @@ pub type Paragraph {
   pub readonly language: Language,
   pub readonly revisions: List<Revision>,
   pub readonly translations: List<Translation> = [],
-  pub readonly place: Place = :off_board(0, 0),
+  pub readonly place: Place = :closed(0, 0),
 
   // What was written and taken out while the notice was closed. Nobody else is ever sent these.
   pub readonly for_editors: List<Version> = [],
@@ -149,8 +155,8 @@ pub fn Paragraph.versions(self) -> List<Version> {
 }
 
 // Whether it was written while the notice was closed, and that has stayed closed since.
-pub fn Paragraph.is_draft(self, version: Version) -> Bool {
-  :off_board(revisions, translations) = @place else return false
+pub fn Paragraph.is_unshared(self, version: Version) -> Bool {
+  :closed(revisions, translations) = @place else return false
   match version {
     :revision(at) => revisions <= at < @revisions.size
     :translation(at) => translations <= at < @translations.size
@@ -243,7 +249,7 @@ pub fn Paragraph.translate(
   if language == from_language or language == @language { fail Refusal.same_language }
   if not phones.are_same(text, @original()) { fail Refusal.different_phones }
 
-  // Readers will never get an editor's late translation of a draft, and it has the draft's words.
+  // Readers will never get an editor's late translation of a hidden version, and it has its words.
   is_for_editors = @for_editors.has(source) and not @is_current(source)
   @translations.push(match source {
     :revision(revision) => Translation { language, text, source, revision, saved }
@@ -253,28 +259,29 @@ pub fn Paragraph.translate(
   if is_for_editors { @for_editors.push(:translation(@translations.size - 1)) }
 }
 
-// Keeps each draft for editors from now on, apart from the latest original and those in `seen`.
-pub fn Paragraph.go_up(edit self, seen: [Version]) {
-  claim @has_same_texts(old self) and @place is :on_board
+// Hands it to translators. Each unshared version is for editors alone from now on, apart from the
+// latest original and those in `seen`.
+pub fn Paragraph.share(edit self, seen: [Version]) {
+  claim @has_same_texts(old self) and @place is :with_translators
   claim every version: Version {
     @for_editors.has(version)
       == ((old @for_editors).has(version)
-        or ((old self).is_draft(version)
+        or ((old self).is_unshared(version)
           and not seen.has(version)
           and version != :revision(@latest())))
   }
 
   unseen =
-    @versions().filter(it => @is_draft(it) and not seen.has(it) and it != :revision(@latest()))
+    @versions().filter(it => @is_unshared(it) and not seen.has(it) and it != :revision(@latest()))
   @for_editors.append(unseen)
-  @place = :on_board
+  @place = :with_translators
 }
 
-pub fn Paragraph.come_down(edit self) {
-  claim identical(self, Paragraph { ..old self, place: @place }) and @place is not :on_board
-  claim every version: Version { @is_draft(version) == (old self).is_draft(version) }
+pub fn Paragraph.close(edit self) {
+  claim identical(self, Paragraph { ..old self, place: @place }) and @place is not :with_translators
+  claim every version: Version { @is_unshared(version) == (old self).is_unshared(version) }
 
-  if @place is :on_board { @place = :off_board(@revisions.size, @translations.size) }
+  if @place is :with_translators { @place = :closed(@revisions.size, @translations.size) }
 }
 
 // Withdraws every translation into a language, and all that were made from those. The earlier ones

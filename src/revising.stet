@@ -143,7 +143,7 @@ export mutation add(edit db: State, edit tx: Tx, id: Text, text: Wording) {
   language = access.paragraph(db, tx.role, id, notice.heading_id, :write_notices).language
   paragraph_id = tx.new_id()
   var paragraph = Paragraph(language, text, stamp_of(tx))
-  if notice.is_with_translators() { drafts.put_up(edit paragraph) }
+  if notice.is_with_translators() { drafts.share(edit paragraph) }
   db.paragraphs.insert((id, paragraph_id), paragraph)
   notice.body_ids.push(paragraph_id)
   db.notices.put(id, notice)

@@ -94,7 +94,7 @@ spec fn is_new(wanted: ClockTime?, saved: Moment?) -> Bool {
 // ## When a time comes
 
 // Runs before the server takes requests, for the times that passed while it was stopped.
-pub fn catch_up(operator: Operator) {
+pub fn act_on_missed_times(operator: Operator) {
   for id in database.state().notices.all_by(it => it.next_time.index).through(Clock.now()).keys() {
     database.change(rules.no_caller(), (db, tx) => act_on_times(edit db, edit tx, operator, id))
   }
@@ -117,7 +117,7 @@ fn act_on_times(edit db: State, edit tx: Tx, operator: Operator, id: Str) {
   }
 
   claim if succeeds and db.notices.row(id)?.stage == :published {
-    drafts.notice_went_up(old db, db, id)
+    drafts.notice_was_shared(old db, db, id)
   }
 
   tx.act_for(operator, the_server)

@@ -224,14 +224,14 @@ pub State is saved_state.Stored {
         and was?.place == now?.place
     })
 
-    only_moves = paragraphs.all_changes(before.paragraphs, (key, was, now) => {
+    only_changes_place = paragraphs.all_changes(before.paragraphs, (key, was, now) => {
       notices.get(key.0) is some(notice)
-        and history_rules.only_moves(was, now, notice.is_with_translators())
+        and history_rules.only_changes_place(was, now, notice.is_with_translators())
     })
 
     kept_originals = tx.keeps_rule(
       "only editors write, and translators only translate what's published or open",
-      is_editor or only_translates or (is_server and only_moves),
+      is_editor or only_translates or (is_server and only_changes_place),
     )
     proved require kept_originals
 

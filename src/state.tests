@@ -117,7 +117,7 @@ test "a translator can translate a published or an open notice, in their own nam
 
 test "only the server sorts out a published paragraph, and it can't translate one" {
   var paragraph = translated()
-  paragraph.go_up(paragraph.versions())
+  paragraph.share(paragraph.versions())
   expect is_allowed(the_server, db => db.paragraphs.put(("public", "1"), paragraph))
   expect not is_allowed(the_server, db => db.paragraphs.put(("draft", "1"), paragraph))
   for (user_id, role) in [("", Role.reader), ("ann", :reader), ("ann", :translator)] {
@@ -141,8 +141,8 @@ test "not even an admin can rewrite a paragraph's history" {
 
 test "what's for editors alone stays so" {
   var hidden = translated(), open = translated()
-  hidden.go_up([])
-  open.go_up(open.versions())
+  hidden.share([])
+  open.share(open.versions())
   expect broken_by(hidden, open) == "a paragraph's history isn't rewritten"
 }
 
