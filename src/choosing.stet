@@ -1,4 +1,5 @@
-// Which version of a paragraph a reader gets.
+// Which version of a paragraph a reader gets. A language's *current* version is the newest that's
+// in force, has the original's phone numbers, and isn't for editors alone.
 //
 // Comparing phone numbers is the slow part. A caller who knows that a paragraph's all agree can
 // skip it, by passing `phones_agree`, and gets the same answer.
@@ -13,7 +14,7 @@ pub fn best_version(
   phones_agree: Bool = false,
 ) -> Version {
   proved require if phones_agree { paragraph.phones_agree() }
-  claim paragraph.is_current(result)
+  claim paragraph.is_in_force(result)
   claim paragraph.language_of(result) is some(best) and is_best_language(paragraph, ranking, best)
   claim if result is :revision(at) { at == paragraph.revisions.size - 1 }
   claim if result is :translation(at) { is_shown(paragraph, at) }
@@ -33,8 +34,8 @@ pub spec fn is_best_language(
   language == (ranking.first_where(it => has_current(paragraph, it)) else paragraph.language)
 }
 
-// The newest current version in a language. One that has the wrong phone numbers counts as
-// outdated, and one that was replaced in a draft doesn't come back.
+// One that has the wrong phone numbers counts as outdated, and one that was replaced while its
+// notice was closed doesn't come back.
 pub fn current_in(
   paragraph: Paragraph,
   language: Language,
@@ -43,7 +44,7 @@ pub fn current_in(
   proved require if phones_agree { paragraph.phones_agree() }
   claim (result is not none) == has_current(paragraph, language)
   claim if result is some(version) {
-    paragraph.is_current(version) and paragraph.language_of(version) == language
+    paragraph.is_in_force(version) and paragraph.language_of(version) == language
   }
 
   claim if result is some(:translation(at)) { is_shown(paragraph, at) }
@@ -53,7 +54,7 @@ pub fn current_in(
   if language == paragraph.language { return :revision(paragraph.latest()) }
   for at, it in reverse paragraph.translations {
     if it.language == language
-        and paragraph.standing(it) is :current
+        and paragraph.standing(it) is :in_force
         and not paragraph.for_editors.has(:translation(at))
         and (phones_agree or paragraph.has_right_phones(it)) {
       return :translation(at)
@@ -83,7 +84,7 @@ pub spec fn has_current(paragraph: Paragraph, language: Language) -> Bool {
 
 pub spec fn is_fit_to_read(paragraph: Paragraph, at: Size) -> Bool {
   paragraph.translations.get(at) is some(translation)
-    and paragraph.standing(translation) is :current
+    and paragraph.standing(translation) is :in_force
     and not paragraph.for_editors.has(:translation(at))
     and phones.are_same(translation.text, paragraph.original())
 }

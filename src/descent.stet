@@ -11,10 +11,10 @@ spec fn Paragraph.descends_from(self, at: Int, ancestor: Version) -> Bool {
     or (source is :translation(parent) and parent < at and @descends_from(parent, ancestor))
 }
 
-// Nothing is current that descends from a version that isn't, whenever it was saved.
+// Nothing is in force that descends from a version that isn't, whenever it was saved.
 pub proof fn descendants_are_held_back(paragraph: Paragraph, at: Size, ancestor: Version) {
   require at < paragraph.translations.size and paragraph.descends_from(at, ancestor)
-  claim paragraph.is_current(ancestor) or not paragraph.is_current(:translation(at))
+  claim paragraph.is_in_force(ancestor) or not paragraph.is_in_force(:translation(at))
   decreases at
 
   source = paragraph.translations[at].source

@@ -151,8 +151,8 @@ fn had_gone(paragraph: Paragraph, version: Version, by: Moment) -> Bool {
       was_replaced = later.any(it => it.saved.at <= by and not was_held_back(paragraph, it, by))
 
       // Readers get it again, if what replaced it has since been withdrawn.
-      is_back = paragraph.standing(translation) is :current
-        and later.all(it => paragraph.standing(it) is not :current)
+      is_back = paragraph.standing(translation) is :in_force
+        and later.all(it => paragraph.standing(it) is not :in_force)
       was_held_back(paragraph, translation, by) or (was_replaced and not is_back)
     }
   }

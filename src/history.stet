@@ -99,16 +99,17 @@ fn translation_entry(db: State, rank: Int, paragraph: Paragraph, at: Size) -> En
   }
 }
 
+// A version that's in force but isn't current has been replaced, unless its numbers are wrong.
 fn fate_of(paragraph: Paragraph, version: Version, language: Language) -> Fate {
   if choosing.current_in(paragraph, language) == version { return :in_use }
-  if paragraph.is_current(version) {
-    is_wrong =
-      version is :translation(at) and not paragraph.has_right_phones(paragraph.translations[at])
-    return if is_wrong { :outdated } else { :reworded }
+  match version {
+    :revision(at) => if paragraph.meaning_changed_since(at) { :outdated } else { :reworded }
+    :translation(at) => match paragraph.standing(paragraph.translations[at]) {
+      :in_force if paragraph.has_right_phones(paragraph.translations[at]) => :reworded
+      :in_force | :outdated => :outdated
+      :withdrawn => :withdrawn
+    }
   }
-
-  is_withdrawn = version is :translation(at) and paragraph.translations[at].withdrawn is not none
-  if is_withdrawn { :withdrawn } else { :outdated }
 }
 
 fn Signature.new(db: State, stamp: Stamp) -> Signature {

@@ -395,7 +395,7 @@ test "after any steps, translators get just what wasn't taken out while it was c
           (source, standing) = translate_from_any(eve, id, pick, language, text) else continue
           if not is_open {
             ledger.waiting.push(text)
-          } else if standing is not :current and ledger.secret.has(source) {
+          } else if standing is not :in_force and ledger.secret.has(source) {
             ledger.secret.push(text)
           } else {
             ledger.open.push(text)

@@ -64,7 +64,7 @@ pub fn revives_nothing(was: Paragraph?, now: Paragraph?) -> Bool {
 
 fn may_be_shown(paragraph: Paragraph, at: Size) -> Bool {
   paragraph.translations.get(at) is some(translation)
-    and paragraph.standing(translation) is :current
+    and paragraph.standing(translation) is :in_force
     and paragraph.has_right_phones(translation)
 }
 
@@ -80,7 +80,7 @@ pub fn keeps_phones(was: Paragraph?, now: Paragraph?) -> Bool {
 
 fn has_wrong_phones(paragraph: Paragraph, at: Size) -> Bool {
   paragraph.translations.get(at) is some(translation)
-    and paragraph.standing(translation) is :current
+    and paragraph.standing(translation) is :in_force
     and not paragraph.has_right_phones(translation)
 }
 

@@ -166,7 +166,7 @@ test "a reused translation stands, though the first is withdrawn as it's saved" 
     reused = Offer { text: in_afrikaans, title: "Grant dates", author: "tia" }
     simulate(only: [], () => {
       _ = tasks.map_index(3, i => match i {
-        0 => { expect tia.send(saving) == :current }
+        0 => { expect tia.send(saving) == :in_force }
         1 => tom.send(withdrawing)
         else => {
           expect eve.send(looking) is not some(it) or it == first or it == reused

@@ -1,7 +1,9 @@
 // A paragraph, with every revision and translation that it has had. This decides which of them are
-// current. It knows nothing of who is asking.
+// *in force*, which is neither outdated nor withdrawn. It takes more than that to be *current*, or
+// what readers get, and choosing.stet decides that. This knows nothing of who is asking.
 part descent
 
+import json { Json }
 import unicode
 import server/store
 import ../share/languages { Language }
@@ -33,7 +35,10 @@ pub data Translation {
   withdrawn: Stamp? = none,
 }
 
-pub type Standing = current | outdated | withdrawn
+pub type Standing = in_force | outdated | withdrawn
+
+// It's only sent for a translation that has just been saved, which is current if it's in force.
+pub Standing is Json { in_force as "current" }
 
 // A notice is with translators while it's published or open, and otherwise it's closed. `closed`
 // has the sizes of the paragraph's lists when it was closed, or 0 if translators have never had it.
@@ -101,7 +106,7 @@ pub fn Paragraph.has_same_texts(self, other: Paragraph) -> Bool {
     and @translations == other.translations
 }
 
-// ## What's current
+// ## What's in force
 
 pub fn Paragraph.latest(self) -> Size { @revisions.size - 1 }
 pub fn Paragraph.original(self) -> Str { @revisions[@latest()].text }
@@ -120,13 +125,13 @@ pub fn Paragraph.has_old_meaning(self, version: Version) -> Bool {
 
 pub fn Paragraph.standing(self, translation: Translation) -> Standing {
   if translation.withdrawn is not none { return :withdrawn }
-  if @meaning_changed_since(translation.revision) { :outdated } else { :current }
+  if @meaning_changed_since(translation.revision) { :outdated } else { :in_force }
 }
 
-pub fn Paragraph.is_current(self, version: Version) -> Bool {
+pub fn Paragraph.is_in_force(self, version: Version) -> Bool {
   match version {
     :revision(at) => at < @revisions.size and not @meaning_changed_since(at)
-    :translation(at) => at < @translations.size and @standing(@translations[at]) is :current
+    :translation(at) => at < @translations.size and @standing(@translations[at]) is :in_force
   }
 }
 
@@ -180,13 +185,13 @@ pub fn Paragraph.text_of(self, version: Version) -> Str {
   }
 }
 
-// Whether every current translation has the phone numbers that the original has now. This isn't a
+// Whether every translation in force has the phone numbers that the original has now. This isn't a
 // claim on the type, since saved paragraphs have to load even if numbers come to be read otherwise.
 pub fn Paragraph.phones_agree(self) -> Bool {
-  @translations.all(it => @standing(it) is not :current or @has_right_phones(it))
+  @translations.all(it => @standing(it) is not :in_force or @has_right_phones(it))
 }
 
-// A translation that's current can have the wrong numbers, if an earlier release let it through.
+// A translation that's in force can have the wrong numbers, if an earlier release let it through.
 pub fn Paragraph.has_right_phones(self, translation: Translation) -> Bool {
   phones.are_same(translation.text, @original())
 }
@@ -202,7 +207,7 @@ pub fn Paragraph.revise(edit self, revision: Revision) {
   // A change of meaning outdates every translation, and a change of wording outdates none.
   claim every translation in @translations {
     if succeeds and revision.changes_meaning {
-      @standing(translation) is not :current
+      @standing(translation) is not :in_force
     } else {
       @standing(translation) == (old self).standing(translation)
     }
@@ -210,7 +215,7 @@ pub fn Paragraph.revise(edit self, revision: Revision) {
 
   claim if old @phones_agree() { @phones_agree() }
 
-  // Otherwise the translations would stay current, and send people to the wrong number.
+  // Otherwise the translations would stay in force, and send people to the wrong number.
   if not revision.changes_meaning and not phones.are_in_same_order(@original(), revision.text) {
     fail PhonesChangeMeaning {}
   }
@@ -218,7 +223,7 @@ pub fn Paragraph.revise(edit self, revision: Revision) {
   @revisions.push(revision)
 }
 
-// A translation of a version that's no longer current is kept, but is never current itself.
+// A translation of a version that's no longer in force is kept, but is never in force itself.
 pub fn Paragraph.translate(
   edit self,
   source: Version,
@@ -234,7 +239,7 @@ pub fn Paragraph.translate(
   claim if fails { identical(self, old self) }
   claim @revisions == old @revisions
   claim if succeeds {
-    @is_current(:translation(old @translations.size)) == (old self).is_current(source)
+    @is_in_force(:translation(old @translations.size)) == (old self).is_in_force(source)
   }
 
   claim if succeeds {
@@ -250,7 +255,7 @@ pub fn Paragraph.translate(
   if not phones.are_same(text, @original()) { fail Refusal.different_phones }
 
   // Readers will never get an editor's late translation of a hidden version, and it has its words.
-  is_for_editors = @for_editors.has(source) and not @is_current(source)
+  is_for_editors = @for_editors.has(source) and not @is_in_force(source)
   @translations.push(match source {
     :revision(revision) => Translation { language, text, source, revision, saved }
     :translation(at) => Translation { ..@translations[at], language, text, source, saved }
@@ -297,7 +302,7 @@ pub fn Paragraph.withdraw(edit self, language: Language, stamp: Stamp) {
   }
 
   claim every version: Version {
-    if @is_current(version) { (old self).is_current(version) }
+    if @is_in_force(version) { (old self).is_in_force(version) }
   }
 
   claim if old @phones_agree() { @phones_agree() }

@@ -54,7 +54,7 @@ fn standings(paragraph: Paragraph) -> List<Standing> {
 test "a change of meaning outdates every descendant, and changing it back revives none" {
   var paragraph = translated()
   paragraph.revise(reworded("Phone 112."))
-  expect standings(paragraph) == [:current, :current, :current, :current]
+  expect standings(paragraph) == [:in_force, :in_force, :in_force, :in_force]
   paragraph.revise(new_meaning("Don't phone 112."))
   expect standings(paragraph) == [:outdated, :outdated, :outdated, :outdated]
   paragraph.revise(each(reworded("Call 112."), new_meaning("Call 112.")))
@@ -66,7 +66,7 @@ test "a translation from an old screen is outdated only if the meaning has chang
   source = each(Version.revision(0), Version.translation(2))
   paragraph.revise(reworded("Phone 112."))
   paragraph.translate(source, :sotho, "Letsetsa 112.", stamp)
-  expect paragraph.is_current(:translation(4))
+  expect paragraph.is_in_force(:translation(4))
   paragraph.revise(new_meaning("Don't phone 112."))
   paragraph.translate(source, :tswana, "Leletsa 112.", stamp)
   expect standings(paragraph)[5] == :outdated
@@ -93,5 +93,6 @@ test "withdrawing takes a translation's descendants, even later ones, and nothin
   paragraph.withdraw(:xhosa, stamp)
   paragraph.translate(:translation(2), :ndebele, "Dosela u-112.", stamp)
   paragraph.translate(:revision(0), :xhosa, "Fowunela u-112.", stamp)
-  expect standings(paragraph) == [:current, :withdrawn, :withdrawn, :current, :withdrawn, :current]
+  expect standings(paragraph)
+    == [:in_force, :withdrawn, :withdrawn, :in_force, :withdrawn, :in_force]
 }

@@ -123,10 +123,10 @@ spec fn is_saved_with_answer(
     }
 }
 
-// No version is still current that a reader or a translator could have been shown.
+// No version is still in force that a reader or a translator could have been shown.
 spec fn outdates_every_screen(earlier: Paragraph, later: Paragraph) -> Bool {
   every version: Version {
-    earlier.language_of(version) is none or not later.is_current(version)
+    earlier.language_of(version) is none or not later.is_in_force(version)
   }
 }
 

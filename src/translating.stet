@@ -49,15 +49,15 @@ export mutation save(
   }
 
   // A form begins with the text that it replaces, so it could bring back a withdrawn mistake.
-  claim if succeeds and result is :current and basis.replaces is some(replaced) {
-    was is some(earlier) and earlier.is_current(replaced)
+  claim if succeeds and result is :in_force and basis.replaces is some(replaced) {
+    was is some(earlier) and earlier.is_in_force(replaced)
   }
 
   // Nor do readers get a held-back translation again, word for word, unless it's been confirmed.
-  claim if succeeds and result is :current and was is some(earlier) {
+  claim if succeeds and result is :in_force and was is some(earlier) {
     every at, it in earlier.translations {
       if basis.began_with == :translation(at) and it.text == text {
-        earlier.standing(it) is :current or not access.may_read(tx.role, earlier, :translation(at))
+        earlier.standing(it) is :in_force or not access.may_read(tx.role, earlier, :translation(at))
       }
     }
   }
@@ -86,7 +86,7 @@ export mutation save(
   }
 
   standing = paragraph.standing(paragraph.translations[paragraph.translations.size - 1])
-  if is_unconfirmed and standing is :current {
+  if is_unconfirmed and standing is :in_force {
     fail calls.invalid(unchanged_translation).with_code(refusals.unconfirmed)
   }
 
@@ -95,7 +95,7 @@ export mutation save(
 }
 
 // It's saved with the source that the screen named, and readers get it only if that's still
-// current.
+// in force.
 spec fn is_saved_as_sent(
   earlier: Paragraph,
   later: Paragraph,
@@ -111,8 +111,8 @@ spec fn is_saved_as_sent(
     and added.text == text
     and phones.are_same(text, earlier.original())
     and standing == later.standing(added)
-    and (standing is :current) == earlier.is_current(basis.source)
-    and (standing is :current) == choosing.is_shown(later, at)
+    and (standing is :in_force) == earlier.is_in_force(basis.source)
+    and (standing is :in_force) == choosing.is_shown(later, at)
 }
 
 // The translation that readers had is withdrawn if the translator saw it and called it wrong. If
@@ -125,7 +125,7 @@ spec fn replaces_only_what_was_seen(
 ) -> Bool {
   shown = current_in(earlier, basis.language)
   others = later.translations[..min(earlier.translations.size, later.translations.size)]
-  (shown == basis.replaces or not earlier.is_current(basis.source))
+  (shown == basis.replaces or not earlier.is_in_force(basis.source))
     and if corrects_mistake and shown == basis.replaces {
       (every it in others { it.language != basis.language or it.withdrawn is not none })
         or (shown is none and others == earlier.translations)
@@ -134,12 +134,12 @@ spec fn replaces_only_what_was_seen(
     }
 }
 
-// No earlier translation into the language is still current, and so nor is anything that was made
+// No earlier translation into the language is still in force, and so nor is anything that was made
 // from one (descent.stet). Only those of a newer meaning than the translator saw are spared.
 spec fn leaves_no_mistake(earlier: Paragraph, later: Paragraph, basis: Basis) -> Bool {
   seen = basis.replaces else basis.source
   every at, it in earlier.translations {
-    if it.language == basis.language and later.is_current(:translation(at)) {
+    if it.language == basis.language and later.is_in_force(:translation(at)) {
       seen != :translation(at) and earlier.has_old_meaning(seen)
     }
   }
@@ -157,7 +157,7 @@ spec fn is_in_order(paragraph: Paragraph, basis: Basis, text: Str, corrects_mist
     and (not corrects_mistake or basis.source is :revision(_))
     and (basis.began_with is not some(:translation(at))
       or paragraph.translations.get(at)?.text != text
-      or paragraph.is_current(:translation(at)))
+      or paragraph.is_in_force(:translation(at)))
 }
 
 // One that's hidden from the caller counts as missing, or they could test a guess at its words.
@@ -166,7 +166,7 @@ fn repeats_held_back(rank: Int, paragraph: Paragraph, basis: Basis, text: Str) -
     and access.may_read(rank, paragraph, :translation(at))
     and paragraph.translations.get(at) is some(translation)
     and translation.text == text
-    and paragraph.standing(translation) is not :current
+    and paragraph.standing(translation) is not :in_force
 }
 
 // Checks that readers have the translation that the screen showed, or likewise have none, and
@@ -180,15 +180,15 @@ fn make_way(edit paragraph: Paragraph, basis: Basis, corrects_mistake: Bool, sta
   }
 
   current = current_in(paragraph, basis.language)
-  was_source_current = paragraph.is_current(basis.source)
+  was_source_in_force = paragraph.is_in_force(basis.source)
   has_mistake = has_mistake_to_withdraw(paragraph, basis, corrects_mistake)
   if current != basis.replaces {
     reason = if current is none { withdrawn_translation } else { unseen_translation }
-    if was_source_current { fail calls.invalid(reason) }
+    if was_source_in_force { fail calls.invalid(reason) }
     if has_mistake { fail calls.invalid(mistake_has_moved) }
   } else if has_mistake {
     paragraph.withdraw(basis.language, stamp)
-    if was_source_current and not paragraph.is_current(basis.source) {
+    if was_source_in_force and not paragraph.is_in_force(basis.source) {
       fail calls.invalid(source_shares_mistake)
     }
   }
@@ -199,7 +199,7 @@ fn has_mistake_to_withdraw(paragraph: Paragraph, basis: Basis, corrects_mistake:
   corrects_mistake
     and not paragraph.has_old_meaning(basis.replaces else basis.source)
     and paragraph.translations.any(
-      it => it.language == basis.language and paragraph.standing(it) is :current
+      it => it.language == basis.language and paragraph.standing(it) is :in_force
     )
 }
 

@@ -40,7 +40,7 @@ pub fn translate(
   languages: (Language, Language),
   text: TranslatedWording,
 ) {
-  expect translator.send(begin(translator, id, number, languages, text)) == :current
+  expect translator.send(begin(translator, id, number, languages, text)) == :in_force
 }
 
 // A notice whose one paragraph has gone from English to isiZulu, and from that to isiXhosa.
@@ -77,6 +77,14 @@ test "a change of meaning holds back a chain of translations, even after a crash
     start([])
     expect tom.send(late) == :outdated
     for language in Language.all { expect read_in(id, language) == "Don't phone 0800 555 012." }
+  })
+}
+
+test "a save that readers get is still answered \"current\", as a page from before expects" {
+  play(() => {
+    eve = new_editor()
+    saving = begin(eve, published(eve, "Floods", ""), 0, (:english, :afrikaans), "Vloede")
+    expect eve.post_call(saving).body == `"current"`
   })
 }
 
@@ -406,7 +414,7 @@ test "a translator can't test a guess at a hidden translation by saying that the
 
     guess = Server.translating.save(id, original(eve, id, 0).id, basis, "Vra Thandi")
     expect eve.send(guess) fails e and e.code == refusals.unconfirmed
-    expect tom.send(guess) == :current
+    expect tom.send(guess) == :in_force
   })
 }
 
@@ -422,6 +430,6 @@ test "a reader can't translate, and only an editor can once a notice is taken do
     eve.send(Server.desk.take_down(seen_now(eve, id)))
     expect tom.send(saving) fails e and e.message.contains("may have been taken down")
     expect tom.send(Server.worksheets.open(id, :zulu)) fails e and e.kind is :not_found
-    expect eve.send(saving) == :current
+    expect eve.send(saving) == :in_force
   })
 }

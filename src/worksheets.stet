@@ -115,7 +115,7 @@ fn source_in(paragraph: Paragraph, language: Language) -> Source? {
   // The page sends this version back, so it has to name just the text that's shown.
   claim (result is not none) == choosing.has_current(paragraph, language)
   claim if result is some(source) {
-    paragraph.is_current(source.version)
+    paragraph.is_in_force(source.version)
       and paragraph.language_of(source.version) == source.language
       and source.language == language
       and paragraph.text_of(source.version) == source.text

@@ -49,7 +49,7 @@ pub view TranslationForm(id: Text, language: Language, job: Job, on.publish, on.
       await Server.translating.save(id, job.id, confirmed, text, corrects_mistake)
     }
 
-    if standing is :current {
+    if standing is :in_force {
       toasts.show("Saved in {language.label}.", kind: :success)
       await on.publish()
     } else {
