@@ -7,9 +7,10 @@ import ../share/refusals
 import ./access
 import ./choosing { current_in }
 import ./history_rules
-import ./paragraphs { Paragraph, Refusal, Stamp, Standing, Version }
+import ./paragraphs { Paragraph, Refusal, Stamp, Version }
 import ./state { stamp_of, State }
 
+pub type Standing = paragraphs.Standing
 pub type TranslatedWording = paragraphs.TranslatedWording
 
 // What a translator's screen showed while they worked, however long ago that was.
@@ -79,13 +80,10 @@ export mutation save(
     fail explained(:unknown_source, paragraph, basis, text)
   }
 
-  is_unconfirmed = repeats_held_back(tx.role, paragraph, basis, text)
-  make_way(edit paragraph, basis, corrects_mistake, stamp_of(tx))
-  paragraph.translate(basis.source, basis.language, text, stamp_of(tx)) catch refusal {
-    fail explained(refusal, paragraph, basis, text)
-  }
-
-  standing = paragraph.standing(paragraph.translations[paragraph.translations.size - 1])
+  // This goes by the paragraph as it was, since a correction withdraws what the form began with.
+  // It's refused last, so that nobody confirms a save that would fail or be held back anyway.
+  is_unconfirmed = repeats_what_it_began_with(tx.role, paragraph, basis, text)
+  standing = add_translation(edit paragraph, basis, text, corrects_mistake, stamp_of(tx))
   if is_unconfirmed and standing is :in_force {
     fail calls.invalid(unchanged_translation).with_code(refusals.unconfirmed)
   }
@@ -160,8 +158,9 @@ spec fn is_in_order(paragraph: Paragraph, basis: Basis, text: Str, corrects_mist
       or paragraph.is_in_force(:translation(at)))
 }
 
+// Whether the text is that of the translation that the form began with, which is held back by now.
 // One that's hidden from the caller counts as missing, or they could test a guess at its words.
-fn repeats_held_back(rank: Int, paragraph: Paragraph, basis: Basis, text: Str) -> Bool {
+fn repeats_what_it_began_with(rank: Int, paragraph: Paragraph, basis: Basis, text: Str) -> Bool {
   basis.began_with is some(:translation(at))
     and access.may_read(rank, paragraph, :translation(at))
     and paragraph.translations.get(at) is some(translation)
@@ -169,35 +168,53 @@ fn repeats_held_back(rank: Int, paragraph: Paragraph, basis: Basis, text: Str) -
     and paragraph.standing(translation) is not :in_force
 }
 
-// Checks that readers have the translation that the screen showed, or likewise have none, and
-// withdraws it if it's being corrected. A save that will be held back can skip the check, but only
-// if it has nothing to withdraw.
-fn make_way(edit paragraph: Paragraph, basis: Basis, corrects_mistake: Bool, stamp: Stamp) {
+fn add_translation(
+  edit paragraph: Paragraph,
+  basis: Basis,
+  text: TranslatedWording,
+  corrects_mistake: Bool,
+  stamp: Stamp,
+) -> Standing {
+  has_mistake = corrects_mistake and has_mistake_to_withdraw(paragraph, basis)
+  refuse_unseen_change(paragraph, basis, has_mistake)
+  if has_mistake { withdraw_mistake(edit paragraph, basis, stamp) }
+  paragraph.translate(basis.source, basis.language, text, stamp) catch refusal {
+    fail explained(refusal, paragraph, basis, text)
+  }
+
+  paragraph.standing(paragraph.translations[paragraph.translations.size - 1])
+}
+
+// Readers have to have the translation that the screen showed, or likewise have none. A save that
+// will be held back is let off, but only if it has nothing to withdraw.
+fn refuse_unseen_change(paragraph: Paragraph, basis: Basis, has_mistake: Bool) {
+  current = current_in(paragraph, basis.language)
+  if current == basis.replaces { return }
+  if paragraph.is_in_force(basis.source) {
+    fail calls.invalid(if current is none { withdrawn_translation } else { unseen_translation })
+  }
+
+  if has_mistake { fail calls.invalid(mistake_has_moved) }
+}
+
+// Refuses if that takes the correction's own source with it.
+fn withdraw_mistake(edit paragraph: Paragraph, basis: Basis, stamp: Stamp) {
   claim paragraph.revisions == old paragraph.revisions
   claim paragraph.translations.size == old paragraph.translations.size
   claim every at, it in paragraph.translations {
     it.withdrawn == stamp or it.withdrawn == (old paragraph).translations[at].withdrawn
   }
 
-  current = current_in(paragraph, basis.language)
   was_source_in_force = paragraph.is_in_force(basis.source)
-  has_mistake = has_mistake_to_withdraw(paragraph, basis, corrects_mistake)
-  if current != basis.replaces {
-    reason = if current is none { withdrawn_translation } else { unseen_translation }
-    if was_source_in_force { fail calls.invalid(reason) }
-    if has_mistake { fail calls.invalid(mistake_has_moved) }
-  } else if has_mistake {
-    paragraph.withdraw(basis.language, stamp)
-    if was_source_in_force and not paragraph.is_in_force(basis.source) {
-      fail calls.invalid(source_shares_mistake)
-    }
+  paragraph.withdraw(basis.language, stamp)
+  if was_source_in_force and not paragraph.is_in_force(basis.source) {
+    fail calls.invalid(source_shares_mistake)
   }
 }
 
 // One that readers don't get counts too, since they may get what was made from it.
-fn has_mistake_to_withdraw(paragraph: Paragraph, basis: Basis, corrects_mistake: Bool) -> Bool {
-  corrects_mistake
-    and not paragraph.has_old_meaning(basis.replaces else basis.source)
+fn has_mistake_to_withdraw(paragraph: Paragraph, basis: Basis) -> Bool {
+  not paragraph.has_old_meaning(basis.replaces else basis.source)
     and paragraph.translations.any(
       it => it.language == basis.language and paragraph.standing(it) is :in_force
     )

@@ -9,7 +9,7 @@ import ../../share/languages { Language }
 import ../../share/phones
 import ../../share/refusals
 import ../../src/offers { Offer }
-import ../../src/translating { Basis, TranslatedWording }
+import ../../src/translating { Basis, Standing, TranslatedWording }
 import ../../src/worksheets { Job, Source }
 import ./team_parts { Changes }
 
@@ -17,38 +17,33 @@ import ./team_parts { Changes }
 pub view TranslationForm(id: Text, language: Language, job: Job, on.publish, on.close) {
   // `job` follows other people's changes, but what's typed here doesn't. So the form keeps the job
   // as it was, and saves against that, until the translator says that they've caught up.
-  var began = copy job
+  var seen = copy job
 
   // The form is drawn afresh when its source changes, so each of its entries is kept out here.
   var typed = job.existing?.text else ""
   var was_wrong = false
 
-  // Where that text came from, which catching up doesn't change.
+  // The translation that `typed` began as. Catching up changes `seen`, but not this.
   var began_with = job.existing?.version
 
   // A touched-up translation still owes its words to the same source, so that's the default.
   var source_language = job.existing?.source_language else job.original.language
-  live source = source_in(@began, @source_language)
+  live source = source_in(@seen, @source_language)
 
   // This does follow other people's changes, so that one that's withdrawn is no longer offered.
-  live offer = Server.offers.find(id, job.id, @began.original.version, language)
+  live offer = Server.offers.find(id, job.id, @seen.original.version, language)
 
   action save(text: TranslatedWording, corrects_mistake: Bool = false) {
     skip if running
 
-    // The form begins with the held-back text, so one careless press would put that on the board.
-    is_held_back = job.current is none and job.existing?.text == text
-    if is_held_back and not await is_still_right() { return }
-
-    // Only the server can tell whether what it began with is held back by now.
-    confirmed = Basis { language, source: @source.version, replaces: @began.current }
-    basis = Basis { ..confirmed, began_with: if is_held_back { none } else { @began_with } }
-    standing = await Server.translating.save(id, job.id, basis, text, corrects_mistake) catch e {
-      if e.code != refusals.unconfirmed { fail e }
-      if not await is_still_right() { return }
-      await Server.translating.save(id, job.id, confirmed, text, corrects_mistake)
+    var basis = Basis {
+      language,
+      source: @source.version,
+      replaces: @seen.current,
+      began_with: @began_with,
     }
 
+    standing = await save_or_ask(id, job, edit basis, text, corrects_mistake) else return
     if standing is :in_force {
       toasts.show("Saved in {language.label}.", kind: :success)
       await on.publish()
@@ -63,17 +58,17 @@ pub view TranslationForm(id: Text, language: Language, job: Job, on.publish, on.
     await on.close()
   }
 
-  if interruption(@began, job, @source) is some(reason) {
-    <Interrupted reason={reason} began={@began} job={job} on.catch_up={@began = job}/>
+  if interruption(@seen, job, @source) is some(reason) {
+    <Interrupted reason={reason} seen={@seen} job={job} on.catch_up={@seen = job}/>
   }
   <div class="side-by-side">
-    <SourcePane job={@began} source={@source} on.choose={@source_language = value}/>
+    <SourcePane job={@seen} source={@source} on.choose={@source_language = value}/>
 
     // After a reload the page puts typing back only if the key is the same, so words that were
     // typed for an old text can't reappear beside a new one, nor an edit of what's been withdrawn.
     <form
       id="translation-{job.id}"
-      key="{@began.meaning} {@began.status.name} {@source.text}"
+      key="{@seen.meaning} {@seen.status.name} {@source.text}"
       on.submit={save(form)}
     >
       <div>
@@ -92,7 +87,7 @@ pub view TranslationForm(id: Text, language: Language, job: Job, on.publish, on.
         />
       }
       // A tick counts even once what it was for has gone, so it stays in sight.
-      <label hidden={@began.current is none and not @was_wrong}>
+      <label hidden={@seen.current is none and not @was_wrong}>
         <input type="checkbox" name="corrects_mistake" checked={edit @was_wrong}/>
         "The old one was wrong, so withdraw what was translated from it"
       </label>
@@ -102,6 +97,33 @@ pub view TranslationForm(id: Text, language: Language, job: Job, on.publish, on.
       </footer>
     </form>
   </div>
+}
+
+// A form can begin with a held-back text, which one careless press would put on the board. So
+// "Is this still right?" is asked of two texts, which needn't be the same:
+// - the language's latest held-back one, however it came into the form. The page can see that.
+// - the one that the form began with, if it's held back by now. The page can't see that once
+//   there's a newer one, so the server refuses it until `began_with` is left out.
+// Returns none if they don't confirm it.
+fn save_or_ask(
+  id: Text,
+  job: Job,
+  edit basis: Basis,
+  text: TranslatedWording,
+  corrects_mistake: Bool,
+) -> Standing? {
+  is_latest_held_back = job.current is none and job.existing?.text == text
+  if not is_latest_held_back {
+    {
+      return await Server.translating.save(id, job.id, basis, text, corrects_mistake)
+    } catch e {
+      if e.code != refusals.unconfirmed { fail e }
+    }
+  }
+
+  if not await is_still_right() { return none }
+  basis.began_with = none
+  await Server.translating.save(id, job.id, basis, text, corrects_mistake)
 }
 
 fn is_still_right() -> Bool {
@@ -179,22 +201,22 @@ table Interruption | message: Str {
   changed_source   | "The text that you're working from has been reworded or withdrawn."
 }
 
-fn interruption(began: Job, now: Job, source: Source) -> Interruption? {
-  if now.meaning != began.meaning { return :new_meaning }
-  if now.current != began.current {
+fn interruption(seen: Job, now: Job, source: Source) -> Interruption? {
+  if now.meaning != seen.meaning { return :new_meaning }
+  if now.current != seen.current {
     return if now.current is none { :withdrawn } else { :new_translation }
   }
 
   if source_in(now, source.language) != source { :changed_source } else { none }
 }
 
-view Interrupted(reason: Interruption, began: Job, job: Job, on.catch_up) {
+view Interrupted(reason: Interruption, seen: Job, job: Job, on.catch_up) {
   <div class="interrupted" role="alert">
     <strong>{reason.message}</strong>
-    if job.original.text != began.original.text {
-      <Changes before={began.original.text} after={job.original.text}/>
+    if job.original.text != seen.original.text {
+      <Changes before={seen.original.text} after={job.original.text}/>
     }
-    if job.current is not none and job.current != began.current and job.existing is some(theirs) {
+    if job.current is not none and job.current != seen.current and job.existing is some(theirs) {
       <p>"{theirs.author} wrote: {theirs.text}"</p>
     }
     <button class="small" on.click={on.catch_up()}>"Carry on from the latest"</button>
