@@ -4,13 +4,16 @@ import server/scenarios { Reply, TestClient, anonymous, checkpoint }
 import server/two_worlds
 import ../share/languages { Language }
 import ./account { joined, mailed_code, signed_in }
-import ./desk { new_editor, seen_now }
+import ./desk
+import ./helpers {
+  begin, new_editor, new_translator, original, relayed, revise_to, seen_now, translate, withdrawal,
+}
 import ./main { play }
 import ./paragraphs { Version, Wording }
 import ./people { invited }
 import ./readers
-import ./revising { original, revise_to }
-import ./translating { Basis, begin, new_translator, relayed, translate, withdrawal }
+import ./revising
+import ./translating { Basis }
 import ./reset
 import ./board
 import ./worksheets

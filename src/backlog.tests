@@ -1,13 +1,13 @@
 import test_tabs { css }
 import server/scenarios { TestClient, wait }
 import ./account { joined, signed_in }
-import ./desk { new_editor, opened, published, seen_now }
+import ./desk
+import ./helpers {
+  new_editor, new_translator, opened, published, reader, revise_to, schedule, seen_now, translate,
+}
 import ./main { play }
 import ./people { invited }
-import ./readers { reader }
-import ./revising { revise_to }
-import ./scheduling { schedule }
-import ./translating { new_translator, translate }
+import ./readers
 
 with scenarios
 

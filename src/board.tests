@@ -1,13 +1,12 @@
 import calls { Seen }
 import test_tabs { css, open_tab }
 import server/scenarios { TestClient, anonymous, becomes_true, kill, start, wait }
-import ./desk { new_editor, published, seen_now }
+import ./desk
+import ./helpers { begin, new_editor, original, published, reader, revise_to, seen_now, translate }
 import ./main { play }
 import ./paragraphs { stamp, with_wrong_number, Wording }
-import ./readers { reader }
-import ./revising { original, revise_to }
+import ./revising
 import ./state { Notice }
-import ./translating { begin, translate }
 
 with scenarios
 

@@ -2,45 +2,15 @@ import test_tabs { css, open_tab }
 import server/scenarios { TestClient, anonymous, becomes_true }
 import ./account { joined }
 import ./board
-import ./readers { reader }
-import ./revising { revise_to }
-import ./translating { begin, new_translator, translate }
-import ./worksheets
+import ./helpers {
+  begin, is_hidden_from, new_editor, new_translator, opened, published, reader, revise_to, seen_now,
+  translate,
+}
+import ./readers
 import ./main { play }
 import ./people { invited }
 
 with scenarios
-
-pub fn new_editor(name: Str = "eve") -> TestClient { invited(name, :editor).0 }
-
-pub fn seen_now(editor: TestClient, id: Str) -> Seen<Outline> {
-  Seen.of(editor.send(Server.desk.outline(id)))
-}
-
-// Returns the notice's id.
-pub fn published(
-  editor: TestClient,
-  heading: Wording,
-  body: Str,
-  language: Language = :english,
-) -> Text {
-  id = editor.send(Server.desk.create(language, heading, body))
-  editor.send(Server.desk.publish(seen_now(editor, id)))
-  id
-}
-
-// Returns the id of a draft that's open to translators.
-pub fn opened(editor: TestClient, heading: Wording, body: Str) -> Text {
-  id = editor.send(Server.desk.create(:english, heading, body))
-  editor.send(Server.desk.open(seen_now(editor, id)))
-  id
-}
-
-pub fn is_hidden_from(translator: TestClient, id: Str) -> Bool {
-  reply = translator.post_call(Server.worksheets.open(id, :zulu))
-  if_missing = translator.post_call(Server.worksheets.open("missing", :zulu))
-  (reply.status(), reply.body) == (if_missing.status(), if_missing.body)
-}
 
 test "each line that isn't blank becomes a paragraph, within the limits" {
   expect split_into_paragraphs(" One.\r\n\r\n\u{a0}\nTwo.\n") == ["One.", "Two."]

@@ -2,13 +2,16 @@ import tasks
 import test_tabs { css }
 import server/scenarios { TestClient, anonymous, kill, start, wait }
 import ./account { joined }
-import ./desk { is_hidden_from, new_editor, opened, published, seen_now }
+import ./desk
+import ./helpers {
+  all_sent_to, begin, is_hidden_from, new_editor, new_translator, opened, original, published,
+  read_in, relayed, revise_to, seen_now, translate, withdrawal,
+}
 import ./main { play }
 import ./board
 import ./paragraphs { Standing, Wording }
-import ./revising { Change, original, revise_to }
-import ./translating { Basis, begin, new_translator, read_in, relayed, translate, withdrawal }
-import ./backlog
+import ./revising { Change }
+import ./translating { Basis }
 import ./worksheets
 
 test "a paragraph's history has each version under its source" with scenarios, test_tabs {
@@ -49,23 +52,6 @@ test "a translation that was saved with a wrong line is listed as outdated" {
 }
 
 // ## What was taken out while a notice was closed
-
-// Every reply that someone can get about a notice and its first paragraph, run together.
-pub fn all_sent_to(client: TestClient, id: Str, paragraph_id: Str, is_up: Bool = true) -> Text {
-  var replies = [
-    client.post_call(Server.history.of_paragraph(id, paragraph_id)),
-    client.post_call(Server.backlog.list()),
-  ].list()
-  for language in [Language.afrikaans, :zulu, :xhosa] {
-    replies.push(client.post_call(Server.worksheets.open(id, language)))
-    if is_up {
-      replies.push(client.post_call(Server.board.notice(id, [language])))
-    }
-  }
-
-  expect replies.all(reply => reply.status() == 200)
-  replies.map(reply => copy reply.body).join("\n")
-}
 
 fn texts_in_history(client: TestClient, id: Str, paragraph_id: Str) -> List<Text> {
   past = client.send(Server.history.of_paragraph(id, paragraph_id))

@@ -4,14 +4,15 @@ import test_tabs { BrowserTab, css }
 import server/scenarios { TestClient, kill, start, wait }
 import ./account { joined }
 import ./backlog
-import ./desk { new_editor, opened, published, seen_now }
+import ./desk
+import ./helpers {
+  begin, new_editor, new_translator, open_form, opened, original, published, read_in, reader,
+  revise_to, schedule, seen_now, translate, withdrawal,
+}
 import ./history
 import ./main { play }
 import ./paragraphs { Wording }
-import ./readers { reader }
-import ./revising { original, revise_to }
-import ./scheduling { schedule }
-import ./translating { begin, new_translator, read_in, translate, withdrawal }
+import ./revising
 import ./worksheets
 import ./roles
 
@@ -180,11 +181,6 @@ test "a reused translation stands, though the first is withdrawn as it's saved" 
 }
 
 // ## On the form
-
-fn open_form(translator: TestClient, id: Str, language: Language = :afrikaans) -> BrowserTab {
-  paragraph_id = copy translator.send(Server.worksheets.open(id, language)).jobs[1].id
-  translator.open_tab("/translate/{id}/{language.name}?start={paragraph_id}")
-}
 
 fn used_before(tab: BrowserTab) -> List<Text> { tab.texts(css(".offer > *")) }
 

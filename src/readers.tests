@@ -1,15 +1,10 @@
 import test_tabs { BrowserTab, css, open_tab }
 import server/scenarios { TestClient, anonymous, kill, start, wait }
 import ./account { join_by_form, joined }
+import ./helpers { reader }
 import ./main { play }
 
 with scenarios
-
-pub fn reader(name: Str, ranking: Ranking) -> TestClient {
-  client = joined(name)
-  client.send(Server.readers.rank(ranking))
-  client
-}
 
 fn ranked(tab: BrowserTab) -> List<Text> { tab.texts(css(".ranked-language span")) }
 

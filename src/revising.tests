@@ -1,22 +1,13 @@
 import tasks
 import test_tabs { css }
 import server/scenarios { TestClient, wait }
-import ./desk { new_editor, published, seen_now }
+import ./desk
+import ./helpers {
+  new_editor, original, published, read_in, relayed, revise_to, seen_now, translate, withdrawal,
+}
 import ./main { play }
-import ./translating { read_in, relayed, translate, withdrawal }
 
 with scenarios
-
-// In the tests, paragraph 0 is the heading.
-pub fn original(editor: TestClient, id: Str, number: Int) -> Original {
-  found = editor.send(Server.revising.manuscript(id))
-  if number == 0 { found.heading } else { found.body[number - 1] }
-}
-
-pub fn revise_to(editor: TestClient, id: Str, number: Int, text: Wording, change: Change) {
-  was = original(editor, id, number)
-  _ = editor.send(Server.revising.revise(id, was.id, Edit.of(was.text, text), change))
-}
 
 test "an editor adds, moves and removes paragraphs, but not the heading" {
   play(() => {

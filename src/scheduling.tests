@@ -4,48 +4,17 @@ import time
 import server/scenarios { TestClient, anonymous, becomes_true, kill, set_disk_fault, start, wait }
 import ./account { sign_in_by_form, signed_in }
 import ./board
-import ./desk { is_hidden_from, new_editor, opened, published, seen_now }
-import ./history { all_sent_to }
+import ./desk
+import ./helpers {
+  all_sent_to, at, drafted, is_hidden_from, new_editor, new_translator, opened, original, published,
+  read_in, revise_to, schedule, seen_now, setting, times_of, translate, typed,
+}
 import ./main { play }
-import ./paragraphs { Wording }
 import ./people { invited }
-import ./revising { original, revise_to }
-import ./translating { new_translator, read_in, translate }
 
 with scenarios
 
-// A South African time on Tuesday 2 March 2027, which is the day after a scene starts.
-pub fn at(clock: Str) -> Moment {
-  time.parse("2027-03-02T{clock}:00+02:00") else panic("not a time")
-}
-
 fn wait_until(moment: Moment) { wait(moment - Clock.now()) }
-
-fn times_of(editor: TestClient, id: Str) -> Times {
-  editor.send(Server.revising.manuscript(id)).times
-}
-
-// "" is no time.
-fn typed(goes_up: Str, comes_down: Str) -> Times {
-  Times {
-    goes_up: if goes_up != "" { from_moment(at(goes_up)) } else { none },
-    comes_down: if comes_down != "" { from_moment(at(comes_down)) } else { none },
-  }
-}
-
-// Reads the editor's screen now, and returns the call that would set these times from it.
-fn setting(editor: TestClient, id: Str, goes_up: Str, comes_down: Str) -> calls.ExportCall<Times> {
-  change = Edit.of(times_of(editor, id), typed(goes_up, comes_down))
-  Server.scheduling.set_times(seen_now(editor, id), change)
-}
-
-pub fn schedule(editor: TestClient, id: Str, goes_up: Str, comes_down: Str) {
-  _ = editor.send(setting(editor, id, goes_up, comes_down))
-}
-
-fn drafted(editor: TestClient, heading: Wording, body: Str = "") -> Text {
-  editor.send(Server.desk.create(:english, heading, body))
-}
 
 fn on_board() -> List<Text> {
   anonymous().send(Server.board.previews([])).map(it => copy it.opening.heading.text)

@@ -3,66 +3,17 @@ import tasks
 import test_tabs { css }
 import server/scenarios { TestClient, anonymous, kill, start, wait }
 import ./account { joined }
-import ./board
-import ./desk { new_editor, published, seen_now }
+import ./desk
+import ./helpers {
+  begin, mistranslate, new_editor, new_translator, original, published, read_in, reader, relayed,
+  revise_to, seen_now, translate, withdrawal,
+}
 import ./main { play }
 import ./paragraphs { Wording }
-import ./people { invited }
-import ./readers { reader }
-import ./revising { original, revise_to }
+import ./revising
 import ./worksheets
 
 with scenarios
-
-pub fn new_translator(name: Str = "tom") -> TestClient { invited(name, :translator).0 }
-
-// Reads the worksheet now, and returns the call that would save a translation from it.
-pub fn begin(
-  translator: TestClient,
-  id: Str,
-  number: Int,
-  languages: (Language, Language),
-  text: TranslatedWording,
-  corrects_mistake: Bool = false,
-) -> ExportCall<Standing> {
-  (from_language, language) = languages
-  job = copy translator.send(Server.worksheets.open(id, language)).jobs[number]
-  source = job.other_sources.first_where(it => it.language == from_language) else job.original
-  expect source.language == from_language
-  basis = Basis { language, source: source.version, replaces: job.current }
-  Server.translating.save(id, job.id, basis, text, corrects_mistake)
-}
-
-pub fn translate(
-  translator: TestClient,
-  id: Str,
-  number: Int,
-  languages: (Language, Language),
-  text: TranslatedWording,
-) {
-  expect translator.send(begin(translator, id, number, languages, text)) == :in_force
-}
-
-// A notice whose one paragraph has gone from English to isiZulu, and from that to isiXhosa.
-pub fn relayed(editor: TestClient, translator: TestClient) -> Text {
-  id = published(editor, "Floods", "Call 0800 555 012.")
-  translate(translator, id, 1, (:english, :zulu), "Shayela u-0800 555 012.")
-  translate(translator, id, 1, (:zulu, :xhosa), "Tsalela u-0800 555 012.")
-  id
-}
-
-// For "Do not drink.", the isiZulu is right. The Afrikaans is wrong, and so is the isiXhosa from
-// it.
-pub fn mistranslate(translator: TestClient, id: Str) {
-  translate(translator, id, 1, (:english, :zulu), "Ungaphuzi.")
-  translate(translator, id, 1, (:english, :afrikaans), "Drink.")
-  translate(translator, id, 1, (:afrikaans, :xhosa), "Sela.")
-}
-
-// The first paragraph, as a reader of just this language gets it.
-pub fn read_in(id: Str, language: Language) -> Text {
-  copy anonymous().send(Server.board.notice(id, [language])).body[0].text
-}
 
 test "a change of meaning holds back a chain of translations, even after a crash" {
   play(() => {
@@ -363,16 +314,6 @@ test "a correction that races a touch-up and its source's withdrawal leaves no m
         == if are_saved[2] { ["Do not drink.", "Do not drink."] } else { ["Drink dit.", "Sela."] }
     })
   })
-}
-
-pub fn withdrawal(
-  translator: TestClient,
-  id: Str,
-  number: Int,
-  language: Language,
-) -> ExportCall<()> {
-  job = copy translator.send(Server.worksheets.open(id, language)).jobs[number]
-  Server.translating.withdraw(id, job.id, language, Seen.of(job.current))
 }
 
 test "a translation can be withdrawn, but not if it's newer than the one that was seen" {

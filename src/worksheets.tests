@@ -1,15 +1,14 @@
 // A translator's screen, and what readers get from it.
 import test_tabs { BrowserTab, css }
 import server/scenarios { TestClient, wait }
-import ./paragraphs { Wording }
-import ./desk { new_editor, opened, published, seen_now }
-import ./main { play }
-import ./readers { reader }
-import ./revising { original, revise_to }
-import ./scheduling { schedule }
-import ./translating {
-  begin, mistranslate, new_translator, read_in, relayed, translate, withdrawal,
+import ./helpers {
+  begin, mistranslate, new_editor, new_translator, opened, original, published, read_in, reader,
+  relayed, revise_to, schedule, seen_now, translate, withdrawal,
 }
+import ./paragraphs { Wording }
+import ./desk
+import ./main { play }
+import ./readers
 import ./history
 
 with scenarios, test_tabs
