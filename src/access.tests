@@ -6,7 +6,8 @@ import ../share/languages { Language }
 import ./account { joined, mailed_code, signed_in }
 import ./desk
 import ./helpers {
-  begin, new_editor, new_translator, original, relayed, revise_to, seen_now, translate, withdrawal,
+  begin, drafted, new_editor, new_translator, original, publish_by_hand, relayed, revise_to,
+  seen_now, take_down_by_hand, translate, withdrawal,
 }
 import ./main { play }
 import ./paragraphs { Version, Wording }
@@ -94,7 +95,7 @@ test "no reader or visitor can tell what an open notice says" with scenarios {
 }
 
 fn draft_and_open(editor: TestClient, heading: Wording, body: Wording) -> Reply {
-  id = editor.send(Server.desk.create(:english, heading, body))
+  id = drafted(editor, heading, body)
   translate(editor, id, 1, (:english, :afrikaans), body)
   editor.post_call(Server.desk.open(seen_now(editor, id)))
 }
@@ -105,7 +106,7 @@ test "only editors can tell what has become of a notice since it was taken down"
     (eve, tom) = (new_editor(), new_translator())
     id = relayed(eve, tom)
     known = known_of(eve, id, "Call 0800 555 012.")
-    eve.send(Server.desk.take_down(seen_now(eve, id)))
+    take_down_by_hand(eve, id)
     deleting = Server.desk.delete(seen_now(eve, id))
     _ = worlds.secretly(owner: eve, outsiders: [tom, anonymous()], () => eve.post_call(deleting))
     for outsider in [tom, anonymous()] { try_notice(outsider, known) }
@@ -118,7 +119,7 @@ test "no offer tells a translator of a closed notice that has the same text" wit
     (eve, tom) = (new_editor(), new_translator())
     id = relayed(eve, tom)
     known = known_of(eve, id, "Call 0800 555 012.")
-    draft = eve.send(Server.desk.create(:english, "Clinic", known.guess))
+    draft = drafted(eve, "Clinic", known.guess)
     saving = begin(eve, draft, 1, (:english, :afrikaans), "Bel Thandi by 0800 555 012.")
     _ = worlds.secretly(owner: eve, outsiders: [tom], () => eve.post_call(saving))
     try_notice(tom, known)
@@ -141,11 +142,11 @@ test "only editors can tell what was taken out before a notice went up" with sce
 
 // The secret is outdated, withdrawn and replaced, in a draft and again after a take-down.
 fn take_out_and_publish(editor: TestClient, secret: Wording) -> Reply {
-  id = editor.send(Server.desk.create(:english, "Floods", secret))
+  id = drafted(editor, "Floods", secret)
   translate(editor, id, 1, (:english, :afrikaans), secret)
   revise_to(editor, id, 1, "Call 116.", :meaning)
-  editor.send(Server.desk.publish(seen_now(editor, id)))
-  editor.send(Server.desk.take_down(seen_now(editor, id)))
+  publish_by_hand(editor, id)
+  take_down_by_hand(editor, id)
 
   with_name = Wording("{secret.cut(' ').0} says stay.")
   revise_to(editor, id, 1, with_name, :meaning)

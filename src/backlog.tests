@@ -3,7 +3,8 @@ import server/scenarios { TestClient, wait }
 import ./account { joined, signed_in }
 import ./desk
 import ./helpers {
-  new_editor, new_translator, opened, published, reader, revise_to, schedule, seen_now, translate,
+  drafted, new_editor, new_translator, open_to_translators, opened, published, reader, revise_to,
+  schedule, translate,
 }
 import ./main { play }
 import ./people { invited }
@@ -30,7 +31,7 @@ test "a translation helps those who rank it above all that they can read now" {
   play(() => {
     add_readers()
     (eve, tom) = (new_editor(), new_translator())
-    _ = eve.send(Server.desk.create(:english, "Draft", ""))
+    _ = drafted(eve, "Draft")
     id = published(eve, "Floods", "")
     expect wanted(tom) == [(:zulu, 4, 3), (:xhosa, 2, 2), (:sotho, 1, 1), (:afrikaans, 1, 0)]
     translate(tom, id, 0, (:english, :zulu), "Izikhukhula")
@@ -94,7 +95,7 @@ test "open notices join the list, after the published ones and by when they're d
     schedule(eve, opened(eve, "C", ""), "08:00", "")
     schedule(eve, opened(eve, "B", ""), "09:00", "")
     _ = opened(eve, "D", "")
-    schedule(eve, eve.send(Server.desk.create(:english, "E", "")), "07:00", "")
+    schedule(eve, drafted(eve, "E"), "07:00", "")
 
     viewer = each(tom, eve)
     expect wanted(viewer) == [(:zulu, 2, 1); 4]
@@ -119,11 +120,11 @@ test "an open notice goes by its figures first, and last by when it was opened" 
     (eve, tom) = (new_editor(), new_translator())
     (a, b, c) = (opened(eve, "A", ""), opened(eve, "B", ""), opened(eve, "C", ""))
     eve.send(Server.desk.set_urgent(b, true))
-    eve.send(Server.desk.open(seen_now(eve, b)))
+    open_to_translators(eve, b)
     expect zulu_titles(tom) == ["C", "B", "A"]
     eve.send(Server.desk.close(a))
     expect zulu_titles(tom) == ["C", "B"]
-    eve.send(Server.desk.open(seen_now(eve, a)))
+    open_to_translators(eve, a)
     expect zulu_titles(tom) == ["A", "C", "B"]
     for id in [c, b] { schedule(eve, id, "08:00", "") }
     expect zulu_titles(tom) == ["C", "B", "A"]

@@ -2,7 +2,10 @@ import calls { Seen }
 import test_tabs { css, open_tab }
 import server/scenarios { TestClient, anonymous, becomes_true, kill, start, wait }
 import ./desk
-import ./helpers { begin, new_editor, original, published, reader, revise_to, seen_now, translate }
+import ./helpers {
+  begin, drafted, new_editor, original, publish_by_hand, published, reader, revise_to, seen_now,
+  take_down_by_hand, translate,
+}
 import ./main { play }
 import ./paragraphs { stamp, with_wrong_number, Wording }
 import ./revising
@@ -14,12 +17,12 @@ test "the board has urgent notices first, then the newest, and no drafts" with t
   play(() => {
     expect open_tab("/").is_visible("There are no notices on the board right now.")
     eve = new_editor()
-    late = eve.send(Server.desk.create(:english, "Drafted first", ""))
+    late = drafted(eve, "Drafted first")
     eve.send(Server.desk.set_urgent(published(eve, "Floods", "Leave.\nCall 112."), true))
     _ = published(eve, "Grants", "Apply.")
-    _ = eve.send(Server.desk.create(:english, "Draft", ""))
+    _ = drafted(eve, "Draft")
     wait(1m)
-    eve.send(Server.desk.publish(seen_now(eve, late)))
+    publish_by_hand(eve, late)
 
     tab = open_tab("/")
     expect tab.texts(css(".notice-card h2")) == ["Floods", "Drafted first", "Grants"]
@@ -86,7 +89,7 @@ test "an open notice follows its revisions, and goes when it's taken down" with 
     expect becomes_true(5s, () => tab.is_visible("Leave."))
     expect tab.has_text(css(".dateline"), "Updated")
 
-    eve.send(Server.desk.take_down(seen_now(eve, id)))
+    take_down_by_hand(eve, id)
     expect becomes_true(5s, () => tab.has_text(css("main"), "It may have been taken down."))
     expect not tab.is_visible("Leave.")
     expect anonymous().send(Server.board.notice(id, [])) fails e and e.kind is :not_found
@@ -121,8 +124,8 @@ test "removing a paragraph marks a notice as updated, and moving one doesn't" wi
       expect open_tab(address).texts(css(".dateline strong")) == ["Updated 5 minutes ago"]
     }
 
-    eve.send(Server.desk.take_down(seen_now(eve, id)))
-    eve.send(Server.desk.publish(seen_now(eve, id)))
+    take_down_by_hand(eve, id)
+    publish_by_hand(eve, id)
     expect updated_at(id) is none
   })
 }
@@ -141,8 +144,8 @@ fn take_step(editor: TestClient, id: Str, step: Step) {
     :translate => translate(editor, id, 0, (:english, :afrikaans), "Vloede")
     :pin => editor.send(Server.desk.set_urgent(id, true))
     :publish_again => {
-      editor.send(Server.desk.take_down(seen_now(editor, id)))
-      editor.send(Server.desk.publish(seen_now(editor, id)))
+      take_down_by_hand(editor, id)
+      publish_by_hand(editor, id)
     }
   }
 }

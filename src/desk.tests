@@ -3,8 +3,8 @@ import server/scenarios { TestClient, anonymous, becomes_true }
 import ./account { joined }
 import ./board
 import ./helpers {
-  begin, is_hidden_from, new_editor, new_translator, opened, published, reader, revise_to, seen_now,
-  translate,
+  begin, drafted, is_hidden_from, new_editor, new_translator, open_to_translators, opened,
+  publish_by_hand, published, reader, revise_to, seen_now, take_down_by_hand, translate,
 }
 import ./readers
 import ./main { play }
@@ -25,7 +25,7 @@ test "a notice has to be taken down before it's deleted" {
     id = published(eve, "Floods", "Call 112.")
     expect eve.send(Server.desk.delete(seen_now(eve, id))) fails e
       and e.message.contains("Take the notice down")
-    eve.send(Server.desk.take_down(seen_now(eve, id)))
+    take_down_by_hand(eve, id)
     eve.send(Server.desk.delete(seen_now(eve, id)))
     expect eve.send(Server.desk.list()).is_empty()
   })
@@ -34,7 +34,7 @@ test "a notice has to be taken down before it's deleted" {
 test "a translator can't draft, publish or even list notices" {
   play(() => {
     (eve, (tom, _)) = (new_editor(), invited("tom", :translator))
-    id = eve.send(Server.desk.create(:english, "Floods", ""))
+    id = drafted(eve, "Floods")
     expect tom.send(Server.desk.create(:zulu, "Izikhukhula", "")) fails e and e.kind is :forbidden
     expect tom.send(Server.desk.publish(seen_now(eve, id))) fails e and e.kind is :forbidden
     expect tom.send(Server.desk.list()) fails e and e.message.contains("Only editors")
@@ -45,10 +45,10 @@ test "a notice is translated before it goes up, and readers get nothing until it
   play(() => {
     (eve, tom) = (new_editor(), new_translator())
     body = "Grants are paid on 3 March. Call 0800 60 10 11."
-    id = eve.send(Server.desk.create(:english, "Grant dates", body))
+    id = drafted(eve, "Grant dates", body)
     expect is_hidden_from(tom, id)
 
-    eve.send(Server.desk.open(seen_now(eve, id)))
+    open_to_translators(eve, id)
     translate(tom, id, 0, (:english, :afrikaans), "Toelaagdatums")
     wrong = "Toelaes word op 3 Maart betaal. Bel 0800 60 10 12."
     expect tom.send(begin(tom, id, 1, (:english, :afrikaans), wrong)) fails e
@@ -63,12 +63,12 @@ test "a notice is translated before it goes up, and readers get nothing until it
       expect outsider.send(Server.board.previews([])).is_empty() and is_hidden_from(outsider, id)
     }
 
-    eve.send(Server.desk.publish(seen_now(eve, id)))
+    publish_by_hand(eve, id)
     shown = anonymous().send(Server.board.notice(id, [:afrikaans]))
     expect shown.heading.text == "Toelaagdatums" and shown.body.map(it => it.text) == [right]
     expect shown.revised_at is none
 
-    eve.send(Server.desk.take_down(seen_now(eve, id)))
+    take_down_by_hand(eve, id)
     expect is_hidden_from(tom, id)
   })
 }
@@ -86,7 +86,7 @@ test "only an editor opens or closes a notice, and only one that's off the board
     expect eve.send(unread) fails e and e.code == "changed_elsewhere"
     expect is_hidden_from(tom, id)
 
-    eve.send(Server.desk.publish(seen_now(eve, id)))
+    publish_by_hand(eve, id)
     for call in [Server.desk.open(seen_now(eve, id)), Server.desk.close(id)] {
       expect eve.send(call) fails e and e.message == "This notice is already on the board."
     }
@@ -118,7 +118,7 @@ test "an editor takes a notice from a draft to the board, and away again" with t
 test "an editor opens and closes a notice, and a translator's screen follows" with test_tabs {
   play(() => {
     (eve, tom) = (new_editor(), new_translator())
-    id = eve.send(Server.desk.create(:english, "Floods", ""))
+    id = drafted(eve, "Floods")
     (desk, tab) = (eve.open_tab("/desk"), eve.open_tab("/desk/{id}"))
     expect desk.texts(css("td .badge")) == ["Draft", "Closed"]
     tab.click("Open to translators")
@@ -145,7 +145,7 @@ test "an editor opens and closes a notice, and a translator's screen follows" wi
 test "an editor's screen says how many readers can read all of a notice" with test_tabs {
   play(() => {
     eve = new_editor()
-    id = eve.send(Server.desk.create(:english, "Floods", "Stay."))
+    id = drafted(eve, "Floods", "Stay.")
     tab = eve.open_tab("/desk/{id}")
     expect says(tab, "0 of 0")
     _ = reader("ann", [:zulu])

@@ -17,7 +17,7 @@ import ./readers
 import ./revising { Change, Original }
 import ./scheduling { Times }
 import ./translating { Basis }
-import ./worksheets
+import ./worksheets { Job }
 
 // ## People
 
@@ -37,26 +37,42 @@ pub fn seen_now(editor: TestClient, id: Str) -> Seen<Outline> {
   Seen.of(editor.send(Server.desk.outline(id)))
 }
 
-pub fn drafted(editor: TestClient, heading: Wording, body: Str = "") -> Text {
-  editor.send(Server.desk.create(:english, heading, body))
+pub fn publish_by_hand(editor: TestClient, id: Str) {
+  editor.send(Server.desk.publish(seen_now(editor, id)))
 }
 
-// Returns the notice's id.
+pub fn take_down_by_hand(editor: TestClient, id: Str) {
+  editor.send(Server.desk.take_down(seen_now(editor, id)))
+}
+
+pub fn open_to_translators(editor: TestClient, id: Str) {
+  editor.send(Server.desk.open(seen_now(editor, id)))
+}
+
+// These three return the notice's id.
+pub fn drafted(
+  editor: TestClient,
+  heading: Wording,
+  body: Str = "",
+  language: Language = :english,
+) -> Text {
+  editor.send(Server.desk.create(language, heading, body))
+}
+
 pub fn published(
   editor: TestClient,
   heading: Wording,
   body: Str,
   language: Language = :english,
 ) -> Text {
-  id = editor.send(Server.desk.create(language, heading, body))
-  editor.send(Server.desk.publish(seen_now(editor, id)))
+  id = drafted(editor, heading, body, language)
+  publish_by_hand(editor, id)
   id
 }
 
-// Returns the id of a draft that's open to translators.
 pub fn opened(editor: TestClient, heading: Wording, body: Str) -> Text {
-  id = editor.send(Server.desk.create(:english, heading, body))
-  editor.send(Server.desk.open(seen_now(editor, id)))
+  id = drafted(editor, heading, body)
+  open_to_translators(editor, id)
   id
 }
 
@@ -101,6 +117,10 @@ pub fn schedule(editor: TestClient, id: Str, goes_up: Str, comes_down: Str) {
 
 // ## A translator's steps
 
+pub fn job_of(translator: TestClient, id: Str, number: Int, language: Language) -> Job {
+  copy translator.send(Server.worksheets.open(id, language)).jobs[number]
+}
+
 // Reads the worksheet now, and returns the call that would save a translation from it.
 pub fn begin(
   translator: TestClient,
@@ -111,7 +131,7 @@ pub fn begin(
   corrects_mistake: Bool = false,
 ) -> ExportCall<Standing> {
   (from_language, language) = languages
-  job = copy translator.send(Server.worksheets.open(id, language)).jobs[number]
+  job = job_of(translator, id, number, language)
   source = job.other_sources.first_where(it => it.language == from_language) else job.original
   expect source.language == from_language
   basis = Basis { language, source: source.version, replaces: job.current }
@@ -134,12 +154,13 @@ pub fn withdrawal(
   number: Int,
   language: Language,
 ) -> ExportCall<()> {
-  job = copy translator.send(Server.worksheets.open(id, language)).jobs[number]
+  job = job_of(translator, id, number, language)
   Server.translating.withdraw(id, job.id, language, Seen.of(job.current))
 }
 
+// Opens the first paragraph's form, as its link in the list of missing translations does.
 pub fn open_form(translator: TestClient, id: Str, language: Language = :afrikaans) -> BrowserTab {
-  paragraph_id = copy translator.send(Server.worksheets.open(id, language)).jobs[1].id
+  paragraph_id = job_of(translator, id, 1, language).id
   translator.open_tab("/translate/{id}/{language.name}?start={paragraph_id}")
 }
 

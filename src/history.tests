@@ -4,15 +4,15 @@ import server/scenarios { TestClient, anonymous, kill, start, wait }
 import ./account { joined }
 import ./desk
 import ./helpers {
-  all_sent_to, begin, is_hidden_from, new_editor, new_translator, opened, original, published,
-  read_in, relayed, revise_to, seen_now, translate, withdrawal,
+  all_sent_to, begin, drafted, is_hidden_from, job_of, new_editor, new_translator, open_form,
+  open_to_translators, opened, original, publish_by_hand, published, read_in, relayed, revise_to,
+  seen_now, take_down_by_hand, translate, withdrawal,
 }
 import ./main { play }
 import ./board
 import ./paragraphs { Standing, Wording }
 import ./revising { Change }
 import ./translating { Basis }
-import ./worksheets
 
 test "a paragraph's history has each version under its source" with scenarios, test_tabs {
   play(() => {
@@ -61,23 +61,23 @@ fn texts_in_history(client: TestClient, id: Str, paragraph_id: Str) -> List<Text
 test "a name that was taken out of a draft is for editors alone" with scenarios, test_tabs {
   play(() => {
     (eve, tom) = (new_editor(), new_translator())
-    drafted = "Thandi Mokoena told us that the clinic is shut."
+    written = "Thandi Mokoena told us that the clinic is shut."
     translated = "Thandi Mokoena sê die kliniek is toe."
-    id = eve.send(Server.desk.create(:english, "Clinic", drafted))
+    id = drafted(eve, "Clinic", written)
     translate(eve, id, 1, (:english, :afrikaans), translated)
     revise_to(eve, id, 1, "The clinic is shut.", :meaning)
-    eve.send(Server.desk.publish(seen_now(eve, id)))
+    publish_by_hand(eve, id)
 
     paragraph_id = original(eve, id, 1).id
     expect not all_sent_to(tom, id, paragraph_id).contains("Thandi")
-    expect texts_in_history(eve, id, paragraph_id) == [drafted, "The clinic is shut.", translated]
+    expect texts_in_history(eve, id, paragraph_id) == [written, "The clinic is shut.", translated]
     for source in [Version.revision(0), :translation(0), :translation(9)] {
       basis = Basis { language: :zulu, source, replaces: none }
       expect tom.send(Server.translating.save(id, paragraph_id, basis, "Ivaliwe.")) fails e
         and e.message == "This paragraph has no such version to translate from."
     }
 
-    tab = tom.open_tab("/translate/{id}/afrikaans?start={paragraph_id}")
+    tab = open_form(tom, id)
     expect tab.value("Your Afrikaans") == "" and tab.count(css(".since")) == 0
     tab.click("Cancel")
     tab.click("History of Paragraph 1")
@@ -91,10 +91,10 @@ test "a draft's translation that readers get is open, but its source isn't"
     with scenarios, test_tabs {
   play(() => {
     (eve, tom) = (new_editor(), new_translator())
-    id = eve.send(Server.desk.create(:english, "Clinic", "Thandi says the clinic is shut."))
+    id = drafted(eve, "Clinic", "Thandi says the clinic is shut.")
     translate(eve, id, 1, (:english, :afrikaans), "Die kliniek is toe.")
     revise_to(eve, id, 1, "The clinic is shut.", :wording)
-    eve.send(Server.desk.publish(seen_now(eve, id)))
+    publish_by_hand(eve, id)
     expect read_in(id, :afrikaans) == "Die kliniek is toe."
 
     translate(tom, id, 1, (:afrikaans, :zulu), "Umtholampilo uvaliwe.")
@@ -119,10 +119,10 @@ test "what was on the board before a take-down stays open" with scenarios, test_
     (eve, tom) = (new_editor(), new_translator())
     id = published(eve, "Clinic", "Open on Monday.")
     translate(tom, id, 1, (:english, :afrikaans), "Oop op Maandag.")
-    eve.send(Server.desk.take_down(seen_now(eve, id)))
+    take_down_by_hand(eve, id)
     revise_to(eve, id, 1, "Sipho says Tuesday.", :meaning)
     revise_to(eve, id, 1, "Open on Tuesday.", each(:meaning, :wording))
-    eve.send(Server.desk.publish(seen_now(eve, id)))
+    publish_by_hand(eve, id)
     if each(false, true) {
       kill()
       start([])
@@ -145,11 +145,11 @@ test "what was on the board before a take-down stays open" with scenarios, test_
 test "a draft's translation doesn't come back when the one that replaced it goes" with scenarios {
   play(() => {
     (eve, tom) = (new_editor(), new_translator())
-    id = eve.send(Server.desk.create(:english, "Clinic", "It's shut."))
+    id = drafted(eve, "Clinic", "It's shut.")
     translate(eve, id, 1, (:english, :afrikaans), "Thandi sê dis toe.")
     translate(eve, id, 1, (:english, :zulu), "Ivaliwe.")
     translate(eve, id, 1, (:zulu, :afrikaans), "Dis toe.")
-    eve.send(Server.desk.publish(seen_now(eve, id)))
+    publish_by_hand(eve, id)
     tom.send(withdrawal(tom, id, 1, :zulu))
     expect read_in(id, :afrikaans) == "It's shut."
     expect not all_sent_to(tom, id, original(eve, id, 1).id).contains("Thandi")
@@ -159,10 +159,10 @@ test "a draft's translation doesn't come back when the one that replaced it goes
 test "an editor's late translation of a draft is for editors too" with scenarios {
   play(() => {
     (eve, tom) = (new_editor(), new_translator())
-    id = eve.send(Server.desk.create(:english, "Clinic", "Thandi says it's shut."))
+    id = drafted(eve, "Clinic", "Thandi says it's shut.")
     late = begin(eve, id, 1, (:english, :afrikaans), "Thandi sê dis toe.")
     revise_to(eve, id, 1, "It's shut.", :meaning)
-    eve.send(Server.desk.publish(seen_now(eve, id)))
+    publish_by_hand(eve, id)
     expect eve.send(late) == :outdated
     expect not all_sent_to(tom, id, original(eve, id, 1).id).contains("Thandi")
   })
@@ -171,15 +171,15 @@ test "an editor's late translation of a draft is for editors too" with scenarios
 test "a heading or an added paragraph is hidden only if it was never on the board" with scenarios {
   play(() => {
     (eve, tom) = (new_editor(), new_translator())
-    id = eve.send(Server.desk.create(:english, "Thandi's clinic", ""))
+    id = drafted(eve, "Thandi's clinic")
     revise_to(eve, id, 0, "Clinic", :meaning)
-    eve.send(Server.desk.publish(seen_now(eve, id)))
+    publish_by_hand(eve, id)
     eve.send(Server.revising.add(id, "Come early."))
-    eve.send(Server.desk.take_down(seen_now(eve, id)))
+    take_down_by_hand(eve, id)
     eve.send(Server.revising.add(id, "Ask Sipho."))
     revise_to(eve, id, 1, "Come late.", :meaning)
     revise_to(eve, id, 2, "Ask a nurse.", :meaning)
-    eve.send(Server.desk.publish(seen_now(eve, id)))
+    publish_by_hand(eve, id)
     expect [0, 1, 2].flat_map(number => texts_in_history(tom, id, original(eve, id, number).id))
       == ["Clinic", "Come early.", "Come late.", "Ask a nurse."]
   })
@@ -189,7 +189,7 @@ test "a translation that's mended as its notice goes up is hidden only if that c
     with scenarios {
   play(() => {
     (eve, ed, tom) = (new_editor(), new_editor("ed"), new_translator())
-    id = eve.send(Server.desk.create(:english, "Clinic", "It's shut."))
+    id = drafted(eve, "Clinic", "It's shut.")
     translate(eve, id, 1, (:english, :afrikaans), "Thandi sê dis toe.")
     mending = begin(ed, id, 1, (:english, :afrikaans), "Dis toe.")
     (publishing, paragraph_id) = (Server.desk.publish(seen_now(eve, id)), original(eve, id, 1).id)
@@ -208,20 +208,20 @@ test "a translation that's mended as its notice goes up is hidden only if that c
 test "what's taken out while a notice is closed is for editors alone" with scenarios {
   play(() => {
     (eve, tom) = (new_editor(), new_translator())
-    id = eve.send(Server.desk.create(:english, "Clinic", "Thandi says the clinic is shut."))
+    id = drafted(eve, "Clinic", "Thandi says the clinic is shut.")
     paragraph_id = original(eve, id, 1).id
     revise_to(eve, id, 1, "The clinic is shut on Monday.", :meaning)
-    eve.send(Server.desk.open(seen_now(eve, id)))
+    open_to_translators(eve, id)
     translate(tom, id, 1, (:english, :afrikaans), "Die kliniek is Maandag toe.")
     late = begin(tom, id, 1, (:english, :zulu), "Uvaliwe ngoMsombuluko.")
     eve.send(Server.desk.close(id))
     expect tom.send(late) fails e and e.kind is :not_found
     revise_to(eve, id, 1, "Sipho says Tuesday.", :meaning)
     revise_to(eve, id, 1, "The clinic is shut on Tuesday.", :meaning)
-    eve.send(Server.desk.open(seen_now(eve, id)))
+    open_to_translators(eve, id)
 
     is_up = each(false, true)
-    if is_up { eve.send(Server.desk.publish(seen_now(eve, id))) }
+    if is_up { publish_by_hand(eve, id) }
     if each(false, true) {
       kill()
       start([])
@@ -234,19 +234,19 @@ test "what's taken out while a notice is closed is for editors alone" with scena
       "The clinic is shut on Tuesday.",
       "Die kliniek is Maandag toe.",
     ]
-    expect tom.send(Server.worksheets.open(id, :afrikaans)).jobs[1].status == :outdated
+    expect job_of(tom, id, 1, :afrikaans).status == :outdated
   })
 }
 
 test "a history doesn't call a text published if it was only opened" with scenarios, test_tabs {
   play(() => {
     (eve, tom) = (new_editor(), new_translator())
-    id = eve.send(Server.desk.create(:english, "Thandi's clinic", ""))
+    id = drafted(eve, "Thandi's clinic")
     revise_to(eve, id, 0, "Monday's clinic", :meaning)
-    eve.send(Server.desk.open(seen_now(eve, id)))
+    open_to_translators(eve, id)
     revise_to(eve, id, 0, "Tuesday's clinic", :meaning)
     wait(1s)
-    if each(false, true) { eve.send(Server.desk.publish(seen_now(eve, id))) }
+    if each(false, true) { publish_by_hand(eve, id) }
     tab = tom.open_tab("/translate/{id}/zulu")
     tab.click("History of Heading")
     expect tab.texts(css(".version")) == ["New meaning", "First shared"]
@@ -264,7 +264,7 @@ test "what's written while a notice is open stays open" with scenarios {
     eve.send(Server.revising.add(id, "Come early."))
     revise_to(eve, id, 2, "Come late.", :meaning)
 
-    eve.send(Server.desk.publish(seen_now(eve, id)))
+    publish_by_hand(eve, id)
     expect [read_in(id, :afrikaans), read_in(id, :zulu)] == ["Open on Tuesday."; 2]
     expect tom.send(Server.board.notice(id, [])).revised_at is none
     expect texts_in_history(tom, id, original(eve, id, 1).id)
@@ -320,7 +320,7 @@ fn Ledger.share(edit self, in_use: [Text]) {
 
 // The first paragraph's current texts, as an editor's worksheet gives them.
 fn current_texts(editor: TestClient, id: Str) -> List<Text> {
-  job = copy editor.send(Server.worksheets.open(id, :venda)).jobs[1]
+  job = job_of(editor, id, 1, :venda)
   ([job.original] + job.other_sources).map(source => copy source.text)
 }
 
@@ -333,7 +333,7 @@ fn translate_from_any(
   language: Language,
   text: Wording,
 ) -> (Text, Standing)? {
-  job = copy editor.send(Server.worksheets.open(id, language)).jobs[1]
+  job = job_of(editor, id, 1, language)
   past = editor.send(Server.history.of_paragraph(id, job.id))
   entries = past.revisions + past.translations
   source = entries[Int(pick) % entries.size]
@@ -348,25 +348,25 @@ test "after any steps, translators get just what wasn't taken out while it was c
   set_time_limit(5m)
   play(() => {
     (eve, tom) = (new_editor(), new_translator())
-    id = eve.send(Server.desk.create(:english, "Clinic", "[first]"))
+    id = drafted(eve, "Clinic", "[first]")
     paragraph_id = original(eve, id, 1).id
     var ledger = Ledger { waiting: ["[first]"] }, is_up = false, is_open = false
     for number, step in steps[..] + [Step.publish] {
       text = Wording("[step {number}]")
       match step {
         :publish => {
-          eve.send(Server.desk.publish(seen_now(eve, id)))
+          publish_by_hand(eve, id)
           ledger.share([Language.english, :afrikaans, :zulu, :xhosa].map(it => read_in(id, it)))
           (is_up, is_open) = (true, true)
         }
         :take_down => {
-          eve.send(Server.desk.take_down(seen_now(eve, id)))
+          take_down_by_hand(eve, id)
           (is_up, is_open) = (false, false)
         }
         :open | :close if is_up => {}
         :open => {
           ledger.share(current_texts(eve, id))
-          eve.send(Server.desk.open(seen_now(eve, id)))
+          open_to_translators(eve, id)
           is_open = true
         }
         :close => {

@@ -6,14 +6,14 @@ import ./account { joined }
 import ./backlog
 import ./desk
 import ./helpers {
-  begin, new_editor, new_translator, open_form, opened, original, published, read_in, reader,
-  revise_to, schedule, seen_now, translate, withdrawal,
+  begin, job_of, new_editor, new_translator, open_form, opened, original, publish_by_hand,
+  published, read_in, reader, revise_to, schedule, seen_now, take_down_by_hand, translate,
+  withdrawal,
 }
 import ./history
 import ./main { play }
 import ./paragraphs { Wording }
 import ./revising
-import ./worksheets
 import ./roles
 
 with scenarios
@@ -29,7 +29,7 @@ fn asking(
   number: Int = 1,
   language: Language = :afrikaans,
 ) -> ExportCall<Offer?> {
-  job = copy translator.send(Server.worksheets.open(id, language)).jobs[number]
+  job = job_of(translator, id, number, language)
   Server.offers.find(id, job.id, job.original.version, language)
 }
 
@@ -117,8 +117,8 @@ test "a translator is offered nothing from a closed notice, though an editor is"
     if each(true, false) {
       eve.send(Server.desk.close(other))
     } else {
-      eve.send(Server.desk.publish(seen_now(eve, other)))
-      eve.send(Server.desk.take_down(seen_now(eve, other)))
+      publish_by_hand(eve, other)
+      take_down_by_hand(eve, other)
     }
 
     expect offered(tom, id) == in_afrikaans and eve.send(asking(eve, id)) == newest
@@ -215,7 +215,7 @@ test "an offer changes nothing until it's saved, and is then the translator's ow
     expect tab.value("Your Afrikaans") == in_afrikaans and used_before(tab).is_empty()
 
     tia.send(withdrawal(tia, floods, 1, :afrikaans))
-    eve.send(Server.desk.take_down(seen_now(eve, floods)))
+    take_down_by_hand(eve, floods)
     eve.send(Server.desk.delete(seen_now(eve, floods)))
     expect read_in(id, :afrikaans) == in_afrikaans
     kill()

@@ -3,7 +3,8 @@ import test_tabs { css }
 import server/scenarios { TestClient, wait }
 import ./desk
 import ./helpers {
-  new_editor, original, published, read_in, relayed, revise_to, seen_now, translate, withdrawal,
+  drafted, new_editor, original, published, read_in, relayed, revise_to, seen_now, translate,
+  withdrawal,
 }
 import ./main { play }
 
@@ -36,7 +37,7 @@ test "a full notice takes no more paragraphs" {
 test "nobody publishes or removes a text that has changed since they saw it" {
   play(() => {
     eve = new_editor()
-    id = eve.send(Server.desk.create(:english, "Floods", "Stay."))
+    id = drafted(eve, "Floods", "Stay.")
     (outline, paragraph) = (seen_now(eve, id), Seen.of(original(eve, id, 1)))
     revise_to(new_editor("ed"), id, 1, "Leave.", :meaning)
     expect eve.send(Server.desk.publish(outline)) fails e and e.code == "changed_elsewhere"

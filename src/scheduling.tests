@@ -6,8 +6,9 @@ import ./account { sign_in_by_form, signed_in }
 import ./board
 import ./desk
 import ./helpers {
-  all_sent_to, at, drafted, is_hidden_from, new_editor, new_translator, opened, original, published,
-  read_in, revise_to, schedule, seen_now, setting, times_of, translate, typed,
+  all_sent_to, at, drafted, is_hidden_from, new_editor, new_translator, opened, original,
+  publish_by_hand, published, read_in, revise_to, schedule, seen_now, setting, take_down_by_hand,
+  times_of, translate, typed,
 }
 import ./main { play }
 import ./people { invited }
@@ -45,7 +46,7 @@ test "a notice goes up and comes down at its times, though its editor has been d
     expect on_board() == ["By hand"] and is_hidden_from(tom, id)
     expect seen_now(ed, id).value.stage == :taken_down
 
-    ed.send(Server.desk.publish(seen_now(ed, id)))
+    publish_by_hand(ed, id)
     wait(25h)
     expect on_board() == ["Clinic", "By hand"]
   })
@@ -118,10 +119,10 @@ test "publishing and taking down by hand each clear one time, and a changed time
     schedule(eve, z, "12:00", "")
     schedule(eve, z, "15:00", "")
     wait_until(at("11:00"))
-    eve.send(Server.desk.publish(seen_now(eve, x)))
-    eve.send(Server.desk.take_down(seen_now(eve, y)))
+    publish_by_hand(eve, x)
+    take_down_by_hand(eve, y)
     wait_until(at("11:30"))
-    eve.send(Server.desk.publish(seen_now(eve, y)))
+    publish_by_hand(eve, y)
 
     wait_until(at("12:01"))
     expect on_board() == ["Y", "X"] and at("11:00") <= posted_at(x) < at("11:01")
@@ -322,7 +323,7 @@ test "a closed notice that went up and came down unseen has stayed closed" {
     schedule(eve, id, "08:00", "11:00")
     stop_until(at("12:00"))
     revise_to(eve, id, 1, "It's shut.", :meaning)
-    eve.send(Server.desk.publish(seen_now(eve, id)))
+    publish_by_hand(eve, id)
     expect not all_sent_to(tom, id, original(eve, id, 1).id).contains("Thandi")
   })
 }
@@ -434,11 +435,11 @@ test "after any steps, a notice is where a plain model has it" (steps: [Step; 16
     for step in steps {
       match step {
         :publish => {
-          eve.send(Server.desk.publish(seen_now(eve, id)))
+          publish_by_hand(eve, id)
           model.publish()
         }
         :take_down => {
-          eve.send(Server.desk.take_down(seen_now(eve, id)))
+          take_down_by_hand(eve, id)
           model.take_down()
         }
         :open | :close => {

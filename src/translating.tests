@@ -3,10 +3,9 @@ import tasks
 import test_tabs { css }
 import server/scenarios { TestClient, anonymous, kill, start, wait }
 import ./account { joined }
-import ./desk
 import ./helpers {
-  begin, mistranslate, new_editor, new_translator, original, published, read_in, reader, relayed,
-  revise_to, seen_now, translate, withdrawal,
+  begin, drafted, mistranslate, new_editor, new_translator, original, publish_by_hand, published,
+  read_in, reader, relayed, revise_to, take_down_by_hand, translate, withdrawal,
 }
 import ./main { play }
 import ./paragraphs { Wording }
@@ -342,10 +341,10 @@ test "an edit of a translation that has been withdrawn meanwhile is refused" {
 test "a translator can't test a guess at a hidden translation by saying that they began with it" {
   play(() => {
     (eve, tom) = (new_editor(), new_translator())
-    id = eve.send(Server.desk.create(:english, "Ask Thandi", ""))
+    id = drafted(eve, "Ask Thandi")
     translate(eve, id, 0, (:english, :afrikaans), "Vra Thandi")
     revise_to(eve, id, 0, "Ask us", :meaning)
-    eve.send(Server.desk.publish(seen_now(eve, id)))
+    publish_by_hand(eve, id)
     basis = Basis {
       language: :afrikaans,
       source: :revision(1),
@@ -368,7 +367,7 @@ test "a reader can't translate, and only an editor can once a notice is taken do
     expect ann.send(saving) fails e and e.kind is :forbidden
     expect ann.send(withdrawal(tom, id, 1, :zulu)) fails e and e.kind is :forbidden
 
-    eve.send(Server.desk.take_down(seen_now(eve, id)))
+    take_down_by_hand(eve, id)
     expect tom.send(saving) fails e and e.message.contains("may have been taken down")
     expect tom.send(Server.worksheets.open(id, :zulu)) fails e and e.kind is :not_found
     expect eve.send(saving) == :in_force

@@ -2,11 +2,10 @@
 import test_tabs { BrowserTab, css }
 import server/scenarios { TestClient, wait }
 import ./helpers {
-  begin, mistranslate, new_editor, new_translator, opened, original, published, read_in, reader,
-  relayed, revise_to, schedule, seen_now, translate, withdrawal,
+  begin, drafted, mistranslate, new_editor, new_translator, open_form, opened, original,
+  publish_by_hand, published, read_in, reader, relayed, revise_to, schedule, translate, withdrawal,
 }
 import ./paragraphs { Wording }
-import ./desk
 import ./main { play }
 import ./readers
 import ./history
@@ -70,7 +69,7 @@ test "an open notice's screen says that it isn't up yet, and when it's due, unti
     expect tab.texts(css(".not-up"))
       == ["Not up yet · Goes up on 2 March 2027 at 08:00, South African time"]
 
-    if each(true, false) { eve.send(Server.desk.publish(seen_now(eve, id))) } else { wait(21h) }
+    if each(true, false) { publish_by_hand(eve, id) } else { wait(21h) }
     wait(2s)
     expect tab.is_visible("0 of 2 current in Afrikaans")
     expect not tab.screen().contains("Not up yet") and not tab.screen().contains("08:00")
@@ -80,8 +79,7 @@ test "an open notice's screen says that it isn't up yet, and when it's due, unti
 test "the checklist names another line by its number, and the link dials only the first" {
   play(() => {
     id = published(new_editor(), "Floods", "Call 011 555 0123/4.")
-    tab = new_translator().open_tab("/translate/{id}/afrikaans")
-    tab.click("Translate Paragraph 1")
+    tab = open_form(new_translator(), id)
     tab.type("Your Afrikaans", "Bel 011 555 0123/5.")
     expect tab.texts(css(".phone-checks .badge"))
       == ["Has 011 555 0123", "Needs 011 555 0123/4", "011 555 0123/5 isn't in the original"]
@@ -101,8 +99,7 @@ test "neither the checklist nor the editor's form lists an amount in rand" {
     eve = new_editor()
     body = "The grant is R2,190. Call 0800 60 10 11.\nIt is R2 080, or R1,180.50."
     id = published(eve, "Grants", body)
-    tab = eve.open_tab("/translate/{id}/afrikaans")
-    tab.click("Translate Paragraph 1")
+    tab = open_form(eve, id)
     tab.type("Your Afrikaans", "Die toelaag is R2 190. Bel 0800 60 10 11.")
     expect tab.texts(css(".phone-checks .badge")) == ["Has 0800 60 10 11"]
 
@@ -116,8 +113,7 @@ test "a translation from another is withdrawn with it, even after it's touched u
   play(() => {
     tom = new_translator()
     id = relayed(new_editor(), tom)
-    tab = tom.open_tab("/translate/{id}/swati")
-    tab.click("Translate Paragraph 1")
+    tab = open_form(tom, id, :swati)
     expect tab.texts(css("[role=tab]")) == ["From English", "From isiZulu", "From isiXhosa"]
     tab.click("From isiZulu")
     expect tab.texts(css(".source .words")) == ["Shayela u-0800 555 012."]
@@ -148,8 +144,7 @@ test "what's typed for an old meaning is held back, though the screen has heard 
   play(() => {
     eve = new_editor()
     id = published(eve, "Floods", "Stay.")
-    tab = new_translator().open_tab("/translate/{id}/afrikaans")
-    tab.click("Translate Paragraph 1")
+    tab = open_form(new_translator(), id)
     tab.type("Your Afrikaans", "Bly.")
     revise_to(eve, id, 1, "Leave.", :meaning)
     wait(2s)
@@ -172,8 +167,7 @@ test "the next form opens by itself only after a save that readers get" {
   play(() => {
     eve = new_editor()
     id = published(eve, "Floods", "Stay.\nBoil water.")
-    tab = new_translator().open_tab("/translate/{id}/afrikaans")
-    tab.click("Translate Paragraph 1")
+    tab = open_form(new_translator(), id)
     tab.type("Your Afrikaans", "Bly.")
     revise_to(eve, id, 1, "Leave.", :meaning)
     tab.click("Save translation")
@@ -192,8 +186,7 @@ test "catching up moves the tab to the original, and back once its language has 
     eve = new_editor()
     id = published(eve, "Floods", "Stay.")
     translate(eve, id, 1, (:english, :zulu), "Hamba.")
-    tab = new_translator().open_tab("/translate/{id}/swati")
-    tab.click("Translate Paragraph 1")
+    tab = open_form(new_translator(), id, :swati)
     tab.click("From isiZulu")
     tab.type("Your siSwati", "Hlala.")
     eve.send(withdrawal(eve, id, 1, :zulu))
@@ -215,8 +208,7 @@ test "a translator who catches up keeps their typing, and saves for the new mean
   play(() => {
     eve = new_editor()
     id = published(eve, "Floods", "Stay.")
-    tab = new_translator().open_tab("/translate/{id}/afrikaans")
-    tab.click("Translate Paragraph 1")
+    tab = open_form(new_translator(), id)
     tab.type("Your Afrikaans", "Bly.")
     revise_to(eve, id, 1, "Stay home.", :meaning)
     translate(eve, id, 1, (:english, :afrikaans), "Bly by die huis.")
@@ -235,8 +227,7 @@ test "a reload puts typing back only if the meaning is the same" {
   play(() => {
     (eve, changes) = (new_editor(), each(false, true))
     id = published(eve, "Floods", "Stay.")
-    paragraph_id = copy eve.send(Server.worksheets.open(id, :afrikaans)).jobs[1].id
-    tab = new_translator().open_tab("/translate/{id}/afrikaans?start={paragraph_id}")
+    tab = open_form(new_translator(), id)
     tab.type("Your Afrikaans", "Bly.")
     if changes { revise_to(eve, id, 1, "Leave.", :meaning) }
     wait(2s)
@@ -249,8 +240,7 @@ test "a translator is told when their source is withdrawn, and what they save is
   play(() => {
     eve = new_editor()
     id = relayed(eve, eve)
-    tab = new_translator().open_tab("/translate/{id}/swati")
-    tab.click("Translate Paragraph 1")
+    tab = open_form(new_translator(), id, :swati)
     tab.click("From isiXhosa")
     tab.type("Your siSwati", "Shayela ku-0800 555 012.")
     eve.send(withdrawal(eve, id, 1, :zulu))
@@ -265,8 +255,7 @@ test "a translator can't replace a colleague's new translation until they've cau
   play(() => {
     eve = new_editor()
     id = published(eve, "Floods", "Stay.")
-    tab = new_translator().open_tab("/translate/{id}/afrikaans")
-    tab.click("Translate Paragraph 1")
+    tab = open_form(new_translator(), id)
     tab.type("Your Afrikaans", "Bly.")
     translate(eve, id, 1, (:english, :afrikaans), "Bly daar.")
     wait(2s)
@@ -300,8 +289,7 @@ test "after a reload, an edit of a withdrawn translation is only quoted" {
   play(() => {
     eve = new_editor()
     id = relayed(eve, eve)
-    paragraph_id = copy eve.send(Server.worksheets.open(id, :zulu)).jobs[1].id
-    tab = new_translator().open_tab("/translate/{id}/zulu?start={paragraph_id}")
+    tab = open_form(new_translator(), id, :zulu)
     tab.type("Your isiZulu", "Shayela u-0800 555 012!")
     wait(2s)
     eve.send(withdrawal(eve, id, 1, :zulu))
@@ -370,11 +358,9 @@ test "the latest held-back text is asked about, though the form didn't begin wit
   play(() => {
     eve = new_editor()
     id = published(eve, "Water", "Drink.")
-    early = new_translator("tia").open_tab("/translate/{id}/afrikaans")
-    early.click("Translate Paragraph 1")
+    early = open_form(new_translator("tia"), id)
     revise_to(eve, id, 1, "Do not drink.", :meaning)
-    tab = new_translator().open_tab("/translate/{id}/afrikaans")
-    tab.click("Translate Paragraph 1")
+    tab = open_form(new_translator(), id)
     expect tab.value("Your Afrikaans") == ""
     early.type("Your Afrikaans", "Drink gerus.")
     early.click("Save translation")
@@ -497,10 +483,10 @@ type TouchUp = in_draft | before | meanwhile
 test "a correction that would leave the mistake up is refused, and kept until they catch up" {
   play(() => {
     (eve, touch_up) = (new_editor(), each(TouchUp.before, :meanwhile, :in_draft))
-    id = eve.send(Server.desk.create(:english, "Water", "Do not drink."))
+    id = drafted(eve, "Water", "Do not drink.")
     mistranslate(eve, id)
     if touch_up is :in_draft { translate(eve, id, 1, (:zulu, :afrikaans), "Drink dit.") }
-    eve.send(Server.desk.publish(seen_now(eve, id)))
+    publish_by_hand(eve, id)
     if touch_up is :before { translate(eve, id, 1, (:zulu, :afrikaans), "Drink dit.") }
     tab = begin_correction(new_translator(), id)
     if touch_up is :meanwhile { translate(eve, id, 1, (:english, :afrikaans), "Drink dit.") }
@@ -575,8 +561,7 @@ test "a translation can have 4,000 characters, and an original only 2,000" {
     eve = new_editor()
     id = published(eve, "Floods", "a".repeat(1_900))
     (longest, tom) = ("ḓ".repeat(4_000), new_translator())
-    tab = tom.open_tab("/translate/{id}/venda")
-    tab.click("Translate Paragraph 1")
+    tab = open_form(tom, id, :venda)
     tab.paste("Your Tshivenḓa", "{longest}a")
     tab.click("Save translation")
     expect tab.has_text(css("form"), "in up to 4,000 characters.")
