@@ -3,8 +3,8 @@ import test_tabs { css, open_tab }
 import server/scenarios { TestClient, anonymous, becomes_true, kill, start, wait }
 import ./desk
 import ./helpers {
-  begin, drafted, new_editor, original, publish_by_hand, published, reader, revise_to, seen_now,
-  take_down_by_hand, translate,
+  bare_notice, begin, drafted, insert_notice, new_editor, original, publish_by_hand, published,
+  reader, revise_to, seen_now, state_with, take_down_by_hand, translate,
 }
 import ./main { play }
 import ./paragraphs { stamp, with_wrong_number, Wording }
@@ -209,9 +209,8 @@ test "each paragraph is in the reader's best current language, and says which" w
 }
 
 test "a wrong number that an earlier release saved is held back until it's mended" {
-  var db = State {}, paragraph = with_wrong_number("It's R370 31531.", "Dis R370 31532.")
-  db.notices.insert("a", Notice { heading_id: "1", stage: :published, stage_began: stamp.at })
-  db.paragraphs.insert(("a", "1"), paragraph)
+  var paragraph = with_wrong_number("It's R370 31531.", "Dis R370 31532.")
+  var db = state_with(bare_notice(:published), paragraph)
   heading = copy notice(db, "a", [:afrikaans, :zulu]).heading
   expect heading.language == :zulu and heading.held_back == :afrikaans
   expect previews(db, [:afrikaans])[0].languages == [:english]
@@ -228,24 +227,15 @@ test "a saved translation is checked again for the numbers that its release didn
     ("Call + 263 (0)77 555 2345.", "Bel + 264 (0)77 555 2345.", false),
     ("Call 400 2345.", "Bel 400 2345.", true),
   )
-  var db = State {}
-  db.notices.insert("a", Notice { heading_id: "1", stage: :published, stage_began: stamp.at })
-  db.paragraphs.insert(("a", "1"), with_wrong_number(Wording(english), Wording(afrikaans)))
+  db = state_with(bare_notice(:published), with_wrong_number(Wording(english), Wording(afrikaans)))
   expect notice(db, "a", [:afrikaans]).heading.text == if is_right { afrikaans } else { english }
 }
 
 test "notices that are published at the same moment are listed with the last written first" {
   var db = State {}
   for id in ["a", "b", "c"] {
-    saved = Notice {
-      heading_id: "1",
-      stage: :published,
-      stage_began: stamp.at,
-      is_urgent: id == "a",
-    }
-
-    db.notices.insert(id, saved)
-    db.paragraphs.insert((id, "1"), Paragraph(:english, "Floods", stamp))
+    saved = Notice { ..bare_notice(:published), is_urgent: id == "a" }
+    insert_notice(edit db, id, saved, Paragraph(:english, "Floods", stamp))
   }
 
   expect previews(db, []).map(it => it.opening.id) == ["a", "c", "b"]

@@ -1,3 +1,4 @@
+import ./helpers { translate }
 import ./paragraphs { new_meaning, reworded, stamp, translated }
 
 test "a reader gets their best language that's current, or else the original" {

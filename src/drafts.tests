@@ -1,4 +1,5 @@
 // A paragraph that's built here has never been shared, like one that an earlier release saved.
+import ./helpers { bare_notice, state_with }
 import ./paragraphs { Revision, Stamp, Wording }
 import ./state { Stage }
 
@@ -12,9 +13,7 @@ fn revise(edit paragraph: Paragraph, text: Wording, changes_meaning: Bool, hour:
 
 // The paragraph after an upgrade, if its notice came to this stage at hour 5.
 fn upgraded(paragraph: Paragraph, stage: Stage = :published) -> Paragraph {
-  var db = State {}
-  db.notices.insert("a", Notice { heading_id: "1", stage, stage_began: at_hour(5).at })
-  db.paragraphs.insert(("a", "1"), paragraph)
+  var db = state_with(bare_notice(stage, at_hour(5).at), paragraph)
   expect needs_upgrade(db, "a") == (stage is :published)
   upgrade_notice(edit db, "a")
   expect not needs_upgrade(db, "a")

@@ -1,5 +1,5 @@
-// The steps that scenes share. Paragraph 0 is a notice's heading. Accounts come from account.tests
-// and people.tests, and sample paragraphs from paragraphs.tests, which can see their fields.
+// What the tests share. Paragraph 0 is a notice's heading. Accounts come from account.tests and
+// people.tests, and sample paragraphs from paragraphs.tests, which can see their fields.
 import calls { Edit, ExportCall, Seen }
 import test_tabs { BrowserTab }
 import time
@@ -11,11 +11,12 @@ import ./backlog
 import ./board
 import ./desk { Outline }
 import ./history
-import ./paragraphs { Standing, TranslatedWording, Wording }
+import ./paragraphs { Paragraph, Standing, TranslatedWording, Wording }
 import ./people { invited }
 import ./readers
 import ./revising { Change, Original }
 import ./scheduling { Times }
+import ./state { Notice, Stage, State }
 import ./translating { Basis }
 import ./worksheets { Job }
 
@@ -208,4 +209,23 @@ pub fn all_sent_to(client: TestClient, id: Str, paragraph_id: Str, is_up: Bool =
 
   expect replies.all(reply => reply.status() == 200)
   replies.map(reply => copy reply.body).join("\n")
+}
+
+// ## States that are built by hand, with no server
+
+// A notice that has only its heading.
+pub fn bare_notice(stage: Stage = :draft, stage_began: Moment = Moment.epoch()) -> Notice {
+  Notice { heading_id: "1", stage, stage_began }
+}
+
+pub fn insert_notice(edit db: State, id: Str, notice: Notice, heading: Paragraph) {
+  db.notices.insert(id, notice)
+  db.paragraphs.insert((id, notice.heading_id), heading)
+}
+
+// The notice's id is "a".
+pub fn state_with(notice: Notice, heading: Paragraph) -> State {
+  var db = State {}
+  insert_notice(edit db, "a", notice, heading)
+  db
 }

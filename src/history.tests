@@ -3,11 +3,7 @@ import test_tabs { css }
 import server/scenarios { TestClient, anonymous, kill, start, wait }
 import ./account { joined }
 import ./desk
-import ./helpers {
-  all_sent_to, begin, drafted, is_hidden_from, job_of, new_editor, new_translator, open_form,
-  open_to_translators, opened, original, publish_by_hand, published, read_in, relayed, revise_to,
-  seen_now, take_down_by_hand, translate, withdrawal,
-}
+import ./helpers { all_sent_to, begin, drafted, is_hidden_from, job_of, new_editor, new_translator, open_form, open_to_translators, opened, original, publish_by_hand, published, read_in, relayed, revise_to, seen_now, take_down_by_hand, translate, withdrawal }
 import ./main { play }
 import ./board
 import ./paragraphs { Standing, Wording }

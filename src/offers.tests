@@ -6,9 +6,9 @@ import ./account { joined }
 import ./backlog
 import ./desk
 import ./helpers {
-  begin, job_of, new_editor, new_translator, open_form, opened, original, publish_by_hand,
-  published, read_in, reader, revise_to, schedule, seen_now, take_down_by_hand, translate,
-  withdrawal,
+  bare_notice, begin, job_of, new_editor, new_translator, open_form, opened, original,
+  publish_by_hand, published, read_in, reader, revise_to, schedule, seen_now, state_with,
+  take_down_by_hand, translate, withdrawal,
 }
 import ./history
 import ./main { play }
@@ -140,9 +140,7 @@ test "nothing is offered from the same notice, or from a paragraph that has been
 
 test "a translation that an earlier release saved with a wrong line isn't offered" {
   (paragraph, editor) = (paragraphs.with_wrong_line(), roles.Role.editor.rank())
-  var db = State {}
-  db.notices.insert("a", state.Notice { heading_id: "1", stage_began: Moment.epoch() })
-  db.paragraphs.insert(("a", "1"), paragraph)
+  db = state_with(bare_notice(), paragraph)
   expect last_saved(db, editor, "b", paragraph, :zulu)?.translation == paragraph.translations[0]
   expect last_saved(db, editor, "b", paragraph, :afrikaans) is none
 }

@@ -6,9 +6,9 @@ import ./account { sign_in_by_form, signed_in }
 import ./board
 import ./desk
 import ./helpers {
-  all_sent_to, at, drafted, is_hidden_from, new_editor, new_translator, opened, original,
-  publish_by_hand, published, read_in, revise_to, schedule, seen_now, setting, take_down_by_hand,
-  times_of, translate, typed,
+  all_sent_to, at, bare_notice, drafted, is_hidden_from, new_editor, new_translator, opened,
+  original, publish_by_hand, published, read_in, revise_to, schedule, seen_now, setting,
+  take_down_by_hand, times_of, translate, typed,
 }
 import ./main { play }
 import ./people { invited }
@@ -148,7 +148,7 @@ test "a time to come down that passes off the board is dropped, and changes noth
 }
 
 test "so is one that has passed just as the notice is published by hand" {
-  waiting = Notice { heading_id: "1", stage_began: at("07:00"), comes_down_at: at("08:00") }
+  waiting = Notice { ..bare_notice(:draft, at("07:00")), comes_down_at: at("08:00") }
   expect as_of(waiting.published(at("08:00") + each(0s, 1s)), at("08:01")).stage == :published
   expect as_of(waiting.published(at("08:00") - 1s), at("08:01")).stage == :taken_down
 }

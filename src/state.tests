@@ -1,30 +1,50 @@
 // These tests break each rule in `State.rules` on purpose. The mutations never do, so nothing else
 // would notice if a rule were weakened or removed.
+import ./helpers { bare_notice, insert_notice, state_with }
 import ./paragraphs {
   new_meaning, reworded, stamp, translated, with_copy_of, with_revision, with_wrong_number,
 }
 
-// Returns whether the rules let `user_id` make this edit. The notice "public" is published,
-// "open" is open to translators and "draft" is neither. Each has a heading that has been
-// translated, and a paragraph that it doesn't list.
-fn is_allowed(user_id: Str, role: Int = 0, make_edit: fn(edit State)) -> Bool {
-  var before = State {}
-  for (id, stage) in [("public", Stage.published), ("open", :draft), ("draft", :draft)] {
-    opened_at = if id == "open" { some(Moment.epoch()) } else { none }
-    before.notices.insert(id, Notice {
-      heading_id: "1",
-      stage,
-      stage_began: Moment.epoch(),
-      opened_at,
-    })
-
-    for number in ["1", "2"] { before.paragraphs.insert((id, number), translated()) }
-  }
-
-  var after = copy before, tx = saved_state.fake_tx(user_id, Moment.epoch(), role)
+// The rule that stops `user_id` from making this edit, if one does.
+fn broken_rule(
+  before: State,
+  user_id: Str,
+  role: Int = 0,
+  clock: Moment = Moment.epoch(),
+  make_edit: fn(edit State),
+) -> Text? {
+  var after = copy before, tx = saved_state.fake_tx(user_id, clock, role)
   make_edit(edit after)
   saved_state.run_rules(before, after, edit tx)
-  tx.broken_rule is none  // It's an Error, whose text() is the rule's message, or else its name.
+  tx.broken_rule.map(error => "{error.text()}")  // That's the rule's message, or else its name.
+}
+
+// The notice "public" is published, "open" is open to translators and "draft" is neither. Each has
+// a heading that has been translated, and a paragraph that it doesn't list.
+fn is_allowed(user_id: Str, role: Int = 0, make_edit: fn(edit State)) -> Bool {
+  var before = State {}
+  open = Notice { ..bare_notice(), opened_at: Moment.epoch() }
+  for (id, notice) in [
+    ("public", bare_notice(:published)),
+    ("open", open),
+    ("draft", bare_notice()),
+  ] {
+    insert_notice(edit before, id, notice, translated())
+    before.paragraphs.insert((id, "2"), translated())
+  }
+
+  broken_rule(before, user_id, role, make_edit) is none
+}
+
+fn may_change(user_id: Str, was: Notice, now: Notice, clock: Moment) -> Bool {
+  before = state_with(was, translated())
+  broken_rule(before, user_id, clock: clock, db => db.notices.put("a", now)) is none
+}
+
+// The rule that stops an editor, Ann, from making this change to a paragraph, if one does.
+fn broken_by(was: Paragraph, now: Paragraph) -> Text? {
+  before = state_with(bare_notice(), was)
+  broken_rule(before, "ann", Role.editor.rank(), db => db.paragraphs.put(("a", "1"), now))
 }
 
 test "only an admin can set someone else's name" {
@@ -52,13 +72,7 @@ test "only an editor can change a notice or its original" {
 
 test "only the server acts on a notice's times, and only once they have come" {
   (eight, five) = (Moment.epoch() + 8h, Moment.epoch() + 17h)
-  waiting = Notice {
-    heading_id: "1",
-    stage_began: Moment.epoch(),
-    goes_up_at: eight,
-    comes_down_at: five,
-  }
-
+  waiting = Notice { ..bare_notice(), goes_up_at: eight, comes_down_at: five }
   (up, down) = (waiting.published(eight), waiting.published(eight).taken_down(five))
   expect may_change(the_server, waiting, up, eight) and may_change(the_server, up, down, five)
   expect not may_change(the_server, waiting, up, eight - 1ms)
@@ -78,18 +92,9 @@ test "only the server acts on a notice's times, and only once they have come" {
   }
 }
 
-fn may_change(user_id: Str, was: Notice, now: Notice, clock: Moment) -> Bool {
-  var before = State {}, tx = saved_state.fake_tx(user_id, clock)
-  before.notices.insert("a", was)
-  var after = copy before
-  after.notices.put("a", now)
-  saved_state.run_rules(before, after, edit tx)
-  tx.broken_rule is none
-}
-
 test "not even an admin can delete what's published, or leave a notice without a paragraph" {
   admin = Role.admin.rank()
-  notice = Notice { heading_id: "1", stage_began: Moment.epoch() }
+  notice = bare_notice()
   expect not is_allowed("ann", admin, db => db.notices.remove("public"))
   expect not is_allowed("ann", admin, db => db.paragraphs.remove(("draft", "1")))
   expect not is_allowed("ann", admin, db => db.notices.put("new", notice))
@@ -144,17 +149,6 @@ test "what's for editors alone stays so" {
   hidden.share([])
   open.share(open.versions())
   expect broken_by(hidden, open) == "a paragraph's history isn't rewritten"
-}
-
-// The rule that stops an editor, Ann, from making this change to a paragraph, if one does.
-fn broken_by(was: Paragraph, now: Paragraph) -> Text? {
-  var before = State {}, tx = saved_state.fake_tx("ann", Moment.epoch(), Role.editor.rank())
-  before.notices.insert("a", Notice { heading_id: "1", stage_began: Moment.epoch() })
-  before.paragraphs.insert(("a", "1"), was)
-  var after = copy before
-  after.paragraphs.put(("a", "1"), now)
-  saved_state.run_rules(before, after, edit tx)
-  tx.broken_rule.map(error => "{error.text()}")
 }
 
 test "nobody revises or withdraws in someone else's name" {

@@ -386,17 +386,18 @@ table Meanwhile     | holds_back: Bool {
   correction        | true
 }
 
-// `number` keeps each text different from the last.
-fn happen(editor: TestClient, id: Str, event: Meanwhile, number: Int) {
-  (english, afrikaans) = (Wording("Stay {number}."), Wording("Bly {number}."))
-  saving = begin(editor, id, 1, (:english, :afrikaans), afrikaans, event is :correction)
+// Does that to the first paragraph, or to its translation into `language`. `number` keeps each
+// translation different from the last.
+fn happen(editor: TestClient, id: Str, language: Language, event: Meanwhile, number: Int) {
+  english = read_in(id, :english)
+  (revised, translated) = (Wording("{english}!"), Wording("Version {number}: {english}"))
+  saving = begin(editor, id, 1, (:english, language), translated, event is :correction)
   match event {
-    :new_wording => revise_to(editor, id, 1, english, :wording)
-    :new_meaning | :late_save => revise_to(editor, id, 1, english, :meaning)
+    :new_wording => revise_to(editor, id, 1, revised, :wording)
+    :new_meaning | :late_save => revise_to(editor, id, 1, revised, :meaning)
     :withdrawal | :source_withdrawal => {
-      language = if event is :withdrawal { Language.afrikaans } else { :zulu }
-      is_there = read_in(id, language) != read_in(id, :english)
-      if is_there { editor.send(withdrawal(editor, id, 1, language)) }
+      withdrawn = if event is :withdrawal { language } else { :zulu }
+      if read_in(id, withdrawn) != english { editor.send(withdrawal(editor, id, 1, withdrawn)) }
     }
     :touch_up | :correction => {}
   }
@@ -411,11 +412,11 @@ test "an untouched form asks exactly if what it began with is held back, whateve
     id = published(eve, "Floods", "Stay.")
     translate(eve, id, 1, (:english, :zulu), "Hlala.")
     translate(eve, id, 1, (:zulu, :afrikaans), "Bly.")
-    happen(eve, id, before, 9)
+    happen(eve, id, :afrikaans, before, 9)
     tab = eve.open_tab("/translate/{id}/afrikaans")
     tab.click(if before.holds_back { "Update Paragraph 1" } else { "Edit Paragraph 1" })
     events = [each(Meanwhile.all), each(Meanwhile.all)]
-    for number, event in events { happen(eve, id, event, number) }
+    for number, event in events { happen(eve, id, :afrikaans, event, number) }
 
     wait(2s)
     if tab.is_visible("Carry on from the latest") { tab.click("Carry on from the latest") }
@@ -521,23 +522,6 @@ test "with no touch-up, a correction that's held back still withdraws the mistak
   })
 }
 
-type Distraction = other_source | new_wording | new_meaning | colleague | withdrawal
-
-// `number` keeps each text different from the last.
-fn distract(tab: BrowserTab, editor: TestClient, id: Str, distraction: Distraction, number: Int) {
-  text = Wording.of("Call 0800 555 012{"!".repeat(number)}") else panic("that's short")
-  match distraction {
-    :other_source => return tab.click(css("[role=tab][aria-selected=false]"))
-    :new_wording => revise_to(editor, id, 1, text, :wording)
-    :new_meaning => revise_to(editor, id, 1, text, :meaning)
-    :colleague => translate(editor, id, 1, (:english, :zulu), text)
-    :withdrawal => editor.send(withdrawal(editor, id, 1, :zulu))
-  }
-
-  wait(2s)
-  tab.click("Carry on from the latest")
-}
-
 test "all that's entered in the form stays there, whatever happens round it" {
   play(() => {
     eve = new_editor()
@@ -547,8 +531,17 @@ test "all that's entered in the form stays there, whatever happens round it" {
     tab.type("Your isiZulu", "Fonela u-0800 555 012.")
     tab.click(was_wrong)
 
-    for number, distraction in [each(Distraction.all), :colleague] {
-      distract(tab, eve, id, distraction, number)
+    // With no event, the translator turns to another source.
+    first: Meanwhile? = each(none, :new_wording, :new_meaning, :touch_up, :withdrawal)
+    for number, step in [first, :touch_up] {
+      if step is some(event) {
+        happen(eve, id, :zulu, event, number)
+        wait(2s)
+        tab.click("Carry on from the latest")
+      } else {
+        tab.click(css("[role=tab][aria-selected=false]"))
+      }
+
       expect tab.is_visible(was_wrong)
     }
 
