@@ -1,5 +1,5 @@
 import tasks
-import test_tabs { css, open_blank_tab, open_tab }
+import test_tabs { BrowserTab, css, open_blank_tab, open_tab }
 import time
 import server/scenarios { TestClient, anonymous, becomes_true, kill, set_disk_fault, start, wait }
 import ./account { sign_in_by_form, signed_in }
@@ -252,28 +252,46 @@ test "the form stops a time to go up once, if another editor has changed the tex
   })
 }
 
+// Types both times, publishes the notice by hand, and presses "Save times".
+fn save_times_after_publishing(tab: BrowserTab) {
+  tab.type("Time to go up", "2027-03-02T08:00")
+  tab.type("Time to come down", "2027-03-02T17:00")
+  tab.click("Publish")
+  expect not tab.is_visible("Time to go up")
+  tab.click("Save times")
+}
+
+fn typed_in(tab: BrowserTab) -> List<Text> {
+  [tab.value("Time to go up"), tab.value("Time to come down")]
+}
+
 test "a published notice takes only a time to come down" with test_tabs {
   play(() => {
     eve = new_editor()
     id = drafted(eve, "Clinic")
-    had_a_time = each(false, true)
-    if had_a_time { schedule(eve, id, "07:00", "") }
     tab = eve.open_tab("/desk/{id}")
-    tab.type("Time to go up", "2027-03-02T08:00")
-    tab.type("Time to come down", "2027-03-02T17:00")
-    tab.click("Publish")
-    expect not tab.is_visible("Time to go up")
-    tab.click("Save times")
-
-    // Publishing cleared a saved time under the form, which stops its next press.
-    if had_a_time {
-      expect tab.has_text(css("form.times"), "this has changed since you opened it")
-      tab.click("Save times")
-    }
-
+    save_times_after_publishing(tab)
     expect times_of(eve, id) == typed("", "17:00")
     tab.click("Take down")
-    expect [tab.value("Time to go up"), tab.value("Time to come down")] == ["", ""]
+    expect typed_in(tab) == ["", ""]
+  })
+}
+
+// See README.md's known bugs. Publishing clears the saved time under the form, which takes that for
+// someone else's change. The first press ought to save.
+test "known bug: a notice that had a time to go up takes two presses to get one to come down"
+    with test_tabs {
+  play(() => {
+    eve = new_editor()
+    id = drafted(eve, "Clinic")
+    schedule(eve, id, "07:00", "")
+    tab = eve.open_tab("/desk/{id}")
+    save_times_after_publishing(tab)
+    expect tab.has_text(css("form.times"), "this has changed since you opened it")
+    tab.click("Save times")
+    expect times_of(eve, id) == typed("", "17:00")
+    tab.click("Take down")
+    expect typed_in(tab) == ["", ""]
   })
 }
 
