@@ -5,12 +5,13 @@ part backlog_rules
 import fields
 import server/backend { User }
 import ../share/languages { Language }
-import ./access { WholeNotice }
+import ./access
 import ./choosing { is_readable_in, Status }
 import ./demand { Demand, Group, Tally }
 import ./paragraphs { Paragraph }
 import ./roles { Role }
 import ./state { State }
+import ./whole_notices { WholeNotice }
 
 // One paragraph that has no current version in one language.
 pub data Gap {
@@ -45,7 +46,7 @@ export query list(user: User, db: State) -> Backlog {
   }
 
   audience = access.audience(db, user)
-  wholes = access.notices_to_translate(db)
+  wholes = whole_notices.all_to_translate(db)
   var tally = Tally(audience), gaps = List<Gap>()
   for at, whole in wholes {
     invariant tally.audience == audience and has_no_repeats(gaps)

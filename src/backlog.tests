@@ -2,7 +2,10 @@ import test_tabs { css }
 import server/scenarios { TestClient, wait }
 import ./account { joined, signed_in }
 import ./desk
-import ./helpers { drafted, new_editor, new_translator, open_to_translators, opened, published, reader, revise_to, schedule, translate }
+import ./helpers {
+  drafted, new_editor, new_translator, open_to_translators, opened, published, reader, revise_to,
+  schedule, translate,
+}
 import ./main { play }
 import ./people { invited }
 import ./readers

@@ -102,7 +102,7 @@ proof fn matches_the_store(db: State, whole: WholeNotice, audience: [Group], gap
 
 proof fn sorting_misses_none(db: State, wholes: [WholeNotice], gaps: [Gap], sorted: [Gap]) {
   require every whole in wholes { whole.is_saved_in(db) and covers(gaps, whole) }
-  require access.lists_each_to_translate_once(db, wholes.map(it => it.id))
+  require whole_notices.lists_each_to_translate_once(db, wholes.map(it => it.id))
   require is_permutation(sorted, gaps)
   claim misses_none(db, sorted)
 

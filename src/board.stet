@@ -2,10 +2,12 @@
 // is on their device.
 import ../share/languages { Language, Ranking }
 import ../share/phones
-import ./access { WholeNotice }
+import ./access
 import ./choosing
+import ./notice_order
 import ./paragraphs { Paragraph }
 import ./state { State }
+import ./whole_notices { WholeNotice }
 
 // A paragraph as one reader gets it.
 pub data Passage {
@@ -30,15 +32,15 @@ pub data Assembled {
 pub data Preview { opening: Assembled, languages: List<Language> }
 
 export query previews(db: State, ranking: Ranking) -> List<Preview> by anyone {
-  claim succeeds and access.lists_each_published_once(db, result.map(it => it.opening.id))
+  claim succeeds and whole_notices.lists_each_published_once(db, result.map(it => it.opening.id))
   claim succeeds and every preview in result { is_assembled(db, ranking, preview.opening, 1) }
   claim succeeds and every at in 1..result.size {
     db.notices.row(result[at - 1].opening.id) is some(first)
       and db.notices.row(result[at].opening.id) is some(second)
-      and access.may_precede(first, second)
+      and notice_order.may_precede(first, second)
   }
 
-  wholes = access.published_notices(db)
+  wholes = whole_notices.all_published(db)
   var found = List<Preview>()
   for at, whole in wholes {
     invariant found.size == at and every i in 0..at {
@@ -59,7 +61,7 @@ export query notice(db: State, id: Text, ranking: Ranking) -> Assembled by anyon
   claim succeeds == (db.notices.row(id)?.stage == :published)
   claim if succeeds { result.id == id and is_assembled(db, ranking, result, none) }
 
-  assemble(access.published_notice(db, id), ranking)
+  assemble(whole_notices.one_published(db, id), ranking)
 }
 
 // It's a published notice, with the reader's best passage in each place, up to a limit if there's

@@ -2,7 +2,10 @@ import calls { Seen }
 import test_tabs { css, open_tab }
 import server/scenarios { TestClient, anonymous, becomes_true, kill, start, wait }
 import ./desk
-import ./helpers { bare_notice, begin, drafted, insert_notice, new_editor, original, publish_by_hand, published, reader, revise_to, seen_now, state_with, take_down_by_hand, translate }
+import ./helpers {
+  bare_notice, begin, drafted, insert_notice, new_editor, original, publish_by_hand, published,
+  reader, revise_to, seen_now, state_with, take_down_by_hand, translate,
+}
 import ./main { play }
 import ./paragraphs { stamp, with_wrong_number, Wording }
 import ./revising

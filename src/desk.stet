@@ -4,7 +4,7 @@ import fields
 import unicode
 import server/backend { Tx, User }
 import ../share/languages { Language }
-import ./access { WholeNotice }
+import ./access
 import ./choosing
 import ./demand
 import ./drafts
@@ -12,6 +12,7 @@ import ./paragraphs { Paragraph, Wording }
 import ./roles { Role }
 import ./scheduling { Times }
 import ./state { max_paragraphs, Notice, stamp_of, State }
+import ./whole_notices { WholeNotice }
 
 pub type Stage = state.Stage
 
@@ -32,7 +33,7 @@ pub Summary is fields.Fields
 export query list(user: User, db: State) -> List<Summary> {
   claim succeeds == (user.role >= Role.editor.rank())
 
-  access.whole_notices(db, user.role, :write_notices).map(summarize)
+  whole_notices.all(db, user.role, :write_notices).map(summarize)
 }
 
 fn summarize(whole: WholeNotice) -> Summary {
@@ -69,7 +70,7 @@ export query reach(user: User, db: State, id: Text) -> Reach {
         == access.saved_rankings(db).count(it => can_read_all(db, id, saved, it))
   }
 
-  whole = access.whole_notice(db, user.role, id, :write_notices)
+  whole = whole_notices.one(db, user.role, id, :write_notices)
   audience = access.audience(db, user)
   available = whole.paragraphs.map(
     ((_, paragraph)) => choosing.current_languages(paragraph, whole.phones_agree)
@@ -177,13 +178,13 @@ fn Outline.new(whole: WholeNotice) -> Outline {
 export query outline(user: User, db: State, id: Text) -> Outline {
   claim succeeds == (user.role >= Role.editor.rank() and db.notices.has(id))
 
-  Outline(access.whole_notice(db, user.role, id, :write_notices))
+  Outline(whole_notices.one(db, user.role, id, :write_notices))
 }
 
 // Refuses if another editor has changed the notice, so that nobody publishes what they haven't
 // read.
 pub fn as_seen(db: State, tx: Tx, seen: Seen<Outline>) -> Notice {
-  whole = access.whole_notice(db, tx.role, seen.value.id, :write_notices)
+  whole = whole_notices.one(db, tx.role, seen.value.id, :write_notices)
   seen.check_unchanged(Outline(whole))
   whole.notice
 }

@@ -2,7 +2,10 @@ import test_tabs { css, open_tab }
 import server/scenarios { TestClient, anonymous, becomes_true }
 import ./account { joined }
 import ./board
-import ./helpers { begin, drafted, is_hidden_from, new_editor, new_translator, open_to_translators, opened, publish_by_hand, published, reader, revise_to, seen_now, take_down_by_hand, translate }
+import ./helpers {
+  begin, drafted, is_hidden_from, new_editor, new_translator, open_to_translators, opened,
+  publish_by_hand, published, reader, revise_to, seen_now, take_down_by_hand, translate,
+}
 import ./readers
 import ./main { play }
 import ./people { invited }

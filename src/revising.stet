@@ -11,6 +11,7 @@ import ./paragraphs { Paragraph, Revision, Version, Wording }
 import ./roles { Role }
 import ./scheduling { Times }
 import ./state { max_paragraphs, stamp_of, State }
+import ./whole_notices
 
 pub type Status = choosing.Status
 
@@ -34,7 +35,7 @@ pub data Manuscript {
 export query manuscript(user: User, db: State, id: Text) -> Manuscript {
   claim succeeds == (user.role >= Role.editor.rank() and db.notices.has(id))
 
-  whole = access.whole_notice(db, user.role, id, :write_notices)
+  whole = whole_notices.one(db, user.role, id, :write_notices)
   originals = whole.paragraphs.map(((paragraph_id, paragraph)) => Original(paragraph_id, paragraph))
   Manuscript {
     language: whole.heading().language,

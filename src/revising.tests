@@ -2,7 +2,10 @@ import tasks
 import test_tabs { css }
 import server/scenarios { TestClient, wait }
 import ./desk
-import ./helpers { drafted, new_editor, original, published, read_in, relayed, revise_to, seen_now, translate, withdrawal }
+import ./helpers {
+  drafted, new_editor, original, published, read_in, relayed, revise_to, seen_now, translate,
+  withdrawal,
+}
 import ./main { play }
 
 with scenarios

@@ -6,6 +6,7 @@ import ./account
 import ./choosing { Status }
 import ./paragraphs { Paragraph, Version }
 import ./state { State }
+import ./whole_notices
 
 pub data Source { version: Version, language: Language, text: Text }
 
@@ -52,7 +53,7 @@ export query open(user: User, db: State, id: Text, language: Language) -> Worksh
     }
   }
 
-  whole = access.whole_notice(db, user.role, id, :translate)
+  whole = whole_notices.one(db, user.role, id, :translate)
   Worksheet {
     title: whole.heading().original(),
     original_language: whole.heading().language,
