@@ -6,6 +6,9 @@ import zone { LocalTime }
 pub type ClockTime = LocalTime
   where it.time.second == 0 and it.time.ms == 0, "Give the time to the minute."
 
+// A notice's two times, as an editor sees them.
+pub data Times { goes_up: ClockTime?, comes_down: ClockTime? }
+
 const ahead_of_utc = 2h
 
 pub fn to_moment(shown: ClockTime) -> Moment { shown.date.at(shown.time) - ahead_of_utc }

@@ -40,7 +40,7 @@ table refusal(action: Action) -> Str {
 
 pub fn may_see(rank: Int, found: Notice) -> Bool {
   found.stage is :published
-    or (found.opened_at is not none and may(rank, :translate))
+    or (found.is_open() and may(rank, :translate))
     or may(rank, :write_notices)
 }
 

@@ -4,13 +4,13 @@ import fields
 import unicode
 import server/backend { Tx, User }
 import ../share/languages { Language }
+import ../share/south_african_time { Times }
 import ./access
 import ./choosing
 import ./demand
 import ./drafts
 import ./paragraphs { Paragraph, Wording }
 import ./roles { Role }
-import ./scheduling { Times }
 import ./state { max_paragraphs, Notice, stamp_of, State }
 import ./whole_notices { WholeNotice }
 
@@ -52,8 +52,8 @@ fn summarize(whole: WholeNotice) -> Summary {
     language: whole.heading().language,
     stage: whole.notice.stage,
     is_urgent: whole.notice.is_urgent,
-    is_open: whole.notice.opened_at is not none,
-    times: Times(whole.notice),
+    is_open: whole.notice.is_open(),
+    times: whole.notice.times(),
     complete_in,
     held_back,
   }

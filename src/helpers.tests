@@ -5,7 +5,7 @@ import test_tabs { BrowserTab }
 import time
 import server/scenarios { TestClient, anonymous }
 import ../share/languages { Language, Ranking }
-import ../share/south_african_time { from_moment }
+import ../share/south_african_time { from_moment, Times }
 import ./account { joined }
 import ./backlog
 import ./board
@@ -15,7 +15,7 @@ import ./paragraphs { Paragraph, Standing, TranslatedWording, Wording }
 import ./people { invited }
 import ./readers
 import ./revising { Change, Original }
-import ./scheduling { Times }
+import ./scheduling
 import ./state { Notice, Stage, State }
 import ./translating { Basis }
 import ./worksheets { Job }

@@ -4,6 +4,7 @@ import calls { CallError, Edit, Seen }
 import error
 import server/backend { Tx, User }
 import ../share/languages { Language, Ranking }
+import ../share/south_african_time { Times }
 import ./board
 import ./desk { Outline }
 import ./history
@@ -11,7 +12,7 @@ import ./offers
 import ./paragraphs { TranslatedWording, Version, Wording }
 import ./revising { Change, Original }
 import ./roles { Role }
-import ./scheduling { Times }
+import ./scheduling
 import ./state { State }
 import ./translating { Basis }
 import ./worksheets

@@ -4,12 +4,12 @@ import server/backend { Tx, User }
 import ../share/languages { Language }
 import ../share/ordering
 import ../share/phones
+import ../share/south_african_time { Times }
 import ./access
 import ./choosing
 import ./drafts
 import ./paragraphs { Paragraph, Revision, Version, Wording }
 import ./roles { Role }
-import ./scheduling { Times }
 import ./state { max_paragraphs, stamp_of, State }
 import ./whole_notices
 
@@ -40,8 +40,8 @@ export query manuscript(user: User, db: State, id: Text) -> Manuscript {
   Manuscript {
     language: whole.heading().language,
     is_urgent: whole.notice.is_urgent,
-    is_open: whole.notice.opened_at is not none,
-    times: Times(whole.notice),
+    is_open: whole.notice.is_open(),
+    times: whole.notice.times(),
     heading: originals[0],
     body: originals[1..],
   }

@@ -4,21 +4,12 @@ import server/backend { Tx }
 import server/jobs
 import server/rules
 import server/saved_state { Operator }
-import ../share/south_african_time { ClockTime, from_moment, to_moment }
+import ../share/south_african_time { ClockTime, Times, to_moment }
 import ./access
 import ./desk { Outline }
 import ./drafts
 import ./roles { Role }
 import ./state { database, Notice, State, the_server }
-
-pub data Times { goes_up: ClockTime?, comes_down: ClockTime? }
-
-pub fn Times.new(notice: Notice) -> Times {
-  Times {
-    goes_up: notice.goes_up_at.map(from_moment),
-    comes_down: notice.comes_down_at.map(from_moment),
-  }
-}
 
 // Both times are saved together, so that an editor can move them past each other in one go.
 export mutation set_times(
@@ -32,7 +23,7 @@ export mutation set_times(
   claim succeeds
     == (tx.role >= Role.editor.rank()
       and was is some(earlier)
-      and times.over(Times(earlier)) returns wanted
+      and times.over(earlier.times()) returns wanted
       and are_in_order(earlier, wanted, tx.now)
       and (not is_new(wanted.goes_up, earlier.goes_up_at)
         or desk.as_seen(old db, tx, seen) returns _))
@@ -40,7 +31,7 @@ export mutation set_times(
   // Nothing else changes, so a time doesn't open a notice.
   claim if succeeds {
     was is some(earlier)
-      and times.over(Times(earlier)) == result
+      and times.over(earlier.times()) == result
       and db.notices.row(seen.value.id) == Notice {
         ..earlier,
         goes_up_at: result.goes_up.map(to_moment),
@@ -49,7 +40,7 @@ export mutation set_times(
   }
 
   notice = access.notice(db, tx.role, seen.value.id, :write_notices)
-  typed = times.over(Times(notice))
+  typed = times.over(notice.times())
   (goes_up_at, comes_down_at) = (typed.goes_up.map(to_moment), typed.comes_down.map(to_moment))
 
   if goes_up_at is some(up) and goes_up_at != notice.goes_up_at {

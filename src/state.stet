@@ -5,6 +5,7 @@ import server/private_rows { Private }
 import server/saved_state
 import server/store
 import ../share/languages { Ranking }
+import ../share/south_african_time { from_moment, Times }
 import ./history_rules
 import ./paragraphs { Paragraph, Stamp }
 import ./roles { Role }
@@ -32,7 +33,14 @@ pub data Notice {
   comes_down_at: Moment? = none,
 }
 
-pub fn Notice.is_with_translators(self) -> Bool { @stage is :published or @opened_at is not none }
+// Open to translators, and so not on the board yet.
+pub fn Notice.is_open(self) -> Bool { @opened_at is not none }
+
+pub fn Notice.is_with_translators(self) -> Bool { @stage is :published or @is_open() }
+
+pub fn Notice.times(self) -> Times {
+  Times { goes_up: @goes_up_at.map(from_moment), comes_down: @comes_down_at.map(from_moment) }
+}
 
 pub fn Notice.published(take self, at: Moment) -> Notice {
   // A time that has just passed off the board may not have been dropped yet.

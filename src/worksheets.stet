@@ -57,7 +57,7 @@ export query open(user: User, db: State, id: Text, language: Language) -> Worksh
   Worksheet {
     title: whole.heading().original(),
     original_language: whole.heading().language,
-    is_open: whole.notice.opened_at is not none,
+    is_open: whole.notice.is_open(),
     goes_up_at: whole.notice.goes_up_at,
     jobs: whole.paragraphs.map(
       ((job_id, paragraph)) => job_for(db, user.role, job_id, paragraph, language)

@@ -2,9 +2,8 @@
 import icons { Icon }
 import extra/diff_view
 import extra/prose_diff
-import ../../share/south_african_time { from_moment, in_words }
+import ../../share/south_african_time { from_moment, in_words, Times }
 import ../../src/revising { Status }
-import ../../src/scheduling { Times }
 
 pub table status_label(status: Status) -> Str {
   :original  => "Original"

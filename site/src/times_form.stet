@@ -2,9 +2,9 @@
 import calls { Seen }
 import editing { Draft }
 import icons { Icon }
-import ../../share/south_african_time { ClockTime }
+import ../../share/south_african_time { ClockTime, Times }
 import ../../src/desk { Outline }
-import ../../src/scheduling { Times }
+import ../../src/scheduling
 import ./team_parts { SavedTimes }
 
 pub view TimesForm(outline: Outline, times: Times) {
