@@ -5,7 +5,10 @@ import server/two_worlds
 import ../share/languages { Language }
 import ./account { joined, mailed_code, signed_in }
 import ./desk
-import ./helpers { begin, drafted, new_editor, new_translator, original, publish_by_hand, relayed, revise_to, seen_now, take_down_by_hand, translate, withdrawal }
+import ./helpers {
+  begin, drafted, new_editor, new_translator, original, publish_by_hand, relayed, revise_to,
+  seen_now, take_down_by_hand, translate, withdrawal,
+}
 import ./main { play }
 import ./paragraphs { Version, Wording }
 import ./people { invited }

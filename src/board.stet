@@ -2,7 +2,6 @@
 // is on their device.
 import ../share/languages { Language, Ranking }
 import ../share/phones
-import ./access
 import ./choosing
 import ./notice_order
 import ./paragraphs { Paragraph }

@@ -1,4 +1,3 @@
-import ./helpers { translate }
 import ./paragraphs { new_meaning, reworded, stamp, translated }
 
 test "a reader gets their best language that's current, or else the original" {

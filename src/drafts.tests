@@ -2,7 +2,6 @@
 import tasks
 import test_tabs { css }
 import server/scenarios { TestClient, kill, start }
-import ./account { joined }
 import ./board
 import ./desk
 import ./helpers {

@@ -1,16 +1,11 @@
 import test_tabs { css }
 import server/scenarios { wait }
 import ./account { joined }
-import ./desk
 import ./helpers {
   drafted, new_editor, new_translator, open_to_translators, original, publish_by_hand, relayed,
   revise_to, translate, withdrawal,
 }
 import ./main { play }
-import ./board
-import ./paragraphs { Standing, Wording }
-import ./revising { Change }
-import ./translating { Basis }
 
 test "a paragraph's history has each version under its source" with scenarios, test_tabs {
   play(() => {

@@ -5,10 +5,13 @@ import server/scenarios { TestClient, kill, start, wait }
 import ./account { joined }
 import ./backlog
 import ./desk
-import ./helpers { bare_notice, begin, job_of, new_editor, new_translator, open_form, opened, original, publish_by_hand, published, read_in, reader, revise_to, schedule, seen_now, state_with, take_down_by_hand, translate, withdrawal }
+import ./helpers {
+  bare_notice, begin, job_of, new_editor, new_translator, open_form, opened, original,
+  publish_by_hand, published, read_in, reader, revise_to, schedule, seen_now, state_with,
+  take_down_by_hand, translate, withdrawal,
+}
 import ./history
 import ./main { play }
-import ./paragraphs { Wording }
 import ./revising
 import ./roles
 

@@ -1,6 +1,6 @@
 import tasks
 import test_tabs { css }
-import server/scenarios { TestClient, wait }
+import server/scenarios { wait }
 import ./desk
 import ./helpers {
   drafted, new_editor, original, published, read_in, relayed, revise_to, seen_now, translate,

@@ -1,7 +1,7 @@
 import tasks
 import test_tabs { BrowserTab, css, open_blank_tab, open_tab }
 import time
-import server/scenarios { TestClient, anonymous, becomes_true, kill, set_disk_fault, start, wait }
+import server/scenarios { anonymous, becomes_true, kill, set_disk_fault, start, wait }
 import ../share/south_african_time { from_moment }
 import ./account { sign_in_by_form, signed_in }
 import ./board

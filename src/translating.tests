@@ -1,9 +1,12 @@
-import calls { Edit, ExportCall }
+import calls { Edit }
 import tasks
 import test_tabs { css }
 import server/scenarios { TestClient, anonymous, kill, start, wait }
 import ./account { joined }
-import ./helpers { begin, drafted, mistranslate, new_editor, new_translator, original, publish_by_hand, published, read_in, reader, relayed, revise_to, take_down_by_hand, translate, withdrawal }
+import ./helpers {
+  begin, drafted, mistranslate, new_editor, new_translator, original, publish_by_hand, published,
+  read_in, reader, relayed, revise_to, take_down_by_hand, translate, withdrawal,
+}
 import ./main { play }
 import ./paragraphs { Wording }
 import ./revising

@@ -1,7 +1,10 @@
 // A translator's screen, and what readers get from it.
 import test_tabs { BrowserTab, css }
 import server/scenarios { TestClient, wait }
-import ./helpers { begin, drafted, mistranslate, new_editor, new_translator, open_form, opened, original, publish_by_hand, published, read_in, reader, relayed, revise_to, schedule, translate, withdrawal }
+import ./helpers {
+  begin, drafted, mistranslate, new_editor, new_translator, open_form, opened, original,
+  publish_by_hand, published, read_in, reader, relayed, revise_to, schedule, translate, withdrawal,
+}
 import ./paragraphs { Wording }
 import ./main { play }
 import ./readers
